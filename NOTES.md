@@ -1,0 +1,18 @@
+# Notes
+
+## Open questions
+- **Do groups that overlap all share?** If Ann shares with Bo, and Bo with Cy, we assume that Ann has
+  what Cy was given. That may withhold more than is needed, but the other reading could leak.
+- **May a secret be sent once it's already exposed?** We never approve a secret itself, since a
+  relationship may be declared out of caution and give only an estimate. But nothing else is withheld
+  for its sake, not even the fields that exposed it.
+- **How low is "low-cost"?** Finding the cheapest set is NP-hard. We search for it with an effort that
+  the caller can raise, and each review says whether its set is known to be the cheapest.
+
+## Rules that must always hold
+1. An approved release reveals no secret, through any chain of declared relationships.
+2. What a recipient was given before counts, and so does what anyone they share with was given.
+3. Each extra field that's withheld is necessary: restoring it alone would expose a secret.
+4. A secret that earlier releases exposed is reported separately, and is never called protected.
+5. Each exposed secret comes with a derivation that can be followed step by step.
+6. An approved release is remembered, and a call that's refused changes nothing.

@@ -1,0 +1,3 @@
+# leaks
+
+Finds secret fields that can be rebuilt from released ones, and chooses what else to hold back.
