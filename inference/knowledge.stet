@@ -1,0 +1,70 @@
+// What someone knows once they've worked out all that they can.
+//
+// Each rule counts its known inputs, so learning costs time only for the facts that are new and
+// the rules that use them. It can be undone as cheaply, which lets a caller try facts one by one.
+import ./rules { Rules }
+
+pub type Knowledge {
+  pub readonly rules: read Rules,
+  pub readonly is_known: List<Bool>,
+  // For each rule, how many of its inputs are known.
+  known_inputs: List<Int>,
+}
+
+// What one call of `learn` has found so far, and the rules that it has yet to apply.
+type Progress { learned: List<Size> = [], ready: List<Size> = [] }
+
+// Starts with just the facts that follow from nothing.
+pub fn Knowledge.new(rules: Rules) -> Knowledge {
+  var knowledge = Knowledge {
+    rules,
+    is_known: List.filled(rules.fact_count(), false),
+    known_inputs: List.filled(rules.all.size, 0),
+  }
+
+  var progress = Progress {}
+  for id, rule in rules.all {
+    if rule.needed == 0 { progress.ready.push(id) }
+  }
+
+  knowledge.apply_ready_rules(edit progress)
+  knowledge
+}
+
+// Learns the given facts and all that follows, and returns those that weren't known before.
+pub fn Knowledge.learn(edit self, given: [Size]) -> List<Size> {
+  var progress = Progress {}
+  for fact in given { @mark(fact, edit progress) }
+  @apply_ready_rules(edit progress)
+  progress.learned
+}
+
+// Undoes the latest `learn`, given what it returned.
+pub fn Knowledge.forget(edit self, learned: [Size]) {
+  for fact in learned { @unmark(fact) }
+}
+
+fn Knowledge.apply_ready_rules(edit self, edit progress: Progress) {
+  var next = 0
+  while next < progress.ready.size {
+    id = progress.ready[next]
+    for fact in @rules.all[id].outputs { @mark(fact, edit progress) }
+    next += 1
+  }
+}
+
+fn Knowledge.mark(edit self, fact: Size, edit progress: Progress) {
+  if @is_known[fact] { return }
+  @is_known[fact] = true
+  progress.learned.push(fact)
+  for id in @rules.users[fact] {
+    @known_inputs[id] += 1
+    if @known_inputs[id] == @rules.all[id].needed { progress.ready.push(id) }
+  }
+}
+
+fn Knowledge.unmark(edit self, fact: Size) {
+  if not @is_known[fact] { return }
+  @is_known[fact] = false
+  for id in @rules.users[fact] { @known_inputs[id] -= 1 }
+}
