@@ -1,0 +1,20 @@
+// Why a call was refused. A refused call changes nothing.
+//
+// A name that was never declared is always refused. If it were skipped, a misspelled field would
+// break a chain, and a misspelled recipient would seem to have been given nothing.
+pub type Problem =
+  | unknown_field(Text)
+  | duplicate_field(Text)
+  | negative_value(Text)
+  | determines_nothing(Text)
+
+Problem is Shown {
+  fn text(self) -> Text {
+    match self {
+      :unknown_field(name) => "there's no field called \"{name}\""
+      :duplicate_field(name) => "there's already a field called \"{name}\""
+      :negative_value(name) => "the value of \"{name}\" can't be negative"
+      :determines_nothing(name) => "the relationship \"{name}\" determines no fields"
+    }
+  }
+}
