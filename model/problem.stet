@@ -7,6 +7,8 @@ pub type Problem =
   | duplicate_field(Text)
   | negative_value(Text)
   | determines_nothing(Text)
+  | unknown_recipient(Text)
+  | duplicate_recipient(Text)
 
 Problem is Shown {
   fn text(self) -> Text {
@@ -15,6 +17,8 @@ Problem is Shown {
       :duplicate_field(name) => "there's already a field called \"{name}\""
       :negative_value(name) => "the value of \"{name}\" can't be negative"
       :determines_nothing(name) => "the relationship \"{name}\" determines no fields"
+      :unknown_recipient(name) => "there's no recipient called \"{name}\""
+      :duplicate_recipient(name) => "there's already a recipient called \"{name}\""
     }
   }
 }

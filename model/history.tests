@@ -1,0 +1,40 @@
+// Each recipient has been given one field, whose id is ten more than their own.
+fn history_of(names: [Text]) -> History {
+  var history = History.new()
+  for id, name in names {
+    history.add_recipient(name)
+    history.record(id, [10 + id])
+  }
+
+  history
+}
+
+fn History.fields_for(self, name: Str) -> List<Size> {
+  @available_to(@id_of(name)).map(receipt => receipt.field)
+}
+
+test "releases to one recipient add up, and nobody else has them" {
+  var history = history_of(["ann", "bo"])
+  history.record(0, [3, 10])
+  expect history.fields_for("ann") == [10, 3]
+  expect history.fields_for("bo") == [11]
+}
+
+test "groups that overlap share everything, even what was released before they formed" {
+  var history = history_of(["ann", "bo", "cy", "di"])
+  history.add_group(["ann", "bo"])
+  history.add_group(["cy", "bo"])
+  history.add_group([])
+  expect history.fields_for("ann") == [10, 11, 12]
+  expect history.fields_for("cy") == [12, 11, 10]
+  expect history.fields_for("di") == [13]
+}
+
+test "a recipient has to be declared, and only once" {
+  var history = history_of(["ann", "bo"])
+  before = copy history
+  expect history.id_of("Ann") fails :unknown_recipient("Ann")
+  expect history.add_recipient("ann") fails :duplicate_recipient("ann")
+  expect history.add_group(["ann", "bo", "cy"]) fails :unknown_recipient("cy")
+  expect history == before
+}
