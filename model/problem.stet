@@ -9,6 +9,7 @@ pub type Problem =
   | determines_nothing(Text)
   | unknown_recipient(Text)
   | duplicate_recipient(Text)
+  | would_expose(List<Text>)
 
 Problem is Shown {
   fn text(self) -> Text {
@@ -19,6 +20,7 @@ Problem is Shown {
       :determines_nothing(name) => "the relationship \"{name}\" determines no fields"
       :unknown_recipient(name) => "there's no recipient called \"{name}\""
       :duplicate_recipient(name) => "there's already a recipient called \"{name}\""
+      :would_expose(secrets) => "the release would expose {secrets.join(", ")}"
     }
   }
 }

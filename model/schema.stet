@@ -52,3 +52,12 @@ pub fn Schema.ids_of(self, names: [Text]) -> List<Size> fails Problem {
 }
 
 pub fn Schema.names_of(self, ids: [Size]) -> List<Text> { ids.map(id => @fields[id].name) }
+
+pub fn Schema.secrets(self) -> List<Size> {
+  var secrets = List<Size>()
+  for id, field in @fields {
+    if field.is_secret { secrets.push(id) }
+  }
+
+  secrets
+}

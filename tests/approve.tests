@@ -1,0 +1,63 @@
+import ./samples { payroll }
+
+test "a release is refused if any chain leads to a secret" {
+  var dataset = payroll()
+  expect dataset.approve("ann", ["salary"]) fails :would_expose(["salary"])
+  expect dataset.approve("ann", ["bonus", "percent"]) fails :would_expose(["salary"])
+  expect dataset.approve("ann", ["name", "bonus", "grade"]) fails :would_expose(["salary"])
+  expect dataset.released_to("ann") == []
+
+  dataset.approve("ann", ["grade", "name", "percent", "grade"])
+  expect dataset.released_to("ann") == ["name", "percent", "grade"]
+}
+
+test "a secret can't be collected a piece at a time" {
+  var dataset = payroll()
+  dataset.approve("ann", ["bonus"])
+  expect dataset.approve("ann", ["grade"]) fails :would_expose(["salary"])
+  dataset.approve("bo", ["grade"])
+}
+
+test "a secret can't be collected by recipients who share, even through a third" {
+  var dataset = payroll()
+  dataset.add_group(["ann", "bo"])
+  dataset.add_group(["bo", "cy"])
+  dataset.approve("ann", ["bonus"])
+  expect dataset.approve("cy", ["grade"]) fails :would_expose(["salary"])
+}
+
+test "an exposed secret blocks nothing but itself" {
+  var dataset = payroll()
+  dataset.record("ann", ["bonus", "percent"])
+  dataset.approve("ann", ["bonus", "grade"])
+  expect dataset.approve("ann", ["salary"]) fails :would_expose(["salary"])
+}
+
+test "an exposed secret can lead to another" {
+  var dataset = payroll()
+  dataset.add_secret("pension")
+  dataset.add_field("pension rate", 1)
+  dataset.add_equation("pension formula", ["salary", "pension", "pension rate"])
+  dataset.record("ann", ["salary"])
+  expect dataset.approve("ann", ["pension rate"]) fails :would_expose(["pension"])
+}
+
+test "a history can be carried over to a new dataset" {
+  var first = payroll(), second = payroll()
+  first.approve("ann", ["bonus"])
+  second.record("ann", first.released_to("ann"))
+  expect second.approve("ann", ["grade"]) fails :would_expose(["salary"])
+}
+
+test "a mistake is refused, and changes nothing" {
+  var dataset = payroll()
+  expect dataset.approve("Ann", ["name"]) fails :unknown_recipient("Ann")
+  expect dataset.approve("ann", ["name", "bonsu"]) fails :unknown_field("bonsu")
+  expect dataset.record("ann", ["name", "bonsu"]) fails :unknown_field("bonsu")
+  expect dataset.released_to("di") fails :unknown_recipient("di")
+  expect dataset.add_field("salary", 1) fails :duplicate_field("salary")
+  expect dataset.add_secret("name") fails :duplicate_field("name")
+  expect dataset.add_field("age", -1) fails :negative_value("age")
+  expect dataset.released_to("ann") == []
+  dataset.add_field("age", 0)
+}
