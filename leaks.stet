@@ -5,12 +5,16 @@
 
 pub module
 
+import ./choosing/selection { select }
 import ./inference/knowledge { Knowledge }
 import ./model/history { History, Receipt }
 import ./model/problem
+import ./model/review
 import ./model/schema { Field, Schema }
 
 pub type Problem = problem.Problem
+pub type Review = review.Review
+pub type Withheld = review.Withheld
 
 // It holds the names of fields, and never their contents. Names are compared exactly.
 pub type Dataset { schema: Schema, history: History }
@@ -54,6 +58,35 @@ pub fn Dataset.record(edit self, recipient: Str, fields: [Text]) fails Problem {
 // from one run to the next, save these and pass them to `record`.
 pub fn Dataset.released_to(self, recipient: Str) -> List<Text> fails Problem {
   @schema.names_of(@history.recipients[@history.id_of(recipient)].received.keys())
+}
+
+// Says what sending these fields to a recipient would expose, and which of them can be sent. It
+// records nothing.
+pub fn Dataset.review(self, recipient: Str, fields: [Text]) -> Review fails Problem {
+  receipts = @history.available_to(@history.id_of(recipient))
+  requested = @schema.ids_of(fields)
+  earlier = @knowledge_from(receipts)
+  var if_sent = copy earlier
+  _ = if_sent.learn(requested)
+
+  secrets = @schema.secrets()
+  protected = secrets.filter(id => not earlier.is_known[id])
+  candidates = requested.filter(id => not @schema.fields[id].is_secret)
+  order = candidates.sorted_by(id => -@schema.fields[id].value)
+  selection = select(@schema.fields, earlier, order)
+
+  Review {
+    already_exposed: @schema.names_of(secrets.filter(id => earlier.is_known[id])),
+    protected: @schema.names_of(protected),
+    exposed: @schema.names_of(protected.filter(id => if_sent.is_known[id])),
+    safe: @schema.names_of(selection.kept),
+    requested_secrets: @schema.names_of(requested.filter(id => @schema.fields[id].is_secret)),
+    withheld: selection.refusals.map(refusal => Withheld {
+      field: @schema.fields[refusal.field].name,
+      value: @schema.fields[refusal.field].value,
+      would_expose: @schema.fields[refusal.secret].name,
+    }),
+  }
 }
 
 // Records a release if it's safe. It fails with `:would_expose` if the fields include a secret, or

@@ -1,0 +1,53 @@
+// A slow, plain account of the spec, which shares no code with the package.
+
+pub data Relationship { name: Text, from: List<Text>, to: List<Text> }
+
+pub data Plain {
+  values: Map<Text, Int> = Map(),
+  secrets: List<Text> = [],
+  relationships: List<Relationship> = [],
+  groups: List<List<Text>> = [],
+  // Pairs of a recipient and a field.
+  releases: List<(Text, Text)> = [],
+}
+
+pub fn Plain.add_equation(edit self, name: Str, fields: [Text]) {
+  for unknown in fields {
+    from = fields.filter(field => field != unknown)
+    @relationships.push(Relationship { name, from, to: [unknown] })
+  }
+}
+
+pub fn Plain.record(edit self, recipient: Str, fields: [Text]) {
+  for field in fields { @releases.push((recipient, field)) }
+}
+
+pub fn Plain.peers(self, recipient: Str) -> Set<Text> {
+  var peers = Set<Text>()
+  peers.add(recipient)
+  for _ in @groups {
+    for group in @groups {
+      if group.any(member => peers.has(member)) { peers.extend(group) }
+    }
+  }
+
+  peers
+}
+
+// Returns the secrets that a recipient could work out if they were also sent these fields.
+pub fn Plain.exposed(self, recipient: Str, sent: [Text]) -> List<Text> {
+  peers = @peers(recipient)
+  var known = Set.of(sent)
+  for (receiver, field) in @releases {
+    if peers.has(receiver) { known.add(field) }
+  }
+
+  loop {
+    size_before = known.size
+    for relationship in @relationships {
+      if relationship.from.all(field => known.has(field)) { known.extend(relationship.to) }
+    }
+
+    if known.size == size_before { return @secrets.filter(secret => known.has(secret)) }
+  }
+}

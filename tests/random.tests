@@ -1,0 +1,117 @@
+// Runs random declarations and releases through both the package and the plain version.
+import leaks { Dataset, Review }
+import random { Rng }
+import ./plain { Plain, Relationship }
+
+const recipients: List<Text> = ["ann", "bo", "cy", "di"]
+
+type Pair { dataset: Dataset, plain: Plain, names: List<Text>, rng: Rng }
+
+fn Pair.new(seed: Int) -> Pair {
+  var pair = Pair { dataset: Dataset.new(), plain: Plain {}, names: [], rng: random.new(seed) }
+  for name in recipients { pair.dataset.add_recipient(name) }
+  for _ in 0..3 + pair.rng.below(7) { pair.add_field() }
+  for _ in 0..pair.rng.below(12) { pair.add_relationship() }
+  pair
+}
+
+// Returns up to `most` names, which may repeat.
+fn Pair.some_fields(edit self, least: Int, most: Int) -> List<Text> {
+  List.filled_by(Size(least + @rng.below(most - least + 1)), _ => @names[@rng.below(@names.size)])
+}
+
+fn Pair.some_recipient(edit self) -> Text { recipients[@rng.below(recipients.size)] }
+
+fn Pair.add_field(edit self) {
+  name = "f{@names.size}"
+  @names.push(name)
+  if @rng.chance(0.25) {
+    @dataset.add_secret(name)
+    @plain.secrets.push(name)
+  } else {
+    value = @rng.below(8)
+    @dataset.add_field(name, value)
+    @plain.values[name] = value
+  }
+}
+
+fn Pair.add_relationship(edit self) {
+  name = "r{@plain.relationships.size}"
+  if @rng.chance(0.3) {
+    fields = @some_fields(3, 5)
+    @dataset.add_equation(name, fields)
+    @plain.add_equation(name, fields)
+  } else {
+    from = if @rng.chance(0.2) { @some_fields(0, 2) } else { @some_fields(2, 4) }
+    to = @some_fields(1, 2)
+    @dataset.add_relationship(name, from, to)
+    @plain.relationships.push(Relationship { name, from, to })
+  }
+}
+
+fn Pair.change_something(edit self) {
+  recipient = @some_recipient()
+  match @rng.below(5) {
+    0 => @add_field()
+    1 => @add_relationship()
+    2 => {
+      group: List<Text> = [recipient, @some_recipient()]
+      @dataset.add_group(group)
+      @plain.groups.push(group)
+    }
+    3 => {
+      fields = @some_fields(0, 2)
+      @dataset.record(recipient, fields)
+      @plain.record(recipient, fields)
+    }
+    else => @approve(recipient, @some_fields(1, 3))
+  }
+}
+
+fn Pair.approve(edit self, recipient: Str, fields: [Text]) {
+  before = @plain.exposed(recipient, [])
+  after = @plain.exposed(recipient, fields)
+  revealed = after.filter(secret => fields.has(secret) or not before.has(secret))
+  if revealed.is_empty() {
+    @dataset.approve(recipient, fields)
+    @plain.record(recipient, fields)
+  } else {
+    expect @dataset.approve(recipient, fields) fails :would_expose(secrets) and secrets == revealed
+  }
+
+  released = @names.filter(name => @plain.releases.has((recipient, name)))
+  expect Set.of(@dataset.released_to(recipient)) == Set.of(released)
+}
+
+fn Pair.check(self, recipient: Str, request: [Text], review: Review) {
+  before = @plain.exposed(recipient, [])
+  expect review.already_exposed == before
+  expect review.protected == @plain.secrets.filter(secret => not before.has(secret))
+  expect review.exposed == @plain.exposed(recipient, request).filter(name => not before.has(name))
+  expect @plain.exposed(recipient, review.safe) == before
+
+  for withheld in review.withheld {
+    expect withheld.value == @plain.values[withheld.field]
+    expect review.protected.has(withheld.would_expose)
+    expect @plain.exposed(recipient, review.safe + [withheld.field]).has(withheld.would_expose)
+  }
+
+  requested = @names.filter(name => request.has(name))
+  withheld_names = review.withheld.map(withheld => withheld.field)
+  expect review.requested_secrets == requested.filter(name => @plain.secrets.has(name))
+  expect withheld_names == requested.filter(name => withheld_names.has(name))
+  expect review.safe
+    == requested.filter(name => not @plain.secrets.has(name) and not withheld_names.has(name))
+}
+
+test "every review and approval agrees with the plain version" {
+  var pair = Pair.new(each(0..300))
+  for _ in 0..8 {
+    recipient = pair.some_recipient()
+    request = pair.some_fields(0, 24)
+    review = pair.dataset.review(recipient, request)
+    pair.check(recipient, request, review)
+    if pair.rng.chance(0.2) { pair.approve(recipient, review.safe) }
+    pair.change_something()
+  }
+}

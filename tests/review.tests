@@ -1,0 +1,56 @@
+import leaks { Dataset, Withheld }
+import ./samples { payroll }
+
+test "the cheaper side of a leak is withheld" {
+  review = payroll().review("ann", ["percent", "bonus", "name"])
+  expect review.exposed == ["salary"] and review.protected == ["salary"]
+  expect review.already_exposed == []
+  expect review.safe == ["name", "bonus"]
+  expect review.withheld == [Withheld { field: "percent", value: 2, would_expose: "salary" }]
+}
+
+test "a field that would rebuild a withheld one is withheld too" {
+  review = payroll().review("ann", ["bonus", "percent", "grade"])
+  expect review.safe == ["bonus"] and review.cost() == 5
+}
+
+test "what was released before can't be taken back, however cheap it is" {
+  var dataset = payroll()
+  dataset.approve("ann", ["grade"])
+  review = dataset.review("ann", ["bonus", "percent", "grade"])
+  expect review.safe == ["percent", "grade"] and review.cost() == 8
+}
+
+test "a secret that's already exposed isn't called protected, and nothing is withheld for it" {
+  var dataset = payroll()
+  dataset.approve("ann", ["bonus"])
+  dataset.approve("bo", ["grade"])
+  dataset.add_group(["ann", "bo"])
+  review = dataset.review("ann", ["salary", "bonus", "percent"])
+  expect review.already_exposed == ["salary"] and review.protected == [] and review.exposed == []
+  expect review.safe == ["bonus", "percent"] and review.requested_secrets == ["salary"]
+  expect dataset.review("cy", []).protected == ["salary"]
+}
+
+test "a secret that follows from nothing is already exposed to everyone" {
+  var dataset = payroll()
+  dataset.add_relationship("public record", from: [], to: ["salary"])
+  expect dataset.review("ann", []).already_exposed == ["salary"]
+}
+
+test "the largest values add up" {
+  var dataset = payroll()
+  for name in ["a", "b", "c"] {
+    dataset.add_field(name, Int.max_value())
+    dataset.add_relationship("copy", from: [name], to: ["salary"])
+  }
+
+  expect dataset.review("ann", ["a", "b", "c"]).cost() == 3 * i128(Int.max_value())
+}
+
+test "a dataset with no fields has nothing to review" {
+  var dataset = Dataset.new()
+  dataset.add_recipient("ann")
+  review = dataset.review("ann", [])
+  expect review.safe == [] and review.protected == [] and review.cost() == 0
+}
