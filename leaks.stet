@@ -5,16 +5,19 @@
 
 pub module
 
+part review
+
 import ./choosing/selection { select }
 import ./inference/knowledge { Knowledge }
+import ./model/derivation { Derivations }
 import ./model/history { History, Receipt }
 import ./model/problem
-import ./model/review
 import ./model/schema { Field, Schema }
 
 pub type Problem = problem.Problem
-pub type Review = review.Review
-pub type Withheld = review.Withheld
+pub type Derivation = derivation.Derivation
+pub type Step = derivation.Step
+pub type Source = derivation.Source
 
 // It holds the names of fields, and never their contents. Names are compared exactly.
 pub type Dataset { schema: Schema, history: History }
@@ -86,6 +89,7 @@ pub fn Dataset.review(self, recipient: Str, fields: [Text]) -> Review fails Prob
       value: @schema.fields[refusal.field].value,
       would_expose: @schema.fields[refusal.secret].name,
     }),
+    derivations: Derivations.new(@schema, @history, receipts, if_sent),
   }
 }
 

@@ -51,3 +51,10 @@ pub fn Plain.exposed(self, recipient: Str, sent: [Text]) -> List<Text> {
     if known.size == size_before { return @secrets.filter(secret => known.has(secret)) }
   }
 }
+
+// Says whether a declared relationship gives a field from exactly these others.
+pub fn Plain.gives(self, name: Str, from: [Text], field: Str) -> Bool {
+  @relationships.any(declared => {
+    declared.name == name and Set.of(declared.from) == Set.of(from) and declared.to.has(field)
+  })
+}

@@ -1,5 +1,5 @@
 // Runs random declarations and releases through both the package and the plain version.
-import leaks { Dataset, Review }
+import leaks { Dataset, Derivation, Review }
 import random { Rng }
 import ./plain { Plain, Relationship }
 
@@ -90,6 +90,15 @@ fn Pair.check(self, recipient: Str, request: [Text], review: Review) {
   expect review.exposed == @plain.exposed(recipient, request).filter(name => not before.has(name))
   expect @plain.exposed(recipient, review.safe) == before
 
+  for name in @names {
+    if before.has(name) or review.exposed.has(name) {
+      derivation = review.derivation(name) else panic("{name} has no derivation")
+      @replay(recipient, if before.has(name) { [] } else { request }, name, derivation)
+    } else {
+      expect review.derivation(name) is none
+    }
+  }
+
   for withheld in review.withheld {
     expect withheld.value == @plain.values[withheld.field]
     expect review.protected.has(withheld.would_expose)
@@ -102,6 +111,28 @@ fn Pair.check(self, recipient: Str, request: [Text], review: Review) {
   expect withheld_names == requested.filter(name => withheld_names.has(name))
   expect review.safe
     == requested.filter(name => not @plain.secrets.has(name) and not withheld_names.has(name))
+}
+
+// Checks that each step is true and is used, and that the last one gives the secret.
+fn Pair.replay(self, recipient: Str, request: [Text], secret: Str, derivation: Derivation) {
+  var known = Set<Text>(), used = Set<Text>()
+  for step in derivation.steps {
+    match step.source {
+      :requested => expect request.has(step.field)
+      :released_to(peer) => {
+        expect @plain.peers(recipient).has(peer) and @plain.releases.has((peer, step.field))
+      }
+      :derived(name, from) => {
+        expect @plain.gives(name, from, step.field) and from.all(field => known.has(field))
+        used.extend(from)
+      }
+    }
+
+    expect known.add(step.field)
+  }
+
+  used.add(secret)
+  expect derivation.steps.last()?.field == secret and used == known
 }
 
 test "every review and approval agrees with the plain version" {

@@ -1,3 +1,6 @@
+// The answer to a request.
+part of leaks
+
 // A field that isn't secret, but is held back.
 pub data Withheld {
   field: Text,
@@ -8,18 +11,25 @@ pub data Withheld {
 
 // What a request would give away, and what can be sent in its place. Every list is in the order
 // that the fields were declared.
-pub data Review {
+pub type Review {
   // The secrets that the recipient can work out without this request. Withholding can't help.
-  already_exposed: List<Text>,
+  pub readonly already_exposed: List<Text>,
   // All the other secrets. They stay hidden if only `safe` is sent.
-  protected: List<Text>,
+  pub readonly protected: List<Text>,
   // The protected secrets that the request would expose if it were sent whole.
-  exposed: List<Text>,
+  pub readonly exposed: List<Text>,
   // Each requested field is in just one of these three.
-  safe: List<Text>,
-  requested_secrets: List<Text>,
-  withheld: List<Withheld>,
+  pub readonly safe: List<Text>,
+  pub readonly requested_secrets: List<Text>,
+  pub readonly withheld: List<Withheld>,
+  derivations: Derivations,
 }
+
+Review is Equal
 
 // Returns the total value of the withheld fields.
 pub fn Review.cost(self) -> i128 { @withheld.sum(withheld => i128(withheld.value)) }
+
+// Shows how a secret in `exposed` or `already_exposed` can be worked out. One that's already
+// exposed is derived from earlier releases alone. Returns none for any other name.
+pub fn Review.derivation(self, secret: Str) -> Derivation? { @derivations.of_secret(secret) }
