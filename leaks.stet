@@ -7,6 +7,7 @@ pub module
 
 part review
 
+import ./choosing/search { propose }
 import ./choosing/selection { select }
 import ./inference/knowledge { Knowledge }
 import ./model/derivation { Derivations }
@@ -18,6 +19,9 @@ pub type Problem = problem.Problem
 pub type Derivation = derivation.Derivation
 pub type Step = derivation.Step
 pub type Source = derivation.Source
+
+// This many steps take about a second.
+pub const default_effort = 100_000_000
 
 // It holds the names of fields, and never their contents. Names are compared exactly.
 pub type Dataset { schema: Schema, history: History }
@@ -65,7 +69,11 @@ pub fn Dataset.released_to(self, recipient: Str) -> List<Text> fails Problem {
 
 // Says what sending these fields to a recipient would expose, and which of them can be sent. It
 // records nothing.
-pub fn Dataset.review(self, recipient: Str, fields: [Text]) -> Review fails Problem {
+//
+// `effort` is roughly how many steps to spend looking for a cheaper set to withhold. With any
+// effort, even 0, the answer is safe and each withheld field is necessary.
+pub fn Dataset.review(self, recipient: Str, fields: [Text], effort: Size = default_effort) -> Review
+    fails Problem {
   receipts = @history.available_to(@history.id_of(recipient))
   requested = @schema.ids_of(fields)
   earlier = @knowledge_from(receipts)
@@ -75,7 +83,8 @@ pub fn Dataset.review(self, recipient: Str, fields: [Text]) -> Review fails Prob
   secrets = @schema.secrets()
   protected = secrets.filter(id => not earlier.is_known[id])
   candidates = requested.filter(id => not @schema.fields[id].is_secret)
-  order = candidates.sorted_by(id => -@schema.fields[id].value)
+  proposal = propose(@schema.fields, earlier, candidates, effort)
+  order = candidates.sorted_by(id => proposal.withheld.has(id))
   selection = select(@schema.fields, earlier, order)
 
   Review {
@@ -89,6 +98,7 @@ pub fn Dataset.review(self, recipient: Str, fields: [Text]) -> Review fails Prob
       value: @schema.fields[refusal.field].value,
       would_expose: @schema.fields[refusal.secret].name,
     }),
+    is_cheapest: proposal.is_cheapest,
     derivations: Derivations.new(@schema, @history, receipts, if_sent),
   }
 }

@@ -22,6 +22,9 @@ pub type Review {
   pub readonly safe: List<Text>,
   pub readonly requested_secrets: List<Text>,
   pub readonly withheld: List<Withheld>,
+  // True if no safe choice costs less. It's false if the search ran out of effort, and then there
+  // may be one.
+  pub readonly is_cheapest: Bool,
   derivations: Derivations,
 }
 

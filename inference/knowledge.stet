@@ -48,7 +48,7 @@ pub fn Knowledge.learn(edit self, given: [Size]) -> List<Size> {
   progress.learned
 }
 
-// Undoes the latest `learn`, given what it returned.
+// Undoes the latest calls of `learn`, given all that they returned.
 pub fn Knowledge.forget(edit self, learned: [Size]) {
   for fact in learned { @unmark(fact) }
 }

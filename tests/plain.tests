@@ -58,3 +58,20 @@ pub fn Plain.gives(self, name: Str, from: [Text], field: Str) -> Bool {
     declared.name == name and Set.of(declared.from) == Set.of(from) and declared.to.has(field)
   })
 }
+
+// Returns the least value that a safe release can withhold, by trying every subset.
+pub fn Plain.least_cost(self, recipient: Str, request: [Text]) -> Int {
+  before = @exposed(recipient, [])
+  optional = @values.keys().filter(field => request.has(field))
+  var least = optional.sum(field => @values[field])
+  for mask in 0..1 << optional.size {
+    var sent = List<Text>(), cost = 0
+    for bit, field in optional {
+      if ((mask >> bit) & 1) == 1 { sent.push(field) } else { cost += @values[field] }
+    }
+
+    if cost < least and @exposed(recipient, sent) == before { least = cost }
+  }
+
+  least
+}

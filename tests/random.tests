@@ -7,9 +7,14 @@ const recipients: List<Text> = ["ann", "bo", "cy", "di"]
 
 type Pair { dataset: Dataset, plain: Plain, names: List<Text>, rng: Rng }
 
-fn Pair.new(seed: Int) -> Pair {
+fn Pair.empty(seed: Int) -> Pair {
   var pair = Pair { dataset: Dataset.new(), plain: Plain {}, names: [], rng: random.new(seed) }
   for name in recipients { pair.dataset.add_recipient(name) }
+  pair
+}
+
+fn Pair.new(seed: Int) -> Pair {
+  var pair = Pair.empty(seed)
   for _ in 0..3 + pair.rng.below(7) { pair.add_field() }
   for _ in 0..pair.rng.below(12) { pair.add_relationship() }
   pair
@@ -23,30 +28,40 @@ fn Pair.some_fields(edit self, least: Int, most: Int) -> List<Text> {
 fn Pair.some_recipient(edit self) -> Text { recipients[@rng.below(recipients.size)] }
 
 fn Pair.add_field(edit self) {
+  if @rng.chance(0.25) { @add_secret() } else { @add_valued_field() }
+}
+
+fn Pair.add_secret(edit self) {
   name = "f{@names.size}"
+  @dataset.add_secret(name)
+  @plain.secrets.push(name)
   @names.push(name)
-  if @rng.chance(0.25) {
-    @dataset.add_secret(name)
-    @plain.secrets.push(name)
-  } else {
-    value = @rng.below(8)
-    @dataset.add_field(name, value)
-    @plain.values[name] = value
-  }
+}
+
+fn Pair.add_valued_field(edit self) {
+  name = "f{@names.size}"
+  value = @rng.below(8)
+  @dataset.add_field(name, value)
+  @plain.values[name] = value
+  @names.push(name)
 }
 
 fn Pair.add_relationship(edit self) {
-  name = "r{@plain.relationships.size}"
   if @rng.chance(0.3) {
+    name = "r{@plain.relationships.size}"
     fields = @some_fields(3, 5)
     @dataset.add_equation(name, fields)
     @plain.add_equation(name, fields)
   } else {
     from = if @rng.chance(0.2) { @some_fields(0, 2) } else { @some_fields(2, 4) }
-    to = @some_fields(1, 2)
-    @dataset.add_relationship(name, from, to)
-    @plain.relationships.push(Relationship { name, from, to })
+    @relate(from, @some_fields(1, 2))
   }
+}
+
+fn Pair.relate(edit self, from: [Text], to: [Text]) {
+  name = "r{@plain.relationships.size}"
+  @dataset.add_relationship(name, from, to)
+  @plain.relationships.push(Relationship { name, from, to })
 }
 
 fn Pair.change_something(edit self) {
@@ -140,9 +155,33 @@ test "every review and approval agrees with the plain version" {
   for _ in 0..8 {
     recipient = pair.some_recipient()
     request = pair.some_fields(0, 24)
+    least_cost = pair.plain.least_cost(recipient, request)
     review = pair.dataset.review(recipient, request)
     pair.check(recipient, request, review)
+    expect review.is_cheapest and review.cost() == least_cost
+    expect pair.dataset.review(recipient, request.reversed()) == review
+
+    hurried = pair.dataset.review(recipient, request, effort: Size(pair.rng.below(200)))
+    pair.check(recipient, request, hurried)
+    expect not hurried.is_cheapest or hurried.cost() == least_cost
+
     if pair.rng.chance(0.2) { pair.approve(recipient, review.safe) }
     pair.change_something()
   }
+}
+
+// The test above has mostly easy choices. Here they're tangled enough to need the search.
+test "the cheapest choice is found among conflicts that overlap" {
+  var pair = Pair.empty(each(0..100))
+  pair.add_secret()
+  for _ in 0..10 { pair.add_valued_field() }
+  request = pair.names[1..].map(name => name)
+  for _ in 0..14 {
+    from = pair.rng.sample(request, Size(2 + pair.rng.below(2)))
+    pair.relate(from, if pair.rng.chance(0.6) { ["f0"] } else { pair.rng.sample(request, 1) })
+  }
+
+  review = pair.dataset.review("ann", request)
+  pair.check("ann", request, review)
+  expect review.is_cheapest and review.cost() == pair.plain.least_cost("ann", request)
 }

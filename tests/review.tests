@@ -54,3 +54,25 @@ test "a dataset with no fields has nothing to review" {
   review = dataset.review("ann", [])
   expect review.safe == [] and review.protected == [] and review.cost() == 0
 }
+
+test "one valuable field is withheld to save many that are worth more together" {
+  var dataset = payroll(), request: List<Text> = ["bonus"]
+  for month in 1..=12 {
+    dataset.add_field("rate {month}", 7)
+    dataset.add_relationship("month {month}", from: ["bonus", "rate {month}"], to: ["salary"])
+    request.push("rate {month}")
+  }
+
+  review = dataset.review("ann", request)
+  expect review.cost() == 8 and review.is_cheapest
+
+  hurried = dataset.review("ann", request, effort: 0)
+  expect hurried.cost() == 84 and not hurried.is_cheapest
+}
+
+test "a field that's worth nothing is still only withheld if it has to be" {
+  var dataset = payroll()
+  for name in ["a", "b", "c"] { dataset.add_field(name, 0) }
+  dataset.add_relationship("pair", from: ["a", "b"], to: ["salary"])
+  expect dataset.review("ann", ["c", "b", "a"]).safe == ["a", "c"]
+}

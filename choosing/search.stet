@@ -1,0 +1,96 @@
+// Looks for the cheapest fields to withhold. Its answer is only a proposal, which `select` then
+// checks field by field, so a mistake here could cost value but couldn't leak a secret.
+//
+// A conflict is a set of candidates that together expose a secret, so one of them has to go. There
+// can be exponentially many, so they're found as they're needed: choose a cheap set that hits the
+// conflicts so far, try releasing all the rest, and note the conflicts that this runs into.
+import ../inference/knowledge { Knowledge }
+import ../model/schema { Field }
+import ./effort { Effort }
+import ./hitting_set
+import ./selection { first_secret }
+
+pub data Proposal { withheld: Set<Size>, is_cheapest: Bool }
+
+pub fn propose(fields: [Field], earlier: Knowledge, candidates: [Size], steps: Int) -> Proposal {
+  var knowledge = copy earlier, effort = Effort { steps_left: steps }
+  unknown = candidates.filter(id => not earlier.is_known[id])
+  search(fields, edit knowledge, unknown, edit effort)
+}
+
+// Here a candidate goes by its position in `candidates`, which is called an item.
+type Search { candidates: Set<Size>, values: List<Int>, conflicts: Set<List<Size>> }
+
+// It leaves the knowledge as it found it.
+fn search(
+  fields: [Field],
+  edit knowledge: Knowledge,
+  candidates: [Size],
+  edit effort: Effort,
+) -> Proposal {
+  // The most valuable come first, so that a trial withholds cheap fields where it has a choice.
+  by_value = candidates.sorted_by(id => -fields[id].value)
+  values = by_value.map(id => fields[id].value)
+  var state = Search { candidates: Set.of(by_value), values, conflicts: Set() }
+  var best = state.trial(fields, edit knowledge, List.filled(values.size, false), edit effort)
+  var is_cheapest = false
+  while not effort.is_spent() {
+    limit = hitting_set.cost_of(best, values)
+    match hitting_set.cheaper_than(limit, state.conflicts.keys(), values, edit effort) {
+      // Either this trial beats the best, or it finds a conflict that the guess missed.
+      :found(guess) => {
+        withheld = state.trial(fields, edit knowledge, guess, edit effort)
+        if hitting_set.cost_of(withheld, values) < limit { best = withheld }
+      }
+      // Any safe answer has to hit these conflicts, so none is cheaper.
+      :impossible => {
+        is_cheapest = true
+        break
+      }
+      :out_of_effort => break
+    }
+  }
+
+  var withheld = Set<Size>()
+  for item, id in by_value {
+    if best[item] { withheld.add(id) }
+  }
+
+  Proposal { withheld, is_cheapest }
+}
+
+// Tries releasing each item, with the guessed ones last, and returns which had to be withheld.
+fn Search.trial(
+  edit self,
+  fields: [Field],
+  edit knowledge: Knowledge,
+  guess: [Bool],
+  edit effort: Effort,
+) -> List<Bool> {
+  var is_withheld = List.filled(guess.size, false), kept = List<Size>()
+  for is_guessed in [false, true] {
+    for item, id in @candidates.keys() {
+      if guess[item] != is_guessed { continue }
+      learned = knowledge.learn([id])
+      effort.spend(1 + learned.sum(fact => 1 + knowledge.rules.users[fact].size))
+      if first_secret(fields, learned) is some(secret) {
+        if not effort.is_spent() { @note_conflict(knowledge, secret, edit effort) }
+        knowledge.forget(learned)
+        is_withheld[item] = true
+      } else {
+        kept.extend(learned)
+      }
+    }
+  }
+
+  knowledge.forget(kept)
+  is_withheld
+}
+
+fn Search.note_conflict(edit self, knowledge: Knowledge, secret: Size, edit effort: Effort) {
+  support = knowledge.support([secret])
+  effort.spend(10 * support.size)
+  given = support.filter(fact => knowledge.rule_for(fact) is none)
+  items = given.filter_map(fact => @candidates.position(fact))
+  @conflicts.put(items.map(item => Size(item)).sorted())
+}
