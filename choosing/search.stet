@@ -6,6 +6,7 @@
 // conflicts so far, try releasing all the rest, and note the conflicts that this runs into.
 import ../inference/knowledge { Knowledge }
 import ../model/schema { Field }
+import ./clusters { clusters }
 import ./effort { Effort }
 import ./hitting_set
 import ./selection { first_secret }
@@ -13,9 +14,21 @@ import ./selection { first_secret }
 pub data Proposal { withheld: Set<Size>, is_cheapest: Bool }
 
 pub fn propose(fields: [Field], earlier: Knowledge, candidates: [Size], steps: Int) -> Proposal {
-  var knowledge = copy earlier, effort = Effort { steps_left: steps }
-  unknown = candidates.filter(id => not earlier.is_known[id])
-  search(fields, edit knowledge, unknown, edit effort)
+  // Each cluster gets an equal share of the steps that are left. Small ones go first, so that the
+  // large ones get what they don't use.
+  smallest_first = clusters(fields, earlier, candidates).sorted_by(cluster => cluster.size)
+  var knowledge = copy earlier, steps_left = steps
+  var proposal = Proposal { withheld: Set(), is_cheapest: true }
+  for done, cluster in smallest_first {
+    share = steps_left / (smallest_first.size - done)
+    var effort = Effort { steps_left: share }
+    found = search(fields, edit knowledge, cluster, edit effort)
+    steps_left -= share - effort.steps_left
+    proposal.withheld.add_all(found.withheld)
+    if not found.is_cheapest { proposal.is_cheapest = false }
+  }
+
+  proposal
 }
 
 // Here a candidate goes by its position in `candidates`, which is called an item.

@@ -76,3 +76,19 @@ test "a field that's worth nothing is still only withheld if it has to be" {
   dataset.add_relationship("pair", from: ["a", "b"], to: ["salary"])
   expect dataset.review("ann", ["c", "b", "a"]).safe == ["a", "c"]
 }
+
+// In each triangle, any two fields expose the secret, so only the most valuable can be sent.
+test "hundreds of separate leaks are each stopped at the least cost" {
+  var dataset = payroll(), request = List<Text>()
+  for n in 0..300 {
+    dataset.add_secret("secret {n}")
+    for side in 0..3 { dataset.add_field("{n}.{side}", 4 + side) }
+    for side in 0..3 {
+      dataset.add_relationship("pair", ["{n}.{side}", "{n}.{(side + 1) % 3}"], ["secret {n}"])
+      request.push("{n}.{side}")
+    }
+  }
+
+  review = dataset.review("ann", request)
+  expect review.cost() == 300 * (4 + 5) and review.is_cheapest
+}

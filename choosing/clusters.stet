@@ -1,0 +1,46 @@
+// Splits the candidates into clusters that can be decided apart, since no chain to a secret uses
+// fields from two of them. A hundred small searches are far quicker than one that combines them.
+import graph { UnionFind }
+import ../inference/knowledge { Knowledge }
+import ../model/schema { Field }
+
+// A candidate that's already known, or that's on no chain to a secret, is in no cluster.
+pub fn clusters(fields: [Field], earlier: Knowledge, candidates: [Size]) -> List<List<Size>> {
+  var if_sent = copy earlier
+  learned = if_sent.learn(candidates)
+
+  // A chain only matters as far as its first new secret, so a secret is never a link in one.
+  is_link = List.filled_by(fields.size, id => {
+    if_sent.is_known[id] and not earlier.is_known[id] and not fields[id].is_secret
+  })
+
+  rules = earlier.rules.all
+  var makers = List.filled(fields.size, List<Size>())
+  for id, rule in rules {
+    if rule.inputs.count(input => is_link[input] or earlier.is_known[input]) < rule.needed {
+      continue
+    }
+
+    for output in rule.outputs { makers[output].push(id) }
+  }
+
+  // This walks back from the secrets, and joins each rule to the fields that it meets. Rules are
+  // numbered after the fields.
+  var relevant = Set.of(learned.filter(id => fields[id].is_secret)), next = 0
+  var visited_rules = Set<Size>(), joined = UnionFind.new()
+  while next < relevant.size {
+    field = copy relevant.key_at(next)
+    next += 1
+    for id in makers[field] {
+      _ = joined.union(field, fields.size + id)
+      if not visited_rules.add(id) { continue }
+      for input in rules[id].inputs.filter(input => is_link[input]) {
+        _ = joined.union(input, fields.size + id)
+        relevant.add(input)
+      }
+    }
+  }
+
+  labels = joined.labels(fields.size)
+  candidates.filter(id => relevant.has(id)).group_by(id => labels[id]).values()
+}
