@@ -20,7 +20,7 @@ pub type Derivation = derivation.Derivation
 pub type Step = derivation.Step
 pub type Source = derivation.Source
 
-// This many steps take about a second.
+// This many steps usually take less than a second.
 pub const default_effort = 100_000_000
 
 // It holds the names of fields, and never their contents. Names are compared exactly.
