@@ -2,7 +2,9 @@
 //
 // Each rule counts its known inputs, so learning costs time only for the facts that are new and
 // the rules that use them. It can be undone as cheaply, which lets a caller try facts one by one.
-import ./rules { Rules }
+part proofs/knowledge
+
+import ./rules { Rules, are_in, count_in, is_subset, times_in }
 
 pub type Knowledge {
   pub readonly rules: read Rules,
@@ -14,6 +16,8 @@ pub type Knowledge {
   // Counts the facts that were ever learned, which puts them in order.
   clock: Int,
 }
+  claim @is_known.size == @rules.users.size and @known_inputs.size == @rules.all.size
+  claim every id, rule in @rules.all { @known_inputs[id] == count_in(rule.inputs, @is_known) }
 
 // The rule is none for a fact that was given.
 type Origin { rule: Size? = none, time: Int = 0 }
@@ -23,6 +27,8 @@ type Progress { learned: List<Size> = [], ready: List<Size> = [] }
 
 // Starts with just the facts that follow from nothing.
 pub fn Knowledge.new(rules: Rules) -> Knowledge {
+  claim identical(result.rules, rules) and result.is_closure_of([])
+
   var knowledge = Knowledge {
     rules,
     is_known: List.filled(rules.fact_count(), false),
@@ -33,6 +39,12 @@ pub fn Knowledge.new(rules: Rules) -> Knowledge {
 
   var progress = Progress {}
   for id, rule in rules.all {
+    invariant progress.learned.is_empty()
+    invariant every ready in progress.ready { ready < id and rules.all[ready].needed == 0 }
+    invariant every done in 0..id {
+      if rules.all[done].needed == 0 { progress.ready.has(done) }
+    }
+
     if rule.needed == 0 { progress.ready.push(id) }
   }
 
@@ -42,15 +54,35 @@ pub fn Knowledge.new(rules: Rules) -> Knowledge {
 
 // Learns the given facts and all that follows, and returns those that weren't known before.
 pub fn Knowledge.learn(edit self, given: [Size]) -> List<Size> {
+  claim identical(@rules, old @rules)
+  claim if (old self).is_settled() {
+    @is_settled()
+      and are_in(given, @is_known)
+      and @is_implied_by(old @is_known, given)
+      and adds_just(old @is_known, result, @is_known)
+  }
+
   var progress = Progress {}
-  for fact in given { @mark(fact, none, edit progress) }
+  @mark_all(given, none, edit progress)
   @apply_ready_rules(edit progress)
   progress.learned
 }
 
 // Undoes the latest calls of `learn`, given all that they returned.
 pub fn Knowledge.forget(edit self, learned: [Size]) {
-  for fact in learned { @unmark(fact) }
+  claim identical(@rules, old @rules)
+  claim every fact in 0..@is_known.size {
+    @is_known[fact] == ((old @is_known)[fact] and not learned.has(fact))
+  }
+
+  for at, fact in learned {
+    invariant identical(@rules, old @rules)
+    invariant every other in 0..@is_known.size {
+      @is_known[other] == ((old @is_known)[other] and not learned[..at].has(other))
+    }
+
+    @unmark(fact)
+  }
 }
 
 // Returns the rule that gave a known fact, or none if it was given.
@@ -75,28 +107,117 @@ pub fn Knowledge.support(self, goals: [Size]) -> List<Size> {
 }
 
 fn Knowledge.apply_ready_rules(edit self, edit progress: Progress) {
+  spec was_tracked = (old self).is_tracked_by(old progress.ready)
+
+  claim @extends(old self, old progress.learned, progress.learned)
+  claim if was_tracked { @is_settled() and @is_implied_by(old @is_known, []) }
+
   var next = 0
   while next < progress.ready.size {
+    invariant @extends(old self, old progress.learned, progress.learned)
+    invariant 0 <= next <= progress.ready.size
+    invariant if was_tracked {
+      @is_tracked_by(progress.ready) and @is_implied_by(old @is_known, [])
+    }
+
+    invariant if was_tracked {
+      every done in 0..next { are_in(@rules.all[progress.ready[done]].outputs, @is_known) }
+    }
+
     id = progress.ready[next]
-    for fact in @rules.all[id].outputs { @mark(fact, id, edit progress) }
+    prove every set: List<Bool> {
+      if was_tracked and @rules.is_closed(set) and is_subset(@is_known, set) {
+        are_in(@rules.all[id].outputs, set)
+      }
+    } by {
+      count_grows(@rules.all[id].inputs, @is_known, set)
+    }
+
+    @mark_all(@rules.all[id].outputs, id, edit progress)
     next += 1
   }
 }
 
-fn Knowledge.mark(edit self, fact: Size, rule: Size?, edit progress: Progress) {
-  if @is_known[fact] { return }
-  @is_known[fact] = true
-  @origins[fact] = Origin { rule, time: @clock }
-  @clock += 1
-  progress.learned.push(fact)
-  for id in @rules.users[fact] {
-    @known_inputs[id] += 1
-    if @known_inputs[id] == @rules.all[id].needed { progress.ready.push(id) }
+fn Knowledge.mark_all(edit self, facts: [Size], rule: Size?, edit progress: Progress) {
+  claim @extends(old self, old progress.learned, progress.learned)
+  claim are_in(facts, @is_known) and @is_implied_by(old @is_known, facts)
+  claim @keeps_track(old self, old progress.ready, progress.ready)
+
+  for at, fact in facts {
+    invariant @extends(old self, old progress.learned, progress.learned)
+    invariant are_in(facts[..at], @is_known) and @is_implied_by(old @is_known, facts)
+    invariant @keeps_track(old self, old progress.ready, progress.ready)
+
+    if @is_known[fact] { continue }
+    @mark(fact, rule, edit progress.ready)
+    progress.learned.push(fact)
   }
 }
 
+fn Knowledge.mark(edit self, fact: Size, rule: Size?, edit ready: List<Size>) {
+  require not @is_known[fact]
+  claim identical(@rules, old @rules) and @is_known == (old @is_known).with_item_at(fact, true)
+  claim @keeps_track(old self, old ready, ready)
+
+  @is_known[fact] = true
+  @origins[fact] = Origin { rule, time: @clock }
+  @clock += 1
+  users = @rules.users[fact]
+  for at, id in users {
+    invariant @known_inputs.size == @rules.all.size
+    invariant every other, count in @known_inputs {
+      count == (old @known_inputs)[other] + times_in(users[..at], other)
+    }
+
+    invariant @keeps_track(old self, old ready, ready)
+
+    @known_inputs[id] += 1
+    if @known_inputs[id] == @rules.all[id].needed { ready.push(id) }
+  }
+
+  proof counts_after_adding(@rules, old @is_known, fact)
+}
+
 fn Knowledge.unmark(edit self, fact: Size) {
+  require fact < @is_known.size
+  claim identical(@rules, old @rules) and @is_known == (old @is_known).with_item_at(fact, false)
+
   if not @is_known[fact] { return }
   @is_known[fact] = false
-  for id in @rules.users[fact] { @known_inputs[id] -= 1 }
+  users = @rules.users[fact]
+  for at, id in users {
+    invariant @known_inputs.size == @rules.all.size
+    invariant every other, count in @known_inputs {
+      count == (old @known_inputs)[other] - times_in(users[..at], other)
+    }
+
+    @known_inputs[id] -= 1
+  }
+
+  prove @is_known.with_item_at(fact, true) == old @is_known
+  proof counts_after_adding(@rules, @is_known, fact)
+}
+
+// No rule would add anything to what's known.
+pub spec fn Knowledge.is_settled(self) -> Bool { @rules.is_closed(@is_known) }
+
+// What's known is exactly what follows from the given facts.
+pub spec fn Knowledge.is_closure_of(self, given: [Size]) -> Bool {
+  @is_settled() and are_in(given, @is_known) and @is_implied_by([], given)
+}
+
+// All that's known follows from a set of facts together with the given ones.
+pub spec fn Knowledge.is_implied_by(self, start: [Bool], given: [Size]) -> Bool {
+  every set: List<Bool> {
+    if @rules.is_closed(set) and is_subset(start, set) and are_in(given, set) {
+      is_subset(@is_known, set)
+    }
+  }
+}
+
+// `after` is `before` with some facts that it didn't have.
+pub spec fn adds_just(before: [Bool], added: [Size], after: [Bool]) -> Bool {
+  before.size == after.size
+    and (every fact in added { fact < after.size and after[fact] and not before[fact] })
+    and every fact in 0..after.size { after[fact] == before[fact] or added.has(fact) }
 }

@@ -11,12 +11,21 @@ pub type Rules {
   // For each fact, the rules that have it as an input.
   pub readonly users: List<List<Size>>,
 }
+  claim every rule in @all {
+    are_below(rule.inputs, @users.size) and are_below(rule.outputs, @users.size)
+  }
+  claim every ids in @users { are_below(ids, @all.size) }
+  claim every fact, ids in @users {
+    every id, rule in @all { times_in(ids, id) == times_in(rule.inputs, fact) }
+  }
 
 pub fn Rules.new() -> Rules { Rules { all: [], users: [] } }
 
 pub fn Rules.fact_count(self) -> Size { @users.size }
 
 pub fn Rules.add_fact(edit self) -> Size {
+  claim result == old @users.size and @users.size == result + 1 and @all == old @all
+
   @users.push([])
   @users.size - 1
 }
@@ -24,7 +33,55 @@ pub fn Rules.add_fact(edit self) -> Size {
 pub fn Rules.add(edit self, take rule: Rule) {
   require rule.inputs.all(fact => fact < @users.size)
   require rule.outputs.all(fact => fact < @users.size)
+  claim @all == old @all + [old rule] and @users.size == old @users.size
 
-  for fact in rule.inputs { @users[fact].push(@all.size) }
+  for at, fact in rule.inputs {
+    invariant @users.size == old @users.size
+    invariant every ids in @users { are_below(ids, @all.size + 1) }
+    invariant every input, ids in @users {
+      times_in(ids, @all.size) == times_in(rule.inputs[..at], input)
+        and every id, earlier in @all { times_in(ids, id) == times_in(earlier.inputs, input) }
+    }
+
+    @users[fact].push(@all.size)
+  }
+
   @all.push(rule)
 }
+
+// The rest of this file says what the rules mean, for claims. There a set of facts is a list with a
+// Bool for each.
+
+// A fact follows from the given ones if it's in every set that has them and that no rule leads out
+// of. That covers chains of any length.
+pub spec fn Rules.follows(self, given: [Size], fact: Int) -> Bool {
+  every set: List<Bool> {
+    if @is_closed(set) and are_in(given, set) { is_in(fact, set) }
+  }
+}
+
+pub spec fn Rules.is_closed(self, set: [Bool]) -> Bool {
+  every rule in @all {
+    if count_in(rule.inputs, set) >= rule.needed { are_in(rule.outputs, set) }
+  }
+}
+
+pub spec fn is_in(fact: Int, set: [Bool]) -> Bool { 0 <= fact < set.size and set[fact] }
+
+pub spec fn are_in(facts: [Size], set: [Bool]) -> Bool {
+  every fact in facts { is_in(fact, set) }
+}
+
+pub spec fn count_in(facts: [Size], set: [Bool]) -> Int { facts.count(fact => is_in(fact, set)) }
+
+pub spec fn is_subset(small: [Bool], large: [Bool]) -> Bool {
+  every fact in 0..small.size {
+    if small[fact] { is_in(fact, large) }
+  }
+}
+
+pub spec fn are_below(ids: [Size], limit: Int) -> Bool {
+  every id in ids { id < limit }
+}
+
+pub spec fn times_in(ids: [Size], id: Int) -> Int { ids.count(each => each == id) }

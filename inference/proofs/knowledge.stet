@@ -1,0 +1,47 @@
+// What holds partway through learning, and some lemmas about counts.
+part of knowledge
+
+// The rules are the same, nothing was forgotten, and each new fact was added to the learned ones.
+spec fn Knowledge.extends(self, before: Knowledge, had_learned: [Size], learned: [Size]) -> Bool {
+  identical(@rules, before.rules)
+    and is_subset(before.is_known, @is_known)
+    and every start: List<Bool> {
+      if adds_just(start, had_learned, before.is_known) { adds_just(start, learned, @is_known) }
+    }
+}
+
+// Each ready rule has enough inputs, and any other rule that does has nothing left to add.
+spec fn Knowledge.is_tracked_by(self, ready: [Size]) -> Bool {
+  @known_inputs.size == @rules.all.size
+    and (every id in ready {
+      id < @rules.all.size and @known_inputs[id] >= @rules.all[id].needed
+    })
+    and every id, rule in @rules.all {
+      if @known_inputs[id] >= rule.needed { ready.has(id) or are_in(rule.outputs, @is_known) }
+    }
+}
+
+spec fn Knowledge.keeps_track(self, before: Knowledge, was_ready: [Size], ready: [Size]) -> Bool {
+  was_ready.is_prefix_of(ready) and if before.is_tracked_by(was_ready) { @is_tracked_by(ready) }
+}
+
+proof fn count_grows(facts: [Size], small: [Bool], large: [Bool]) {
+  require is_subset(small, large)
+  claim count_in(facts, small) <= count_in(facts, large)
+}
+
+proof fn count_after_adding(facts: [Size], set: [Bool], fact: Int) {
+  require 0 <= fact < set.size and not set[fact]
+  claim count_in(facts, set.with_item_at(fact, true))
+    == count_in(facts, set) + times_in(facts, fact)
+}
+
+proof fn counts_after_adding(rules: Rules, set: [Bool], fact: Int) {
+  require 0 <= fact < set.size and not set[fact]
+  claim every rule in rules.all {
+    count_in(rule.inputs, set.with_item_at(fact, true))
+      == count_in(rule.inputs, set) + times_in(rule.inputs, fact)
+  } by {
+    count_after_adding(rule.inputs, set, fact)
+  }
+}
