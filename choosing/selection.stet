@@ -3,6 +3,7 @@
 // The order only affects the cost. In any order, the fields that are kept reveal no secret, and
 // each of the others would.
 import ../inference/knowledge { Knowledge }
+import ../inference/rules { are_in, is_in, is_subset }
 import ../model/schema { Field }
 
 // A field that's withheld, and a secret that it would expose.
@@ -12,12 +13,34 @@ pub data Refusal { field: Size, secret: Size }
 pub data Selection { kept: List<Size>, refusals: List<Refusal> }
 
 // Keeps each candidate that reveals no new secret beside what's known and what was kept before it.
-pub fn select(fields: [Field], take earlier: Knowledge, candidates: [Size]) -> Selection {
-  var knowledge = earlier, kept = List<Size>(), refusals = List<Refusal>()
-  for field in candidates {
+pub fn select(fields: [Field], earlier: Knowledge, candidates: [Size]) -> Selection {
+  proved require earlier.is_settled()
+
+  // What's kept leads to no new secret.
+  claim every id, field in fields {
+    if field.is_secret and earlier.leads_to(result.kept, id) { is_in(id, earlier.is_known) }
+  }
+
+  claim every refusal in result.refusals { is_justified(refusal, fields, earlier, result.kept) }
+  claim accounts_for(result.kept, result.refusals, candidates)
+
+  var knowledge = copy earlier, kept = List<Size>(), refusals = List<Refusal>()
+  for at, field in candidates {
+    invariant identical(knowledge.rules, earlier.rules) and knowledge.is_settled()
+    invariant is_subset(earlier.is_known, knowledge.is_known) and are_in(kept, knowledge.is_known)
+    invariant knowledge.is_implied_by(earlier.is_known, kept)
+    invariant every id, each in fields {
+      if each.is_secret and is_in(id, knowledge.is_known) { is_in(id, earlier.is_known) }
+    }
+
+    invariant every refusal in refusals { is_justified(refusal, fields, earlier, kept) }
+    invariant accounts_for(kept, refusals, candidates[..at])
+
+    spec before = knowledge.is_known
     learned = knowledge.learn([field])
     if first_secret(fields, learned) is some(secret) {
       knowledge.forget(learned)
+      prove knowledge.is_known == before
       refusals.push(Refusal { field, secret })
     } else {
       kept.push(field)
@@ -30,5 +53,39 @@ pub fn select(fields: [Field], take earlier: Knowledge, candidates: [Size]) -> S
 }
 
 pub fn first_secret(fields: [Field], ids: [Size]) -> Size? {
+  claim if result is some(id) { ids.has(id) and id < fields.size and fields[id].is_secret }
+  claim if result is none {
+    every id in ids { id < fields.size and not fields[id].is_secret }
+  }
+
   ids.first_where(id => fields[id].is_secret)
+}
+
+// Adding the refused field to the kept ones leads to a secret that wasn't known.
+pub spec fn is_justified(
+  refusal: Refusal,
+  fields: [Field],
+  earlier: Knowledge,
+  kept: [Size],
+) -> Bool {
+  refusal.secret < fields.size
+    and fields[refusal.secret].is_secret
+    and not is_in(refusal.secret, earlier.is_known)
+    and every set: List<Bool> {
+      if earlier.rules.is_closed(set)
+          and is_subset(earlier.is_known, set)
+          and are_in(kept, set)
+          and is_in(refusal.field, set) {
+        is_in(refusal.secret, set)
+      }
+    }
+}
+
+// Each candidate is kept or refused, and nothing else is.
+pub spec fn accounts_for(kept: [Size], refusals: [Refusal], candidates: [Size]) -> Bool {
+  (every id in kept { candidates.has(id) })
+    and (every refusal in refusals { candidates.has(refusal.field) })
+    and every id in candidates {
+      kept.has(id) or any refusal in refusals { refusal.field == id }
+    }
 }

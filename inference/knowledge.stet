@@ -4,7 +4,7 @@
 // the rules that use them. It can be undone as cheaply, which lets a caller try facts one by one.
 part proofs/knowledge
 
-import ./rules { Rules, are_in, count_in, is_subset, times_in }
+import ./rules { Rules, are_in, count_in, is_in, is_subset, times_in }
 
 pub type Knowledge {
   pub readonly rules: read Rules,
@@ -211,6 +211,15 @@ pub spec fn Knowledge.is_implied_by(self, start: [Bool], given: [Size]) -> Bool 
   every set: List<Bool> {
     if @rules.is_closed(set) and is_subset(start, set) and are_in(given, set) {
       is_subset(@is_known, set)
+    }
+  }
+}
+
+// The fact follows from what's known together with the given facts.
+pub spec fn Knowledge.leads_to(self, given: [Size], fact: Int) -> Bool {
+  every set: List<Bool> {
+    if @rules.is_closed(set) and is_subset(@is_known, set) and are_in(given, set) {
+      is_in(fact, set)
     }
   }
 }

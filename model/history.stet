@@ -14,6 +14,12 @@ pub type History {
   pub readonly sharing: Rules,
   ids: Map<Text, Size>,
 }
+  claim @sharing.users.size == @recipients.size
+  claim every group in @sharing.all { group.needed == 1 }
+  claim every name, id in @ids { id < @recipients.size and @recipients[id].name == name }
+  claim every id, recipient in @recipients {
+    @ids.get(recipient.name) is some(found) and found == id
+  }
 
 pub fn History.new() -> History { History { recipients: [], sharing: Rules.new(), ids: Map() } }
 
@@ -33,15 +39,55 @@ pub fn History.id_of(self, name: Str) -> Size fails Problem {
 }
 
 pub fn History.record(edit self, recipient: Size, fields: [Size]) {
+  claim identical(@sharing, old @sharing) and @recipients.size == old @recipients.size
+  claim every id, each in @recipients {
+    each.name == (old @recipients)[id].name and every field: Size {
+      each.received.has(field)
+        == ((old @recipients)[id].received.has(field) or (id == recipient and fields.has(field)))
+    }
+  }
+
   @recipients[recipient].received.extend(fields)
 }
 
 // Returns what was given to a recipient, and then to everyone that groups link them to.
 pub fn History.available_to(self, recipient: Size) -> List<Receipt> {
-  var reached = Knowledge.new(@sharing), receipts = List<Receipt>()
-  for peer in reached.learn([recipient]) {
-    for field in @recipients[peer].received { receipts.push(Receipt { field, recipient: peer }) }
+  claim every field: Size {
+    (any receipt in result { receipt.field == field }) == @is_available(recipient, field)
+  }
+
+  peers = @peers_of(recipient)
+  var receipts = List<Receipt>()
+  for at, peer in peers {
+    invariant every receipt in receipts { @is_available(recipient, receipt.field) }
+    invariant every done in peers[..at] {
+      every field in @recipients[done].received {
+        any receipt in receipts { receipt.field == field }
+      }
+    }
+
+    spec before = receipts
+    fields = @recipients[peer].received.keys()
+    receipts.append(fields.map(field => Receipt { field, recipient: peer }))
+    prove every i, field in fields { receipts[before.size + i].field == field }
   }
 
   receipts
+}
+
+fn History.peers_of(self, recipient: Size) -> List<Size> {
+  claim every peer in result { peer < @recipients.size }
+  claim every peer in 0..@recipients.size {
+    result.has(peer) == @sharing.follows([recipient], peer)
+  }
+
+  var reached = Knowledge.new(@sharing)
+  reached.learn([recipient])
+}
+
+// The field was given to this recipient, or to one that a chain of groups links them to.
+pub spec fn History.is_available(self, recipient: Size, field: Size) -> Bool {
+  any id, peer in @recipients {
+    @sharing.follows([recipient], id) and peer.received.has(field)
+  }
 }

@@ -13,6 +13,9 @@ pub type Schema {
   pub readonly rule_names: List<Text>,
   ids: Map<Text, Size>,
 }
+  claim @rules.users.size == @fields.size
+  claim every id, field in @fields { @ids.get(field.name) is some(found) and found == id }
+  claim every name, id in @ids { id < @fields.size and @fields[id].name == name }
 
 pub fn Schema.new() -> Schema {
   Schema { fields: [], rules: Rules.new(), rule_names: [], ids: Map() }
@@ -44,6 +47,9 @@ fn Schema.add_rule(edit self, name: Str, take rule: Rule) fails Problem {
 // Returns each id once, in the order of declaration, so that no answer depends on how the caller
 // ordered or repeated the names.
 pub fn Schema.ids_of(self, names: [Text]) -> List<Size> fails Problem {
+  claim if succeeds { @agree(names, result) }
+  claim fails == names.any(name => not @declares(name))
+
   var ids = List<Size>()
   for name in names { ids.push(@ids.get(name) else fail :unknown_field(name)) }
   ids.sort()
@@ -51,13 +57,29 @@ pub fn Schema.ids_of(self, names: [Text]) -> List<Size> fails Problem {
   ids
 }
 
-pub fn Schema.names_of(self, ids: [Size]) -> List<Text> { ids.map(id => @fields[id].name) }
+pub fn Schema.names_of(self, ids: [Size]) -> List<Text> {
+  claim @agree(result, ids)
+
+  ids.map(id => @fields[id].name)
+}
 
 pub fn Schema.secrets(self) -> List<Size> {
+  claim every id in result { id < @fields.size }
+  claim every id, field in @fields { result.has(id) == field.is_secret }
+
   var secrets = List<Size>()
   for id, field in @fields {
     if field.is_secret { secrets.push(id) }
   }
 
   secrets
+}
+
+pub spec fn Schema.declares(self, name: Text) -> Bool { @ids.has(name) }
+
+// The names and the ids stand for the same declared fields.
+pub spec fn Schema.agree(self, names: [Text], ids: [Size]) -> Bool {
+  (every name in names { @declares(name) })
+    and (every id in ids { id < @fields.size })
+    and every id, field in @fields { names.has(field.name) == ids.has(id) }
 }
