@@ -5,13 +5,14 @@
 
 pub module
 
-part review
+part review, meaning, proofs/leaks
 
 import ./choosing/search { propose }
-import ./choosing/selection { select }
+import ./choosing/selection { Refusal, Selection, accounts_for, is_justified, select }
 import ./inference/knowledge { Knowledge }
+import ./inference/rules { are_in, is_in, is_subset }
 import ./model/derivation { Derivations }
-import ./model/history { History, Receipt }
+import ./model/history { History }
 import ./model/problem
 import ./model/schema { Field, Schema }
 
@@ -58,6 +59,13 @@ pub fn Dataset.add_group(edit self, members: [Text]) fails Problem { @history.ad
 
 // Records a release that has already happened, whatever it exposed. For a new one, use `approve`.
 pub fn Dataset.record(edit self, recipient: Str, fields: [Text]) fails Problem {
+  claim succeeds == (old self).declares(recipient, fields)
+  claim if succeeds {
+    @remembers(old self, (old self).history.id_of(recipient), fields)
+  } else {
+    identical(self, old self)
+  }
+
   @history.record(@history.id_of(recipient), @schema.ids_of(fields))
 }
 
@@ -74,32 +82,61 @@ pub fn Dataset.released_to(self, recipient: Str) -> List<Text> fails Problem {
 // effort, even 0, the answer is safe and each withheld field is necessary.
 pub fn Dataset.review(self, recipient: Str, fields: [Text], effort: Size = default_effort) -> Review
     fails Problem {
-  receipts = @history.available_to(@history.id_of(recipient))
-  requested = @schema.ids_of(fields)
-  earlier = @knowledge_from(receipts)
-  var if_sent = copy earlier
-  _ = if_sent.learn(requested)
+  spec asker = @history.id_of(recipient)
 
-  secrets = @schema.secrets()
-  protected = secrets.filter(id => not earlier.is_known[id])
+  claim fails == not @declares(recipient, fields)
+  claim if succeeds { @is_safe(asker, result.safe) }
+  claim if succeeds { @are_necessary(asker, result.safe, result.withheld) }
+  claim if succeeds { @sorts_secrets(asker, fields, result) }
+  claim if succeeds {
+    @covers_request(fields, result.safe, result.requested_secrets, result.withheld)
+  }
+
+  reader = @history.id_of(recipient)
+  requested = @schema.ids_of(fields)
+  earlier = @knowledge_of(reader)
+  if_sent = earlier.extended(requested)
+  proof same_meaning(self, reader, earlier, [], [])
+  proof same_meaning(self, reader, earlier, fields, requested)
+
   candidates = requested.filter(id => not @schema.fields[id].is_secret)
   proposal = propose(@schema.fields, earlier, candidates, effort)
   order = candidates.sorted_by(id => proposal.withheld.has(id))
   selection = select(@schema.fields, earlier, order)
+  safe = @schema.names_of(selection.kept)
+  withheld = selection.refusals.map(refusal => @describe(refusal))
+  requested_secrets = @schema.names_of(requested.filter(id => @schema.fields[id].is_secret))
+  proof same_meaning(self, reader, earlier, safe, selection.kept)
+  prove every i, refusal in selection.refusals { @is_necessary(reader, safe, withheld[i]) } by {
+    justified_is_necessary(self, reader, earlier, safe, selection.kept, refusal, withheld[i])
+  }
 
+  prove every id, field in @schema.fields {
+    order.has(id) == (fields.has(field.name) and not field.is_secret)
+  }
+
+  proof names_cover(self, order, selection, safe, withheld)
+
+  secrets = @schema.secrets()
+  protected = secrets.filter(id => not earlier.is_known[id])
   Review {
     already_exposed: @schema.names_of(secrets.filter(id => earlier.is_known[id])),
     protected: @schema.names_of(protected),
     exposed: @schema.names_of(protected.filter(id => if_sent.is_known[id])),
-    safe: @schema.names_of(selection.kept),
-    requested_secrets: @schema.names_of(requested.filter(id => @schema.fields[id].is_secret)),
-    withheld: selection.refusals.map(refusal => Withheld {
-      field: @schema.fields[refusal.field].name,
-      value: @schema.fields[refusal.field].value,
-      would_expose: @schema.fields[refusal.secret].name,
-    }),
+    safe,
+    requested_secrets,
+    withheld,
     is_cheapest: proposal.is_cheapest,
-    derivations: Derivations.new(@schema, @history, receipts, if_sent),
+    derivations: Derivations.new(@schema, @history, reader, if_sent),
+  }
+}
+
+fn Dataset.describe(self, refusal: Refusal) -> Withheld {
+  field = @schema.fields[refusal.field]
+  Withheld {
+    field: field.name,
+    value: field.value,
+    would_expose: @schema.fields[refusal.secret].name,
   }
 }
 
@@ -107,6 +144,11 @@ pub fn Dataset.review(self, recipient: Str, fields: [Text], effort: Size = defau
 // would give away one that's still protected. Call it just before you send them, since a review
 // doesn't cover what has been released or declared after it.
 pub fn Dataset.approve(edit self, recipient: Str, fields: [Text]) fails Problem {
+  spec reader = (old self).history.id_of(recipient)
+
+  claim succeeds == ((old self).declares(recipient, fields) and (old self).is_safe(reader, fields))
+  claim if succeeds { @remembers(old self, reader, fields) } else { identical(self, old self) }
+
   id = @history.id_of(recipient)
   requested = @schema.ids_of(fields)
   revealed = @secrets_revealed(id, requested)
@@ -115,15 +157,36 @@ pub fn Dataset.approve(edit self, recipient: Str, fields: [Text]) fails Problem 
 }
 
 fn Dataset.secrets_revealed(self, recipient: Size, requested: [Size]) -> List<Size> {
-  var knowledge = @knowledge_from(@history.available_to(recipient))
-  revealed = Set.of(requested + knowledge.learn(requested))
-  @schema.secrets().filter(secret => revealed.has(secret))
+  claim every names: List<Text> {
+    if @schema.agree(names, requested) { result.is_empty() == @is_safe(recipient, names) }
+  }
+
+  earlier = @knowledge_of(recipient)
+  if_sent = earlier.extended(requested)
+  proof same_meaning(self, recipient, earlier, [], [])
+  prove every names: List<Text> {
+    if @schema.agree(names, requested) {
+      every id in 0..@schema.fields.size {
+        @can_work_out(recipient, names, id) == if_sent.is_known[id]
+      }
+    }
+  } by {
+    same_meaning(self, recipient, earlier, names, requested)
+  }
+
+  asked_for = Set.of(requested)
+  @schema.secrets().filter(id => {
+    if earlier.is_known[id] { asked_for.has(id) } else { if_sent.is_known[id] }
+  })
 }
 
-fn Dataset.knowledge_from(self, receipts: [Receipt]) -> Knowledge {
-  from self
+// Returns what a recipient can work out from earlier releases.
+fn Dataset.knowledge_of(self, recipient: Size) -> Knowledge {
+  claim @is_knowledge_of(result, recipient)
 
+  fields = @history.available_to(recipient).map(receipt => receipt.field)
+  prove every id: Size { fields.has(id) == @history.is_available(recipient, id) }
   var knowledge = Knowledge.new(@schema.rules)
-  _ = knowledge.learn(receipts.map(receipt => receipt.field))
+  _ = knowledge.learn(fields)
   knowledge
 }

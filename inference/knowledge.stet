@@ -68,6 +68,18 @@ pub fn Knowledge.learn(edit self, given: [Size]) -> List<Size> {
   progress.learned
 }
 
+// Returns a copy that has also learned the given facts.
+pub fn Knowledge.extended(self, given: [Size]) -> Knowledge {
+  from self
+  proved require @is_settled()
+  claim every fact in 0..result.is_known.size { result.is_known[fact] == @leads_to(given, fact) }
+  claim result.is_known.size == @is_known.size
+
+  var knowledge = copy self
+  _ = knowledge.learn(given)
+  knowledge
+}
+
 // Undoes the latest calls of `learn`, given all that they returned.
 pub fn Knowledge.forget(edit self, learned: [Size]) {
   claim identical(@rules, old @rules)

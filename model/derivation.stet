@@ -1,6 +1,6 @@
 // Explains, by name, how secrets can be worked out.
 import ../inference/knowledge { Knowledge }
-import ./history { History, Receipt }
+import ./history { History }
 import ./schema { Schema }
 
 pub type Source =
@@ -40,12 +40,14 @@ Derivations is Equal
 pub fn Derivations.new(
   schema: Schema,
   history: History,
-  receipts: [Receipt],
+  recipient: Size,
   knowledge: Knowledge,
 ) -> Derivations {
   // The first receipt wins, since the recipient's own come before their peers'.
   var holders = Map<Size, Size>()
-  for receipt in receipts { _ = holders.get_or_insert(receipt.field, receipt.recipient) }
+  for receipt in history.available_to(recipient) {
+    _ = holders.get_or_insert(receipt.field, receipt.recipient)
+  }
 
   secrets = schema.secrets().filter(id => knowledge.is_known[id])
   var sources = Map<Text, Source>()

@@ -35,6 +35,11 @@ pub fn History.add_group(edit self, members: [Text]) fails Problem {
 }
 
 pub fn History.id_of(self, name: Str) -> Size fails Problem {
+  claim succeeds == @declares(name)
+  claim if succeeds {
+    result < @recipients.size and @recipients[result].name == name
+  }
+
   @ids.get(name) else fail :unknown_recipient(name)
 }
 
@@ -84,6 +89,8 @@ fn History.peers_of(self, recipient: Size) -> List<Size> {
   var reached = Knowledge.new(@sharing)
   reached.learn([recipient])
 }
+
+pub spec fn History.declares(self, name: Str) -> Bool { @ids.has(name) }
 
 // The field was given to this recipient, or to one that a chain of groups links them to.
 pub spec fn History.is_available(self, recipient: Size, field: Size) -> Bool {

@@ -1,0 +1,95 @@
+// The terms that the package's claims are written in. None of this is compiled.
+part of leaks
+
+// Some chain of relationships gives the field, from what's available to the recipient and what's
+// sent. That is, it's in every set that has those fields and that no relationship leads out of.
+spec fn Dataset.can_work_out(self, recipient: Size, sent: [Text], field: Int) -> Bool {
+  every set: List<Bool> {
+    if @schema.rules.is_closed(set) and @has_history(set, recipient) and @has_names(set, sent) {
+      is_in(field, set)
+    }
+  }
+}
+
+spec fn Dataset.has_history(self, set: [Bool], recipient: Size) -> Bool {
+  every id: Size {
+    if @history.is_available(recipient, id) { is_in(id, set) }
+  }
+}
+
+spec fn Dataset.has_names(self, set: [Bool], names: [Text]) -> Bool {
+  every id, field in @schema.fields {
+    if names.has(field.name) { is_in(id, set) }
+  }
+}
+
+// No secret is sent, and none can be worked out afterward that couldn't be before.
+spec fn Dataset.is_safe(self, recipient: Size, sent: [Text]) -> Bool {
+  every id, field in @schema.fields {
+    if field.is_secret {
+      not sent.has(field.name)
+        and if @can_work_out(recipient, sent, id) { @can_work_out(recipient, [], id) }
+    }
+  }
+}
+
+spec fn Dataset.are_necessary(self, recipient: Size, safe: [Text], withheld: [Withheld]) -> Bool {
+  every each in withheld { @is_necessary(recipient, safe, each) }
+}
+
+// Restoring just this field would expose the secret that's named beside it, which is protected.
+spec fn Dataset.is_necessary(self, recipient: Size, safe: [Text], withheld: Withheld) -> Bool {
+  any id, field in @schema.fields {
+    field.name == withheld.would_expose
+      and field.is_secret
+      and not @can_work_out(recipient, [], id)
+      and @can_work_out(recipient, safe + [withheld.field], id)
+  }
+}
+
+// Each secret is on the lists that it belongs on, and no other field is on any of them.
+spec fn Dataset.sorts_secrets(self, recipient: Size, request: [Text], review: Review) -> Bool {
+  every id, field in @schema.fields {
+    is_exposed = @can_work_out(recipient, [], id)
+    would_be = @can_work_out(recipient, request, id)
+    review.already_exposed.has(field.name) == (field.is_secret and is_exposed)
+      and review.protected.has(field.name) == (field.is_secret and not is_exposed)
+      and review.exposed.has(field.name) == (field.is_secret and not is_exposed and would_be)
+  }
+}
+
+// No requested field is silently dropped, and no other is offered.
+spec fn Dataset.covers_request(
+  self,
+  request: [Text],
+  safe: [Text],
+  secrets: [Text],
+  withheld: [Withheld],
+) -> Bool {
+  every field in @schema.fields {
+    secrets.has(field.name) == (request.has(field.name) and field.is_secret)
+      and is_listed(field.name, safe, withheld) == (request.has(field.name) and not field.is_secret)
+  }
+}
+
+spec fn is_listed(name: Text, safe: [Text], withheld: [Withheld]) -> Bool {
+  safe.has(name) or any each in withheld { each.field == name }
+}
+
+spec fn Dataset.declares(self, recipient: Str, fields: [Text]) -> Bool {
+  @history.declares(recipient) and every name in fields { @schema.declares(name) }
+}
+
+// The recipient has now received these fields too, and nothing else has changed.
+spec fn Dataset.remembers(self, before: Dataset, recipient: Size, sent: [Text]) -> Bool {
+  identical(@schema, before.schema)
+    and identical(@history.sharing, before.history.sharing)
+    and @history.recipients.size == before.history.recipients.size
+    and every reader, now in @history.recipients {
+      every id, field in @schema.fields {
+        now.received.has(Size(id))
+          == (before.history.recipients[reader].received.has(Size(id))
+            or (reader == recipient and sent.has(field.name)))
+      }
+    }
+}

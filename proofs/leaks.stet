@@ -1,0 +1,76 @@
+// Lemmas that carry what's proved about ids over to names.
+part of leaks
+
+// The knowledge is just what follows from the releases that are available to the recipient.
+spec fn Dataset.is_knowledge_of(self, knowledge: Knowledge, recipient: Size) -> Bool {
+  identical(knowledge.rules, @schema.rules)
+    and knowledge.is_settled()
+    and @has_history(knowledge.is_known, recipient)
+    and every set: List<Bool> {
+      if @schema.rules.is_closed(set) and @has_history(set, recipient) {
+        is_subset(knowledge.is_known, set)
+      }
+    }
+}
+
+proof fn same_meaning(
+  dataset: Dataset,
+  recipient: Size,
+  earlier: Knowledge,
+  names: [Text],
+  ids: [Size],
+) {
+  require dataset.is_knowledge_of(earlier, recipient), dataset.schema.agree(names, ids)
+  claim every id in 0..dataset.schema.fields.size {
+    dataset.can_work_out(recipient, names, id) == earlier.leads_to(ids, id)
+  }
+
+  prove every set: List<Bool> { dataset.has_names(set, names) == are_in(ids, set) }
+}
+
+spec fn Dataset.describes(self, withheld: Withheld, refusal: Refusal) -> Bool {
+  refusal.field < @schema.fields.size
+    and refusal.secret < @schema.fields.size
+    and withheld.field == @schema.fields[refusal.field].name
+    and withheld.would_expose == @schema.fields[refusal.secret].name
+}
+
+proof fn justified_is_necessary(
+  dataset: Dataset,
+  recipient: Size,
+  earlier: Knowledge,
+  safe: [Text],
+  kept: [Size],
+  refusal: Refusal,
+  withheld: Withheld,
+) {
+  require dataset.is_knowledge_of(earlier, recipient), dataset.schema.agree(safe, kept)
+  require is_justified(refusal, dataset.schema.fields, earlier, kept),
+    dataset.describes(withheld, refusal)
+  claim dataset.is_necessary(recipient, safe, withheld)
+
+  same_meaning(dataset, recipient, earlier, [], [])
+  prove not dataset.can_work_out(recipient, [], refusal.secret)
+  prove every set: List<Bool> {
+    if dataset.has_names(set, safe + [withheld.field]) {
+      are_in(kept, set) and is_in(refusal.field, set)
+    }
+  }
+
+  prove dataset.can_work_out(recipient, safe + [withheld.field], refusal.secret)
+}
+
+proof fn names_cover(
+  dataset: Dataset,
+  candidates: [Size],
+  selection: Selection,
+  safe: [Text],
+  withheld: [Withheld],
+) {
+  require accounts_for(selection.kept, selection.refusals, candidates)
+  require dataset.schema.agree(safe, selection.kept), withheld.size == selection.refusals.size
+  require every i, refusal in selection.refusals { dataset.describes(withheld[i], refusal) }
+  claim every id, field in dataset.schema.fields {
+    is_listed(field.name, safe, withheld) == candidates.has(id)
+  }
+}
