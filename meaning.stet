@@ -5,7 +5,9 @@ part of leaks
 // sent. That is, it's in every set that has those fields and that no relationship leads out of.
 spec fn Dataset.can_work_out(self, recipient: Size, sent: [Text], field: Int) -> Bool {
   every set: List<Bool> {
-    if @schema.rules.is_closed(set) and @has_history(set, recipient) and @has_names(set, sent) {
+    if @schema.rules.is_closed(set)
+        and @has_history(set, recipient)
+        and @schema.has_names(set, sent) {
       is_in(field, set)
     }
   }
@@ -14,12 +16,6 @@ spec fn Dataset.can_work_out(self, recipient: Size, sent: [Text], field: Int) ->
 spec fn Dataset.has_history(self, set: [Bool], recipient: Size) -> Bool {
   every id: Size {
     if @history.is_available(recipient, id) { is_in(id, set) }
-  }
-}
-
-spec fn Dataset.has_names(self, set: [Bool], names: [Text]) -> Bool {
-  every id, field in @schema.fields {
-    if names.has(field.name) { is_in(id, set) }
   }
 }
 

@@ -34,6 +34,7 @@ pub fn Rules.add(edit self, take rule: Rule) {
   require rule.inputs.all(fact => fact < @users.size)
   require rule.outputs.all(fact => fact < @users.size)
   claim @all == old @all + [old rule] and @users.size == old @users.size
+  claim @extends(old self, old rule)
 
   for at, fact in rule.inputs {
     invariant @users.size == old @users.size
@@ -61,9 +62,18 @@ pub spec fn Rules.follows(self, given: [Size], fact: Int) -> Bool {
 }
 
 pub spec fn Rules.is_closed(self, set: [Bool]) -> Bool {
-  every rule in @all {
-    if count_in(rule.inputs, set) >= rule.needed { are_in(rule.outputs, set) }
+  every rule in @all { is_obeyed(rule, set) }
+}
+
+// These are the earlier rules and one more.
+pub spec fn Rules.extends(self, earlier: Rules, rule: Rule) -> Bool {
+  every set: List<Bool> {
+    @is_closed(set) == (earlier.is_closed(set) and is_obeyed(rule, set))
   }
+}
+
+pub spec fn is_obeyed(rule: Rule, set: [Bool]) -> Bool {
+  if count_in(rule.inputs, set) >= rule.needed { are_in(rule.outputs, set) }
 }
 
 pub spec fn is_in(fact: Int, set: [Bool]) -> Bool { 0 <= fact < set.size and set[fact] }

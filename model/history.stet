@@ -1,6 +1,6 @@
 // Which fields each recipient has been given, and who shares with whom.
 import ../inference/knowledge { Knowledge }
-import ../inference/rules { Rule, Rules }
+import ../inference/rules { Rule, Rules, are_in, count_in, is_in }
 import ./problem { Problem }
 
 pub data Recipient { name: Text, received: Set<Size> }
@@ -24,13 +24,39 @@ pub type History {
 pub fn History.new() -> History { History { recipients: [], sharing: Rules.new(), ids: Map() } }
 
 pub fn History.add_recipient(edit self, name: Str) fails Problem {
+  claim fails == (old self).declares(name)
+  claim if fails { identical(self, old self) }
+  claim @sharing.all == old @sharing.all
+  claim identical(@recipients[..old @recipients.size], old @recipients)
+
   if @ids.has(name) { fail :duplicate_recipient(name) }
   @ids[name] = @sharing.add_fact()
   @recipients.push(Recipient { name, received: Set() })
 }
 
 pub fn History.add_group(edit self, members: [Text]) fails Problem {
-  ids = members.map(name => @id_of(name))
+  claim if fails { identical(self, old self) }
+  claim identical(@recipients, old @recipients)
+  claim if succeeds {
+    every set: List<Bool> {
+      @sharing.is_closed(set) == ((old @sharing).is_closed(set) and not @splits(set, members))
+    }
+  }
+
+  var ids = List<Size>()
+  for at, name in members {
+    invariant every id in ids { id < @recipients.size }
+    invariant every id, each in @recipients { ids.has(id) == members[..at].has(each.name) }
+
+    ids.push(@id_of(name))
+  }
+
+  prove every set: List<Bool> {
+    (count_in(ids, set) >= 1 and not are_in(ids, set)) == @splits(set, members)
+  } by {
+    count_range(ids, id => is_in(id, set))
+  }
+
   @sharing.add(Rule { inputs: ids, needed: 1, outputs: ids })
 }
 
@@ -87,7 +113,10 @@ fn History.peers_of(self, recipient: Size) -> List<Size> {
   }
 
   var reached = Knowledge.new(@sharing)
-  reached.learn([recipient])
+  prove @sharing.is_closed([])
+  peers = reached.learn([recipient])
+  prove every peer in 0..@recipients.size { peers.has(peer) == is_in(peer, reached.is_known) }
+  peers
 }
 
 pub spec fn History.declares(self, name: Str) -> Bool { @ids.has(name) }
@@ -97,4 +126,10 @@ pub spec fn History.is_available(self, recipient: Size, field: Size) -> Bool {
   any id, peer in @recipients {
     @sharing.follows([recipient], id) and peer.received.has(field)
   }
+}
+
+// The set has some of the members, but not all.
+spec fn History.splits(self, set: [Bool], members: [Text]) -> Bool {
+  (any id, each in @recipients { members.has(each.name) and is_in(id, set) })
+    and any id, each in @recipients { members.has(each.name) and not is_in(id, set) }
 }

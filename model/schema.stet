@@ -1,6 +1,8 @@
 // The declared fields and relationships. A field's id is its position, and is also its fact in the
 // rules.
-import ../inference/rules { Rule, Rules }
+part proofs/schema
+
+import ../inference/rules { Rule, Rules, are_in, count_in, is_in }
 import ./problem { Problem }
 
 // A secret has no value, since it's never released and so is never weighed against other fields.
@@ -22,23 +24,63 @@ pub fn Schema.new() -> Schema {
 }
 
 pub fn Schema.add_field(edit self, take field: Field) fails Problem {
+  claim fails == (old self).declares(old field.name)
+  claim if fails { identical(self, old self) }
+  claim if succeeds {
+    @fields == old @fields + [old field] and @rules.all == old @rules.all
+  }
+
   if @ids.has(field.name) { fail :duplicate_field(field.name) }
   @ids[field.name] = @rules.add_fact()
   @fields.push(field)
 }
 
 pub fn Schema.add_relationship(edit self, name: Str, from: [Text], to: [Text]) fails Problem {
+  claim if fails { identical(self, old self) }
+  claim if succeeds {
+    @fields == old @fields and every set: List<Bool> {
+      @rules.is_closed(set)
+        == ((old @rules).is_closed(set) and if @has_names(set, from) { @has_names(set, to) })
+    }
+  }
+
   inputs = @ids_of(from)
-  @add_rule(name, Rule { inputs, needed: inputs.size, outputs: @ids_of(to) })
+  outputs = @ids_of(to)
+  prove every set: List<Bool> {
+    (count_in(inputs, set) >= inputs.size) == @has_names(set, from)
+      and are_in(outputs, set) == @has_names(set, to)
+  } by {
+    all_counted(inputs, set)
+  }
+
+  @add_rule(name, Rule { inputs, needed: inputs.size, outputs })
 }
 
 pub fn Schema.add_equation(edit self, name: Str, fields: [Text]) fails Problem {
+  claim if fails { identical(self, old self) }
+  claim if succeeds {
+    @fields == old @fields and every set: List<Bool> {
+      @rules.is_closed(set) == ((old @rules).is_closed(set) and not @lacks_just_one(set, fields))
+    }
+  }
+
   ids = @ids_of(fields)
   if ids.is_empty() { fail :determines_nothing(name) }
+  prove every set: List<Bool> {
+    (count_in(ids, set) >= ids.size - 1 and not are_in(ids, set)) == @lacks_just_one(set, fields)
+  } by {
+    all_but_one_named(self, fields, ids, set)
+  }
+
   @add_rule(name, Rule { inputs: ids, needed: ids.size - 1, outputs: ids })
 }
 
 fn Schema.add_rule(edit self, name: Str, take rule: Rule) fails Problem {
+  claim if fails { identical(self, old self) }
+  claim if succeeds {
+    @fields == old @fields and @rules.extends(old @rules, old rule)
+  }
+
   if rule.outputs.is_empty() { fail :determines_nothing(name) }
   @rules.add(rule)
   @rule_names.push(name)
@@ -47,7 +89,7 @@ fn Schema.add_rule(edit self, name: Str, take rule: Rule) fails Problem {
 // Returns each id once, in the order of declaration, so that no answer depends on how the caller
 // ordered or repeated the names.
 pub fn Schema.ids_of(self, names: [Text]) -> List<Size> fails Problem {
-  claim if succeeds { @agree(names, result) }
+  claim if succeeds { @agree(names, result) and are_distinct(result) }
   claim fails == names.any(name => not @declares(name))
 
   var ids = List<Size>()
@@ -82,4 +124,19 @@ pub spec fn Schema.agree(self, names: [Text], ids: [Size]) -> Bool {
   (every name in names { @declares(name) })
     and (every id in ids { id < @fields.size })
     and every id, field in @fields { names.has(field.name) == ids.has(id) }
+}
+
+pub spec fn Schema.has_names(self, set: [Bool], names: [Text]) -> Bool {
+  every id, field in @fields {
+    if names.has(field.name) { is_in(id, set) }
+  }
+}
+
+// The set has all of the named fields but one.
+spec fn Schema.lacks_just_one(self, set: [Bool], names: [Text]) -> Bool {
+  any missing, field in @fields {
+    names.has(field.name) and not is_in(missing, set) and every id, other in @fields {
+      if id != missing and names.has(other.name) { is_in(id, set) }
+    }
+  }
 }

@@ -25,7 +25,7 @@ proof fn same_meaning(
     dataset.can_work_out(recipient, names, id) == earlier.leads_to(ids, id)
   }
 
-  prove every set: List<Bool> { dataset.has_names(set, names) == are_in(ids, set) }
+  prove every set: List<Bool> { dataset.schema.has_names(set, names) == are_in(ids, set) }
 }
 
 spec fn Dataset.describes(self, withheld: Withheld, refusal: Refusal) -> Bool {
@@ -52,7 +52,7 @@ proof fn justified_is_necessary(
   same_meaning(dataset, recipient, earlier, [], [])
   prove not dataset.can_work_out(recipient, [], refusal.secret)
   prove every set: List<Bool> {
-    if dataset.has_names(set, safe + [withheld.field]) {
+    if dataset.schema.has_names(set, safe + [withheld.field]) {
       are_in(kept, set) and is_in(refusal.field, set)
     }
   }
