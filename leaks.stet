@@ -185,7 +185,6 @@ fn Dataset.knowledge_of(self, recipient: Size) -> Knowledge {
   claim @is_knowledge_of(result, recipient)
 
   fields = @history.available_to(recipient).map(receipt => receipt.field)
-  prove every id: Size { fields.has(id) == @history.is_available(recipient, id) }
   var knowledge = Knowledge.new(@schema.rules)
   _ = knowledge.learn(fields)
   knowledge

@@ -25,16 +25,15 @@ pub fn select(fields: [Field], earlier: Knowledge, candidates: [Size]) -> Select
   claim accounts_for(result.kept, result.refusals, candidates)
 
   var knowledge = copy earlier, kept = List<Size>(), refusals = List<Refusal>()
-  for at, field in candidates {
-    invariant identical(knowledge.rules, earlier.rules) and knowledge.is_settled()
+  for field in candidates {
     invariant is_subset(earlier.is_known, knowledge.is_known) and are_in(kept, knowledge.is_known)
     invariant knowledge.is_implied_by(earlier.is_known, kept)
     invariant every id, each in fields {
       if each.is_secret and is_in(id, knowledge.is_known) { is_in(id, earlier.is_known) }
     }
 
+    // Keeping more fields can't make an earlier refusal needless, so one pass is enough.
     invariant every refusal in refusals { is_justified(refusal, fields, earlier, kept) }
-    invariant accounts_for(kept, refusals, candidates[..at])
 
     spec before = knowledge.is_known
     learned = knowledge.learn([field])

@@ -39,7 +39,6 @@ pub fn Knowledge.new(rules: Rules) -> Knowledge {
 
   var progress = Progress {}
   for id, rule in rules.all {
-    invariant progress.learned.is_empty()
     invariant every ready in progress.ready { ready < id and rules.all[ready].needed == 0 }
     invariant every done in 0..id {
       if rules.all[done].needed == 0 { progress.ready.has(done) }
@@ -87,14 +86,7 @@ pub fn Knowledge.forget(edit self, learned: [Size]) {
     @is_known[fact] == ((old @is_known)[fact] and not learned.has(fact))
   }
 
-  for at, fact in learned {
-    invariant identical(@rules, old @rules)
-    invariant every other in 0..@is_known.size {
-      @is_known[other] == ((old @is_known)[other] and not learned[..at].has(other))
-    }
-
-    @unmark(fact)
-  }
+  for fact in learned { @unmark(fact) }
 }
 
 // Returns the rule that gave a known fact, or none if it was given.
@@ -126,12 +118,6 @@ fn Knowledge.apply_ready_rules(edit self, edit progress: Progress) {
 
   var next = 0
   while next < progress.ready.size {
-    invariant @extends(old self, old progress.learned, progress.learned)
-    invariant 0 <= next <= progress.ready.size
-    invariant if was_tracked {
-      @is_tracked_by(progress.ready) and @is_implied_by(old @is_known, [])
-    }
-
     invariant if was_tracked {
       every done in 0..next { are_in(@rules.all[progress.ready[done]].outputs, @is_known) }
     }
@@ -155,11 +141,7 @@ fn Knowledge.mark_all(edit self, facts: [Size], rule: Size?, edit progress: Prog
   claim are_in(facts, @is_known) and @is_implied_by(old @is_known, facts)
   claim @keeps_track(old self, old progress.ready, progress.ready)
 
-  for at, fact in facts {
-    invariant @extends(old self, old progress.learned, progress.learned)
-    invariant are_in(facts[..at], @is_known) and @is_implied_by(old @is_known, facts)
-    invariant @keeps_track(old self, old progress.ready, progress.ready)
-
+  for fact in facts {
     if @is_known[fact] { continue }
     @mark(fact, rule, edit progress.ready)
     progress.learned.push(fact)
@@ -176,12 +158,9 @@ fn Knowledge.mark(edit self, fact: Size, rule: Size?, edit ready: List<Size>) {
   @clock += 1
   users = @rules.users[fact]
   for at, id in users {
-    invariant @known_inputs.size == @rules.all.size
     invariant every other, count in @known_inputs {
       count == (old @known_inputs)[other] + times_in(users[..at], other)
     }
-
-    invariant @keeps_track(old self, old ready, ready)
 
     @known_inputs[id] += 1
     if @known_inputs[id] == @rules.all[id].needed { ready.push(id) }
@@ -198,16 +177,12 @@ fn Knowledge.unmark(edit self, fact: Size) {
   @is_known[fact] = false
   users = @rules.users[fact]
   for at, id in users {
-    invariant @known_inputs.size == @rules.all.size
     invariant every other, count in @known_inputs {
       count == (old @known_inputs)[other] - times_in(users[..at], other)
     }
 
     @known_inputs[id] -= 1
   }
-
-  prove @is_known.with_item_at(fact, true) == old @is_known
-  proof counts_after_adding(@rules, @is_known, fact)
 }
 
 // No rule would add anything to what's known.

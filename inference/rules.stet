@@ -37,8 +37,6 @@ pub fn Rules.add(edit self, take rule: Rule) {
   claim @extends(old self, old rule)
 
   for at, fact in rule.inputs {
-    invariant @users.size == old @users.size
-    invariant every ids in @users { are_below(ids, @all.size + 1) }
     invariant every input, ids in @users {
       times_in(ids, @all.size) == times_in(rule.inputs[..at], input)
         and every id, earlier in @all { times_in(ids, id) == times_in(earlier.inputs, input) }

@@ -53,8 +53,6 @@ pub fn History.add_group(edit self, members: [Text]) fails Problem {
 
   prove every set: List<Bool> {
     (count_in(ids, set) >= 1 and not are_in(ids, set)) == @splits(set, members)
-  } by {
-    count_range(ids, id => is_in(id, set))
   }
 
   @sharing.add(Rule { inputs: ids, needed: 1, outputs: ids })
@@ -97,10 +95,8 @@ pub fn History.available_to(self, recipient: Size) -> List<Receipt> {
       }
     }
 
-    spec before = receipts
     fields = @recipients[peer].received.keys()
     receipts.append(fields.map(field => Receipt { field, recipient: peer }))
-    prove every i, field in fields { receipts[before.size + i].field == field }
   }
 
   receipts
@@ -113,10 +109,7 @@ fn History.peers_of(self, recipient: Size) -> List<Size> {
   }
 
   var reached = Knowledge.new(@sharing)
-  prove @sharing.is_closed([])
-  peers = reached.learn([recipient])
-  prove every peer in 0..@recipients.size { peers.has(peer) == is_in(peer, reached.is_known) }
-  peers
+  reached.learn([recipient])
 }
 
 pub spec fn History.declares(self, name: Str) -> Bool { @ids.has(name) }

@@ -1,7 +1,5 @@
 // The declared fields and relationships. A field's id is its position, and is also its fact in the
 // rules.
-part proofs/schema
-
 import ../inference/rules { Rule, Rules, are_in, count_in, is_in }
 import ./problem { Problem }
 
@@ -49,8 +47,6 @@ pub fn Schema.add_relationship(edit self, name: Str, from: [Text], to: [Text]) f
   prove every set: List<Bool> {
     (count_in(inputs, set) >= inputs.size) == @has_names(set, from)
       and are_in(outputs, set) == @has_names(set, to)
-  } by {
-    all_counted(inputs, set)
   }
 
   @add_rule(name, Rule { inputs, needed: inputs.size, outputs })
@@ -68,8 +64,6 @@ pub fn Schema.add_equation(edit self, name: Str, fields: [Text]) fails Problem {
   if ids.is_empty() { fail :determines_nothing(name) }
   prove every set: List<Bool> {
     (count_in(ids, set) >= ids.size - 1 and not are_in(ids, set)) == @lacks_just_one(set, fields)
-  } by {
-    all_but_one_named(self, fields, ids, set)
   }
 
   @add_rule(name, Rule { inputs: ids, needed: ids.size - 1, outputs: ids })
@@ -138,5 +132,11 @@ spec fn Schema.lacks_just_one(self, set: [Bool], names: [Text]) -> Bool {
     names.has(field.name) and not is_in(missing, set) and every id, other in @fields {
       if id != missing and names.has(other.name) { is_in(id, set) }
     }
+  }
+}
+
+spec fn are_distinct(ids: [Size]) -> Bool {
+  every j in 0..ids.size {
+    every i in 0..j { ids[i] != ids[j] }
   }
 }

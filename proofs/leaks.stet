@@ -24,8 +24,6 @@ proof fn same_meaning(
   claim every id in 0..dataset.schema.fields.size {
     dataset.can_work_out(recipient, names, id) == earlier.leads_to(ids, id)
   }
-
-  prove every set: List<Bool> { dataset.schema.has_names(set, names) == are_in(ids, set) }
 }
 
 spec fn Dataset.describes(self, withheld: Withheld, refusal: Refusal) -> Bool {
@@ -48,14 +46,6 @@ proof fn justified_is_necessary(
   require is_justified(refusal, dataset.schema.fields, earlier, kept),
     dataset.describes(withheld, refusal)
   claim dataset.is_necessary(recipient, safe, withheld)
-
-  same_meaning(dataset, recipient, earlier, [], [])
-  prove not dataset.can_work_out(recipient, [], refusal.secret)
-  prove every set: List<Bool> {
-    if dataset.schema.has_names(set, safe + [withheld.field]) {
-      are_in(kept, set) and is_in(refusal.field, set)
-    }
-  }
 
   prove dataset.can_work_out(recipient, safe + [withheld.field], refusal.secret)
 }

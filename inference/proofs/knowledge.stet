@@ -30,18 +30,10 @@ proof fn count_grows(facts: [Size], small: [Bool], large: [Bool]) {
   claim count_in(facts, small) <= count_in(facts, large)
 }
 
-proof fn count_after_adding(facts: [Size], set: [Bool], fact: Int) {
-  require 0 <= fact < set.size and not set[fact]
-  claim count_in(facts, set.with_item_at(fact, true))
-    == count_in(facts, set) + times_in(facts, fact)
-}
-
 proof fn counts_after_adding(rules: Rules, set: [Bool], fact: Int) {
   require 0 <= fact < set.size and not set[fact]
   claim every rule in rules.all {
     count_in(rule.inputs, set.with_item_at(fact, true))
       == count_in(rule.inputs, set) + times_in(rule.inputs, fact)
-  } by {
-    count_after_adding(rule.inputs, set, fact)
   }
 }
