@@ -31,12 +31,18 @@ pub fn Dataset.new() -> Dataset { Dataset { schema: Schema.new(), history: Histo
 
 // Declares a field that may be released. Its value is what it costs to withhold, in any unit.
 pub fn Dataset.add_field(edit self, name: Str, value: Int) fails Problem {
+  claim succeeds == (value >= 0 and not (old self).schema.declares(name))
+  claim if succeeds { @has_new_field(old self, name, false) } else { identical(self, old self) }
+
   if value < 0 { fail :negative_value(name) }
   @schema.add_field(Field { name, is_secret: false, value })
 }
 
 // Declares a field that no recipient should learn.
 pub fn Dataset.add_secret(edit self, name: Str) fails Problem {
+  claim succeeds == not (old self).schema.declares(name)
+  claim if succeeds { @has_new_field(old self, name, true) } else { identical(self, old self) }
+
   @schema.add_field(Field { name, is_secret: true, value: 0 })
 }
 

@@ -89,3 +89,13 @@ spec fn Dataset.remembers(self, before: Dataset, recipient: Size, sent: [Text]) 
       }
     }
 }
+
+// There's one more field, and the relationships and the history are as they were.
+spec fn Dataset.has_new_field(self, before: Dataset, name: Str, is_secret: Bool) -> Bool {
+  @schema.fields.last() is some(field)
+    and field.name == name
+    and field.is_secret == is_secret
+    and @schema.fields == before.schema.fields + [field]
+    and @schema.rules.all == before.schema.rules.all
+    and identical(@history, before.history)
+}
