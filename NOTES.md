@@ -16,3 +16,18 @@
 4. A secret that earlier releases exposed is reported separately, and is never called protected.
 5. Each exposed secret comes with a derivation that can be followed step by step.
 6. An approved release is remembered, and a call that's refused changes nothing.
+
+## Other rules
+- A name is compared exactly, so case and spaces matter. A field or a recipient can only be declared
+  once. A relationship's name is just a label, and may be reused.
+- The order of the names in a request, and any repeats, don't affect a review. Its lists are in the
+  order that the fields were declared, and the same declarations and history give the same review.
+- A relationship with no inputs, or an equation of one field, means that everyone knows its result.
+  One that determines nothing is refused.
+- A field that the recipient can already work out is never withheld, unless it's a secret.
+- An exposed secret counts as known, so it can be a link in a chain to another.
+- A new group or relationship also applies to earlier releases, and can make a secret already exposed.
+- A derivation is one way to reach a secret, and may not be the shortest. One for a secret that's
+  already exposed uses nothing from the request.
+- A relationship is applied by itself: equations aren't solved simultaneously, and sharing can't be
+  one-way.

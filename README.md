@@ -1,3 +1,108 @@
 # leaks
 
-Finds secret fields that can be rebuilt from released ones, and chooses what else to hold back.
+Hiding a salary achieves little if the bonus and its percentage are both shown. This package finds
+the secret fields that a recipient could rebuild from released ones, shows how, and chooses a
+low-cost set of further fields to withhold. It counts what the recipient was given before, and what
+anyone they share with was given. It works on the names of fields, and never sees their contents.
+
+## Using it
+
+Add it with `stet add PATH_TO_THIS_FOLDER local/leaks`, and then:
+
+```stet
+import local/leaks { Dataset }
+
+fn main() {
+  var dataset = Dataset.new()
+  dataset.add_secret("salary")
+  dataset.add_field("bonus", value: 8)
+  dataset.add_field("percent", value: 2)
+  dataset.add_equation("bonus formula", ["salary", "bonus", "percent"])
+  dataset.add_recipient("auditor")
+
+  review = dataset.review("auditor", ["bonus", "percent"])
+  for secret in review.already_exposed { Console.print("too late for {secret}") }
+  for secret in review.exposed {
+    if review.derivation(secret) is some(derivation) { Console.print("{derivation}") }
+  }
+
+  for withheld in review.withheld { Console.print("withhold {withheld.field}") }
+
+  dataset.approve("auditor", review.safe)  // Only send the fields once this has succeeded.
+  Console.print("send {review.safe.join(", ")}")
+}
+```
+```text
+bonus is in this request
+percent is in this request
+salary follows from bonus, percent (bonus formula)
+withhold percent
+send bonus
+```
+demo/main.stet is a longer example, with a group and an earlier leak.
+
+| A `Dataset`'s call | What it does |
+|-|-|
+| `add_field(name, value)` | Declares a field, and what it costs to withhold: 0 or more, in any unit. |
+| `add_secret(name)` | Declares a field that no recipient should learn. |
+| `add_relationship(name, from, to)` | All of `from` together determine all of `to`. It only runs that way. |
+| `add_equation(name, fields)` | Any one of the fields follows from all the others. |
+| `add_recipient(name)` | Declares a recipient. |
+| `add_group(members)` | These recipients share all that they have. Groups that overlap share too. |
+| `review(recipient, fields, effort)` | Returns a `Review`, and records nothing. `effort` is optional. |
+| `approve(recipient, fields)` | Records a release if it's safe, and otherwise fails with `:would_expose(secrets)`. |
+| `record(recipient, fields)` | Records a release that has already happened, safe or not. |
+| `released_to(recipient)` | Returns the fields that were approved or recorded for them. |
+
+| In a `Review` | What it is |
+|-|-|
+| `already_exposed` | The secrets that the recipient can work out without this request. |
+| `protected` | All the other secrets. They stay hidden if only `safe` is sent. |
+| `exposed` | The protected secrets that the whole request would expose. |
+| `derivation(secret)` | The steps that lead to an exposed or already exposed secret, as data that also prints. |
+| `safe` | The requested fields that can be sent. |
+| `requested_secrets` | The requested fields that are themselves secret. These are never approved. |
+| `withheld` | The further fields to hold back, each with a secret that restoring it would expose. |
+| `cost()`, `is_cheapest` | Their total value, and whether it's known that no safe choice costs less. |
+
+A call that's refused fails with a `Problem`, and changes nothing. A name that wasn't declared is
+always refused. The history is kept in memory, so to carry it between runs, save each recipient's
+`released_to` before you send anything, and pass it to `record` next time.
+
+Only declared relationships are followed, one at a time. If two equations can be solved together
+for a field that neither gives alone, declare that as a relationship too. Estimates and ranges
+aren't considered.
+
+## Cost and time
+
+Finding the cheapest set is NP-hard, so the search stops after about `effort` steps. That only
+affects the cost, and never safety. In test/large.stet, with the default effort, 50,000 separate
+leaks get the cheapest answer in about 0.2 s, and so does a tangle of 50 fields in a few
+milliseconds. A tangle of 100,000 fields takes a few seconds, and isn't known to be the cheapest.
+Whatever the effort, each withheld field is followed through all that it leads to, so a single chain
+of 5,000 takes about a second, and one of 20,000 about ten.
+
+## What's proved
+
+These hold for every call that returns. meaning.stet defines their terms.
+
+- `approve` succeeds exactly when its names are declared, its fields include no secret, and no chain
+  of relationships leads to a secret that wasn't already exposed. A review's `safe` fields meet that
+  same test of secrecy.
+- Both count all that was released to the recipient, and to anyone that a chain of groups links
+  them to.
+- Restoring any one withheld field would expose the protected secret that's named beside it.
+- `already_exposed`, `protected` and `exposed` have exactly the secrets that they should, so one
+  that's already exposed is never called protected.
+- Each requested field is listed as safe, secret or withheld, and no other declared field is.
+- `approve` and `record` add just their fields to just that recipient's history, or fail and change
+  nothing.
+- Inside the package, each relationship, equation and group is stored as a rule that means what the
+  table above says. The one-line `Dataset` calls that pass those on are only tested.
+
+## What's only tested
+
+Derivations, `cost()`, `is_cheapest`, how low the cost is, `released_to`, the order of lists, which
+`Problem` a call fails with, and that calls end without a panic. Thousands of random reviews are
+compared with a plain version that tries every subset, and their derivations are replayed step by
+step. Indexes and sums that aren't proved safe are checked at run time.
