@@ -165,8 +165,6 @@ fn Knowledge.mark(edit self, fact: Size, rule: Size?, edit ready: List<Size>) {
     @known_inputs[id] += 1
     if @known_inputs[id] == @rules.all[id].needed { ready.push(id) }
   }
-
-  proof counts_after_adding(@rules, old @is_known, fact)
 }
 
 fn Knowledge.unmark(edit self, fact: Size) {

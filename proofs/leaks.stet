@@ -46,8 +46,6 @@ proof fn justified_is_necessary(
   require is_justified(refusal, dataset.schema.fields, earlier, kept),
     dataset.describes(withheld, refusal)
   claim dataset.is_necessary(recipient, safe, withheld)
-
-  prove dataset.can_work_out(recipient, safe + [withheld.field], refusal.secret)
 }
 
 proof fn names_cover(

@@ -29,11 +29,3 @@ proof fn count_grows(facts: [Size], small: [Bool], large: [Bool]) {
   require is_subset(small, large)
   claim count_in(facts, small) <= count_in(facts, large)
 }
-
-proof fn counts_after_adding(rules: Rules, set: [Bool], fact: Int) {
-  require 0 <= fact < set.size and not set[fact]
-  claim every rule in rules.all {
-    count_in(rule.inputs, set.with_item_at(fact, true))
-      == count_in(rule.inputs, set) + times_in(rule.inputs, fact)
-  }
-}
