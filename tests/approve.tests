@@ -26,6 +26,27 @@ test "a secret can't be collected by recipients who share, even through a third"
   expect dataset.approve("cy", ["grade"]) fails :would_expose(["salary"])
 }
 
+test "a secret can't be collected by any two members of a larger group" {
+  var dataset = payroll()
+  for name in ["di", "ed"] { dataset.add_recipient(name) }
+  members: List<Text> = ["ann", "bo", "cy", "di"]
+  dataset.add_group(members)
+  dataset.approve(members[each(0..4)], ["bonus"])
+  expect dataset.approve(members[each(0..4)], ["grade"]) fails :would_expose(["salary"])
+  dataset.approve("ed", ["grade"])
+}
+
+test "a recipient who's declared late has nothing until they join a group" {
+  var dataset = payroll()
+  dataset.add_group(["ann", "bo"])
+  dataset.approve("ann", ["bonus"])
+  dataset.add_recipient("di")
+  expect dataset.review("di", ["grade"]).safe == ["grade"]
+
+  dataset.add_group(["bo", "di"])
+  expect dataset.approve("di", ["grade"]) fails :would_expose(["salary"])
+}
+
 test "an exposed secret blocks nothing but itself" {
   var dataset = payroll()
   dataset.record("ann", ["bonus", "percent"])

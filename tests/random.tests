@@ -3,7 +3,7 @@ import leaks { Dataset, Derivation, Review }
 import random { Rng }
 import ./plain { Plain, Relationship }
 
-const recipients: List<Text> = ["ann", "bo", "cy", "di"]
+const recipients: List<Text> = ["ann", "bo", "cy", "di", "ed"]
 
 type Pair { dataset: Dataset, plain: Plain, names: List<Text>, rng: Rng }
 
@@ -70,7 +70,7 @@ fn Pair.change_something(edit self) {
     0 => @add_field()
     1 => @add_relationship()
     2 => {
-      group: List<Text> = [recipient, @some_recipient()]
+      group = List.filled_by(Size(@rng.below(6)), _ => @some_recipient())
       @dataset.add_group(group)
       @plain.groups.push(group)
     }
