@@ -26,13 +26,22 @@ pub const default_effort = 100_000_000
 
 // It holds the names of fields, and never their contents. Names are compared exactly.
 pub type Dataset { schema: Schema, history: History }
+  // These cover any call that's added later, too.
+  claim every pub method {
+    if fails { identical(self, old self) }
+  }
+  claim every pub method { @forgets_nothing(old self) }
 
-pub fn Dataset.new() -> Dataset { Dataset { schema: Schema.new(), history: History.new() } }
+pub fn Dataset.new() -> Dataset {
+  claim result.is_blank()
+
+  Dataset { schema: Schema.new(), history: History.new() }
+}
 
 // Declares a field that may be released. Its value is what it costs to withhold, in any unit.
 pub fn Dataset.add_field(edit self, name: Str, value: Int) fails Problem {
   claim succeeds == (value >= 0 and not (old self).schema.declares(name))
-  claim if succeeds { @has_new_field(old self, name, false) } else { identical(self, old self) }
+  claim if succeeds { @has_new_field(old self, name, false, value) }
 
   if value < 0 { fail :negative_value(name) }
   @schema.add_field(Field { name, is_secret: false, value })
@@ -41,7 +50,7 @@ pub fn Dataset.add_field(edit self, name: Str, value: Int) fails Problem {
 // Declares a field that no recipient should learn.
 pub fn Dataset.add_secret(edit self, name: Str) fails Problem {
   claim succeeds == not (old self).schema.declares(name)
-  claim if succeeds { @has_new_field(old self, name, true) } else { identical(self, old self) }
+  claim if succeeds { @has_new_field(old self, name, true, 0) }
 
   @schema.add_field(Field { name, is_secret: true, value: 0 })
 }
@@ -49,27 +58,48 @@ pub fn Dataset.add_secret(edit self, name: Str) fails Problem {
 // Declares that whoever knows all of `from` can work out all of `to`. If `from` is empty, then
 // everyone knows them.
 pub fn Dataset.add_relationship(edit self, name: Str, from: [Text], to: [Text]) fails Problem {
+  claim succeeds == ((old @schema).declares_all(from + to) and not to.is_empty())
+  claim if succeeds { @schema.has_new_relationship(old @schema, name, from, to) }
+  claim identical(@history, old @history)
+
   @schema.add_relationship(name, from, to)
 }
 
 // Declares that any one of these fields can be worked out from all the others.
 pub fn Dataset.add_equation(edit self, name: Str, fields: [Text]) fails Problem {
+  claim succeeds == ((old @schema).declares_all(fields) and not fields.is_empty())
+  claim if succeeds { @schema.has_new_equation(old @schema, name, fields) }
+  claim identical(@history, old @history)
+
   @schema.add_equation(name, fields)
 }
 
-pub fn Dataset.add_recipient(edit self, name: Str) fails Problem { @history.add_recipient(name) }
+pub fn Dataset.add_recipient(edit self, name: Str) fails Problem {
+  claim succeeds == not (old @history).declares(name)
+  claim if succeeds { @history.has_new_recipient(old @history, name) }
+  claim identical(@schema, old @schema)
+
+  @history.add_recipient(name)
+}
 
 // Declares that these recipients share all that they have, including what they got before now and
 // what they get from their other groups.
-pub fn Dataset.add_group(edit self, members: [Text]) fails Problem { @history.add_group(members) }
+pub fn Dataset.add_group(edit self, members: [Text]) fails Problem {
+  claim succeeds == (old @history).declares_all(members)
+  claim if succeeds { @history.has_new_group(old @history, members) }
+  claim identical(@schema, old @schema)
+
+  // Members can't collect a secret between them, since each counts as having what any of them has.
+  claim if succeeds { @have_the_same_fields(members) }
+
+  @history.add_group(members)
+}
 
 // Records a release that has already happened, whatever it exposed. For a new one, use `approve`.
 pub fn Dataset.record(edit self, recipient: Str, fields: [Text]) fails Problem {
   claim succeeds == (old self).declares(recipient, fields)
   claim if succeeds {
     @remembers(old self, (old self).history.id_of(recipient), fields)
-  } else {
-    identical(self, old self)
   }
 
   @history.record(@history.id_of(recipient), @schema.ids_of(fields))
@@ -153,7 +183,7 @@ pub fn Dataset.approve(edit self, recipient: Str, fields: [Text]) fails Problem 
   spec reader = (old self).history.id_of(recipient)
 
   claim succeeds == ((old self).declares(recipient, fields) and (old self).is_safe(reader, fields))
-  claim if succeeds { @remembers(old self, reader, fields) } else { identical(self, old self) }
+  claim if succeeds { @remembers(old self, reader, fields) }
 
   id = @history.id_of(recipient)
   requested = @schema.ids_of(fields)

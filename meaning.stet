@@ -73,7 +73,7 @@ spec fn is_listed(name: Text, safe: [Text], withheld: [Withheld]) -> Bool {
 }
 
 spec fn Dataset.declares(self, recipient: Str, fields: [Text]) -> Bool {
-  @history.declares(recipient) and every name in fields { @schema.declares(name) }
+  @history.declares(recipient) and @schema.declares_all(fields)
 }
 
 // The recipient has now received these fields too, and nothing else has changed.
@@ -91,11 +91,53 @@ spec fn Dataset.remembers(self, before: Dataset, recipient: Size, sent: [Text]) 
 }
 
 // There's one more field, and the relationships and the history are as they were.
-spec fn Dataset.has_new_field(self, before: Dataset, name: Str, is_secret: Bool) -> Bool {
+spec fn Dataset.has_new_field(
+  self,
+  before: Dataset,
+  name: Str,
+  is_secret: Bool,
+  value: Int,
+) -> Bool {
   @schema.fields.last() is some(field)
     and field.name == name
     and field.is_secret == is_secret
+    and field.value == value
     and @schema.fields == before.schema.fields + [field]
     and @schema.rules.all == before.schema.rules.all
     and identical(@history, before.history)
+}
+
+spec fn Dataset.is_blank(self) -> Bool {
+  @schema.fields.is_empty()
+    and @schema.rules.all.is_empty()
+    and @history.recipients.is_empty()
+    and @history.sharing.all.is_empty()
+}
+
+// Every field, relationship, group, recipient and release is still there.
+spec fn Dataset.forgets_nothing(self, before: Dataset) -> Bool {
+  before.schema.fields.is_prefix_of(@schema.fields)
+    and before.schema.rules.all.is_prefix_of(@schema.rules.all)
+    and before.schema.rule_names.is_prefix_of(@schema.rule_names)
+    and before.history.sharing.all.is_prefix_of(@history.sharing.all)
+    and before.history.recipients.size <= @history.recipients.size
+    and every id, was in before.history.recipients {
+      now = @history.recipients[id]
+      now.name == was.name and every field: Size {
+        if was.received.has(field) { now.received.has(field) }
+      }
+    }
+}
+
+// A field that's available to one of these recipients is available to them all.
+spec fn Dataset.have_the_same_fields(self, members: [Text]) -> Bool {
+  every one, first in @history.recipients {
+    every other, second in @history.recipients {
+      if members.has(first.name) and members.has(second.name) {
+        every field: Size {
+          if @history.is_available(one, field) { @history.is_available(other, field) }
+        }
+      }
+    }
+  }
 }

@@ -26,8 +26,7 @@ pub fn History.new() -> History { History { recipients: [], sharing: Rules.new()
 pub fn History.add_recipient(edit self, name: Str) fails Problem {
   claim fails == (old self).declares(name)
   claim if fails { identical(self, old self) }
-  claim @sharing.all == old @sharing.all
-  claim identical(@recipients[..old @recipients.size], old @recipients)
+  claim if succeeds { @has_new_recipient(old self, name) }
 
   if @ids.has(name) { fail :duplicate_recipient(name) }
   @ids[name] = @sharing.add_fact()
@@ -35,13 +34,9 @@ pub fn History.add_recipient(edit self, name: Str) fails Problem {
 }
 
 pub fn History.add_group(edit self, members: [Text]) fails Problem {
+  claim succeeds == (old self).declares_all(members)
   claim if fails { identical(self, old self) }
-  claim identical(@recipients, old @recipients)
-  claim if succeeds {
-    every set: List<Bool> {
-      @sharing.is_closed(set) == ((old @sharing).is_closed(set) and not @splits(set, members))
-    }
-  }
+  claim if succeeds { @has_new_group(old self, members) }
 
   var ids = List<Size>()
   for at, name in members {
@@ -113,6 +108,28 @@ fn History.peers_of(self, recipient: Size) -> List<Size> {
 }
 
 pub spec fn History.declares(self, name: Str) -> Bool { @ids.has(name) }
+
+pub spec fn History.declares_all(self, names: [Text]) -> Bool {
+  every name in names { @declares(name) }
+}
+
+// There's one more recipient, who has been given nothing and is in no group.
+pub spec fn History.has_new_recipient(self, before: History, name: Str) -> Bool {
+  @recipients.last() is some(recipient)
+    and recipient.name == name
+    and recipient.received.is_empty()
+    and identical(@recipients, before.recipients + [recipient])
+    and @sharing.all == before.sharing.all
+}
+
+// Whatever reaches one of the members now reaches them all, and nothing else has changed.
+pub spec fn History.has_new_group(self, before: History, members: [Text]) -> Bool {
+  identical(@recipients, before.recipients)
+    and before.sharing.all.is_prefix_of(@sharing.all)
+    and every set: List<Bool> {
+      @sharing.is_closed(set) == (before.sharing.is_closed(set) and not @splits(set, members))
+    }
+}
 
 // The field was given to this recipient, or to one that a chain of groups links them to.
 pub spec fn History.is_available(self, recipient: Size, field: Size) -> Bool {

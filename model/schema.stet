@@ -1,6 +1,6 @@
 // The declared fields and relationships. A field's id is its position, and is also its fact in the
 // rules.
-import ../inference/rules { Rule, Rules, are_in, count_in, is_in }
+import ../inference/rules { Rule, Rules, are_in, count_in, is_in, is_obeyed }
 import ./problem { Problem }
 
 // A secret has no value, since it's never released and so is never weighed against other fields.
@@ -13,7 +13,7 @@ pub type Schema {
   pub readonly rule_names: List<Text>,
   ids: Map<Text, Size>,
 }
-  claim @rules.users.size == @fields.size
+  claim @rules.users.size == @fields.size and @rule_names.size == @rules.all.size
   claim every id, field in @fields { @ids.get(field.name) is some(found) and found == id }
   claim every name, id in @ids { id < @fields.size and @fields[id].name == name }
 
@@ -34,13 +34,9 @@ pub fn Schema.add_field(edit self, take field: Field) fails Problem {
 }
 
 pub fn Schema.add_relationship(edit self, name: Str, from: [Text], to: [Text]) fails Problem {
+  claim succeeds == ((old self).declares_all(from + to) and not to.is_empty())
   claim if fails { identical(self, old self) }
-  claim if succeeds {
-    @fields == old @fields and every set: List<Bool> {
-      @rules.is_closed(set)
-        == ((old @rules).is_closed(set) and if @has_names(set, from) { @has_names(set, to) })
-    }
-  }
+  claim if succeeds { @has_new_relationship(old self, name, from, to) }
 
   inputs = @ids_of(from)
   outputs = @ids_of(to)
@@ -53,12 +49,9 @@ pub fn Schema.add_relationship(edit self, name: Str, from: [Text], to: [Text]) f
 }
 
 pub fn Schema.add_equation(edit self, name: Str, fields: [Text]) fails Problem {
+  claim succeeds == ((old self).declares_all(fields) and not fields.is_empty())
   claim if fails { identical(self, old self) }
-  claim if succeeds {
-    @fields == old @fields and every set: List<Bool> {
-      @rules.is_closed(set) == ((old @rules).is_closed(set) and not @lacks_just_one(set, fields))
-    }
-  }
+  claim if succeeds { @has_new_equation(old self, name, fields) }
 
   ids = @ids_of(fields)
   if ids.is_empty() { fail :determines_nothing(name) }
@@ -70,10 +63,9 @@ pub fn Schema.add_equation(edit self, name: Str, fields: [Text]) fails Problem {
 }
 
 fn Schema.add_rule(edit self, name: Str, take rule: Rule) fails Problem {
+  claim fails == (old rule.outputs).is_empty()
   claim if fails { identical(self, old self) }
-  claim if succeeds {
-    @fields == old @fields and @rules.extends(old @rules, old rule)
-  }
+  claim if succeeds { @has_new_rule(old self, name) and @newest_rule() == old rule }
 
   if rule.outputs.is_empty() { fail :determines_nothing(name) }
   @rules.add(rule)
@@ -113,9 +105,47 @@ pub fn Schema.secrets(self) -> List<Size> {
 
 pub spec fn Schema.declares(self, name: Text) -> Bool { @ids.has(name) }
 
+pub spec fn Schema.declares_all(self, names: [Text]) -> Bool {
+  every name in names { @declares(name) }
+}
+
+// The new rule says that whoever has all of `from` has all of `to`, and says nothing more.
+pub spec fn Schema.has_new_relationship(
+  self,
+  before: Schema,
+  name: Str,
+  from: [Text],
+  to: [Text],
+) -> Bool {
+  @has_new_rule(before, name) and every set: List<Bool> {
+    is_obeyed(@newest_rule(), set) == if @has_names(set, from) { @has_names(set, to) }
+  }
+}
+
+// The new rule says that nobody has all of the fields but one, and says nothing more.
+pub spec fn Schema.has_new_equation(self, before: Schema, name: Str, fields: [Text]) -> Bool {
+  @has_new_rule(before, name) and every set: List<Bool> {
+    is_obeyed(@newest_rule(), set) == not @lacks_just_one(set, fields)
+  }
+}
+
+// There's one more rule, which has this name, and the rest is as it was.
+spec fn Schema.has_new_rule(self, before: Schema, name: Str) -> Bool {
+  @rules.all.last() is some(rule)
+    and @rules.all == before.rules.all + [rule]
+    and @rule_names == before.rule_names + [name]
+    and @fields == before.fields
+}
+
+spec fn Schema.newest_rule(self) -> Rule {
+  require not @rules.all.is_empty()
+
+  @rules.all[@rules.all.size - 1]
+}
+
 // The names and the ids stand for the same declared fields.
 pub spec fn Schema.agree(self, names: [Text], ids: [Size]) -> Bool {
-  (every name in names { @declares(name) })
+  @declares_all(names)
     and (every id in ids { id < @fields.size })
     and every id, field in @fields { names.has(field.name) == ids.has(id) }
 }
