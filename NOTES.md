@@ -16,6 +16,7 @@
 4. A secret that earlier releases exposed is reported separately, and is never called protected.
 5. Each exposed secret comes with a derivation that can be followed step by step.
 6. An approved release is remembered, and a call that's refused changes nothing.
+7. `released_to` leaves nothing out, since it's the only way to carry a history between runs.
 
 ## Other rules
 - A name is compared exactly, so case and spaces matter. A field or a recipient can only be declared

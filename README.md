@@ -52,7 +52,7 @@ demo/main.stet is a longer example, with a group and an earlier leak.
 | `review(recipient, fields, effort)` | Returns a `Review`, and records nothing. `effort` is optional. |
 | `approve(recipient, fields)` | Records a release if it's safe, and otherwise fails with `:would_expose(secrets)`. |
 | `record(recipient, fields)` | Records a release that has already happened, safe or not. |
-| `released_to(recipient)` | Returns the fields that were approved or recorded for them. |
+| `released_to(recipient)` | Returns the fields that were approved or recorded for them, in the order that they were first released. Those of one release are in the order that they were declared. |
 
 | In a `Review` | What it is |
 |-|-|

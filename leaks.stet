@@ -26,6 +26,10 @@ pub const default_effort = 100_000_000
 
 // It holds the names of fields, and never their contents. Names are compared exactly.
 pub type Dataset { schema: Schema, history: History }
+  claim every recipient in @history.recipients {
+    every field in recipient.received { field < @schema.fields.size }
+  }
+
   // These cover any call that's added later, too.
   claim every pub method {
     if fails { identical(self, old self) }
@@ -107,7 +111,16 @@ pub fn Dataset.record(edit self, recipient: Str, fields: [Text]) fails Problem {
 
 // Returns the fields that were approved or recorded for this recipient alone. To keep a history
 // from one run to the next, save these and pass them to `record`.
+//
+// They're in the order that they were first released, and those of one release are in the order
+// that they were declared.
 pub fn Dataset.released_to(self, recipient: Str) -> List<Text> fails Problem {
+  claim succeeds == @history.declares(recipient)
+  claim if succeeds { @lists_received(@history.id_of(recipient), result) }
+
+  // What's saved can always be passed to `record`, by a dataset that has the same names.
+  claim if succeeds { @declares(recipient, result) }
+
   @schema.names_of(@history.recipients[@history.id_of(recipient)].received.keys())
 }
 

@@ -90,6 +90,13 @@ spec fn Dataset.remembers(self, before: Dataset, recipient: Size, sent: [Text]) 
     }
 }
 
+// The names are just those of the fields that the recipient has received, and each is there once.
+spec fn Dataset.lists_received(self, recipient: Size, names: [Text]) -> Bool {
+  names.all_distinct(name => name) and every id, field in @schema.fields {
+    names.has(field.name) == @history.recipients[recipient].received.has(Size(id))
+  }
+}
+
 // There's one more field, and the relationships and the history are as they were.
 spec fn Dataset.has_new_field(
   self,

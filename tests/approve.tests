@@ -63,6 +63,17 @@ test "an exposed secret can lead to another" {
   expect dataset.approve("ann", ["pension rate"]) fails :would_expose(["pension"])
 }
 
+test "released fields are listed by their first release, and then as they were declared" {
+  var dataset = payroll()
+  dataset.add_group(["ann", "bo"])
+  dataset.approve("ann", ["grade"])
+  dataset.approve("bo", ["percent"])
+  dataset.record("ann", ["bonus", "grade", "salary", "bonus"])
+  dataset.approve("ann", ["name", "bonus"])
+  expect dataset.released_to("ann") == ["grade", "salary", "bonus", "name"]
+  expect dataset.released_to("bo") == ["percent"]
+}
+
 test "a history can be carried over to a new dataset" {
   var first = payroll(), second = payroll()
   first.approve("ann", ["bonus"])

@@ -22,6 +22,15 @@ pub fn Plain.record(edit self, recipient: Str, fields: [Text]) {
   for field in fields { @releases.push((recipient, field)) }
 }
 
+pub fn Plain.released_to(self, recipient: Str) -> List<Text> {
+  var fields = List<Text>()
+  for (receiver, field) in @releases {
+    if receiver == recipient { fields.push_unique(field) }
+  }
+
+  fields
+}
+
 pub fn Plain.peers(self, recipient: Str) -> Set<Text> {
   var peers = Set<Text>()
   peers.add(recipient)

@@ -77,7 +77,7 @@ fn Pair.change_something(edit self) {
     3 => {
       fields = @some_fields(0, 2)
       @dataset.record(recipient, fields)
-      @plain.record(recipient, fields)
+      @note_release(recipient, fields)
     }
     else => @approve(recipient, @some_fields(1, 3))
   }
@@ -89,13 +89,20 @@ fn Pair.approve(edit self, recipient: Str, fields: [Text]) {
   revealed = after.filter(secret => fields.has(secret) or not before.has(secret))
   if revealed.is_empty() {
     @dataset.approve(recipient, fields)
-    @plain.record(recipient, fields)
+    @note_release(recipient, fields)
   } else {
     expect @dataset.approve(recipient, fields) fails :would_expose(secrets) and secrets == revealed
   }
+}
 
-  released = @names.filter(name => @plain.releases.has((recipient, name)))
-  expect Set.of(@dataset.released_to(recipient)) == Set.of(released)
+fn Pair.note_release(edit self, recipient: Str, fields: [Text]) {
+  @plain.record(recipient, @names.filter(name => fields.has(name)))
+}
+
+fn Pair.check_history(self) {
+  for name in recipients {
+    expect @dataset.released_to(name) == @plain.released_to(name)
+  }
 }
 
 fn Pair.check(self, recipient: Str, request: [Text], review: Review) {
@@ -166,7 +173,43 @@ test "every review and approval agrees with the plain version" {
     expect not hurried.is_cheapest or hurried.cost() == least_cost
 
     if pair.rng.chance(0.2) { pair.approve(recipient, review.safe) }
+    pair.check_history()
     pair.change_something()
+    pair.check_history()
+  }
+}
+
+// Starts a new run, which declares everything in the opposite order and then loads the history.
+fn Pair.next_run(self) -> Dataset {
+  var dataset = Dataset.new()
+  for name in reverse @names {
+    if @plain.values.get(name) is some(value) {
+      dataset.add_field(name, value)
+    } else {
+      dataset.add_secret(name)
+    }
+  }
+
+  for rule in reverse @plain.relationships {
+    dataset.add_relationship(rule.name, rule.from, rule.to)
+  }
+
+  for name in reverse recipients { dataset.add_recipient(name) }
+  for group in reverse @plain.groups { dataset.add_group(group) }
+  for name in recipients { dataset.record(name, @dataset.released_to(name)) }
+  dataset
+}
+
+test "a history that's carried over protects just what it did before" {
+  var pair = Pair.new(each(0..100))
+  for _ in 0..12 { pair.change_something() }
+  next_run = pair.next_run()
+  for recipient in recipients {
+    request = pair.some_fields(0, 6)
+    before = pair.dataset.review(recipient, request)
+    after = next_run.review(recipient, request)
+    expect after.already_exposed == before.already_exposed.reversed()
+    expect after.exposed == before.exposed.reversed() and after.cost() == before.cost()
   }
 }
 
