@@ -10,7 +10,7 @@ part review, meaning, proofs/leaks
 import ./choosing/search { propose }
 import ./choosing/selection { Refusal, Selection, accounts_for, is_justified, select }
 import ./inference/knowledge { Knowledge }
-import ./inference/rules { are_in, is_in, is_subset }
+import ./inference/rules { are_below, are_in, is_in, is_subset }
 import ./model/derivation { Derivations }
 import ./model/history { History }
 import ./model/problem
@@ -181,6 +181,8 @@ pub fn Dataset.review(self, recipient: Str, fields: [Text], effort: Size = defau
 }
 
 fn Dataset.describe(self, refusal: Refusal) -> Withheld {
+  proved require refusal.field < @schema.fields.size, refusal.secret < @schema.fields.size
+
   field = @schema.fields[refusal.field]
   Withheld {
     field: field.name,
@@ -206,6 +208,7 @@ pub fn Dataset.approve(edit self, recipient: Str, fields: [Text]) fails Problem 
 }
 
 fn Dataset.secrets_revealed(self, recipient: Size, requested: [Size]) -> List<Size> {
+  proved require recipient < @history.recipients.size, are_below(requested, @schema.fields.size)
   claim every names: List<Text> {
     if @schema.agree(names, requested) { result.is_empty() == @is_safe(recipient, names) }
   }
@@ -231,6 +234,7 @@ fn Dataset.secrets_revealed(self, recipient: Size, requested: [Size]) -> List<Si
 
 // Returns what a recipient can work out from earlier releases.
 fn Dataset.knowledge_of(self, recipient: Size) -> Knowledge {
+  proved require recipient < @history.recipients.size
   claim @is_knowledge_of(result, recipient)
 
   fields = @history.available_to(recipient).map(receipt => receipt.field)

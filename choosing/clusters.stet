@@ -3,9 +3,15 @@
 import graph { UnionFind }
 import ../inference/knowledge { Knowledge }
 import ../model/schema { Field }
+import ./selection { are_fields }
 
 // A candidate that's already known, or that's on no chain to a secret, is in no cluster.
 pub fn clusters(fields: [Field], earlier: Knowledge, candidates: [Size]) -> List<List<Size>> {
+  proved require are_fields(candidates, fields, earlier)
+  claim every cluster in result {
+    not cluster.is_empty() and are_fields(cluster, fields, earlier)
+  }
+
   var if_sent = copy earlier
   learned = if_sent.learn(candidates)
 

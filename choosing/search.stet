@@ -9,11 +9,13 @@ import ../model/schema { Field }
 import ./clusters { clusters }
 import ./effort { Effort }
 import ./hitting_set
-import ./selection { first_secret }
+import ./selection { are_fields, first_secret }
 
 pub data Proposal { withheld: Set<Size>, is_cheapest: Bool }
 
 pub fn propose(fields: [Field], earlier: Knowledge, candidates: [Size], steps: Int) -> Proposal {
+  proved require are_fields(candidates, fields, earlier)
+
   // Each cluster gets an equal share of the steps that are left. Small ones go first, so that the
   // large ones get what they don't use.
   smallest_first = clusters(fields, earlier, candidates).sorted_by(cluster => cluster.size)
@@ -41,6 +43,9 @@ fn search(
   candidates: [Size],
   edit effort: Effort,
 ) -> Proposal {
+  proved require are_fields(candidates, fields, knowledge)
+  claim identical(knowledge.rules, old knowledge.rules)
+
   // The most valuable come first, so that a trial withholds cheap fields where it has a choice.
   by_value = candidates.sorted_by(id => -fields[id].value)
   values = by_value.map(id => fields[id].value)
@@ -80,6 +85,9 @@ fn Search.trial(
   guess: [Bool],
   edit effort: Effort,
 ) -> List<Bool> {
+  proved require are_fields(@candidates.keys(), fields, knowledge)
+  claim identical(knowledge.rules, old knowledge.rules) and identical(@candidates, old @candidates)
+
   var is_withheld = List.filled(guess.size, false), kept = List<Size>()
   for is_guessed in [false, true] {
     for item, id in @candidates.keys() {
@@ -101,6 +109,8 @@ fn Search.trial(
 }
 
 fn Search.note_conflict(edit self, knowledge: Knowledge, secret: Size, edit effort: Effort) {
+  proved require secret < knowledge.is_known.size
+
   support = knowledge.support([secret])
   effort.spend(10 * support.size)
   given = support.filter(fact => knowledge.rule_for(fact) is none)

@@ -2,8 +2,11 @@
 //
 // The order only affects the cost. In any order, the fields that are kept reveal no secret, and
 // each of the others would.
+
+must not panic
+
 import ../inference/knowledge { Knowledge }
-import ../inference/rules { are_in, is_in, is_subset }
+import ../inference/rules { are_below, are_in, is_in, is_subset }
 import ../model/schema { Field }
 
 // A field that's withheld, and a secret that it would expose.
@@ -14,7 +17,7 @@ pub data Selection { kept: List<Size>, refusals: List<Refusal> }
 
 // Keeps each candidate that reveals no new secret beside what's known and what was kept before it.
 pub fn select(fields: [Field], earlier: Knowledge, candidates: [Size]) -> Selection {
-  proved require earlier.is_settled()
+  proved require earlier.is_settled(), are_fields(candidates, fields, earlier)
 
   // What's kept leads to no new secret.
   claim every id, field in fields {
@@ -52,12 +55,18 @@ pub fn select(fields: [Field], earlier: Knowledge, candidates: [Size]) -> Select
 }
 
 pub fn first_secret(fields: [Field], ids: [Size]) -> Size? {
+  proved require are_below(ids, fields.size)
   claim if result is some(id) { ids.has(id) and id < fields.size and fields[id].is_secret }
   claim if result is none {
     every id in ids { id < fields.size and not fields[id].is_secret }
   }
 
   ids.first_where(id => fields[id].is_secret)
+}
+
+// The knowledge is about these fields, and each id is one of theirs.
+pub spec fn are_fields(ids: [Size], fields: [Field], knowledge: Knowledge) -> Bool {
+  knowledge.is_known.size == fields.size and are_below(ids, fields.size)
 }
 
 // Adding the refused field to the kept ones leads to a secret that wasn't known.

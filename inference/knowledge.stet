@@ -4,7 +4,9 @@
 // the rules that use them. It can be undone as cheaply, which lets a caller try facts one by one.
 part proofs/knowledge
 
-import ./rules { Rules, are_in, count_in, is_in, is_subset, times_in }
+must not panic
+
+import ./rules { Rules, are_below, are_in, count_in, fits_below, is_in, is_subset, times_in }
 
 pub type Knowledge {
   pub readonly rules: read Rules,
@@ -13,9 +15,13 @@ pub type Knowledge {
   known_inputs: List<Int>,
   // How each fact was learned. This means nothing for a fact that isn't known.
   origins: List<Origin>,
-  // Counts the facts that were ever learned, which puts them in order.
-  clock: Int,
+  // Only the latest facts are ever forgotten, so this count also puts the known ones in order.
+  known_count: Int,
 }
+  claim @known_count == @is_known.count_of(true) and @origins.size == @is_known.size
+  claim every origin in @origins {
+    if origin.rule is some(id) { id < @rules.all.size }
+  }
   claim @is_known.size == @rules.users.size and @known_inputs.size == @rules.all.size
   claim every id, rule in @rules.all { @known_inputs[id] == count_in(rule.inputs, @is_known) }
 
@@ -34,7 +40,7 @@ pub fn Knowledge.new(rules: Rules) -> Knowledge {
     is_known: List.filled(rules.fact_count(), false),
     known_inputs: List.filled(rules.all.size, 0),
     origins: List.filled(rules.fact_count(), Origin {}),
-    clock: 0,
+    known_count: 0,
   }
 
   var progress = Progress {}
@@ -53,7 +59,9 @@ pub fn Knowledge.new(rules: Rules) -> Knowledge {
 
 // Learns the given facts and all that follows, and returns those that weren't known before.
 pub fn Knowledge.learn(edit self, given: [Size]) -> List<Size> {
-  claim identical(@rules, old @rules)
+  proved require are_below(given, @is_known.size)
+  claim terminates
+  claim identical(@rules, old @rules) and are_below(result, @is_known.size)
   claim if (old self).is_settled() {
     @is_settled()
       and are_in(given, @is_known)
@@ -70,7 +78,8 @@ pub fn Knowledge.learn(edit self, given: [Size]) -> List<Size> {
 // Returns a copy that has also learned the given facts.
 pub fn Knowledge.extended(self, given: [Size]) -> Knowledge {
   from self
-  proved require @is_settled()
+  proved require @is_settled(), are_below(given, @is_known.size)
+  claim identical(result.rules, @rules)
   claim every fact in 0..result.is_known.size { result.is_known[fact] == @leads_to(given, fact) }
   claim result.is_known.size == @is_known.size
 
@@ -81,6 +90,7 @@ pub fn Knowledge.extended(self, given: [Size]) -> Knowledge {
 
 // Undoes the latest calls of `learn`, given all that they returned.
 pub fn Knowledge.forget(edit self, learned: [Size]) {
+  proved require are_below(learned, @is_known.size)
   claim identical(@rules, old @rules)
   claim every fact in 0..@is_known.size {
     @is_known[fact] == ((old @is_known)[fact] and not learned.has(fact))
@@ -90,10 +100,17 @@ pub fn Knowledge.forget(edit self, learned: [Size]) {
 }
 
 // Returns the rule that gave a known fact, or none if it was given.
-pub fn Knowledge.rule_for(self, fact: Size) -> Size? { @origins[fact].rule }
+pub fn Knowledge.rule_for(self, fact: Size) -> Size? {
+  proved require fact < @is_known.size
+
+  @origins[fact].rule
+}
 
 // Returns the facts that a known fact was worked out from.
 pub fn Knowledge.premises(self, fact: Size) -> List<Size> {
+  proved require fact < @is_known.size
+  claim are_below(result, @is_known.size)
+
   origin = @origins[fact]
   id = origin.rule else return []
   @rules.all[id].inputs.filter(input => @is_known[input] and @origins[input].time < origin.time)
@@ -101,8 +118,16 @@ pub fn Knowledge.premises(self, fact: Size) -> List<Size> {
 
 // Returns some known facts and all that they rest on, each after its premises.
 pub fn Knowledge.support(self, goals: [Size]) -> List<Size> {
+  proved require are_below(goals, @is_known.size)
+  claim terminates
+  claim are_below(result, @is_known.size)
+
   var found = Set.of(goals), next = 0
   while next < found.size {
+    invariant every fact in found { fact < @is_known.size }
+    decreases @is_known.size - next
+
+    proof fits_below(found, @is_known.size)
     found.extend(@premises(found.key_at(next)))
     next += 1
   }
@@ -113,6 +138,9 @@ pub fn Knowledge.support(self, goals: [Size]) -> List<Size> {
 fn Knowledge.apply_ready_rules(edit self, edit progress: Progress) {
   spec was_tracked = (old self).is_tracked_by(old progress.ready)
 
+  proved require @covers(progress)
+  claim terminates
+  claim @covers(progress)
   claim @extends(old self, old progress.learned, progress.learned)
   claim if was_tracked { @is_settled() and @is_implied_by(old @is_known, []) }
 
@@ -121,6 +149,9 @@ fn Knowledge.apply_ready_rules(edit self, edit progress: Progress) {
     invariant if was_tracked {
       every done in 0..next { are_in(@rules.all[progress.ready[done]].outputs, @is_known) }
     }
+
+    // A rule only becomes ready when a fact is learned.
+    decreases (@is_known.size - @known_count, progress.ready.size - next)
 
     id = progress.ready[next]
     prove every set: List<Bool> {
@@ -137,6 +168,11 @@ fn Knowledge.apply_ready_rules(edit self, edit progress: Progress) {
 }
 
 fn Knowledge.mark_all(edit self, facts: [Size], rule: Size?, edit progress: Progress) {
+  proved require are_below(facts, @is_known.size), @covers(progress)
+  proved require if rule is some(id) { id < @rules.all.size }
+  claim @covers(progress)
+  claim @known_count > old @known_count
+    or (@known_count == old @known_count and progress.ready == old progress.ready)
   claim @extends(old self, old progress.learned, progress.learned)
   claim are_in(facts, @is_known) and @is_implied_by(old @is_known, facts)
   claim @keeps_track(old self, old progress.ready, progress.ready)
@@ -149,13 +185,15 @@ fn Knowledge.mark_all(edit self, facts: [Size], rule: Size?, edit progress: Prog
 }
 
 fn Knowledge.mark(edit self, fact: Size, rule: Size?, edit ready: List<Size>) {
-  require not @is_known[fact]
+  require fact < @is_known.size, not @is_known[fact]
+  proved require if rule is some(id) { id < @rules.all.size }
+  claim if are_below(old ready, @rules.all.size) { are_below(ready, @rules.all.size) }
   claim identical(@rules, old @rules) and @is_known == (old @is_known).with_item_at(fact, true)
   claim @keeps_track(old self, old ready, ready)
 
   @is_known[fact] = true
-  @origins[fact] = Origin { rule, time: @clock }
-  @clock += 1
+  @origins[fact] = Origin { rule, time: @known_count }
+  @known_count += 1
   users = @rules.users[fact]
   for at, id in users {
     invariant every other, count in @known_inputs {
@@ -173,6 +211,7 @@ fn Knowledge.unmark(edit self, fact: Size) {
 
   if not @is_known[fact] { return }
   @is_known[fact] = false
+  @known_count -= 1
   users = @rules.users[fact]
   for at, id in users {
     invariant every other, count in @known_inputs {

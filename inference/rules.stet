@@ -31,8 +31,7 @@ pub fn Rules.add_fact(edit self) -> Size {
 }
 
 pub fn Rules.add(edit self, take rule: Rule) {
-  require rule.inputs.all(fact => fact < @users.size)
-  require rule.outputs.all(fact => fact < @users.size)
+  proved require are_below(rule.inputs, @users.size), are_below(rule.outputs, @users.size)
   claim @all == old @all + [old rule] and @users.size == old @users.size
   claim @extends(old self, old rule)
 
@@ -93,3 +92,11 @@ pub spec fn are_below(ids: [Size], limit: Int) -> Bool {
 }
 
 pub spec fn times_in(ids: [Size], id: Int) -> Int { ids.count(each => each == id) }
+
+// This is why a search that visits each id once has to end.
+pub proof fn fits_below(ids: Set<Size>, limit: Size) {
+  require every id in ids { id < limit }
+  claim ids.size <= limit
+
+  pigeonhole_in_range(ids.keys(), id => id, 0, limit)
+}

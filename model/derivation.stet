@@ -43,6 +43,8 @@ pub fn Derivations.new(
   recipient: Size,
   knowledge: Knowledge,
 ) -> Derivations {
+  proved require recipient < history.recipients.size, identical(knowledge.rules, schema.rules)
+
   // The first receipt wins, since the recipient's own come before their peers'.
   var holders = Map<Size, Size>()
   for receipt in history.available_to(recipient) {

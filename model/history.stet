@@ -1,4 +1,7 @@
 // Which fields each recipient has been given, and who shares with whom.
+
+must not panic
+
 import ../inference/knowledge { Knowledge }
 import ../inference/rules { Rule, Rules, are_in, count_in, is_in }
 import ./problem { Problem }
@@ -63,6 +66,7 @@ pub fn History.id_of(self, name: Str) -> Size fails Problem {
 }
 
 pub fn History.record(edit self, recipient: Size, fields: [Size]) {
+  proved require recipient < @recipients.size
   claim identical(@sharing, old @sharing) and @recipients.size == old @recipients.size
   claim every id, each in @recipients {
     each.name == (old @recipients)[id].name and every field: Size {
@@ -76,6 +80,7 @@ pub fn History.record(edit self, recipient: Size, fields: [Size]) {
 
 // Returns what was given to a recipient, and then to everyone that groups link them to.
 pub fn History.available_to(self, recipient: Size) -> List<Receipt> {
+  proved require recipient < @recipients.size
   claim every field: Size {
     (any receipt in result { receipt.field == field }) == @is_available(recipient, field)
   }
@@ -98,6 +103,7 @@ pub fn History.available_to(self, recipient: Size) -> List<Receipt> {
 }
 
 fn History.peers_of(self, recipient: Size) -> List<Size> {
+  proved require recipient < @recipients.size
   claim every peer in result { peer < @recipients.size }
   claim every peer in 0..@recipients.size {
     result.has(peer) == @sharing.follows([recipient], peer)

@@ -1,6 +1,9 @@
 // The declared fields and relationships. A field's id is its position, and is also its fact in the
 // rules.
-import ../inference/rules { Rule, Rules, are_in, count_in, is_in, is_obeyed }
+
+must not panic
+
+import ../inference/rules { Rule, Rules, are_below, are_in, count_in, is_in, is_obeyed }
 import ./problem { Problem }
 
 // A secret has no value, since it's never released and so is never weighed against other fields.
@@ -63,6 +66,7 @@ pub fn Schema.add_equation(edit self, name: Str, fields: [Text]) fails Problem {
 }
 
 fn Schema.add_rule(edit self, name: Str, take rule: Rule) fails Problem {
+  proved require are_below(rule.inputs, @fields.size), are_below(rule.outputs, @fields.size)
   claim fails == (old rule.outputs).is_empty()
   claim if fails { identical(self, old self) }
   claim if succeeds { @has_new_rule(old self, name) and @newest_rule() == old rule }
@@ -86,6 +90,7 @@ pub fn Schema.ids_of(self, names: [Text]) -> List<Size> fails Problem {
 }
 
 pub fn Schema.names_of(self, ids: [Size]) -> List<Text> {
+  proved require are_below(ids, @fields.size)
   claim @agree(result, ids)
 
   ids.map(id => @fields[id].name)

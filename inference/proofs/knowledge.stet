@@ -29,3 +29,8 @@ proof fn count_grows(facts: [Size], small: [Bool], large: [Bool]) {
   require is_subset(small, large)
   claim count_in(facts, small) <= count_in(facts, large)
 }
+
+// The facts and the rules that it names exist.
+spec fn Knowledge.covers(self, progress: Progress) -> Bool {
+  are_below(progress.learned, @is_known.size) and are_below(progress.ready, @rules.all.size)
+}
