@@ -6,7 +6,9 @@ part proofs/knowledge
 
 must not panic
 
-import ./rules { Rules, are_below, are_in, count_in, fits_below, is_in, is_subset, times_in }
+import ./rules {
+  Rules, are_below, are_in, count_in, fits_below, is_in, is_obeyed, is_subset, times_in,
+}
 
 pub type Knowledge {
   pub readonly rules: read Rules,
@@ -34,6 +36,8 @@ type Progress { learned: List<Size> = [], ready: List<Size> = [] }
 // Starts with just the facts that follow from nothing.
 pub fn Knowledge.new(rules: Rules) -> Knowledge {
   claim identical(result.rules, rules) and result.is_closure_of([])
+  claim result.is_explained()
+    and every fact in 0..result.is_known.size { not result.is_given(fact) }
 
   var knowledge = Knowledge {
     rules,
@@ -69,6 +73,9 @@ pub fn Knowledge.learn(edit self, given: [Size]) -> List<Size> {
       and adds_just(old @is_known, result, @is_known)
   }
 
+  claim @builds_on(old self, given)
+  claim if (old self).is_settled() and (old self).is_explained() { @is_explained() }
+
   var progress = Progress {}
   @mark_all(given, none, edit progress)
   @apply_ready_rules(edit progress)
@@ -82,6 +89,7 @@ pub fn Knowledge.extended(self, given: [Size]) -> Knowledge {
   claim identical(result.rules, @rules)
   claim every fact in 0..result.is_known.size { result.is_known[fact] == @leads_to(given, fact) }
   claim result.is_known.size == @is_known.size
+  claim result.builds_on(self, given) and if @is_explained() { result.is_explained() }
 
   var knowledge = copy self
   _ = knowledge.learn(given)
@@ -102,6 +110,8 @@ pub fn Knowledge.forget(edit self, learned: [Size]) {
 // Returns the rule that gave a known fact, or none if it was given.
 pub fn Knowledge.rule_for(self, fact: Size) -> Size? {
   proved require fact < @is_known.size
+  claim if @is_known[fact] { (result is none) == @is_given(fact) }
+  claim if result is some(id) { id < @rules.all.size }
 
   @origins[fact].rule
 }
@@ -110,6 +120,7 @@ pub fn Knowledge.rule_for(self, fact: Size) -> Size? {
 pub fn Knowledge.premises(self, fact: Size) -> List<Size> {
   proved require fact < @is_known.size
   claim are_below(result, @is_known.size)
+  claim every premise: Size { result.has(premise) == @is_premise(premise, fact) }
 
   origin = @origins[fact]
   id = origin.rule else return []
@@ -120,11 +131,33 @@ pub fn Knowledge.premises(self, fact: Size) -> List<Size> {
 pub fn Knowledge.support(self, goals: [Size]) -> List<Size> {
   proved require are_below(goals, @is_known.size)
   claim terminates
-  claim are_below(result, @is_known.size)
+  claim are_below(result, @is_known.size) and result.all_distinct(fact => fact)
+  claim every goal in goals { result.has(goal) }
+  claim if are_in(goals, @is_known) { are_in(result, @is_known) }
+  claim every fact in result {
+    every premise: Size {
+      if @is_premise(premise, fact) { result.has(premise) }
+    }
+  }
+
+  claim every j in 0..result.size {
+    every i in 0..j { @time_of(result[i]) <= @time_of(result[j]) }
+  }
 
   var found = Set.of(goals), next = 0
   while next < found.size {
     invariant every fact in found { fact < @is_known.size }
+    invariant every goal in goals { found.has(goal) }
+    invariant if are_in(goals, @is_known) {
+      every fact in found { @is_known[fact] }
+    }
+
+    invariant next <= found.size and every done in 0..next {
+      every premise: Size {
+        if @is_premise(premise, found.key_at(done)) { found.has(premise) }
+      }
+    }
+
     decreases @is_known.size - next
 
     proof fits_below(found, @is_known.size)
@@ -143,6 +176,8 @@ fn Knowledge.apply_ready_rules(edit self, edit progress: Progress) {
   claim @covers(progress)
   claim @extends(old self, old progress.learned, progress.learned)
   claim if was_tracked { @is_settled() and @is_implied_by(old @is_known, []) }
+  claim @builds_on(old self, [])
+  claim if was_tracked and (old self).is_explained() { @is_explained() }
 
   var next = 0
   while next < progress.ready.size {
@@ -176,6 +211,10 @@ fn Knowledge.mark_all(edit self, facts: [Size], rule: Size?, edit progress: Prog
   claim @extends(old self, old progress.learned, progress.learned)
   claim are_in(facts, @is_known) and @is_implied_by(old @is_known, facts)
   claim @keeps_track(old self, old progress.ready, progress.ready)
+  claim @builds_on(old self, if rule is none { facts } else { [] })
+  claim if (old self).is_explained() and (every fact in facts { (old self).can_give(rule, fact) }) {
+    @is_explained()
+  }
 
   for fact in facts {
     if @is_known[fact] { continue }
@@ -190,6 +229,8 @@ fn Knowledge.mark(edit self, fact: Size, rule: Size?, edit ready: List<Size>) {
   claim if are_below(old ready, @rules.all.size) { are_below(ready, @rules.all.size) }
   claim identical(@rules, old @rules) and @is_known == (old @is_known).with_item_at(fact, true)
   claim @keeps_track(old self, old ready, ready)
+  claim @origins == (old @origins).with_item_at(fact, Origin { rule, time: old @known_count })
+  claim if (old self).is_explained() and (old self).can_give(rule, fact) { @is_explained() }
 
   @is_known[fact] = true
   @origins[fact] = Origin { rule, time: @known_count }
@@ -246,6 +287,60 @@ pub spec fn Knowledge.leads_to(self, given: [Size], fact: Int) -> Bool {
       is_in(fact, set)
     }
   }
+}
+
+// The fact is known because it was given, and not by a rule.
+pub spec fn Knowledge.is_given(self, fact: Int) -> Bool {
+  is_in(fact, @is_known) and @origins[fact].rule is none
+}
+
+pub spec fn Knowledge.time_of(self, fact: Int) -> Int {
+  require 0 <= fact < @is_known.size
+
+  @origins[fact].time
+}
+
+// It's an input of the rule that gave the fact, and was known first.
+pub spec fn Knowledge.is_premise(self, premise: Size, fact: Size) -> Bool {
+  fact < @origins.size
+    and @origins[fact].rule is some(id)
+    and @rules.all[id].inputs.has(premise)
+    and is_in(premise, @is_known)
+    and @time_of(premise) < @time_of(fact)
+}
+
+// Each known fact was given, or follows from its premises by its rule alone. That's only claimed of
+// knowledge that has never forgotten anything.
+pub spec fn Knowledge.is_explained(self) -> Bool {
+  every fact, origin in @origins {
+    if @is_known[fact] {
+      origin.time < @known_count and if origin.rule is some(id) { @follows_by(id, Size(fact)) }
+    }
+  }
+}
+
+pub spec fn Knowledge.follows_by(self, id: Size, fact: Size) -> Bool {
+  id < @rules.all.size and every set: List<Bool> {
+    if is_obeyed(@rules.all[id], set)
+        and (every premise: Size {
+          if @is_premise(premise, fact) { is_in(premise, set) }
+        }) {
+      is_in(fact, set)
+    }
+  }
+}
+
+// What was known before keeps its origin. All the rest came later, by a rule or from `given`.
+pub spec fn Knowledge.builds_on(self, before: Knowledge, given: [Size]) -> Bool {
+  @is_known.size == before.is_known.size
+    and @known_count >= before.known_count
+    and every fact, origin in @origins {
+      if before.is_known[fact] {
+        @is_known[fact] and origin == before.origins[fact]
+      } else if @is_known[fact] {
+        origin.time >= before.known_count and (origin.rule is not none or given.has(fact))
+      }
+    }
 }
 
 // `after` is `before` with some facts that it didn't have.

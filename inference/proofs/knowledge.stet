@@ -34,3 +34,12 @@ proof fn count_grows(facts: [Size], small: [Bool], large: [Bool]) {
 spec fn Knowledge.covers(self, progress: Progress) -> Bool {
   are_below(progress.learned, @is_known.size) and are_below(progress.ready, @rules.all.size)
 }
+
+// Either there's no rule, or it has enough known inputs and the fact is one of its outputs.
+spec fn Knowledge.can_give(self, rule: Size?, fact: Size) -> Bool {
+  if rule is some(id) {
+    id < @rules.all.size
+      and @known_inputs[id] >= @rules.all[id].needed
+      and @rules.all[id].outputs.has(fact)
+  }
+}
