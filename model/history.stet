@@ -81,6 +81,7 @@ pub fn History.record(edit self, recipient: Size, fields: [Size]) {
 // Returns what was given to a recipient, and then to everyone that groups link them to.
 pub fn History.available_to(self, recipient: Size) -> List<Receipt> {
   proved require recipient < @recipients.size
+  claim every receipt in result { @is_receipt_for(recipient, receipt) }
   claim every field: Size {
     (any receipt in result { receipt.field == field }) == @is_available(recipient, field)
   }
@@ -88,7 +89,7 @@ pub fn History.available_to(self, recipient: Size) -> List<Receipt> {
   peers = @peers_of(recipient)
   var receipts = List<Receipt>()
   for at, peer in peers {
-    invariant every receipt in receipts { @is_available(recipient, receipt.field) }
+    invariant every receipt in receipts { @is_receipt_for(recipient, receipt) }
     invariant every done in peers[..at] {
       every field in @recipients[done].received {
         any receipt in receipts { receipt.field == field }
@@ -142,6 +143,13 @@ pub spec fn History.is_available(self, recipient: Size, field: Size) -> Bool {
   any id, peer in @recipients {
     @sharing.follows([recipient], id) and peer.received.has(field)
   }
+}
+
+// It's for a field that really went to this recipient, or to one who's linked to them.
+pub spec fn History.is_receipt_for(self, recipient: Size, receipt: Receipt) -> Bool {
+  receipt.recipient < @recipients.size
+    and @sharing.follows([recipient], receipt.recipient)
+    and @recipients[receipt.recipient].received.has(receipt.field)
 }
 
 // The set has some of the members, but not all.

@@ -5,6 +5,7 @@ part of leaks
 spec fn Dataset.is_knowledge_of(self, knowledge: Knowledge, recipient: Size) -> Bool {
   identical(knowledge.rules, @schema.rules)
     and knowledge.is_settled()
+    and knowledge.is_explained()
     and @has_history(knowledge.is_known, recipient)
     and every set: List<Bool> {
       if @schema.rules.is_closed(set) and @has_history(set, recipient) {
