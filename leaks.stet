@@ -11,7 +11,7 @@ import ./choosing/search { propose }
 import ./choosing/selection { Refusal, Selection, accounts_for, is_justified, select }
 import ./inference/knowledge { Knowledge }
 import ./inference/rules { are_below, are_in, is_in, is_subset }
-import ./model/derivation { Derivations }
+import ./model/derivation { Derivations, is_true, rests_on }
 import ./model/history { History }
 import ./model/problem
 import ./model/schema { Field, Schema }
@@ -141,6 +141,19 @@ pub fn Dataset.review(self, recipient: Str, fields: [Text], effort: Size = defau
     @covers_request(fields, result.safe, result.requested_secrets, result.withheld)
   }
 
+  // Each exposed secret has a derivation, and an old leak is never blamed on the request.
+  claim if succeeds {
+    every name: Text {
+      is_old = result.already_exposed.has(name)
+      if result.derivation(name) is some(derivation) {
+        (is_old or result.exposed.has(name))
+          and @can_follow(derivation, name, asker, if is_old { [] } else { fields })
+      } else {
+        not is_old and not result.exposed.has(name)
+      }
+    }
+  }
+
   reader = @history.id_of(recipient)
   requested = @schema.ids_of(fields)
   earlier = @knowledge_of(reader)
@@ -165,6 +178,14 @@ pub fn Dataset.review(self, recipient: Str, fields: [Text], effort: Size = defau
   }
 
   proof names_cover(self, order, selection, safe, withheld)
+
+  prove every id in 0..@schema.fields.size {
+    rests_on(id, if_sent, @schema, @history, reader, fields)
+  }
+
+  prove every id in 0..@schema.fields.size {
+    if earlier.is_known[id] { rests_on(id, if_sent, @schema, @history, reader, []) }
+  }
 
   secrets = @schema.secrets()
   protected = secrets.filter(id => not earlier.is_known[id])
@@ -227,9 +248,18 @@ fn Dataset.secrets_revealed(self, recipient: Size, requested: [Size]) -> List<Si
   }
 
   asked_for = Set.of(requested)
-  @schema.secrets().filter(id => {
+  revealed = @schema.secrets().filter(id => {
     if earlier.is_known[id] { asked_for.has(id) } else { if_sent.is_known[id] }
   })
+
+  prove every id, field in @schema.fields {
+    revealed.has(id)
+      == (field.is_secret
+        and (requested.has(id) or (if_sent.is_known[id] and not earlier.is_known[id])))
+  }
+
+  prove if revealed.first() is some(id) { id < @schema.fields.size and revealed.has(id) }
+  revealed
 }
 
 // Returns what a recipient can work out from earlier releases.

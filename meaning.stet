@@ -54,6 +54,18 @@ spec fn Dataset.sorts_secrets(self, recipient: Size, request: [Text], review: Re
   }
 }
 
+// The steps lead to the secret, and each of them is true.
+spec fn Dataset.can_follow(
+  self,
+  derivation: Derivation,
+  secret: Text,
+  recipient: Size,
+  request: [Text],
+) -> Bool {
+  derivation.leads_to(secret)
+    and every step in derivation.steps { is_true(step, @schema, @history, recipient, request) }
+}
+
 // No requested field is silently dropped, and no other is offered.
 spec fn Dataset.covers_request(
   self,

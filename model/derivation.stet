@@ -1,9 +1,10 @@
 // Explains, by name, how secrets can be worked out.
+part proofs/derivation
 
 must not panic
 
 import ../inference/knowledge { Knowledge }
-import ./history { History, Receipt }
+import ./history { History }
 import ./schema { Schema }
 
 pub type Source =
@@ -56,34 +57,49 @@ pub fn Derivations.new(
     }
   }
 
-  // The first receipt wins, since the recipient's own come before their peers'.
-  var holders = Map<Size, Size>()
-  receipts = history.available_to(recipient)
-  for at, receipt in receipts {
-    invariant every field, holder in holders {
-      history.is_receipt_for(recipient, Receipt { field, recipient: holder })
+  // A secret's steps are true of any request that accounts for what was given before it was known.
+  claim every request: List<Text> {
+    every id, field in schema.fields {
+      if result.covers(field.name)
+          and rests_on(id, knowledge, schema, history, recipient, request) {
+        every step: Step {
+          if result.has_step(step, field.name) {
+            is_true(step, schema, history, recipient, request)
+          }
+        }
+      }
     }
-
-    invariant every done in receipts[..at] { holders.has(done.field) }
-
-    _ = holders.get_or_insert(receipt.field, receipt.recipient)
   }
 
+  holders = history.holders_for(recipient)
   secrets = schema.secrets().filter(id => knowledge.is_known[id])
   var sources = Map<Text, Source>()
   support = knowledge.support(secrets)
   for at, id in support {
     invariant sources.size == at
       and every done in 0..at { sources.key_at(done) == schema.fields[support[done]].name }
+    invariant every done in 0..at {
+      explains(sources.value_at(done), support[done], knowledge, schema, history, recipient)
+    }
+
     invariant is_in_order(sources)
 
-    sources[schema.fields[id].name] = if knowledge.rule_for(id) is some(rule) {
+    source: Source = if knowledge.rule_for(id) is some(rule) {
       :derived(schema.rule_names[rule], schema.names_of(knowledge.premises(id)))
     } else if holders.get(id) is some(holder) {
       :released_to(history.recipients[holder].name)
     } else {
       :requested
     }
+
+    prove explains(source, id, knowledge, schema, history, recipient)
+    prove every premise: Size {
+      if knowledge.is_premise(premise, id) { support[..at].has(premise) }
+    }
+
+    prove every premise in premises_of(source) { sources.has(premise) }
+    prove not sources.has(schema.fields[id].name)
+    sources[schema.fields[id].name] = source
   }
 
   Derivations { secrets: Set.of(schema.names_of(secrets)), sources }
@@ -156,6 +172,52 @@ pub spec fn Derivation.leads_to(self, secret: Str) -> Bool {
     }
 }
 
+// What the step says is so.
+pub spec fn is_true(
+  step: Step,
+  schema: Schema,
+  history: History,
+  recipient: Size,
+  request: [Text],
+) -> Bool {
+  match step.source {
+    :requested => request.has(step.field)
+    :released_to(peer) => was_released(step.field, peer, schema, history, recipient)
+    :derived(name, from) => schema.gives(name, from, step.field)
+  }
+}
+
+// The field went to the peer, who is the recipient or is linked to them.
+spec fn was_released(
+  name: Text,
+  peer: Text,
+  schema: Schema,
+  history: History,
+  recipient: Size,
+) -> Bool {
+  any id, field in schema.fields {
+    field.name == name and any holder, each in history.recipients {
+      each.name == peer and history.is_receipt_for(recipient, Size(id), Size(holder))
+    }
+  }
+}
+
+// Each field that was given no later than this one came from an earlier release or the request.
+pub spec fn rests_on(
+  id: Int,
+  knowledge: Knowledge,
+  schema: Schema,
+  history: History,
+  recipient: Size,
+  request: [Text],
+) -> Bool {
+  0 <= id < knowledge.is_known.size and every given, field in schema.fields {
+    if knowledge.is_given(given) and knowledge.time_of(given) <= knowledge.time_of(id) {
+      history.is_available(recipient, Size(given)) or request.has(field.name)
+    }
+  }
+}
+
 pub spec fn Derivations.covers(self, secret: Str) -> Bool { @secrets.has(secret) }
 
 // The step is one of the stored ones, and doesn't come after the secret's.
@@ -167,39 +229,4 @@ pub spec fn Derivations.has_step(self, step: Step, secret: Str) -> Bool {
 
 spec fn premises_of(source: Source) -> [Text] {
   if source is :derived(_, from) { from } else { [] }
-}
-
-spec fn place_of(field: Str, sources: Map<Text, Source>) -> Int { sources.position(field) else -1 }
-
-spec fn is_in_order(sources: Map<Text, Source>) -> Bool {
-  every field, source in sources {
-    every premise in premises_of(source) {
-      sources.has(premise) and place_of(premise, sources) < place_of(field, sources)
-    }
-  }
-}
-
-proof fn sorted_steps_lead_to(
-  derivation: Derivation,
-  secret: Str,
-  fields: [Text],
-  sources: Map<Text, Source>,
-) {
-  require is_in_order(sources), fields.has(secret), derivation.steps.size == fields.size
-  require every at, field in fields {
-    sources.has(field)
-      and place_of(field, sources) <= place_of(secret, sources)
-      and derivation.steps[at].field == field
-      and derivation.steps[at].source == sources[field]
-  }
-
-  require every j in 0..fields.size {
-    every i in 0..j { place_of(fields[i], sources) < place_of(fields[j], sources) }
-  }
-
-  require every field in fields {
-    every premise in premises_of(sources[field]) { fields.has(premise) }
-  }
-
-  claim derivation.leads_to(secret)
 }

@@ -81,7 +81,7 @@ pub fn History.record(edit self, recipient: Size, fields: [Size]) {
 // Returns what was given to a recipient, and then to everyone that groups link them to.
 pub fn History.available_to(self, recipient: Size) -> List<Receipt> {
   proved require recipient < @recipients.size
-  claim every receipt in result { @is_receipt_for(recipient, receipt) }
+  claim every receipt in result { @is_receipt_for(recipient, receipt.field, receipt.recipient) }
   claim every field: Size {
     (any receipt in result { receipt.field == field }) == @is_available(recipient, field)
   }
@@ -89,7 +89,10 @@ pub fn History.available_to(self, recipient: Size) -> List<Receipt> {
   peers = @peers_of(recipient)
   var receipts = List<Receipt>()
   for at, peer in peers {
-    invariant every receipt in receipts { @is_receipt_for(recipient, receipt) }
+    invariant every receipt in receipts {
+      @is_receipt_for(recipient, receipt.field, receipt.recipient)
+    }
+
     invariant every done in peers[..at] {
       every field in @recipients[done].received {
         any receipt in receipts { receipt.field == field }
@@ -101,6 +104,27 @@ pub fn History.available_to(self, recipient: Size) -> List<Receipt> {
   }
 
   receipts
+}
+
+// Returns, for each field that's available to a recipient, someone that it was given to.
+pub fn History.holders_for(self, recipient: Size) -> Map<Size, Size> {
+  proved require recipient < @recipients.size
+  claim every field, holder in result { @is_receipt_for(recipient, field, holder) }
+  claim every field: Size {
+    if @is_available(recipient, field) { result.has(field) }
+  }
+
+  // The first receipt wins, since the recipient's own come before their peers'.
+  var holders = Map<Size, Size>()
+  receipts = @available_to(recipient)
+  for at, receipt in receipts {
+    invariant every field, holder in holders { @is_receipt_for(recipient, field, holder) }
+    invariant every done in receipts[..at] { holders.has(done.field) }
+
+    _ = holders.get_or_insert(receipt.field, receipt.recipient)
+  }
+
+  holders
 }
 
 fn History.peers_of(self, recipient: Size) -> List<Size> {
@@ -145,11 +169,11 @@ pub spec fn History.is_available(self, recipient: Size, field: Size) -> Bool {
   }
 }
 
-// It's for a field that really went to this recipient, or to one who's linked to them.
-pub spec fn History.is_receipt_for(self, recipient: Size, receipt: Receipt) -> Bool {
-  receipt.recipient < @recipients.size
-    and @sharing.follows([recipient], receipt.recipient)
-    and @recipients[receipt.recipient].received.has(receipt.field)
+// The field was given to the holder, who is this recipient or is linked to them.
+pub spec fn History.is_receipt_for(self, recipient: Size, field: Size, holder: Size) -> Bool {
+  holder < @recipients.size
+    and @sharing.follows([recipient], holder)
+    and @recipients[holder].received.has(field)
 }
 
 // The set has some of the members, but not all.

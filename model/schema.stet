@@ -161,6 +161,15 @@ pub spec fn Schema.has_names(self, set: [Bool], names: [Text]) -> Bool {
   }
 }
 
+// A relationship or an equation that has this name gives the field from these others, by itself.
+pub spec fn Schema.gives(self, name: Text, from: [Text], field: Text) -> Bool {
+  @declares_all(from) and @declares(field) and any id, rule in @rules.all {
+    @rule_names[id] == name and every set: List<Bool> {
+      if is_obeyed(rule, set) and @has_names(set, from) { @has_names(set, [field]) }
+    }
+  }
+}
+
 // The set has all of the named fields but one.
 spec fn Schema.lacks_just_one(self, set: [Bool], names: [Text]) -> Bool {
   any missing, field in @fields {

@@ -6,6 +6,9 @@ spec fn Dataset.is_knowledge_of(self, knowledge: Knowledge, recipient: Size) -> 
   identical(knowledge.rules, @schema.rules)
     and knowledge.is_settled()
     and knowledge.is_explained()
+    and (every id: Size {
+      if knowledge.is_given(id) { @history.is_available(recipient, id) }
+    })
     and @has_history(knowledge.is_known, recipient)
     and every set: List<Bool> {
       if @schema.rules.is_closed(set) and @has_history(set, recipient) {

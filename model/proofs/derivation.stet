@@ -1,0 +1,54 @@
+// What holds of the stored steps, and lemmas about them.
+part of derivation
+
+spec fn place_of(field: Str, sources: Map<Text, Source>) -> Int { sources.position(field) else -1 }
+
+spec fn is_in_order(sources: Map<Text, Source>) -> Bool {
+  every field, source in sources {
+    every premise in premises_of(source) {
+      sources.has(premise) and place_of(premise, sources) < place_of(field, sources)
+    }
+  }
+}
+
+proof fn sorted_steps_lead_to(
+  derivation: Derivation,
+  secret: Str,
+  fields: [Text],
+  sources: Map<Text, Source>,
+) {
+  require is_in_order(sources), fields.has(secret), derivation.steps.size == fields.size
+  require every at, field in fields {
+    sources.has(field)
+      and place_of(field, sources) <= place_of(secret, sources)
+      and derivation.steps[at].field == field
+      and derivation.steps[at].source == sources[field]
+  }
+
+  require every j in 0..fields.size {
+    every i in 0..j { place_of(fields[i], sources) < place_of(fields[j], sources) }
+  }
+
+  require every field in fields {
+    every premise in premises_of(sources[field]) { fields.has(premise) }
+  }
+
+  claim derivation.leads_to(secret)
+}
+
+// The source is true of the field, except that the request isn't known here.
+spec fn explains(
+  source: Source,
+  id: Size,
+  knowledge: Knowledge,
+  schema: Schema,
+  history: History,
+  recipient: Size,
+) -> Bool {
+  opaque
+  id < schema.fields.size and match source {
+    :requested => knowledge.is_given(id) and not history.is_available(recipient, id)
+    :released_to(peer) => was_released(schema.fields[id].name, peer, schema, history, recipient)
+    :derived(name, from) => schema.gives(name, from, schema.fields[id].name)
+  }
+}
