@@ -30,18 +30,22 @@ pub fn clusters(fields: [Field], earlier: Knowledge, candidates: [Size]) -> List
     for output in rule.outputs { makers[output].push(id) }
   }
 
-  // This walks back from the secrets, and joins each rule to the fields that it meets. Rules are
-  // numbered after the fields.
+  // This walks back from the secrets, and joins the fields that meet at each rule to the one that
+  // first led there.
   var relevant = Set.of(learned.filter(id => fields[id].is_secret)), next = 0
-  var visited_rules = Set<Size>(), joined = UnionFind.new()
+  var reached_from = Map<Size, Size>(), joined = UnionFind.new()
   while next < relevant.size {
     field = copy relevant.key_at(next)
     next += 1
     for id in makers[field] {
-      _ = joined.union(field, fields.size + id)
-      if not visited_rules.add(id) { continue }
+      if reached_from.get(id) is some(first) {
+        _ = joined.union(field, first)
+        continue
+      }
+
+      reached_from[id] = field
       for input in rules[id].inputs.filter(input => is_link[input]) {
-        _ = joined.union(input, fields.size + id)
+        _ = joined.union(input, field)
         relevant.add(input)
       }
     }

@@ -25,6 +25,10 @@ test "fields are in one cluster if their chains meet" {
   expect clusters_of(["ab>x", "bc>y", "e>c"], "") == ["abce"]
 }
 
+test "fields are in one cluster if one relationship gives them both" {
+  expect clusters_of(["a>bc", "bd>x", "ce>y"], "") == ["abcde"]
+}
+
 test "clusters aren't joined by a dead end, a released field or a secret" {
   expect clusters_of(["ab>x", "cd>y", "ac>e"], "") == ["ab", "cd"]
   expect clusters_of(["abe>x", "cde>y"], "e") == ["ab", "cd"]

@@ -13,7 +13,7 @@ pub fn cheaper_than(
   values: [Int],
   edit effort: Effort,
 ) -> Outcome {
-  size = values.size + conflicts.sum(conflict => conflict.size)
+  size = values.size + conflicts.sum(conflict => i128(conflict.size))
   effort.spend(4 * size)
   guess = greedy(conflicts, values)
   if cost_of(guess, values) < limit { return :found(guess) }
@@ -89,7 +89,7 @@ fn branch_and_bound(
   limit: i128,
   conflicts: [List<Size>],
   values: [Int],
-  steps_per_verdict: Int,
+  steps_per_verdict: i128,
   edit effort: Effort,
 ) -> Outcome {
   var choices = List.filled(values.size, Choice.undecided), decided = List<Size>()

@@ -13,19 +13,18 @@ import ./selection { are_fields, first_secret }
 
 pub data Proposal { withheld: Set<Size>, is_cheapest: Bool }
 
-pub fn propose(fields: [Field], earlier: Knowledge, candidates: [Size], steps: Int) -> Proposal {
+pub fn propose(fields: [Field], earlier: Knowledge, candidates: [Size], steps: Size) -> Proposal {
   proved require are_fields(candidates, fields, earlier)
 
   // Each cluster gets an equal share of the steps that are left. Small ones go first, so that the
   // large ones get what they don't use.
   smallest_first = clusters(fields, earlier, candidates).sorted_by(cluster => cluster.size)
-  var knowledge = copy earlier, steps_left = steps
+  var knowledge = copy earlier, effort = Effort { steps_left: steps }
   var proposal = Proposal { withheld: Set(), is_cheapest: true }
   for done, cluster in smallest_first {
-    share = steps_left / (smallest_first.size - done)
-    var effort = Effort { steps_left: share }
+    share = effort.steps_left / (smallest_first.size - done)
+    effort.reserved = effort.steps_left - share
     found = search(fields, edit knowledge, cluster, edit effort)
-    steps_left -= share - effort.steps_left
     proposal.withheld.add_all(found.withheld)
     if not found.is_cheapest { proposal.is_cheapest = false }
   }
@@ -93,7 +92,7 @@ fn Search.trial(
     for item, id in @candidates.keys() {
       if guess[item] != is_guessed { continue }
       learned = knowledge.learn([id])
-      effort.spend(1 + learned.sum(fact => 1 + knowledge.rules.users[fact].size))
+      effort.spend(1 + learned.sum(fact => i128(1 + knowledge.rules.users[fact].size)))
       if first_secret(fields, learned) is some(secret) {
         if not effort.is_spent() { @note_conflict(knowledge, secret, edit effort) }
         knowledge.forget(learned)

@@ -48,6 +48,11 @@ test "the largest values add up" {
   expect dataset.review("ann", ["a", "b", "c"]).cost() == 3 * i128(Int.max_value())
 }
 
+test "the largest effort is allowed" {
+  review = payroll().review("ann", ["bonus", "percent", "grade"], effort: 1 << 56)
+  expect review.safe == ["bonus"] and review.is_cheapest
+}
+
 test "a dataset with no fields has nothing to review" {
   var dataset = Dataset.new()
   dataset.add_recipient("ann")
