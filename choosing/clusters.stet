@@ -1,15 +1,22 @@
 // Splits the candidates into clusters that can be decided apart, since no chain to a secret uses
 // fields from two of them. A hundred small searches are far quicker than one that combines them.
+
+must not panic
+
 import graph { UnionFind }
 import ../inference/knowledge { Knowledge }
+import ../inference/rules { are_below, fits_below }
 import ../model/schema { Field }
 import ./selection { are_fields }
 
 // A candidate that's already known, or that's on no chain to a secret, is in no cluster.
 pub fn clusters(fields: [Field], earlier: Knowledge, candidates: [Size]) -> List<List<Size>> {
-  proved require are_fields(candidates, fields, earlier)
+  proved require are_fields(candidates, fields, earlier), candidates.all_distinct(id => id)
+  claim terminates
   claim every cluster in result {
-    not cluster.is_empty() and are_fields(cluster, fields, earlier)
+    not cluster.is_empty()
+      and cluster.all_distinct(id => id)
+      and are_fields(cluster, fields, earlier)
   }
 
   var if_sent = copy earlier
@@ -23,6 +30,8 @@ pub fn clusters(fields: [Field], earlier: Knowledge, candidates: [Size]) -> List
   rules = earlier.rules.all
   var makers = List.filled(fields.size, List<Size>())
   for id, rule in rules {
+    invariant every ids in makers { are_below(ids, rules.size) }
+
     if rule.inputs.count(input => is_link[input] or earlier.is_known[input]) < rule.needed {
       continue
     }
@@ -35,6 +44,11 @@ pub fn clusters(fields: [Field], earlier: Knowledge, candidates: [Size]) -> List
   var relevant = Set.of(learned.filter(id => fields[id].is_secret)), next = 0
   var reached_from = Map<Size, Size>(), joined = UnionFind.new()
   while next < relevant.size {
+    invariant every id in relevant { id < fields.size }
+    invariant every _, first in reached_from { first < fields.size }
+    decreases fields.size - next
+
+    proof fits_below(relevant, fields.size)
     field = copy relevant.key_at(next)
     next += 1
     for id in makers[field] {

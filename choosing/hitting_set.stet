@@ -1,6 +1,10 @@
 // Looks for a cheap hitting set: some items that include at least one from each conflict.
 //
 // An item is an index into `values`. A conflict has at least one item, and none twice.
+
+must not panic
+
+import ../inference/rules { are_below }
 import ./effort { Effort }
 
 // A set that was found says, for each item, whether it's in the set.
@@ -13,6 +17,11 @@ pub fn cheaper_than(
   values: [Int],
   edit effort: Effort,
 ) -> Outcome {
+  proved require is_well_formed(conflicts, values), not values.is_empty()
+  claim terminates
+  claim if result is :found(is_chosen) { is_chosen.size == values.size }
+  claim effort.steps_left <= max(old effort.steps_left - values.size, 0)
+
   size = values.size + conflicts.sum(conflict => i128(conflict.size))
   effort.spend(4 * size)
   guess = greedy(conflicts, values)
@@ -21,8 +30,13 @@ pub fn cheaper_than(
 }
 
 pub fn cost_of(is_chosen: [Bool], values: [Int]) -> i128 {
+  proved require is_chosen.size == values.size
+  claim result.abs() <= values.size << 63
+
   var cost: i128 = 0
   for item, value in values {
+    invariant cost.abs() <= item << 63
+
     if is_chosen[item] { cost += value }
   }
 
@@ -38,9 +52,22 @@ fn is_better(a: Offer, b: Offer) -> Bool { (a.price, a.item) < (b.price, b.item)
 
 // Keeps choosing the item with the best price, and then drops any that later ones made needless.
 fn greedy(conflicts: [List<Size>], values: [Int]) -> List<Bool> {
+  proved require is_well_formed(conflicts, values)
+  claim terminates
+  claim result.size == values.size
+
   var conflicts_of = List.filled(values.size, List<Size>())
   for id, conflict in conflicts {
-    for item in conflict { conflicts_of[item].push(id) }
+    invariant every ids in conflicts_of { are_below(ids, id) and ids.all_distinct(each => each) }
+
+    for at, item in conflict {
+      invariant every other, ids in conflicts_of {
+        are_below(ids, if conflict[..at].has(other) { id + 1 } else { id })
+          and ids.all_distinct(each => each)
+      }
+
+      conflicts_of[item].push(id)
+    }
   }
 
   var offers = Heap<Offer>()
@@ -53,6 +80,15 @@ fn greedy(conflicts: [List<Size>], values: [Int]) -> List<Bool> {
   var open_count = conflicts_of.map(ids => Int(ids.size)), hits = List.filled(conflicts.size, 0)
   var chosen = List<Size>()
   while offers.pop(is_better) is some(offer) {
+    invariant every each in offers.items() { each.item < values.size }
+    invariant are_below(chosen, values.size)
+    invariant every count in hits { 0 <= count <= chosen.size }
+    invariant every count in open_count { count >= -hits.count(each => each > 0) }
+    decreases (
+      offers.size,
+      offers.items().count(each => price(values[each.item], open_count[each.item]) > each.price),
+    )
+
     item = offer.item
     if open_count[item] == 0 { continue }
 
@@ -64,21 +100,44 @@ fn greedy(conflicts: [List<Size>], values: [Int]) -> List<Bool> {
     }
 
     chosen.push(item)
-    for id in conflicts_of[item] {
+    for at, id in conflicts_of[item] {
+      invariant every count in hits { 0 <= count <= chosen.size }
+      invariant every later in at..conflicts_of[item].size {
+        hits[conflicts_of[item][later]] < chosen.size
+      }
+
+      invariant every count in open_count { count >= -hits.count(each => each > 0) }
+
       hits[id] += 1
       if hits[id] > 1 { continue }
-      for other in conflicts[id] { open_count[other] -= 1 }
+      lower_each(edit open_count, conflicts[id])
     }
   }
 
   var is_chosen = List.filled(values.size, false)
-  for item in chosen.sorted_by(item => -values[item]) {
+  for done, item in chosen.sorted_by(item => -values[item]) {
+    invariant every count in hits { count >= -done }
+
     is_chosen[item] = conflicts_of[item].any(id => hits[id] == 1)
     if is_chosen[item] { continue }
-    for id in conflicts_of[item] { hits[id] -= 1 }
+    lower_each(edit hits, conflicts_of[item])
   }
 
   is_chosen
+}
+
+fn lower_each(edit counts: [Int], ids: [Size]) {
+  proved require are_below(ids, counts.size), ids.all_distinct(id => id)
+  proved require every count in counts { count > Int.min_value() }
+  claim every id, count in counts { count == (old counts)[id] - Int(ids.has(id)) }
+
+  for at, id in ids {
+    invariant every other, count in counts {
+      count == (old counts)[other] - Int(ids[..at].has(other))
+    }
+
+    counts[id] -= 1
+  }
 }
 
 type Choice = undecided | chosen | ruled_out
@@ -92,8 +151,16 @@ fn branch_and_bound(
   steps_per_verdict: i128,
   edit effort: Effort,
 ) -> Outcome {
+  proved require is_well_formed(conflicts, values), steps_per_verdict > 0
+  claim terminates
+  claim if result is :found(is_chosen) { is_chosen.size == values.size }
+  claim effort.steps_left <= old effort.steps_left
+
   var choices = List.filled(values.size, Choice.undecided), decided = List<Size>()
   while not effort.is_spent() {
+    invariant are_below(decided, values.size)
+    decreases effort.steps_left
+
     effort.spend(steps_per_verdict)
     match judge(choices, limit, conflicts, values) {
       :solved => return :found(choices.map(choice => choice == :chosen))
@@ -120,20 +187,37 @@ fn branch_and_bound(
 // from each of them. No item pays out more than its value, so the charges are a lower bound on what
 // the open conflicts will cost.
 fn judge(choices: [Choice], limit: i128, conflicts: [List<Size>], values: [Int]) -> Verdict {
+  proved require is_well_formed(conflicts, values), choices.size == values.size
+  claim if result is :decide(item) { item < values.size }
+
   var bound = cost_of(choices.map(choice => choice == :chosen), values)
   var left = copy values, open_count = List.filled(values.size, 0), forced: Size? = none
   var free = List<Size>()
-  for conflict in conflicts {
+  for done, conflict in conflicts {
+    invariant every value in left { value >= 0 }
+    invariant every count in open_count { 0 <= count <= done }
+    invariant bound.abs() <= (values.size + done) << 63
+    invariant if forced is some(item) { item < values.size }
+
     if conflict.any(item => choices[item] == :chosen) { continue }
     free.clear()
-    for item in conflict {
+    for at, item in conflict {
+      invariant free.all_distinct(each => each) and every each in free { conflict[..at].has(each) }
+
       if choices[item] == :undecided { free.push(item) }
     }
 
     tightest = free.min_by(item => left[item]) else return :hopeless
     charge = left[tightest]
     bound += charge
-    for item in free {
+    for at, item in free {
+      invariant every value in left { value >= 0 }
+      invariant every later in at..free.size {
+        left[free[later]] >= charge and open_count[free[later]] <= done
+      }
+
+      invariant every count in open_count { 0 <= count <= done + 1 }
+
       left[item] -= charge
       open_count[item] += 1
     }
@@ -147,6 +231,9 @@ fn judge(choices: [Choice], limit: i128, conflicts: [List<Size>], values: [Int])
 }
 
 fn best_offer(values: [Int], open_count: [Int]) -> Offer? {
+  proved require open_count.size == values.size
+  claim if result is some(offer) { offer.item < values.size }
+
   var best: Offer? = none
   for item, count in open_count {
     if count == 0 { continue }
@@ -156,4 +243,10 @@ fn best_offer(values: [Int], open_count: [Int]) -> Offer? {
   }
 
   best
+}
+
+pub spec fn is_well_formed(conflicts: [List<Size>], values: [Int]) -> Bool {
+  (every value in values { value >= 0 }) and every conflict in conflicts {
+    are_below(conflict, values.size) and conflict.all_distinct(item => item)
+  }
 }

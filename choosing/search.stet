@@ -4,6 +4,9 @@
 // A conflict is a set of candidates that together expose a secret, so one of them has to go. There
 // can be exponentially many, so they're found as they're needed: choose a cheap set that hits the
 // conflicts so far, try releasing all the rest, and note the conflicts that this runs into.
+
+must not panic
+
 import ../inference/knowledge { Knowledge }
 import ../model/schema { Field }
 import ./clusters { clusters }
@@ -14,7 +17,8 @@ import ./selection { are_fields, first_secret }
 pub data Proposal { withheld: Set<Size>, is_cheapest: Bool }
 
 pub fn propose(fields: [Field], earlier: Knowledge, candidates: [Size], steps: Size) -> Proposal {
-  proved require are_fields(candidates, fields, earlier)
+  proved require are_fields(candidates, fields, earlier), candidates.all_distinct(id => id)
+  claim terminates
 
   // Each cluster gets an equal share of the steps that are left. Small ones go first, so that the
   // large ones get what they don't use.
@@ -34,6 +38,8 @@ pub fn propose(fields: [Field], earlier: Knowledge, candidates: [Size], steps: S
 
 // Here a candidate goes by its position in `candidates`, which is called an item.
 type Search { candidates: Set<Size>, values: List<Int>, conflicts: Set<List<Size>> }
+  claim @candidates.size == @values.size
+  claim hitting_set.is_well_formed(@conflicts.keys(), @values)
 
 // It leaves the knowledge as it found it.
 fn search(
@@ -43,15 +49,20 @@ fn search(
   edit effort: Effort,
 ) -> Proposal {
   proved require are_fields(candidates, fields, knowledge)
+  proved require not candidates.is_empty(), candidates.all_distinct(id => id)
+  claim terminates
   claim identical(knowledge.rules, old knowledge.rules)
 
   // The most valuable come first, so that a trial withholds cheap fields where it has a choice.
   by_value = candidates.sorted_by(id => -fields[id].value)
+  prove every id in by_value { id < fields.size }
   values = by_value.map(id => fields[id].value)
   var state = Search { candidates: Set.of(by_value), values, conflicts: Set() }
   var best = state.trial(fields, edit knowledge, List.filled(values.size, false), edit effort)
   var is_cheapest = false
   while not effort.is_spent() {
+    decreases effort.steps_left
+
     limit = hitting_set.cost_of(best, values)
     match hitting_set.cheaper_than(limit, state.conflicts.keys(), values, edit effort) {
       // Either this trial beats the best, or it finds a conflict that the guess missed.
@@ -84,14 +95,20 @@ fn Search.trial(
   guess: [Bool],
   edit effort: Effort,
 ) -> List<Bool> {
-  proved require are_fields(@candidates.keys(), fields, knowledge)
+  proved require are_fields(@candidates.keys(), fields, knowledge), guess.size == @values.size
+  claim result.size == guess.size and effort.steps_left <= old effort.steps_left
   claim identical(knowledge.rules, old knowledge.rules) and identical(@candidates, old @candidates)
 
   var is_withheld = List.filled(guess.size, false), kept = List<Size>()
   for is_guessed in [false, true] {
     for item, id in @candidates.keys() {
+      invariant identical(knowledge.rules, old knowledge.rules)
+        and identical(@candidates, old @candidates)
+      invariant are_fields(kept, fields, knowledge)
+
       if guess[item] != is_guessed { continue }
       learned = knowledge.learn([id])
+      prove every fact in learned { fact < knowledge.rules.users.size }
       effort.spend(1 + learned.sum(fact => i128(1 + knowledge.rules.users[fact].size)))
       if first_secret(fields, learned) is some(secret) {
         if not effort.is_spent() { @note_conflict(knowledge, secret, edit effort) }
@@ -114,5 +131,9 @@ fn Search.note_conflict(edit self, knowledge: Knowledge, secret: Size, edit effo
   effort.spend(10 * support.size)
   given = support.filter(fact => knowledge.rule_for(fact) is none)
   items = given.filter_map(fact => @candidates.position(fact))
-  @conflicts.put(items.map(item => Size(item)).sorted())
+  prove given.all_distinct(fact => fact)
+  prove items.all_distinct(item => item)
+  conflict = items.map(item => Size(item)).sorted()
+  prove conflict.all_distinct(item => item)
+  @conflicts.put(conflict)
 }

@@ -64,9 +64,10 @@ pub fn first_secret(fields: [Field], ids: [Size]) -> Size? {
   ids.first_where(id => fields[id].is_secret)
 }
 
-// The knowledge is about these fields, and each id is one of theirs.
+// The knowledge is about these fields, and each id is one of theirs. A Map can hold the names of
+// no more fields than this, which is also UnionFind's limit.
 pub spec fn are_fields(ids: [Size], fields: [Field], knowledge: Knowledge) -> Bool {
-  knowledge.is_known.size == fields.size and are_below(ids, fields.size)
+  knowledge.is_known.size == fields.size and fields.size <= 1 << 32 and are_below(ids, fields.size)
 }
 
 // Adding the refused field to the kept ones leads to a secret that wasn't known.

@@ -17,6 +17,7 @@ pub type Schema {
   ids: Map<Text, Size>,
 }
   claim @rules.users.size == @fields.size and @rule_names.size == @rules.all.size
+  claim @ids.size == @fields.size
   claim every id, field in @fields { @ids.get(field.name) is some(found) and found == id }
   claim every name, id in @ids { id < @fields.size and @fields[id].name == name }
 
