@@ -7,6 +7,10 @@ pub module
 
 part review, meaning, proofs/leaks
 
+// These cover every module that this one imports, and the libraries that they call.
+must not panic
+must terminate
+
 import ./choosing/search { propose }
 import ./choosing/selection { Refusal, Selection, accounts_for, is_justified, select }
 import ./inference/knowledge { Knowledge }

@@ -1,8 +1,5 @@
 // Splits the candidates into clusters that can be decided apart, since no chain to a secret uses
 // fields from two of them. A hundred small searches are far quicker than one that combines them.
-
-must not panic
-
 import graph { UnionFind }
 import ../inference/knowledge { Knowledge }
 import ../inference/rules { are_below, fits_below }
@@ -12,7 +9,6 @@ import ./selection { are_fields }
 // A candidate that's already known, or that's on no chain to a secret, is in no cluster.
 pub fn clusters(fields: [Field], earlier: Knowledge, candidates: [Size]) -> List<List<Size>> {
   proved require are_fields(candidates, fields, earlier), candidates.all_distinct(id => id)
-  claim terminates
   claim every cluster in result {
     not cluster.is_empty()
       and cluster.all_distinct(id => id)

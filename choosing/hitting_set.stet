@@ -1,9 +1,6 @@
 // Looks for a cheap hitting set: some items that include at least one from each conflict.
 //
 // An item is an index into `values`. A conflict has at least one item, and none twice.
-
-must not panic
-
 import ../inference/rules { are_below }
 import ./effort { Effort }
 
@@ -18,7 +15,6 @@ pub fn cheaper_than(
   edit effort: Effort,
 ) -> Outcome {
   proved require is_well_formed(conflicts, values), not values.is_empty()
-  claim terminates
   claim if result is :found(is_chosen) { is_chosen.size == values.size }
   claim effort.steps_left <= max(old effort.steps_left - values.size, 0)
 
@@ -53,7 +49,6 @@ fn is_better(a: Offer, b: Offer) -> Bool { (a.price, a.item) < (b.price, b.item)
 // Keeps choosing the item with the best price, and then drops any that later ones made needless.
 fn greedy(conflicts: [List<Size>], values: [Int]) -> List<Bool> {
   proved require is_well_formed(conflicts, values)
-  claim terminates
   claim result.size == values.size
 
   var conflicts_of = List.filled(values.size, List<Size>())
@@ -152,7 +147,6 @@ fn branch_and_bound(
   edit effort: Effort,
 ) -> Outcome {
   proved require is_well_formed(conflicts, values), steps_per_verdict > 0
-  claim terminates
   claim if result is :found(is_chosen) { is_chosen.size == values.size }
   claim effort.steps_left <= old effort.steps_left
 

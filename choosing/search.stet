@@ -4,9 +4,6 @@
 // A conflict is a set of candidates that together expose a secret, so one of them has to go. There
 // can be exponentially many, so they're found as they're needed: choose a cheap set that hits the
 // conflicts so far, try releasing all the rest, and note the conflicts that this runs into.
-
-must not panic
-
 import ../inference/knowledge { Knowledge }
 import ../model/schema { Field }
 import ./clusters { clusters }
@@ -18,7 +15,6 @@ pub data Proposal { withheld: Set<Size>, is_cheapest: Bool }
 
 pub fn propose(fields: [Field], earlier: Knowledge, candidates: [Size], steps: Size) -> Proposal {
   proved require are_fields(candidates, fields, earlier), candidates.all_distinct(id => id)
-  claim terminates
 
   // Each cluster gets an equal share of the steps that are left. Small ones go first, so that the
   // large ones get what they don't use.
@@ -50,7 +46,6 @@ fn search(
 ) -> Proposal {
   proved require are_fields(candidates, fields, knowledge)
   proved require not candidates.is_empty(), candidates.all_distinct(id => id)
-  claim terminates
   claim identical(knowledge.rules, old knowledge.rules)
 
   // The most valuable come first, so that a trial withholds cheap fields where it has a choice.

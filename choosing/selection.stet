@@ -2,9 +2,6 @@
 //
 // The order only affects the cost. In any order, the fields that are kept reveal no secret, and
 // each of the others would.
-
-must not panic
-
 import ../inference/knowledge { Knowledge }
 import ../inference/rules { are_below, are_in, is_in, is_subset }
 import ../model/schema { Field }

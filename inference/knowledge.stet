@@ -4,8 +4,6 @@
 // the rules that use them. It can be undone as cheaply, which lets a caller try facts one by one.
 part proofs/knowledge
 
-must not panic
-
 import ./rules {
   Rules, are_below, are_in, count_in, fits_below, is_in, is_obeyed, is_subset, times_in,
 }
@@ -64,7 +62,6 @@ pub fn Knowledge.new(rules: Rules) -> Knowledge {
 // Learns the given facts and all that follows, and returns those that weren't known before.
 pub fn Knowledge.learn(edit self, given: [Size]) -> List<Size> {
   proved require are_below(given, @is_known.size)
-  claim terminates
   claim identical(@rules, old @rules) and are_below(result, @is_known.size)
   claim if (old self).is_settled() {
     @is_settled()
@@ -130,7 +127,6 @@ pub fn Knowledge.premises(self, fact: Size) -> List<Size> {
 // Returns some known facts and all that they rest on, each after its premises.
 pub fn Knowledge.support(self, goals: [Size]) -> List<Size> {
   proved require are_below(goals, @is_known.size)
-  claim terminates
   claim are_below(result, @is_known.size) and result.all_distinct(fact => fact)
   claim every goal in goals { result.has(goal) }
   claim if are_in(goals, @is_known) { are_in(result, @is_known) }
@@ -172,7 +168,6 @@ fn Knowledge.apply_ready_rules(edit self, edit progress: Progress) {
   spec was_tracked = (old self).is_tracked_by(old progress.ready)
 
   proved require @covers(progress)
-  claim terminates
   claim @covers(progress)
   claim @extends(old self, old progress.learned, progress.learned)
   claim if was_tracked { @is_settled() and @is_implied_by(old @is_known, []) }

@@ -1,8 +1,6 @@
 // Explains, by name, how secrets can be worked out.
 part proofs/derivation
 
-must not panic
-
 import ../inference/knowledge { Knowledge }
 import ./history { History }
 import ./schema { Schema }
@@ -106,7 +104,6 @@ pub fn Derivations.new(
 }
 
 pub fn Derivations.of_secret(self, secret: Str) -> Derivation? {
-  claim terminates
   claim (result is not none) == @covers(secret)
   claim if result is some(derivation) { derivation.leads_to(secret) }
   claim if result is some(derivation) {

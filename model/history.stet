@@ -1,7 +1,4 @@
 // Which fields each recipient has been given, and who shares with whom.
-
-must not panic
-
 import ../inference/knowledge { Knowledge }
 import ../inference/rules { Rule, Rules, are_in, count_in, is_in }
 import ./problem { Problem }

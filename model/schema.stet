@@ -1,8 +1,5 @@
 // The declared fields and relationships. A field's id is its position, and is also its fact in the
 // rules.
-
-must not panic
-
 import ../inference/rules { Rule, Rules, are_below, are_in, count_in, is_in, is_obeyed }
 import ./problem { Problem }
 
