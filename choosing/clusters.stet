@@ -42,9 +42,9 @@ pub fn clusters(fields: [Field], earlier: Knowledge, candidates: [Size]) -> List
   while next < relevant.size {
     invariant every id in relevant { id < fields.size }
     invariant every _, first in reached_from { first < fields.size }
-    decreases fields.size - next
 
     proof fits_below(relevant, fields.size)
+    if next >= fields.size { never }
     field = copy relevant.key_at(next)
     next += 1
     for id in makers[field] {
@@ -62,5 +62,12 @@ pub fn clusters(fields: [Field], earlier: Knowledge, candidates: [Size]) -> List
   }
 
   labels = joined.labels(fields.size)
-  candidates.filter(id => relevant.has(id)).group_by(id => labels[id]).values()
+  members = candidates.filter(id => relevant.has(id))
+  proof groups_are_distinct(members, labels)
+  members.group_by(id => labels[id]).values()
+}
+
+proof fn groups_are_distinct(ids: [Size], labels: [Size]) {
+  require ids.all_distinct(id => id), are_below(ids, labels.size)
+  claim every label: Size { ids.filter(id => labels[id] == label).all_distinct(id => id) }
 }

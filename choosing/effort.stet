@@ -8,8 +8,10 @@ pub data Effort {
 
 // Work is paid for as a whole, so the last piece may cost more than is left.
 pub fn Effort.spend(edit self, steps: i128) {
-  proved require steps >= 0
+  require steps >= 0
   claim @steps_left == max(old @steps_left - steps, 0)
+  claim @steps_left <= old @steps_left
+  claim steps == 0 or @steps_left == 0 or @steps_left < old @steps_left
 
   @steps_left = if steps >= @steps_left { 0 } else { Size(@steps_left - steps) }
 }

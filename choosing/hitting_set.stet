@@ -14,9 +14,10 @@ pub fn cheaper_than(
   values: [Int],
   edit effort: Effort,
 ) -> Outcome {
-  proved require is_well_formed(conflicts, values), not values.is_empty()
+  require not values.is_empty()
+  proved require is_well_formed(conflicts, values)
   claim if result is :found(is_chosen) { is_chosen.size == values.size }
-  claim effort.steps_left <= max(old effort.steps_left - values.size, 0)
+  claim effort.steps_left == 0 or effort.steps_left < old effort.steps_left
 
   size = values.size + conflicts.sum(conflict => i128(conflict.size))
   effort.spend(4 * size)
@@ -74,26 +75,14 @@ fn greedy(conflicts: [List<Size>], values: [Int]) -> List<Bool> {
 
   var open_count = conflicts_of.map(ids => Int(ids.size)), hits = List.filled(conflicts.size, 0)
   var chosen = List<Size>()
-  while offers.pop(is_better) is some(offer) {
-    invariant every each in offers.items() { each.item < values.size }
+  while pop_best(edit offers, values, open_count) is some(item) {
+    invariant are_for(offers, values)
     invariant are_below(chosen, values.size)
     invariant every count in hits { 0 <= count <= chosen.size }
     invariant every count in open_count { count >= -hits.count(each => each > 0) }
-    decreases (
-      offers.size,
-      offers.items().count(each => price(values[each.item], open_count[each.item]) > each.price),
-    )
+    decreases offers.size
 
-    item = offer.item
     if open_count[item] == 0 { continue }
-
-    // Prices only rise, so an offer can wait until it comes up to be corrected.
-    current = price(values[item], open_count[item])
-    if current > offer.price {
-      offers.push(Offer { item, price: current }, is_better)
-      continue
-    }
-
     chosen.push(item)
     for at, id in conflicts_of[item] {
       invariant every count in hits { 0 <= count <= chosen.size }
@@ -103,9 +92,10 @@ fn greedy(conflicts: [List<Size>], values: [Int]) -> List<Bool> {
 
       invariant every count in open_count { count >= -hits.count(each => each > 0) }
 
-      hits[id] += 1
-      if hits[id] > 1 { continue }
-      lower_each(edit open_count, conflicts[id])
+      earlier_hits = hits[id]
+      hits[id] = earlier_hits + 1
+      if earlier_hits > 0 { continue }
+      add_to_each(edit open_count, conflicts[id], -1)
     }
   }
 
@@ -115,23 +105,53 @@ fn greedy(conflicts: [List<Size>], values: [Int]) -> List<Bool> {
 
     is_chosen[item] = conflicts_of[item].any(id => hits[id] == 1)
     if is_chosen[item] { continue }
-    lower_each(edit hits, conflicts_of[item])
+    add_to_each(edit hits, conflicts_of[item], -1)
   }
 
   is_chosen
 }
 
-fn lower_each(edit counts: [Int], ids: [Size]) {
+// Prices only rise, so an offer can wait until it comes up to be corrected.
+fn pop_best(edit offers: Heap<Offer>, values: [Int], open_count: [Int]) -> Size? {
+  proved require open_count.size == values.size, are_for(offers, values)
+  claim are_for(offers, values)
+  claim if result is some(item) { item < values.size }
+  claim result is none or offers.size < old offers.size
+
+  for corrected in 0..offers.size + 1 {
+    invariant are_for(offers, values) and offers.size == old offers.size
+    invariant corrected
+        + offers.items().count(each => price(values[each.item], open_count[each.item]) > each.price)
+      <= offers.size
+
+    offer = try offers.pop(is_better)
+    item = offer.item
+    if open_count[item] == 0 { return item }
+    current = price(values[item], open_count[item])
+    if not current > offer.price { return item }
+    offers.push(Offer { item, price: current }, is_better)
+  }
+
+  never  // No offer needs correcting twice.
+}
+
+spec fn are_for(offers: Heap<Offer>, values: [Int]) -> Bool {
+  every offer in offers.items() { offer.item < values.size }
+}
+
+fn add_to_each(edit counts: [Int], ids: [Size], amount: Int) {
   proved require are_below(ids, counts.size), ids.all_distinct(id => id)
-  proved require every count in counts { count > Int.min_value() }
-  claim every id, count in counts { count == (old counts)[id] - Int(ids.has(id)) }
+  proved require every count in counts { Int.min_value() <= count + amount <= Int.max_value() }
+  claim every id, count in counts {
+    count == (old counts)[id] + if ids.has(id) { amount } else { 0 }
+  }
 
   for at, id in ids {
     invariant every other, count in counts {
-      count == (old counts)[other] - Int(ids[..at].has(other))
+      count == (old counts)[other] + if ids[..at].has(other) { amount } else { 0 }
     }
 
-    counts[id] -= 1
+    counts[id] += amount
   }
 }
 
@@ -146,7 +166,8 @@ fn branch_and_bound(
   steps_per_verdict: i128,
   edit effort: Effort,
 ) -> Outcome {
-  proved require is_well_formed(conflicts, values), steps_per_verdict > 0
+  require steps_per_verdict > 0
+  proved require is_well_formed(conflicts, values)
   claim if result is :found(is_chosen) { is_chosen.size == values.size }
   claim effort.steps_left <= old effort.steps_left
 
@@ -213,7 +234,7 @@ fn judge(choices: [Choice], limit: i128, conflicts: [List<Size>], values: [Int])
       invariant every count in open_count { 0 <= count <= done + 1 }
 
       left[item] -= charge
-      open_count[item] += 1
+      open_count[item] = Size(open_count[item] + 1)
     }
 
     if free.size == 1 { forced = tightest }

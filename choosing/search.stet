@@ -91,12 +91,16 @@ fn Search.trial(
   edit effort: Effort,
 ) -> List<Bool> {
   proved require are_fields(@candidates.keys(), fields, knowledge), guess.size == @values.size
-  claim result.size == guess.size and effort.steps_left <= old effort.steps_left
+  claim result.size == guess.size
+  claim effort.steps_left <= old effort.steps_left
   claim identical(knowledge.rules, old knowledge.rules) and identical(@candidates, old @candidates)
 
   var is_withheld = List.filled(guess.size, false), kept = List<Size>()
   for is_guessed in [false, true] {
+    invariant effort.steps_left <= old effort.steps_left
+
     for item, id in @candidates.keys() {
+      invariant effort.steps_left <= old effort.steps_left
       invariant identical(knowledge.rules, old knowledge.rules)
         and identical(@candidates, old @candidates)
       invariant are_fields(kept, fields, knowledge)
@@ -121,6 +125,7 @@ fn Search.trial(
 
 fn Search.note_conflict(edit self, knowledge: Knowledge, secret: Size, edit effort: Effort) {
   proved require secret < knowledge.is_known.size
+  claim effort.steps_left <= old effort.steps_left
 
   support = knowledge.support([secret])
   effort.spend(10 * support.size)

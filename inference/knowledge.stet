@@ -12,11 +12,11 @@ pub type Knowledge {
   pub readonly rules: read Rules,
   pub readonly is_known: List<Bool>,
   // For each rule, how many of its inputs are known.
-  known_inputs: List<Int>,
+  known_inputs: List<Size>,
   // How each fact was learned. This means nothing for a fact that isn't known.
   origins: List<Origin>,
   // Only the latest facts are ever forgotten, so this count also puts the known ones in order.
-  known_count: Int,
+  known_count: Size,
 }
   claim @known_count == @is_known.count_of(true) and @origins.size == @is_known.size
   claim every origin in @origins {
@@ -40,7 +40,7 @@ pub fn Knowledge.new(rules: Rules) -> Knowledge {
   var knowledge = Knowledge {
     rules,
     is_known: List.filled(rules.fact_count(), false),
-    known_inputs: List.filled(rules.all.size, 0),
+    known_inputs: List.filled(rules.all.size, Size(0)),
     origins: List.filled(rules.fact_count(), Origin {}),
     known_count: 0,
   }
@@ -48,6 +48,7 @@ pub fn Knowledge.new(rules: Rules) -> Knowledge {
   var progress = Progress {}
   for id, rule in rules.all {
     invariant every ready in progress.ready { ready < id and rules.all[ready].needed == 0 }
+    invariant progress.ready.all_distinct(ready => ready)
     invariant every done in 0..id {
       if rules.all[done].needed == 0 { progress.ready.has(done) }
     }
@@ -154,9 +155,8 @@ pub fn Knowledge.support(self, goals: [Size]) -> List<Size> {
       }
     }
 
-    decreases @is_known.size - next
-
     proof fits_below(found, @is_known.size)
+    if next >= @is_known.size { never }
     found.extend(@premises(found.key_at(next)))
     next += 1
   }
@@ -174,15 +174,16 @@ fn Knowledge.apply_ready_rules(edit self, edit progress: Progress) {
   claim @builds_on(old self, [])
   claim if was_tracked and (old self).is_explained() { @is_explained() }
 
+  rule_count = @rules.all.size
   var next = 0
   while next < progress.ready.size {
     invariant if was_tracked {
       every done in 0..next { are_in(@rules.all[progress.ready[done]].outputs, @is_known) }
     }
 
-    // A rule only becomes ready when a fact is learned.
-    decreases (@is_known.size - @known_count, progress.ready.size - next)
-
+    // A rule only becomes ready once.
+    proof pigeonhole_in_range(progress.ready, id => id, 0, rule_count)
+    if next >= rule_count { never }
     id = progress.ready[next]
     prove every set: List<Bool> {
       if was_tracked and @rules.is_closed(set) and is_subset(@is_known, set) {
@@ -201,8 +202,6 @@ fn Knowledge.mark_all(edit self, facts: [Size], rule: Size?, edit progress: Prog
   proved require are_below(facts, @is_known.size), @covers(progress)
   proved require if rule is some(id) { id < @rules.all.size }
   claim @covers(progress)
-  claim @known_count > old @known_count
-    or (@known_count == old @known_count and progress.ready == old progress.ready)
   claim @extends(old self, old progress.learned, progress.learned)
   claim are_in(facts, @is_known) and @is_implied_by(old @is_known, facts)
   claim @keeps_track(old self, old progress.ready, progress.ready)
@@ -221,7 +220,7 @@ fn Knowledge.mark_all(edit self, facts: [Size], rule: Size?, edit progress: Prog
 fn Knowledge.mark(edit self, fact: Size, rule: Size?, edit ready: List<Size>) {
   require fact < @is_known.size, not @is_known[fact]
   proved require if rule is some(id) { id < @rules.all.size }
-  claim if are_below(old ready, @rules.all.size) { are_below(ready, @rules.all.size) }
+  claim if (old self).are_ready(old ready) { @are_ready(ready) }
   claim identical(@rules, old @rules) and @is_known == (old @is_known).with_item_at(fact, true)
   claim @keeps_track(old self, old ready, ready)
   claim @origins == (old @origins).with_item_at(fact, Origin { rule, time: old @known_count })
@@ -229,15 +228,18 @@ fn Knowledge.mark(edit self, fact: Size, rule: Size?, edit ready: List<Size>) {
 
   @is_known[fact] = true
   @origins[fact] = Origin { rule, time: @known_count }
-  @known_count += 1
+  @known_count = Size(@known_count + 1)
   users = @rules.users[fact]
   for at, id in users {
     invariant every other, count in @known_inputs {
       count == (old @known_inputs)[other] + times_in(users[..at], other)
     }
 
-    @known_inputs[id] += 1
-    if @known_inputs[id] == @rules.all[id].needed { ready.push(id) }
+    invariant if (old self).are_ready(old ready) { have_enough(ready, @known_inputs, @rules) }
+
+    known = Size(@known_inputs[id] + 1)
+    @known_inputs[id] = known
+    if known == @rules.all[id].needed { ready.push(id) }
   }
 }
 

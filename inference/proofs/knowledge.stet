@@ -30,9 +30,18 @@ proof fn count_grows(facts: [Size], small: [Bool], large: [Bool]) {
   claim count_in(facts, small) <= count_in(facts, large)
 }
 
-// The facts and the rules that it names exist.
+// The facts that it names exist, and its rules are ready.
 spec fn Knowledge.covers(self, progress: Progress) -> Bool {
-  are_below(progress.learned, @is_known.size) and are_below(progress.ready, @rules.all.size)
+  are_below(progress.learned, @is_known.size) and @are_ready(progress.ready)
+}
+
+spec fn Knowledge.are_ready(self, ids: [Size]) -> Bool { have_enough(ids, @known_inputs, @rules) }
+
+// Each rule is listed once, and has as many known inputs as it needs.
+spec fn have_enough(ids: [Size], known_inputs: [Size], rules: Rules) -> Bool {
+  known_inputs.size == rules.all.size and ids.all_distinct(id => id) and every id in ids {
+    id < rules.all.size and known_inputs[id] >= rules.all[id].needed
+  }
 }
 
 // Either there's no rule, or it has enough known inputs and the fact is one of its outputs.
