@@ -16,7 +16,7 @@ import ./choosing/selection { Refusal, Selection, accounts_for, is_justified, se
 import ./inference/knowledge { Knowledge }
 import ./inference/rules { are_below, are_in, is_in, is_subset }
 import ./model/derivation { Derivations, is_true, rests_on }
-import ./model/history { History }
+import ./model/history { History, linked_have_the_same }
 import ./model/problem
 import ./model/schema { Field, Schema }
 
@@ -138,7 +138,14 @@ pub fn Dataset.review(self, recipient: Str, fields: [Text], effort: Size = defau
   spec asker = @history.id_of(recipient)
 
   claim fails == not @declares(recipient, fields)
+
+  // Together these two say that `approve` will accept the safe fields.
+  claim if succeeds { @declares(recipient, result.safe) }
   claim if succeeds { @is_safe(asker, result.safe) }
+  claim if succeeds {
+    every each in result.withheld { not result.safe.has(each.field) }
+  }
+
   claim if succeeds { @are_necessary(asker, result.safe, result.withheld) }
   claim if succeeds { @sorts_secrets(asker, fields, result) }
   claim if succeeds {
@@ -225,11 +232,16 @@ pub fn Dataset.approve(edit self, recipient: Str, fields: [Text]) fails Problem 
   claim succeeds == ((old self).declares(recipient, fields) and (old self).is_safe(reader, fields))
   claim if succeeds { @remembers(old self, reader, fields) }
 
+  // Nor does anyone else learn a secret by it, however they're linked to the recipient.
+  claim if succeeds { @exposes_no_more_than(old self) }
+
+  spec before = self
   id = @history.id_of(recipient)
   requested = @schema.ids_of(fields)
   revealed = @secrets_revealed(id, requested)
   if not revealed.is_empty() { fail :would_expose(@schema.names_of(revealed)) }
   @history.record(id, requested)
+  proof safe_for_everyone(self, before, id, fields)
 }
 
 fn Dataset.secrets_revealed(self, recipient: Size, requested: [Size]) -> List<Size> {

@@ -29,6 +29,17 @@ spec fn Dataset.is_safe(self, recipient: Size, sent: [Text]) -> Bool {
   }
 }
 
+// No recipient can work out a secret that they couldn't before.
+spec fn Dataset.exposes_no_more_than(self, before: Dataset) -> Bool {
+  every recipient in 0..@history.recipients.size {
+    every id, field in @schema.fields {
+      if field.is_secret and @can_work_out(Size(recipient), [], id) {
+        before.can_work_out(Size(recipient), [], id)
+      }
+    }
+  }
+}
+
 spec fn Dataset.are_necessary(self, recipient: Size, safe: [Text], withheld: [Withheld]) -> Bool {
   every each in withheld { @is_necessary(recipient, safe, each) }
 }

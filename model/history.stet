@@ -15,7 +15,7 @@ pub type History {
   ids: Map<Text, Size>,
 }
   claim @sharing.users.size == @recipients.size
-  claim every group in @sharing.all { group.needed == 1 }
+  claim every group in @sharing.all { group.needed == 1 and group.inputs == group.outputs }
   claim every name, id in @ids { id < @recipients.size and @recipients[id].name == name }
   claim every id, recipient in @recipients {
     @ids.get(recipient.name) is some(found) and found == id
@@ -177,4 +177,34 @@ pub spec fn History.is_receipt_for(self, recipient: Size, field: Size, holder: S
 spec fn History.splits(self, set: [Bool], members: [Text]) -> Bool {
   (any id, each in @recipients { members.has(each.name) and is_in(id, set) })
     and any id, each in @recipients { members.has(each.name) and not is_in(id, set) }
+}
+
+pub proof fn linked_have_the_same(history: History, one: Size, other: Size) {
+  require one < history.recipients.size, other < history.recipients.size
+  claim if history.sharing.follows([one], other) {
+    every field: Size {
+      history.is_available(one, field) == history.is_available(other, field)
+    }
+  }
+
+  prove every set: List<Bool> {
+    if history.sharing.follows([one], other)
+        and history.sharing.is_closed(set)
+        and is_in(other, set) {
+      is_in(one, set)
+    }
+  } by {
+    outsiders_are_closed(
+      history,
+      set,
+      range_list(0, history.recipients.size).map(id => not is_in(id, set)),
+    )
+  }
+}
+
+// Sharing runs both ways, so if no group leads out of a set, then none leads into it.
+proof fn outsiders_are_closed(history: History, set: [Bool], outsiders: [Bool]) {
+  require outsiders.size == history.recipients.size
+  require every id, is_outside in outsiders { is_outside == not is_in(id, set) }
+  claim if history.sharing.is_closed(set) { history.sharing.is_closed(outsiders) }
 }

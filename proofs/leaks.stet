@@ -66,3 +66,38 @@ proof fn names_cover(
     is_listed(field.name, safe, withheld) == candidates.has(id)
   }
 }
+
+proof fn safe_for_everyone(after: Dataset, before: Dataset, recipient: Size, sent: [Text]) {
+  require recipient < before.history.recipients.size, after.remembers(before, recipient, sent)
+  require before.is_safe(recipient, sent)
+  claim after.exposes_no_more_than(before)
+
+  prove every other in 0..after.history.recipients.size {
+    every id, field in after.schema.fields {
+      if field.is_secret and after.can_work_out(Size(other), [], id) {
+        before.can_work_out(Size(other), [], id)
+      }
+    }
+  } by {
+    linked_have_the_same(before.history, Size(other), recipient)
+    history_grows(after, before, recipient, sent, Size(other))
+  }
+}
+
+// What's sent reaches just those who are linked to its recipient.
+proof fn history_grows(
+  after: Dataset,
+  before: Dataset,
+  recipient: Size,
+  sent: [Text],
+  other: Size,
+) {
+  require recipient < before.history.recipients.size, after.remembers(before, recipient, sent)
+  claim every set: List<Bool> {
+    if before.has_history(set, other)
+        and (not before.history.sharing.follows([other], recipient)
+          or before.schema.has_names(set, sent)) {
+      after.has_history(set, other)
+    }
+  }
+}

@@ -88,8 +88,10 @@ fn Pair.approve(edit self, recipient: Str, fields: [Text]) {
   after = @plain.exposed(recipient, fields)
   revealed = after.filter(secret => fields.has(secret) or not before.has(secret))
   if revealed.is_empty() {
+    known_to_each = recipients.map(name => @plain.exposed(name, []))
     @dataset.approve(recipient, fields)
     @note_release(recipient, fields)
+    expect recipients.map(name => @plain.exposed(name, [])) == known_to_each
   } else {
     expect @dataset.approve(recipient, fields) fails :would_expose(secrets) and secrets == revealed
   }
