@@ -43,6 +43,7 @@ pub fn clusters(fields: [Field], earlier: Knowledge, candidates: [Size]) -> List
     invariant every id in relevant { id < fields.size }
     invariant every _, first in reached_from { first < fields.size }
 
+    // Each field is visited at most once.
     proof fits_below(relevant, fields.size)
     if next >= fields.size { never }
     field = copy relevant.key_at(next)

@@ -32,8 +32,6 @@ pub fn cost_of(is_chosen: [Bool], values: [Int]) -> i128 {
 
   var cost: i128 = 0
   for item, value in values {
-    invariant cost.abs() <= item << 63
-
     if is_chosen[item] { cost += value }
   }
 
@@ -146,13 +144,7 @@ fn add_to_each(edit counts: [Int], ids: [Size], amount: Int) {
     count == (old counts)[id] + if ids.has(id) { amount } else { 0 }
   }
 
-  for at, id in ids {
-    invariant every other, count in counts {
-      count == (old counts)[other] + if ids[..at].has(other) { amount } else { 0 }
-    }
-
-    counts[id] += amount
-  }
+  for id in ids { counts[id] += amount }
 }
 
 type Choice = undecided | chosen | ruled_out
@@ -173,7 +165,6 @@ fn branch_and_bound(
 
   var choices = List.filled(values.size, Choice.undecided), decided = List<Size>()
   while not effort.is_spent() {
-    invariant are_below(decided, values.size)
     decreases effort.steps_left
 
     effort.spend(steps_per_verdict)
@@ -211,8 +202,6 @@ fn judge(choices: [Choice], limit: i128, conflicts: [List<Size>], values: [Int])
   for done, conflict in conflicts {
     invariant every value in left { value >= 0 }
     invariant every count in open_count { 0 <= count <= done }
-    invariant bound.abs() <= (values.size + done) << 63
-    invariant if forced is some(item) { item < values.size }
 
     if conflict.any(item => choices[item] == :chosen) { continue }
     free.clear()
@@ -226,12 +215,9 @@ fn judge(choices: [Choice], limit: i128, conflicts: [List<Size>], values: [Int])
     charge = left[tightest]
     bound += charge
     for at, item in free {
-      invariant every value in left { value >= 0 }
       invariant every later in at..free.size {
         left[free[later]] >= charge and open_count[free[later]] <= done
       }
-
-      invariant every count in open_count { 0 <= count <= done + 1 }
 
       left[item] -= charge
       open_count[item] = Size(open_count[item] + 1)

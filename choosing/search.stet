@@ -50,7 +50,6 @@ fn search(
 
   // The most valuable come first, so that a trial withholds cheap fields where it has a choice.
   by_value = candidates.sorted_by(id => -fields[id].value)
-  prove every id in by_value { id < fields.size }
   values = by_value.map(id => fields[id].value)
   var state = Search { candidates: Set.of(by_value), values, conflicts: Set() }
   var best = state.trial(fields, edit knowledge, List.filled(values.size, false), edit effort)
@@ -97,17 +96,11 @@ fn Search.trial(
 
   var is_withheld = List.filled(guess.size, false), kept = List<Size>()
   for is_guessed in [false, true] {
-    invariant effort.steps_left <= old effort.steps_left
-
     for item, id in @candidates.keys() {
-      invariant effort.steps_left <= old effort.steps_left
-      invariant identical(knowledge.rules, old knowledge.rules)
-        and identical(@candidates, old @candidates)
       invariant are_fields(kept, fields, knowledge)
 
       if guess[item] != is_guessed { continue }
       learned = knowledge.learn([id])
-      prove every fact in learned { fact < knowledge.rules.users.size }
       effort.spend(1 + learned.sum(fact => i128(1 + knowledge.rules.users[fact].size)))
       if first_secret(fields, learned) is some(secret) {
         if not effort.is_spent() { @note_conflict(knowledge, secret, edit effort) }

@@ -48,7 +48,6 @@ pub fn Knowledge.new(rules: Rules) -> Knowledge {
   var progress = Progress {}
   for id, rule in rules.all {
     invariant every ready in progress.ready { ready < id and rules.all[ready].needed == 0 }
-    invariant progress.ready.all_distinct(ready => ready)
     invariant every done in 0..id {
       if rules.all[done].needed == 0 { progress.ready.has(done) }
     }
@@ -155,6 +154,7 @@ pub fn Knowledge.support(self, goals: [Size]) -> List<Size> {
       }
     }
 
+    // Each fact is visited at most once.
     proof fits_below(found, @is_known.size)
     if next >= @is_known.size { never }
     found.extend(@premises(found.key_at(next)))

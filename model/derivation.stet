@@ -124,6 +124,7 @@ pub fn Derivations.of_secret(self, secret: Str) -> Derivation? {
       every premise in premises_of(@sources[fields.key_at(done)]) { fields.has(premise) }
     }
 
+    // Each step is visited at most once.
     proof pigeonhole(fields.keys(), field => field, @sources.keys())
     if next >= @sources.size { never }
     if @sources[fields.key_at(next)] is :derived(_, from) { fields.extend(from) }

@@ -86,10 +86,6 @@ pub fn History.available_to(self, recipient: Size) -> List<Receipt> {
   peers = @peers_of(recipient)
   var receipts = List<Receipt>()
   for at, peer in peers {
-    invariant every receipt in receipts {
-      @is_receipt_for(recipient, receipt.field, receipt.recipient)
-    }
-
     invariant every done in peers[..at] {
       every field in @recipients[done].received {
         any receipt in receipts { receipt.field == field }
@@ -113,11 +109,7 @@ pub fn History.holders_for(self, recipient: Size) -> Map<Size, Size> {
 
   // The first receipt wins, since the recipient's own come before their peers'.
   var holders = Map<Size, Size>()
-  receipts = @available_to(recipient)
-  for at, receipt in receipts {
-    invariant every field, holder in holders { @is_receipt_for(recipient, field, holder) }
-    invariant every done in receipts[..at] { holders.has(done.field) }
-
+  for receipt in @available_to(recipient) {
     _ = holders.get_or_insert(receipt.field, receipt.recipient)
   }
 
