@@ -34,6 +34,10 @@ test "the greedy guess drops an item that later ones make needless" {
   expect greedy([[0, 1], [0, 2], [1], [2]], [1, 5, 5]) == [false, true, true]
 }
 
+test "the greedy guess goes by the conflicts that are still open" {
+  expect greedy([[0, 1], [0, 1], [0], [1, 2]], [2, 3, 2]) == [true, false, true]
+}
+
 test "a search that's cut short doesn't say that there's no set" {
   var effort = Effort { steps_left: 1 }
   expect cheaper_than(2, [[0, 1], [1, 2], [0, 2]], [1, 1, 1], edit effort) == :out_of_effort

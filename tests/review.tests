@@ -97,3 +97,26 @@ test "hundreds of separate leaks are each stopped at the least cost" {
   review = dataset.review("ann", request)
   expect review.cost() == 300 * (4 + 5) and review.is_cheapest
 }
+
+// The tangle has fewer fields, so it's searched first.
+test "a leak that's too hard to finish leaves effort for the next, and isn't called cheapest" {
+  var dataset = payroll(), request: List<Text> = ["bonus"]
+  dataset.add_secret("tangle")
+  for n in 0..30 {
+    dataset.add_field("part {n}", 1)
+    for other in 0..n {
+      dataset.add_relationship("pair", ["part {other}", "part {n}"], ["tangle"])
+    }
+
+    request.push("part {n}")
+  }
+
+  for n in 0..40 {
+    dataset.add_field("rate {n}", 7)
+    dataset.add_relationship("rate", from: ["bonus", "rate {n}"], to: ["salary"])
+    request.push("rate {n}")
+  }
+
+  review = dataset.review("ann", request, effort: 20_000)
+  expect review.cost() == 29 + 8 and not review.is_cheapest
+}
