@@ -10,19 +10,22 @@
   the caller can raise, and each review says whether its set is known to be the cheapest.
 
 ## Rules that must always hold
-1. An approved release reveals no secret, through any chain of declared relationships.
+1. An approved release reveals no secret to anyone, through any chain of declared relationships.
 2. What a recipient was given before counts, and so does what anyone they share with was given.
 3. Each extra field that's withheld is necessary: restoring it alone would expose a secret.
 4. A secret that earlier releases exposed is reported separately, and is never called protected.
 5. Each exposed secret comes with a derivation that can be followed step by step.
 6. An approved release is remembered, and a call that's refused changes nothing.
 7. `released_to` leaves nothing out, since it's the only way to carry a history between runs.
+8. Every call ends, and none panics.
 
 ## Other rules
 - A name is compared exactly, so case and spaces matter. A field or a recipient can only be declared
   once. A relationship's name is just a label, and may be reused.
 - The order of the names in a request, and any repeats, don't affect a review. Its lists are in the
   order that the fields were declared, and the same declarations and history give the same review.
+- A call with several mistakes is refused for the first, in the order of its arguments, except that
+  a negative value comes before a duplicate name.
 - A relationship with no inputs, or an equation of one field, means that everyone knows its result.
   One that determines nothing is refused.
 - A field that the recipient can already work out is never withheld, unless it's a secret.

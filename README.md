@@ -84,25 +84,45 @@ of 5,000 takes about a second, and one of 20,000 about ten.
 
 ## What's proved
 
-These hold for every call that returns. meaning.stet defines their terms.
+These hold for every dataset and every call. meaning.stet and the ends of the files in model/ define
+their terms.
 
 - `approve` succeeds exactly when its names are declared, its fields include no secret, and no chain
-  of relationships leads to a secret that wasn't already exposed. A review's `safe` fields meet that
-  same test of secrecy.
+  of relationships leads to a secret that wasn't already exposed. Afterward no recipient at all can
+  work out a secret that they couldn't before. A review's `safe` fields pass that same test.
 - Both count all that was released to the recipient, and to anyone that a chain of groups links
   them to.
 - Restoring any one withheld field would expose the protected secret that's named beside it.
 - `already_exposed`, `protected` and `exposed` have exactly the secrets that they should, so one
   that's already exposed is never called protected.
-- Each requested field is listed as safe, secret or withheld, and no other declared field is.
-- `approve` and `record` add just their fields to just that recipient's history, or fail and change
-  nothing.
-- Inside the package, each relationship, equation and group is stored as a rule that means what the
-  table above says. The one-line `Dataset` calls that pass those on are only tested.
+- Each requested field is listed as just one of safe, secret or withheld, and no other declared
+  field is.
+- Each exposed or already exposed secret has a derivation, and no other name has one. It ends at
+  the secret, and each step is true: its field was requested, or went to the linked recipient that
+  it names, or follows from earlier steps by a relationship of the name that it gives. One for an
+  already exposed secret uses nothing from the request.
+- Each `add_` call declares just what the table above says. It's refused only for a name that's
+  unknown or is already declared, a negative value, or a relationship that determines nothing.
+- `approve` and `record` add just their fields to just that recipient's history. `released_to` lists
+  exactly that history, with each field once.
+- A call that's refused changes nothing, and no call forgets a declaration or a release.
+- Every call ends, and none panics, unless memory runs out. `stet add` proves the lack of panics
+  again on your machine, which takes about a minute.
+
+The proofs stop at the package's calls. It's up to you to declare every relationship, to send only
+what was approved, and to save and reload the history. They take the claims of Stet's std and graph
+libraries as given, and a few of those are only their authors' word.
 
 ## What's only tested
 
-Derivations, `cost()`, `is_cheapest`, how low the cost is, `released_to`, the order of lists, which
-`Problem` a call fails with, and that calls end without a panic. Thousands of random reviews are
-compared with a plain version that tries every subset, and their derivations are replayed step by
-step. Indexes and sums that aren't proved safe are checked at run time.
+- `cost()`, each withheld field's `value`, `is_cheapest`, how low the cost is, and how long a call
+  takes.
+- That a derivation has no needless step, and names the recipient's own release before a peer's.
+- The order of every list but a derivation's steps, including `released_to`'s, and that a review's
+  lists have no repeats or undeclared names. (`safe` is proved to have only declared ones.)
+- Which `Problem` a call fails with, the secrets that `:would_expose` lists, and how problems and
+  derivations print.
+
+Thousands of random reviews are compared with a plain version that tries every subset, and their
+derivations are replayed step by step. Random histories are carried over to a new dataset. Many
+indexes and sums are still checked at run time, though those checks are proved never to fail.
