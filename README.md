@@ -107,7 +107,8 @@ their terms.
   exactly that history, with each field once.
 - A call that's refused changes nothing, and no call forgets a declaration or a release.
 - Every call ends, and none panics, unless memory runs out. `stet add` proves the lack of panics
-  again on your machine, which takes about a minute.
+  again on your machine, which takes about a minute, and so does your program's first `stet prove`,
+  in about half that.
 
 The proofs stop at the package's calls. It's up to you to declare every relationship, to send only
 what was approved, and to save and reload the history. They take the claims of Stet's std and graph

@@ -122,11 +122,19 @@ fn Search.note_conflict(edit self, knowledge: Knowledge, secret: Size, edit effo
 
   support = knowledge.support([secret])
   effort.spend(10 * support.size)
-  given = support.filter(fact => knowledge.rule_for(fact) is none)
-  items = given.filter_map(fact => @candidates.position(fact))
-  prove given.all_distinct(fact => fact)
-  prove items.all_distinct(item => item)
-  conflict = items.map(item => Size(item)).sorted()
-  prove conflict.all_distinct(item => item)
+  var conflict = List<Size>()
+  for at, fact in support {
+    // These are spelled out so that the proof also goes through in a program that imports this.
+    invariant conflict.all_distinct(item => item)
+    invariant every item in conflict {
+      item < @candidates.size and support[..at].has(@candidates.key_at(item))
+    }
+
+    if knowledge.rule_for(fact) is none and @candidates.position(fact) is some(item) {
+      conflict.push(item)
+    }
+  }
+
+  conflict.sort()
   @conflicts.put(conflict)
 }
