@@ -1,14 +1,14 @@
-// Times reviews of large datasets in several shapes, and exits with 1 if an answer is wrong.
+// Times reviews of large datasets in several shapes, and exits with 1 if one is wrong or slow.
 import leaks { Dataset }
 import random
 
 // A dataset, and a request for every field that isn't secret.
-type Sample { dataset: Dataset, request: List<Text> = [] }
+type Sample { dataset: Dataset, begun: MonotonicTime, request: List<Text> = [] }
 
 fn Sample.new() -> Sample {
   var dataset = Dataset.new()
   dataset.add_recipient("reader")
-  Sample { dataset }
+  Sample { dataset, begun: Clock.monotonic() }
 }
 
 fn Sample.add_field(edit self, name: Str, value: Int) {
@@ -44,14 +44,58 @@ fn running_balance(days: Int) -> Sample {
   sample
 }
 
-// Every field leads down one long chain to the secret, so all of them are withheld. It's the
-// slowest shape, since the chain is followed again for each.
+// Every field leads down one long chain to the secret, so all of them are withheld.
 fn chain(links: Int) -> Sample {
   var sample = Sample.new()
   sample.dataset.add_secret("link 0")
   for n in 1..=links {
     sample.add_field("link {n}", 1 + n % 7)
     sample.dataset.add_relationship("link", ["link {n}"], ["link {n - 1}"])
+  }
+
+  sample
+}
+
+// Each invoice's two amounts give away the one secret, which all the others use too.
+fn invoices(count: Int) -> Sample {
+  var sample = Sample.new()
+  sample.dataset.add_secret("markup")
+  for n in 0..count {
+    sample.add_field("cost {n}", 5)
+    sample.add_field("price {n}", 6)
+    sample.dataset.add_equation("markup", ["cost {n}", "price {n}", "markup"])
+  }
+
+  sample
+}
+
+// Each employee's letter gives away the company's one percentage, and so every salary.
+fn letters(employees: Int) -> Sample {
+  var sample = Sample.new()
+  sample.dataset.add_field("percent", 2)
+  for n in 0..employees {
+    sample.dataset.add_secret("salary {n}")
+    sample.add_field("bonus {n}", 8)
+    sample.add_field("letter {n}", 3)
+    sample.dataset.add_equation("bonus", ["salary {n}", "bonus {n}", "percent"])
+    sample.dataset.add_relationship("letter", ["letter {n}"], ["percent"])
+  }
+
+  sample
+}
+
+// The leaks are separate, but every bonus also shows a currency that's harmless and much used.
+fn payroll_abroad(employees: Int) -> Sample {
+  var sample = Sample.new()
+  sample.dataset.add_field("currency", 1)
+  for n in 0..employees {
+    sample.dataset.add_secret("salary {n}")
+    sample.add_field("bonus {n}", 8)
+    sample.add_field("percent {n}", 3)
+    sample.dataset.add_field("dollars {n}", 1)
+    sample.dataset.add_equation("bonus", ["salary {n}", "bonus {n}", "percent {n}"])
+    sample.dataset.add_relationship("symbol", ["bonus {n}"], ["currency"])
+    sample.dataset.add_relationship("exchange", ["bonus {n}", "currency"], ["dollars {n}"])
   }
 
   sample
@@ -101,8 +145,9 @@ fn tangle(size: Size) -> Sample {
   sample
 }
 
-// Prints a line about one sample, and says whether its review was sound and cheap enough.
+// Prints a line about one sample, and says whether its review was sound, cheap and quick.
 fn measure(name: Str, take sample: Sample, max_cost: Int) -> Bool {
+  declared = Clock.monotonic()
   hurried = sample.dataset.review("reader", sample.request, effort: 0)
   start = Clock.monotonic()
   review = sample.dataset.review("reader", sample.request)
@@ -110,18 +155,28 @@ fn measure(name: Str, take sample: Sample, max_cost: Int) -> Bool {
   verdict = if review.is_cheapest { "the cheapest" } else { "{hurried.cost()} with no effort" }
   Console.print("{name}: {time.ms()} ms, cost {review.cost()} ({verdict})")
 
+  // With no effort to spend, a review should be about as quick as declaring the dataset was.
+  is_quick = start - declared < (declared - sample.begun) * 20 + 1s
+  if not is_quick {
+    Console.print("  too slow: {(start - declared).ms()} ms with no effort")
+  }
+
   last = review.exposed.last() else return false
   sample.dataset.approve("reader", review.safe)
-  review.cost() <= max_cost and review.derivation(last) is not none
+  is_quick and review.cost() <= max_cost and review.derivation(last) is not none
 }
 
-// The first three limits are the least possible costs. The others are what the search reaches
-// today, so that a change can't make it worse unnoticed.
+// The limits before the tables' are the least possible costs. The others are what the search
+// reaches today, so that a change can't make it worse unnoticed.
 fn main() -> u8 {
   results = [
     measure("payroll of 50,000", payroll(50_000), 194_440),
     measure("running balance of 100,000", running_balance(100_000), 5),
     measure("chain of 5,000", chain(5_000), 19_997),
+    measure("chain of 20,000", chain(20_000), 79_998),
+    measure("invoices of 30,000", invoices(30_000), 150_000),
+    measure("letters of 20,000", letters(20_000), 60_000),
+    measure("payroll abroad of 40,000", payroll_abroad(40_000), 120_000),
     measure("table of 30 by 30", table_with_totals(30), 161),
     measure("table of 300 by 300", table_with_totals(300), 368),
     measure("tangle of 50", tangle(50), 971),
