@@ -1,0 +1,81 @@
+// Real datasets repeat one small form for each invoice, day or employee. This draws such forms,
+// and exits with 1 if reviews don't scale with the number of records.
+import leaks { Dataset }
+import random
+
+// A relationship names its fields by slot. The first four are a record's own, the next two are
+// shared by every record, and the last two are the first two of the record before.
+const own_slots = 4
+const declared_slots = 6
+const slots: List<Int> = [0, 1, 2, 3, 4, 5, 6, 7]
+
+fn name_of(slot: Int, record: Int) -> Text {
+  if slot < own_slots { return "field {slot} of {record}" }
+  if slot < declared_slots { return "shared {slot}" }
+  "field {slot - declared_slots} of {record - 1}"
+}
+
+// It holds the value of each requested field.
+type Sample { dataset: Dataset, values: Map<Text, Int> }
+
+// The same seed gives the same form, however many records there are.
+fn Sample.new(seed: Int, records: Int) -> Sample {
+  var rng = random.new(seed), dataset = Dataset.new(), values = Map<Text, Int>()
+  dataset.add_recipient("reader")
+  starts_with_secret = rng.chance(0.5)
+  for slot in 0..declared_slots {
+    is_secret = rng.chance(0.15)
+    is_requested = rng.chance(0.8)
+    value = 1 + rng.below(9)
+    for record in 0..if slot < own_slots { records } else { 1 } {
+      name = name_of(slot, record)
+      if is_secret or (starts_with_secret and slot == 0 and record == 0) {
+        dataset.add_secret(name)
+        continue
+      }
+
+      dataset.add_field(name, value)
+      if is_requested { values[name] = value }
+    }
+  }
+
+  for _ in 0..1 + rng.below(3) {
+    related = rng.sample(slots, Size(2 + rng.below(3)))
+    is_equation = rng.chance(0.5)
+    for record in 1..records {
+      names = related.map(slot => name_of(slot, record))
+      if is_equation {
+        dataset.add_equation("equation", names)
+      } else {
+        dataset.add_relationship("relationship", from: names[1..], to: names[..1])
+      }
+    }
+  }
+
+  Sample { dataset, values }
+}
+
+// Declaring takes linear time, so comparing with it works on any machine.
+fn is_slow(seed: Int) -> Bool {
+  start = Clock.monotonic()
+  sample = Sample.new(seed, 3_000)
+  declared = Clock.monotonic()
+  _ = sample.dataset.review("reader", sample.values.keys(), effort: 0)
+  Clock.monotonic() - declared > (declared - start) * 20
+}
+
+// About one form in 300 is of the slow kind that README.md describes.
+fn are_quick() -> Bool {
+  var slow = List<Int>()
+  for seed in 0..300 {
+    // The second try rules out a pause of the machine's.
+    if is_slow(seed) and is_slow(seed) { slow.push(seed) }
+  }
+
+  Console.print("slow forms: {slow}")
+  slow.size <= 3
+}
+
+fn main() -> u8 {
+  if are_quick() { 0 } else { 1 }
+}
