@@ -79,8 +79,10 @@ Finding the cheapest set is NP-hard, so the search stops after about `effort` st
 affects the cost, and never safety. In test/large.stet, with the default effort, 50,000 separate
 leaks get the cheapest answer in about 0.2 s, and so does a tangle of 50 fields in a few
 milliseconds. A tangle of 100,000 fields takes a few seconds, and isn't known to be the cheapest.
-Whatever the effort, each withheld field is followed through all that it leads to, so a single chain
-of 5,000 takes about a second, and one of 20,000 about ten.
+
+The rest of a review's time usually grows in step with the dataset. It can grow with the square if
+thousands of withheld fields each lead to the same much-used field, and their way to a secret doesn't
+depend on that field alone. Then 20,000 records can take several seconds, whatever the effort.
 
 ## What's proved
 

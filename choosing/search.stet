@@ -7,9 +7,10 @@
 import ../inference/knowledge { Knowledge }
 import ../model/schema { Field }
 import ./clusters { clusters }
+import ./dangers { Dangers, Route }
 import ./effort { Effort }
 import ./hitting_set
-import ./selection { are_fields, first_secret }
+import ./selection { are_fields }
 
 pub data Proposal { withheld: Set<Size>, is_cheapest: Bool }
 
@@ -27,6 +28,9 @@ pub fn propose(fields: [Field], earlier: Knowledge, candidates: [Size], steps: S
     found = search(fields, edit knowledge, cluster, edit effort)
     proposal.withheld.add_all(found.withheld)
     if not found.is_cheapest { proposal.is_cheapest = false }
+
+    // This can't affect another cluster's choice, but saves it from working out the same dead ends.
+    _ = knowledge.learn(cluster.filter(id => not found.withheld.has(id)))
   }
 
   proposal
@@ -95,19 +99,24 @@ fn Search.trial(
   claim identical(knowledge.rules, old knowledge.rules) and identical(@candidates, old @candidates)
 
   var is_withheld = List.filled(guess.size, false), kept = List<Size>()
+  var dangers = Dangers.new(), accomplices = Accomplices()
   for is_guessed in [false, true] {
     for item, id in @candidates.keys() {
       invariant are_fields(kept, fields, knowledge)
+      invariant @are_items(accomplices)
 
       if guess[item] != is_guessed { continue }
-      learned = knowledge.learn([id])
-      effort.spend(1 + learned.sum(fact => i128(1 + knowledge.rules.users[fact].size)))
-      if first_secret(fields, learned) is some(secret) {
-        if not effort.is_spent() { @note_conflict(knowledge, secret, edit effort) }
-        knowledge.forget(learned)
-        is_withheld[item] = true
-      } else {
-        kept.extend(learned)
+      verdict = dangers.offer(fields, edit knowledge, id)
+      effort.spend(1 + verdict.learned.sum(fact => i128(1 + knowledge.rules.users[fact].size)))
+      if verdict.secret is none {
+        kept.extend(verdict.learned)
+        continue
+      }
+
+      is_withheld[item] = true
+      for route in verdict.routes {
+        if effort.is_spent() { break }
+        @note_conflict(fields, knowledge, route, edit accomplices, edit effort)
       }
     }
   }
@@ -116,25 +125,42 @@ fn Search.trial(
   is_withheld
 }
 
-fn Search.note_conflict(edit self, knowledge: Knowledge, secret: Size, edit effort: Effort) {
-  proved require secret < knowledge.is_known.size
+// For each danger, the kept items that it needs in order to expose a secret.
+type Accomplices = Map<Size, Set<Size>>
+
+// Finds a danger's accomplices. If it's a candidate, then they and it are a conflict.
+fn Search.note_conflict(
+  edit self,
+  fields: [Field],
+  knowledge: Knowledge,
+  route: Route,
+  edit accomplices: Accomplices,
+  edit effort: Effort,
+) {
+  proved require route.to < fields.size, are_fields(route.helpers, fields, knowledge)
+  proved require @are_items(accomplices)
+  claim @are_items(accomplices) and identical(@candidates, old @candidates)
   claim effort.steps_left <= old effort.steps_left
 
-  support = knowledge.support([secret])
-  effort.spend(10 * support.size)
-  var conflict = List<Size>()
-  for at, fact in support {
-    // These are spelled out so that the proof also goes through in a program that imports this.
-    invariant conflict.all_distinct(item => item)
-    invariant every item in conflict {
-      item < @candidates.size and support[..at].has(@candidates.key_at(item))
-    }
+  var items = Set<Size>()
+  if not fields[route.to].is_secret { items.add_all(accomplices.get(route.to) else return) }
+  support = knowledge.support(route.helpers)
+  effort.spend(10 * (1 + i128(items.size) + support.size))
+  for fact in support {
+    invariant every item in items { item < @candidates.size }
 
     if knowledge.rule_for(fact) is none and @candidates.position(fact) is some(item) {
-      conflict.push(item)
+      items.add(item)
     }
   }
 
-  conflict.sort()
-  @conflicts.put(conflict)
+  accomplices[route.from] = items
+  items.add(@candidates.position(route.from) else return)
+  @conflicts.put(items.keys().sorted())
+}
+
+spec fn Search.are_items(self, accomplices: Accomplices) -> Bool {
+  every _, items in accomplices {
+    every item in items { item < @candidates.size }
+  }
 }

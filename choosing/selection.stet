@@ -5,6 +5,7 @@
 import ../inference/knowledge { Knowledge }
 import ../inference/rules { are_below, are_in, is_in, is_subset }
 import ../model/schema { Field }
+import ./dangers { Dangers }
 
 // A field that's withheld, and a secret that it would expose.
 pub data Refusal { field: Size, secret: Size }
@@ -14,7 +15,10 @@ pub data Selection { kept: List<Size>, refusals: List<Refusal> }
 
 // Keeps each candidate that reveals no new secret beside what's known and what was kept before it.
 pub fn select(fields: [Field], earlier: Knowledge, candidates: [Size]) -> Selection {
-  proved require earlier.is_settled(), are_fields(candidates, fields, earlier)
+  proved require earlier.is_settled(),
+    earlier.is_explained(),
+    are_fields(candidates, fields, earlier)
+  proved require every id in candidates { not fields[id].is_secret }
 
   // What's kept leads to no new secret.
   claim every id, field in fields {
@@ -25,6 +29,7 @@ pub fn select(fields: [Field], earlier: Knowledge, candidates: [Size]) -> Select
   claim accounts_for(result.kept, result.refusals, candidates)
 
   var knowledge = copy earlier, kept = List<Size>(), refusals = List<Refusal>()
+  var dangers = Dangers.new()
   for field in candidates {
     invariant is_subset(earlier.is_known, knowledge.is_known) and are_in(kept, knowledge.is_known)
     invariant knowledge.is_implied_by(earlier.is_known, kept)
@@ -32,14 +37,12 @@ pub fn select(fields: [Field], earlier: Knowledge, candidates: [Size]) -> Select
       if each.is_secret and is_in(id, knowledge.is_known) { is_in(id, earlier.is_known) }
     }
 
+    invariant dangers.are_real(fields, knowledge)
+
     // Keeping more fields can't make an earlier refusal needless, so one pass is enough.
     invariant every refusal in refusals { is_justified(refusal, fields, earlier, kept) }
 
-    spec before = knowledge.is_known
-    learned = knowledge.learn([field])
-    if first_secret(fields, learned) is some(secret) {
-      knowledge.forget(learned)
-      prove knowledge.is_known == before
+    if dangers.offer(fields, edit knowledge, field).secret is some(secret) {
       refusals.push(Refusal { field, secret })
     } else {
       kept.push(field)
@@ -49,16 +52,6 @@ pub fn select(fields: [Field], earlier: Knowledge, candidates: [Size]) -> Select
   kept.sort()
   refusals.sort_by(refusal => refusal.field)
   Selection { kept, refusals }
-}
-
-pub fn first_secret(fields: [Field], ids: [Size]) -> Size? {
-  proved require are_below(ids, fields.size)
-  claim if result is some(id) { ids.has(id) and id < fields.size and fields[id].is_secret }
-  claim if result is none {
-    every id in ids { id < fields.size and not fields[id].is_secret }
-  }
-
-  ids.first_where(id => fields[id].is_secret)
 }
 
 // The knowledge is about these fields, and each id is one of theirs. A Map can hold the names of

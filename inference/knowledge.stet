@@ -31,6 +31,11 @@ type Origin { rule: Size? = none, time: Int = 0 }
 // What one call of `learn` has found so far, and the rules that it has yet to apply.
 type Progress { learned: List<Size> = [], ready: List<Size> = [] }
 
+// A fact that a rule wasn't allowed to give, and the known ones that it follows from.
+pub data Stop { fact: Size, premises: List<Size> }
+
+pub data Attempt { learned: List<Size>, stop: Stop? }
+
 // Starts with just the facts that follow from nothing.
 pub fn Knowledge.new(rules: Rules) -> Knowledge {
   claim identical(result.rules, rules) and result.is_closure_of([])
@@ -55,7 +60,7 @@ pub fn Knowledge.new(rules: Rules) -> Knowledge {
     if rule.needed == 0 { progress.ready.push(id) }
   }
 
-  knowledge.apply_ready_rules(edit progress)
+  _ = knowledge.apply_ready_rules(edit progress, _ => false)
   knowledge
 }
 
@@ -75,8 +80,34 @@ pub fn Knowledge.learn(edit self, given: [Size]) -> List<Size> {
 
   var progress = Progress {}
   @mark_all(given, none, edit progress)
-  @apply_ready_rules(edit progress)
+  _ = @apply_ready_rules(edit progress, _ => false)
   progress.learned
+}
+
+// Learns a fact and what follows, but stops just before it would work out a barred one. Then the
+// rest is left undone, so the caller should forget what was learned.
+pub fn Knowledge.learn_until(edit self, given: Size, is_barred: pure fn(Size) -> Bool) -> Attempt {
+  proved require given < @is_known.size
+  claim identical(@rules, old @rules) and are_below(result.learned, @is_known.size)
+  claim if result.stop is some(stop) { @is_stopped_at(stop) and is_barred(stop.fact) }
+  claim @builds_on(old self, [given])
+  claim if (old self).is_settled() and (old self).is_explained() { @is_explained() }
+
+  claim if (old self).is_settled() {
+    adds_just(old @is_known, result.learned, @is_known)
+      and @is_known[given]
+      and @is_implied_by(old @is_known, [given])
+      and (result.stop is not none or @is_settled())
+  }
+
+  claim every fact in 0..@is_known.size {
+    if @is_known[fact] and is_barred(Size(fact)) { (old @is_known)[fact] or fact == given }
+  }
+
+  var progress = Progress {}
+  @mark_all([given], none, edit progress)
+  stop = @apply_ready_rules(edit progress, is_barred)
+  Attempt { learned: progress.learned, stop }
 }
 
 // Returns a copy that has also learned the given facts.
@@ -96,7 +127,7 @@ pub fn Knowledge.extended(self, given: [Size]) -> Knowledge {
 // Undoes the latest calls of `learn`, given all that they returned.
 pub fn Knowledge.forget(edit self, learned: [Size]) {
   proved require are_below(learned, @is_known.size)
-  claim identical(@rules, old @rules)
+  claim identical(@rules, old @rules) and @has_origins_of(old self)
   claim every fact in 0..@is_known.size {
     @is_known[fact] == ((old @is_known)[fact] and not learned.has(fact))
   }
@@ -118,6 +149,9 @@ pub fn Knowledge.premises(self, fact: Size) -> List<Size> {
   proved require fact < @is_known.size
   claim are_below(result, @is_known.size)
   claim every premise: Size { result.has(premise) == @is_premise(premise, fact) }
+  claim if @is_explained() and @is_known[fact] and not @is_given(fact) {
+    @rules.follows(result, fact)
+  }
 
   origin = @origins[fact]
   id = origin.rule else return []
@@ -164,13 +198,26 @@ pub fn Knowledge.support(self, goals: [Size]) -> List<Size> {
   found.keys().sorted_by(fact => @origins[fact].time)
 }
 
-fn Knowledge.apply_ready_rules(edit self, edit progress: Progress) {
+fn Knowledge.apply_ready_rules(
+  edit self,
+  edit progress: Progress,
+  is_barred: pure fn(Size) -> Bool,
+) -> Stop? {
   spec was_tracked = (old self).is_tracked_by(old progress.ready)
 
   proved require @covers(progress)
   claim @covers(progress)
   claim @extends(old self, old progress.learned, progress.learned)
-  claim if was_tracked { @is_settled() and @is_implied_by(old @is_known, []) }
+  claim if was_tracked {
+    @is_implied_by(old @is_known, []) and (result is not none or @is_settled())
+  }
+
+  claim if result is some(stop) { @is_stopped_at(stop) and is_barred(stop.fact) }
+
+  claim every fact in 0..@is_known.size {
+    if @is_known[fact] and is_barred(Size(fact)) { (old @is_known)[fact] }
+  }
+
   claim @builds_on(old self, [])
   claim if was_tracked and (old self).is_explained() { @is_explained() }
 
@@ -193,9 +240,16 @@ fn Knowledge.apply_ready_rules(edit self, edit progress: Progress) {
       count_grows(@rules.all[id].inputs, @is_known, set)
     }
 
-    @mark_all(@rules.all[id].outputs, id, edit progress)
+    outputs = @rules.all[id].outputs
+    if outputs.first_where(fact => not @is_known[fact] and is_barred(fact)) is some(fact) {
+      return Stop { fact, premises: @rules.all[id].inputs.filter(input => @is_known[input]) }
+    }
+
+    @mark_all(outputs, id, edit progress)
     next += 1
   }
+
+  none
 }
 
 fn Knowledge.mark_all(edit self, facts: [Size], rule: Size?, edit progress: Progress) {
@@ -204,6 +258,10 @@ fn Knowledge.mark_all(edit self, facts: [Size], rule: Size?, edit progress: Prog
   claim @covers(progress)
   claim @extends(old self, old progress.learned, progress.learned)
   claim are_in(facts, @is_known) and @is_implied_by(old @is_known, facts)
+  claim every fact in 0..@is_known.size {
+    @is_known[fact] == ((old @is_known)[fact] or facts.has(fact))
+  }
+
   claim @keeps_track(old self, old progress.ready, progress.ready)
   claim @builds_on(old self, if rule is none { facts } else { [] })
   claim if (old self).is_explained() and (every fact in facts { (old self).can_give(rule, fact) }) {
@@ -286,6 +344,14 @@ pub spec fn Knowledge.leads_to(self, given: [Size], fact: Int) -> Bool {
   }
 }
 
+// The fact isn't known, but it follows from the premises, which are.
+pub spec fn Knowledge.is_stopped_at(self, stop: Stop) -> Bool {
+  stop.fact < @is_known.size
+    and not @is_known[stop.fact]
+    and are_in(stop.premises, @is_known)
+    and @rules.follows(stop.premises, stop.fact)
+}
+
 // The fact is known because it was given, and not by a rule.
 pub spec fn Knowledge.is_given(self, fact: Int) -> Bool {
   is_in(fact, @is_known) and @origins[fact].rule is none
@@ -306,8 +372,7 @@ pub spec fn Knowledge.is_premise(self, premise: Size, fact: Size) -> Bool {
     and @time_of(premise) < @time_of(fact)
 }
 
-// Each known fact was given, or follows from its premises by its rule alone. That's only claimed of
-// knowledge that has never forgotten anything.
+// Each known fact was given, or follows from its premises by its rule alone.
 pub spec fn Knowledge.is_explained(self) -> Bool {
   every fact, origin in @origins {
     if @is_known[fact] {
@@ -339,6 +404,8 @@ pub spec fn Knowledge.builds_on(self, before: Knowledge, given: [Size]) -> Bool 
       }
     }
 }
+
+pub spec fn Knowledge.has_origins_of(self, other: Knowledge) -> Bool { @origins == other.origins }
 
 // `after` is `before` with some facts that it didn't have.
 pub spec fn adds_just(before: [Bool], added: [Size], after: [Bool]) -> Bool {

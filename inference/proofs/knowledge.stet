@@ -52,3 +52,16 @@ spec fn Knowledge.can_give(self, rule: Size?, fact: Size) -> Bool {
       and @rules.all[id].outputs.has(fact)
   }
 }
+
+// Forgetting just what was last learned leaves each fact that's still known with its explanation.
+pub proof fn undoing_keeps_explanations(
+  before: Knowledge,
+  during: Knowledge,
+  after: Knowledge,
+  given: [Size],
+) {
+  require during.builds_on(before, given),
+    after.has_origins_of(during),
+    identical(after.rules, before.rules)
+  claim if before.is_explained() and after.is_known == before.is_known { after.is_explained() }
+}
