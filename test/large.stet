@@ -44,6 +44,25 @@ fn running_balance(days: Int) -> Sample {
   sample
 }
 
+// Just one balance is secret. Withholding the payment beside it, which is worth 9, is enough.
+fn ledger(days: Int, secret_day: Int) -> Sample {
+  var sample = Sample.new()
+  for n in 0..=days {
+    if n == secret_day {
+      sample.dataset.add_secret("balance {n}")
+    } else {
+      sample.add_field("balance {n}", 5)
+    }
+  }
+
+  for n in 1..=days {
+    sample.add_field("payment {n}", 9)
+    sample.dataset.add_equation("day", ["balance {n - 1}", "payment {n}", "balance {n}"])
+  }
+
+  sample
+}
+
 // Every field leads down one long chain to the secret, so all of them are withheld.
 fn chain(links: Int) -> Sample {
   var sample = Sample.new()
@@ -172,6 +191,8 @@ fn main() -> u8 {
   results = [
     measure("payroll of 50,000", payroll(50_000), 194_440),
     measure("running balance of 100,000", running_balance(100_000), 5),
+    measure("ledger of 7,300 with a secret start", ledger(7_300, 0), 9),
+    measure("ledger of 7,300 with a secret end", ledger(7_300, 7_300), 9),
     measure("chain of 5,000", chain(5_000), 19_997),
     measure("chain of 20,000", chain(20_000), 79_998),
     measure("invoices of 30,000", invoices(30_000), 150_000),
