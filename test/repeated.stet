@@ -76,6 +76,35 @@ fn are_quick() -> Bool {
   slow.size <= 3
 }
 
+// Returns the least value of a field that's shared or near the start, and is enough to withhold.
+fn Sample.cheapest_cure(self) -> Int? {
+  var cures = List<Int>()
+  for name in Set.of(slots.map(slot => name_of(slot, 1))) {
+    value = @values.get(name) else continue
+    var dataset = copy @dataset
+    dataset.approve("reader", @values.keys().filter(other => other != name)) catch _ { continue }
+    cures.push(value)
+  }
+
+  cures.min()
+}
+
+// Each record gets the effort that it would by default if there were 50,000 of them. Forms 39 and
+// 242 have too many routes to their secret for the search to finish, which README.md allows.
+fn are_cheap() -> Bool {
+  var costly = List<Int>()
+  for seed in 0..1_000 {
+    sample = Sample.new(seed, 1_000)
+    cure = sample.cheapest_cure() else continue
+    review = sample.dataset.review("reader", sample.values.keys(), effort: 2_000_000)
+    if review.cost() > cure { costly.push(seed) }
+  }
+
+  Console.print("forms that cost more than withholding one field would: {costly}")
+  costly.all(seed => seed == 39 or seed == 242)
+}
+
 fn main() -> u8 {
-  if are_quick() { 0 } else { 1 }
+  results = [are_quick(), are_cheap()]
+  if results.all(has_passed => has_passed) { 0 } else { 1 }
 }
