@@ -79,6 +79,7 @@ Finding the cheapest set is NP-hard, so the search stops after about `effort` st
 affects the cost, and never safety. In test/large.stet, with the default effort, 50,000 separate
 leaks get the cheapest answer in about 0.2 s, and so does a tangle of 50 fields in a few
 milliseconds. A tangle of 100,000 fields takes a few seconds, and isn't known to be the cheapest.
+When `is_cheapest` is false, there's no limit on how much more the answer may cost than the cheapest.
 
 The rest of a review's time usually grows in step with the dataset. It can grow with the square if
 thousands of withheld fields each lead to the same much-used field, and their way to a secret doesn't

@@ -63,7 +63,7 @@ fn search(
 
     limit = hitting_set.cost_of(best, values)
     match hitting_set.cheaper_than(limit, state.conflicts.keys(), values, edit effort) {
-      // Either this trial beats the best, or it finds a conflict that the guess missed.
+      // Either this trial beats the best, or it runs into a conflict that the guess missed.
       :found(guess) => {
         withheld = state.trial(fields, edit knowledge, guess, edit effort)
         if hitting_set.cost_of(withheld, values) < limit { best = withheld }
@@ -98,6 +98,8 @@ fn Search.trial(
   claim effort.steps_left <= old effort.steps_left
   claim identical(knowledge.rules, old knowledge.rules) and identical(@candidates, old @candidates)
 
+  // There may be more conflicts than we can afford, so half the effort is saved for using them.
+  halfway = (effort.steps_left + effort.reserved) / 2
   var is_withheld = List.filled(guess.size, false), kept = List<Size>()
   var dangers = Dangers.new(), accomplices = Accomplices()
   for is_guessed in [false, true] {
@@ -115,7 +117,7 @@ fn Search.trial(
 
       is_withheld[item] = true
       for route in verdict.routes {
-        if effort.is_spent() { break }
+        if effort.steps_left <= halfway { break }
         @note_conflict(fields, knowledge, route, edit accomplices, edit effort)
       }
     }
