@@ -120,6 +120,16 @@ fn payroll_abroad(employees: Int) -> Sample {
   sample
 }
 
+// One relationship gives every secret record from all of the published totals.
+fn reconstruction(totals: Size, records: Size) -> Sample {
+  var sample = Sample.new()
+  for n in 0..totals { sample.add_field("total {n}", 1 + n % 5) }
+  secrets = List.filled_by(records, n => "record {n}")
+  for name in secrets { sample.dataset.add_secret(name) }
+  sample.dataset.add_relationship("solve", from: sample.request, to: secrets)
+  sample
+}
+
 // A table with a total for each row and column, and secret cells along its diagonal.
 fn table_with_totals(side: Size) -> Sample {
   var sample = Sample.new(), rng = random.new(1)
@@ -198,6 +208,7 @@ fn main() -> u8 {
     measure("invoices of 30,000", invoices(30_000), 150_000),
     measure("letters of 20,000", letters(20_000), 60_000),
     measure("payroll abroad of 40,000", payroll_abroad(40_000), 120_000),
+    measure("reconstruction of 50,000", reconstruction(1_000, 50_000), 1),
     measure("table of 30 by 30", table_with_totals(30), 161),
     measure("table of 300 by 300", table_with_totals(300), 368),
     measure("tangle of 50", tangle(50), 971),
