@@ -18,8 +18,9 @@ fn name_of(slot: Int, record: Int) -> Text {
 // It holds the value of each requested field.
 type Sample { dataset: Dataset, values: Map<Text, Int> }
 
-// The same seed gives the same form, however many records there are.
-fn Sample.new(seed: Int, records: Int) -> Sample {
+// The same seed gives the same form, however many records there are. In a wide form, some
+// relationships are declared just once, between the fields of all the records.
+fn Sample.new(seed: Int, records: Size, is_wide: Bool = false) -> Sample {
   var rng = random.new(seed), dataset = Dataset.new(), values = Map<Text, Int>()
   dataset.add_recipient("reader")
   starts_with_secret = rng.chance(0.5)
@@ -39,15 +40,17 @@ fn Sample.new(seed: Int, records: Int) -> Sample {
     }
   }
 
+  numbers = List.filled_by(records, record => record)
   for _ in 0..1 + rng.below(3) {
     related = rng.sample(slots, Size(2 + rng.below(3)))
     is_equation = rng.chance(0.5)
-    for record in 1..records {
-      names = related.map(slot => name_of(slot, record))
+    for group in numbers[1..].chunks(if is_wide and rng.chance(0.7) { records } else { 1 }) {
+      to = group.map(record => name_of(related[0], record))
+      from = related[1..].flat_map(slot => group.map(record => name_of(slot, record)))
       if is_equation {
-        dataset.add_equation("equation", names)
+        dataset.add_equation("equation", from + to)
       } else {
-        dataset.add_relationship("relationship", from: names[1..], to: names[..1])
+        dataset.add_relationship("relationship", from, to)
       }
     }
   }
@@ -56,23 +59,23 @@ fn Sample.new(seed: Int, records: Int) -> Sample {
 }
 
 // Declaring takes linear time, so comparing with it works on any machine.
-fn is_slow(seed: Int) -> Bool {
+fn is_slow(seed: Int, is_wide: Bool) -> Bool {
   start = Clock.monotonic()
-  sample = Sample.new(seed, 3_000)
+  sample = Sample.new(seed, 3_000, is_wide)
   declared = Clock.monotonic()
   _ = sample.dataset.review("reader", sample.values.keys(), effort: 0)
   Clock.monotonic() - declared > (declared - start) * 20
 }
 
-// About one form in 300 is of the slow kind that README.md describes.
-fn are_quick() -> Bool {
+// About one form in 100 is of the slow kind that README.md describes.
+fn are_quick(is_wide: Bool) -> Bool {
   var slow = List<Int>()
   for seed in 0..300 {
     // The second try rules out a pause of the machine's.
-    if is_slow(seed) and is_slow(seed) { slow.push(seed) }
+    if is_slow(seed, is_wide) and is_slow(seed, is_wide) { slow.push(seed) }
   }
 
-  Console.print("slow forms: {slow}")
+  Console.print("slow {if is_wide { "wide" } else { "narrow" }} forms: {slow}")
   slow.size <= 3
 }
 
@@ -105,6 +108,6 @@ fn are_cheap() -> Bool {
 }
 
 fn main() -> u8 {
-  results = [are_quick(), are_cheap()]
+  results = [are_quick(is_wide: false), are_quick(is_wide: true), are_cheap()]
   if results.all(has_passed => has_passed) { 0 } else { 1 }
 }
