@@ -93,7 +93,14 @@ fn trace_back(knowledge: Knowledge, learned: [Size], stop: Stop) -> List<Route> 
   var routes = List<Route>(), to = stop.fact
   var pending = Set.of(stop.premises.filter(fact => is_new.has(fact)))
   var helpers = stop.premises.filter(fact => not is_new.has(fact))
+  var expanded: Size? = none  // The latest fact to have been replaced by its premises.
   for from in reverse learned {
+    invariant if expanded is some(last) {
+      last < count and every fact: Size {
+        if knowledge.is_premise(fact, last) and learned.has(fact) { pending.has(fact) }
+      }
+    }
+
     invariant to < count and are_below(helpers, count)
     invariant every route in routes { route.to < count and are_below(route.helpers, count) }
     invariant every fact in pending { is_in(fact, knowledge.is_known) }
@@ -108,18 +115,14 @@ fn trace_back(knowledge: Knowledge, learned: [Size], stop: Stop) -> List<Route> 
     }
 
     if knowledge.rule_for(from) is none { break }
-    premises = knowledge.premises(from)
-    pending.extend(premises.filter(fact => is_new.has(fact)))
-    helpers.extend(premises.filter(fact => not is_new.has(fact)))
-    proof premises_are_enough(
-      was_pending,
-      pending.keys(),
-      from,
-      premises,
-      stop.fact,
-      learned,
-      knowledge,
-    )
+    if not (expanded is some(last) and knowledge.are_siblings(from, last)) {
+      premises = knowledge.premises(from)
+      pending.extend(premises.filter(fact => is_new.has(fact)))
+      helpers.extend(premises.filter(fact => not is_new.has(fact)))
+      expanded = from
+    }
+
+    proof premises_are_enough(was_pending, pending.keys(), from, stop.fact, learned, knowledge)
   }
 
   routes
@@ -143,15 +146,17 @@ proof fn premises_are_enough(
   before: [Size],
   after: [Size],
   replaced: Size,
-  premises: [Size],
   goal: Size,
   learned: [Size],
   knowledge: Knowledge,
 ) {
-  require are_enough(before, goal, learned, knowledge), are_in(premises, knowledge.is_known)
-  require if knowledge.is_explained() { knowledge.rules.follows(premises, replaced) }
+  require are_enough(before, goal, learned, knowledge)
+  require is_in(replaced, knowledge.is_known), not knowledge.is_given(replaced)
   require every fact in before { fact == replaced or after.has(fact) }
-  require every fact in premises { after.has(fact) or not learned.has(fact) }
+  require every fact: Size {
+    if knowledge.is_premise(fact, replaced) and learned.has(fact) { after.has(fact) }
+  }
+
   claim are_enough(after, goal, learned, knowledge)
 }
 

@@ -25,8 +25,9 @@ pub type Knowledge {
   claim @is_known.size == @rules.users.size and @known_inputs.size == @rules.all.size
   claim every id, rule in @rules.all { @known_inputs[id] == count_in(rule.inputs, @is_known) }
 
-// The rule is none for a fact that was given.
-type Origin { rule: Size? = none, time: Int = 0 }
+// The rule is none for a fact that was given. The facts that a rule gives together each have their
+// own time, but share the one when it was applied.
+type Origin { rule: Size? = none, applied_at: Int = 0, time: Int = 0 } where applied_at <= time
 
 // What one call of `learn` has found so far, and the rules that it has yet to apply.
 type Progress { learned: List<Size> = [], ready: List<Size> = [] }
@@ -149,13 +150,29 @@ pub fn Knowledge.premises(self, fact: Size) -> List<Size> {
   proved require fact < @is_known.size
   claim are_below(result, @is_known.size)
   claim every premise: Size { result.has(premise) == @is_premise(premise, fact) }
-  claim if @is_explained() and @is_known[fact] and not @is_given(fact) {
-    @rules.follows(result, fact)
-  }
 
   origin = @origins[fact]
   id = origin.rule else return []
-  @rules.all[id].inputs.filter(input => @is_known[input] and @origins[input].time < origin.time)
+  @rules.all[id].inputs.filter(
+    input => @is_known[input] and @origins[input].time < origin.applied_at
+  )
+}
+
+// Says whether one use of a rule gave both facts. A rule may have thousands of inputs and results,
+// so a caller shouldn't list the premises again for each.
+pub fn Knowledge.are_siblings(self, one: Size, other: Size) -> Bool {
+  proved require one < @is_known.size, other < @is_known.size
+  claim if result {
+    @origins[one].rule == @origins[other].rule and @origins[one].rule is not none
+  }
+
+  claim if result {
+    every premise: Size { @is_premise(premise, one) == @is_premise(premise, other) }
+  }
+
+  first = @origins[one]
+  second = @origins[other]
+  first.rule is not none and first.rule == second.rule and first.applied_at == second.applied_at
 }
 
 // Returns some known facts and all that they rest on, each after its premises.
@@ -175,6 +192,9 @@ pub fn Knowledge.support(self, goals: [Size]) -> List<Size> {
   }
 
   var found = Set.of(goals), next = 0
+
+  // For each rule, the latest of its results whose premises were found.
+  var expanded = Map<Size, Size>()
   while next < found.size {
     invariant every fact in found { fact < @is_known.size }
     invariant every goal in goals { found.has(goal) }
@@ -188,11 +208,21 @@ pub fn Knowledge.support(self, goals: [Size]) -> List<Size> {
       }
     }
 
+    invariant every _, fact in expanded {
+      fact < @is_known.size and every premise: Size {
+        if @is_premise(premise, fact) { found.has(premise) }
+      }
+    }
+
     // Each fact is visited at most once.
     proof fits_below(found, @is_known.size)
     if next >= @is_known.size { never }
-    found.extend(@premises(found.key_at(next)))
+    fact = copy found.key_at(next)
     next += 1
+    id = @rule_for(fact) else continue
+    if expanded.get(id) is some(other) and @are_siblings(fact, other) { continue }
+    expanded[id] = fact
+    found.extend(@premises(fact))
   }
 
   found.keys().sorted_by(fact => @origins[fact].time)
@@ -268,24 +298,35 @@ fn Knowledge.mark_all(edit self, facts: [Size], rule: Size?, edit progress: Prog
     @is_explained()
   }
 
+  spec before = self
+  applied_at = @known_count
   for fact in facts {
+    invariant every known, origin in @origins {
+      if @is_known[known] and not before.is_known[known] {
+        origin.rule == rule and origin.applied_at == applied_at and origin.time < @known_count
+      }
+    }
+
     if @is_known[fact] { continue }
-    @mark(fact, rule, edit progress.ready)
+    @mark(fact, rule, applied_at, edit progress.ready)
     progress.learned.push(fact)
   }
+
+  proof new_facts_are_explained(before, self, facts, rule)
 }
 
-fn Knowledge.mark(edit self, fact: Size, rule: Size?, edit ready: List<Size>) {
+fn Knowledge.mark(edit self, fact: Size, rule: Size?, applied_at: Int, edit ready: List<Size>) {
   require fact < @is_known.size, not @is_known[fact]
+  proved require applied_at <= @known_count
   proved require if rule is some(id) { id < @rules.all.size }
   claim if (old self).are_ready(old ready) { @are_ready(ready) }
   claim identical(@rules, old @rules) and @is_known == (old @is_known).with_item_at(fact, true)
   claim @keeps_track(old self, old ready, ready)
-  claim @origins == (old @origins).with_item_at(fact, Origin { rule, time: old @known_count })
-  claim if (old self).is_explained() and (old self).can_give(rule, fact) { @is_explained() }
+  claim @origins
+    == (old @origins).with_item_at(fact, Origin { rule, applied_at, time: old @known_count })
 
   @is_known[fact] = true
-  @origins[fact] = Origin { rule, time: @known_count }
+  @origins[fact] = Origin { rule, applied_at, time: @known_count }
   @known_count = Size(@known_count + 1)
   users = @rules.users[fact]
   for at, id in users {
@@ -369,7 +410,7 @@ pub spec fn Knowledge.is_premise(self, premise: Size, fact: Size) -> Bool {
     and @origins[fact].rule is some(id)
     and @rules.all[id].inputs.has(premise)
     and is_in(premise, @is_known)
-    and @time_of(premise) < @time_of(fact)
+    and @time_of(premise) < @origins[fact].applied_at
 }
 
 // Each known fact was given, or follows from its premises by its rule alone.

@@ -34,9 +34,12 @@ Derivation is Shown {
 
 // The steps of every exposed secret's derivation, in order. They're stored once and picked out on
 // demand, since a chain of n secrets, such as a running balance, would otherwise take n² steps.
-pub type Derivations { secrets: Set<Text>, sources: Map<Text, Source> }
+pub type Derivations { secrets: Set<Text>, sources: Sources }
   claim every secret in @secrets { @sources.has(secret) }
   claim is_in_order(@sources)
+
+// The results of one use of a relationship share a source, since it may name thousands of fields.
+type Sources = Map<Text, Frozen<Source>>
 
 Derivations is Equal
 
@@ -71,31 +74,36 @@ pub fn Derivations.new(
 
   holders = history.holders_for(recipient)
   secrets = schema.secrets().filter(id => knowledge.is_known[id])
-  var sources = Map<Text, Source>()
+  var sources = Sources()
   support = knowledge.support(secrets)
   for at, id in support {
     invariant sources.size == at
       and every done in 0..at { sources.key_at(done) == schema.fields[support[done]].name }
     invariant every done in 0..at {
-      explains(sources.value_at(done), support[done], knowledge, schema, history, recipient)
+      explains(sources.value_at(done).value, support[done], knowledge, schema, history, recipient)
     }
 
     invariant is_in_order(sources)
+    invariant at == 0
+      or shows_premises(sources.value_at(at - 1).value, support[at - 1], knowledge, schema)
 
-    source: Source = if knowledge.rule_for(id) is some(rule) {
-      :derived(schema.rule_names[rule], schema.names_of(knowledge.premises(id)))
+    source: Frozen<Source> = if at > 0 and knowledge.are_siblings(id, support[at - 1]) {
+      copy sources.value_at(at - 1)
+    } else if knowledge.rule_for(id) is some(rule) {
+      Frozen.of(:derived(schema.rule_names[rule], schema.names_of(knowledge.premises(id))))
     } else if holders.get(id) is some(holder) {
-      :released_to(history.recipients[holder].name)
+      Frozen.of(:released_to(history.recipients[holder].name))
     } else {
-      :requested
+      Frozen.of(:requested)
     }
 
-    prove explains(source, id, knowledge, schema, history, recipient)
+    prove shows_premises(source.value, id, knowledge, schema)
+    prove explains(source.value, id, knowledge, schema, history, recipient)
     prove every premise: Size {
       if knowledge.is_premise(premise, id) { support[..at].has(premise) }
     }
 
-    prove every premise in premises_of(source) { sources.has(premise) }
+    prove every premise in premises_of(source.value) { sources.has(premise) }
     prove not sources.has(schema.fields[id].name)
     sources[schema.fields[id].name] = source
   }
@@ -121,7 +129,7 @@ pub fn Derivations.of_secret(self, secret: Str) -> Derivation? {
     }
 
     invariant every done in 0..next {
-      every premise in premises_of(@sources[fields.key_at(done)]) { fields.has(premise) }
+      every premise in premises_of(@sources[fields.key_at(done)].value) { fields.has(premise) }
     }
 
     // Each step is visited at most once.
@@ -142,10 +150,13 @@ pub fn Derivations.of_secret(self, secret: Str) -> Derivation? {
   }
 
   prove every field in fields {
-    every premise in premises_of(@sources[field]) { fields.has(premise) }
+    every premise in premises_of(@sources[field].value) { fields.has(premise) }
   }
 
-  derivation = Derivation { steps: in_order.map(field => Step { field, source: @sources[field] }) }
+  derivation = Derivation {
+    steps: in_order.map(field => Step { field, source: @sources[field].value }),
+  }
+
   proof sorted_steps_lead_to(derivation, secret, in_order, @sources)
   derivation
 }
@@ -220,7 +231,7 @@ pub spec fn Derivations.covers(self, secret: Str) -> Bool { @secrets.has(secret)
 // The step is one of the stored ones, and doesn't come after the secret's.
 pub spec fn Derivations.has_step(self, step: Step, secret: Str) -> Bool {
   @sources.get(step.field) is some(source)
-    and source == step.source
+    and source.value == step.source
     and place_of(step.field, @sources) <= place_of(secret, @sources)
 }
 

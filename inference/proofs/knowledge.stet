@@ -65,3 +65,20 @@ pub proof fn undoing_keeps_explanations(
     identical(after.rules, before.rules)
   claim if before.is_explained() and after.is_known == before.is_known { after.is_explained() }
 }
+
+// The rule's known inputs are the premises of each fact that it has just given.
+proof fn new_facts_are_explained(before: Knowledge, after: Knowledge, facts: [Size], rule: Size?) {
+  require identical(after.rules, before.rules), after.builds_on(before, facts)
+  require every fact, origin in after.origins {
+    if after.is_known[fact] and not before.is_known[fact] {
+      facts.has(fact)
+        and origin.rule == rule
+        and origin.applied_at == before.known_count
+        and origin.time < after.known_count
+    }
+  }
+
+  claim if before.is_explained() and (every fact in facts { before.can_give(rule, fact) }) {
+    after.is_explained()
+  }
+}

@@ -1,11 +1,11 @@
 // What holds of the stored steps, and lemmas about them.
 part of derivation
 
-spec fn place_of(field: Str, sources: Map<Text, Source>) -> Int { sources.position(field) else -1 }
+spec fn place_of(field: Str, sources: Sources) -> Int { sources.position(field) else -1 }
 
-spec fn is_in_order(sources: Map<Text, Source>) -> Bool {
+spec fn is_in_order(sources: Sources) -> Bool {
   every field, source in sources {
-    every premise in premises_of(source) {
+    every premise in premises_of(source.value) {
       sources.has(premise) and place_of(premise, sources) < place_of(field, sources)
     }
   }
@@ -15,14 +15,14 @@ proof fn sorted_steps_lead_to(
   derivation: Derivation,
   secret: Str,
   fields: [Text],
-  sources: Map<Text, Source>,
+  sources: Sources,
 ) {
   require is_in_order(sources), fields.has(secret), derivation.steps.size == fields.size
   require every at, field in fields {
     sources.has(field)
       and place_of(field, sources) <= place_of(secret, sources)
       and derivation.steps[at].field == field
-      and derivation.steps[at].source == sources[field]
+      and derivation.steps[at].source == sources[field].value
   }
 
   require every j in 0..fields.size {
@@ -30,7 +30,7 @@ proof fn sorted_steps_lead_to(
   }
 
   require every field in fields {
-    every premise in premises_of(sources[field]) { fields.has(premise) }
+    every premise in premises_of(sources[field].value) { fields.has(premise) }
   }
 
   claim derivation.leads_to(secret)
@@ -51,4 +51,18 @@ spec fn explains(
     :released_to(peer) => was_released(schema.fields[id].name, peer, schema, history, recipient)
     :derived(name, from) => schema.gives(name, from, schema.fields[id].name)
   }
+}
+
+// If a rule gave the field, then the source names that rule and just the field's premises.
+spec fn shows_premises(source: Source, id: Size, knowledge: Knowledge, schema: Schema) -> Bool {
+  id < knowledge.is_known.size
+    and if knowledge.rule_for(id) is some(rule) {
+      source is :derived(name, from)
+        and rule < schema.rule_names.size
+        and name == schema.rule_names[rule]
+        and schema.declares_all(from)
+        and every other, field in schema.fields {
+          from.has(field.name) == knowledge.is_premise(Size(other), id)
+        }
+    }
 }
