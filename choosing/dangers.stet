@@ -71,12 +71,7 @@ pub fn Dangers.offer(
   knowledge.forget(attempt.learned)
   prove if was_sound { knowledge.is_known == before.is_known }
   proof undoing_keeps_explanations(before, stopped, knowledge, [field])
-  for route in routes {
-    invariant if was_sound { @are_real(fields, before) }
-
-    @secrets[route.from] = secret
-  }
-
+  for route in routes { @secrets[route.from] = secret }
   Verdict { secret, learned: attempt.learned, routes }
 }
 
@@ -142,6 +137,7 @@ spec fn are_enough(facts: [Size], goal: Size, learned: [Size], knowledge: Knowle
   }
 }
 
+// A fact can be replaced by those of its premises that are new.
 proof fn premises_are_enough(
   before: [Size],
   after: [Size],

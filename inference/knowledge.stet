@@ -266,8 +266,6 @@ fn Knowledge.apply_ready_rules(
       if was_tracked and @rules.is_closed(set) and is_subset(@is_known, set) {
         are_in(@rules.all[id].outputs, set)
       }
-    } by {
-      count_grows(@rules.all[id].inputs, @is_known, set)
     }
 
     outputs = @rules.all[id].outputs
@@ -301,12 +299,6 @@ fn Knowledge.mark_all(edit self, facts: [Size], rule: Size?, edit progress: Prog
   spec before = self
   applied_at = @known_count
   for fact in facts {
-    invariant every known, origin in @origins {
-      if @is_known[known] and not before.is_known[known] {
-        origin.rule == rule and origin.applied_at == applied_at and origin.time < @known_count
-      }
-    }
-
     if @is_known[fact] { continue }
     @mark(fact, rule, applied_at, edit progress.ready)
     progress.learned.push(fact)

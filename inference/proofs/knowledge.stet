@@ -1,4 +1,4 @@
-// What holds partway through learning, and some lemmas about counts.
+// What holds partway through learning, and why what is known stays explained.
 part of knowledge
 
 // The rules are the same, nothing was forgotten, and each new fact was added to the learned ones.
@@ -23,11 +23,6 @@ spec fn Knowledge.is_tracked_by(self, ready: [Size]) -> Bool {
 
 spec fn Knowledge.keeps_track(self, before: Knowledge, was_ready: [Size], ready: [Size]) -> Bool {
   was_ready.is_prefix_of(ready) and if before.is_tracked_by(was_ready) { @is_tracked_by(ready) }
-}
-
-proof fn count_grows(facts: [Size], small: [Bool], large: [Bool]) {
-  require is_subset(small, large)
-  claim count_in(facts, small) <= count_in(facts, large)
 }
 
 // The facts that it names exist, and its rules are ready.
