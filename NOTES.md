@@ -1,13 +1,21 @@
 # Notes
 
 ## Open questions
+- **Should equations be solved together?** We apply one at a time. With secrets a and b, and
+  equations for their sum and their difference, both of those are approved, though they give a and b
+  exactly. A table's row and column totals can do the same. Stopping that needs each equation's
+  coefficients, or else a rule that withholds more than is necessary.
 - **Do groups that overlap all share?** If Ann shares with Bo, and Bo with Cy, we assume that Ann has
-  what Cy was given. That may withhold more than is needed, but the other reading could leak.
+  what Cy was given. That may withhold more than is needed. It can also leak: if only Cy was given
+  the salary, Ann counts as knowing it, and is approved the bonus and its percentage. So can a group
+  whose sharing is really one-way. The alternative is to check each group by itself.
 - **May a secret be sent once it's already exposed?** We never approve a secret itself, since a
   relationship may be declared out of caution and give only an estimate. But nothing else is withheld
-  for its sake, not even the fields that exposed it.
-- **How low is "low-cost"?** Finding the cheapest set is NP-hard. We search for it with an effort that
-  the caller can raise, and each review says whether its set is known to be the cheapest.
+  for its sake, not even the fields that exposed it. So someone with just an estimate is approved the
+  fields that give it exactly. The alternative is to go on withholding those.
+- **How low is "low-cost"?** Finding the cheapest set is NP-hard. We search for it with an effort
+  that the caller can raise, and each review says whether its set is known to be the cheapest. If it
+  isn't, there's no bound: form 39 in test/repeated.stet costs 999 by default, where 9 would do.
 
 ## Rules that must always hold
 1. An approved release reveals no secret to anyone, through any chain of declared relationships.
@@ -33,5 +41,4 @@
 - A new group or relationship also applies to earlier releases, and can make a secret already exposed.
 - A derivation is one way to reach a secret, and may not be the shortest. One for a secret that's
   already exposed uses nothing from the request.
-- A relationship is applied by itself: equations aren't solved simultaneously, and sharing can't be
-  one-way.
+- Sharing can't be one-way.

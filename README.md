@@ -67,23 +67,32 @@ demo/main.stet is a longer example, with a group and an earlier leak.
 
 A call that's refused fails with a `Problem`, and changes nothing. A name that wasn't declared is
 always refused. The history is kept in memory, so to carry it between runs, save each recipient's
-`released_to` before you send anything, and pass it to `record` next time.
+`released_to` before you send anything, and pass it to `record` next time. Declare every group again
+too, even one that has broken up, since `released_to` doesn't list what a recipient got from others.
 
-Only declared relationships are followed, one at a time. If two equations can be solved together
-for a field that neither gives alone, declare that as a relationship too. Estimates and ranges
-aren't considered.
+Only declared relationships are followed, one at a time. If equations can be solved together for a
+field that none gives alone, as a table's row and column totals often can, it will be called
+protected unless you declare that as a relationship too. Estimates and ranges aren't considered.
+
+Nothing is withheld for a secret in `already_exposed`, and `approve` doesn't mention it. So declaring
+too much can remove protection. If a group doesn't really share everything, or a relationship only
+gives an estimate, a recipient may count as knowing a secret, and then be sent the fields that give
+it exactly. Check `already_exposed` before you approve.
 
 ## Cost and time
 
 Finding the cheapest set is NP-hard, so the search stops after about `effort` steps. That only
 affects the cost, and never safety. In test/large.stet, with the default effort, 50,000 separate
-leaks get the cheapest answer in about 0.2 s, and so does a tangle of 50 fields in a few
+leaks get the cheapest answer in about 0.3 s, and so does a tangle of 50 fields in a few
 milliseconds. A tangle of 100,000 fields takes a few seconds, and isn't known to be the cheapest.
 When `is_cheapest` is false, there's no limit on how much more the answer may cost than the cheapest.
 
 The rest of a review's time usually grows in step with the dataset. It can grow with the square if
 thousands of withheld fields each lead to the same much-used field, and their way to a secret doesn't
 depend on that field alone. Then 20,000 records can take several seconds, whatever the effort.
+
+Each `review` or `approve` goes through the whole dataset, however little is requested. With 200,000
+fields that takes 5 to 10 ms, so ask for many records in one call.
 
 ## What's proved
 
@@ -110,8 +119,7 @@ their terms.
   exactly that history, with each field once.
 - A call that's refused changes nothing, and no call forgets a declaration or a release.
 - Every call ends, and none panics, unless memory runs out. `stet add` proves the lack of panics
-  again on your machine, which takes about a minute, and so does your program's first `stet prove`,
-  in about half that.
+  again on your machine, which takes about a minute, and so does your program's first `stet prove`.
 
 The proofs stop at the package's calls. It's up to you to declare every relationship, to send only
 what was approved, and to save and reload the history. They take the claims of Stet's std and graph
@@ -128,5 +136,6 @@ libraries as given, and a few of those are only their authors' word.
   derivations print.
 
 Thousands of random reviews are compared with a plain version that tries every subset, and their
-derivations are replayed step by step. Random histories are carried over to a new dataset. Many
-indexes and sums are still checked at run time, though those checks are proved never to fail.
+derivations are replayed step by step. Random histories are carried over to a new dataset. Random
+forms are repeated for thousands of records, to check time and cost. Many indexes and sums are still
+checked at run time, though those checks are proved never to fail.
