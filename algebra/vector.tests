@@ -1,8 +1,4 @@
-fn vector_of(numbers: [Int]) -> Vector {
-  var vector = Vector.new()
-  for id, number in numbers { vector.add(id, Integer.from_int(number)) }
-  vector
-}
+import ./samples { vector_of }
 
 test "a number that cancels is no longer stored" {
   var vector = vector_of([4, 0, -6, 1])
