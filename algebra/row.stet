@@ -1,7 +1,4 @@
 // Adds multiples of sums together, and keeps track of which were used.
-//
-// A sum is a vector of weights, one for each fact, and says that the weighted facts add up to 0. So
-// "total = a + 2b" has the weights -1, 1 and 2.
 import big { Integer }
 import ./vector { Vector, exact_quotient }
 
@@ -27,6 +24,11 @@ pub fn Row.eliminate(edit self, fact: Size, other: Row) {
   }
 
   @reduce()
+}
+
+// Returns the row's facts other than this one, in order.
+pub fn Row.others(self, fact: Size) -> List<Size> {
+  @weights.entries.keys().filter(other => other != fact).sorted()
 }
 
 pub fn Row.times(self, factor: Integer) -> Row {

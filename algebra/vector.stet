@@ -47,3 +47,12 @@ pub fn exact_quotient(number: Integer, divisor: Integer) -> Integer? {
   division = try number.div_rem_truncated(divisor)
   if division.remainder.is_zero() { division.quotient } else { none }
 }
+
+pub spec fn Vector.at(self, id: Int) -> Int {
+  if @entries.get(id) is some(number) { number.value() } else { 0 }
+}
+
+// Multiplies each amount by the number that has its position as an id, and adds them up.
+pub spec fn Vector.dot(self, amounts: [Int]) -> Int {
+  range_list(0, amounts.size).sum(id => @at(id) * amounts[id])
+}

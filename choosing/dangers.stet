@@ -109,7 +109,7 @@ fn trace_back(knowledge: Knowledge, learned: [Size], stop: Stop) -> List<Route> 
       to = from
     }
 
-    if knowledge.rule_for(from) is none { break }
+    if knowledge.reason_for(from) is :given { break }
     if not (expanded is some(last) and knowledge.are_siblings(from, last)) {
       premises = knowledge.premises(from)
       pending.extend(premises.filter(fact => is_new.has(fact)))

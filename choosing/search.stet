@@ -151,7 +151,7 @@ fn Search.note_conflict(
   for fact in support {
     invariant every item in items { item < @candidates.size }
 
-    if knowledge.rule_for(fact) is none and @candidates.position(fact) is some(item) {
+    if knowledge.reason_for(fact) is :given and @candidates.position(fact) is some(item) {
       items.add(item)
     }
   }

@@ -4,6 +4,8 @@
 // the rules that use them. It can be undone as cheaply, which lets a caller try facts one by one.
 part proofs/knowledge
 
+import ../algebra/row { Row }
+import ../algebra/solver { Deduction, Solver }
 import ./rules {
   Rules, are_below, are_in, count_in, fits_below, is_in, is_obeyed, is_subset, times_in,
 }
@@ -17,17 +19,24 @@ pub type Knowledge {
   origins: List<Origin>,
   // Only the latest facts are ever forgotten, so this count also puts the known ones in order.
   known_count: Size,
+  solver: Solver,
 }
   claim @known_count == @is_known.count_of(true) and @origins.size == @is_known.size
   claim every origin in @origins {
-    if origin.rule is some(id) { id < @rules.all.size }
+    if origin.reason is :rule(id) { id < @rules.all.size }
   }
   claim @is_known.size == @rules.users.size and @known_inputs.size == @rules.all.size
   claim every id, rule in @rules.all { @known_inputs[id] == count_in(rule.inputs, @is_known) }
 
-// The rule is none for a fact that was given. The facts that a rule gives together each have their
-// own time, but share the one when it was applied.
-type Origin { rule: Size? = none, applied_at: Int = 0, time: Int = 0 } where applied_at <= time
+pub type Reason =
+  | given
+  | rule(Size)
+  // The sums add up to this row, where the fact's weight is positive and the others were known.
+  | sums(Frozen<Row>)
+
+// The facts that a rule gives together each have their own time, but share the one when it was
+// applied.
+type Origin { reason: Reason = :given, applied_at: Int = 0, time: Int = 0 } where applied_at <= time
 
 // What one call of `learn` has found so far, and the rules that it has yet to apply.
 type Progress { learned: List<Size> = [], ready: List<Size> = [] }
@@ -49,6 +58,7 @@ pub fn Knowledge.new(rules: Rules) -> Knowledge {
     known_inputs: List.filled(rules.all.size, Size(0)),
     origins: List.filled(rules.fact_count(), Origin {}),
     known_count: 0,
+    solver: Solver.new(rules.sums),
   }
 
   var progress = Progress {}
@@ -61,7 +71,7 @@ pub fn Knowledge.new(rules: Rules) -> Knowledge {
     if rule.needed == 0 { progress.ready.push(id) }
   }
 
-  _ = knowledge.apply_ready_rules(edit progress, _ => false)
+  _ = knowledge.settle(edit progress, _ => false)
   knowledge
 }
 
@@ -80,8 +90,8 @@ pub fn Knowledge.learn(edit self, given: [Size]) -> List<Size> {
   claim if (old self).is_settled() and (old self).is_explained() { @is_explained() }
 
   var progress = Progress {}
-  @mark_all(given, none, edit progress)
-  _ = @apply_ready_rules(edit progress, _ => false)
+  @mark_all(given, :given, edit progress)
+  _ = @settle(edit progress, _ => false)
   progress.learned
 }
 
@@ -106,8 +116,8 @@ pub fn Knowledge.learn_until(edit self, given: Size, is_barred: pure fn(Size) ->
   }
 
   var progress = Progress {}
-  @mark_all([given], none, edit progress)
-  stop = @apply_ready_rules(edit progress, is_barred)
+  @mark_all([given], :given, edit progress)
+  stop = @settle(edit progress, is_barred)
   Attempt { learned: progress.learned, stop }
 }
 
@@ -136,13 +146,13 @@ pub fn Knowledge.forget(edit self, learned: [Size]) {
   for fact in learned { @unmark(fact) }
 }
 
-// Returns the rule that gave a known fact, or none if it was given.
-pub fn Knowledge.rule_for(self, fact: Size) -> Size? {
+// Returns how a known fact was learned.
+pub fn Knowledge.reason_for(self, fact: Size) -> Reason {
   proved require fact < @is_known.size
-  claim if @is_known[fact] { (result is none) == @is_given(fact) }
-  claim if result is some(id) { id < @rules.all.size }
+  claim if @is_known[fact] { (result is :given) == @is_given(fact) }
+  claim if result is :rule(id) { id < @rules.all.size }
 
-  @origins[fact].rule
+  @origins[fact].reason
 }
 
 // Returns the facts that a known fact was worked out from.
@@ -152,10 +162,17 @@ pub fn Knowledge.premises(self, fact: Size) -> List<Size> {
   claim every premise: Size { result.has(premise) == @is_premise(premise, fact) }
 
   origin = @origins[fact]
-  id = origin.rule else return []
-  @rules.all[id].inputs.filter(
-    input => @is_known[input] and @origins[input].time < origin.applied_at
-  )
+  match origin.reason {
+    :given => []
+    :rule(id) => @rules.all[id].inputs.filter(input => @was_known(input, origin.applied_at))
+    :sums(row) => row.others(fact).filter(other => @was_known(other, origin.applied_at))
+  }
+}
+
+fn Knowledge.was_known(self, fact: Size, time: Int) -> Bool {
+  proved require fact < @is_known.size
+
+  @is_known[fact] and @origins[fact].time < time
 }
 
 // Says whether one use of a rule gave both facts. A rule may have thousands of inputs and results,
@@ -163,7 +180,7 @@ pub fn Knowledge.premises(self, fact: Size) -> List<Size> {
 pub fn Knowledge.are_siblings(self, one: Size, other: Size) -> Bool {
   proved require one < @is_known.size, other < @is_known.size
   claim if result {
-    @origins[one].rule == @origins[other].rule and @origins[one].rule is not none
+    @origins[one].reason is :rule(id) and @origins[other].reason is :rule(same) and id == same
   }
 
   claim if result {
@@ -172,7 +189,10 @@ pub fn Knowledge.are_siblings(self, one: Size, other: Size) -> Bool {
 
   first = @origins[one]
   second = @origins[other]
-  first.rule is not none and first.rule == second.rule and first.applied_at == second.applied_at
+  first.reason is :rule(id)
+    and second.reason is :rule(same)
+    and id == same
+    and first.applied_at == second.applied_at
 }
 
 // Returns some known facts and all that they rest on, each after its premises.
@@ -219,13 +239,27 @@ pub fn Knowledge.support(self, goals: [Size]) -> List<Size> {
     if next >= @is_known.size { never }
     fact = copy found.key_at(next)
     next += 1
-    id = @rule_for(fact) else continue
-    if expanded.get(id) is some(other) and @are_siblings(fact, other) { continue }
-    expanded[id] = fact
+    if @origins[fact].reason is :given { continue }
+    if @origins[fact].reason is :rule(id) {
+      if expanded.get(id) is some(other) and @are_siblings(fact, other) { continue }
+      expanded[id] = fact
+    }
+
     found.extend(@premises(fact))
   }
 
   found.keys().sorted_by(fact => @origins[fact].time)
+}
+
+// The rules and the sums take turns, until neither gives anything more or a barred fact is reached.
+fn Knowledge.settle(edit self, edit progress: Progress, is_barred: pure fn(Size) -> Bool) -> Stop? {
+  loop {
+    if @apply_ready_rules(edit progress, is_barred) is some(stop) { return stop }
+    progress.ready.clear()
+    Deduction { fact, row } = try @solver.deduce(@is_known, is_barred)
+    if is_barred(fact) { return Stop { fact, premises: row.others(fact) } }
+    @mark_all([fact], :sums(Frozen.of(row)), edit progress)
+  }
 }
 
 fn Knowledge.apply_ready_rules(
@@ -239,7 +273,7 @@ fn Knowledge.apply_ready_rules(
   claim @covers(progress)
   claim @extends(old self, old progress.learned, progress.learned)
   claim if was_tracked {
-    @is_implied_by(old @is_known, []) and (result is not none or @is_settled())
+    @is_implied_by(old @is_known, []) and (result is not none or @rules.are_obeyed(@is_known))
   }
 
   claim if result is some(stop) { @is_stopped_at(stop) and is_barred(stop.fact) }
@@ -273,16 +307,16 @@ fn Knowledge.apply_ready_rules(
       return Stop { fact, premises: @rules.all[id].inputs.filter(input => @is_known[input]) }
     }
 
-    @mark_all(outputs, id, edit progress)
+    @mark_all(outputs, :rule(id), edit progress)
     next += 1
   }
 
   none
 }
 
-fn Knowledge.mark_all(edit self, facts: [Size], rule: Size?, edit progress: Progress) {
+fn Knowledge.mark_all(edit self, facts: [Size], reason: Reason, edit progress: Progress) {
   proved require are_below(facts, @is_known.size), @covers(progress)
-  proved require if rule is some(id) { id < @rules.all.size }
+  proved require if reason is :rule(id) { id < @rules.all.size }
   claim @covers(progress)
   claim @extends(old self, old progress.learned, progress.learned)
   claim are_in(facts, @is_known) and @is_implied_by(old @is_known, facts)
@@ -291,8 +325,9 @@ fn Knowledge.mark_all(edit self, facts: [Size], rule: Size?, edit progress: Prog
   }
 
   claim @keeps_track(old self, old progress.ready, progress.ready)
-  claim @builds_on(old self, if rule is none { facts } else { [] })
-  claim if (old self).is_explained() and (every fact in facts { (old self).can_give(rule, fact) }) {
+  claim @builds_on(old self, if reason is :given { facts } else { [] })
+  claim if (old self).is_explained()
+      and (every fact in facts { (old self).can_give(reason, fact) }) {
     @is_explained()
   }
 
@@ -300,26 +335,30 @@ fn Knowledge.mark_all(edit self, facts: [Size], rule: Size?, edit progress: Prog
   applied_at = @known_count
   for fact in facts {
     if @is_known[fact] { continue }
-    @mark(fact, rule, applied_at, edit progress.ready)
+    @mark(fact, reason, applied_at, edit progress.ready)
     progress.learned.push(fact)
   }
 
-  proof new_facts_are_explained(before, self, facts, rule)
+  proof new_facts_are_explained(before, self, facts, reason)
 }
 
-fn Knowledge.mark(edit self, fact: Size, rule: Size?, applied_at: Int, edit ready: List<Size>) {
+fn Knowledge.mark(edit self, fact: Size, reason: Reason, applied_at: Int, edit ready: List<Size>) {
   require fact < @is_known.size, not @is_known[fact]
   proved require applied_at <= @known_count
-  proved require if rule is some(id) { id < @rules.all.size }
+  proved require if reason is :rule(id) { id < @rules.all.size }
   claim if (old self).are_ready(old ready) { @are_ready(ready) }
   claim identical(@rules, old @rules) and @is_known == (old @is_known).with_item_at(fact, true)
   claim @keeps_track(old self, old ready, ready)
-  claim @origins
-    == (old @origins).with_item_at(fact, Origin { rule, applied_at, time: old @known_count })
+  claim identical(@origins, (old @origins).with_item_at(fact, Origin {
+    reason,
+    applied_at,
+    time: old @known_count,
+  }))
 
   @is_known[fact] = true
-  @origins[fact] = Origin { rule, applied_at, time: @known_count }
+  @origins[fact] = Origin { reason, applied_at, time: @known_count }
   @known_count = Size(@known_count + 1)
+  @solver.note_change(fact)
   users = @rules.users[fact]
   for at, id in users {
     invariant every other, count in @known_inputs {
@@ -341,6 +380,7 @@ fn Knowledge.unmark(edit self, fact: Size) {
   if not @is_known[fact] { return }
   @is_known[fact] = false
   @known_count -= 1
+  @solver.note_change(fact)
   users = @rules.users[fact]
   for at, id in users {
     invariant every other, count in @known_inputs {
@@ -351,7 +391,7 @@ fn Knowledge.unmark(edit self, fact: Size) {
   }
 }
 
-// No rule would add anything to what's known.
+// Neither a rule nor the sums would add anything to what's known.
 pub spec fn Knowledge.is_settled(self) -> Bool { @rules.is_closed(@is_known) }
 
 // What's known is exactly what follows from the given facts.
@@ -385,9 +425,9 @@ pub spec fn Knowledge.is_stopped_at(self, stop: Stop) -> Bool {
     and @rules.follows(stop.premises, stop.fact)
 }
 
-// The fact is known because it was given, and not by a rule.
+// The fact is known because it was given, and wasn't worked out.
 pub spec fn Knowledge.is_given(self, fact: Int) -> Bool {
-  is_in(fact, @is_known) and @origins[fact].rule is none
+  is_in(fact, @is_known) and @origins[fact].reason is :given
 }
 
 pub spec fn Knowledge.time_of(self, fact: Int) -> Int {
@@ -396,11 +436,14 @@ pub spec fn Knowledge.time_of(self, fact: Int) -> Int {
   @origins[fact].time
 }
 
-// It's an input of the rule that gave the fact, and was known first.
+// It's in the rule or the row that gave the fact, and was known first.
 pub spec fn Knowledge.is_premise(self, premise: Size, fact: Size) -> Bool {
   fact < @origins.size
-    and @origins[fact].rule is some(id)
-    and @rules.all[id].inputs.has(premise)
+    and match @origins[fact].reason {
+      :given => false
+      :rule(id) => @rules.all[id].inputs.has(premise)
+      :sums(row) => premise != fact and row.weights.has(premise)
+    }
     and is_in(premise, @is_known)
     and @time_of(premise) < @origins[fact].applied_at
 }
@@ -409,7 +452,7 @@ pub spec fn Knowledge.is_premise(self, premise: Size, fact: Size) -> Bool {
 pub spec fn Knowledge.is_explained(self) -> Bool {
   every fact, origin in @origins {
     if @is_known[fact] {
-      origin.time < @known_count and if origin.rule is some(id) { @follows_by(id, Size(fact)) }
+      origin.time < @known_count and if origin.reason is :rule(id) { @follows_by(id, Size(fact)) }
     }
   }
 }
@@ -425,20 +468,23 @@ pub spec fn Knowledge.follows_by(self, id: Size, fact: Size) -> Bool {
   }
 }
 
-// What was known before keeps its origin. All the rest came later, by a rule or from `given`.
+// What was known before keeps its origin. All the rest came later, and was worked out or is in
+// `given`.
 pub spec fn Knowledge.builds_on(self, before: Knowledge, given: [Size]) -> Bool {
   @is_known.size == before.is_known.size
     and @known_count >= before.known_count
     and every fact, origin in @origins {
       if before.is_known[fact] {
-        @is_known[fact] and origin == before.origins[fact]
+        @is_known[fact] and identical(origin, before.origins[fact])
       } else if @is_known[fact] {
-        origin.time >= before.known_count and (origin.rule is not none or given.has(fact))
+        origin.time >= before.known_count and (origin.reason is not :given or given.has(fact))
       }
     }
 }
 
-pub spec fn Knowledge.has_origins_of(self, other: Knowledge) -> Bool { @origins == other.origins }
+pub spec fn Knowledge.has_origins_of(self, other: Knowledge) -> Bool {
+  identical(@origins, other.origins)
+}
 
 // `after` is `before` with some facts that it didn't have.
 pub spec fn adds_just(before: [Bool], added: [Size], after: [Bool]) -> Bool {

@@ -1,3 +1,4 @@
+import ../algebra/samples { vector_of }
 import ./rules { Rule }
 
 const fact_count = 6
@@ -67,4 +68,36 @@ test "learning and forgetting agree with a plain closure" (
 
   _ = knowledge.learn(sizes(last))
   expect knowledge.is_known == plain_closure(drawn, first + last)
+}
+
+// Facts 2 and 3 are the sum and the difference of 0 and 1. Fact 4 gives 3, and 0 gives 5.
+fn rules_with_sums() -> Rules {
+  var rules = rules_of([
+    DrawnRule { inputs: [4], needed: 1, outputs: [3] },
+    DrawnRule { inputs: [0], needed: 1, outputs: [5] },
+  ])
+
+  rules.add_sum(vector_of([1, 1, -1, 0]))
+  rules.add_sum(vector_of([1, -1, 0, -1]))
+  rules
+}
+
+test "rules feed sums, and sums feed rules" {
+  rules = rules_with_sums()
+  var knowledge = Knowledge.new(rules)
+  expect knowledge.learn([2]) == [2]
+  expect knowledge.learn([4]).sorted() == [0, 1, 3, 4, 5]
+  expect knowledge.premises(0) == [2, 3] and knowledge.support([5]) == [2, 4, 3, 0, 5]
+}
+
+test "learning stops before the sums give a barred fact, and can then be undone" {
+  rules = rules_with_sums()
+  var knowledge = Knowledge.new(rules)
+  _ = knowledge.learn([2])
+  attempt = knowledge.learn_until(4, fact => fact == 0)
+  expect attempt.stop == Stop { fact: 0, premises: [2, 3] }
+
+  knowledge.forget(attempt.learned)
+  expect knowledge.learn([5]) == [5]
+  expect knowledge.learn([1]).sorted() == [0, 1, 3]
 }

@@ -1,4 +1,6 @@
 // Rules that say which facts follow from others. A fact is just a number, counted from 0.
+import ../algebra/sums { fix_nothing_more }
+import ../algebra/vector { Vector }
 
 // Whoever knows `needed` of the inputs can work out all of the outputs.
 //
@@ -10,6 +12,8 @@ pub type Rules {
   pub readonly all: List<Rule>,
   // For each fact, the rules that have it as an input.
   pub readonly users: List<List<Size>>,
+  // These aren't applied one at a time, but solved together.
+  pub readonly sums: List<Vector>,
 }
   claim every rule in @all {
     are_below(rule.inputs, @users.size) and are_below(rule.outputs, @users.size)
@@ -19,7 +23,7 @@ pub type Rules {
     every id, rule in @all { times_in(ids, id) == times_in(rule.inputs, fact) }
   }
 
-pub fn Rules.new() -> Rules { Rules { all: [], users: [] } }
+pub fn Rules.new() -> Rules { Rules { all: [], users: [], sums: [] } }
 
 pub fn Rules.fact_count(self) -> Size { @users.size }
 
@@ -47,11 +51,13 @@ pub fn Rules.add(edit self, take rule: Rule) {
   @all.push(rule)
 }
 
+pub fn Rules.add_sum(edit self, take sum: Vector) { @sums.push(sum) }
+
 // The rest of this file says what the rules mean, for claims. There a set of facts is a list with a
 // Bool for each.
 
-// A fact follows from the given ones if it's in every set that has them and that no rule leads out
-// of. That covers chains of any length.
+// A fact follows from the given ones if it's in every set that has them and that neither a rule
+// nor the sums lead out of. That covers chains of any length.
 pub spec fn Rules.follows(self, given: [Size], fact: Int) -> Bool {
   every set: List<Bool> {
     if @is_closed(set) and are_in(given, set) { is_in(fact, set) }
@@ -59,6 +65,10 @@ pub spec fn Rules.follows(self, given: [Size], fact: Int) -> Bool {
 }
 
 pub spec fn Rules.is_closed(self, set: [Bool]) -> Bool {
+  @are_obeyed(set) and (@sums.is_empty() or fix_nothing_more(@sums, set, @users.size))
+}
+
+pub spec fn Rules.are_obeyed(self, set: [Bool]) -> Bool {
   every rule in @all { is_obeyed(rule, set) }
 }
 

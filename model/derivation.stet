@@ -89,7 +89,7 @@ pub fn Derivations.new(
 
     source: Frozen<Source> = if at > 0 and knowledge.are_siblings(id, support[at - 1]) {
       copy sources.value_at(at - 1)
-    } else if knowledge.rule_for(id) is some(rule) {
+    } else if knowledge.reason_for(id) is :rule(rule) {
       Frozen.of(:derived(schema.rule_names[rule], schema.names_of(knowledge.premises(id))))
     } else if holders.get(id) is some(holder) {
       Frozen.of(:released_to(history.recipients[holder].name))

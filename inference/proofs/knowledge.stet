@@ -40,8 +40,8 @@ spec fn have_enough(ids: [Size], known_inputs: [Size], rules: Rules) -> Bool {
 }
 
 // Either there's no rule, or it has enough known inputs and the fact is one of its outputs.
-spec fn Knowledge.can_give(self, rule: Size?, fact: Size) -> Bool {
-  if rule is some(id) {
+spec fn Knowledge.can_give(self, reason: Reason, fact: Size) -> Bool {
+  if reason is :rule(id) {
     id < @rules.all.size
       and @known_inputs[id] >= @rules.all[id].needed
       and @rules.all[id].outputs.has(fact)
@@ -62,18 +62,23 @@ pub proof fn undoing_keeps_explanations(
 }
 
 // The rule's known inputs are the premises of each fact that it has just given.
-proof fn new_facts_are_explained(before: Knowledge, after: Knowledge, facts: [Size], rule: Size?) {
+proof fn new_facts_are_explained(
+  before: Knowledge,
+  after: Knowledge,
+  facts: [Size],
+  reason: Reason,
+) {
   require identical(after.rules, before.rules), after.builds_on(before, facts)
   require every fact, origin in after.origins {
     if after.is_known[fact] and not before.is_known[fact] {
       facts.has(fact)
-        and origin.rule == rule
+        and identical(origin.reason, reason)
         and origin.applied_at == before.known_count
         and origin.time < after.known_count
     }
   }
 
-  claim if before.is_explained() and (every fact in facts { before.can_give(rule, fact) }) {
+  claim if before.is_explained() and (every fact in facts { before.can_give(reason, fact) }) {
     after.is_explained()
   }
 }

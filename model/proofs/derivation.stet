@@ -56,7 +56,7 @@ spec fn explains(
 // If a rule gave the field, then the source names that rule and just the field's premises.
 spec fn shows_premises(source: Source, id: Size, knowledge: Knowledge, schema: Schema) -> Bool {
   id < knowledge.is_known.size
-    and if knowledge.rule_for(id) is some(rule) {
+    and if knowledge.reason_for(id) is :rule(rule) {
       source is :derived(name, from)
         and rule < schema.rule_names.size
         and name == schema.rule_names[rule]
