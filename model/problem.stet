@@ -7,6 +7,11 @@ pub type Problem =
   | duplicate_field(Text)
   | negative_value(Text)
   | determines_nothing(Text)
+  | duplicate_sum(Text)
+  // This names the sum, and the next two name the field.
+  | no_parts(Text)
+  | zero_weight(Text)
+  | repeated_field(Text)
   | unknown_recipient(Text)
   | duplicate_recipient(Text)
   | would_expose(List<Text>)
@@ -18,6 +23,10 @@ Problem is Shown {
       :duplicate_field(name) => "there's already a field called \"{name}\""
       :negative_value(name) => "the value of \"{name}\" can't be negative"
       :determines_nothing(name) => "the relationship \"{name}\" determines no fields"
+      :duplicate_sum(name) => "there's already a sum called \"{name}\""
+      :no_parts(name) => "the sum \"{name}\" has no parts"
+      :zero_weight(name) => "the weight of \"{name}\" can't be 0"
+      :repeated_field(name) => "a sum can't have \"{name}\" twice"
       :unknown_recipient(name) => "there's no recipient called \"{name}\""
       :duplicate_recipient(name) => "there's already a recipient called \"{name}\""
       :would_expose(secrets) => "the release would expose {secrets.join(", ")}"

@@ -1,16 +1,23 @@
-// The declared fields and relationships. A field's id is its position, and is also its fact in the
-// rules.
+// The declared fields, relationships and sums. A field's id is its position, and is also its fact
+// in the rules.
+import big { Integer }
+import ../algebra/vector { Vector }
 import ../inference/rules { Rule, Rules, are_below, are_in, count_in, is_in, is_obeyed }
 import ./problem { Problem }
 
 // A secret has no value, since it's never released and so is never weighed against other fields.
 pub data Field { name: Text, is_secret: Bool, value: Int } where value >= 0
 
+// One of the fields that a sum adds up, and what it's multiplied by.
+pub data Part { field: Text, weight: Int = 1 }
+
 pub type Schema {
   pub readonly fields: List<Field>,
   pub readonly rules: Rules,
   // The name of the relationship that each rule stands for.
   pub readonly rule_names: List<Text>,
+  // These are in the same order as the rules' sums.
+  pub readonly sum_names: Set<Text>,
   ids: Map<Text, Size>,
 }
   claim @rules.users.size == @fields.size and @rule_names.size == @rules.all.size
@@ -19,7 +26,7 @@ pub type Schema {
   claim every name, id in @ids { id < @fields.size and @fields[id].name == name }
 
 pub fn Schema.new() -> Schema {
-  Schema { fields: [], rules: Rules.new(), rule_names: [], ids: Map() }
+  Schema { fields: [], rules: Rules.new(), rule_names: [], sum_names: Set(), ids: Map() }
 }
 
 pub fn Schema.add_field(edit self, take field: Field) fails Problem {
@@ -74,6 +81,27 @@ fn Schema.add_rule(edit self, name: Str, take rule: Rule) fails Problem {
   @rule_names.push(name)
 }
 
+pub fn Schema.add_sum(edit self, name: Str, total: Str, parts: [Part]) fails Problem {
+  if @sum_names.has(name) { fail :duplicate_sum(name) }
+
+  var sum = Vector.new()
+  sum.add(@id_of(total), Integer.from_int(-1))
+  if parts.is_empty() { fail :no_parts(name) }
+  for each in parts {
+    id = @id_of(each.field)
+    if sum.has(id) { fail :repeated_field(each.field) }
+    if each.weight == 0 { fail :zero_weight(each.field) }
+    sum.add(id, Integer.from_int(each.weight))
+  }
+
+  @rules.add_sum(sum)
+  @sum_names.add(name)
+}
+
+fn Schema.id_of(self, name: Str) -> Size fails Problem {
+  @ids.get(name) else fail :unknown_field(name)
+}
+
 // Returns each id once, in the order of declaration, so that no answer depends on how the caller
 // ordered or repeated the names.
 pub fn Schema.ids_of(self, names: [Text]) -> List<Size> fails Problem {
@@ -81,7 +109,7 @@ pub fn Schema.ids_of(self, names: [Text]) -> List<Size> fails Problem {
   claim fails == names.any(name => not @declares(name))
 
   var ids = List<Size>()
-  for name in names { ids.push(@ids.get(name) else fail :unknown_field(name)) }
+  for name in names { ids.push(@id_of(name)) }
   ids.sort()
   ids.dedup()
   ids

@@ -29,6 +29,14 @@ test "an equation gives any one of its fields from the others" {
   expect schema.closure(["tax"]) == ["tax"]
 }
 
+test "a sum gives any one of its fields from the others" {
+  var schema = schema_of(["gross", "tax", "net"])
+  schema.add_sum("pay", "net", [Part { field: "gross" }, Part { field: "tax", weight: -1 }])
+  expect schema.closure(["gross", "tax"]) == ["gross", "tax", "net"]
+  expect schema.closure(["tax", "net"]) == ["tax", "net", "gross"]
+  expect schema.closure(["tax"]) == ["tax"]
+}
+
 test "a declaration that's refused changes nothing" {
   var schema = schema_of(["a", "b"])
   before = copy schema
@@ -40,5 +48,8 @@ test "a declaration that's refused changes nothing" {
   expect schema.add_relationship("r", ["a"], []) fails :determines_nothing("r")
   expect schema.add_equation("e", ["a", "c"]) fails :unknown_field("c")
   expect schema.add_equation("e", []) fails :determines_nothing("e")
+  expect schema.add_sum("s", "a", [Part { field: "b" }, Part { field: "c" }]) fails :unknown_field(
+    "c"
+  )
   expect schema == before
 }

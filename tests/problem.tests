@@ -8,6 +8,10 @@ test text_of {
   :duplicate_field("bonus")           => `there's already a field called "bonus"`
   :negative_value("age")              => `the value of "age" can't be negative`
   :determines_nothing("scale")        => `the relationship "scale" determines no fields`
+  :duplicate_sum("pay")               => `there's already a sum called "pay"`
+  :no_parts("pay")                    => `the sum "pay" has no parts`
+  :zero_weight("bonus")               => `the weight of "bonus" can't be 0`
+  :repeated_field("bonus")            => `a sum can't have "bonus" twice`
   :unknown_recipient("Ann")           => `there's no recipient called "Ann"`
   :duplicate_recipient("ann")         => `there's already a recipient called "ann"`
   :would_expose(["salary"])           => "the release would expose salary"
