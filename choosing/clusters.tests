@@ -1,6 +1,7 @@
-import ../model/schema { Schema }
+import ../model/schema { Part, Schema }
 
-// The fields are a to f, and the secrets are x and y. Each relationship is written as "ab>x".
+// The fields are a to f, and the secrets are x and y. Each relationship is written as "ab>x",
+// and each sum as "a=bx".
 fn clusters_of(relationships: [Str], released: Str) -> List<Text> {
   var schema = Schema.new()
   for name in letters("abcdefxy") {
@@ -8,6 +9,11 @@ fn clusters_of(relationships: [Str], released: Str) -> List<Text> {
   }
 
   for relationship in relationships {
+    if relationship.cut('=') is (total, some(parts)) {
+      schema.add_sum(relationship, total, letters(parts).map(field => Part { field }))
+      continue
+    }
+
     (from, to) = relationship.cut('>')
     schema.add_relationship(relationship, letters(from), letters(to else ""))
   }
@@ -37,4 +43,15 @@ test "clusters aren't joined by a dead end, a released field or a secret" {
 
 test "a secret that's already exposed makes no cluster" {
   expect clusters_of(["ab>x", "xc>y"], "x") == ["c"]
+}
+
+test "sums are joined by any field that isn't known yet, even a secret" {
+  expect clusters_of(["a=bx", "c=dy"], "") == ["ab", "cd"]
+  expect clusters_of(["a=xy", "b=cx"], "") == ["abc"]
+  expect clusters_of(["a=ex", "c=ey"], "") == ["ace"]
+  expect clusters_of(["a=ex", "c=ey"], "e") == ["a", "c"]
+}
+
+test "a cluster runs through both sums and relationships" {
+  expect clusters_of(["a=bc", "cd>x", "e>b"], "") == ["abcde"]
 }
