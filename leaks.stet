@@ -1,7 +1,7 @@
 // Finds secret fields that can be rebuilt from released ones, and chooses what else to hold back.
 //
-// Declare a Dataset's fields, relationships and recipients. Then `review` a request to see what's
-// safe, and `approve` what you send, so that later reviews take it into account.
+// Declare a Dataset's fields, relationships, sums and recipients. Then `review` a request to see
+// what's safe, and `approve` what you send, so that later reviews take it into account.
 
 pub module
 
@@ -16,6 +16,7 @@ import ./choosing/selection { Refusal, Selection, accounts_for, is_justified, se
 import ./inference/knowledge { Knowledge }
 import ./inference/rules { are_below, are_in, is_in, is_subset }
 import ./model/derivation { Derivations, is_true, rests_on }
+import ./model/formula
 import ./model/history { History, linked_have_the_same }
 import ./model/problem
 import ./model/schema { Field, Schema }
@@ -24,6 +25,9 @@ pub type Problem = problem.Problem
 pub type Derivation = derivation.Derivation
 pub type Step = derivation.Step
 pub type Source = derivation.Source
+pub type Formula = formula.Formula
+pub type Multiple = formula.Multiple
+pub type Part = schema.Part
 
 // This many steps usually take less than a second.
 pub const default_effort = 100_000_000
@@ -73,13 +77,20 @@ pub fn Dataset.add_relationship(edit self, name: Str, from: [Text], to: [Text]) 
   @schema.add_relationship(name, from, to)
 }
 
-// Declares that any one of these fields can be worked out from all the others.
+// Declares that any one of these fields can be worked out from all the others. Equations apply
+// one at a time, so if the fields add up with weights that everyone knows, declare a sum instead.
 pub fn Dataset.add_equation(edit self, name: Str, fields: [Text]) fails Problem {
   claim succeeds == ((old @schema).declares_all(fields) and not fields.is_empty())
   claim if succeeds { @schema.has_new_equation(old @schema, name, fields) }
   claim identical(@history, old @history)
 
   @schema.add_equation(name, fields)
+}
+
+// Declares that the total equals the parts, each multiplied by its weight, added up. Everyone knows
+// the weights, and can solve all of the sums together.
+pub fn Dataset.add_sum(edit self, name: Str, total: Str, parts: [Part]) fails Problem {
+  @schema.add_sum(name, total, parts)
 }
 
 pub fn Dataset.add_recipient(edit self, name: Str) fails Problem {

@@ -2,6 +2,7 @@
 part proofs/derivation
 
 import ../inference/knowledge { Knowledge }
+import ./formula { Formula, formula_of, formula_text }
 import ./history { History }
 import ./schema { Schema }
 
@@ -11,6 +12,8 @@ pub type Source =
   | released_to(Text)
   // The name of a relationship, and the fields that it was applied to.
   | derived(Text, List<Text>)
+  // One or more sums, added together, give it.
+  | solved(Formula)
 
 pub data Step { field: Text, source: Source }
 
@@ -24,6 +27,7 @@ Step is Shown {
       :released_to(recipient) => "{@field} was released to {recipient}"
       :derived(name, []) => "{@field} is known to everyone ({name})"
       :derived(name, from) => "{@field} follows from {from.join(", ")} ({name})"
+      :solved(formula) => formula_text(formula, @field)
     }
   }
 }
@@ -91,6 +95,8 @@ pub fn Derivations.new(
       copy sources.value_at(at - 1)
     } else if knowledge.reason_for(id) is :rule(rule) {
       Frozen.of(:derived(schema.rule_names[rule], schema.names_of(knowledge.premises(id))))
+    } else if knowledge.reason_for(id) is :sums(row) {
+      Frozen.of(:solved(formula_of(row.value, id, schema)))
     } else if holders.get(id) is some(holder) {
       Frozen.of(:released_to(history.recipients[holder].name))
     } else {
@@ -135,7 +141,12 @@ pub fn Derivations.of_secret(self, secret: Str) -> Derivation? {
     // Each step is visited at most once.
     proof pigeonhole(fields.keys(), field => field, @sources.keys())
     if next >= @sources.size { never }
-    if @sources[fields.key_at(next)] is :derived(_, from) { fields.extend(from) }
+    match @sources[fields.key_at(next)].value {
+      :requested | :released_to(_) => {}
+      :derived(_, from) => fields.extend(from)
+      :solved(formula) => fields.extend(formula.terms.map(term => term.name))
+    }
+
     next += 1
   }
 
@@ -192,6 +203,7 @@ pub spec fn is_true(
     :requested => request.has(step.field)
     :released_to(peer) => was_released(step.field, peer, schema, history, recipient)
     :derived(name, from) => schema.gives(name, from, step.field)
+    :solved(_) => false
   }
 }
 
@@ -236,5 +248,9 @@ pub spec fn Derivations.has_step(self, step: Step, secret: Str) -> Bool {
 }
 
 spec fn premises_of(source: Source) -> [Text] {
-  if source is :derived(_, from) { from } else { [] }
+  match source {
+    :requested | :released_to(_) => []
+    :derived(_, from) => from
+    :solved(formula) => formula.terms.map(term => term.name)
+  }
 }

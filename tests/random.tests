@@ -150,6 +150,7 @@ fn Pair.replay(self, recipient: Str, request: [Text], secret: Str, derivation: D
         expect @plain.gives(name, from, step.field) and from.all(field => known.has(field))
         used.extend(from)
       }
+      :solved(_) => panic("no sums were declared")
     }
 
     expect known.add(step.field)

@@ -1,4 +1,4 @@
-import leaks { Dataset }
+import leaks { Dataset, Part }
 
 // The salary follows from the bonus and its percentage, and the percentage from the grade.
 pub fn payroll() -> Dataset {
@@ -12,4 +12,19 @@ pub fn payroll() -> Dataset {
   dataset.add_relationship("bonus scale", from: ["grade"], to: ["percent"])
   for name in ["ann", "bo", "cy"] { dataset.add_recipient(name) }
   dataset
+}
+
+// It has just these fields, and the recipients ann and bo.
+pub fn dataset_of(secrets: [Text], values: [(Text, Int)]) -> Dataset {
+  var dataset = Dataset.new()
+  for name in secrets { dataset.add_secret(name) }
+  for (name, value) in values { dataset.add_field(name, value) }
+  for name in ["ann", "bo"] { dataset.add_recipient(name) }
+  dataset
+}
+
+pub fn parts(fields: [Text]) -> List<Part> { fields.map(field => Part { field }) }
+
+pub fn weighted(weights: [(Text, Int)]) -> List<Part> {
+  weights.map(((field, weight)) => Part { field, weight })
 }

@@ -50,6 +50,7 @@ spec fn explains(
     :requested => knowledge.is_given(id) and not history.is_available(recipient, id)
     :released_to(peer) => was_released(schema.fields[id].name, peer, schema, history, recipient)
     :derived(name, from) => schema.gives(name, from, schema.fields[id].name)
+    :solved(_) => false
   }
 }
 
