@@ -1,11 +1,22 @@
 // A slow, plain account of the spec, which shares no code with the package.
+import big { Integer }
 
 pub data Relationship { name: Text, from: List<Text>, to: List<Text> }
+
+pub data Sum { total: Text, parts: List<(Text, Int)> }
+
+// Returns a field's weight when the sum is written as "weighted parts - total = 0".
+pub fn Sum.weight_of(self, field: Str) -> Integer {
+  Integer.from_int(
+    if field == @total { -1 } else { @parts.first_where(each => each.0 == field)?.1 else 0 }
+  )
+}
 
 pub data Plain {
   values: Map<Text, Int> = Map(),
   secrets: List<Text> = [],
   relationships: List<Relationship> = [],
+  sums: Map<Text, Sum> = Map(),
   groups: List<List<Text>> = [],
   // Pairs of a recipient and a field.
   releases: List<(Text, Text)> = [],
@@ -57,8 +68,36 @@ pub fn Plain.exposed(self, recipient: Str, sent: [Text]) -> List<Text> {
       if relationship.from.all(field => known.has(field)) { known.extend(relationship.to) }
     }
 
+    known.extend(@fixed_by_sums(known))
     if known.size == size_before { return @secrets.filter(secret => known.has(secret)) }
   }
+}
+
+// An unknown field has just one possible value when no change to the other unknown ones could make
+// up for a change to it. That's when the sums have a lower rank without it.
+fn Plain.fixed_by_sums(self, known: Set<Text>) -> List<Text> {
+  if @sums.is_empty() { return [] }
+
+  unknown = (@secrets + @values.keys()).filter(field => not known.has(field))
+  rank = @rank_in(unknown)
+  unknown.filter(field => @rank_in(unknown.filter(other => other != field)) < rank)
+}
+
+// Returns how many of the sums are independent, if only these fields are counted.
+fn Plain.rank_in(self, fields: [Text]) -> Int {
+  var rows = @sums.map((_, sum) => fields.map(field => sum.weight_of(field))), rank = 0
+  while rows.pop() is some(last) {
+    column = last.find_where(number => not number.is_zero()) else continue
+    rank += 1
+    rows = rows.map(
+      row => List.filled_by(
+        row.size,
+        at => row[at].mul(last[column]).sub(last[at].mul(row[column])),
+      )
+    )
+  }
+
+  rank
 }
 
 // Says whether a declared relationship gives a field from exactly these others.

@@ -1,7 +1,9 @@
 // Runs random declarations and releases through both the package and the plain version.
-import leaks { Dataset, Derivation, Review }
+import big { Integer }
+import leaks { Dataset, Derivation, Formula, Review }
 import random { Rng }
-import ./plain { Plain, Relationship }
+import ./plain { Plain, Relationship, Sum }
+import ./samples { weighted }
 
 const recipients: List<Text> = ["ann", "bo", "cy", "di", "ed"]
 
@@ -17,6 +19,15 @@ fn Pair.new(seed: Int) -> Pair {
   var pair = Pair.empty(seed)
   for _ in 0..3 + pair.rng.below(7) { pair.add_field() }
   for _ in 0..pair.rng.below(12) { pair.add_relationship() }
+  pair
+}
+
+fn Pair.with_sums(seed: Int) -> Pair {
+  var pair = Pair.empty(seed)
+  for _ in 0..1 + pair.rng.below(3) { pair.add_secret() }
+  for _ in 0..3 + pair.rng.below(4) { pair.add_field() }
+  for _ in 0..pair.rng.below(4) { pair.add_relationship() }
+  for _ in 0..1 + pair.rng.below(3) { pair.add_sum() }
   pair
 }
 
@@ -62,6 +73,17 @@ fn Pair.relate(edit self, from: [Text], to: [Text]) {
   name = "r{@plain.relationships.size}"
   @dataset.add_relationship(name, from, to)
   @plain.relationships.push(Relationship { name, from, to })
+}
+
+// Small weights often cancel, and the largest would overflow anything but exact arithmetic.
+const weights: List<Int> = [1, 1, 1, 1, 1, 1, -1, -1, 2, -2, 6, Int.max_value(), Int.min_value()]
+
+fn Pair.add_sum(edit self) {
+  name = "s{@plain.sums.size}"
+  fields = @rng.sample(@names, Size(min(2 + @rng.below(4), @names.size)))
+  parts = fields[1..].map(field => (field, weights[@rng.below(weights.size)]))
+  @dataset.add_sum(name, fields[0], weighted(parts))
+  @plain.sums[name] = Sum { total: fields[0], parts }
 }
 
 fn Pair.change_something(edit self) {
@@ -150,7 +172,11 @@ fn Pair.replay(self, recipient: Str, request: [Text], secret: Str, derivation: D
         expect @plain.gives(name, from, step.field) and from.all(field => known.has(field))
         used.extend(from)
       }
-      :solved(_) => panic("no sums were declared")
+      :solved(formula) => {
+        @check_formula(step.field, formula)
+        expect formula.terms.all(term => known.has(term.name))
+        used.extend(formula.terms.map(term => term.name))
+      }
     }
 
     expect known.add(step.field)
@@ -160,25 +186,63 @@ fn Pair.replay(self, recipient: Str, request: [Text], secret: Str, derivation: D
   expect derivation.steps.last()?.field == secret and used == known
 }
 
+// Does what an auditor would do on paper.
+fn Pair.check_formula(self, field: Str, formula: Formula) {
+  var common = big.Nat.zero()
+  for sum in formula.sums { common = common.gcd(sum.times.magnitude) }
+  expect common.to_u64() == 1 and formula.times.sign() == 1
+  expect (formula.sums + formula.terms).all(multiple => not multiple.times.is_zero())
+
+  sums = formula.sums.map(sum => sum.name)
+  terms = formula.terms.map(term => term.name)
+  expect sums == @plain.sums.keys().filter(name => sums.has(name))
+  expect terms == @names.filter(name => name != field and terms.has(name))
+
+  // With everything moved to the left of the formula, each field should cancel.
+  for name in @names {
+    var left = if name == field { copy formula.times } else { Integer.from_int(0) }
+    if formula.terms.first_where(term => term.name == name) is some(term) {
+      left = term.times.neg()
+    }
+
+    for sum in formula.sums {
+      left = left.sub(sum.times.mul(@plain.sums[sum.name].weight_of(name)))
+    }
+
+    expect left.is_zero()
+  }
+}
+
+// Checks a review with the default effort and with little, and then changes something.
+fn Pair.check_round(edit self) {
+  recipient = @some_recipient()
+  request = @some_fields(0, 24)
+  least_cost = @plain.least_cost(recipient, request)
+  review = @dataset.review(recipient, request)
+  @check(recipient, request, review)
+  expect review.is_cheapest and review.cost() == least_cost
+  expect @dataset.review(recipient, request.reversed()) == review
+
+  hurried = @dataset.review(recipient, request, effort: Size(@rng.below(200)))
+  @check(recipient, request, hurried)
+  expect not hurried.is_cheapest or hurried.cost() == least_cost
+
+  if @rng.chance(0.2) { @approve(recipient, review.safe) }
+  @check_history()
+  @change_something()
+  @check_history()
+}
+
 test "every review and approval agrees with the plain version" {
   var pair = Pair.new(each(0..300))
-  for _ in 0..8 {
-    recipient = pair.some_recipient()
-    request = pair.some_fields(0, 24)
-    least_cost = pair.plain.least_cost(recipient, request)
-    review = pair.dataset.review(recipient, request)
-    pair.check(recipient, request, review)
-    expect review.is_cheapest and review.cost() == least_cost
-    expect pair.dataset.review(recipient, request.reversed()) == review
+  for _ in 0..8 { pair.check_round() }
+}
 
-    hurried = pair.dataset.review(recipient, request, effort: Size(pair.rng.below(200)))
-    pair.check(recipient, request, hurried)
-    expect not hurried.is_cheapest or hurried.cost() == least_cost
-
-    if pair.rng.chance(0.2) { pair.approve(recipient, review.safe) }
-    pair.check_history()
-    pair.change_something()
-    pair.check_history()
+test "so does every one with sums, including those declared after a release" {
+  var pair = Pair.with_sums(each(0..300))
+  for _ in 0..4 {
+    pair.check_round()
+    if pair.rng.chance(0.4) { pair.add_sum() }
   }
 }
 
@@ -197,6 +261,7 @@ fn Pair.next_run(self) -> Dataset {
     dataset.add_relationship(rule.name, rule.from, rule.to)
   }
 
+  for name, sum in @plain.sums { dataset.add_sum(name, sum.total, weighted(sum.parts)) }
   for name in reverse recipients { dataset.add_recipient(name) }
   for group in reverse @plain.groups { dataset.add_group(group) }
   for name in recipients { dataset.record(name, @dataset.released_to(name)) }
@@ -204,7 +269,8 @@ fn Pair.next_run(self) -> Dataset {
 }
 
 test "a history that's carried over protects just what it did before" {
-  var pair = Pair.new(each(0..100))
+  seed = each(0..100)
+  var pair = if each(false, true) { Pair.with_sums(seed) } else { Pair.new(seed) }
   for _ in 0..12 { pair.change_something() }
   next_run = pair.next_run()
   for recipient in recipients {
@@ -227,6 +293,20 @@ test "the cheapest choice is found among conflicts that overlap" {
     pair.relate(from, if pair.rng.chance(0.6) { ["f0"] } else { pair.rng.sample(request, 1) })
   }
 
+  review = pair.dataset.review("ann", request)
+  pair.check("ann", request, review)
+  expect review.is_cheapest and review.cost() == pair.plain.least_cost("ann", request)
+}
+
+// Clusters are searched apart, so `is_cheapest` would be wrong if sums linked two of them.
+test "the cheapest choice is found among sums that share fields which nobody knows" {
+  var pair = Pair.empty(each(0..100))
+  for _ in 0..3 { pair.add_secret() }
+  for _ in 0..9 { pair.add_valued_field() }
+  for _ in 0..4 { pair.add_sum() }
+  pair.add_relationship()
+  pair.approve("ann", pair.rng.sample(pair.names[3..], 2))
+  request = pair.rng.sample(pair.names[3..], 7)
   review = pair.dataset.review("ann", request)
   pair.check("ann", request, review)
   expect review.is_cheapest and review.cost() == pair.plain.least_cost("ann", request)
