@@ -14,6 +14,8 @@ pub fn Vector.add(edit self, id: Size, take amount: Integer) {
   if total.is_zero() { @entries.swap_remove(id) } else { @entries[id] = total }
 }
 
+pub fn Vector.remove(edit self, id: Size) { @entries.swap_remove(id) }
+
 // The time that this takes only depends on the other vector.
 pub fn Vector.add_multiple(edit self, factor: Integer, other: Vector) {
   for id, number in other.entries { @add(id, factor.mul(number)) }
