@@ -4,14 +4,18 @@ import ./vector { Vector }
 
 pub type Matrix {
   pub readonly rows: List<Vector>,
-  // For each column, the rows where it isn't 0.
-  users: Map<Size, Set<Size>>,
+  // For each column, the rows where it isn't 0. It ends at the last column that has been used.
+  users: List<Set<Size>>,
 }
 
-pub fn Matrix.new() -> Matrix { Matrix { rows: [], users: Map() } }
+pub fn Matrix.new() -> Matrix { Matrix { rows: [], users: [] } }
 
 pub fn Matrix.push(edit self, take row: Vector) {
-  for column, _ in row.entries { @users.get_or_insert(column, Set()).add(@rows.size) }
+  for column, _ in row.entries {
+    @users.grow_to(column + 1, Set())
+    @users[column].add(@rows.size)
+  }
+
   @rows.push(row)
 }
 
@@ -24,7 +28,8 @@ pub fn Matrix.count_rows_with(self, column: Size) -> Size { @users.get(column)?.
 
 pub fn Matrix.add(edit self, id: Size, column: Size, take amount: Integer) {
   @rows[id].add(column, amount)
-  edit ids = @users.get_or_insert(column, Set())
+  @users.grow_to(column + 1, Set())
+  edit ids = @users[column]
   if @rows[id].has(column) { ids.add(id) } else { ids.swap_remove(id) }
 }
 
@@ -36,8 +41,9 @@ pub fn Matrix.add_multiple(edit self, id: Size, factor: Integer, other: Vector) 
 pub fn Matrix.rescale(edit self, id: Size, take row: Vector) { @rows[id] = row }
 
 pub fn Matrix.clear_column(edit self, column: Size) {
-  ids = @users.swap_remove(column) else return
+  edit ids = @users.get(column) else return
   for id in ids { @rows[id].remove(column) }
+  ids.clear()
 }
 
 // Multiplies each row by its multiplier, and adds them up.

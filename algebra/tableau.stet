@@ -1,50 +1,102 @@
 // Rows that say just what the sums do, rearranged by Gauss-Jordan elimination.
 //
-// A row may have a lead, which is a fact that no other row has.
+// Each row is some multiples of the sums, added up. It only keeps the weights of the facts that
+// aren't known, since a large table's rows would otherwise have thousands. The rest can be worked
+// out again from its multipliers. A row may have a lead, which is a fact that no other row has.
+import big { Integer }
+import ./matrix { Matrix }
 import ./row { Row }
-import ./vector { Vector }
+import ./vector { Vector, exact_quotient }
 
 pub type Tableau {
-  pub readonly rows: List<Row>,
+  pub readonly sums: read Matrix,
+  // A row's multipliers have no common factor, which keeps its numbers as small as they can be.
+  multipliers: Matrix,
+  pub readonly weights: Matrix,
   pub readonly leads: List<Size?>,
-  // For each fact, the rows that have it.
-  users: Map<Size, Set<Size>>,
 }
 
-pub fn Tableau.new(sums: [Vector]) -> Tableau {
-  var users = Map<Size, Set<Size>>()
-  for id, sum in sums {
-    for fact, _ in sum.entries { users.get_or_insert(fact, Set()).add(id) }
+// Starts with a row for each sum, and no fact known.
+pub fn Tableau.new(sums: Matrix) -> Tableau {
+  var multipliers = Matrix.new()
+  for id in 0..sums.rows.size {
+    multipliers.push(Vector.new())
+    multipliers.add(id, id, Integer.from_int(1))
   }
 
   Tableau {
-    rows: List.filled_by(sums.size, id => Row.of_sum(id, sums[id])),
-    leads: List.filled_by(sums.size, _ => none),
-    users,
+    sums,
+    multipliers,
+    weights: copy sums,
+    leads: List.filled_by(sums.rows.size, _ => none),
   }
 }
 
-pub fn Tableau.rows_with(self, fact: Size) -> List<Size> {
-  ids = @users.get(fact) else return []
-  ids.keys()
+// Takes a fact that's now known out of the rows.
+pub fn Tableau.hide(edit self, fact: Size) {
+  for id in @weights.rows_with(fact) {
+    if @leads[id] == fact { @leads[id] = none }
+  }
+
+  @weights.clear_column(fact)
 }
 
-pub fn Tableau.count_rows_with(self, fact: Size) -> Size { @users.get(fact)?.size else 0 }
+// Puts a hidden fact back, with the weights that it would have had if it were never hidden.
+pub fn Tableau.restore(edit self, fact: Size) {
+  for sum in @sums.rows_with(fact) {
+    weight = @sums.rows[sum].entries[fact]
+    for id in @multipliers.rows_with(sum) {
+      @weights.add(id, fact, @multipliers.rows[id].entries[sum].mul(weight))
+    }
+  }
+}
+
+// Returns a row with its hidden facts too, and with the sign that makes this one's weight positive.
+pub fn Tableau.whole_row(self, id: Size, fact: Size) -> Row {
+  sign = Integer.from_int(@weights.rows[id].entries[fact].sign())
+  multipliers = @multipliers.rows[id].times(sign)
+  Row { weights: @sums.combine(multipliers), multipliers }
+}
 
 // Makes one of a row's facts its lead, by eliminating it from every other row.
 pub fn Tableau.pivot(edit self, id: Size, fact: Size) {
-  source = copy @rows[id]
-  for other in @rows_with(fact) {
-    if other != id { @eliminate(other, fact, source) }
+  for other in @weights.rows_with(fact) {
+    if other != id { @eliminate(other, fact, source: id) }
   }
 
   @leads[id] = fact
 }
 
-fn Tableau.eliminate(edit self, id: Size, fact: Size, source: Row) {
-  @rows[id].eliminate(fact, source)
-  for changed, _ in source.weights.entries {
-    edit ids = @users.get_or_insert(changed, Set())
-    if @rows[id].weights.has(changed) { ids.add(id) } else { ids.swap_remove(id) }
+// Adds the multiple of another row that cancels a fact, which both of them have.
+fn Tableau.eliminate(edit self, id: Size, fact: Size, source: Size) {
+  ours = copy @weights.rows[id].entries[fact]
+  theirs = copy @weights.rows[source].entries[fact]
+  if exact_quotient(ours, theirs) is some(ratio) {
+    @add_multiple(id, ratio.neg(), source)
+  } else {
+    @multiply(id, theirs)
+    @add_multiple(id, ours.neg(), source)
   }
+
+  @reduce(id)
+}
+
+fn Tableau.add_multiple(edit self, id: Size, factor: Integer, source: Size) {
+  @multipliers.add_multiple(id, factor, @multipliers.rows[source])
+  @weights.add_multiple(id, factor, @weights.rows[source])
+}
+
+fn Tableau.multiply(edit self, id: Size, factor: Integer) {
+  @multipliers.rescale(id, @multipliers.rows[id].times(factor))
+  @weights.rescale(id, @weights.rows[id].times(factor))
+}
+
+fn Tableau.reduce(edit self, id: Size) {
+  factor = @multipliers.rows[id].common_factor() else return
+
+  // These always divide exactly, but the library's greatest common divisor isn't proved.
+  multipliers = @multipliers.rows[id].divided_by(factor) else return
+  weights = @weights.rows[id].divided_by(factor) else return
+  @multipliers.rescale(id, multipliers)
+  @weights.rescale(id, weights)
 }

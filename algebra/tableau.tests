@@ -1,33 +1,41 @@
 import random
-import ./samples { vector_of }
+import ./samples { matrix_of, vector_of }
 
 test "a lead is eliminated from the other rows, with the smallest multipliers that will do" {
-  var tableau = Tableau.new([vector_of([4, 1, 0]), vector_of([6, 0, 1]), vector_of([0, 1, 1])])
+  sums = matrix_of([[4, 1, 0], [6, 0, 1], [0, 1, 1]])
+  var tableau = Tableau.new(sums)
   tableau.pivot(0, 0)
-  expect tableau.rows[1].multipliers == vector_of([-3, 2])
-  expect tableau.rows[1].weights == vector_of([0, -3, 2])
-  expect tableau.rows[2].weights == vector_of([0, 1, 1])
-  expect tableau.rows_with(0) == [0] and tableau.rows_with(1).sorted() == [0, 1, 2]
+  expect tableau.multipliers.rows[1] == vector_of([-3, 2])
+  expect tableau.weights.rows[1] == vector_of([0, -3, 2])
+  expect tableau.weights.rows[2] == vector_of([0, 1, 1])
+  expect tableau.weights.rows_with(0) == [0] and tableau.weights.rows_with(1).sorted() == [0, 1, 2]
 }
 
-test "after any pivots, each row is what its multipliers say, and each lead is in one row" {
+test "after any changes, each row is what its multipliers say, and each lead is in one row" {
   var rng = random.new(each(0..100))
   weights = [0, 0, 0, 1, -1, 2, 6, Int.max_value(), Int.min_value()]
-  sums = List.filled_by(4, _ => vector_of(List.filled_by(5, _ => weights[rng.below(weights.size)])))
-  var tableau = Tableau.new(sums)
-  for _ in 0..12 {
+  sums = matrix_of(List.filled_by(4, _ => List.filled_by(5, _ => weights[rng.below(weights.size)])))
+  var tableau = Tableau.new(sums), hidden = Set<Size>()
+  for _ in 0..24 {
     id = Size(rng.below(4))
     fact = Size(rng.below(5))
-    if tableau.rows[id].weights.has(fact) { tableau.pivot(id, fact) }
+    if hidden.swap_remove(fact) {
+      tableau.restore(fact)
+    } else if rng.chance(0.3) {
+      hidden.add(fact)
+      tableau.hide(fact)
+    } else if tableau.weights.rows[id].has(fact) {
+      tableau.pivot(id, fact)
+    }
   }
 
-  for id, row in tableau.rows {
-    var total = Vector.new()
-    for sum, multiplier in row.multipliers.entries { total.add_multiple(multiplier, sums[sum]) }
-    expect total == row.weights and row.multipliers.common_factor() is none
-    if tableau.leads[id] is some(lead) { expect tableau.rows_with(lead) == [id] }
+  for id, multipliers in tableau.multipliers.rows {
+    var total = sums.combine(multipliers)
+    for fact in hidden { total.remove(fact) }
+    expect total == tableau.weights.rows[id] and multipliers.common_factor() is none
+    if tableau.leads[id] is some(lead) { expect tableau.weights.rows_with(lead) == [id] }
     for fact in 0..5 {
-      expect tableau.rows_with(fact).has(id) == row.weights.has(fact)
+      expect tableau.weights.rows_with(fact).has(id) == total.has(fact)
     }
   }
 }

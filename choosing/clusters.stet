@@ -6,8 +6,6 @@ import ../inference/rules { are_below, fits_below }
 import ../model/schema { Field }
 import ./selection { are_fields }
 
-type Maker = rule(Size) | sum(Size)
-
 // A candidate that's already known, or that's on no chain to a secret, is in no cluster.
 pub fn clusters(fields: [Field], earlier: Knowledge, candidates: [Size]) -> List<List<Size>> {
   proved require are_fields(candidates, fields, earlier), candidates.all_distinct(id => id)
@@ -26,27 +24,23 @@ pub fn clusters(fields: [Field], earlier: Knowledge, candidates: [Size]) -> List
   })
 
   rules = earlier.rules.all
-  var makers = List.filled(fields.size, List<Maker>())
+  sums = earlier.rules.sums
+  var makers = List.filled(fields.size, List<Size>())
   for id, rule in rules {
+    invariant every ids in makers { are_below(ids, rules.size) }
+
     if rule.inputs.count(input => is_link[input] or earlier.is_known[input]) < rule.needed {
       continue
     }
 
-    for output in rule.outputs { makers[output].push(:rule(id)) }
+    for output in rule.outputs { makers[output].push(id) }
   }
 
-  // Sums are solved together through any field that isn't known yet, even one that's secret or is
-  // never learned. So each sum counts as a way to every such field in it, from all the others.
-  unknowns =
-    earlier.rules.sums.map(sum => sum.entries.keys().filter(id => not earlier.is_known[id]))
-  for id, unknown in unknowns {
-    for field in unknown { makers[field].push(:sum(id)) }
-  }
-
-  // This walks back from the secrets, and joins the fields that meet at each rule or sum to the one
-  // that first led there.
+  // This walks back from the secrets, and joins the fields that meet at each rule to the one that
+  // first led there.
   var relevant = Set.of(learned.filter(id => fields[id].is_secret)), next = 0
-  var reached_from = Map<Maker, Size>(), joined = UnionFind.new()
+  var reached_from = Map<Size, Size>(), joined = UnionFind.new()
+  var visited_sums = Set<Size>()
   while next < relevant.size {
     invariant every id in relevant { id < fields.size }
     invariant every _, first in reached_from { first < fields.size }
@@ -56,21 +50,26 @@ pub fn clusters(fields: [Field], earlier: Knowledge, candidates: [Size]) -> List
     if next >= fields.size { never }
     field = copy relevant.key_at(next)
     next += 1
-    for maker in makers[field] {
-      if reached_from.get(maker) is some(first) {
+    for id in makers[field] {
+      if reached_from.get(id) is some(first) {
         _ = joined.union(field, first)
         continue
       }
 
-      reached_from[maker] = field
-      inputs = match maker {
-        :rule(id) => rules[id].inputs.filter(input => is_link[input])
-        :sum(id) => unknowns[id]
-      }
-
-      for input in inputs {
+      reached_from[id] = field
+      for input in rules[id].inputs.filter(input => is_link[input]) {
         _ = joined.union(input, field)
         relevant.add(input)
+      }
+    }
+
+    // Sums are solved together through any field that isn't known yet, even one that's secret or is
+    // never learned. So each sum joins all such fields in it.
+    for id in sums.rows_with(field) {
+      if not visited_sums.add(id) { continue }
+      for other in sums.rows[id].entries.keys().filter(other => not earlier.is_known[other]) {
+        _ = joined.union(other, field)
+        relevant.add(other)
       }
     }
   }

@@ -256,7 +256,7 @@ fn Knowledge.settle(edit self, edit progress: Progress, is_barred: pure fn(Size)
   loop {
     if @apply_ready_rules(edit progress, is_barred) is some(stop) { return stop }
     progress.ready.clear()
-    Deduction { fact, row } = try @solver.deduce(@is_known, is_barred)
+    Deduction { fact, row } = try @solver.deduce(is_barred)
     if is_barred(fact) { return Stop { fact, premises: row.others(fact) } }
     @mark_all([fact], :sums(Frozen.of(row)), edit progress)
   }
@@ -358,7 +358,7 @@ fn Knowledge.mark(edit self, fact: Size, reason: Reason, applied_at: Int, edit r
   @is_known[fact] = true
   @origins[fact] = Origin { reason, applied_at, time: @known_count }
   @known_count = Size(@known_count + 1)
-  @solver.note_change(fact)
+  @solver.learn(fact)
   users = @rules.users[fact]
   for at, id in users {
     invariant every other, count in @known_inputs {
@@ -380,7 +380,7 @@ fn Knowledge.unmark(edit self, fact: Size) {
   if not @is_known[fact] { return }
   @is_known[fact] = false
   @known_count -= 1
-  @solver.note_change(fact)
+  @solver.forget(fact)
   users = @rules.users[fact]
   for at, id in users {
     invariant every other, count in @known_inputs {

@@ -1,4 +1,5 @@
 // Rules that say which facts follow from others. A fact is just a number, counted from 0.
+import ../algebra/matrix { Matrix }
 import ../algebra/sums { fix_nothing_more }
 import ../algebra/vector { Vector }
 
@@ -13,7 +14,7 @@ pub type Rules {
   // For each fact, the rules that have it as an input.
   pub readonly users: List<List<Size>>,
   // These aren't applied one at a time, but solved together.
-  pub readonly sums: List<Vector>,
+  pub readonly sums: Matrix,
 }
   claim every rule in @all {
     are_below(rule.inputs, @users.size) and are_below(rule.outputs, @users.size)
@@ -23,7 +24,7 @@ pub type Rules {
     every id, rule in @all { times_in(ids, id) == times_in(rule.inputs, fact) }
   }
 
-pub fn Rules.new() -> Rules { Rules { all: [], users: [], sums: [] } }
+pub fn Rules.new() -> Rules { Rules { all: [], users: [], sums: Matrix.new() } }
 
 pub fn Rules.fact_count(self) -> Size { @users.size }
 
@@ -65,7 +66,7 @@ pub spec fn Rules.follows(self, given: [Size], fact: Int) -> Bool {
 }
 
 pub spec fn Rules.is_closed(self, set: [Bool]) -> Bool {
-  @are_obeyed(set) and (@sums.is_empty() or fix_nothing_more(@sums, set, @users.size))
+  @are_obeyed(set) and (@sums.rows.is_empty() or fix_nothing_more(@sums.rows, set, @users.size))
 }
 
 pub spec fn Rules.are_obeyed(self, set: [Bool]) -> Bool {
