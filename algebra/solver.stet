@@ -32,6 +32,9 @@ pub fn Solver.forget(edit self, fact: Size) {
   @recheck_rows_with(fact)
 }
 
+// Returns a count of the steps taken so far, on the scale of a review's effort. It wraps.
+pub fn Solver.steps_taken(self) -> u64 { @tableau.work *% 20 }
+
 // A row in which this fact's weight is positive, and every other fact is known.
 pub data Deduction { fact: Size, row: Row }
 

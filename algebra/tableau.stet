@@ -14,6 +14,8 @@ pub type Tableau {
   multipliers: Matrix,
   pub readonly weights: Matrix,
   pub readonly leads: List<Size?>,
+  // Roughly how many digits have been worked on. It wraps, so only a difference means anything.
+  pub readonly work: u64 = 0,
 }
 
 // Starts with a row for each sum, and no fact known.
@@ -35,6 +37,7 @@ pub fn Tableau.new(sums: Matrix) -> Tableau {
 // Takes a fact that's now known out of the rows.
 pub fn Tableau.hide(edit self, fact: Size) {
   for id in @weights.rows_with(fact) {
+    @work +%= 1
     if @leads[id] == fact { @leads[id] = none }
   }
 
@@ -46,15 +49,21 @@ pub fn Tableau.restore(edit self, fact: Size) {
   for sum in @sums.rows_with(fact) {
     weight = @sums.rows[sum].entries[fact]
     for id in @multipliers.rows_with(sum) {
-      @weights.add(id, fact, @multipliers.rows[id].entries[sum].mul(weight))
+      multiplier = @multipliers.rows[id].entries[sum]
+      @work +%= digits_of(multiplier)
+      @weights.add(id, fact, multiplier.mul(weight))
     }
   }
 }
 
 // Returns a row with its hidden facts too, and with the sign that makes this one's weight positive.
-pub fn Tableau.whole_row(self, id: Size, fact: Size) -> Row {
+pub fn Tableau.whole_row(edit self, id: Size, fact: Size) -> Row {
   sign = Integer.from_int(@weights.rows[id].entries[fact].sign())
   multipliers = @multipliers.rows[id].times(sign)
+  for sum, multiplier in multipliers.entries {
+    @work +%= u64(@sums.rows[sum].entries.size) *% digits_of(multiplier)
+  }
+
   Row { weights: @sums.combine(multipliers), multipliers }
 }
 
@@ -71,9 +80,12 @@ pub fn Tableau.pivot(edit self, id: Size, fact: Size) {
 fn Tableau.eliminate(edit self, id: Size, fact: Size, source: Size) {
   ours = copy @weights.rows[id].entries[fact]
   theirs = copy @weights.rows[source].entries[fact]
+  digits = digits_of(ours) *% digits_of(theirs)
+  @work +%= @size_of(source) *% digits
   if exact_quotient(ours, theirs) is some(ratio) {
     @add_multiple(id, ratio.neg(), source)
   } else {
+    @work +%= @size_of(id) *% digits
     @multiply(id, theirs)
     @add_multiple(id, ours.neg(), source)
   }
@@ -100,3 +112,10 @@ fn Tableau.reduce(edit self, id: Size) {
   @multipliers.rescale(id, multipliers)
   @weights.rescale(id, weights)
 }
+
+fn Tableau.size_of(self, id: Size) -> u64 {
+  u64(@multipliers.rows[id].entries.size + @weights.rows[id].entries.size)
+}
+
+// A digit has 64 bits.
+fn digits_of(number: Integer) -> u64 { u64(number.magnitude.limbs.size) }

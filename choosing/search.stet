@@ -108,8 +108,10 @@ fn Search.trial(
       invariant @are_items(accomplices)
 
       if guess[item] != is_guessed { continue }
+      steps_before = knowledge.solving_steps()
       verdict = dangers.offer(fields, edit knowledge, id)
       effort.spend(1 + verdict.learned.sum(fact => i128(1 + knowledge.rules.users[fact].size)))
+      effort.spend(knowledge.solving_steps() -% steps_before)
       if verdict.secret is none {
         kept.extend(verdict.learned)
         continue
@@ -123,7 +125,9 @@ fn Search.trial(
     }
   }
 
+  steps_before = knowledge.solving_steps()
   knowledge.forget(kept)
+  effort.spend(knowledge.solving_steps() -% steps_before)
   is_withheld
 }
 

@@ -146,6 +146,9 @@ pub fn Knowledge.forget(edit self, learned: [Size]) {
   for fact in learned { @unmark(fact) }
 }
 
+// Returns a count of the steps that solving sums has taken so far. It wraps.
+pub fn Knowledge.solving_steps(self) -> u64 { @solver.steps_taken() }
+
 // Returns how a known fact was learned.
 pub fn Knowledge.reason_for(self, fact: Size) -> Reason {
   proved require fact < @is_known.size
