@@ -20,6 +20,9 @@ pub type Knowledge {
   // Only the latest facts are ever forgotten, so this count also puts the known ones in order.
   known_count: Size,
   solver: Solver,
+  // The row that gave each fact that came from the sums. With this in an Origin, a dataset that has
+  // no sums would be slower to copy.
+  rows: Map<Size, Frozen<Row>>,
 }
   claim @known_count == @is_known.count_of(true) and @origins.size == @is_known.size
   claim every origin in @origins {
@@ -28,11 +31,7 @@ pub type Knowledge {
   claim @is_known.size == @rules.users.size and @known_inputs.size == @rules.all.size
   claim every id, rule in @rules.all { @known_inputs[id] == count_in(rule.inputs, @is_known) }
 
-pub type Reason =
-  | given
-  | rule(Size)
-  // The sums add up to this row, where the fact's weight is positive and the others were known.
-  | sums(Frozen<Row>)
+pub type Reason = given | rule(Size) | sums
 
 // The facts that a rule gives together each have their own time, but share the one when it was
 // applied.
@@ -59,6 +58,7 @@ pub fn Knowledge.new(rules: Rules) -> Knowledge {
     origins: List.filled(rules.fact_count(), Origin {}),
     known_count: 0,
     solver: Solver.new(rules.sums),
+    rows: Map(),
   }
 
   var progress = Progress {}
@@ -158,6 +158,9 @@ pub fn Knowledge.reason_for(self, fact: Size) -> Reason {
   @origins[fact].reason
 }
 
+// Returns the row that gave a fact, whose weight in it is positive.
+pub fn Knowledge.row_for(self, fact: Size) -> read Row { @rows[fact].value }
+
 // Returns the facts that a known fact was worked out from.
 pub fn Knowledge.premises(self, fact: Size) -> List<Size> {
   proved require fact < @is_known.size
@@ -168,7 +171,7 @@ pub fn Knowledge.premises(self, fact: Size) -> List<Size> {
   match origin.reason {
     :given => []
     :rule(id) => @rules.all[id].inputs.filter(input => @was_known(input, origin.applied_at))
-    :sums(row) => row.others(fact).filter(other => @was_known(other, origin.applied_at))
+    :sums => @rows[fact].others(fact).filter(other => @was_known(other, origin.applied_at))
   }
 }
 
@@ -261,7 +264,8 @@ fn Knowledge.settle(edit self, edit progress: Progress, is_barred: pure fn(Size)
     progress.ready.clear()
     Deduction { fact, row } = try @solver.deduce(is_barred)
     if is_barred(fact) { return Stop { fact, premises: row.others(fact) } }
-    @mark_all([fact], :sums(Frozen.of(row)), edit progress)
+    @rows[fact] = Frozen.of(row)
+    @mark_all([fact], :sums, edit progress)
   }
 }
 
@@ -352,11 +356,8 @@ fn Knowledge.mark(edit self, fact: Size, reason: Reason, applied_at: Int, edit r
   claim if (old self).are_ready(old ready) { @are_ready(ready) }
   claim identical(@rules, old @rules) and @is_known == (old @is_known).with_item_at(fact, true)
   claim @keeps_track(old self, old ready, ready)
-  claim identical(@origins, (old @origins).with_item_at(fact, Origin {
-    reason,
-    applied_at,
-    time: old @known_count,
-  }))
+  claim @origins
+    == (old @origins).with_item_at(fact, Origin { reason, applied_at, time: old @known_count })
 
   @is_known[fact] = true
   @origins[fact] = Origin { reason, applied_at, time: @known_count }
@@ -445,7 +446,7 @@ pub spec fn Knowledge.is_premise(self, premise: Size, fact: Size) -> Bool {
     and match @origins[fact].reason {
       :given => false
       :rule(id) => @rules.all[id].inputs.has(premise)
-      :sums(row) => premise != fact and row.weights.has(premise)
+      :sums => premise != fact and @rows.get(fact) is some(row) and row.weights.has(premise)
     }
     and is_in(premise, @is_known)
     and @time_of(premise) < @origins[fact].applied_at
@@ -478,7 +479,7 @@ pub spec fn Knowledge.builds_on(self, before: Knowledge, given: [Size]) -> Bool 
     and @known_count >= before.known_count
     and every fact, origin in @origins {
       if before.is_known[fact] {
-        @is_known[fact] and identical(origin, before.origins[fact])
+        @is_known[fact] and origin == before.origins[fact]
       } else if @is_known[fact] {
         origin.time >= before.known_count and (origin.reason is not :given or given.has(fact))
       }
@@ -486,7 +487,7 @@ pub spec fn Knowledge.builds_on(self, before: Knowledge, given: [Size]) -> Bool 
 }
 
 pub spec fn Knowledge.has_origins_of(self, other: Knowledge) -> Bool {
-  identical(@origins, other.origins)
+  @origins == other.origins and identical(@rows, other.rows)
 }
 
 // `after` is `before` with some facts that it didn't have.

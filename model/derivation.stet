@@ -95,8 +95,8 @@ pub fn Derivations.new(
       copy sources.value_at(at - 1)
     } else if knowledge.reason_for(id) is :rule(rule) {
       Frozen.of(:derived(schema.rule_names[rule], schema.names_of(knowledge.premises(id))))
-    } else if knowledge.reason_for(id) is :sums(row) {
-      Frozen.of(:solved(formula_of(row.value, id, schema)))
+    } else if knowledge.reason_for(id) is :sums {
+      Frozen.of(:solved(formula_of(knowledge.row_for(id), id, schema)))
     } else if holders.get(id) is some(holder) {
       Frozen.of(:released_to(history.recipients[holder].name))
     } else {

@@ -72,7 +72,7 @@ proof fn new_facts_are_explained(
   require every fact, origin in after.origins {
     if after.is_known[fact] and not before.is_known[fact] {
       facts.has(fact)
-        and identical(origin.reason, reason)
+        and origin.reason == reason
         and origin.applied_at == before.known_count
         and origin.time < after.known_count
     }
