@@ -90,6 +90,10 @@ pub fn Dataset.add_equation(edit self, name: Str, fields: [Text]) fails Problem 
 // Declares that the total equals the parts, each multiplied by its weight, added up. Everyone knows
 // the weights, and can solve all of the sums together.
 pub fn Dataset.add_sum(edit self, name: Str, total: Str, parts: [Part]) fails Problem {
+  claim succeeds == (old @schema).allows_sum(name, total, parts)
+  claim if succeeds { @schema.has_new_sum(old @schema, name, total, parts) }
+  claim identical(@history, old @history)
+
   @schema.add_sum(name, total, parts)
 }
 

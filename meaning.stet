@@ -1,8 +1,9 @@
 // The terms that the package's claims are written in. None of this is compiled.
 part of leaks
 
-// Some chain of relationships gives the field, from what's available to the recipient and what's
-// sent. That is, it's in every set that has those fields and that no relationship leads out of.
+// Some chain of relationships and sums gives the field, from what's available to the recipient and
+// what's sent. That is, it's in every set that has those fields, that no relationship leads out of,
+// and that leaves each other field more than one value that fits the sums.
 spec fn Dataset.can_work_out(self, recipient: Size, sent: [Text], field: Int) -> Bool {
   every set: List<Bool> {
     if @schema.rules.is_closed(set)
@@ -120,7 +121,7 @@ spec fn Dataset.lists_received(self, recipient: Size, names: [Text]) -> Bool {
   }
 }
 
-// There's one more field, and the relationships and the history are as they were.
+// There's one more field, and the relationships, the sums and the history are as they were.
 spec fn Dataset.has_new_field(
   self,
   before: Dataset,
@@ -134,21 +135,27 @@ spec fn Dataset.has_new_field(
     and field.value == value
     and @schema.fields == before.schema.fields + [field]
     and @schema.rules.all == before.schema.rules.all
+    and @schema.has_sums_of(before.schema)
     and identical(@history, before.history)
 }
 
 spec fn Dataset.is_blank(self) -> Bool {
   @schema.fields.is_empty()
     and @schema.rules.all.is_empty()
+    and @schema.rules.sums.rows.is_empty()
     and @history.recipients.is_empty()
     and @history.sharing.all.is_empty()
 }
 
-// Every field, relationship, group, recipient and release is still there.
+// Every field, relationship, sum, group, recipient and release is still there.
 spec fn Dataset.forgets_nothing(self, before: Dataset) -> Bool {
   before.schema.fields.is_prefix_of(@schema.fields)
     and before.schema.rules.all.is_prefix_of(@schema.rules.all)
     and before.schema.rule_names.is_prefix_of(@schema.rule_names)
+    and before.schema.sum_names.keys().is_prefix_of(@schema.sum_names.keys())
+    and (every id, sum in before.schema.rules.sums.rows {
+      identical(@schema.rules.sums.rows[id], sum)
+    })
     and before.history.sharing.all.is_prefix_of(@history.sharing.all)
     and before.history.recipients.size <= @history.recipients.size
     and every id, was in before.history.recipients {

@@ -4,32 +4,44 @@
 // rest, nothing more follows: the unknown facts that aren't leads can have any values, and each
 // lead changes with one of those. Only the rows that a change touches are looked at again, and
 // forgetting undoes no pivots, since the rows always say what the sums do.
+import ../inference/rules { is_in }
 import ./matrix { Matrix }
 import ./row { Row }
-import ./tableau { Tableau }
+import ./sums { fix_nothing_more }
+import ./tableau { Tableau, is_at_rest_by_size, rest_is_complete }
 
-pub type Solver {
-  tableau: Tableau,
-  // Every other row is at rest.
-  unchecked: Set<Size>,
-}
+pub type Solver { tableau: Tableau, unchecked: Set<Size> }
+  claim covers_unrest(@unchecked, @tableau)
 
 // Starts with no fact known.
-pub fn Solver.new(sums: Matrix) -> Solver {
+pub fn Solver.new(sums: Matrix, fact_count: Size) -> Solver {
+  proved require sums.is_below(fact_count), fact_count <= Size.max_items()
+  claim identical(result.sums(), sums)
+  claim result.is_known().size == fact_count
+    and every is_known in result.is_known() { not is_known }
+
   Solver {
-    tableau: Tableau.new(sums),
+    tableau: Tableau.new(sums, fact_count),
     unchecked: Set.of(List.filled_by(sums.rows.size, id => Size(id))),
   }
 }
 
 pub fn Solver.learn(edit self, fact: Size) {
-  @recheck_rows_with(fact)
+  proved require fact < @is_known().size
+  claim identical(@sums(), (old self).sums())
+    and @is_known() == (old self).is_known().with_item_at(fact, true)
+
+  @unchecked.extend(@tableau.weights.rows_with(fact))
   @tableau.hide(fact)
 }
 
 pub fn Solver.forget(edit self, fact: Size) {
+  proved require is_in(fact, @is_known())
+  claim identical(@sums(), (old self).sums())
+    and @is_known() == (old self).is_known().with_item_at(fact, false)
+
   @tableau.restore(fact)
-  @recheck_rows_with(fact)
+  @unchecked.extend(@tableau.weights.rows_with(fact))
 }
 
 // Returns a count of the steps taken so far, on the scale of a review's effort. It wraps.
@@ -43,32 +55,59 @@ pub data Deduction { fact: Size, row: Row }
 // The fact is first made a lead, so that later rows are in terms of what it came from. That's
 // skipped for a barred one, since the caller won't learn it, and a pivot may rewrite every row.
 pub fn Solver.deduce(edit self, is_barred: pure fn(Size) -> Bool) -> Deduction? {
+  spec count = Size((old self).is_known().size)
+
+  claim identical(@sums(), (old self).sums()) and @is_known() == (old self).is_known()
+  claim if result is some(found) {
+    found.row.is_formula_for(found.fact, @sums(), count)
+      and found.row.has_others_in(found.fact, @is_known())
+      and not is_in(found.fact, @is_known())
+  }
+
+  claim if result is none { fix_nothing_more(@sums().rows, @is_known(), count) }
+
   while not @unchecked.is_empty() {
+    invariant identical(@sums(), (old self).sums()) and @is_known() == (old self).is_known()
+    decreases (@tableau.leads.count(lead => lead is none), @unchecked.size)
+
     id = copy @unchecked.key_at(@unchecked.size - 1)
     if @tableau.weights.rows[id].entries.size == 1 {
       fact = copy @tableau.weights.rows[id].entries.key_at(0)
-      if not is_barred(fact) { @pivot(id, fact) }
+      if @tableau.leads[id] is none and not is_barred(fact) { @pivot(id, fact) }
       return Deduction { fact, row: @tableau.whole_row(id, fact) }
     }
 
     if @tableau.leads[id] is none and @best_lead(id) is some(lead) { @pivot(id, lead) }
+    proof is_at_rest_by_size(@tableau, id)
     @unchecked.swap_remove(id)
   }
 
+  prove every id in 0..@tableau.leads.size { @tableau.is_at_rest(id) }
+  proof rest_is_complete(@tableau)
   none
 }
 
 fn Solver.pivot(edit self, id: Size, fact: Size) {
-  @recheck_rows_with(fact)
-  @tableau.pivot(id, fact)
-}
+  proved require id < @tableau.leads.size,
+    @tableau.leads[id] is none,
+    @tableau.weights.rows[id].at(fact) != 0
+  claim identical(@sums(), (old self).sums()) and @is_known() == (old self).is_known()
+  claim @tableau.leads == (old @tableau.leads).with_item_at(id, fact)
+  claim identical(@tableau.weights.rows[id], (old @tableau.weights.rows)[id])
 
-fn Solver.recheck_rows_with(edit self, fact: Size) {
   @unchecked.extend(@tableau.weights.rows_with(fact))
+  @tableau.pivot(id, fact)
 }
 
 // Returns a fact of the row that's in the fewest others, since those have to be rewritten.
 fn Solver.best_lead(self, id: Size) -> Size? {
+  proved require id < @tableau.leads.size
+  claim if result is some(fact) {
+    @tableau.weights.rows[id].at(fact) != 0
+  } else {
+    @tableau.weights.rows[id].entries.is_empty()
+  }
+
   weights = @tableau.weights
   weights.rows[id].entries.keys().min_by(fact => (weights.count_rows_with(fact), scrambled(fact)))
 }
@@ -76,3 +115,14 @@ fn Solver.best_lead(self, id: Size) -> Size? {
 // Learning a lead costs a pivot. If ties went by id, the new lead would often be the very next fact
 // to be learned.
 fn scrambled(fact: Size) -> u64 { u64(fact) *% 0x9e37_79b9_7f4a_7c15 }
+
+pub spec fn Solver.sums(self) -> Matrix { @tableau.sums }
+
+pub spec fn Solver.is_known(self) -> [Bool] { @tableau.is_hidden }
+
+// These are rows, and every other row is at rest.
+spec fn covers_unrest(unchecked: Set<Size>, tableau: Tableau) -> Bool {
+  opaque
+  (every id in unchecked { id < tableau.leads.size })
+    and every id in 0..tableau.leads.size { unchecked.has(id) or tableau.is_at_rest(id) }
+}

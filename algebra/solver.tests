@@ -20,7 +20,7 @@ fn plus_and_minus() -> Matrix {
 
 test "sums give together what none gives alone, in terms of the facts that were learned" {
   sums = plus_and_minus()
-  var solver = Solver.new(sums)
+  var solver = Solver.new(sums, 5)
   deductions = solver.learn_all([2, 3])
   expect deductions.map(deduction => deduction.fact) == [0, 1, 4]
   expect deductions[0].row.multipliers == vector_of([1, 1])
@@ -30,13 +30,13 @@ test "sums give together what none gives alone, in terms of the facts that were 
 
 test "two sums that say the same thing give nothing more than one" {
   sums = plus_and_minus()
-  var solver = Solver.new(sums)
+  var solver = Solver.new(sums, 5)
   expect solver.learn_all([2, 4]).is_empty()
 }
 
 test "what's forgotten no longer counts" {
   sums = plus_and_minus()
-  var solver = Solver.new(sums)
+  var solver = Solver.new(sums, 5)
   _ = solver.learn_all([2, 3])
   for fact in [0, 1, 2, 4] { solver.forget(Size(fact)) }
   expect solver.learn_all([]).is_empty()
@@ -45,13 +45,13 @@ test "what's forgotten no longer counts" {
 
 test "sums can fix a fact with nothing known" {
   sums = matrix_of([[1, 1, -1, 0], [1, 1, -1, 3]])
-  var solver = Solver.new(sums)
+  var solver = Solver.new(sums, 5)
   expect solver.learn_all([]) is [only] and only.row.weights == vector_of([0, 0, 0, 3])
 }
 
 test "a barred fact is found without a pivot" {
   sums = matrix_of([[1, -1, 0], [0, 1, -1]])
-  var solver = Solver.new(sums)
+  var solver = Solver.new(sums, 5)
   solver.learn(2)
   rows = copy solver.tableau.weights.rows
   expect solver.deduce(_ => true) is some(found) and found.fact == 1

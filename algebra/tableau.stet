@@ -3,10 +3,17 @@
 // Each row is some multiples of the sums, added up. It only keeps the weights of the facts that
 // aren't known, since a large table's rows would otherwise have thousands. The rest can be worked
 // out again from its multipliers. A row may have a lead, which is a fact that no other row has.
+part proofs/tableau
+
 import big { Integer }
-import ./matrix { Matrix }
+import ../inference/rules { is_in }
+import ./matrix { Matrix, dot_of_combination, parts_add_up }
 import ./row { Row }
-import ./vector { Vector, exact_quotient }
+import ./sums { Shift, can_vary, fix_nothing_more, keeps_true, leaves_alone }
+import ./vector {
+  Vector, dot_of_mix, dot_of_none, dot_of_one, dot_of_scaled, dot_with_amount, exact_quotient,
+  is_mix,
+}
 
 pub type Tableau {
   pub readonly sums: read Matrix,
@@ -14,62 +21,175 @@ pub type Tableau {
   multipliers: Matrix,
   pub readonly weights: Matrix,
   pub readonly leads: List<Size?>,
+  pub readonly is_hidden: ProofOnly<List<Bool>>,
   // Roughly how many digits have been worked on. It wraps, so only a difference means anything.
   pub readonly work: u64 = 0,
 }
+  claim @multipliers.rows.size == @sums.rows.size
+    and @weights.rows.size == @sums.rows.size
+    and @leads.size == @sums.rows.size
+  claim @is_hidden.size <= Size.max_items()
+  claim are_in_range(@sums, @multipliers, @is_hidden.size)
+  claim are_weights_of(@weights.rows, @multipliers.rows, @sums, @is_hidden)
+  claim lose_nothing(@multipliers.rows)
+  claim are_leads_of(@leads, @weights.rows)
 
-// Starts with a row for each sum, and no fact known.
-pub fn Tableau.new(sums: Matrix) -> Tableau {
+// Starts with a row for each sum, and no fact hidden.
+pub fn Tableau.new(sums: Matrix, fact_count: Size) -> Tableau {
+  proved require sums.is_below(fact_count), fact_count <= Size.max_items()
+  claim identical(result.sums, sums)
+  claim result.is_hidden.size == fact_count
+    and every is_hidden in result.is_hidden { not is_hidden }
+
   var multipliers = Matrix.new()
   for id in 0..sums.rows.size {
+    invariant multipliers.rows.size == id and are_units(multipliers.rows)
+
     multipliers.push(Vector.new())
     multipliers.add(id, id, Integer.from_int(1))
   }
 
+  spec is_hidden = range_list(0, fact_count).map(_ => false)
+  proof units_are_sound(multipliers.rows, sums, is_hidden)
   Tableau {
     sums,
     multipliers,
     weights: copy sums,
     leads: List.filled_by(sums.rows.size, _ => none),
+    is_hidden: proof_only(is_hidden),
   }
 }
 
 // Takes a fact that's now known out of the rows.
 pub fn Tableau.hide(edit self, fact: Size) {
-  for id in @weights.rows_with(fact) {
+  proved require fact < @is_hidden.size
+  claim identical(@sums, old @sums) and @is_hidden == (old @is_hidden).with_item_at(fact, true)
+  claim every id, row in old @weights.rows {
+    if row.at(fact) == 0 { @has_row_of(id, old self) }
+  }
+
+  ids = @weights.rows_with(fact)
+  for at, id in ids {
+    invariant @leads.size == old @leads.size
+    invariant every each, lead in @leads {
+      lead
+        == if ids[..at].has(each) and (old @leads)[each] == fact {
+          none
+        } else {
+          (old @leads)[each]
+        }
+    }
+
     @work +%= 1
     if @leads[id] == fact { @leads[id] = none }
   }
 
   @weights.clear_column(fact)
+  @is_hidden = proof_only(@is_hidden.with_item_at(fact, true))
 }
 
 // Puts a hidden fact back, with the weights that it would have had if it were never hidden.
 pub fn Tableau.restore(edit self, fact: Size) {
-  for sum in @sums.rows_with(fact) {
+  proved require is_in(fact, @is_hidden)
+  claim identical(@sums, old @sums) and @is_hidden == (old @is_hidden).with_item_at(fact, false)
+  claim every id, row in @weights.rows {
+    if row.at(fact) == 0 { @has_row_of(id, old self) }
+  }
+
+  sums = @sums.rows_with(fact)
+  for done, sum in sums {
+    invariant agree_apart_from(fact, @weights.rows, old @weights.rows)
+    invariant every id, row in @weights.rows {
+      row.at(fact) == @sums.part_of_dot(@multipliers.rows[id], fact, sums[..done])
+    }
+
     weight = @sums.rows[sum].entries[fact]
-    for id in @multipliers.rows_with(sum) {
+    ids = @multipliers.rows_with(sum)
+    spec before = @weights.rows
+    for at, id in ids {
+      invariant agree_apart_from(fact, @weights.rows, old @weights.rows)
+      invariant every each, row in @weights.rows {
+        row.at(fact)
+          == before[each].at(fact)
+            + if ids[..at].has(each) { @multipliers.rows[each].at(sum) * weight.value() } else { 0 }
+      }
+
       multiplier = @multipliers.rows[id].entries[sum]
       @work +%= digits_of(multiplier)
       @weights.add(id, fact, multiplier.mul(weight))
     }
   }
+
+  prove every id, row in @weights.rows {
+    row.at(fact) == @multipliers.rows[id].dot(@sums.column(fact))
+  } by {
+    parts_add_up(@sums, @multipliers.rows[id], fact, sums)
+  }
+
+  @is_hidden = proof_only(@is_hidden.with_item_at(fact, false))
 }
 
 // Returns a row with its hidden facts too, and with the sign that makes this one's weight positive.
 pub fn Tableau.whole_row(edit self, id: Size, fact: Size) -> Row {
-  sign = Integer.from_int(@weights.rows[id].entries[fact].sign())
+  proved require id < @weights.rows.size, @weights.rows[id].at(fact) != 0
+  claim identical(self, Tableau { ..old self, work: @work })
+  claim result.is_formula_for(fact, @sums, Size(@is_hidden.size)) and not is_in(fact, @is_hidden)
+  claim every other: Size {
+    if result.weights.at(other) != 0 {
+      is_in(other, @is_hidden) or @weights.rows[id].at(other) != 0
+    }
+  }
+
+  sign = Integer.from_int(if @weights.rows[id].entries[fact].negative { -1 } else { 1 })
   multipliers = @multipliers.rows[id].times(sign)
   for sum, multiplier in multipliers.entries {
     @work +%= u64(@sums.rows[sum].entries.size) *% digits_of(multiplier)
   }
 
-  Row { weights: @sums.combine(multipliers), multipliers }
+  weights = @sums.combine(multipliers)
+  prove every other: Size {
+    weights.at(other) == sign.value() * @multipliers.rows[id].dot(@sums.column(other))
+  } by {
+    dot_of_mix(
+      1,
+      multipliers,
+      sign.value(),
+      @multipliers.rows[id],
+      0,
+      multipliers,
+      @sums.column(other),
+    )
+  }
+
+  prove every other: Size {
+    if other >= @is_hidden.size { weights.at(other) == 0 }
+  } by {
+    dot_of_none(multipliers, @sums.column(other))
+  }
+
+  Row { multipliers, weights }
 }
 
 // Makes one of a row's facts its lead, by eliminating it from every other row.
 pub fn Tableau.pivot(edit self, id: Size, fact: Size) {
-  for other in @weights.rows_with(fact) {
+  proved require id < @weights.rows.size, @weights.rows[id].at(fact) != 0, @leads[id] is none
+  claim identical(@sums, old @sums) and @is_hidden == old @is_hidden
+  claim @leads == (old @leads).with_item_at(id, fact)
+  claim every other, row in old @weights.rows {
+    if other == id or row.at(fact) == 0 { identical(@weights.rows[other], row) }
+  }
+
+  ids = @weights.rows_with(fact)
+  for at, other in ids {
+    invariant identical(@sums, old @sums) and @is_hidden == old @is_hidden and @leads == old @leads
+    invariant every each, row in @weights.rows {
+      if each != id and ids[..at].has(each) {
+        row.at(fact) == 0
+      } else {
+        identical(row, (old @weights.rows)[each])
+      }
+    }
+
     if other != id { @eliminate(other, fact, source: id) }
   }
 
@@ -78,6 +198,10 @@ pub fn Tableau.pivot(edit self, id: Size, fact: Size) {
 
 // Adds the multiple of another row that cancels a fact, which both of them have.
 fn Tableau.eliminate(edit self, id: Size, fact: Size, source: Size) {
+  proved require id < @leads.size, source < @leads.size, id != source, @leads[source] is none
+  proved require @weights.rows[id].at(fact) != 0, @weights.rows[source].at(fact) != 0
+  claim @only_differs_in(id, old self) and @weights.rows[id].at(fact) == 0
+
   ours = copy @weights.rows[id].entries[fact]
   theirs = copy @weights.rows[source].entries[fact]
   digits = digits_of(ours) *% digits_of(theirs)
@@ -94,28 +218,79 @@ fn Tableau.eliminate(edit self, id: Size, fact: Size, source: Size) {
 }
 
 fn Tableau.add_multiple(edit self, id: Size, factor: Integer, source: Size) {
+  proved require id < @leads.size, source < @leads.size, id != source, @leads[source] is none
+  claim @only_differs_in(id, old self)
+  claim is_mix(
+    1,
+    @weights.rows[id],
+    1,
+    (old @weights.rows)[id],
+    factor.value(),
+    (old @weights.rows)[source],
+  )
+
+  spec before = self
   @multipliers.add_multiple(id, factor, @multipliers.rows[source])
   @weights.add_multiple(id, factor, @weights.rows[source])
+  proof mixing_is_sound(before, @multipliers, @weights, id, source, 1, 1, factor.value())
 }
 
 fn Tableau.multiply(edit self, id: Size, factor: Integer) {
+  proved require id < @leads.size, factor.value() != 0
+  claim @only_differs_in(id, old self)
+  claim every fact: Size {
+    @weights.rows[id].at(fact) == factor.value() * (old @weights.rows)[id].at(fact)
+  }
+
+  spec before = self
   @multipliers.rescale(id, @multipliers.rows[id].times(factor))
   @weights.rescale(id, @weights.rows[id].times(factor))
+  proof mixing_is_sound(before, @multipliers, @weights, id, id, 1, factor.value(), 0)
 }
 
 fn Tableau.reduce(edit self, id: Size) {
+  proved require id < @leads.size
+  claim @only_differs_in(id, old self)
+  claim every fact: Size {
+    (@weights.rows[id].at(fact) == 0) == ((old @weights.rows)[id].at(fact) == 0)
+  }
+
   factor = @multipliers.rows[id].common_factor() else return
 
   // These always divide exactly, but the library's greatest common divisor isn't proved.
   multipliers = @multipliers.rows[id].divided_by(factor) else return
   weights = @weights.rows[id].divided_by(factor) else return
+  spec before = self
   @multipliers.rescale(id, multipliers)
   @weights.rescale(id, weights)
+  proof mixing_is_sound(before, @multipliers, @weights, id, id, factor.value(), 1, 0)
 }
 
 fn Tableau.size_of(self, id: Size) -> u64 {
+  proved require id < @leads.size
+
   u64(@multipliers.rows[id].entries.size + @weights.rows[id].entries.size)
 }
 
 // A digit has 64 bits.
 fn digits_of(number: Integer) -> u64 { u64(number.magnitude.limbs.size) }
+
+// The row has no facts, or has a lead and another one.
+pub spec fn Tableau.is_at_rest(self, id: Int) -> Bool {
+  0 <= id < @leads.size
+    and if @leads[id] is some(lead) {
+      any fact: Size { fact != lead and @weights.rows[id].at(fact) != 0 }
+    } else {
+      every fact: Size { @weights.rows[id].at(fact) == 0 }
+    }
+}
+
+// The row has the same weights and the same lead as it did.
+pub spec fn Tableau.has_row_of(self, id: Int, before: Tableau) -> Bool {
+  0 <= id < @leads.size
+    and @leads.size == before.leads.size
+    and @leads[id] == before.leads[id]
+    and every fact: Size {
+      @weights.rows[id].at(fact) == before.weights.rows[id].at(fact)
+    }
+}

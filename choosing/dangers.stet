@@ -3,7 +3,7 @@
 // A danger is a fact that leads to a secret, given what has been kept so far. Keeping more can't
 // make it harmless, so a later field is refused as soon as it reaches one. Otherwise a thousand
 // fields that all give away one rate would each be followed through all that the rate gives.
-import ../inference/knowledge { Knowledge, Stop, undoing_keeps_explanations }
+import ../inference/knowledge { Knowledge, Stop, premises_give, undoing_keeps_explanations }
 import ../inference/rules { are_below, are_in, is_in, is_subset }
 import ../model/schema { Field }
 
@@ -154,6 +154,8 @@ proof fn premises_are_enough(
   }
 
   claim are_enough(after, goal, learned, knowledge)
+
+  premises_give(knowledge, replaced)
 }
 
 // The knowledge is complete, and each danger does lead to its secret.

@@ -7,7 +7,8 @@ part proofs/knowledge
 import ../algebra/row { Row }
 import ../algebra/solver { Deduction, Solver }
 import ./rules {
-  Rules, are_below, are_in, count_in, fits_below, is_in, is_obeyed, is_subset, times_in,
+  Rules, are_below, are_in, count_in, fits_below, formula_follows, is_in, is_obeyed, is_subset,
+  times_in,
 }
 
 pub type Knowledge {
@@ -30,6 +31,11 @@ pub type Knowledge {
   }
   claim @is_known.size == @rules.users.size and @known_inputs.size == @rules.all.size
   claim every id, rule in @rules.all { @known_inputs[id] == count_in(rule.inputs, @is_known) }
+  claim identical(@solver.sums(), @rules.sums) and @solver.is_known() == @is_known
+  claim are_formulas(@rows, @rules)
+  claim every fact, origin in @origins {
+    if origin.reason is :sums { @rows.has(fact) }
+  }
 
 pub type Reason = given | rule(Size) | sums
 
@@ -57,7 +63,7 @@ pub fn Knowledge.new(rules: Rules) -> Knowledge {
     known_inputs: List.filled(rules.all.size, Size(0)),
     origins: List.filled(rules.fact_count(), Origin {}),
     known_count: 0,
-    solver: Solver.new(rules.sums),
+    solver: Solver.new(rules.sums, rules.fact_count()),
     rows: Map(),
   }
 
@@ -159,7 +165,17 @@ pub fn Knowledge.reason_for(self, fact: Size) -> Reason {
 }
 
 // Returns the row that gave a fact, whose weight in it is positive.
-pub fn Knowledge.row_for(self, fact: Size) -> read Row { @rows[fact].value }
+pub fn Knowledge.row_for(self, fact: Size) -> read Row {
+  proved require fact < @is_known.size, @reason_for(fact) is :sums
+  claim result.is_formula_for(fact, @rules.sums, @is_known.size)
+  claim if @is_known[fact] and @is_explained() {
+    every other: Size {
+      @is_premise(other, fact) == (other != fact and result.weights.at(other) != 0)
+    }
+  }
+
+  @rows[fact].value
+}
 
 // Returns the facts that a known fact was worked out from.
 pub fn Knowledge.premises(self, fact: Size) -> List<Size> {
@@ -259,14 +275,67 @@ pub fn Knowledge.support(self, goals: [Size]) -> List<Size> {
 
 // The rules and the sums take turns, until neither gives anything more or a barred fact is reached.
 fn Knowledge.settle(edit self, edit progress: Progress, is_barred: pure fn(Size) -> Bool) -> Stop? {
+  spec was_tracked = (old self).is_tracked_by(old progress.ready)
+
+  proved require @covers(progress)
+  claim are_below(progress.learned, @is_known.size)
+  claim @extends(old self, old progress.learned, progress.learned)
+  claim if was_tracked {
+    @is_implied_by(old @is_known, []) and (result is not none or @is_settled())
+  }
+
+  claim if result is some(stop) { @is_stopped_at(stop) and is_barred(stop.fact) }
+  claim every fact in 0..@is_known.size {
+    if @is_known[fact] and is_barred(Size(fact)) { (old @is_known)[fact] }
+  }
+
+  claim @builds_on(old self, [])
+  claim if was_tracked and (old self).is_explained() { @is_explained() }
+
   loop {
+    invariant @covers(progress) and @extends(old self, old progress.learned, progress.learned)
+    invariant @builds_on(old self, [])
+    invariant if was_tracked {
+      @is_tracked_by(progress.ready) and @is_implied_by(old @is_known, [])
+    }
+
+    invariant if was_tracked and (old self).is_explained() { @is_explained() }
+    invariant every fact in 0..@is_known.size {
+      if @is_known[fact] and is_barred(Size(fact)) { (old @is_known)[fact] }
+    }
+
+    decreases @is_known.size - @known_count
+
     if @apply_ready_rules(edit progress, is_barred) is some(stop) { return stop }
     progress.ready.clear()
-    Deduction { fact, row } = try @solver.deduce(is_barred)
+    Deduction { fact, row } = try @deduce(is_barred)
+    proof formula_follows(@rules, row, fact)
     if is_barred(fact) { return Stop { fact, premises: row.others(fact) } }
-    @rows[fact] = Frozen.of(row)
-    @mark_all([fact], :sums, edit progress)
+    @mark_deduced(fact, row, edit progress)
   }
+}
+
+fn Knowledge.deduce(edit self, is_barred: pure fn(Size) -> Bool) -> Deduction? {
+  claim identical(self, Knowledge { ..old self, solver: @solver })
+  claim if result is some(found) { @can_deduce(found.fact, found.row) }
+  claim if result is none and @rules.are_obeyed(@is_known) { @is_settled() }
+
+  @solver.deduce(is_barred)
+}
+
+fn Knowledge.mark_deduced(edit self, fact: Size, take row: Row, edit progress: Progress) {
+  proved require @can_deduce(fact, row), @covers(progress)
+  claim @covers(progress)
+  claim @extends(old self, old progress.learned, progress.learned)
+  claim @is_known == (old @is_known).with_item_at(fact, true) and @is_implied_by(old @is_known, [])
+  claim @keeps_track(old self, old progress.ready, progress.ready)
+  claim @builds_on(old self, [])
+  claim if (old self).is_explained() { @is_explained() }
+
+  proof formula_follows(@rules, row, fact)
+  @rows[fact] = Frozen.of(row)
+  prove if (old self).is_explained() { @is_explained() }
+  @mark_all([fact], :sums, edit progress)
 }
 
 fn Knowledge.apply_ready_rules(
@@ -324,6 +393,10 @@ fn Knowledge.apply_ready_rules(
 fn Knowledge.mark_all(edit self, facts: [Size], reason: Reason, edit progress: Progress) {
   proved require are_below(facts, @is_known.size), @covers(progress)
   proved require if reason is :rule(id) { id < @rules.all.size }
+  proved require if reason is :sums {
+    every fact in facts { @rows.has(fact) }
+  }
+
   claim @covers(progress)
   claim @extends(old self, old progress.learned, progress.learned)
   claim are_in(facts, @is_known) and @is_implied_by(old @is_known, facts)
@@ -353,6 +426,8 @@ fn Knowledge.mark(edit self, fact: Size, reason: Reason, applied_at: Int, edit r
   require fact < @is_known.size, not @is_known[fact]
   proved require applied_at <= @known_count
   proved require if reason is :rule(id) { id < @rules.all.size }
+  proved require if reason is :sums { @rows.has(fact) }
+  claim identical(@rows, old @rows)
   claim if (old self).are_ready(old ready) { @are_ready(ready) }
   claim identical(@rules, old @rules) and @is_known == (old @is_known).with_item_at(fact, true)
   claim @keeps_track(old self, old ready, ready)
@@ -446,17 +521,21 @@ pub spec fn Knowledge.is_premise(self, premise: Size, fact: Size) -> Bool {
     and match @origins[fact].reason {
       :given => false
       :rule(id) => @rules.all[id].inputs.has(premise)
-      :sums => premise != fact and @rows.get(fact) is some(row) and row.weights.has(premise)
+      :sums => premise != fact and @rows.get(fact) is some(row) and row.weights.at(premise) != 0
     }
     and is_in(premise, @is_known)
     and @time_of(premise) < @origins[fact].applied_at
 }
 
-// Each known fact was given, or follows from its premises by its rule alone.
+// Each known fact was given, or follows from its premises by its rule or its row alone.
 pub spec fn Knowledge.is_explained(self) -> Bool {
   every fact, origin in @origins {
     if @is_known[fact] {
-      origin.time < @known_count and if origin.reason is :rule(id) { @follows_by(id, Size(fact)) }
+      origin.time < @known_count and match origin.reason {
+        :given => true
+        :rule(id) => @follows_by(id, Size(fact))
+        :sums => @follows_by_row(Size(fact))
+      }
     }
   }
 }
@@ -472,6 +551,12 @@ pub spec fn Knowledge.follows_by(self, id: Size, fact: Size) -> Bool {
   }
 }
 
+pub spec fn Knowledge.follows_by_row(self, fact: Size) -> Bool {
+  @rows.get(fact) is some(row) and every other: Size {
+    if other != fact and row.weights.at(other) != 0 { @is_premise(other, fact) }
+  }
+}
+
 // What was known before keeps its origin. All the rest came later, and was worked out or is in
 // `given`.
 pub spec fn Knowledge.builds_on(self, before: Knowledge, given: [Size]) -> Bool {
@@ -479,7 +564,9 @@ pub spec fn Knowledge.builds_on(self, before: Knowledge, given: [Size]) -> Bool 
     and @known_count >= before.known_count
     and every fact, origin in @origins {
       if before.is_known[fact] {
-        @is_known[fact] and origin == before.origins[fact]
+        @is_known[fact]
+          and origin == before.origins[fact]
+          and identical(@rows.get(fact), before.rows.get(fact))
       } else if @is_known[fact] {
         origin.time >= before.known_count and (origin.reason is not :given or given.has(fact))
       }

@@ -1,5 +1,6 @@
 // Rules that say which facts follow from others. A fact is just a number, counted from 0.
 import ../algebra/matrix { Matrix }
+import ../algebra/row { Row, formula_fixes }
 import ../algebra/sums { fix_nothing_more }
 import ../algebra/vector { Vector }
 
@@ -19,6 +20,7 @@ pub type Rules {
   claim every rule in @all {
     are_below(rule.inputs, @users.size) and are_below(rule.outputs, @users.size)
   }
+  claim @sums.is_below(@users.size)
   claim every ids in @users { are_below(ids, @all.size) }
   claim every fact, ids in @users {
     every id, rule in @all { times_in(ids, id) == times_in(rule.inputs, fact) }
@@ -30,6 +32,7 @@ pub fn Rules.fact_count(self) -> Size { @users.size }
 
 pub fn Rules.add_fact(edit self) -> Size {
   claim result == old @users.size and @users.size == result + 1 and @all == old @all
+  claim identical(@sums, old @sums)
 
   @users.push([])
   @users.size - 1
@@ -38,7 +41,7 @@ pub fn Rules.add_fact(edit self) -> Size {
 pub fn Rules.add(edit self, take rule: Rule) {
   proved require are_below(rule.inputs, @users.size), are_below(rule.outputs, @users.size)
   claim @all == old @all + [old rule] and @users.size == old @users.size
-  claim @extends(old self, old rule)
+  claim @extends(old self, old rule) and identical(@sums, old @sums)
 
   for at, fact in rule.inputs {
     invariant every input, ids in @users {
@@ -52,7 +55,13 @@ pub fn Rules.add(edit self, take rule: Rule) {
   @all.push(rule)
 }
 
-pub fn Rules.add_sum(edit self, take sum: Vector) { @sums.push(sum) }
+pub fn Rules.add_sum(edit self, take sum: Vector) {
+  proved require sum.is_below(@users.size)
+  claim identical(@sums.rows, old @sums.rows + [old sum])
+  claim @all == old @all and @users.size == old @users.size
+
+  @sums.push(sum)
+}
 
 // The rest of this file says what the rules mean, for claims. There a set of facts is a list with a
 // Bool for each.
@@ -103,6 +112,15 @@ pub spec fn are_below(ids: [Size], limit: Int) -> Bool {
 }
 
 pub spec fn times_in(ids: [Size], id: Int) -> Int { ids.count(each => each == id) }
+
+pub proof fn formula_follows(rules: Rules, row: Row, fact: Size) {
+  require row.is_formula_for(fact, rules.sums, rules.users.size)
+  claim every set: List<Bool> {
+    if rules.is_closed(set) and row.has_others_in(fact, set) { is_in(fact, set) }
+  } by {
+    formula_fixes(row, fact, rules.sums, rules.users.size, set)
+  }
+}
 
 // This is why a search that visits each id once has to end.
 pub proof fn fits_below(ids: Set<Size>, limit: Size) {

@@ -2,7 +2,7 @@
 part proofs/derivation
 
 import ../inference/knowledge { Knowledge }
-import ./formula { Formula, formula_of, formula_text }
+import ./formula { Formula, adds_up, formula_of, formula_text, names_in }
 import ./history { History }
 import ./schema { Schema }
 
@@ -104,12 +104,16 @@ pub fn Derivations.new(
     }
 
     prove shows_premises(source.value, id, knowledge, schema)
-    prove explains(source.value, id, knowledge, schema, history, recipient)
+    prove explains(source.value, id, knowledge, schema, history, recipient) by {
+      rule_explains(source.value, id, knowledge, schema, history, recipient)
+      cases knowledge.reason_for(id)
+    }
+
     prove every premise: Size {
       if knowledge.is_premise(premise, id) { support[..at].has(premise) }
     }
 
-    prove every premise in premises_of(source.value) { sources.has(premise) }
+    proof premises_are_listed(source.value, id, knowledge, schema, support[..at], sources)
     prove not sources.has(schema.fields[id].name)
     sources[schema.fields[id].name] = source
   }
@@ -203,7 +207,7 @@ pub spec fn is_true(
     :requested => request.has(step.field)
     :released_to(peer) => was_released(step.field, peer, schema, history, recipient)
     :derived(name, from) => schema.gives(name, from, step.field)
-    :solved(_) => false
+    :solved(formula) => adds_up(formula, step.field, schema)
   }
 }
 
@@ -251,6 +255,6 @@ spec fn premises_of(source: Source) -> [Text] {
   match source {
     :requested | :released_to(_) => []
     :derived(_, from) => from
-    :solved(formula) => formula.terms.map(term => term.name)
+    :solved(formula) => names_in(formula.terms)
   }
 }

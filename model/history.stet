@@ -14,7 +14,7 @@ pub type History {
   pub readonly sharing: Rules,
   ids: Map<Text, Size>,
 }
-  claim @sharing.users.size == @recipients.size
+  claim @sharing.users.size == @recipients.size and @sharing.sums.rows.is_empty()
   claim every group in @sharing.all { group.needed == 1 and group.inputs == group.outputs }
   claim every name, id in @ids { id < @recipients.size and @recipients[id].name == name }
   claim every id, recipient in @recipients {

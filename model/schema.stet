@@ -21,7 +21,7 @@ pub type Schema {
   ids: Map<Text, Size>,
 }
   claim @rules.users.size == @fields.size and @rule_names.size == @rules.all.size
-  claim @ids.size == @fields.size
+  claim @ids.size == @fields.size and @sum_names.size == @rules.sums.rows.size
   claim every id, field in @fields { @ids.get(field.name) is some(found) and found == id }
   claim every name, id in @ids { id < @fields.size and @fields[id].name == name }
 
@@ -33,7 +33,7 @@ pub fn Schema.add_field(edit self, take field: Field) fails Problem {
   claim fails == (old self).declares(old field.name)
   claim if fails { identical(self, old self) }
   claim if succeeds {
-    @fields == old @fields + [old field] and @rules.all == old @rules.all
+    @fields == old @fields + [old field] and @rules.all == old @rules.all and @has_sums_of(old self)
   }
 
   if @ids.has(field.name) { fail :duplicate_field(field.name) }
@@ -82,12 +82,19 @@ fn Schema.add_rule(edit self, name: Str, take rule: Rule) fails Problem {
 }
 
 pub fn Schema.add_sum(edit self, name: Str, total: Str, parts: [Part]) fails Problem {
+  claim succeeds == (old self).allows_sum(name, total, parts)
+  claim if fails { identical(self, old self) }
+  claim if succeeds { @has_new_sum(old self, name, total, parts) }
+
   if @sum_names.has(name) { fail :duplicate_sum(name) }
 
   var sum = Vector.new()
   sum.add(@id_of(total), Integer.from_int(-1))
   if parts.is_empty() { fail :no_parts(name) }
-  for each in parts {
+  for at, each in parts {
+    invariant @are_parts(parts[..at], total) and sum.is_below(@fields.size)
+    invariant @has_weights(sum, total, parts[..at])
+
     id = @id_of(each.field)
     if sum.has(id) { fail :repeated_field(each.field) }
     if each.weight == 0 { fail :zero_weight(each.field) }
@@ -99,6 +106,9 @@ pub fn Schema.add_sum(edit self, name: Str, total: Str, parts: [Part]) fails Pro
 }
 
 fn Schema.id_of(self, name: Str) -> Size fails Problem {
+  claim succeeds == @declares(name)
+  claim if succeeds { result < @fields.size and @fields[result].name == name }
+
   @ids.get(name) else fail :unknown_field(name)
 }
 
@@ -166,6 +176,52 @@ spec fn Schema.has_new_rule(self, before: Schema, name: Str) -> Bool {
     and @rules.all == before.rules.all + [rule]
     and @rule_names == before.rule_names + [name]
     and @fields == before.fields
+    and @has_sums_of(before)
+}
+
+pub spec fn Schema.has_sums_of(self, other: Schema) -> Bool {
+  identical(@rules.sums, other.rules.sums) and identical(@sum_names, other.sum_names)
+}
+
+pub spec fn Schema.allows_sum(self, name: Str, total: Str, parts: [Part]) -> Bool {
+  not @sum_names.has(name)
+    and @declares(total)
+    and not parts.is_empty()
+    and @are_parts(parts, total)
+}
+
+// Each is a declared field with a weight, and isn't the total or an earlier part.
+spec fn Schema.are_parts(self, parts: [Part], total: Str) -> Bool {
+  every at, each in parts {
+    @declares(each.field)
+      and each.weight != 0
+      and each.field != total
+      and every earlier in 0..at { parts[earlier].field != each.field }
+  }
+}
+
+// There's one more sum, which has this name, and the rest is as it was.
+pub spec fn Schema.has_new_sum(self, before: Schema, name: Str, total: Str, parts: [Part]) -> Bool {
+  @rules.sums.rows.last() is some(sum)
+    and @has_weights(sum, total, parts)
+    and identical(@rules.sums.rows, before.rules.sums.rows + [sum])
+    and @sum_names.keys() == before.sum_names.keys() + [name]
+    and @fields == before.fields
+    and @rules.all == before.rules.all
+    and @rule_names == before.rule_names
+}
+
+// The sum says that the weighted parts, less the total, add up to 0.
+spec fn Schema.has_weights(self, sum: Vector, total: Str, parts: [Part]) -> Bool {
+  every id, field in @fields {
+    if field.name == total {
+      sum.at(id) == -1
+    } else {
+      (sum.at(id) == 0 or any each in parts { each.field == field.name }) and every each in parts {
+        if each.field == field.name { sum.at(id) == each.weight }
+      }
+    }
+  }
 }
 
 spec fn Schema.newest_rule(self) -> Rule {

@@ -39,13 +39,45 @@ spec fn have_enough(ids: [Size], known_inputs: [Size], rules: Rules) -> Bool {
   }
 }
 
-// Either there's no rule, or it has enough known inputs and the fact is one of its outputs.
+// A rule has enough known inputs and the fact is one of its outputs, or the rest of its row is
+// known.
 spec fn Knowledge.can_give(self, reason: Reason, fact: Size) -> Bool {
-  if reason is :rule(id) {
-    id < @rules.all.size
+  match reason {
+    :given => true
+    :rule(id) => id < @rules.all.size
       and @known_inputs[id] >= @rules.all[id].needed
       and @rules.all[id].outputs.has(fact)
+    :sums => @rows.get(fact) is some(row) and row.has_others_in(fact, @is_known)
   }
+}
+
+spec fn are_formulas(rows: Map<Size, Frozen<Row>>, rules: Rules) -> Bool {
+  opaque
+  every fact, row in rows { row.is_formula_for(fact, rules.sums, rules.users.size) }
+}
+
+// The fact is the only one in its row that isn't known.
+spec fn Knowledge.can_deduce(self, fact: Size, row: Row) -> Bool {
+  fact < @is_known.size
+    and not @is_known[fact]
+    and row.is_formula_for(fact, @rules.sums, @is_known.size)
+    and row.has_others_in(fact, @is_known)
+}
+
+// Whoever has the premises of a fact that was worked out has the fact too.
+pub proof fn premises_give(knowledge: Knowledge, fact: Size) {
+  require is_in(fact, knowledge.is_known), not knowledge.is_given(fact)
+  claim every set: List<Bool> {
+    if knowledge.is_explained()
+        and knowledge.rules.is_closed(set)
+        and (every premise: Size {
+          if knowledge.is_premise(premise, fact) { is_in(premise, set) }
+        }) {
+      is_in(fact, set)
+    }
+  }
+
+  if knowledge.rows.get(fact) is some(row) { formula_follows(knowledge.rules, row.value, fact) }
 }
 
 // Forgetting just what was last learned leaves each fact that's still known with its explanation.
@@ -68,7 +100,9 @@ proof fn new_facts_are_explained(
   facts: [Size],
   reason: Reason,
 ) {
-  require identical(after.rules, before.rules), after.builds_on(before, facts)
+  require identical(after.rules, before.rules),
+    identical(after.rows, before.rows),
+    after.builds_on(before, facts)
   require every fact, origin in after.origins {
     if after.is_known[fact] and not before.is_known[fact] {
       facts.has(fact)

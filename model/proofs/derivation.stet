@@ -50,20 +50,63 @@ spec fn explains(
     :requested => knowledge.is_given(id) and not history.is_available(recipient, id)
     :released_to(peer) => was_released(schema.fields[id].name, peer, schema, history, recipient)
     :derived(name, from) => schema.gives(name, from, schema.fields[id].name)
-    :solved(_) => false
+    :solved(formula) => adds_up(formula, schema.fields[id].name, schema)
   }
 }
 
-// If a rule gave the field, then the source names that rule and just the field's premises.
+// If the field was worked out, then the source names just its premises, and any rule that gave it.
 spec fn shows_premises(source: Source, id: Size, knowledge: Knowledge, schema: Schema) -> Bool {
-  id < knowledge.is_known.size
-    and if knowledge.reason_for(id) is :rule(rule) {
-      source is :derived(name, from)
-        and rule < schema.rule_names.size
-        and name == schema.rule_names[rule]
-        and schema.declares_all(from)
-        and every other, field in schema.fields {
-          from.has(field.name) == knowledge.is_premise(Size(other), id)
-        }
-    }
+  id < knowledge.is_known.size and match knowledge.reason_for(id) {
+    :given => source is :requested | :released_to(_)
+    :rule(rule) => source is :derived(name, from)
+      and rule < schema.rule_names.size
+      and name == schema.rule_names[rule]
+      and are_premises(from, id, knowledge, schema)
+    :sums =>
+      source is :solved(formula) and are_premises(names_in(formula.terms), id, knowledge, schema)
+  }
+}
+
+spec fn are_premises(names: [Text], id: Size, knowledge: Knowledge, schema: Schema) -> Bool {
+  schema.declares_all(names) and every other, field in schema.fields {
+    names.has(field.name) == knowledge.is_premise(Size(other), id)
+  }
+}
+
+proof fn premises_are_listed(
+  source: Source,
+  id: Size,
+  knowledge: Knowledge,
+  schema: Schema,
+  listed: [Size],
+  sources: Sources,
+) {
+  require shows_premises(source, id, knowledge, schema), sources.size == listed.size
+  require every at, each in listed {
+    each < schema.fields.size and sources.key_at(at) == schema.fields[each].name
+  }
+
+  require every premise: Size {
+    if knowledge.is_premise(premise, id) { listed.has(premise) }
+  }
+
+  claim every premise in premises_of(source) { sources.has(premise) }
+}
+
+// A rule that explains one of its results explains the others that it gave at the same time.
+proof fn rule_explains(
+  source: Source,
+  id: Size,
+  knowledge: Knowledge,
+  schema: Schema,
+  history: History,
+  recipient: Size,
+) {
+  require identical(knowledge.rules, schema.rules),
+    knowledge.is_explained(),
+    shows_premises(source, id, knowledge, schema),
+    knowledge.is_known[id]
+  claim if knowledge.reason_for(id) is :rule(_) {
+    explains(source, id, knowledge, schema, history, recipient)
+  }
 }
