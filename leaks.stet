@@ -215,15 +215,28 @@ pub fn Dataset.review(self, recipient: Str, fields: [Text], effort: Size = defau
 
   secrets = @schema.secrets()
   protected = secrets.filter(id => not earlier.is_known[id])
+  already_exposed = @schema.names_of(secrets.filter(id => earlier.is_known[id]))
+  exposed = @schema.names_of(protected.filter(id => if_sent.is_known[id]))
+  derivations = Derivations.new(@schema, @history, reader, if_sent)
+
+  // Without these steps, the proof about derivations takes a long search.
+  prove every field in @schema.fields {
+    derivations.covers(field.name) == (already_exposed.has(field.name) or exposed.has(field.name))
+  }
+
+  prove every name: Text {
+    derivations.covers(name) == (already_exposed.has(name) or exposed.has(name))
+  }
+
   Review {
-    already_exposed: @schema.names_of(secrets.filter(id => earlier.is_known[id])),
+    already_exposed,
     protected: @schema.names_of(protected),
-    exposed: @schema.names_of(protected.filter(id => if_sent.is_known[id])),
+    exposed,
     safe,
     requested_secrets,
     withheld,
     is_cheapest: proposal.is_cheapest,
-    derivations: Derivations.new(@schema, @history, reader, if_sent),
+    derivations,
   }
 }
 

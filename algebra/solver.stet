@@ -8,7 +8,7 @@ import ../inference/rules { is_in }
 import ./matrix { Matrix }
 import ./row { Row }
 import ./sums { fix_nothing_more }
-import ./tableau { Tableau, is_at_rest_by_size, rest_is_complete }
+import ./tableau { Tableau, rest_is_complete }
 
 pub type Solver { tableau: Tableau, unchecked: Set<Size> }
   claim covers_unrest(@unchecked, @tableau)
@@ -66,19 +66,38 @@ pub fn Solver.deduce(edit self, is_barred: pure fn(Size) -> Bool) -> Deduction? 
 
   claim if result is none { fix_nothing_more(@sums().rows, @is_known(), count) }
 
-  while not @unchecked.is_empty() {
+  row_count = @tableau.leads.size
+  for pivots in 0..row_count + 1 {
     invariant identical(@sums(), (old self).sums()) and @is_known() == (old self).is_known()
-    decreases (@tableau.leads.count(lead => lead is none), @unchecked.size)
+    invariant pivots + @tableau.leads.count(lead => lead is none) <= row_count
 
-    id = copy @unchecked.key_at(@unchecked.size - 1)
+    id = try @restless_row()
+    fact = @best_lead(id)
     if @tableau.weights.rows[id].entries.size == 1 {
-      fact = copy @tableau.weights.rows[id].entries.key_at(0)
       if @tableau.leads[id] is none and not is_barred(fact) { @pivot(id, fact) }
       return Deduction { fact, row: @tableau.whole_row(id, fact) }
     }
 
-    if @tableau.leads[id] is none and @best_lead(id) is some(lead) { @pivot(id, lead) }
-    proof is_at_rest_by_size(@tableau, id)
+    @pivot(id, fact)
+  }
+
+  never  // Each pivot gives a lead to a row that had none.
+}
+
+// Checks rows until it finds one that isn't at rest.
+fn Solver.restless_row(edit self) -> Size? {
+  claim identical(@tableau, old @tableau)
+  claim if result is some(id) {
+    id < @tableau.leads.size and not @tableau.looks_at_rest(id)
+  } else {
+    fix_nothing_more(@sums().rows, @is_known(), Size(@is_known().size))
+  }
+
+  for at in reverse 0..@unchecked.size {
+    invariant @unchecked.size == at and covers_unrest(@unchecked, @tableau)
+
+    id = copy @unchecked.key_at(at)
+    if not @tableau.looks_at_rest(id) { return id }
     @unchecked.swap_remove(id)
   }
 
@@ -100,16 +119,13 @@ fn Solver.pivot(edit self, id: Size, fact: Size) {
 }
 
 // Returns a fact of the row that's in the fewest others, since those have to be rewritten.
-fn Solver.best_lead(self, id: Size) -> Size? {
-  proved require id < @tableau.leads.size
-  claim if result is some(fact) {
-    @tableau.weights.rows[id].at(fact) != 0
-  } else {
-    @tableau.weights.rows[id].entries.is_empty()
-  }
+fn Solver.best_lead(self, id: Size) -> Size {
+  proved require id < @tableau.leads.size, not @tableau.weights.rows[id].entries.is_empty()
+  claim @tableau.weights.rows[id].at(result) != 0
 
   weights = @tableau.weights
-  weights.rows[id].entries.keys().min_by(fact => (weights.count_rows_with(fact), scrambled(fact)))
+  facts = weights.rows[id].entries.keys()
+  facts.min_by(fact => (weights.count_rows_with(fact), scrambled(fact))) else never
 }
 
 // Learning a lead costs a pivot. If ties went by id, the new lead would often be the very next fact

@@ -129,6 +129,21 @@ pub fn Tableau.restore(edit self, fact: Size) {
   @is_hidden = proof_only(@is_hidden.with_item_at(fact, false))
 }
 
+// Tells by counting its facts whether a row is at rest.
+pub fn Tableau.looks_at_rest(self, id: Size) -> Bool {
+  proved require id < @leads.size
+  claim if result { @is_at_rest(id) }
+
+  entries = @weights.rows[id].entries
+  prove if entries.size > 1 {
+    entries.key_at(0) != entries.key_at(1)
+      and @weights.rows[id].at(entries.key_at(0)) != 0
+      and @weights.rows[id].at(entries.key_at(1)) != 0
+  }
+
+  entries.is_empty() or (entries.size > 1 and @leads[id] is not none)
+}
+
 // Returns a row with its hidden facts too, and with the sign that makes this one's weight positive.
 pub fn Tableau.whole_row(edit self, id: Size, fact: Size) -> Row {
   proved require id < @weights.rows.size, @weights.rows[id].at(fact) != 0

@@ -2,7 +2,7 @@
 // fields from two of them. A hundred small searches are far quicker than one that combines them.
 import graph { UnionFind }
 import ../inference/knowledge { Knowledge }
-import ../inference/rules { are_below, fits_below }
+import ../inference/rules { Rule, are_below, fits_below }
 import ../model/schema { Field }
 import ./selection { are_fields }
 
@@ -24,7 +24,6 @@ pub fn clusters(fields: [Field], earlier: Knowledge, candidates: [Size]) -> List
   })
 
   rules = earlier.rules.all
-  sums = earlier.rules.sums
   var makers = List.filled(fields.size, List<Size>())
   for id, rule in rules {
     invariant every ids in makers { are_below(ids, rules.size) }
@@ -57,7 +56,7 @@ pub fn clusters(fields: [Field], earlier: Knowledge, candidates: [Size]) -> List
       }
 
       reached_from[id] = field
-      for input in rules[id].inputs.filter(input => is_link[input]) {
+      for input in links_into(rules[id], is_link) {
         _ = joined.union(input, field)
         relevant.add(input)
       }
@@ -65,17 +64,38 @@ pub fn clusters(fields: [Field], earlier: Knowledge, candidates: [Size]) -> List
 
     // Sums are solved together through any field that isn't known yet, even one that's secret or is
     // never learned. So each sum joins all such fields in it.
-    for id in sums.rows_with(field) {
+    for id in earlier.rules.sums.rows_with(field) {
       if not visited_sums.add(id) { continue }
-      for other in sums.rows[id].entries.keys().filter(other => not earlier.is_known[other]) {
+      for other in unknown_in_sum(id, earlier) {
         _ = joined.union(other, field)
         relevant.add(other)
       }
     }
   }
 
-  labels = joined.labels(fields.size)
-  members = candidates.filter(id => relevant.has(id))
+  grouped(candidates.filter(id => relevant.has(id)), joined.labels(fields.size))
+}
+
+fn links_into(rule: Rule, is_link: [Bool]) -> List<Size> {
+  proved require are_below(rule.inputs, is_link.size)
+  claim are_below(result, is_link.size)
+
+  rule.inputs.filter(input => is_link[input])
+}
+
+fn unknown_in_sum(id: Size, knowledge: Knowledge) -> List<Size> {
+  proved require id < knowledge.rules.sums.rows.size
+  claim are_below(result, knowledge.is_known.size)
+
+  knowledge.rules.sums.rows[id].entries.keys().filter(field => not knowledge.is_known[field])
+}
+
+fn grouped(members: [Size], labels: [Size]) -> List<List<Size>> {
+  proved require members.all_distinct(id => id), are_below(members, labels.size)
+  claim every group in result {
+    not group.is_empty() and group.all_distinct(id => id) and are_below(group, labels.size)
+  }
+
   proof groups_are_distinct(members, labels)
   members.group_by(id => labels[id]).values()
 }

@@ -117,6 +117,11 @@ fn trace_back(knowledge: Knowledge, learned: [Size], stop: Stop) -> List<Route> 
       expanded = from
     }
 
+    // Without this step, the proof takes a long search.
+    prove every fact: Size {
+      if knowledge.is_premise(fact, from) and learned.has(fact) { pending.has(fact) }
+    }
+
     proof premises_are_enough(was_pending, pending.keys(), from, stop.fact, learned, knowledge)
   }
 

@@ -5,6 +5,7 @@
 // can be exponentially many, so they're found as they're needed: choose a cheap set that hits the
 // conflicts so far, try releasing all the rest, and note the conflicts that this runs into.
 import ../inference/knowledge { Knowledge }
+import ../inference/rules { are_below }
 import ../model/schema { Field }
 import ./clusters { clusters }
 import ./dangers { Dangers, Route }
@@ -162,7 +163,11 @@ fn Search.note_conflict(
 
   accomplices[route.from] = items
   items.add(@candidates.position(route.from) else return)
-  @conflicts.put(items.keys().sorted())
+  conflict = items.keys().sorted()
+
+  // Without this step, the proof takes a long search.
+  prove are_below(conflict, @values.size) and conflict.all_distinct(item => item)
+  @conflicts.put(conflict)
 }
 
 spec fn Search.are_items(self, accomplices: Accomplices) -> Bool {

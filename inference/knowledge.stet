@@ -186,15 +186,18 @@ pub fn Knowledge.premises(self, fact: Size) -> List<Size> {
   origin = @origins[fact]
   match origin.reason {
     :given => []
-    :rule(id) => @rules.all[id].inputs.filter(input => @was_known(input, origin.applied_at))
-    :sums => @rows[fact].others(fact).filter(other => @was_known(other, origin.applied_at))
+    :rule(id) => @known_before(origin.applied_at, @rules.all[id].inputs)
+    :sums => @known_before(origin.applied_at, @row_for(fact).others(fact))
   }
 }
 
-fn Knowledge.was_known(self, fact: Size, time: Int) -> Bool {
-  proved require fact < @is_known.size
+fn Knowledge.known_before(self, time: Int, facts: [Size]) -> List<Size> {
+  proved require are_below(facts, @is_known.size)
+  claim every fact: Size {
+    result.has(fact) == (facts.has(fact) and is_in(fact, @is_known) and @time_of(fact) < time)
+  }
 
-  @is_known[fact] and @origins[fact].time < time
+  facts.filter(fact => @is_known[fact] and @origins[fact].time < time)
 }
 
 // Says whether one use of a rule gave both facts. A rule may have thousands of inputs and results,
@@ -261,8 +264,9 @@ pub fn Knowledge.support(self, goals: [Size]) -> List<Size> {
     if next >= @is_known.size { never }
     fact = copy found.key_at(next)
     next += 1
-    if @origins[fact].reason is :given { continue }
-    if @origins[fact].reason is :rule(id) {
+    reason = @reason_for(fact)
+    if reason is :given { continue }
+    if reason is :rule(id) {
       if expanded.get(id) is some(other) and @are_siblings(fact, other) { continue }
       expanded[id] = fact
     }
@@ -270,7 +274,17 @@ pub fn Knowledge.support(self, goals: [Size]) -> List<Size> {
     found.extend(@premises(fact))
   }
 
-  found.keys().sorted_by(fact => @origins[fact].time)
+  in_order = found.keys().sorted_by(fact => @origins[fact].time)
+
+  // Without these steps, the proof takes a long search.
+  prove every fact: Size { in_order.has(fact) == found.has(fact) }
+  prove every fact in found {
+    every premise: Size {
+      if @is_premise(premise, fact) { found.has(premise) }
+    }
+  }
+
+  in_order
 }
 
 // The rules and the sums take turns, until neither gives anything more or a barred fact is reached.
@@ -292,7 +306,9 @@ fn Knowledge.settle(edit self, edit progress: Progress, is_barred: pure fn(Size)
   claim @builds_on(old self, [])
   claim if was_tracked and (old self).is_explained() { @is_explained() }
 
-  loop {
+  fact_count = @is_known.size
+  for deduced in 0..fact_count + 1 {
+    invariant deduced <= @known_count
     invariant @covers(progress) and @extends(old self, old progress.learned, progress.learned)
     invariant @builds_on(old self, [])
     invariant if was_tracked {
@@ -304,8 +320,6 @@ fn Knowledge.settle(edit self, edit progress: Progress, is_barred: pure fn(Size)
       if @is_known[fact] and is_barred(Size(fact)) { (old @is_known)[fact] }
     }
 
-    decreases @is_known.size - @known_count
-
     if @apply_ready_rules(edit progress, is_barred) is some(stop) { return stop }
     progress.ready.clear()
     Deduction { fact, row } = try @deduce(is_barred)
@@ -313,6 +327,8 @@ fn Knowledge.settle(edit self, edit progress: Progress, is_barred: pure fn(Size)
     if is_barred(fact) { return Stop { fact, premises: row.others(fact) } }
     @mark_deduced(fact, row, edit progress)
   }
+
+  never  // No fact is deduced twice.
 }
 
 fn Knowledge.deduce(edit self, is_barred: pure fn(Size) -> Bool) -> Deduction? {
@@ -380,7 +396,7 @@ fn Knowledge.apply_ready_rules(
 
     outputs = @rules.all[id].outputs
     if outputs.first_where(fact => not @is_known[fact] and is_barred(fact)) is some(fact) {
-      return Stop { fact, premises: @rules.all[id].inputs.filter(input => @is_known[input]) }
+      return @stop_before(fact, id)
     }
 
     @mark_all(outputs, :rule(id), edit progress)
@@ -388,6 +404,13 @@ fn Knowledge.apply_ready_rules(
   }
 
   none
+}
+
+fn Knowledge.stop_before(self, fact: Size, id: Size) -> Stop {
+  proved require @can_give(:rule(id), fact), not @is_known[fact]
+  claim result.fact == fact and @is_stopped_at(result)
+
+  Stop { fact, premises: @rules.all[id].inputs.filter(input => @is_known[input]) }
 }
 
 fn Knowledge.mark_all(edit self, facts: [Size], reason: Reason, edit progress: Progress) {

@@ -133,11 +133,7 @@ spec fn weight_from(multiples: [Multiple], field: Int, schema: Schema) -> Int {
 }
 
 spec fn multiplier_of(sum: Int, multiples: [Multiple], schema: Schema) -> Int {
-  if 0 <= sum < schema.sum_names.size {
-    times_of(schema.sum_names.key_at(sum), multiples)
-  } else {
-    0
-  }
+  if schema.sum_names.keys().get(sum) is some(name) { times_of(name, multiples) } else { 0 }
 }
 
 spec fn times_of(name: Text, multiples: [Multiple]) -> Int {

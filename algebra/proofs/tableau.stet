@@ -138,22 +138,6 @@ proof fn mixing_is_sound(
   }
 }
 
-pub proof fn is_at_rest_by_size(tableau: Tableau, id: Size) {
-  require id < tableau.leads.size
-
-  spec entries = tableau.weights.rows[id].entries
-
-  claim if entries.is_empty() or (entries.size > 1 and tableau.leads[id] is not none) {
-    tableau.is_at_rest(id)
-  }
-
-  if entries.size > 1 {
-    prove entries.key_at(0) != entries.key_at(1)
-    prove tableau.weights.rows[id].at(entries.key_at(0)) != 0
-      and tableau.weights.rows[id].at(entries.key_at(1)) != 0
-  }
-}
-
 pub proof fn rest_is_complete(tableau: Tableau) {
   require every id in 0..tableau.leads.size { tableau.is_at_rest(id) }
   claim fix_nothing_more(tableau.sums.rows, tableau.is_hidden, Size(tableau.is_hidden.size))
