@@ -68,7 +68,6 @@ pub fn Solver.deduce(edit self, is_barred: pure fn(Size) -> Bool) -> Deduction? 
 
   row_count = @tableau.leads.size
   for pivots in 0..row_count + 1 {
-    invariant identical(@sums(), (old self).sums()) and @is_known() == (old self).is_known()
     invariant pivots + @tableau.leads.count(lead => lead is none) <= row_count
 
     id = try @restless_row()
@@ -101,7 +100,6 @@ fn Solver.restless_row(edit self) -> Size? {
     @unchecked.swap_remove(id)
   }
 
-  prove every id in 0..@tableau.leads.size { @tableau.is_at_rest(id) }
   proof rest_is_complete(@tableau)
   none
 }

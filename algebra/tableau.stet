@@ -70,7 +70,6 @@ pub fn Tableau.hide(edit self, fact: Size) {
 
   ids = @weights.rows_with(fact)
   for at, id in ids {
-    invariant @leads.size == old @leads.size
     invariant every each, lead in @leads {
       lead
         == if ids[..at].has(each) and (old @leads)[each] == fact {
@@ -107,7 +106,6 @@ pub fn Tableau.restore(edit self, fact: Size) {
     ids = @multipliers.rows_with(sum)
     spec before = @weights.rows
     for at, id in ids {
-      invariant agree_apart_from(fact, @weights.rows, old @weights.rows)
       invariant every each, row in @weights.rows {
         row.at(fact)
           == before[each].at(fact)
@@ -196,7 +194,6 @@ pub fn Tableau.pivot(edit self, id: Size, fact: Size) {
 
   ids = @weights.rows_with(fact)
   for at, other in ids {
-    invariant identical(@sums, old @sums) and @is_hidden == old @is_hidden and @leads == old @leads
     invariant every each, row in @weights.rows {
       if each != id and ids[..at].has(each) {
         row.at(fact) == 0

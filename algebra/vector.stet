@@ -41,14 +41,7 @@ pub fn Vector.remove(edit self, id: Size) {
 pub fn Vector.add_multiple(edit self, factor: Integer, other: Vector) {
   claim every id: Size { @at(id) == (old self).at(id) + factor.value() * other.at(id) }
 
-  for id, number in other.entries {
-    invariant every each: Size {
-      @at(each)
-        == (old self).at(each) + if _rest.has(each) { 0 } else { factor.value() * other.at(each) }
-    }
-
-    @add(id, factor.mul(number))
-  }
+  for id, number in other.entries { @add(id, factor.mul(number)) }
 }
 
 pub fn Vector.times(self, factor: Integer) -> Vector {

@@ -96,11 +96,5 @@ fn grouped(members: [Size], labels: [Size]) -> List<List<Size>> {
     not group.is_empty() and group.all_distinct(id => id) and are_below(group, labels.size)
   }
 
-  proof groups_are_distinct(members, labels)
   members.group_by(id => labels[id]).values()
-}
-
-proof fn groups_are_distinct(ids: [Size], labels: [Size]) {
-  require ids.all_distinct(id => id), are_below(ids, labels.size)
-  claim every label: Size { ids.filter(id => labels[id] == label).all_distinct(id => id) }
 }

@@ -79,16 +79,6 @@ proof fn units_are_sound(multipliers: [Vector], sums: Matrix, is_hidden: [Bool])
     if errors.amounts.size == multipliers.size {
       every id, row in multipliers { row.dot(errors.amounts) == errors.amounts[id] }
     }
-  } by {
-    prove every id, row in multipliers { row.dot(errors.amounts) == errors.amounts[id] } by {
-      dot_of_one(row, errors.amounts, id)
-    }
-  }
-
-  prove every id, row in multipliers {
-    every fact: Size { row.dot(sums.column(fact)) == sums.rows[id].at(fact) }
-  } by {
-    dot_of_one(row, sums.column(fact), id)
   }
 }
 
@@ -238,9 +228,6 @@ proof fn shift_works(tableau: Tableau, free: Size, done: Int) {
       } by {
         dot_of_balanced(other, amounts, row, lead)
       }
-    } else {
-      prove tableau.is_at_rest(done - 1)
-      dot_of_none(row, amounts)
     }
   }
 }
@@ -260,9 +247,8 @@ proof fn shift_is_possible(tableau: Tableau, free: Size, amounts: [Int], fact: I
     dot_of_combination(tableau.sums, tableau.weights.rows[id], multipliers, amounts)
   }
 
-  prove keeps_true(errors, tableau.multipliers.rows)
+  // What the sums are out by cancels in every row, and the rows lose nothing.
   prove every error in errors.amounts { error == 0 }
-  prove keeps_true(shift, tableau.sums.rows)
 }
 
 // A lead has to change when another fact in its row does, and no other lead is in that row.
@@ -271,8 +257,6 @@ proof fn lead_can_vary(tableau: Tableau, id: Int, lead: Size, free: Size) {
   require 0 <= id < tableau.leads.size, tableau.leads[id] == lead
   require free != lead, tableau.weights.rows[id].at(free) != 0
   claim can_vary(lead, tableau.is_hidden, tableau.sums.rows, Size(tableau.is_hidden.size))
-
-  prove tableau.is_free(free) and lead < tableau.is_hidden.size
 
   shift_works(tableau, free, tableau.leads.size)
   amounts = tableau.shift_for(free, tableau.leads.size)
