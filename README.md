@@ -47,6 +47,7 @@ demo/main.stet is a longer example, with a group and an earlier leak.
 | `add_secret(name)` | Declares a field that no recipient should learn. |
 | `add_relationship(name, from, to)` | All of `from` together determine all of `to`. It only runs that way. |
 | `add_equation(name, fields)` | Any one of the fields follows from all the others. |
+| `add_sum(name, total, parts)` | `total` equals the parts added up. Each is a `Part { field, weight }`, whose weight is any Int but 0, and is 1 if it's left out. |
 | `add_recipient(name)` | Declares a recipient. |
 | `add_group(members)` | These recipients share all that they have. Groups that overlap share too. |
 | `review(recipient, fields, effort)` | Returns a `Review`, and records nothing. `effort` is optional. |
@@ -70,14 +71,71 @@ always refused. The history is kept in memory, so to carry it between runs, save
 `released_to` before you send anything, and pass it to `record` next time. Declare every group again
 too, even one that has broken up, since `released_to` doesn't list what a recipient got from others.
 
-Only declared relationships are followed, one at a time. If equations can be solved together for a
-field that none gives alone, as a table's row and column totals often can, it will be called
-protected unless you declare that as a relationship too. Estimates and ranges aren't considered.
+Only what's declared is followed, and relationships and equations apply one at a time. If equations
+can be solved together for a field that none gives alone, it will be called protected unless you
+declare them as sums, or declare that as a relationship too. Estimates and ranges aren't considered.
 
 Nothing is withheld for a secret in `already_exposed`, and `approve` doesn't mention it. So declaring
 too much can remove protection. If a group doesn't really share everything, or a relationship only
 gives an estimate, a recipient may count as knowing a secret, and then be sent the fields that give
 it exactly. Check `already_exposed` before you approve.
+
+## Sums
+
+| Declare | When |
+|-|-|
+| A sum | Fields add up with whole weights that everyone knows, as in a total or a difference. Prefer it wherever it fits, since only sums are solved together. |
+| An equation | Any one field follows from the others in some other way, as in bonus = salary × percent. |
+| A relationship | It only runs one way, as a postcode gives a town. |
+
+A recipient can work out a field when all the sums together, with the fields that they know, leave
+it just one possible value. That's exact, however large the numbers grow. Fields may be any real
+numbers, so signs, ranges and rounding aren't considered: a total of 0 isn't seen to give away
+counts that can't be negative. What sums give feeds relationships and equations, and the other way
+round. A sum needs a name that no other sum has, at least one part, and no field twice.
+
+```stet
+import local/leaks { Dataset, Part }
+
+fn add_total(edit dataset: Dataset, name: Str, cells: [Text]) {
+  dataset.add_field(name, value: 100)
+  dataset.add_sum(name, total: name, parts: cells.map(field => Part { field }))
+}
+
+// The table's rows are "a b c" and "d e f". No one total gives a secret away.
+fn main() {
+  var dataset = Dataset.new()
+  for cell in ["a", "b", "c", "d", "e"] { dataset.add_secret(cell) }
+  dataset.add_field("f", value: 5)
+  add_total(edit dataset, "row 1", ["a", "b", "c"])
+  add_total(edit dataset, "row 2", ["d", "e", "f"])
+  add_total(edit dataset, "column 1", ["a", "d"])
+  add_total(edit dataset, "column 2", ["b", "e"])
+  add_total(edit dataset, "column 3", ["c", "f"])
+  dataset.add_recipient("public")
+
+  review = dataset.review("public", ["f", "row 1", "row 2", "column 1", "column 2"])
+  for secret in review.exposed {
+    if review.derivation(secret) is some(derivation) { Console.print("{derivation}") }
+  }
+
+  for withheld in review.withheld { Console.print("withhold {withheld.field}") }
+}
+```
+```text
+f is in this request
+row 1 is in this request
+row 2 is in this request
+column 1 is in this request
+column 2 is in this request
+c = row 1 + row 2 - f - column 1 - column 2 (sums: 1 × row 1, 1 × row 2, -1 × column 1, -1 × column 2)
+withhold f
+```
+
+To check such a step on paper, write each of its sums as "weighted parts = total", multiply both
+sides as it says, and add them. As data, its source is `:solved(formula)`, which says that
+`formula.times` × the step's field equals `formula.terms` added up, and comes from `formula.sums`.
+Each of those is a `Multiple { name, times }`, and the numbers are `big.Integer`s.
 
 ## Cost and time
 
@@ -94,48 +152,75 @@ depend on that field alone. Then 20,000 records can take several seconds, whatev
 Each `review` or `approve` goes through the whole dataset, however little is requested. With 200,000
 fields that takes 5 to 10 ms, so ask for many records in one call.
 
+Sums take longer the more of them are linked, and a lower effort only saves the search's share.
+These are practical sizes, with the time for a review of everything at the default effort.
+test/sums.stet times a table, separate groups and a chain.
+
+| Sums | About a second or less | About five seconds |
+|-|-|-|
+| A table with its totals | 100 by 100 | 200 by 200, in 0.6 GB |
+| A table with three dimensions | 10 by 10 by 10 | 15 by 15 by 15 |
+| Separate groups | 20,000 of two sums each | 20,000 of ten sums each, in 1.8 GB |
+| A chain, such as a daily balance | 500 days | 2,000 days, in 1.3 GB |
+| Sums that all have the same parts, with different small weights | 50 sums of 50 parts | 150 sums of 150 parts |
+| A table whose weights all have 19 digits | 30 by 30 | 50 by 50 |
+
+Past those, time grows with the square of the number of linked sums, or faster. The search also runs
+out of effort sooner: a chain of 1,000 days loses every balance, where one payment would do. If each
+link shares just one field with the next, and none with any other sum, then solving them together
+adds nothing. So declare a long chain like that as equations.
+
 ## What's proved
 
-These hold for every dataset and every call. meaning.stet and the ends of the files in model/ define
-their terms.
+These hold for every dataset and every call. meaning.stet, algebra/sums.stet and the ends of the
+files in model/ define their terms.
 
-- `approve` succeeds exactly when its names are declared, its fields include no secret, and no chain
-  of relationships leads to a secret that wasn't already exposed. Afterward no recipient at all can
-  work out a secret that they couldn't before. A review's `safe` fields pass that same test.
-- Both count all that was released to the recipient, and to anyone that a chain of groups links
-  them to.
+- `approve` succeeds exactly when its names are declared, its fields include no secret, and no mix
+  of sums, relationships and equations leads to a secret that wasn't already exposed. Afterward no
+  recipient at all can work out a secret that they couldn't before. A review's `safe` fields pass
+  that same test.
+- Sums give a field exactly when it can't change while every sum stays true and the known fields
+  stay as they are. The claims speak of changes by whole numbers of any size. That real numbers
+  allow no more is a fact of algebra, which isn't proved here.
+- Reviews and approvals count all that was released to the recipient, and to anyone that a chain of
+  groups links them to.
 - Restoring any one withheld field would expose the protected secret that's named beside it.
 - `already_exposed`, `protected` and `exposed` have exactly the secrets that they should, so one
   that's already exposed is never called protected.
 - Each requested field is listed as just one of safe, secret or withheld, and no other declared
   field is.
-- Each exposed or already exposed secret has a derivation, and no other name has one. It ends at
-  the secret, and each step is true: its field was requested, or went to the linked recipient that
-  it names, or follows from earlier steps by a relationship of the name that it gives. One for an
-  already exposed secret uses nothing from the request.
+- Each exposed or already exposed secret has a derivation, and no other name has one. It ends at the
+  secret, and each step is true: its field was requested, or went to the linked recipient that it
+  names, or follows from earlier steps by a relationship of the name that it gives, or by its
+  formula. One for an already exposed secret uses nothing from the request.
+- A step's sums, multiplied as it says and added, give exactly its formula. No multiplier is 0, and
+  the multiple of the step's own field is positive.
 - Each `add_` call declares just what the table above says. It's refused only for a name that's
-  unknown or is already declared, a negative value, or a relationship that determines nothing.
+  unknown or is already declared, a negative value, a relationship that determines nothing, or a sum
+  with no parts, a zero weight or a field twice.
 - `approve` and `record` add just their fields to just that recipient's history. `released_to` lists
   exactly that history, with each field once.
 - A call that's refused changes nothing, and no call forgets a declaration or a release.
 - Every call ends, and none panics, unless memory runs out. `stet add` proves the lack of panics
-  again on your machine, which takes about a minute, and so does your program's first `stet prove`.
+  again on your machine, which takes a minute or two, and so does your program's first `stet prove`.
 
 The proofs stop at the package's calls. It's up to you to declare every relationship, to send only
-what was approved, and to save and reload the history. They take the claims of Stet's std and graph
-libraries as given, and a few of those are only their authors' word.
+what was approved, and to save and reload the history. They take the claims of Stet's std, big and
+graph libraries as given, and a few of those are only their authors' word.
 
 ## What's only tested
 
 - `cost()`, each withheld field's `value`, `is_cheapest`, how low the cost is, and how long a call
   takes.
 - That a derivation has no needless step, and names the recipient's own release before a peer's.
+- That a step's multipliers have no common factor.
 - The order of every list but a derivation's steps, including `released_to`'s, and that a review's
   lists have no repeats or undeclared names. (`safe` is proved to have only declared ones.)
 - Which `Problem` a call fails with, the secrets that `:would_expose` lists, and how problems and
   derivations print.
 
 Thousands of random reviews are compared with a plain version that tries every subset, and their
-derivations are replayed step by step. Random histories are carried over to a new dataset. Random
-forms are repeated for thousands of records, to check time and cost. Many indexes and sums are still
-checked at run time, though those checks are proved never to fail.
+derivations are replayed step by step. It solves sums another way, by comparing ranks. Random
+histories are carried over to a new dataset. Random forms are repeated for thousands of records, to
+check time and cost. Many indexes and additions are still checked at run time, though those checks
+are proved never to fail.
