@@ -1,4 +1,4 @@
-// Which fields each recipient has been given, and who shares with whom.
+// Which fields each recipient has been given, and who shares with or sees whom.
 import ../inference/knowledge { Knowledge }
 import ../inference/rules { Rule, Rules, are_in, count_in, is_in }
 import ./problem { Problem }
@@ -8,20 +8,30 @@ pub data Recipient { name: Text, received: Set<Size> }
 // A field that was released, and the recipient it went to.
 pub data Receipt { field: Size, recipient: Size }
 
+// The viewer has all that the one who's seen has.
+pub data View { viewer: Size, seen: Size }
+
 pub type History {
   pub readonly recipients: List<Recipient>,
   // Each recipient is a fact here, and each group is a rule: reaching one member reaches them all.
+  // So is each view, which only leads from the viewer to the one who's seen.
   pub readonly sharing: Rules,
+  views: Set<View>,
   ids: Map<Text, Size>,
 }
   claim @sharing.users.size == @recipients.size and @sharing.sums.rows.is_empty()
-  claim every group in @sharing.all { group.needed == 1 and group.inputs == group.outputs }
+  claim every rule in @sharing.all { rule.needed == 1 }
+  claim if @views.is_empty() {
+    every group in @sharing.all { group.inputs == group.outputs }
+  }
   claim every name, id in @ids { id < @recipients.size and @recipients[id].name == name }
   claim every id, recipient in @recipients {
     @ids.get(recipient.name) is some(found) and found == id
   }
 
-pub fn History.new() -> History { History { recipients: [], sharing: Rules.new(), ids: Map() } }
+pub fn History.new() -> History {
+  History { recipients: [], sharing: Rules.new(), views: Set(), ids: Map() }
+}
 
 pub fn History.add_recipient(edit self, name: Str) fails Problem {
   claim fails == (old self).declares(name)
@@ -53,6 +63,14 @@ pub fn History.add_group(edit self, members: [Text]) fails Problem {
   @sharing.add(Rule { inputs: ids, needed: 1, outputs: ids })
 }
 
+pub fn History.add_viewer(edit self, viewer: Str, seen: Str) fails Problem {
+  view = View { viewer: @id_of(viewer), seen: @id_of(seen) }
+
+  // A needless rule could change the order of a search, and so which derivation is shown.
+  if view.viewer == view.seen or not @views.add(view) { return }
+  @sharing.add(Rule { inputs: [view.viewer], needed: 1, outputs: [view.seen] })
+}
+
 pub fn History.id_of(self, name: Str) -> Size fails Problem {
   claim succeeds == @declares(name)
   claim if succeeds {
@@ -75,7 +93,7 @@ pub fn History.record(edit self, recipient: Size, fields: [Size]) {
   @recipients[recipient].received.extend(fields)
 }
 
-// Returns what was given to a recipient, and then to everyone that groups link them to.
+// Returns what was given to a recipient, and then to everyone that groups and views lead them to.
 pub fn History.available_to(self, recipient: Size) -> List<Receipt> {
   proved require recipient < @recipients.size
   claim every receipt in result { @is_receipt_for(recipient, receipt.field, receipt.recipient) }
@@ -151,14 +169,14 @@ pub spec fn History.has_new_group(self, before: History, members: [Text]) -> Boo
     }
 }
 
-// The field was given to this recipient, or to one that a chain of groups links them to.
+// The field was given to this recipient, or to one that a chain of groups and views leads them to.
 pub spec fn History.is_available(self, recipient: Size, field: Size) -> Bool {
   any id, peer in @recipients {
     @sharing.follows([recipient], id) and peer.received.has(field)
   }
 }
 
-// The field was given to the holder, who is this recipient or is linked to them.
+// The field was given to the holder, who is this recipient or one that such a chain leads them to.
 pub spec fn History.is_receipt_for(self, recipient: Size, field: Size, holder: Size) -> Bool {
   holder < @recipients.size
     and @sharing.follows([recipient], holder)

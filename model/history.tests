@@ -30,11 +30,30 @@ test "groups that overlap share everything, even what was released before they f
   expect history.fields_for("di") == [13]
 }
 
+test "a viewer has what those whom they see have, through groups too, and gives them nothing" {
+  var history = history_of(["ann", "bo", "cy", "di"])
+  history.add_group(["di", "ann"])
+  history.add_viewer("ann", "bo")
+  history.add_group(["bo", "cy"])
+  expect history.fields_for("di") == [13, 10, 11, 12]
+  expect history.fields_for("bo") == [11, 12]
+}
+
+test "seeing oneself, or the same recipient again, changes nothing" {
+  var history = history_of(["ann", "bo"])
+  history.add_viewer("ann", "bo")
+  before = copy history
+  history.add_viewer("ann", each("ann", "bo"))
+  expect history == before
+}
+
 test "a recipient has to be declared, and only once" {
   var history = history_of(["ann", "bo"])
   before = copy history
   expect history.id_of("Ann") fails :unknown_recipient("Ann")
   expect history.add_recipient("ann") fails :duplicate_recipient("ann")
   expect history.add_group(["ann", "bo", "cy"]) fails :unknown_recipient("cy")
+  expect history.add_viewer("di", "cy") fails :unknown_recipient("di")
+  expect history.add_viewer("ann", "cy") fails :unknown_recipient("cy")
   expect history == before
 }
