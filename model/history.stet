@@ -145,6 +145,43 @@ fn History.peers_of(self, recipient: Size) -> List<Size> {
   reached.learn([recipient])
 }
 
+// Returns everyone who may have more than this recipient, and has all that they have.
+//
+// Each comes with the recipient through whom they were found. The search is depth first, so that a
+// caller can work out what each one has by adding to what that recipient has.
+pub fn History.viewers_of(self, recipient: Size) -> List<View> {
+  proved require recipient < @recipients.size
+
+  // The members of a group all have the same.
+  if @views.is_empty() { return [] }
+
+  leading_to = @rules_leading_to_each()
+  var found = List<View>(), pending: List<View> = [View { viewer: recipient, seen: recipient }]
+  var is_found = List.filled(@recipients.size, false), followed = Set<Size>()
+  while pending.pop() is some(view) {
+    decreases (is_found.count(each => not each), pending.size)
+
+    if is_found[view.viewer] { continue }
+    is_found[view.viewer] = true
+    if view.viewer != recipient { found.push(view) }
+    for id in leading_to[view.viewer] {
+      if not followed.add(id) { continue }
+      pending.append(@sharing.all[id].inputs.map(viewer => View { viewer, seen: view.viewer }))
+    }
+  }
+
+  found
+}
+
+fn History.rules_leading_to_each(self) -> List<List<Size>> {
+  var leading_to = List.filled(@recipients.size, List<Size>())
+  for id, rule in @sharing.all {
+    for output in rule.outputs { leading_to[output].push(id) }
+  }
+
+  leading_to
+}
+
 pub spec fn History.declares(self, name: Str) -> Bool { @ids.has(name) }
 
 pub spec fn History.declares_all(self, names: [Text]) -> Bool {

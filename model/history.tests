@@ -39,6 +39,24 @@ test "a viewer has what those whom they see have, through groups too, and gives 
   expect history.fields_for("bo") == [11, 12]
 }
 
+// Each is written as "viewer>seen".
+fn History.views_for(self, name: Str) -> List<Text> {
+  views = @viewers_of(@id_of(name))
+  views.map(view => "{@recipients[view.viewer].name}>{@recipients[view.seen].name}")
+}
+
+test "a recipient's viewers are found depth first and once each, through groups and cycles" {
+  var history = history_of(["ann", "bo", "cy", "di", "ed"])
+  history.add_viewer("ed", "ann")
+  history.add_viewer("bo", "ann")
+  history.add_group(["bo", "cy"])
+  history.add_viewer("di", "cy")
+  history.add_viewer("bo", "di")
+  expect history.views_for("ann") == ["bo>ann", "cy>bo", "di>cy", "ed>ann"]
+  expect history.views_for("di") == ["bo>di", "cy>bo"]
+  expect history.views_for("ed") == []
+}
+
 test "seeing oneself, or the same recipient again, changes nothing" {
   var history = history_of(["ann", "bo"])
   history.add_viewer("ann", "bo")
