@@ -134,6 +134,11 @@ pub fn History.holders_for(self, recipient: Size) -> Map<Size, Size> {
   holders
 }
 
+// Returns what was given to these recipients themselves.
+pub fn History.received_by(self, holders: [Size]) -> List<Size> {
+  holders.flat_map(holder => @recipients[holder].received.keys())
+}
+
 fn History.peers_of(self, recipient: Size) -> List<Size> {
   proved require recipient < @recipients.size
   claim every peer in result { peer < @recipients.size }
