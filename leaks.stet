@@ -190,7 +190,7 @@ pub fn Dataset.review(self, recipient: Str, fields: [Text], effort: Size = defau
   candidates = requested.filter(id => not @schema.fields[id].is_secret)
   proposal = propose(@schema.fields, earlier, candidates, effort)
   order = candidates.sorted_by(id => proposal.withheld.has(id))
-  selection = select(@schema.fields, earlier, order)
+  selection = select(@schema.fields, [earlier], order)
   safe = @schema.names_of(selection.kept)
   withheld = selection.refusals.map(refusal => @describe(refusal))
   requested_secrets = @schema.names_of(requested.filter(id => @schema.fields[id].is_secret))

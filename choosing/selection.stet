@@ -5,6 +5,7 @@
 import ../inference/knowledge { Knowledge }
 import ../inference/rules { are_below, are_in, is_in, is_subset }
 import ../model/schema { Field }
+import ./audience { offer_to_all }
 import ./dangers { Dangers }
 
 // A field that's withheld, and a secret that it would expose.
@@ -13,36 +14,49 @@ pub data Refusal { field: Size, secret: Size }
 // Both lists are in the order of the fields' ids.
 pub data Selection { kept: List<Size>, refusals: List<Refusal> }
 
-// Keeps each candidate that reveals no new secret beside what's known and what was kept before it.
-pub fn select(fields: [Field], earlier: Knowledge, candidates: [Size]) -> Selection {
-  proved require earlier.is_settled(),
-    earlier.is_explained(),
-    are_fields(candidates, fields, earlier)
+// Keeps each candidate that reveals no new secret to any member of the audience, beside what they
+// know and what was kept before it.
+pub fn select(fields: [Field], earlier: [Knowledge], candidates: [Size]) -> Selection {
+  proved require every each in earlier {
+    each.is_settled() and each.is_explained() and are_fields(candidates, fields, each)
+  }
+
   proved require every id in candidates { not fields[id].is_secret }
 
   // What's kept leads to no new secret.
-  claim every id, field in fields {
-    if field.is_secret and earlier.leads_to(result.kept, id) { is_in(id, earlier.is_known) }
+  claim every each in earlier {
+    every id, field in fields {
+      if field.is_secret and each.leads_to(result.kept, id) { is_in(id, each.is_known) }
+    }
   }
 
-  claim every refusal in result.refusals { is_justified(refusal, fields, earlier, result.kept) }
+  claim every refusal in result.refusals {
+    any each in earlier { is_justified(refusal, fields, each, result.kept) }
+  }
+
   claim accounts_for(result.kept, result.refusals, candidates)
 
-  var knowledge = copy earlier, kept = List<Size>(), refusals = List<Refusal>()
-  var dangers = Dangers.new()
+  var audience = copy earlier, kept = List<Size>(), refusals = List<Refusal>()
+  var dangers = List.filled(earlier.size, Dangers.new())
   for field in candidates {
-    invariant is_subset(earlier.is_known, knowledge.is_known) and are_in(kept, knowledge.is_known)
-    invariant knowledge.is_implied_by(earlier.is_known, kept)
-    invariant every id, each in fields {
-      if each.is_secret and is_in(id, knowledge.is_known) { is_in(id, earlier.is_known) }
+    invariant audience.size == earlier.size and every member, knowledge in audience {
+      is_subset(earlier[member].is_known, knowledge.is_known)
+        and are_in(kept, knowledge.is_known)
+        and knowledge.is_implied_by(earlier[member].is_known, kept)
+        and dangers[member].are_real(fields, knowledge)
+        and every id, each in fields {
+          if each.is_secret and is_in(id, knowledge.is_known) {
+            is_in(id, earlier[member].is_known)
+          }
+        }
     }
 
-    invariant dangers.are_real(fields, knowledge)
-
     // Keeping more fields can't make an earlier refusal needless, so one pass is enough.
-    invariant every refusal in refusals { is_justified(refusal, fields, earlier, kept) }
+    invariant every refusal in refusals {
+      any each in earlier { is_justified(refusal, fields, each, kept) }
+    }
 
-    if dangers.offer(fields, edit knowledge, field).secret is some(secret) {
+    if offer_to_all(fields, edit audience, edit dangers, field).last()?.secret is some(secret) {
       refusals.push(Refusal { field, secret })
     } else {
       kept.push(field)

@@ -1,0 +1,44 @@
+import ../model/schema { Schema }
+import ./selection { select }
+
+fn letters(text: Str) -> List<Text> { text.char_list().map(letter => "{letter}") }
+
+// The fields are a to f, which are worth 2 to 7, and the secret is x. Each of the ways is some
+// fields that together give it.
+fn schema_with(ways: [Str]) -> Schema {
+  var schema = Schema.new()
+  for at, name in letters("abcdefx") {
+    schema.add_field(Field { name, is_secret: name == "x", value: 2 + at })
+  }
+
+  for way in ways { schema.add_relationship(way, letters(way), ["x"]) }
+  schema
+}
+
+fn knowing(schema: Schema, names: Str) -> Knowledge {
+  from schema
+
+  var knowledge = Knowledge.new(schema.rules)
+  _ = knowledge.learn(schema.ids_of(letters(names)))
+  knowledge
+}
+
+test "a field that one member can't be given is learned by none" {
+  schema = schema_with(["ae", "abf"])
+  var audience: List<Knowledge> = [knowing(schema, "f"), knowing(schema, "e")]
+  var dangers: List<Dangers> = [Dangers.new(), Dangers.new()]
+  refused = offer_to_all(schema.fields, edit audience, edit dangers, 0)
+  expect refused.map(verdict => verdict.secret is none) == [true, false]
+  expect audience.all(knowledge => not knowledge.is_known[0])
+
+  kept = offer_to_all(schema.fields, edit audience, edit dangers, 1)
+  expect kept.map(verdict => verdict.secret is none) == [true, true]
+  expect audience.all(knowledge => knowledge.is_known[1])
+}
+
+test "a selection is safe for each member, though not for all of them together" {
+  schema = schema_with(["ae", "bf", "cef"])
+  audience: List<Knowledge> = [knowing(schema, "e"), knowing(schema, "f")]
+  selection = select(schema.fields, audience, [0, 1, 2, 3])
+  expect schema.names_of(selection.kept) == ["c", "d"]
+}
