@@ -188,7 +188,7 @@ pub fn Dataset.review(self, recipient: Str, fields: [Text], effort: Size = defau
   proof same_meaning(self, reader, earlier, fields, requested)
 
   candidates = requested.filter(id => not @schema.fields[id].is_secret)
-  proposal = propose(@schema.fields, earlier, candidates, effort)
+  proposal = propose(@schema.fields, [earlier], candidates, effort)
   order = candidates.sorted_by(id => proposal.withheld.has(id))
   selection = select(@schema.fields, [earlier], order)
   safe = @schema.names_of(selection.kept)

@@ -22,3 +22,10 @@ pub fn offer_to_all(
 
   verdicts
 }
+
+// Returns a count of the steps that the members have taken to solve sums. It wraps.
+pub fn solving_steps(audience: [Knowledge]) -> u64 {
+  var steps: u64 = 0
+  for knowledge in audience { steps = steps +% knowledge.solving_steps() }
+  steps
+}

@@ -6,6 +6,25 @@ import ../inference/rules { Rule, are_below, fits_below }
 import ../model/schema { Field }
 import ./selection { are_fields }
 
+// Joins the clusters that the members of an audience have, wherever they share a candidate.
+pub fn clusters_for_all(
+  fields: [Field],
+  earlier: [Knowledge],
+  candidates: [Size],
+) -> List<List<Size>> {
+  if earlier is [only] { return clusters(fields, only, candidates) }
+
+  var relevant = Set<Size>(), joined = UnionFind.new()
+  for knowledge in earlier {
+    for cluster in clusters(fields, knowledge, candidates) {
+      relevant.extend(cluster)
+      for id in cluster { _ = joined.union(id, cluster[0]) }
+    }
+  }
+
+  grouped(candidates.filter(id => relevant.has(id)), joined.labels(fields.size))
+}
+
 // A candidate that's already known, or that's on no chain to a secret, is in no cluster.
 pub fn clusters(fields: [Field], earlier: Knowledge, candidates: [Size]) -> List<List<Size>> {
   proved require are_fields(candidates, fields, earlier), candidates.all_distinct(id => id)

@@ -7,31 +7,35 @@
 import ../inference/knowledge { Knowledge }
 import ../inference/rules { are_below }
 import ../model/schema { Field }
-import ./clusters { clusters }
-import ./dangers { Dangers, Route }
+import ./audience { offer_to_all, solving_steps }
+import ./clusters { clusters_for_all }
+import ./dangers { Dangers, Route, Verdict }
 import ./effort { Effort }
 import ./hitting_set
 import ./selection { are_fields }
 
 pub data Proposal { withheld: Set<Size>, is_cheapest: Bool }
 
-pub fn propose(fields: [Field], earlier: Knowledge, candidates: [Size], steps: Size) -> Proposal {
-  proved require are_fields(candidates, fields, earlier), candidates.all_distinct(id => id)
+// `earlier` is what each member of the audience knows without the candidates.
+pub fn propose(fields: [Field], earlier: [Knowledge], candidates: [Size], steps: Size) -> Proposal {
+  proved require every each in earlier { are_fields(candidates, fields, each) }
+  proved require candidates.all_distinct(id => id)
 
   // Each cluster gets an equal share of the steps that are left. Small ones go first, so that the
   // large ones get what they don't use.
-  smallest_first = clusters(fields, earlier, candidates).sorted_by(cluster => cluster.size)
-  var knowledge = copy earlier, effort = Effort { steps_left: steps }
+  smallest_first = clusters_for_all(fields, earlier, candidates).sorted_by(cluster => cluster.size)
+  var audience = copy earlier, effort = Effort { steps_left: steps }
   var proposal = Proposal { withheld: Set(), is_cheapest: true }
   for done, cluster in smallest_first {
     share = effort.steps_left / (smallest_first.size - done)
     effort.reserved = effort.steps_left - share
-    found = search(fields, edit knowledge, cluster, edit effort)
+    found = search(fields, earlier, edit audience, cluster, edit effort)
     proposal.withheld.add_all(found.withheld)
     if not found.is_cheapest { proposal.is_cheapest = false }
 
     // This can't affect another cluster's choice, but saves it from working out the same dead ends.
-    _ = knowledge.learn(cluster.filter(id => not found.withheld.has(id)))
+    kept = cluster.filter(id => not found.withheld.has(id))
+    for edit knowledge in audience { _ = knowledge.learn(kept) }
   }
 
   proposal
@@ -42,22 +46,22 @@ type Search { candidates: Set<Size>, values: List<Int>, conflicts: Set<List<Size
   claim @candidates.size == @values.size
   claim hitting_set.is_well_formed(@conflicts.keys(), @values)
 
-// It leaves the knowledge as it found it.
+// It leaves the audience as it found it.
 fn search(
   fields: [Field],
-  edit knowledge: Knowledge,
+  earlier: [Knowledge],
+  edit audience: List<Knowledge>,
   candidates: [Size],
   edit effort: Effort,
 ) -> Proposal {
-  proved require are_fields(candidates, fields, knowledge)
   proved require not candidates.is_empty(), candidates.all_distinct(id => id)
-  claim identical(knowledge.rules, old knowledge.rules)
 
   // The most valuable come first, so that a trial withholds cheap fields where it has a choice.
   by_value = candidates.sorted_by(id => -fields[id].value)
   values = by_value.map(id => fields[id].value)
   var state = Search { candidates: Set.of(by_value), values, conflicts: Set() }
-  var best = state.trial(fields, edit knowledge, List.filled(values.size, false), edit effort)
+  var best =
+    state.trial(fields, earlier, edit audience, List.filled(values.size, false), edit effort)
   var is_cheapest = false
   while not effort.is_spent() {
     decreases effort.steps_left
@@ -66,7 +70,7 @@ fn search(
     match hitting_set.cheaper_than(limit, state.conflicts.keys(), values, edit effort) {
       // Either this trial beats the best, or it runs into a conflict that the guess missed.
       :found(guess) => {
-        withheld = state.trial(fields, edit knowledge, guess, edit effort)
+        withheld = state.trial(fields, earlier, edit audience, guess, edit effort)
         if hitting_set.cost_of(withheld, values) < limit { best = withheld }
       }
       // Any safe answer has to hit these conflicts, so none is cheaper.
@@ -90,46 +94,70 @@ fn search(
 fn Search.trial(
   edit self,
   fields: [Field],
-  edit knowledge: Knowledge,
+  earlier: [Knowledge],
+  edit audience: List<Knowledge>,
   guess: [Bool],
   edit effort: Effort,
 ) -> List<Bool> {
-  proved require are_fields(@candidates.keys(), fields, knowledge), guess.size == @values.size
+  proved require guess.size == @values.size
   claim result.size == guess.size
   claim effort.steps_left <= old effort.steps_left
-  claim identical(knowledge.rules, old knowledge.rules) and identical(@candidates, old @candidates)
+  claim identical(@candidates, old @candidates)
 
   // There may be more conflicts than we can afford, so half the effort is saved for using them.
   halfway = (effort.steps_left + effort.reserved) / 2
-  var is_withheld = List.filled(guess.size, false), kept = List<Size>()
-  var dangers = Dangers.new(), accomplices = Accomplices()
+  var is_withheld = List.filled(guess.size, false)
+  var kept = List.filled(audience.size, List<Size>())
+  var dangers = List.filled(audience.size, Dangers.new())
+  var accomplices = List.filled(audience.size, Accomplices())
   for is_guessed in [false, true] {
     for item, id in @candidates.keys() {
-      invariant are_fields(kept, fields, knowledge)
-      invariant @are_items(accomplices)
-
       if guess[item] != is_guessed { continue }
-      steps_before = knowledge.solving_steps()
-      verdict = dangers.offer(fields, edit knowledge, id)
-      effort.spend(1 + verdict.learned.sum(fact => i128(1 + knowledge.rules.users[fact].size)))
-      effort.spend(knowledge.solving_steps() -% steps_before)
-      if verdict.secret is none {
-        kept.extend(verdict.learned)
+      verdicts = offer_and_pay(fields, edit audience, edit dangers, id, edit effort)
+      last = verdicts.size - 1
+      if verdicts[last].secret is none {
+        for member, verdict in verdicts { kept[member].extend(verdict.learned) }
         continue
       }
 
       is_withheld[item] = true
-      for route in verdict.routes {
+      for route in verdicts[last].routes {
         if effort.steps_left <= halfway { break }
-        @note_conflict(fields, knowledge, route, edit accomplices, edit effort)
+        @note_conflict(
+          fields,
+          earlier[last],
+          audience[last],
+          route,
+          edit accomplices[last],
+          edit effort,
+        )
       }
     }
   }
 
-  steps_before = knowledge.solving_steps()
-  knowledge.forget(kept)
-  effort.spend(knowledge.solving_steps() -% steps_before)
+  steps_before = solving_steps(audience)
+  for member, learned in kept { audience[member].forget(learned) }
+  effort.spend(solving_steps(audience) -% steps_before)
   is_withheld
+}
+
+fn offer_and_pay(
+  fields: [Field],
+  edit audience: List<Knowledge>,
+  edit dangers: List<Dangers>,
+  field: Size,
+  edit effort: Effort,
+) -> List<Verdict> {
+  steps_before = solving_steps(audience)
+  verdicts = offer_to_all(fields, edit audience, edit dangers, field)
+  effort.spend(audience.size)
+  effort.spend(solving_steps(audience) -% steps_before)
+  for member, verdict in verdicts {
+    users = audience[member].rules.users
+    effort.spend(verdict.learned.sum(fact => i128(1 + users[fact].size)))
+  }
+
+  verdicts
 }
 
 // For each danger, the kept items that it needs in order to expose a secret.
@@ -139,6 +167,7 @@ type Accomplices = Map<Size, Set<Size>>
 fn Search.note_conflict(
   edit self,
   fields: [Field],
+  earlier: Knowledge,
   knowledge: Knowledge,
   route: Route,
   edit accomplices: Accomplices,
@@ -156,6 +185,8 @@ fn Search.note_conflict(
   for fact in support {
     invariant every item in items { item < @candidates.size }
 
+    // One member may have had a candidate all along, and then withholding it wouldn't help.
+    if earlier.is_known[fact] { continue }
     if knowledge.reason_for(fact) is :given and @candidates.position(fact) is some(item) {
       items.add(item)
     }
