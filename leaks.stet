@@ -16,6 +16,7 @@ import ./choosing/selection { Refusal, Selection, accounts_for, is_justified, se
 import ./inference/knowledge { Knowledge }
 import ./inference/rules { are_below, are_in, is_in, is_subset }
 import ./model/derivation { Derivations, is_true, rests_on }
+import ./model/exposure { exposure_of }
 import ./model/formula
 import ./model/history { History, linked_have_the_same }
 import ./model/problem
@@ -116,6 +117,13 @@ pub fn Dataset.add_group(edit self, members: [Text]) fails Problem {
   claim if succeeds { @have_the_same_fields(members) }
 
   @history.add_group(members)
+}
+
+// Declares that the viewer has all that the one they see has, including what that one got before
+// now and what they get from others. The one who's seen gets nothing by it, but from now on what
+// they're sent has to be safe for the viewer too.
+pub fn Dataset.add_viewer(edit self, viewer: Str, sees: Str) fails Problem {
+  @history.add_viewer(viewer, sees)
 }
 
 // Records a release that has already happened, whatever it exposed. For a new one, use `approve`.
@@ -252,8 +260,8 @@ fn Dataset.describe(self, refusal: Refusal) -> Withheld {
 }
 
 // Records a release if it's safe. It fails with `:would_expose` if the fields include a secret, or
-// would give away one that's still protected. Call it just before you send them, since a review
-// doesn't cover what has been released or declared after it.
+// would give a new one to the recipient or to anyone who sees them. Call it just before you send
+// them, since a review doesn't cover what has been released or declared after it.
 pub fn Dataset.approve(edit self, recipient: Str, fields: [Text]) fails Problem {
   spec reader = (old self).history.id_of(recipient)
 
@@ -292,8 +300,13 @@ fn Dataset.secrets_revealed(self, recipient: Size, requested: [Size]) -> List<Si
   }
 
   asked_for = Set.of(requested)
+  to_viewers = exposure_of(@schema, @history, recipient, earlier, requested).learners
   revealed = @schema.secrets().filter(id => {
-    if earlier.is_known[id] { asked_for.has(id) } else { if_sent.is_known[id] }
+    if earlier.is_known[id] {
+      asked_for.has(id)
+    } else {
+      if_sent.is_known[id] or to_viewers.has(id)
+    }
   })
 
   prove every id, field in @schema.fields {

@@ -8,7 +8,8 @@ import ./schema { Schema }
 
 pub type Source =
   | requested
-  // It was released earlier, to this recipient or to one who shares with them.
+  // It was released earlier, to this recipient or to one whose fields they have by a group or a
+  // view.
   | released_to(Text)
   // The name of a relationship, and the fields that it was applied to.
   | derived(Text, List<Text>)

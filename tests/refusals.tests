@@ -16,6 +16,7 @@ type Call =
   | add_sum(Name, Name, Parts)
   | add_recipient(Name)
   | add_group(Names)
+  | add_viewer(Name, Name)
   | record(Name, Names)
   | review(Name, Names)
   | released_to(Name)
@@ -34,6 +35,7 @@ fn make(call: Call, edit dataset: Dataset) {
     }
     :add_recipient(recipient) => dataset.add_recipient(recipient.name)
     :add_group(members) => dataset.add_group(texts(members))
+    :add_viewer(viewer, seen) => dataset.add_viewer(viewer.name, seen.name)
     :record(recipient, fields) => dataset.record(recipient.name, texts(fields))
     :review(recipient, fields) => _ = dataset.review(recipient.name, texts(fields))
     :released_to(recipient) => _ = dataset.released_to(recipient.name)
@@ -80,6 +82,7 @@ fn Declared.problem_with(self, call: Call) -> Problem? {
       if @recipients.has(recipient) { :duplicate_recipient(recipient.name) } else { none }
     }
     :add_group(members) => @unknown_recipient(members)
+    :add_viewer(viewer, seen) => @unknown_recipient([viewer, seen])
     :record(recipient, fields) | :review(recipient, fields) => {
       @unknown_recipient([recipient]) else @unknown_field(fields)
     }
