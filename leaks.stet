@@ -5,7 +5,7 @@
 
 pub module
 
-part review, meaning, proofs/leaks
+part review, viewers, meaning, proofs/leaks
 
 // These cover every module that this one imports, and the libraries that they call.
 must not panic
@@ -192,26 +192,9 @@ pub fn Dataset.review(self, recipient: Str, fields: [Text], effort: Size = defau
   requested = @schema.ids_of(fields)
   earlier = @knowledge_of(reader)
   if_sent = earlier.extended(requested)
+  exposure = exposure_of(@schema, @history, reader, earlier, requested)
   proof same_meaning(self, reader, earlier, [], [])
   proof same_meaning(self, reader, earlier, fields, requested)
-
-  candidates = requested.filter(id => not @schema.fields[id].is_secret)
-  proposal = propose(@schema.fields, [earlier], candidates, effort)
-  order = candidates.sorted_by(id => proposal.withheld.has(id))
-  selection = select(@schema.fields, [earlier], order)
-  safe = @schema.names_of(selection.kept)
-  withheld = selection.refusals.map(refusal => @describe(refusal))
-  requested_secrets = @schema.names_of(requested.filter(id => @schema.fields[id].is_secret))
-  proof same_meaning(self, reader, earlier, safe, selection.kept)
-  prove every i, refusal in selection.refusals { @is_necessary(reader, safe, withheld[i]) } by {
-    justified_is_necessary(self, reader, earlier, safe, selection.kept, refusal, withheld[i])
-  }
-
-  prove every id, field in @schema.fields {
-    order.has(id) == (fields.has(field.name) and not field.is_secret)
-  }
-
-  proof names_cover(self, order, selection, safe, withheld)
 
   prove every id in 0..@schema.fields.size {
     rests_on(id, if_sent, @schema, @history, reader, fields)
@@ -236,6 +219,23 @@ pub fn Dataset.review(self, recipient: Str, fields: [Text], effort: Size = defau
     derivations.covers(name) == (already_exposed.has(name) or exposed.has(name))
   }
 
+  candidates = requested.filter(id => not @schema.fields[id].is_secret)
+  spec known = earlier
+  Choice { selection, is_cheapest } = @choose(reader, earlier, candidates, exposure.viewers, effort)
+  safe = @schema.names_of(selection.kept)
+  withheld = selection.refusals.map(refusal => @describe(refusal))
+  requested_secrets = @schema.names_of(requested.filter(id => @schema.fields[id].is_secret))
+  proof same_meaning(self, reader, known, safe, selection.kept)
+  prove every i, refusal in selection.refusals { @is_necessary(reader, safe, withheld[i]) } by {
+    justified_is_necessary(self, reader, known, safe, selection.kept, refusal, withheld[i])
+  }
+
+  prove every id, field in @schema.fields {
+    candidates.has(id) == (fields.has(field.name) and not field.is_secret)
+  }
+
+  proof names_cover(self, candidates, selection, safe, withheld)
+
   Review {
     already_exposed,
     protected: @schema.names_of(protected),
@@ -243,7 +243,7 @@ pub fn Dataset.review(self, recipient: Str, fields: [Text], effort: Size = defau
     safe,
     requested_secrets,
     withheld,
-    is_cheapest: proposal.is_cheapest,
+    is_cheapest,
     derivations,
   }
 }

@@ -5,7 +5,8 @@ part of leaks
 pub data Withheld {
   field: Text,
   value: Int,
-  // A protected secret that would be exposed if just this field were added to the safe ones.
+  // A protected secret that would be exposed if just this field were added to the safe ones,
+  // whether to the recipient or to someone who sees them.
   would_expose: Text,
 }
 

@@ -1,4 +1,4 @@
-import leaks { Dataset, Review }
+import leaks { Dataset, Review, Withheld }
 import ./samples { dataset_of, parts }
 
 fn office() -> Dataset {
@@ -146,4 +146,28 @@ test "a viewer who knows the secret blocks nothing, and doesn't excuse one who d
   expect dataset.approve("bo", ["percent"]) fails :would_expose(["salary"])
   dataset.record("cy", ["salary"])
   dataset.approve("bo", ["percent"])
+}
+
+test "a review withholds what a viewer would need, and the rest can be approved" {
+  var dataset = office()
+  dataset.add_viewer("ann", sees: "bo")
+  dataset.approve("ann", ["percent"])
+  review = dataset.review("bo", ["bonus", "percent"])
+  expect review.safe == ["percent"] and review.is_cheapest
+  expect review.withheld == [Withheld { field: "bonus", value: 8, would_expose: "salary" }]
+  dataset.approve("bo", review.safe)
+}
+
+test "a choice that's cheapest for one viewer gives way to one that's cheapest for all" {
+  var dataset = dataset_of(["x"], [("a", 2), ("b", 2), ("c", 2), ("shared", 5)])
+  for name in ["a", "b", "c"] {
+    dataset.add_recipient(name)
+    dataset.add_viewer(name, sees: "bo")
+    dataset.add_field("key {name}", 1)
+    dataset.add_relationship("lock", from: [name, "key {name}", "shared"], to: ["x"])
+    dataset.approve(name, ["key {name}"])
+  }
+
+  review = dataset.review("bo", ["a", "b", "c", "shared"])
+  expect withheld_by(review) == ["shared"] and review.is_cheapest
 }
