@@ -151,8 +151,8 @@ pub fn Dataset.released_to(self, recipient: Str) -> List<Text> fails Problem {
   @schema.names_of(@history.recipients[@history.id_of(recipient)].received.keys())
 }
 
-// Says what sending these fields to a recipient would expose, and which of them can be sent. It
-// records nothing.
+// Says what sending these fields to a recipient would expose, to them or to anyone who sees them,
+// and which of the fields can be sent. It records nothing.
 //
 // `effort` is roughly how many steps to spend looking for a cheaper set to withhold. With any
 // effort, even 0, the answer is safe and each withheld field is necessary.
@@ -207,8 +207,11 @@ pub fn Dataset.review(self, recipient: Str, fields: [Text], effort: Size = defau
   secrets = @schema.secrets()
   protected = secrets.filter(id => not earlier.is_known[id])
   already_exposed = @schema.names_of(secrets.filter(id => earlier.is_known[id]))
-  exposed = @schema.names_of(protected.filter(id => if_sent.is_known[id]))
-  derivations = Derivations.new(@schema, @history, reader, if_sent)
+  exposed =
+    @schema.names_of(protected.filter(id => if_sent.is_known[id] or exposure.learners.has(id)))
+  known_secrets = secrets.filter(id => if_sent.is_known[id])
+  derivations = Derivations.new(@schema, @history, reader, if_sent, known_secrets)
+  explanations = @explain(exposure.learners, requested)
 
   // Without these steps, the proof about derivations takes a long search.
   prove every field in @schema.fields {
@@ -245,6 +248,7 @@ pub fn Dataset.review(self, recipient: Str, fields: [Text], effort: Size = defau
     withheld,
     is_cheapest,
     derivations,
+    explanations,
   }
 }
 

@@ -17,7 +17,8 @@ pub type Review {
   pub readonly already_exposed: List<Text>,
   // All the other secrets. They stay hidden if only `safe` is sent.
   pub readonly protected: List<Text>,
-  // The protected secrets that the request would expose if it were sent whole.
+  // The protected secrets that the request would expose if it were sent whole, to the recipient or
+  // to someone who sees them.
   pub readonly exposed: List<Text>,
   // Each requested field is in just one of these three.
   pub readonly safe: List<Text>,
@@ -27,6 +28,7 @@ pub type Review {
   // may be one.
   pub readonly is_cheapest: Bool,
   derivations: Derivations,
+  explanations: Explanations,
 }
 
 Review is Equal
@@ -36,4 +38,11 @@ pub fn Review.cost(self) -> i128 { @withheld.sum(withheld => i128(withheld.value
 
 // Shows how a secret in `exposed` or `already_exposed` can be worked out. One that's already
 // exposed is derived from earlier releases alone. Returns none for any other name.
-pub fn Review.derivation(self, secret: Str) -> Derivation? { @derivations.of_secret(secret) }
+pub fn Review.derivation(self, secret: Str) -> Derivation? {
+  explanation = @explanations.get(secret) else return @derivations.of_secret(secret)
+  explanation.derivations.of_secret(secret)
+}
+
+// If the recipient couldn't work out an exposed secret, returns someone who sees them and could.
+// The secret's derivation is that viewer's. Returns none for any other name.
+pub fn Review.viewer_who_learns(self, secret: Str) -> Text? { @explanations.get(secret)?.viewer }

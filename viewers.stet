@@ -36,3 +36,24 @@ fn Dataset.choose(
     }
   }
 }
+
+// How a viewer would work out some secrets that the recipient wouldn't.
+type Explanation { viewer: Text, derivations: Derivations }
+
+Explanation is Equal
+
+// The secrets that one viewer would learn share an explanation.
+type Explanations = Map<Text, Frozen<Explanation>>
+
+// `learners` has a viewer for each secret.
+fn Dataset.explain(self, learners: Map<Size, Size>, requested: [Size]) -> Explanations {
+  var explanations = Explanations()
+  for viewer, secrets in learners.keys().group_by(secret => learners[secret]) {
+    earlier = @knowledge_of(viewer)
+    derivations = Derivations.new(@schema, @history, viewer, earlier.extended(requested), secrets)
+    explanation = Frozen.of(Explanation { viewer: @history.recipients[viewer].name, derivations })
+    for name in @schema.names_of(secrets) { explanations[name] = explanation }
+  }
+
+  explanations
+}

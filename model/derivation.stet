@@ -2,6 +2,7 @@
 part proofs/derivation
 
 import ../inference/knowledge { Knowledge }
+import ../inference/rules { are_in }
 import ./formula { Formula, adds_up, formula_of, formula_text, names_in }
 import ./history { History }
 import ./schema { Schema }
@@ -48,19 +49,18 @@ type Sources = Map<Text, Frozen<Source>>
 
 Derivations is Equal
 
-// Covers each secret that's known. A fact that was given and has no receipt was requested.
+// Covers these secrets, which are known. A fact that was given and has no receipt was requested.
 pub fn Derivations.new(
   schema: Schema,
   history: History,
   recipient: Size,
   knowledge: Knowledge,
+  secrets: [Size],
 ) -> Derivations {
   proved require recipient < history.recipients.size, identical(knowledge.rules, schema.rules)
-  proved require knowledge.is_explained()
+  proved require knowledge.is_explained(), are_in(secrets, knowledge.is_known)
   claim every name: Text {
-    result.covers(name) == any id, field in schema.fields {
-      field.name == name and field.is_secret and knowledge.is_known[id]
-    }
+    result.covers(name) == any id, field in schema.fields { field.name == name and secrets.has(id) }
   }
 
   // A secret's steps are true of any request that accounts for what was given before it was known.
@@ -78,7 +78,6 @@ pub fn Derivations.new(
   }
 
   holders = history.holders_for(recipient)
-  secrets = schema.secrets().filter(id => knowledge.is_known[id])
   var sources = Sources()
   support = knowledge.support(secrets)
   for at, id in support {

@@ -171,3 +171,23 @@ test "a choice that's cheapest for one viewer gives way to one that's cheapest f
   review = dataset.review("bo", ["a", "b", "c", "shared"])
   expect withheld_by(review) == ["shared"] and review.is_cheapest
 }
+
+test "a secret that only a viewer would learn is exposed, by that viewer's derivation" {
+  var dataset = office()
+  dataset.add_viewer("ann", sees: "bo")
+  dataset.add_viewer("ann", sees: "cy")
+  dataset.approve("cy", ["bonus"])
+  check_percent_is_withheld(dataset, "bo", holder: "cy")
+  review = dataset.review("bo", ["percent"])
+  expect review.protected == ["salary"] and review.viewer_who_learns("salary") == "ann"
+  expect review.viewer_who_learns("percent") is none
+}
+
+test "a derivation is the recipient's own if they would learn the secret too" {
+  var dataset = office()
+  dataset.add_viewer("ann", sees: "bo")
+  dataset.approve("ann", ["bonus"])
+  review = dataset.review("bo", ["bonus", "percent"])
+  expect steps_to("salary", review)[0] == "bonus is in this request"
+  expect review.viewer_who_learns("salary") is none
+}
