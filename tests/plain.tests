@@ -18,6 +18,8 @@ pub data Plain {
   relationships: List<Relationship> = [],
   sums: Map<Text, Sum> = Map(),
   groups: List<List<Text>> = [],
+  // Pairs of a viewer and the one they see.
+  views: List<(Text, Text)> = [],
   // Pairs of a recipient and a field.
   releases: List<(Text, Text)> = [],
 }
@@ -42,10 +44,15 @@ pub fn Plain.released_to(self, recipient: Str) -> List<Text> {
   fields
 }
 
+// Returns everyone whose fields the recipient has.
 pub fn Plain.peers(self, recipient: Str) -> Set<Text> {
   var peers = Set<Text>()
   peers.add(recipient)
-  for _ in @groups {
+  for _ in 0..@groups.size + @views.size {
+    for (viewer, seen) in @views {
+      if peers.has(viewer) { peers.add(seen) }
+    }
+
     for group in @groups {
       if group.any(member => peers.has(member)) { peers.extend(group) }
     }
@@ -71,6 +78,24 @@ pub fn Plain.exposed(self, recipient: Str, sent: [Text]) -> List<Text> {
     known.extend(@fixed_by_sums(known))
     if known.size == size_before { return @secrets.filter(secret => known.has(secret)) }
   }
+}
+
+// Returns the recipient, and everyone else who has the fields that they're sent.
+pub fn Plain.audience(self, recipient: Str) -> List<Text> {
+  var others = Set.of(@groups.flat_map(group => group) + @views.map(view => view.0))
+  others.add(recipient)
+  others.keys().filter(other => @peers(other).has(recipient))
+}
+
+// Returns the secrets that sending these fields would give to someone who didn't have them.
+pub fn Plain.leaked(self, recipient: Str, sent: [Text]) -> List<Text> {
+  var leaked = Set<Text>()
+  for member in @audience(recipient) {
+    before = @exposed(member, [])
+    leaked.extend(@exposed(member, sent).filter(secret => not before.has(secret)))
+  }
+
+  @secrets.filter(secret => leaked.has(secret))
 }
 
 // An unknown field has just one possible value when no change to the other unknown ones could make
@@ -109,7 +134,7 @@ pub fn Plain.gives(self, name: Str, from: [Text], field: Str) -> Bool {
 
 // Returns the least value that a safe release can withhold, by trying every subset.
 pub fn Plain.least_cost(self, recipient: Str, request: [Text]) -> Int {
-  before = @exposed(recipient, [])
+  before = @audience(recipient).map(member => (member, @exposed(member, [])))
   optional = @values.keys().filter(field => request.has(field))
   var least = optional.sum(field => @values[field])
   for mask in 0..1 << optional.size {
@@ -118,7 +143,9 @@ pub fn Plain.least_cost(self, recipient: Str, request: [Text]) -> Int {
       if ((mask >> bit) & 1) == 1 { sent.push(field) } else { cost += @values[field] }
     }
 
-    if cost < least and @exposed(recipient, sent) == before { least = cost }
+    if cost < least and before.all(((member, known)) => @exposed(member, sent) == known) {
+      least = cost
+    }
   }
 
   least

@@ -86,6 +86,22 @@ fn Pair.add_sum(edit self) {
   @plain.sums[name] = Sum { total: fields[0], parts }
 }
 
+fn Pair.add_viewer(edit self, viewer: Str, seen: Str) {
+  @dataset.add_viewer(viewer, seen)
+  @plain.views.push((viewer, seen))
+}
+
+// Each recipient has a few fields, and some of them see others.
+fn Pair.with_viewers(seed: Int, has_sums: Bool) -> Pair {
+  var pair = if has_sums { Pair.with_sums(seed) } else { Pair.new(seed) }
+  for _ in 0..2 + pair.rng.below(5) {
+    pair.add_viewer(pair.some_recipient(), pair.some_recipient())
+  }
+
+  for name in recipients { pair.record(name, pair.some_fields(0, 1)) }
+  pair
+}
+
 fn Pair.change_something(edit self) {
   recipient = @some_recipient()
   match @rng.below(5) {
@@ -96,19 +112,19 @@ fn Pair.change_something(edit self) {
       @dataset.add_group(group)
       @plain.groups.push(group)
     }
-    3 => {
-      fields = @some_fields(0, 2)
-      @dataset.record(recipient, fields)
-      @note_release(recipient, fields)
-    }
+    3 => @record(recipient, @some_fields(0, 2))
     else => @approve(recipient, @some_fields(1, 3))
   }
 }
 
+fn Pair.record(edit self, recipient: Str, fields: [Text]) {
+  @dataset.record(recipient, fields)
+  @note_release(recipient, fields)
+}
+
 fn Pair.approve(edit self, recipient: Str, fields: [Text]) {
-  before = @plain.exposed(recipient, [])
-  after = @plain.exposed(recipient, fields)
-  revealed = after.filter(secret => fields.has(secret) or not before.has(secret))
+  leaked = @plain.leaked(recipient, fields)
+  revealed = @plain.secrets.filter(secret => fields.has(secret) or leaked.has(secret))
   if revealed.is_empty() {
     known_to_each = recipients.map(name => @plain.exposed(name, []))
     @dataset.approve(recipient, fields)
@@ -133,13 +149,20 @@ fn Pair.check(self, recipient: Str, request: [Text], review: Review) {
   before = @plain.exposed(recipient, [])
   expect review.already_exposed == before
   expect review.protected == @plain.secrets.filter(secret => not before.has(secret))
-  expect review.exposed == @plain.exposed(recipient, request).filter(name => not before.has(name))
-  expect @plain.exposed(recipient, review.safe) == before
+  expect review.exposed == @plain.leaked(recipient, request)
+  expect @plain.leaked(recipient, review.safe).is_empty()
 
+  own = @plain.exposed(recipient, request)
   for name in @names {
+    viewer = review.viewer_who_learns(name)
+    expect (viewer is not none) == (review.exposed.has(name) and not own.has(name))
+    if viewer is some(learner) {
+      expect @plain.peers(learner).has(recipient) and not @plain.exposed(learner, []).has(name)
+    }
+
     if before.has(name) or review.exposed.has(name) {
       derivation = review.derivation(name) else panic("{name} has no derivation")
-      @replay(recipient, if before.has(name) { [] } else { request }, name, derivation)
+      @replay(viewer else recipient, if before.has(name) { [] } else { request }, name, derivation)
     } else {
       expect review.derivation(name) is none
     }
@@ -148,7 +171,7 @@ fn Pair.check(self, recipient: Str, request: [Text], review: Review) {
   for withheld in review.withheld {
     expect withheld.value == @plain.values[withheld.field]
     expect review.protected.has(withheld.would_expose)
-    expect @plain.exposed(recipient, review.safe + [withheld.field]).has(withheld.would_expose)
+    expect @plain.leaked(recipient, review.safe + [withheld.field]).has(withheld.would_expose)
   }
 
   requested = @names.filter(name => request.has(name))
@@ -246,6 +269,16 @@ test "so does every one with sums, including those declared after a release" {
   }
 }
 
+test "so does every one with viewers, including those declared after a release" {
+  var pair = Pair.with_viewers(each(0..150), has_sums: each(false, true))
+  for _ in 0..4 {
+    pair.check_round()
+    if pair.rng.chance(0.4) {
+      pair.add_viewer(pair.some_recipient(), pair.some_recipient())
+    }
+  }
+}
+
 // Starts a new run, which declares everything in the opposite order and then loads the history.
 fn Pair.next_run(self) -> Dataset {
   var dataset = Dataset.new()
@@ -264,13 +297,19 @@ fn Pair.next_run(self) -> Dataset {
   for name, sum in @plain.sums { dataset.add_sum(name, sum.total, weighted(sum.parts)) }
   for name in reverse recipients { dataset.add_recipient(name) }
   for group in reverse @plain.groups { dataset.add_group(group) }
+  for (viewer, seen) in reverse @plain.views { dataset.add_viewer(viewer, seen) }
   for name in recipients { dataset.record(name, @dataset.released_to(name)) }
   dataset
 }
 
 test "a history that's carried over protects just what it did before" {
   seed = each(0..100)
-  var pair = if each(false, true) { Pair.with_sums(seed) } else { Pair.new(seed) }
+  var pair = match each(0..3) {
+    0 => Pair.new(seed)
+    1 => Pair.with_sums(seed)
+    else => Pair.with_viewers(seed, has_sums: false)
+  }
+
   for _ in 0..12 { pair.change_something() }
   next_run = pair.next_run()
   for recipient in recipients {
@@ -310,4 +349,28 @@ test "the cheapest choice is found among sums that share fields which nobody kno
   review = pair.dataset.review("ann", request)
   pair.check("ann", request, review)
   expect review.is_cheapest and review.cost() == pair.plain.least_cost("ann", request)
+}
+
+// Everyone sees ann, directly or not, and has other fields, so each has conflicts of their own.
+test "the cheapest choice is found among the conflicts of several viewers" {
+  var pair = Pair.empty(each(0..150))
+  for _ in 0..2 { pair.add_secret() }
+  for _ in 0..11 { pair.add_valued_field() }
+  fields = pair.names[2..].map(name => name)
+  for _ in 0..9 {
+    to = if pair.rng.chance(0.7) { pair.names[..2] } else { fields[..] }
+    pair.relate(pair.rng.sample(fields, Size(3 + pair.rng.below(2))), pair.rng.sample(to, 1))
+  }
+
+  if pair.rng.chance(0.3) { pair.add_sum() }
+  for at in 1..recipients.size {
+    pair.add_viewer(recipients[at], recipients[pair.rng.below(at)])
+    pair.record(recipients[at], pair.some_fields(1, 2))
+  }
+
+  request = pair.rng.sample(fields, 7)
+  review = pair.dataset.review("ann", request)
+  pair.check("ann", request, review)
+  expect review.is_cheapest and review.cost() == pair.plain.least_cost("ann", request)
+  pair.approve("ann", review.safe)
 }
