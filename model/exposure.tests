@@ -41,6 +41,10 @@ test "someone who's only seen learns nothing, and two viewers don't pool their f
   expect exposure_for(["PR", "QR"], ["Pc", "Qd"]) == ""
 }
 
+test "what two viewers both see counts for each of them" {
+  expect exposure_for(["PR", "QR", "PS", "QS"], ["Sb"]) == "QP x:Q"
+}
+
 test "a secret that one viewer already knows is still kept from the others" {
   expect exposure_for(["PR"], ["Pbx"]) == ""
   expect exposure_for(["PR", "QP"], ["Pb", "Qx"]) == "P x:P"
