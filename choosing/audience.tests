@@ -26,15 +26,12 @@ fn knowing(schema: Schema, names: Str) -> Knowledge {
 
 test "a field that one member can't be given is learned by none" {
   schema = schema_with(["ae", "abf"])
-  var audience: List<Knowledge> = [knowing(schema, "f"), knowing(schema, "e")]
-  var dangers: List<Dangers> = [Dangers.new(), Dangers.new()]
-  refused = offer_to_all(schema.fields, edit audience, edit dangers, 0)
-  expect refused.map(verdict => verdict.secret is none) == [true, false]
-  expect audience.all(knowledge => not knowledge.is_known[0])
+  var audience = audience_of([knowing(schema, "f"), knowing(schema, "e")])
+  expect offer_to_all(schema.fields, edit audience, 0) == 1
+  expect audience.all(member => not member.knowledge.is_known[0])
 
-  kept = offer_to_all(schema.fields, edit audience, edit dangers, 1)
-  expect kept.map(verdict => verdict.secret is none) == [true, true]
-  expect audience.all(knowledge => knowledge.is_known[1])
+  expect offer_to_all(schema.fields, edit audience, 1) is none
+  expect audience.all(member => member.knowledge.is_known[1])
 }
 
 test "a selection is safe for each member, though not for all of them together" {

@@ -7,9 +7,9 @@
 import ../inference/knowledge { Knowledge }
 import ../inference/rules { are_below }
 import ../model/schema { Field }
-import ./audience { offer_to_all, solving_steps }
+import ./audience { Member, audience_of, offer_to_all, solving_steps }
 import ./clusters { clusters_for_all }
-import ./dangers { Dangers, Route, Verdict }
+import ./dangers { Dangers, Route }
 import ./effort { Effort }
 import ./hitting_set
 import ./selection { are_fields }
@@ -24,7 +24,7 @@ pub fn propose(fields: [Field], earlier: [Knowledge], candidates: [Size], steps:
   // Each cluster gets an equal share of the steps that are left. Small ones go first, so that the
   // large ones get what they don't use.
   smallest_first = clusters_for_all(fields, earlier, candidates).sorted_by(cluster => cluster.size)
-  var audience = copy earlier, effort = Effort { steps_left: steps }
+  var audience = audience_of(earlier), effort = Effort { steps_left: steps }
   var proposal = Proposal { withheld: Set(), is_cheapest: true }
   for done, cluster in smallest_first {
     share = effort.steps_left / (smallest_first.size - done)
@@ -35,7 +35,7 @@ pub fn propose(fields: [Field], earlier: [Knowledge], candidates: [Size], steps:
 
     // This can't affect another cluster's choice, but saves it from working out the same dead ends.
     kept = cluster.filter(id => not found.withheld.has(id))
-    for edit knowledge in audience { _ = knowledge.learn(kept) }
+    for edit member in audience { _ = member.knowledge.learn(kept) }
   }
 
   proposal
@@ -50,7 +50,7 @@ type Search { candidates: Set<Size>, values: List<Int>, conflicts: Set<List<Size
 fn search(
   fields: [Field],
   earlier: [Knowledge],
-  edit audience: List<Knowledge>,
+  edit audience: List<Member>,
   candidates: [Size],
   edit effort: Effort,
 ) -> Proposal {
@@ -95,7 +95,7 @@ fn Search.trial(
   edit self,
   fields: [Field],
   earlier: [Knowledge],
-  edit audience: List<Knowledge>,
+  edit audience: List<Member>,
   guess: [Bool],
   edit effort: Effort,
 ) -> List<Bool> {
@@ -108,56 +108,51 @@ fn Search.trial(
   halfway = (effort.steps_left + effort.reserved) / 2
   var is_withheld = List.filled(guess.size, false)
   var kept = List.filled(audience.size, List<Size>())
-  var dangers = List.filled(audience.size, Dangers.new())
   var accomplices = List.filled(audience.size, Accomplices())
   for is_guessed in [false, true] {
     for item, id in @candidates.keys() {
       if guess[item] != is_guessed { continue }
-      verdicts = offer_and_pay(fields, edit audience, edit dangers, id, edit effort)
-      last = verdicts.size - 1
-      if verdicts[last].secret is none {
-        for member, verdict in verdicts { kept[member].extend(verdict.learned) }
+      at = offer_and_pay(fields, edit audience, id, edit effort) else {
+        for other, member in audience { kept[other].extend(member.verdict.learned) }
         continue
       }
 
       is_withheld[item] = true
-      for route in verdicts[last].routes {
+      knowledge = audience[at].knowledge
+      for route in audience[at].verdict.routes {
         if effort.steps_left <= halfway { break }
-        @note_conflict(
-          fields,
-          earlier[last],
-          audience[last],
-          route,
-          edit accomplices[last],
-          edit effort,
-        )
+        @note_conflict(fields, earlier[at], knowledge, route, edit accomplices[at], edit effort)
       }
     }
   }
 
   steps_before = solving_steps(audience)
-  for member, learned in kept { audience[member].forget(learned) }
+  for at, learned in kept {
+    audience[at].knowledge.forget(learned)
+    audience[at].dangers = Dangers.new()
+  }
+
   effort.spend(solving_steps(audience) -% steps_before)
   is_withheld
 }
 
 fn offer_and_pay(
   fields: [Field],
-  edit audience: List<Knowledge>,
-  edit dangers: List<Dangers>,
+  edit audience: List<Member>,
   field: Size,
   edit effort: Effort,
-) -> List<Verdict> {
+) -> Size? {
   steps_before = solving_steps(audience)
-  verdicts = offer_to_all(fields, edit audience, edit dangers, field)
+  refuser = offer_to_all(fields, edit audience, field)
   effort.spend(audience.size)
   effort.spend(solving_steps(audience) -% steps_before)
-  for member, verdict in verdicts {
-    users = audience[member].rules.users
-    effort.spend(verdict.learned.sum(fact => i128(1 + users[fact].size)))
+  for at, member in audience {
+    users = member.knowledge.rules.users
+    effort.spend(member.verdict.learned.sum(fact => i128(1 + users[fact].size)))
+    if refuser == at { break }
   }
 
-  verdicts
+  refuser
 }
 
 // For each danger, the kept items that it needs in order to expose a secret.

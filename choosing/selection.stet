@@ -5,8 +5,7 @@
 import ../inference/knowledge { Knowledge }
 import ../inference/rules { are_below, are_in, is_in, is_subset }
 import ../model/schema { Field }
-import ./audience { offer_to_all }
-import ./dangers { Dangers }
+import ./audience { audience_of, offer_to_all }
 
 // A field that's withheld, and a secret that it would expose.
 pub data Refusal { field: Size, secret: Size }
@@ -36,19 +35,11 @@ pub fn select(fields: [Field], earlier: [Knowledge], candidates: [Size]) -> Sele
 
   claim accounts_for(result.kept, result.refusals, candidates)
 
-  var audience = copy earlier, kept = List<Size>(), refusals = List<Refusal>()
-  var dangers = List.filled(earlier.size, Dangers.new())
+  var audience = audience_of(earlier), kept = List<Size>(), refusals = List<Refusal>()
   for field in candidates {
-    invariant audience.size == earlier.size and every member, knowledge in audience {
-      is_subset(earlier[member].is_known, knowledge.is_known)
-        and are_in(kept, knowledge.is_known)
-        and knowledge.is_implied_by(earlier[member].is_known, kept)
-        and dangers[member].are_real(fields, knowledge)
-        and every id, each in fields {
-          if each.is_secret and is_in(id, knowledge.is_known) {
-            is_in(id, earlier[member].is_known)
-          }
-        }
+    invariant audience.size == earlier.size and every at, member in audience {
+      member.dangers.are_real(fields, member.knowledge)
+        and has_learned_safely(member.knowledge, earlier[at], kept, fields)
     }
 
     // Keeping more fields can't make an earlier refusal needless, so one pass is enough.
@@ -56,8 +47,8 @@ pub fn select(fields: [Field], earlier: [Knowledge], candidates: [Size]) -> Sele
       any each in earlier { is_justified(refusal, fields, each, kept) }
     }
 
-    if offer_to_all(fields, edit audience, edit dangers, field).last()?.secret is some(secret) {
-      refusals.push(Refusal { field, secret })
+    if offer_to_all(fields, edit audience, field) is some(at) {
+      refusals.push(Refusal { field, secret: audience[at].verdict.secret else never })
     } else {
       kept.push(field)
     }
@@ -100,5 +91,21 @@ pub spec fn accounts_for(kept: [Size], refusals: [Refusal], candidates: [Size]) 
     and (every refusal in refusals { candidates.has(refusal.field) })
     and every id in candidates {
       kept.has(id) or any refusal in refusals { refusal.field == id }
+    }
+}
+
+// The knowledge is what follows from the kept fields and what was known, and has no new secret.
+spec fn has_learned_safely(
+  knowledge: Knowledge,
+  earlier: Knowledge,
+  kept: [Size],
+  fields: [Field],
+) -> Bool {
+  identical(knowledge.rules, earlier.rules)
+    and is_subset(earlier.is_known, knowledge.is_known)
+    and are_in(kept, knowledge.is_known)
+    and knowledge.is_implied_by(earlier.is_known, kept)
+    and every id, field in fields {
+      if field.is_secret and is_in(id, knowledge.is_known) { is_in(id, earlier.is_known) }
     }
 }
