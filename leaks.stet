@@ -5,20 +5,22 @@
 
 pub module
 
-part review, viewers, meaning, proofs/leaks
+part review, viewers, meaning, proofs/leaks, proofs/viewers
 
 // These cover every module that this one imports, and the libraries that they call.
 must not panic
 must terminate
 
 import ./choosing/search { propose }
-import ./choosing/selection { Refusal, Selection, accounts_for, is_justified, select }
+import ./choosing/selection { Refusal, Selection, accounts_for, is_justified, select, suits }
 import ./inference/knowledge { Knowledge }
-import ./inference/rules { are_below, are_in, is_in, is_subset }
+import ./inference/rules { are_below, are_in, fits_below, is_in, is_subset }
 import ./model/derivation { Derivations, is_true, rests_on }
-import ./model/exposure { exposure_of }
+import ./model/exposure {
+  Exposure, exposure_of, holds_all, is_all_known, knows, learns, viewer_knows_more,
+}
 import ./model/formula
-import ./model/history { History, linked_have_the_same }
+import ./model/history { History }
 import ./model/problem
 import ./model/schema { Field, Schema }
 
@@ -123,6 +125,20 @@ pub fn Dataset.add_group(edit self, members: [Text]) fails Problem {
 // now and what they get from others. The one who's seen gets nothing by it, but from now on what
 // they're sent has to be safe for the viewer too.
 pub fn Dataset.add_viewer(edit self, viewer: Str, sees: Str) fails Problem {
+  spec seen = (old @history).id_of(sees)
+
+  claim succeeds == ((old @history).declares(viewer) and (old @history).declares(sees))
+  claim if succeeds {
+    @history.has_new_view(old @history, (old @history).id_of(viewer), seen)
+  }
+
+  claim identical(@schema, old @schema)
+
+  // The viewer misses nothing, and being seen exposes nothing.
+  claim if succeeds {
+    @has_all_of((old @history).id_of(viewer), seen) and @knows_the_same(old self, seen)
+  }
+
   @history.add_viewer(viewer, sees)
 }
 
@@ -175,15 +191,14 @@ pub fn Dataset.review(self, recipient: Str, fields: [Text], effort: Size = defau
     @covers_request(fields, result.safe, result.requested_secrets, result.withheld)
   }
 
-  // Each exposed secret has a derivation, and an old leak is never blamed on the request.
+  // Each exposed secret has a derivation, and no other name has one.
   claim if succeeds {
     every name: Text {
-      is_old = result.already_exposed.has(name)
+      is_exposed = result.already_exposed.has(name) or result.exposed.has(name)
       if result.derivation(name) is some(derivation) {
-        (is_old or result.exposed.has(name))
-          and @can_follow(derivation, name, asker, if is_old { [] } else { fields })
+        is_exposed and @explains(result, derivation, name, asker, fields)
       } else {
-        not is_old and not result.exposed.has(name)
+        not is_exposed and result.viewer_who_learns(name) is none
       }
     }
   }
@@ -192,9 +207,11 @@ pub fn Dataset.review(self, recipient: Str, fields: [Text], effort: Size = defau
   requested = @schema.ids_of(fields)
   earlier = @knowledge_of(reader)
   if_sent = earlier.extended(requested)
+  proof knowledge_is_all_known(self, earlier, reader)
   exposure = exposure_of(@schema, @history, reader, earlier, requested)
   proof same_meaning(self, reader, earlier, [], [])
   proof same_meaning(self, reader, earlier, fields, requested)
+  proof exposure_is_exact(self, reader, exposure, fields, requested)
 
   prove every id in 0..@schema.fields.size {
     rests_on(id, if_sent, @schema, @history, reader, fields)
@@ -204,44 +221,39 @@ pub fn Dataset.review(self, recipient: Str, fields: [Text], effort: Size = defau
     if earlier.is_known[id] { rests_on(id, if_sent, @schema, @history, reader, []) }
   }
 
-  secrets = @schema.secrets()
-  protected = secrets.filter(id => not earlier.is_known[id])
-  already_exposed = @schema.names_of(secrets.filter(id => earlier.is_known[id]))
-  exposed =
-    @schema.names_of(protected.filter(id => if_sent.is_known[id] or exposure.learners.has(id)))
-  known_secrets = secrets.filter(id => if_sent.is_known[id])
+  Secrets { already_exposed, protected, exposed } =
+    @sort_secrets(earlier, if_sent, exposure.learners)
+  known_secrets = @schema.secrets().filter(id => if_sent.is_known[id])
   derivations = Derivations.new(@schema, @history, reader, if_sent, known_secrets)
-  explanations = @explain(exposure.learners, requested)
+  explanations = @explain(exposure.learners, requested, fields)
 
   // Without these steps, the proof about derivations takes a long search.
-  prove every field in @schema.fields {
-    derivations.covers(field.name) == (already_exposed.has(field.name) or exposed.has(field.name))
-  }
-
-  prove every name: Text {
-    derivations.covers(name) == (already_exposed.has(name) or exposed.has(name))
-  }
-
-  candidates = requested.filter(id => not @schema.fields[id].is_secret)
-  spec known = earlier
-  Choice { selection, is_cheapest } = @choose(reader, earlier, candidates, exposure.viewers, effort)
-  safe = @schema.names_of(selection.kept)
-  withheld = selection.refusals.map(refusal => @describe(refusal))
-  requested_secrets = @schema.names_of(requested.filter(id => @schema.fields[id].is_secret))
-  proof same_meaning(self, reader, known, safe, selection.kept)
-  prove every i, refusal in selection.refusals { @is_necessary(reader, safe, withheld[i]) } by {
-    justified_is_necessary(self, reader, known, safe, selection.kept, refusal, withheld[i])
+  prove every id, field in @schema.fields {
+    derivations.covers(field.name) == (field.is_secret and if_sent.is_known[id])
   }
 
   prove every id, field in @schema.fields {
-    candidates.has(id) == (fields.has(field.name) and not field.is_secret)
+    explanations.has(field.name) == exposure.learners.has(Size(id))
   }
 
-  proof names_cover(self, candidates, selection, safe, withheld)
+  prove every name, explanation in explanations {
+    @is_for_viewer(explanation.value, name, reader, fields)
+  } by {
+    explanation_is_for_viewer(self, explanations, name, exposure.learners, reader, fields)
+  }
 
+  prove every field in @schema.fields {
+    (derivations.covers(field.name) or explanations.has(field.name))
+      == (already_exposed.has(field.name) or exposed.has(field.name))
+  }
+
+  proof covers_just(@schema, derivations, explanations, already_exposed, exposed)
+
+  Division { safe, requested_secrets, withheld, is_cheapest } =
+    @divide(reader, earlier, fields, requested, exposure.viewers, effort)
   Review {
     already_exposed,
-    protected: @schema.names_of(protected),
+    protected,
     exposed,
     safe,
     requested_secrets,
@@ -250,6 +262,84 @@ pub fn Dataset.review(self, recipient: Str, fields: [Text], effort: Size = defau
     derivations,
     explanations,
   }
+}
+
+// The part of a review that says what becomes of each secret.
+type Secrets { already_exposed: List<Text>, protected: List<Text>, exposed: List<Text> }
+
+fn Dataset.sort_secrets(
+  self,
+  earlier: Knowledge,
+  if_sent: Knowledge,
+  learners: Map<Size, Size>,
+) -> Secrets {
+  proved require earlier.is_known.size == @schema.fields.size,
+    if_sent.is_known.size == @schema.fields.size
+  claim @schema.declares_all(result.already_exposed) and @schema.declares_all(result.exposed)
+  claim every id, field in @schema.fields {
+    is_protected = field.is_secret and not earlier.is_known[id]
+    result.already_exposed.has(field.name) == (field.is_secret and not is_protected)
+      and result.protected.has(field.name) == is_protected
+      and result.exposed.has(field.name)
+        == (is_protected and (if_sent.is_known[id] or learners.has(Size(id))))
+  }
+
+  secrets = @schema.secrets()
+  protected = secrets.filter(id => not earlier.is_known[id])
+  Secrets {
+    already_exposed: @schema.names_of(secrets.filter(id => earlier.is_known[id])),
+    protected: @schema.names_of(protected),
+    exposed: @schema.names_of(protected.filter(id => if_sent.is_known[id] or learners.has(id))),
+  }
+}
+
+// The part of a review that says what becomes of each requested field.
+type Division {
+  safe: List<Text>,
+  requested_secrets: List<Text>,
+  withheld: List<Withheld>,
+  is_cheapest: Bool,
+}
+
+fn Dataset.divide(
+  self,
+  recipient: Size,
+  take earlier: Knowledge,
+  fields: [Text],
+  requested: [Size],
+  at_risk: [Size],
+  effort: Size,
+) -> Division {
+  proved require recipient < @history.recipients.size, @is_knowledge_of(earlier, recipient)
+  proved require @schema.agree(fields, requested),
+    requested.all_distinct(id => id),
+    @are_viewers(at_risk, recipient)
+  claim @schema.declares_all(result.safe) and @is_safe(recipient, result.safe)
+  claim every each in result.withheld { not result.safe.has(each.field) }
+  claim @are_necessary(recipient, result.safe, result.withheld)
+  claim @covers_request(fields, result.safe, result.requested_secrets, result.withheld)
+
+  candidates = requested.filter(id => not @schema.fields[id].is_secret)
+  Choice { selection, is_cheapest } = @choose(recipient, earlier, candidates, at_risk, effort)
+  safe = @schema.names_of(selection.kept)
+  withheld = selection.refusals.map(refusal => @describe(refusal))
+  requested_secrets = @schema.names_of(requested.filter(id => @schema.fields[id].is_secret))
+  proof harmless_is_safe(self, recipient, safe, selection.kept)
+  prove every i, refusal in selection.refusals { @is_necessary(recipient, safe, withheld[i]) } by {
+    needed_is_necessary(self, recipient, safe, selection.kept, refusal, withheld[i])
+  }
+
+  prove every id, field in @schema.fields {
+    candidates.has(id) == (fields.has(field.name) and not field.is_secret)
+  }
+
+  prove every refusal in selection.refusals { not selection.kept.has(refusal.field) } by {
+    needed_is_not_kept(self, recipient, selection.kept, refusal)
+  }
+
+  proof names_cover(self, candidates, selection, safe, withheld)
+
+  Division { safe, requested_secrets, withheld, is_cheapest }
 }
 
 fn Dataset.describe(self, refusal: Refusal) -> Withheld {
@@ -292,31 +382,39 @@ fn Dataset.secrets_revealed(self, recipient: Size, requested: [Size]) -> List<Si
 
   earlier = @knowledge_of(recipient)
   if_sent = earlier.extended(requested)
+  proof knowledge_is_all_known(self, earlier, recipient)
+  exposure = exposure_of(@schema, @history, recipient, earlier, requested)
   proof same_meaning(self, recipient, earlier, [], [])
   prove every names: List<Text> {
     if @schema.agree(names, requested) {
-      every id in 0..@schema.fields.size {
-        @can_work_out(recipient, names, id) == if_sent.is_known[id]
+      every id, field in @schema.fields {
+        if field.is_secret {
+          @would_expose(recipient, names, id)
+            == (not earlier.is_known[id]
+              and (if_sent.is_known[id] or exposure.learners.has(Size(id))))
+        }
       }
     }
   } by {
     same_meaning(self, recipient, earlier, names, requested)
+    exposure_is_exact(self, recipient, exposure, names, requested)
   }
 
   asked_for = Set.of(requested)
-  to_viewers = exposure_of(@schema, @history, recipient, earlier, requested).learners
   revealed = @schema.secrets().filter(id => {
     if earlier.is_known[id] {
       asked_for.has(id)
     } else {
-      if_sent.is_known[id] or to_viewers.has(id)
+      if_sent.is_known[id] or exposure.learners.has(id)
     }
   })
 
   prove every id, field in @schema.fields {
     revealed.has(id)
       == (field.is_secret
-        and (requested.has(id) or (if_sent.is_known[id] and not earlier.is_known[id])))
+        and (requested.has(id)
+          or (not earlier.is_known[id]
+            and (if_sent.is_known[id] or exposure.learners.has(Size(id))))))
   }
 
   prove if revealed.first() is some(id) { id < @schema.fields.size and revealed.has(id) }

@@ -20,12 +20,24 @@ spec fn Dataset.has_history(self, set: [Bool], recipient: Size) -> Bool {
   }
 }
 
-// No secret is sent, and none can be worked out afterward that couldn't be before.
+// The viewer has what the recipient is sent, and can work out the field with it but not without.
+// Each recipient counts as one of their own viewers.
+spec fn Dataset.would_learn(self, viewer: Size, recipient: Size, sent: [Text], field: Int) -> Bool {
+  viewer < @history.recipients.size
+    and @history.sees(viewer, recipient)
+    and @can_work_out(viewer, sent, field)
+    and not @can_work_out(viewer, [], field)
+}
+
+spec fn Dataset.would_expose(self, recipient: Size, sent: [Text], field: Int) -> Bool {
+  any viewer: Size { @would_learn(viewer, recipient, sent, field) }
+}
+
+// No secret is sent, and nobody can work one out afterward that they couldn't before.
 spec fn Dataset.is_safe(self, recipient: Size, sent: [Text]) -> Bool {
   every id, field in @schema.fields {
     if field.is_secret {
-      not sent.has(field.name)
-        and if @can_work_out(recipient, sent, id) { @can_work_out(recipient, [], id) }
+      not sent.has(field.name) and not @would_expose(recipient, sent, id)
     }
   }
 }
@@ -51,7 +63,7 @@ spec fn Dataset.is_necessary(self, recipient: Size, safe: [Text], withheld: With
     field.name == withheld.would_expose
       and field.is_secret
       and not @can_work_out(recipient, [], id)
-      and @can_work_out(recipient, safe + [withheld.field], id)
+      and @would_expose(recipient, safe + [withheld.field], id)
   }
 }
 
@@ -59,7 +71,7 @@ spec fn Dataset.is_necessary(self, recipient: Size, safe: [Text], withheld: With
 spec fn Dataset.sorts_secrets(self, recipient: Size, request: [Text], review: Review) -> Bool {
   every id, field in @schema.fields {
     is_exposed = @can_work_out(recipient, [], id)
-    would_be = @can_work_out(recipient, request, id)
+    would_be = @would_expose(recipient, request, id)
     review.already_exposed.has(field.name) == (field.is_secret and is_exposed)
       and review.protected.has(field.name) == (field.is_secret and not is_exposed)
       and review.exposed.has(field.name) == (field.is_secret and not is_exposed and would_be)
@@ -76,6 +88,47 @@ spec fn Dataset.can_follow(
 ) -> Bool {
   derivation.leads_to(secret)
     and every step in derivation.steps { is_true(step, @schema, @history, recipient, request) }
+}
+
+// The derivation is the recipient's own, unless the review names a viewer who would learn the
+// secret where the recipient wouldn't. An old leak is never blamed on the request.
+spec fn Dataset.explains(
+  self,
+  review: Review,
+  derivation: Derivation,
+  secret: Text,
+  recipient: Size,
+  request: [Text],
+) -> Bool {
+  if review.viewer_who_learns(secret) is some(name) {
+    @history.declares(name) and every viewer, each in @history.recipients {
+      if each.name == name {
+        @learns_alone(Size(viewer), recipient, request, secret)
+          and @can_follow(derivation, secret, Size(viewer), request)
+      }
+    }
+  } else {
+    @can_follow(
+      derivation,
+      secret,
+      recipient,
+      if review.already_exposed.has(secret) { [] } else { request },
+    )
+  }
+}
+
+spec fn Dataset.learns_alone(
+  self,
+  viewer: Size,
+  recipient: Size,
+  request: [Text],
+  secret: Text,
+) -> Bool {
+  @schema.declares(secret) and every id, field in @schema.fields {
+    if field.name == secret {
+      @would_learn(viewer, recipient, request, id) and not @can_work_out(recipient, request, id)
+    }
+  }
 }
 
 // No requested field is silently dropped, and no other is offered.
@@ -147,7 +200,7 @@ spec fn Dataset.is_blank(self) -> Bool {
     and @history.sharing.all.is_empty()
 }
 
-// Every field, relationship, sum, group, recipient and release is still there.
+// Every field, relationship, sum, group, view, recipient and release is still there.
 spec fn Dataset.forgets_nothing(self, before: Dataset) -> Bool {
   before.schema.fields.is_prefix_of(@schema.fields)
     and before.schema.rules.all.is_prefix_of(@schema.rules.all)
@@ -176,5 +229,19 @@ spec fn Dataset.have_the_same_fields(self, members: [Text]) -> Bool {
         }
       }
     }
+  }
+}
+
+// Every field that's available to the one who's seen is available to the viewer.
+spec fn Dataset.has_all_of(self, viewer: Size, seen: Size) -> Bool {
+  every field: Size {
+    if @history.is_available(seen, field) { @history.is_available(viewer, field) }
+  }
+}
+
+// The recipient can work out just what they could before.
+spec fn Dataset.knows_the_same(self, before: Dataset, recipient: Size) -> Bool {
+  every id in 0..@schema.fields.size {
+    @can_work_out(recipient, [], id) == before.can_work_out(recipient, [], id)
   }
 }

@@ -18,23 +18,80 @@ fn Dataset.choose(
   take at_risk: List<Size>,
   effort: Size,
 ) -> Choice {
-  var audience: List<Knowledge> = [earlier], joined = Set<Size>()
-  loop {
-    decreases @history.recipients.size - joined.size
-
-    for viewer in at_risk.first_items(audience.size) {
-      joined.add(viewer)
-      audience.push(@knowledge_of(viewer))
-    }
-
-    proposal = propose(@schema.fields, audience, candidates, effort)
-    order = candidates.sorted_by(id => proposal.withheld.has(id))
-    selection = select(@schema.fields, audience, order)
-    at_risk = exposure_of(@schema, @history, recipient, audience[0], selection.kept).viewers
-    if at_risk.is_empty() {
-      return Choice { selection, is_cheapest: proposal.is_cheapest }
-    }
+  proved require @is_knowledge_of(earlier, recipient),
+    recipient < @history.recipients.size,
+    @are_viewers(at_risk, recipient)
+  proved require candidates.all_distinct(id => id)
+  proved require every id in candidates {
+    id < @schema.fields.size and not @schema.fields[id].is_secret
   }
+
+  claim accounts_for(result.selection.kept, result.selection.refusals, candidates)
+  claim @is_harmless(recipient, result.selection.kept)
+  claim every refusal in result.selection.refusals {
+    refusal.secret < @schema.fields.size and @is_needed(recipient, result.selection.kept, refusal)
+  }
+
+  var audience: List<Knowledge> = [earlier], members = Set<Size>()
+  members.add(recipient)
+  recipient_count = @history.recipients.size
+  for round in 0..recipient_count + 1 {
+    invariant @is_audience(audience, members.keys(), recipient) and @are_viewers(at_risk, recipient)
+    invariant members.size > round
+      or (members.size == round and at_risk.first() is some(viewer) and not members.has(viewer))
+
+    @enlarge(edit audience, edit members, at_risk.first_items(audience.size), proof_only(recipient))
+    choice = @choose_for(audience, candidates, effort)
+    kept = choice.selection.kept
+    proof audience_is_protected(self, audience, members.keys(), recipient, choice.selection)
+    proof knowledge_is_all_known(self, audience[0], recipient)
+    exposure = exposure_of(@schema, @history, recipient, audience[0], kept)
+    if exposure.viewers.is_empty() { return choice }
+    at_risk = exposure.viewers
+  }
+
+  proof fits_below(members, recipient_count)
+  never  // Each round but the first adds a viewer.
+}
+
+fn Dataset.enlarge(
+  self,
+  edit audience: List<Knowledge>,
+  edit members: Set<Size>,
+  viewers: [Size],
+  recipient: ProofOnly<Size>,
+) {
+  from self
+  proved require @is_audience(audience, members.keys(), recipient), @are_viewers(viewers, recipient)
+  claim @is_audience(audience, members.keys(), recipient) and members.size >= old members.size
+  claim if viewers.first() is some(viewer) and not (old members).has(viewer) {
+    members.size > old members.size
+  }
+
+  for at, viewer in viewers {
+    invariant members.size >= old members.size and (at > 0 or identical(members, old members))
+    invariant at == 0 or (old members).has(viewers[0]) or members.size > old members.size
+
+    if members.add(viewer) { audience.push(@knowledge_of(viewer)) }
+  }
+}
+
+fn Dataset.choose_for(self, audience: [Knowledge], candidates: [Size], effort: Size) -> Choice {
+  proved require every each in audience {
+    identical(each.rules, @schema.rules) and each.is_settled() and each.is_explained()
+  }
+
+  proved require candidates.all_distinct(id => id)
+  proved require every id in candidates {
+    id < @schema.fields.size and not @schema.fields[id].is_secret
+  }
+
+  claim accounts_for(result.selection.kept, result.selection.refusals, candidates)
+  claim suits(result.selection, @schema.fields, audience)
+
+  proposal = propose(@schema.fields, audience, candidates, effort)
+  order = candidates.sorted_by(id => proposal.withheld.has(id))
+  Choice { selection: select(@schema.fields, audience, order), is_cheapest: proposal.is_cheapest }
 }
 
 // How a viewer would work out some secrets that the recipient wouldn't.
@@ -46,14 +103,67 @@ Explanation is Equal
 type Explanations = Map<Text, Frozen<Explanation>>
 
 // `learners` has a viewer for each secret.
-fn Dataset.explain(self, learners: Map<Size, Size>, requested: [Size]) -> Explanations {
+fn Dataset.explain(
+  self,
+  learners: Map<Size, Size>,
+  requested: [Size],
+  request: [Text],
+) -> Explanations {
+  proved require are_below(requested, @schema.fields.size), @schema.agree(request, requested)
+  proved require every id, viewer in learners {
+    id < @schema.fields.size
+      and viewer < @history.recipients.size
+      and knows(viewer, requested, id, @schema, @history)
+  }
+
+  claim @are_explanations(result, learners, request)
+  claim every id, _ in learners { result.has(@schema.fields[id].name) }
+
   var explanations = Explanations()
-  for viewer, secrets in learners.keys().group_by(secret => learners[secret]) {
-    earlier = @knowledge_of(viewer)
-    derivations = Derivations.new(@schema, @history, viewer, earlier.extended(requested), secrets)
-    explanation = Frozen.of(Explanation { viewer: @history.recipients[viewer].name, derivations })
-    for name in @schema.names_of(secrets) { explanations[name] = explanation }
+  groups = learners.keys().group_by(secret => learners[secret])
+  prove every id, viewer in learners { groups.get(viewer) is some(secrets) and secrets.has(id) }
+  for viewer, secrets in groups {
+    invariant @are_explanations(explanations, learners, request)
+    invariant every id, learner in learners {
+      _rest.has(learner) or explanations.has(@schema.fields[id].name)
+    }
+
+    prove every id in secrets { learners.get(id) == viewer }
+    explanation = Frozen.of(@explanation_for(viewer, secrets, requested, request))
+    spec before = explanations
+    for at, secret in secrets {
+      invariant @are_explanations(explanations, learners, request)
+      invariant every name, _ in before { explanations.has(name) }
+      invariant every done in secrets[..at] { explanations.has(@schema.fields[done].name) }
+
+      explanations[@schema.fields[secret].name] = explanation
+    }
   }
 
   explanations
+}
+
+fn Dataset.explanation_for(
+  self,
+  viewer: Size,
+  secrets: [Size],
+  requested: [Size],
+  request: [Text],
+) -> Explanation {
+  proved require viewer < @history.recipients.size, are_below(secrets, @schema.fields.size)
+  proved require are_below(requested, @schema.fields.size), @schema.agree(request, requested)
+  proved require every id in secrets { knows(viewer, requested, id, @schema, @history) }
+  claim every id in secrets { @derives(result, id, viewer, request) }
+
+  earlier = @knowledge_of(viewer)
+  if_sent = earlier.extended(requested)
+  prove are_in(secrets, if_sent.is_known)
+  prove every id in 0..@schema.fields.size {
+    rests_on(id, if_sent, @schema, @history, viewer, request)
+  }
+
+  Explanation {
+    viewer: @history.recipients[viewer].name,
+    derivations: Derivations.new(@schema, @history, viewer, if_sent, secrets),
+  }
 }

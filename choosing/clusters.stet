@@ -4,7 +4,7 @@ import graph { UnionFind }
 import ../inference/knowledge { Knowledge }
 import ../inference/rules { Rule, are_below, fits_below }
 import ../model/schema { Field }
-import ./selection { are_fields }
+import ./selection { are_fields, are_fields_for_all }
 
 // Joins the clusters that the members of an audience have, wherever they share a candidate.
 pub fn clusters_for_all(
@@ -12,6 +12,11 @@ pub fn clusters_for_all(
   earlier: [Knowledge],
   candidates: [Size],
 ) -> List<List<Size>> {
+  proved require are_fields_for_all(candidates, fields, earlier), candidates.all_distinct(id => id)
+  claim every cluster in result {
+    not cluster.is_empty() and cluster.all_distinct(id => id) and are_below(cluster, fields.size)
+  }
+
   if earlier is [only] { return clusters(fields, only, candidates) }
 
   var relevant = Set<Size>(), joined = UnionFind.new()

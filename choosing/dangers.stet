@@ -3,7 +3,9 @@
 // A danger is a fact that leads to a secret, given what has been kept so far. Keeping more can't
 // make it harmless, so a later field is refused as soon as it reaches one. Otherwise a thousand
 // fields that all give away one rate would each be followed through all that the rate gives.
-import ../inference/knowledge { Knowledge, Stop, premises_give, undoing_keeps_explanations }
+import ../inference/knowledge {
+  Knowledge, Stop, adds_just, premises_give, undoing_keeps_explanations,
+}
 import ../inference/rules { are_below, are_in, is_in, is_subset }
 import ../model/schema { Field }
 
@@ -52,6 +54,13 @@ pub fn Dangers.offer(
       and every id, each in fields {
         if each.is_secret and knowledge.is_known[id] { before.is_known[id] }
       }
+  }
+
+  // A field that was kept can be taken back.
+  claim if was_sound and result.secret is none {
+    identical(self, old self)
+      and knowledge.builds_on(before, [field])
+      and adds_just(before.is_known, result.learned, knowledge.is_known)
   }
 
   attempt = knowledge.learn_until(field, id => {

@@ -7,19 +7,18 @@
 import ../inference/knowledge { Knowledge }
 import ../inference/rules { are_below }
 import ../model/schema { Field }
-import ./audience { Member, audience_of, offer_to_all, solving_steps }
+import ./audience { Member, are_members, audience_of, offer_to_all, solving_steps }
 import ./clusters { clusters_for_all }
 import ./dangers { Dangers, Route }
 import ./effort { Effort }
 import ./hitting_set
-import ./selection { are_fields }
+import ./selection { are_fields, are_fields_for_all }
 
 pub data Proposal { withheld: Set<Size>, is_cheapest: Bool }
 
 // `earlier` is what each member of the audience knows without the candidates.
 pub fn propose(fields: [Field], earlier: [Knowledge], candidates: [Size], steps: Size) -> Proposal {
-  proved require every each in earlier { are_fields(candidates, fields, each) }
-  proved require candidates.all_distinct(id => id)
+  proved require are_fields_for_all(candidates, fields, earlier), candidates.all_distinct(id => id)
 
   // Each cluster gets an equal share of the steps that are left. Small ones go first, so that the
   // large ones get what they don't use.
@@ -27,6 +26,8 @@ pub fn propose(fields: [Field], earlier: [Knowledge], candidates: [Size], steps:
   var audience = audience_of(earlier), effort = Effort { steps_left: steps }
   var proposal = Proposal { withheld: Set(), is_cheapest: true }
   for done, cluster in smallest_first {
+    invariant audience.size == earlier.size and are_members(audience, fields)
+
     share = effort.steps_left / (smallest_first.size - done)
     effort.reserved = effort.steps_left - share
     found = search(fields, earlier, edit audience, cluster, edit effort)
@@ -54,7 +55,10 @@ fn search(
   candidates: [Size],
   edit effort: Effort,
 ) -> Proposal {
+  proved require are_fields_for_all(candidates, fields, earlier)
+  proved require audience.size == earlier.size, are_members(audience, fields)
   proved require not candidates.is_empty(), candidates.all_distinct(id => id)
+  claim audience.size == earlier.size and are_members(audience, fields)
 
   // The most valuable come first, so that a trial withholds cheap fields where it has a choice.
   by_value = candidates.sorted_by(id => -fields[id].value)
@@ -99,7 +103,9 @@ fn Search.trial(
   guess: [Bool],
   edit effort: Effort,
 ) -> List<Bool> {
-  proved require guess.size == @values.size
+  proved require are_fields_for_all(@candidates.keys(), fields, earlier), guess.size == @values.size
+  proved require audience.size == earlier.size, are_members(audience, fields)
+  claim audience.size == earlier.size and are_members(audience, fields)
   claim result.size == guess.size
   claim effort.steps_left <= old effort.steps_left
   claim identical(@candidates, old @candidates)
@@ -111,6 +117,11 @@ fn Search.trial(
   var accomplices = List.filled(audience.size, Accomplices())
   for is_guessed in [false, true] {
     for item, id in @candidates.keys() {
+      invariant audience.size == earlier.size and are_members(audience, fields)
+      invariant kept.size == earlier.size
+        and every learned in kept { are_below(learned, fields.size) }
+      invariant accomplices.size == earlier.size and every each in accomplices { @are_items(each) }
+
       if guess[item] != is_guessed { continue }
       at = offer_and_pay(fields, edit audience, id, edit effort) else {
         for other, member in audience { kept[other].extend(member.verdict.learned) }
@@ -142,6 +153,11 @@ fn offer_and_pay(
   field: Size,
   edit effort: Effort,
 ) -> Size? {
+  proved require are_members(audience, fields), field < fields.size
+  claim audience.size == old audience.size and are_members(audience, fields)
+  claim if result is some(at) { at < audience.size }
+  claim effort.steps_left <= old effort.steps_left
+
   steps_before = solving_steps(audience)
   refuser = offer_to_all(fields, edit audience, field)
   effort.spend(audience.size)
@@ -169,7 +185,7 @@ fn Search.note_conflict(
   edit effort: Effort,
 ) {
   proved require route.to < fields.size, are_fields(route.helpers, fields, knowledge)
-  proved require @are_items(accomplices)
+  proved require earlier.is_known.size == fields.size, @are_items(accomplices)
   claim @are_items(accomplices) and identical(@candidates, old @candidates)
   claim effort.steps_left <= old effort.steps_left
 

@@ -5,7 +5,7 @@
 import ../inference/knowledge { Knowledge }
 import ../inference/rules { are_below, are_in, is_in, is_subset }
 import ../model/schema { Field }
-import ./audience { audience_of, offer_to_all }
+import ./audience { are_members, are_sound, audience_of, offer_to_all }
 
 // A field that's withheld, and a secret that it would expose.
 pub data Refusal { field: Size, secret: Size }
@@ -16,30 +16,19 @@ pub data Selection { kept: List<Size>, refusals: List<Refusal> }
 // Keeps each candidate that reveals no new secret to any member of the audience, beside what they
 // know and what was kept before it.
 pub fn select(fields: [Field], earlier: [Knowledge], candidates: [Size]) -> Selection {
-  proved require every each in earlier {
-    each.is_settled() and each.is_explained() and are_fields(candidates, fields, each)
-  }
-
+  proved require every each in earlier { each.is_settled() and each.is_explained() }
+  proved require are_fields_for_all(candidates, fields, earlier)
   proved require every id in candidates { not fields[id].is_secret }
 
-  // What's kept leads to no new secret.
-  claim every each in earlier {
-    every id, field in fields {
-      if field.is_secret and each.leads_to(result.kept, id) { is_in(id, each.is_known) }
-    }
-  }
-
-  claim every refusal in result.refusals {
-    any each in earlier { is_justified(refusal, fields, each, result.kept) }
-  }
-
+  claim suits(result, fields, earlier)
   claim accounts_for(result.kept, result.refusals, candidates)
 
   var audience = audience_of(earlier), kept = List<Size>(), refusals = List<Refusal>()
   for field in candidates {
-    invariant audience.size == earlier.size and every at, member in audience {
-      member.dangers.are_real(fields, member.knowledge)
-        and has_learned_safely(member.knowledge, earlier[at], kept, fields)
+    invariant audience.size == earlier.size and are_members(audience, fields)
+    invariant are_sound(audience, fields)
+    invariant every at, member in audience {
+      has_learned_safely(member.knowledge, earlier[at], kept, fields)
     }
 
     // Keeping more fields can't make an earlier refusal needless, so one pass is enough.
@@ -63,6 +52,24 @@ pub fn select(fields: [Field], earlier: [Knowledge], candidates: [Size]) -> Sele
 // no more fields than this, which is also UnionFind's limit.
 pub spec fn are_fields(ids: [Size], fields: [Field], knowledge: Knowledge) -> Bool {
   knowledge.is_known.size == fields.size and fields.size <= 1 << 32 and are_below(ids, fields.size)
+}
+
+pub spec fn are_fields_for_all(ids: [Size], fields: [Field], audience: [Knowledge]) -> Bool {
+  fields.size <= 1 << 32
+    and are_below(ids, fields.size)
+    and every knowledge in audience { knowledge.is_known.size == fields.size }
+}
+
+// What's kept leads no member to a new secret, and each refused field would lead one of them to it.
+pub spec fn suits(selection: Selection, fields: [Field], audience: [Knowledge]) -> Bool {
+  (every each in audience {
+    every id, field in fields {
+      if field.is_secret and each.leads_to(selection.kept, id) { is_in(id, each.is_known) }
+    }
+  })
+    and every refusal in selection.refusals {
+      any each in audience { is_justified(refusal, fields, each, selection.kept) }
+    }
 }
 
 // Adding the refused field to the kept ones leads to a secret that wasn't known.

@@ -203,6 +203,7 @@ pub spec fn is_true(
   recipient: Size,
   request: [Text],
 ) -> Bool {
+  opaque
   match step.source {
     :requested => request.has(step.field)
     :released_to(peer) => was_released(step.field, peer, schema, history, recipient)

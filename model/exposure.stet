@@ -3,9 +3,11 @@
 // Each viewer has to be checked, since one who has more may be able to work out more, or may know
 // the secret already. But a viewer has all that the one whom they see has, so only the difference
 // is learned, and it's forgotten again on the way back.
-import ../inference/knowledge { Knowledge }
-import ../inference/rules { are_below }
-import ./history { History }
+part proofs/exposure
+
+import ../inference/knowledge { Knowledge, adds_just }
+import ../inference/rules { are_below, are_in, is_in, is_subset }
+import ./history { History, View }
 import ./schema { Schema }
 
 // This leaves out a viewer who would only learn what the one whom they see would learn too.
@@ -24,50 +26,239 @@ pub fn exposure_of(
   sent: [Size],
 ) -> Exposure {
   proved require recipient < history.recipients.size, are_below(sent, schema.fields.size)
+  proved require are_declared(history, schema), identical(earlier.rules, schema.rules)
+  proved require is_all_known(earlier.is_known, recipient, [], schema, history)
+  claim result.is_real(recipient, sent, schema, history)
+  claim result.is_complete(recipient, sent, schema, history)
 
   var exposure = Exposure {}
   views = history.viewers_of(recipient)
+  proof views_are_enough(views, exposure.learners, recipient, sent, schema, history)
   if views.is_empty() { return exposure }
 
-  var outlook = Outlook.new(history, recipient, earlier, sent), path = List<Move>()
-  for view in views {
-    while path.last() is some(last) and last.viewer != view.seen {
-      outlook.undo(last)
-      path.truncate(path.size - 1)
+  var outlook = Outlook.new(schema, history, recipient, earlier, sent), path = List<Move>()
+  for at, view in views {
+    invariant outlook.is_about(schema, history) and leads_back(path, outlook.sight(), recipient)
+    invariant outlook.sight().is_checked(exposure.learners, recipient, sent, schema, history)
+    invariant every move in path {
+      move.before.is_checked(exposure.learners, recipient, sent, schema, history)
     }
 
-    move = outlook.move_to(history, view.viewer)
+    invariant exposure.is_real(recipient, sent, schema, history)
+    invariant every done in 0..at {
+      is_covered(views[done].viewer, exposure.learners, recipient, sent, schema, history)
+    }
+
+    while outlook.viewer != view.seen and path.pop() is some(move) {
+      invariant outlook.is_about(schema, history) and leads_back(path, outlook.sight(), recipient)
+      invariant outlook.sight().is_checked(exposure.learners, recipient, sent, schema, history)
+      invariant every each in path {
+        each.before.is_checked(exposure.learners, recipient, sent, schema, history)
+      }
+
+      outlook.undo(move)
+    }
+
+    prove history.sees(view.viewer, outlook.viewer) and history.sees(view.viewer, recipient)
+    move = outlook.move_to(view.viewer, schema, history, proof_only(sent))
     secrets =
       move.if_sent.filter(id => schema.fields[id].is_secret and not outlook.earlier.is_known[id])
-    if not secrets.is_empty() { exposure.viewers.push(view.viewer) }
-    for secret in secrets { _ = exposure.learners.get_or_insert(secret, view.viewer) }
+    proof finds_new_secrets(secrets, move, recipient, sent, schema, history)
+    exposure.add(view.viewer, secrets)
     path.push(move)
   }
 
+  proof views_are_enough(views, exposure.learners, recipient, sent, schema, history)
   exposure
 }
 
-// Whose fields one viewer has, and what they can work out without and with those that are sent.
-type Outlook { reached: Knowledge, earlier: Knowledge, if_sent: Knowledge }
+fn Exposure.add(edit self, viewer: Size, secrets: [Size]) {
+  claim @viewers == if secrets.is_empty() { old @viewers } else { old @viewers + [viewer] }
+  claim every secret: Size {
+    @learners.has(secret) == ((old @learners).has(secret) or secrets.has(secret))
+  }
 
-// What was added to each part of an outlook to make it this viewer's.
-type Move { viewer: Size, reached: List<Size>, earlier: List<Size>, if_sent: List<Size> }
+  claim every secret, learner in @learners {
+    (old @learners).get(secret) == learner or (learner == viewer and secrets.has(secret))
+  }
 
-fn Outlook.new(history: History, recipient: Size, earlier: Knowledge, sent: [Size]) -> Outlook {
-  var reached = Knowledge.new(history.sharing)
-  _ = reached.learn([recipient])
-  Outlook { reached, earlier, if_sent: earlier.extended(sent) }
+  if not secrets.is_empty() { @viewers.push(viewer) }
+  for secret in secrets { _ = @learners.get_or_insert(secret, viewer) }
 }
 
-// The viewer has to see the one whose outlook this is.
-fn Outlook.move_to(edit self, history: History, viewer: Size) -> Move {
+// Whose fields one viewer has, and what they can work out without and with those that are sent.
+type Outlook { viewer: Size, reached: Knowledge, earlier: Knowledge, if_sent: Knowledge }
+
+// Whose outlook it was, and what was added to each part to make it that of someone who sees them.
+type Move {
+  seen: Size,
+  reached: List<Size>,
+  earlier: List<Size>,
+  if_sent: List<Size>,
+  before: ProofOnly<Sight>,
+  after: ProofOnly<Sight>,
+}
+  claim @before.viewer == @seen and grew_by(@before.reached, @reached, @after.reached)
+  claim grew_by(@before.earlier, @earlier, @after.earlier)
+  claim grew_by(@before.if_sent, @if_sent, @after.if_sent)
+
+fn Outlook.new(
+  schema: Schema,
+  history: History,
+  recipient: Size,
+  earlier: Knowledge,
+  sent: [Size],
+) -> Outlook {
+  proved require recipient < history.recipients.size, are_below(sent, schema.fields.size)
+  proved require identical(earlier.rules, schema.rules)
+  proved require is_all_known(earlier.is_known, recipient, [], schema, history)
+  claim result.viewer == recipient and result.is_about(schema, history)
+  claim result.sight().is_right(sent, schema, history)
+
+  var reached = Knowledge.new(history.sharing), if_sent = copy earlier
+  _ = reached.learn([recipient])
+  _ = if_sent.learn(sent)
+  Outlook { viewer: recipient, reached, earlier, if_sent }
+}
+
+fn Outlook.move_to(
+  edit self,
+  viewer: Size,
+  schema: Schema,
+  history: History,
+  sent: ProofOnly<List<Size>>,
+) -> Move {
+  proved require @is_about(schema, history), @sight().is_right(sent, schema, history)
+  proved require viewer < history.recipients.size, history.sees(viewer, @viewer)
+  proved require are_declared(history, schema)
+  claim @is_about(schema, history)
+    and @viewer == viewer
+    and @sight().is_right(sent, schema, history)
+  claim result.before == (old self).sight() and result.after == @sight()
+
+  spec before = @sight()
+  seen = replace(edit @viewer, viewer)
   reached = @reached.learn([viewer])
+  prove is_all_reached(@reached.is_known, viewer, history)
   fields = history.received_by(reached)
-  Move { viewer, reached, earlier: @earlier.learn(fields), if_sent: @if_sent.learn(fields) }
+  proof more_is_available(before.reached, reached, @reached.is_known, seen, viewer, fields, history)
+  earlier = @earlier.learn(fields)
+  proof more_is_known(before.earlier, @earlier, seen, viewer, fields, [], schema, history)
+  if_sent = @if_sent.learn(fields)
+  proof more_is_known(before.if_sent, @if_sent, seen, viewer, fields, sent, schema, history)
+  Move { seen, reached, earlier, if_sent, before: proof_only(before), after: proof_only(@sight()) }
 }
 
 fn Outlook.undo(edit self, move: Move) {
+  proved require @sight() == move.after
+  claim @sight() == move.before and identical(@reached.rules, old @reached.rules)
+  claim identical(@earlier.rules, old @earlier.rules)
+    and identical(@if_sent.rules, old @if_sent.rules)
+
+  @viewer = move.seen
   @reached.forget(move.reached)
   @earlier.forget(move.earlier)
   @if_sent.forget(move.if_sent)
+}
+
+// The rest of this file is for claims.
+
+pub spec fn are_declared(history: History, schema: Schema) -> Bool {
+  every recipient in history.recipients {
+    every field in recipient.received { field < schema.fields.size }
+  }
+}
+
+// The set has what's available to the viewer and what's sent, and nothing leads out of it.
+pub spec fn holds_all(
+  set: [Bool],
+  viewer: Size,
+  sent: [Size],
+  schema: Schema,
+  history: History,
+) -> Bool {
+  schema.rules.is_closed(set) and are_in(sent, set) and every id: Size {
+    if history.is_available(viewer, id) { is_in(id, set) }
+  }
+}
+
+// It's the least such set.
+pub spec fn is_all_known(
+  known: [Bool],
+  viewer: Size,
+  sent: [Size],
+  schema: Schema,
+  history: History,
+) -> Bool {
+  opaque
+  known.size == schema.fields.size
+    and holds_all(known, viewer, sent, schema, history)
+    and every set: List<Bool> {
+      if holds_all(set, viewer, sent, schema, history) { is_subset(known, set) }
+    }
+}
+
+pub spec fn knows(viewer: Size, sent: [Size], id: Int, schema: Schema, history: History) -> Bool {
+  every set: List<Bool> {
+    if holds_all(set, viewer, sent, schema, history) { is_in(id, set) }
+  }
+}
+
+// It's a secret that the viewer can work out with the fields that are sent, and can't without.
+pub spec fn learns(viewer: Size, sent: [Size], id: Size, schema: Schema, history: History) -> Bool {
+  opaque
+  id < schema.fields.size
+    and schema.fields[id].is_secret
+    and knows(viewer, sent, id, schema, history)
+    and not knows(viewer, [], id, schema, history)
+}
+
+// Everyone that it names sees the recipient, and would learn a secret that the recipient wouldn't.
+pub spec fn Exposure.is_real(
+  self,
+  recipient: Size,
+  sent: [Size],
+  schema: Schema,
+  history: History,
+) -> Bool {
+  (every viewer in @viewers {
+    viewer < history.recipients.size
+      and history.sees(viewer, recipient)
+      and any id: Size { learns(viewer, sent, id, schema, history) }
+  })
+    and every id, viewer in @learners {
+      @viewers.has(viewer)
+        and learns(viewer, sent, id, schema, history)
+        and not knows(recipient, sent, id, schema, history)
+    }
+}
+
+pub spec fn Exposure.is_complete(
+  self,
+  recipient: Size,
+  sent: [Size],
+  schema: Schema,
+  history: History,
+) -> Bool {
+  every viewer in 0..history.recipients.size {
+    if history.sees(Size(viewer), recipient) {
+      is_covered(Size(viewer), @learners, recipient, sent, schema, history)
+    }
+  }
+}
+
+// Each secret that the viewer would learn has a learner, or else the recipient would learn it too.
+pub spec fn is_covered(
+  viewer: Size,
+  learners: Map<Size, Size>,
+  recipient: Size,
+  sent: [Size],
+  schema: Schema,
+  history: History,
+) -> Bool {
+  every id: Size {
+    if learns(viewer, sent, id, schema, history) {
+      learners.has(id) or learns(recipient, sent, id, schema, history)
+    }
+  }
 }

@@ -1,6 +1,8 @@
 // Which fields each recipient has been given, and who shares with or sees whom.
+part proofs/history
+
 import ../inference/knowledge { Knowledge }
-import ../inference/rules { Rule, Rules, are_in, count_in, is_in }
+import ../inference/rules { Rule, Rules, are_below, are_in, count_in, is_in }
 import ./problem { Problem }
 
 pub data Recipient { name: Text, received: Set<Size> }
@@ -24,6 +26,7 @@ pub type History {
   claim if @views.is_empty() {
     every group in @sharing.all { group.inputs == group.outputs }
   }
+  claim every view in @views { @sharing.follows([view.viewer], view.seen) }
   claim every name, id in @ids { id < @recipients.size and @recipients[id].name == name }
   claim every id, recipient in @recipients {
     @ids.get(recipient.name) is some(found) and found == id
@@ -64,6 +67,12 @@ pub fn History.add_group(edit self, members: [Text]) fails Problem {
 }
 
 pub fn History.add_viewer(edit self, viewer: Str, seen: Str) fails Problem {
+  claim succeeds == ((old self).declares(viewer) and (old self).declares(seen))
+  claim if fails { identical(self, old self) }
+  claim if succeeds {
+    @has_new_view(old self, (old self).id_of(viewer), (old self).id_of(seen))
+  }
+
   view = View { viewer: @id_of(viewer), seen: @id_of(seen) }
 
   // A needless rule could change the order of a search, and so which derivation is shown.
@@ -136,6 +145,11 @@ pub fn History.holders_for(self, recipient: Size) -> Map<Size, Size> {
 
 // Returns what was given to these recipients themselves.
 pub fn History.received_by(self, holders: [Size]) -> List<Size> {
+  proved require are_below(holders, @recipients.size)
+  claim every field: Size {
+    result.has(field) == any holder in holders { @recipients[holder].received.has(field) }
+  }
+
   holders.flat_map(holder => @recipients[holder].received.keys())
 }
 
@@ -156,32 +170,96 @@ fn History.peers_of(self, recipient: Size) -> List<Size> {
 // caller can work out what each one has by adding to what that recipient has.
 pub fn History.viewers_of(self, recipient: Size) -> List<View> {
   proved require recipient < @recipients.size
+  claim every view in result { @is_view_of(view, recipient) }
+  claim every other in 0..@recipients.size {
+    if @sees(Size(other), recipient) {
+      @sees(recipient, other) or any view in result { view.viewer == other }
+    }
+  }
 
   // The members of a group all have the same.
-  if @views.is_empty() { return [] }
+  if @views.is_empty() {
+    prove every other in 0..@recipients.size {
+      if @sees(Size(other), recipient) { @sees(recipient, other) }
+    } by {
+      groups_run_both_ways(self, Size(other), recipient)
+    }
+
+    return []
+  }
 
   leading_to = @rules_leading_to_each()
   var found = List<View>(), pending: List<View> = [View { viewer: recipient, seen: recipient }]
   var is_found = List.filled(@recipients.size, false), followed = Set<Size>()
   while pending.pop() is some(view) {
     decreases (is_found.count(each => not each), pending.size)
+    invariant is_found.size == @recipients.size
+    invariant every each in found { @is_view_of(each, recipient) }
+    invariant every each in pending { @is_view_of(each, recipient) }
+    invariant is_met(recipient, is_found, pending)
+    invariant every other, is_done in is_found {
+      if is_done and other != recipient {
+        any each in found { each.viewer == other }
+      }
+    }
+
+    invariant every id in followed {
+      id < @sharing.all.size
+        and every input in @sharing.all[id].inputs { is_met(input, is_found, pending) }
+    }
+
+    invariant every other, is_done in is_found {
+      if is_done {
+        every id in leading_to[other] { followed.has(id) }
+      }
+    }
 
     if is_found[view.viewer] { continue }
     is_found[view.viewer] = true
     if view.viewer != recipient { found.push(view) }
-    for id in leading_to[view.viewer] {
+    spec was_followed = followed
+    for at, id in leading_to[view.viewer] {
+      invariant every done in leading_to[view.viewer][..at] { followed.has(done) }
+      invariant every done in was_followed { followed.has(done) }
+
       if not followed.add(id) { continue }
       pending.append(@sharing.all[id].inputs.map(viewer => View { viewer, seen: view.viewer }))
     }
   }
 
+  proof nobody_else_sees(self, recipient, is_found, is_found.map(is_done => not is_done))
   found
 }
 
 fn History.rules_leading_to_each(self) -> List<List<Size>> {
+  claim result.size == @recipients.size
+  claim every ids in result { are_below(ids, @sharing.all.size) }
+  claim every output, ids in result {
+    every id, rule in @sharing.all { ids.has(id) == rule.outputs.has(output) }
+  }
+
   var leading_to = List.filled(@recipients.size, List<Size>())
   for id, rule in @sharing.all {
-    for output in rule.outputs { leading_to[output].push(id) }
+    invariant every output, ids in leading_to {
+      every other: Size {
+        ids.has(other) == (other < id and @sharing.all[other].outputs.has(output))
+      }
+    }
+
+    for at, seen in rule.outputs {
+      invariant every output, ids in leading_to {
+        every other: Size {
+          ids.has(other)
+            == if other == id {
+              rule.outputs[..at].has(output)
+            } else {
+              other < id and @sharing.all[other].outputs.has(output)
+            }
+        }
+      }
+
+      leading_to[seen].push(id)
+    }
   }
 
   leading_to
@@ -211,6 +289,27 @@ pub spec fn History.has_new_group(self, before: History, members: [Text]) -> Boo
     }
 }
 
+// Whatever reaches the viewer now reaches the one who's seen, and nothing else has changed.
+pub spec fn History.has_new_view(self, before: History, viewer: Size, seen: Size) -> Bool {
+  identical(@recipients, before.recipients)
+    and before.sharing.all.is_prefix_of(@sharing.all)
+    and every set: List<Bool> {
+      @sharing.is_closed(set)
+        == (before.sharing.is_closed(set) and (is_in(seen, set) or not is_in(viewer, set)))
+    }
+}
+
+// They're the same, or a chain of groups and views leads from the viewer to the other.
+pub spec fn History.sees(self, viewer: Size, seen: Int) -> Bool { @sharing.follows([viewer], seen) }
+
+// The viewer sees the other, who sees the recipient.
+pub spec fn History.is_view_of(self, view: View, recipient: Size) -> Bool {
+  view.viewer < @recipients.size
+    and view.seen < @recipients.size
+    and @sees(view.viewer, view.seen)
+    and @sees(view.seen, recipient)
+}
+
 // The field was given to this recipient, or to one that a chain of groups and views leads them to.
 pub spec fn History.is_available(self, recipient: Size, field: Size) -> Bool {
   any id, peer in @recipients {
@@ -229,34 +328,4 @@ pub spec fn History.is_receipt_for(self, recipient: Size, field: Size, holder: S
 spec fn History.splits(self, set: [Bool], members: [Text]) -> Bool {
   (any id, each in @recipients { members.has(each.name) and is_in(id, set) })
     and any id, each in @recipients { members.has(each.name) and not is_in(id, set) }
-}
-
-pub proof fn linked_have_the_same(history: History, one: Size, other: Size) {
-  require one < history.recipients.size, other < history.recipients.size
-  claim if history.sharing.follows([one], other) {
-    every field: Size {
-      history.is_available(one, field) == history.is_available(other, field)
-    }
-  }
-
-  prove every set: List<Bool> {
-    if history.sharing.follows([one], other)
-        and history.sharing.is_closed(set)
-        and is_in(other, set) {
-      is_in(one, set)
-    }
-  } by {
-    outsiders_are_closed(
-      history,
-      set,
-      range_list(0, history.recipients.size).map(id => not is_in(id, set)),
-    )
-  }
-}
-
-// Sharing runs both ways, so if no group leads out of a set, then none leads into it.
-proof fn outsiders_are_closed(history: History, set: [Bool], outsiders: [Bool]) {
-  require outsiders.size == history.recipients.size
-  require every id, is_outside in outsiders { is_outside == not is_in(id, set) }
-  claim if history.sharing.is_closed(set) { history.sharing.is_closed(outsiders) }
 }

@@ -37,19 +37,85 @@ spec fn Dataset.describes(self, withheld: Withheld, refusal: Refusal) -> Bool {
     and withheld.would_expose == @schema.fields[refusal.secret].name
 }
 
-proof fn justified_is_necessary(
+proof fn same_knowledge(dataset: Dataset, names: [Text], ids: [Size]) {
+  require dataset.schema.agree(names, ids)
+  claim every viewer: Size {
+    every id in 0..dataset.schema.fields.size {
+      dataset.can_work_out(viewer, names, id)
+        == knows(viewer, ids, id, dataset.schema, dataset.history)
+    }
+  }
+
+  prove every set: List<Bool> { dataset.schema.has_names(set, names) == are_in(ids, set) }
+}
+
+// A secret would be exposed if the recipient would learn it, or the exposure has a learner for it.
+proof fn exposure_is_exact(
   dataset: Dataset,
   recipient: Size,
-  earlier: Knowledge,
+  exposure: Exposure,
+  names: [Text],
+  ids: [Size],
+) {
+  require recipient < dataset.history.recipients.size, dataset.schema.agree(names, ids)
+  require exposure.is_real(recipient, ids, dataset.schema, dataset.history)
+  require exposure.is_complete(recipient, ids, dataset.schema, dataset.history)
+  claim every id, viewer in exposure.learners {
+    id < dataset.schema.fields.size
+      and dataset.schema.fields[id].is_secret
+      and dataset.would_learn(viewer, recipient, names, id)
+      and not dataset.can_work_out(recipient, names, id)
+  }
+
+  claim every id, field in dataset.schema.fields {
+    if field.is_secret {
+      dataset.would_expose(recipient, names, id)
+        == (exposure.learners.has(Size(id)) or dataset.would_learn(recipient, recipient, names, id))
+    }
+  }
+
+  same_knowledge(dataset, names, ids)
+  same_knowledge(dataset, [], [])
+}
+
+proof fn harmless_is_safe(dataset: Dataset, recipient: Size, safe: [Text], kept: [Size]) {
+  require dataset.schema.agree(safe, kept), dataset.is_harmless(recipient, kept)
+  require every id in kept { not dataset.schema.fields[id].is_secret }
+  claim dataset.is_safe(recipient, safe)
+
+  same_knowledge(dataset, safe, kept)
+  same_knowledge(dataset, [], [])
+}
+
+proof fn needed_is_necessary(
+  dataset: Dataset,
+  recipient: Size,
   safe: [Text],
   kept: [Size],
   refusal: Refusal,
   withheld: Withheld,
 ) {
-  require dataset.is_knowledge_of(earlier, recipient), dataset.schema.agree(safe, kept)
-  require is_justified(refusal, dataset.schema.fields, earlier, kept),
-    dataset.describes(withheld, refusal)
+  require dataset.schema.agree(safe, kept), dataset.is_needed(recipient, kept, refusal)
+  require dataset.describes(withheld, refusal)
   claim dataset.is_necessary(recipient, safe, withheld)
+
+  same_knowledge(dataset, [], [])
+  prove every set: List<Bool> {
+    if dataset.schema.has_names(set, safe + [withheld.field]) {
+      are_in(kept, set) and is_in(refusal.field, set)
+    }
+  }
+
+  prove every viewer: Size {
+    if dataset.history.sees(viewer, recipient)
+        and dataset.can_work_out(recipient, [], refusal.secret) {
+      dataset.can_work_out(viewer, [], refusal.secret)
+    }
+  } by {
+    viewer_knows_more(viewer, recipient, [], dataset.schema, dataset.history)
+  }
+
+  prove dataset.would_expose(recipient, safe + [withheld.field], refusal.secret)
 }
 
 proof fn names_cover(
@@ -79,12 +145,11 @@ proof fn safe_for_everyone(after: Dataset, before: Dataset, recipient: Size, sen
       }
     }
   } by {
-    linked_have_the_same(before.history, Size(other), recipient)
     history_grows(after, before, recipient, sent, Size(other))
   }
 }
 
-// What's sent reaches just those who are linked to its recipient.
+// What's sent reaches just those who see its recipient.
 proof fn history_grows(
   after: Dataset,
   before: Dataset,

@@ -1,0 +1,207 @@
+// What holds while a review chooses fields for an audience, and explains what viewers would learn.
+part of leaks
+
+spec fn Dataset.are_viewers(self, viewers: [Size], recipient: Size) -> Bool {
+  every viewer in viewers {
+    viewer < @history.recipients.size and @history.sees(viewer, recipient)
+  }
+}
+
+// It has the knowledge of each member. The first is the recipient, and the rest see them.
+spec fn Dataset.is_audience(self, audience: [Knowledge], members: [Size], recipient: Size) -> Bool {
+  audience.size == members.size
+    and members.first() == recipient
+    and @are_viewers(members, recipient)
+    and every at, member in members { @is_knowledge_of(audience[at], member) }
+}
+
+spec fn Dataset.learns_nothing(self, viewer: Size, sent: [Size]) -> Bool {
+  every id: Size { not learns(viewer, sent, id, @schema, @history) }
+}
+
+spec fn Dataset.is_harmless(self, recipient: Size, sent: [Size]) -> Bool {
+  every viewer in 0..@history.recipients.size {
+    if @history.sees(Size(viewer), recipient) { @learns_nothing(Size(viewer), sent) }
+  }
+}
+
+// With the refused field too, the recipient or one of their viewers would learn the secret.
+spec fn Dataset.is_needed(self, recipient: Size, kept: [Size], refusal: Refusal) -> Bool {
+  opaque
+  refusal.secret < @schema.fields.size
+    and @schema.fields[refusal.secret].is_secret
+    and any viewer: Size {
+      viewer < @history.recipients.size
+        and @history.sees(viewer, recipient)
+        and not knows(viewer, [], refusal.secret, @schema, @history)
+        and every set: List<Bool> {
+          if holds_all(set, viewer, kept, @schema, @history) and is_in(refusal.field, set) {
+            is_in(refusal.secret, set)
+          }
+        }
+    }
+}
+
+proof fn knowledge_is_all_known(dataset: Dataset, knowledge: Knowledge, viewer: Size) {
+  require dataset.is_knowledge_of(knowledge, viewer)
+  claim is_all_known(knowledge.is_known, viewer, [], dataset.schema, dataset.history)
+}
+
+proof fn audience_is_protected(
+  dataset: Dataset,
+  audience: [Knowledge],
+  members: [Size],
+  recipient: Size,
+  selection: Selection,
+) {
+  require dataset.is_audience(audience, members, recipient),
+    suits(selection, dataset.schema.fields, audience)
+  claim every member in members { dataset.learns_nothing(member, selection.kept) }
+  claim every refusal in selection.refusals {
+    dataset.is_needed(recipient, selection.kept, refusal)
+  }
+
+  prove every at, member in members { dataset.learns_nothing(member, selection.kept) } by {
+    member_learns_nothing(dataset, audience[at], member, selection.kept)
+  }
+
+  prove every refusal in selection.refusals {
+    every at, member in members {
+      if is_justified(refusal, dataset.schema.fields, audience[at], selection.kept) {
+        dataset.is_needed(recipient, selection.kept, refusal)
+      }
+    }
+  } by {
+    justified_is_needed(dataset, audience[at], member, recipient, selection.kept, refusal)
+  }
+}
+
+proof fn member_learns_nothing(dataset: Dataset, earlier: Knowledge, member: Size, kept: [Size]) {
+  require dataset.is_knowledge_of(earlier, member)
+  require every id, field in dataset.schema.fields {
+    if field.is_secret and earlier.leads_to(kept, id) { is_in(id, earlier.is_known) }
+  }
+
+  claim dataset.learns_nothing(member, kept)
+}
+
+proof fn justified_is_needed(
+  dataset: Dataset,
+  earlier: Knowledge,
+  member: Size,
+  recipient: Size,
+  kept: [Size],
+  refusal: Refusal,
+) {
+  require dataset.is_knowledge_of(earlier, member)
+  require member < dataset.history.recipients.size, dataset.history.sees(member, recipient)
+  claim if is_justified(refusal, dataset.schema.fields, earlier, kept) {
+    dataset.is_needed(recipient, kept, refusal)
+  }
+}
+
+// It has a derivation of the field, whose steps are true for the viewer that it names.
+spec fn Dataset.derives(
+  self,
+  explanation: Explanation,
+  id: Size,
+  viewer: Size,
+  request: [Text],
+) -> Bool {
+  id < @schema.fields.size
+    and viewer < @history.recipients.size
+    and explanation.viewer == @history.recipients[viewer].name
+    and explanation.derivations.covers(@schema.fields[id].name)
+    and every step: Step {
+      if explanation.derivations.has_step(step, @schema.fields[id].name) {
+        is_true(step, @schema, @history, viewer, request)
+      }
+    }
+}
+
+// Each explanation is of a secret that has a learner, and is that learner's.
+spec fn Dataset.are_explanations(
+  self,
+  explanations: Explanations,
+  learners: Map<Size, Size>,
+  request: [Text],
+) -> Bool {
+  (every name, _ in explanations { @schema.declares(name) }) and every id, field in @schema.fields {
+    if explanations.get(field.name) is some(explanation) {
+      learners.get(Size(id)) is some(viewer)
+        and @derives(explanation.value, Size(id), viewer, request)
+    }
+  }
+}
+
+spec fn Dataset.is_for_viewer(
+  self,
+  explanation: Explanation,
+  secret: Text,
+  recipient: Size,
+  request: [Text],
+) -> Bool {
+  explanation.derivations.covers(secret)
+    and @history.declares(explanation.viewer)
+    and every viewer, each in @history.recipients {
+      if each.name == explanation.viewer {
+        @learns_alone(Size(viewer), recipient, request, secret) and every step: Step {
+          if explanation.derivations.has_step(step, secret) {
+            is_true(step, @schema, @history, Size(viewer), request)
+          }
+        }
+      }
+    }
+}
+
+proof fn explanation_is_for_viewer(
+  dataset: Dataset,
+  explanations: Explanations,
+  name: Text,
+  learners: Map<Size, Size>,
+  recipient: Size,
+  request: [Text],
+) {
+  require dataset.are_explanations(explanations, learners, request), explanations.has(name)
+  require every id, viewer in learners {
+    dataset.would_learn(viewer, recipient, request, id)
+      and not dataset.can_work_out(recipient, request, id)
+  }
+
+  claim dataset.is_for_viewer(explanations[name].value, name, recipient, request)
+}
+
+proof fn needed_is_not_kept(dataset: Dataset, recipient: Size, kept: [Size], refusal: Refusal) {
+  require dataset.is_harmless(recipient, kept), dataset.is_needed(recipient, kept, refusal)
+  claim not kept.has(refusal.field)
+
+  prove every viewer in 0..dataset.history.recipients.size {
+    if dataset.history.sees(Size(viewer), recipient) {
+      not learns(Size(viewer), kept, refusal.secret, dataset.schema, dataset.history)
+    }
+  }
+}
+
+// What holds of each field's name holds of every name, since no other is in any of these.
+proof fn covers_just(
+  schema: Schema,
+  derivations: Derivations,
+  explanations: Explanations,
+  old_leaks: [Text],
+  new_leaks: [Text],
+) {
+  require schema.declares_all(old_leaks), schema.declares_all(new_leaks)
+  require every name: Text {
+    if derivations.covers(name) or explanations.has(name) { schema.declares(name) }
+  }
+
+  require every field in schema.fields {
+    (derivations.covers(field.name) or explanations.has(field.name))
+      == (old_leaks.has(field.name) or new_leaks.has(field.name))
+  }
+
+  claim every name: Text {
+    (derivations.covers(name) or explanations.has(name))
+      == (old_leaks.has(name) or new_leaks.has(name))
+  }
+}
