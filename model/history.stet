@@ -188,17 +188,18 @@ pub fn History.viewers_of(self, recipient: Size) -> List<View> {
     return []
   }
 
+  recipient_count = @recipients.size
   leading_to = @rules_leading_to_each()
   var found = List<View>(), pending: List<View> = [View { viewer: recipient, seen: recipient }]
-  var is_found = List.filled(@recipients.size, false), followed = Set<Size>()
+  var is_found = List.filled(recipient_count, false), followed = Set<Size>()
   while pending.pop() is some(view) {
-    decreases (is_found.count(each => not each), pending.size)
-    invariant is_found.size == @recipients.size
+    decreases (recipient_count - found.size, pending.size)
+    invariant is_found.size == recipient_count and found.size == is_found.count_of(true)
     invariant every each in found { @is_view_of(each, recipient) }
     invariant every each in pending { @is_view_of(each, recipient) }
     invariant is_met(recipient, is_found, pending)
     invariant every other, is_done in is_found {
-      if is_done and other != recipient {
+      if is_done {
         any each in found { each.viewer == other }
       }
     }
@@ -216,7 +217,10 @@ pub fn History.viewers_of(self, recipient: Size) -> List<View> {
 
     if is_found[view.viewer] { continue }
     is_found[view.viewer] = true
-    if view.viewer != recipient { found.push(view) }
+
+    // Each recipient is found at most once.
+    if found.size >= recipient_count { never }
+    found.push(view)
     spec was_followed = followed
     for at, id in leading_to[view.viewer] {
       invariant every done in leading_to[view.viewer][..at] { followed.has(done) }
@@ -228,7 +232,7 @@ pub fn History.viewers_of(self, recipient: Size) -> List<View> {
   }
 
   proof nobody_else_sees(self, recipient, is_found, is_found.map(is_done => not is_done))
-  found
+  found.filter(view => view.viewer != recipient)
 }
 
 fn History.rules_leading_to_each(self) -> List<List<Size>> {
