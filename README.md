@@ -3,7 +3,8 @@
 Hiding a salary achieves little if the bonus and its percentage are both shown. This package finds
 the secret fields that a recipient could rebuild from released ones, shows how, and chooses a
 low-cost set of further fields to withhold. It counts what the recipient was given before, and what
-anyone they share with was given. It works on the names of fields, and never sees their contents.
+anyone they share with or see was given. It works on the names of fields, and never sees their
+contents.
 
 ## Using it
 
@@ -50,8 +51,9 @@ demo/main.stet is a longer example, with a group and an earlier leak.
 | `add_sum(name, total, parts)` | `total` equals the parts added up. Each is a `Part { field, weight }`, whose weight is any Int but 0, and is 1 if it's left out. |
 | `add_recipient(name)` | Declares a recipient. |
 | `add_group(members)` | These recipients share all that they have. Groups that overlap share too. |
+| `add_viewer(viewer, sees)` | The viewer has all that the one they see has. It only runs that way. |
 | `review(recipient, fields, effort)` | Returns a `Review`, and records nothing. `effort` is optional. |
-| `approve(recipient, fields)` | Records a release if it's safe, and otherwise fails with `:would_expose(secrets)`. |
+| `approve(recipient, fields)` | Records a release if it's safe for the recipient and their viewers, and otherwise fails with `:would_expose(secrets)`. |
 | `record(recipient, fields)` | Records a release that has already happened, safe or not. |
 | `released_to(recipient)` | Returns the fields that were approved or recorded for them, in the order that they were first released. Those of one release are in the order that they were declared. |
 
@@ -59,8 +61,9 @@ demo/main.stet is a longer example, with a group and an earlier leak.
 |-|-|
 | `already_exposed` | The secrets that the recipient can work out without this request. |
 | `protected` | All the other secrets. They stay hidden if only `safe` is sent. |
-| `exposed` | The protected secrets that the whole request would expose. |
+| `exposed` | The protected secrets that the whole request would expose, to the recipient or to one of their viewers. |
 | `derivation(secret)` | The steps that lead to an exposed or already exposed secret, as data that also prints. |
+| `viewer_who_learns(secret)` | If the recipient couldn't work out an exposed secret, a viewer who could. The derivation is that viewer's. |
 | `safe` | The requested fields that can be sent. |
 | `requested_secrets` | The requested fields that are themselves secret. These are never approved. |
 | `withheld` | The further fields to hold back, each with a secret that restoring it would expose. |
@@ -68,17 +71,66 @@ demo/main.stet is a longer example, with a group and an earlier leak.
 
 A call that's refused fails with a `Problem`, and changes nothing. A name that wasn't declared is
 always refused. The history is kept in memory, so to carry it between runs, save each recipient's
-`released_to` before you send anything, and pass it to `record` next time. Declare every group again
-too, even one that has broken up, since `released_to` doesn't list what a recipient got from others.
+`released_to` before you send anything, and pass it to `record` next time. Declare every group and
+viewer again too, even those that have ended, since `released_to` doesn't list what a recipient got
+from others.
 
 Only what's declared is followed, and relationships and equations apply one at a time. If equations
 can be solved together for a field that none gives alone, it will be called protected unless you
 declare them as sums, or declare that as a relationship too. Estimates and ranges aren't considered.
 
 Nothing is withheld for a secret in `already_exposed`, and `approve` doesn't mention it. So declaring
-too much can remove protection. If a group doesn't really share everything, or a relationship only
-gives an estimate, a recipient may count as knowing a secret, and then be sent the fields that give
-it exactly. Check `already_exposed` before you approve.
+too much can remove protection. If a group doesn't really share everything, a viewer doesn't really
+see everything, or a relationship only gives an estimate, a recipient may count as knowing a secret,
+and then be sent the fields that give it exactly. Check `already_exposed` before you approve.
+
+## Viewers and groups
+
+| Declare | When |
+|-|-|
+| A viewer | One recipient gets all that another does, and nothing goes back, as when a manager reads her clerk's mail. |
+| A group | Each member gets all that the others do. Two who see each other are the same as a group of two. |
+
+Don't use a group for one-way sharing. Once the manager had been told a salary, it would count as
+already exposed to the clerk, and he could be sent the fields that give it.
+
+A viewer has all that the one they see has, through any chain of viewers and groups, and from before
+the declaration too. The one who's seen gets nothing by it. But what he's sent reaches her as well,
+so a field is withheld from him if it would complete a secret for her:
+
+```stet
+import local/leaks { Dataset }
+
+fn main() {
+  var dataset = Dataset.new()
+  dataset.add_secret("salary")
+  dataset.add_field("bonus", value: 8)
+  dataset.add_field("percent", value: 2)
+  dataset.add_equation("bonus formula", ["salary", "bonus", "percent"])
+  dataset.add_recipient("manager")
+  dataset.add_recipient("clerk")
+  dataset.add_viewer("manager", sees: "clerk")
+  dataset.approve("manager", ["bonus"])
+
+  review = dataset.review("clerk", ["percent"])
+  for secret in review.exposed {
+    Console.print("the {review.viewer_who_learns(secret) else "clerk"} would learn {secret}")
+    if review.derivation(secret) is some(derivation) { Console.print("{derivation}") }
+  }
+
+  for withheld in review.withheld { Console.print("withhold {withheld.field}") }
+}
+```
+```text
+the manager would learn salary
+bonus was released to manager
+percent is in this request
+salary follows from bonus, percent (bonus formula)
+withhold percent
+```
+
+A review's `already_exposed` and `protected` are about its recipient alone, so review the manager to
+see what she knows. Nothing is withheld on her account for a secret that she can already work out.
 
 ## Sums
 
@@ -152,6 +204,19 @@ depend on that field alone. Then 20,000 records can take several seconds, whatev
 Each `review` or `approve` goes through the whole dataset, however little is requested. With 200,000
 fields that takes 5 to 10 ms, so ask for many records in one call.
 
+A call for a recipient who's seen also checks each of their viewers, which takes time for what that
+viewer has beyond the one through whom they were found. In test/viewers.stet, declaring a chain of
+100,000 and reviewing either end takes about 0.2 s. These cases grow with the square:
+
+- Many viewers each see the same large history too. With 1,000 viewers and 100,000 fields, a review
+  takes about 9 s. So leave out views that a long chain already gives, which can have that effect.
+- Many viewers would each learn a different secret. Each one's derivation takes a pass over the
+  dataset, so 10,000 of them take a second or two.
+- Many viewers each need different fields to be withheld. A review then holds a copy of the dataset
+  for each. For 1,000 viewers and 3,000 fields it takes under a second, and for three times as many
+  of both, 9 s and 1.5 GB. It may also search again, with the whole `effort`, each time that the
+  number of such viewers doubles. `approve` does neither.
+
 Sums take longer the more of them are linked, and a lower effort only saves the search's share.
 These are practical sizes, with the time for a review of everything at the default effort.
 test/sums.stet times a table, separate groups and a chain.
@@ -176,15 +241,18 @@ These hold for every dataset and every call. meaning.stet, algebra/sums.stet and
 files in model/ define their terms.
 
 - `approve` succeeds exactly when its names are declared, its fields include no secret, and no mix
-  of sums, relationships and equations leads to a secret that wasn't already exposed. Afterward no
-  recipient at all can work out a secret that they couldn't before. A review's `safe` fields pass
-  that same test.
+  of sums, relationships and equations leads the recipient, or anyone who sees them, to a secret that
+  they didn't already have. Afterward no recipient at all can work out a secret that they couldn't
+  before. A review's `safe` fields pass that same test.
 - Sums give a field exactly when it can't change while every sum stays true and the known fields
   stay as they are. The claims speak of changes by whole numbers of any size. That real numbers
   allow no more is a fact of algebra, which isn't proved here.
 - Reviews and approvals count all that was released to the recipient, and to anyone that a chain of
-  groups links them to.
-- Restoring any one withheld field would expose the protected secret that's named beside it.
+  groups and viewers leads them to, and nothing else.
+- After `add_viewer`, the viewer has all that the one they see has, and that one can work out just
+  what they could before.
+- Restoring any one withheld field would expose the protected secret that's named beside it, to the
+  recipient or to someone who sees them.
 - `already_exposed`, `protected` and `exposed` have exactly the secrets that they should, so one
   that's already exposed is never called protected.
 - Each requested field is listed as just one of safe, secret or withheld, and no other declared
@@ -193,6 +261,9 @@ files in model/ define their terms.
   secret, and each step is true: its field was requested, or went to the linked recipient that it
   names, or follows from earlier steps by a relationship of the name that it gives, or by its
   formula. One for an already exposed secret uses nothing from the request.
+- If `viewer_who_learns` names someone, they see the recipient, the request would give them that
+  secret and wouldn't give it to the recipient, and the derivation uses only what they would have.
+  Otherwise it uses only what the recipient would have.
 - A step's sums, multiplied as it says and added, give exactly its formula. No multiplier is 0, and
   the multiple of the step's own field is positive.
 - Each `add_` call declares just what the table above says. It's refused only for a name that's
@@ -214,6 +285,8 @@ graph libraries as given, and a few of those are only their authors' word.
   takes.
 - That a derivation has no needless step, and names the recipient's own release before a peer's.
 - That a step's multipliers have no common factor.
+- That seeing oneself, or declaring a viewer again, leaves a review exactly as it was. (It's proved
+  not to change who has what.)
 - The order of every list but a derivation's steps, including `released_to`'s, and that a review's
   lists have no repeats or undeclared names. (`safe` is proved to have only declared ones.)
 - Which `Problem` a call fails with, the secrets that `:would_expose` lists, and how problems and
