@@ -4,7 +4,7 @@ part of leaks
 type Choice { selection: Selection, is_cheapest: Bool }
 
 // Chooses candidates that are safe for the recipient and for all of their viewers. `at_risk` has
-// viewers to start with, and only affects how soon that's done.
+// viewers to start with, and needn't have them all.
 //
 // Each member of the audience takes a copy of the dataset, and a choice that suits a few viewers
 // usually suits the rest. So a viewer only joins if they'd learn a secret from the latest choice.
@@ -102,7 +102,7 @@ Explanation is Equal
 // The secrets that one viewer would learn share an explanation.
 type Explanations = Map<Text, Frozen<Explanation>>
 
-// `learners` has a viewer for each secret.
+// `learners` has a viewer for each secret. `request` names the requested fields, for the claims.
 fn Dataset.explain(
   self,
   learners: Map<Size, Size>,
@@ -121,9 +121,7 @@ fn Dataset.explain(
 
   var explanations = Explanations()
   groups = learners.keys().group_by(secret => learners[secret])
-  prove every id, viewer in learners { groups.get(viewer) is some(secrets) and secrets.has(id) }
   for viewer, secrets in groups {
-    invariant @are_explanations(explanations, learners, request)
     invariant every id, learner in learners {
       _rest.has(learner) or explanations.has(@schema.fields[id].name)
     }
@@ -131,10 +129,9 @@ fn Dataset.explain(
     prove every id in secrets { learners.get(id) == viewer }
     explanation = Frozen.of(@explanation_for(viewer, secrets, requested, request))
     spec before = explanations
-    for at, secret in secrets {
+    for secret in secrets {
       invariant @are_explanations(explanations, learners, request)
       invariant every name, _ in before { explanations.has(name) }
-      invariant every done in secrets[..at] { explanations.has(@schema.fields[done].name) }
 
       explanations[@schema.fields[secret].name] = explanation
     }

@@ -60,9 +60,7 @@ pub fn offer_to_all(fields: [Field], edit audience: List<Member>, field: Size) -
     if audience[at].verdict.secret is none { continue }
     spec refused = audience
     for other in 0..at {
-      invariant audience.size == before.size and are_members(audience, fields)
       invariant every later in other..audience.size { identical(audience[later], refused[later]) }
-      invariant if was_sound { are_sound(audience, fields) }
       invariant if was_sound {
         every done in 0..other { audience[done].knows_as(before[done]) }
       }

@@ -26,8 +26,6 @@ pub fn propose(fields: [Field], earlier: [Knowledge], candidates: [Size], steps:
   var audience = audience_of(earlier), effort = Effort { steps_left: steps }
   var proposal = Proposal { withheld: Set(), is_cheapest: true }
   for done, cluster in smallest_first {
-    invariant audience.size == earlier.size and are_members(audience, fields)
-
     share = effort.steps_left / (smallest_first.size - done)
     effort.reserved = effort.steps_left - share
     found = search(fields, earlier, edit audience, cluster, edit effort)
@@ -117,7 +115,6 @@ fn Search.trial(
   var accomplices = List.filled(audience.size, Accomplices())
   for is_guessed in [false, true] {
     for item, id in @candidates.keys() {
-      invariant audience.size == earlier.size and are_members(audience, fields)
       invariant kept.size == earlier.size
         and every learned in kept { are_below(learned, fields.size) }
       invariant accomplices.size == earlier.size and every each in accomplices { @are_items(each) }

@@ -231,6 +231,15 @@ pub fn History.viewers_of(self, recipient: Size) -> List<View> {
     }
   }
 
+  // Without this step, the proof takes a long search.
+  prove every id, rule in @sharing.all {
+    every output in rule.outputs {
+      if is_found[output] { leading_to[output].has(id) and followed.has(id) }
+    }
+  }
+
+  // Nobody is pending any more.
+  prove every id in followed { are_in(@sharing.all[id].inputs, is_found) }
   proof nobody_else_sees(self, recipient, is_found, is_found.map(is_done => not is_done))
   found.filter(view => view.viewer != recipient)
 }
@@ -244,12 +253,6 @@ fn History.rules_leading_to_each(self) -> List<List<Size>> {
 
   var leading_to = List.filled(@recipients.size, List<Size>())
   for id, rule in @sharing.all {
-    invariant every output, ids in leading_to {
-      every other: Size {
-        ids.has(other) == (other < id and @sharing.all[other].outputs.has(output))
-      }
-    }
-
     for at, seen in rule.outputs {
       invariant every output, ids in leading_to {
         every other: Size {

@@ -45,8 +45,6 @@ proof fn same_knowledge(dataset: Dataset, names: [Text], ids: [Size]) {
         == knows(viewer, ids, id, dataset.schema, dataset.history)
     }
   }
-
-  prove every set: List<Bool> { dataset.schema.has_names(set, names) == are_in(ids, set) }
 }
 
 // A secret would be exposed if the recipient would learn it, or the exposure has a learner for it.
@@ -114,8 +112,6 @@ proof fn needed_is_necessary(
   } by {
     viewer_knows_more(viewer, recipient, [], dataset.schema, dataset.history)
   }
-
-  prove dataset.would_expose(recipient, safe + [withheld.field], refusal.secret)
 }
 
 proof fn names_cover(

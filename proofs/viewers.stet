@@ -174,12 +174,6 @@ proof fn explanation_is_for_viewer(
 proof fn needed_is_not_kept(dataset: Dataset, recipient: Size, kept: [Size], refusal: Refusal) {
   require dataset.is_harmless(recipient, kept), dataset.is_needed(recipient, kept, refusal)
   claim not kept.has(refusal.field)
-
-  prove every viewer in 0..dataset.history.recipients.size {
-    if dataset.history.sees(Size(viewer), recipient) {
-      not learns(Size(viewer), kept, refusal.secret, dataset.schema, dataset.history)
-    }
-  }
 }
 
 // What holds of each field's name holds of every name, since no other is in any of these.

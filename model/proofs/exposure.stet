@@ -78,9 +78,6 @@ proof fn more_is_available(
   claim every field: Size {
     history.is_available(viewer, field) == (history.is_available(seen, field) or fields.has(field))
   }
-
-  prove every id, is_reached in before { is_reached == history.sees(seen, id) }
-  prove every id, is_reached in after { is_reached == history.sees(viewer, id) }
 }
 
 proof fn more_is_known(
@@ -126,10 +123,6 @@ pub proof fn viewer_knows_more(
   claim every id in 0..schema.fields.size {
     if knows(seen, sent, id, schema, history) { knows(viewer, sent, id, schema, history) }
   }
-
-  prove every id: Size {
-    if history.is_available(seen, id) { history.is_available(viewer, id) }
-  }
 }
 
 proof fn finds_new_secrets(
@@ -159,7 +152,6 @@ proof fn finds_new_secrets(
   }
 
   viewer_knows_more(move.seen, recipient, sent, schema, history)
-  known_is_exact(move.before.earlier, move.seen, [], schema, history)
   known_is_exact(move.before.if_sent, move.seen, sent, schema, history)
   known_is_exact(move.after.earlier, move.after.viewer, [], schema, history)
   known_is_exact(move.after.if_sent, move.after.viewer, sent, schema, history)

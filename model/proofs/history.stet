@@ -17,6 +17,7 @@ proof fn nobody_else_sees(history: History, recipient: Size, set: [Bool], outsid
     if history.sees(Size(other), recipient) { is_in(other, set) }
   }
 
+  // A chain that starts among the outsiders can't leave them.
   prove history.sharing.is_closed(outsiders)
 }
 
