@@ -209,7 +209,8 @@ viewer has beyond the one through whom they were found. In test/viewers.stet, de
 100,000 and reviewing either end takes about 0.2 s. These cases grow with the square:
 
 - Many viewers each see the same large history too. With 1,000 viewers and 100,000 fields, a review
-  takes about 9 s. So leave out views that a long chain already gives, which can have that effect.
+  takes about 9 s. Views that a long chain already gives can have the same effect, so leave them
+  out.
 - Many viewers would each learn a different secret. Each one's derivation takes a pass over the
   dataset, so 10,000 of them take a second or two.
 - Many viewers each need different fields to be withheld. A review then holds a copy of the dataset
@@ -241,9 +242,9 @@ These hold for every dataset and every call. meaning.stet, algebra/sums.stet and
 files in model/ define their terms.
 
 - `approve` succeeds exactly when its names are declared, its fields include no secret, and no mix
-  of sums, relationships and equations leads the recipient, or anyone who sees them, to a secret that
-  they didn't already have. Afterward no recipient at all can work out a secret that they couldn't
-  before. A review's `safe` fields pass that same test.
+  of sums, relationships and equations leads the recipient, or anyone who sees them, to a secret
+  that they didn't already have. Afterward no recipient at all can work out a secret that they
+  couldn't before. A review's `safe` fields pass that same test.
 - Sums give a field exactly when it can't change while every sum stays true and the known fields
   stay as they are. The claims speak of changes by whole numbers of any size. That real numbers
   allow no more is a fact of algebra, which isn't proved here.
