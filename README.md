@@ -238,8 +238,8 @@ adds nothing. So declare a long chain like that as equations.
 
 ## What's proved
 
-These hold for every dataset and every call. meaning.stet, algebra/sums.stet and the ends of the
-files in model/ define their terms.
+These hold for every dataset and every call. meaning.stet, algebra/sums.stet and the ends of
+inference/rules.stet and the files in model/ define their terms.
 
 - `approve` succeeds exactly when its names are declared, its fields include no secret, and no mix
   of sums, relationships and equations leads the recipient, or anyone who sees them, to a secret
@@ -248,23 +248,25 @@ files in model/ define their terms.
 - Sums give a field exactly when it can't change while every sum stays true and the known fields
   stay as they are. The claims speak of changes by whole numbers of any size. That real numbers
   allow no more is a fact of algebra, which isn't proved here.
-- Reviews and approvals count all that was released to the recipient, and to anyone that a chain of
-  groups and viewers leads them to, and nothing else.
-- After `add_viewer`, the viewer has all that the one they see has, and that one can work out just
-  what they could before.
+- A recipient counts as having what was released to them, and to anyone they share with or see,
+  through any chain of groups and viewers. They count as having no other release.
+- After `add_viewer`, the viewer has all that the one they see has. The one who's seen can work out
+  just what they could before.
 - Restoring any one withheld field would expose the protected secret that's named beside it, to the
   recipient or to someone who sees them.
-- `already_exposed`, `protected` and `exposed` have exactly the secrets that they should, so one
-  that's already exposed is never called protected.
+- `already_exposed` has exactly the secrets that the recipient can already work out, and `protected`
+  has all the others. A viewer may already know a secret that's protected from the recipient.
+- `exposed` has exactly the protected secrets that the whole request would give to the recipient, or
+  to a viewer who didn't have them.
 - Each requested field is listed as just one of safe, secret or withheld, and no other declared
   field is.
 - Each exposed or already exposed secret has a derivation, and no other name has one. It ends at the
-  secret, and each step is true: its field was requested, or went to the linked recipient that it
-  names, or follows from earlier steps by a relationship of the name that it gives, or by its
-  formula. One for an already exposed secret uses nothing from the request.
-- If `viewer_who_learns` names someone, they see the recipient, the request would give them that
-  secret and wouldn't give it to the recipient, and the derivation uses only what they would have.
-  Otherwise it uses only what the recipient would have.
+  secret, and each step is true. That is, the step's field was requested, or was released to the
+  recipient that it names, or follows from earlier steps by the relationship or formula that it
+  gives. A derivation for an already exposed secret uses nothing from the request.
+- If `viewer_who_learns` names someone, they see the recipient. The request would give the secret to
+  them and not to the recipient, and the derivation uses only what they would have. If it names
+  nobody, the derivation uses only what the recipient would have.
 - A step's sums, multiplied as it says and added, give exactly its formula. No multiplier is 0, and
   the multiple of the step's own field is positive.
 - Each `add_` call declares just what the table above says. It's refused only for a name that's
@@ -276,9 +278,11 @@ files in model/ define their terms.
 - Every call ends, and none panics, unless memory runs out. `stet add` proves the lack of panics
   again on your machine, which takes a minute or two, and so does your program's first `stet prove`.
 
-The proofs stop at the package's calls. It's up to you to declare every relationship, to send only
-what was approved, and to save and reload the history. They take the claims of Stet's std, big and
-graph libraries as given, and a few of those are only their authors' word.
+The proofs stop at the package's calls. It's up to you to declare every relationship, group and
+viewer, to send only what was approved, and to save and reload the history. Only `approve` refuses a
+leak: `record` or a later declaration can expose a secret, and still succeed. The proofs take the
+claims of Stet's std, big and graph libraries as given, and a few of those are only their authors'
+word.
 
 ## What's only tested
 
