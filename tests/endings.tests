@@ -1,5 +1,7 @@
 // Ends views and groups as README.md says to.
 import leaks { Dataset }
+import random
+import ./plain { Plain }
 import ./samples { payroll }
 
 const recipients: List<Text> = ["ann", "bo", "cy"]
@@ -47,4 +49,47 @@ test "a former member keeps what reached her through the group, by any chain" {
   second.record("cy", ["salary"])
   expect second.review("bo", []).already_exposed == ["salary"]
   check_salary_is_kept_from_ann(second)
+}
+
+// Returns everyone whose fields reach the recipient, by any chain.
+fn Sharing.sources_of(self, recipient: Str) -> List<Text> {
+  Plain { groups: @groups, views: @views }.peers(recipient).keys()
+}
+
+// A field reaches those who see its recipient at the time, and they never lose it.
+test "however sharing ends, everyone counts as having just what really reached them" {
+  var rng = random.new(each(0..300))
+  var sharing = Sharing {
+    groups: List.filled_by(Size(rng.below(3)), _ => rng.sample(recipients, Size(2 + rng.below(2)))),
+    views: List.filled_by(
+      Size(rng.below(5)),
+      _ => (recipients[rng.below(3)], recipients[rng.below(3)]),
+    ),
+  }
+
+  // Nobody shares in the second dataset. It's told of each field that reaches anyone.
+  var dataset = first_run(sharing), truth = payroll()
+  fields: List<Text> = ["salary", "bonus", "percent", "grade"]
+  for _ in 0..4 {
+    receiver = recipients[rng.below(3)]
+    sent = rng.sample(fields, 1)
+    dataset.record(receiver, sent)
+    for name in recipients {
+      if sharing.sources_of(name).has(receiver) { truth.record(name, sent) }
+    }
+
+    var remaining = copy sharing
+    remaining.groups.retain(_ => rng.chance(0.7))
+    remaining.views.retain(_ => rng.chance(0.7))
+    dataset = next_run(dataset, sharing, remaining)
+    sharing = remaining
+    for name in recipients {
+      expect dataset.review(name, []).protected == truth.review(name, []).protected
+      for field in fields {
+        review = dataset.review(name, [field])
+        is_own_leak = review.exposed == ["salary"] and review.viewer_who_learns("salary") is none
+        expect is_own_leak == (truth.review(name, [field]).exposed == ["salary"])
+      }
+    }
+  }
 }
