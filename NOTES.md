@@ -1,10 +1,7 @@
 # Notes
 
 ## Open questions
-- Should a recipient lose fields because of what their viewers have? The ticket on viewers doesn't
-  say so, but what's sent to a clerk reaches his manager, who may hold the rest of a secret. Rule 1
-  forbids that release, so `approve` refuses it and `review` withholds enough to prevent it. The
-  secret is then listed as exposed by his request, though only she could work it out.
+None.
 
 ## Rules that must always hold
 1. An approved release gives nobody a new secret, by any mix of sums, relationships and equations.

@@ -71,9 +71,9 @@ demo/main.stet is a longer example, with a group and an earlier leak.
 
 A call that's refused fails with a `Problem`, and changes nothing. A name that wasn't declared is
 always refused. The history is kept in memory, so to carry it between runs, save each recipient's
-`released_to` before you send anything, and pass it to `record` next time. Declare every group and
-viewer again too, even those that have ended, since `released_to` doesn't list what a recipient got
-from others.
+`released_to` before you send anything, and pass it to `record` next time. Declare each group and
+viewer that still holds again too, since `released_to` doesn't list what a recipient got from
+others. For one that has ended, see "When a view or a group ends".
 
 Only what's declared is followed, and relationships and equations apply one at a time. If equations
 can be solved together for a field that none gives alone, it will be called protected unless you
@@ -131,6 +131,53 @@ withhold percent
 
 A review's `already_exposed` and `protected` are about its recipient alone, so review the manager to
 see what she knows. Nothing is withheld on her account for a secret that she can already work out.
+
+### When a view or a group ends
+
+For each recipient who loses it, `record` every field that had reached them through it, by any
+chain. Then leave it out from the next run on. The fields are the `released_to` of the one they saw,
+or of the group's other members, and of everyone whom those share with or see in turn. Every member
+of a group that ends loses it.
+
+Start that next run before anything more is approved or recorded, since a `Dataset` keeps a view for
+good. While it's declared, a secret that's told to the one who was seen counts as already exposed to
+the former viewer, and she can be sent the fields that really give it to her.
+
+```stet
+import local/leaks { Dataset }
+
+fn new_run() -> Dataset {
+  var dataset = Dataset.new()
+  dataset.add_secret("salary")
+  dataset.add_field("bonus", value: 8)
+  dataset.add_field("percent", value: 2)
+  dataset.add_equation("bonus formula", ["salary", "bonus", "percent"])
+  for name in ["Ann", "Bo", "Cy"] { dataset.add_recipient(name) }
+  dataset.add_viewer("Bo", sees: "Cy")
+  dataset
+}
+
+fn main() {
+  var first = new_run()
+  first.add_viewer("Ann", sees: "Bo")
+  first.approve("Cy", ["bonus"])
+
+  // Ann stops seeing Bo. She keeps his fields, and Cy's, which had reached her through him.
+  for source in ["Bo", "Cy"] { first.record("Ann", first.released_to(source)) }
+
+  var second = new_run()
+  for name in ["Ann", "Bo", "Cy"] { second.record(name, first.released_to(name)) }
+  second.record("Bo", ["salary"])
+
+  review = second.review("Ann", ["percent"])
+  for secret in review.protected { Console.print("{secret} is still protected from Ann") }
+  for withheld in review.withheld { Console.print("withhold {withheld.field}") }
+}
+```
+```text
+salary is still protected from Ann
+withhold percent
+```
 
 ## Sums
 
@@ -299,6 +346,6 @@ word.
 
 Thousands of random reviews are compared with a plain version that tries every subset, and their
 derivations are replayed step by step. It solves sums another way, by comparing ranks. Random
-histories are carried over to a new dataset. Random forms are repeated for thousands of records, to
-check time and cost. Many indexes and additions are still checked at run time, though those checks
-are proved never to fail.
+histories are carried over to a new dataset, some with views and groups that end. Random forms are
+repeated for thousands of records, to check time and cost. Many indexes and additions are still
+checked at run time, though those checks are proved never to fail.

@@ -9,16 +9,30 @@ const recipients: List<Text> = ["ann", "bo", "cy"]
 // What a caller keeps from one run to the next, besides each recipient's history.
 data Sharing { groups: List<List<Text>> = [], views: List<(Text, Text)> = [] }
 
-fn first_run(sharing: Sharing) -> Dataset {
+fn new_run(sharing: Sharing) -> Dataset {
   var dataset = payroll()
   for group in sharing.groups { dataset.add_group(group) }
   for (viewer, seen) in sharing.views { dataset.add_viewer(viewer, seen) }
   dataset
 }
 
+// Returns everyone whose fields reach the recipient, by any chain.
+fn Sharing.sources_of(self, recipient: Str) -> List<Text> {
+  Plain { groups: @groups, views: @views }.peers(recipient).keys()
+}
+
 // Returns the next run's dataset, once just some of the sharing goes on.
-fn next_run(dataset: Dataset, before: Sharing, _after: Sharing) -> Dataset {
-  var next = first_run(before)
+fn next_run(take dataset: Dataset, before: Sharing, after: Sharing) -> Dataset {
+  var ended = before.views.filter(view => not after.views.has(view))
+  for group in before.groups.filter(group => not after.groups.has(group)) {
+    for member in group { ended.extend(group.map(other => (member, other))) }
+  }
+
+  for (loser, seen) in ended {
+    for source in before.sources_of(seen) { dataset.record(loser, dataset.released_to(source)) }
+  }
+
+  var next = new_run(after)
   for name in recipients { next.record(name, dataset.released_to(name)) }
   next
 }
@@ -32,7 +46,7 @@ fn check_salary_is_kept_from_ann(take dataset: Dataset) {
 
 test "a former viewer keeps what she saw, and has nothing that came later" {
   sharing = Sharing { views: [("ann", "bo")] }
-  var first = first_run(sharing)
+  var first = new_run(sharing)
   first.approve("bo", ["bonus"])
 
   var second = next_run(first, sharing, Sharing {})
@@ -42,18 +56,13 @@ test "a former viewer keeps what she saw, and has nothing that came later" {
 
 test "a former member keeps what reached her through the group, by any chain" {
   sharing = Sharing { groups: [["ann", "bo"]], views: [("bo", "cy")] }
-  var first = first_run(sharing)
+  var first = new_run(sharing)
   first.approve("cy", ["bonus"])
 
   var second = next_run(first, sharing, Sharing { views: sharing.views })
   second.record("cy", ["salary"])
   expect second.review("bo", []).already_exposed == ["salary"]
   check_salary_is_kept_from_ann(second)
-}
-
-// Returns everyone whose fields reach the recipient, by any chain.
-fn Sharing.sources_of(self, recipient: Str) -> List<Text> {
-  Plain { groups: @groups, views: @views }.peers(recipient).keys()
 }
 
 // A field reaches those who see its recipient at the time, and they never lose it.
@@ -68,7 +77,7 @@ test "however sharing ends, everyone counts as having just what really reached t
   }
 
   // Nobody shares in the second dataset. It's told of each field that reaches anyone.
-  var dataset = first_run(sharing), truth = payroll()
+  var dataset = new_run(sharing), truth = payroll()
   fields: List<Text> = ["salary", "bonus", "percent", "grade"]
   for _ in 0..4 {
     receiver = recipients[rng.below(3)]
