@@ -1,0 +1,44 @@
+// Times payrolls whose sums all share an allowance, and exits with 1 if one is wrong or slow.
+import leaks { Dataset }
+import ./plan { Plan, every_order, refusal, withheld_by }
+
+fn names(kind: Str, employees: Size) -> List<Text> { List.filled_by(employees, n => "{kind} {n}") }
+
+// Each gross is a secret base plus the allowance, and there's a total of each.
+fn payroll(employees: Size) -> Plan {
+  var plan = Plan.new()
+  plan.add_field("allowance", 2)
+  plan.add_field("total base", 100)
+  plan.add_field("total gross", 100)
+  for n in 0..employees {
+    plan.add_secret("base {n}")
+    plan.add_field("gross {n}", 5)
+    plan.add_link(:sum, "gross {n}", ["base {n}", "allowance"])
+  }
+
+  plan.add_link(:sum, "total base", names("base", employees))
+  plan.add_link(:sum, "total gross", names("gross", employees))
+  plan
+}
+
+fn keeps_every_gross(employees: Size) -> Bool {
+  plan = payroll(employees)
+  plan.passes("review of {employees}", [:written], dataset => {
+    review = dataset.review("reader", plan.everything())
+    review.exposed.size == employees and withheld_by(review) == ["allowance", "total base"]
+  })
+}
+
+fn approves_just_one_total(employees: Size) -> Bool {
+  gross = names("gross", employees)
+  payroll(employees).passes("approvals for {employees}", [:written], dataset => {
+    refusal(edit dataset, gross + ["total base"]).size == employees
+      and refusal(edit dataset, gross + ["total gross"]).is_empty()
+  })
+}
+
+fn main() -> u8 {
+  has_passed =
+    keeps_every_gross(1_000) and keeps_every_gross(5_000) and approves_just_one_total(5_000)
+  if has_passed { 0 } else { 1 }
+}

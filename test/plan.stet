@@ -1,0 +1,104 @@
+// Lets a script write a dataset down once, and time it with its declarations in several orders.
+import leaks { Dataset, Part, Problem, Review }
+import random
+import unix
+
+pub type Kind = sum | equation
+
+// A secret has no value.
+data Field { name: Text, value: Int? }
+
+data Link { kind: Kind, total: Text, parts: List<Text> }
+
+// The recipient "reader" is always declared.
+pub type Plan {
+  fields: List<Field> = [],
+  links: List<Link> = [],
+}
+
+pub fn Plan.new() -> Plan { Plan {} }
+
+pub fn Plan.add_field(edit self, name: Str, value: Int) { @fields.push(Field { name, value }) }
+
+pub fn Plan.add_secret(edit self, name: Str) { @fields.push(Field { name, value: none }) }
+
+pub fn Plan.add_link(edit self, kind: Kind, total: Str, parts: [Text]) {
+  @links.push(Link { kind, total, parts })
+}
+
+// Returns every field that isn't secret.
+pub fn Plan.everything(self) -> List<Text> {
+  @fields.filter(field => field.value is not none).map(field => field.name)
+}
+
+pub type Order = written | reversed | sorted | shuffled(Int)
+
+// Returns the positions of some declarations, which have these names, in the order to make them.
+fn Order.arrange(self, names: [Text]) -> List<Size> {
+  var positions = List.filled_by(names.size, at => Size(at))
+  match self {
+    :written => {}
+    :reversed => positions.reverse()
+    :sorted => positions.sort_by(at => names[at][..])
+    :shuffled(seed) => {
+      var rng = random.new(seed)
+      rng.shuffle(edit positions)
+    }
+  }
+
+  positions
+}
+
+fn Plan.declare(self, order: Order) -> Dataset {
+  var dataset = Dataset.new()
+  dataset.add_recipient("reader")
+  for at in order.arrange(@fields.map(field => field.name)) {
+    Field { name, value } = @fields[at]
+    if value is some(worth) { dataset.add_field(name, worth) } else { dataset.add_secret(name) }
+  }
+
+  for at in order.arrange(@links.map(link => link.total)) {
+    link = @links[at]
+    parts = order.arrange(link.parts).map(each => link.parts[each])
+    match link.kind {
+      :sum => dataset.add_sum("sum {at}", link.total, parts.map(field => Part { field }))
+      :equation => dataset.add_equation("equation {at}", parts + [link.total])
+    }
+  }
+
+  dataset
+}
+
+pub const every_order: List<Order> = [:written, :reversed, :sorted, :shuffled(1), :shuffled(2)]
+
+// Prints a line about each order, and says whether the calls were right in all of them, in under
+// ten seconds and 1 GB. The memory is the most that the script has used so far.
+pub fn Plan.passes(
+  self,
+  name: Str,
+  orders: [Order],
+  is_right: fn(edit Dataset) -> Bool fails Problem,
+) -> Bool {
+  for order in orders {
+    start = Clock.monotonic()
+    var dataset = @declare(order)
+    was_right = is_right(edit dataset)
+    time = Clock.monotonic() - start
+    :ok(_, _, bytes) = Process.resource_usage() else panic("the memory can't be measured")
+    verdict = if was_right { "" } else { ", WRONG" }
+    Console.print("{name}, {order}: {time.ms()} ms, {bytes / 1_000_000} MB{verdict}")
+    if not (was_right and time < 10s and bytes < 1_000_000_000) { return false }
+  }
+
+  true
+}
+
+pub fn withheld_by(review: Review) -> List<Text> {
+  review.withheld.map(withheld => withheld.field).sorted()
+}
+
+// Returns the secrets for which the reader is refused these fields, or else approves them.
+pub fn refusal(edit dataset: Dataset, fields: [Text]) -> List<Text> {
+  dataset.approve("reader", fields) catch :would_expose(secrets) { return secrets }
+  []
+}
