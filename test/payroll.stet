@@ -1,5 +1,6 @@
 // Times payrolls whose sums all share an allowance, and exits with 1 if one is wrong or slow.
 import leaks { Dataset }
+import random
 import ./plan { Plan, every_order, refusal, withheld_by }
 
 fn names(kind: Str, employees: Size) -> List<Text> { List.filled_by(employees, n => "{kind} {n}") }
@@ -23,7 +24,7 @@ fn payroll(employees: Size) -> Plan {
 
 fn keeps_every_gross(employees: Size) -> Bool {
   plan = payroll(employees)
-  plan.passes("review of {employees}", [:written], dataset => {
+  plan.passes("review of {employees}", every_order, dataset => {
     review = dataset.review("reader", plan.everything())
     review.exposed.size == employees and withheld_by(review) == ["allowance", "total base"]
   })
@@ -31,14 +32,44 @@ fn keeps_every_gross(employees: Size) -> Bool {
 
 fn approves_just_one_total(employees: Size) -> Bool {
   gross = names("gross", employees)
-  payroll(employees).passes("approvals for {employees}", [:written], dataset => {
+  payroll(employees).passes("approvals for {employees}", every_order, dataset => {
     refusal(edit dataset, gross + ["total base"]).size == employees
       and refusal(edit dataset, gross + ["total gross"]).is_empty()
   })
 }
 
+// There are up to three allowances, each for some of the employees, and the values are drawn.
+fn drawn_payroll(seed: Int) -> Plan {
+  var plan = Plan.new(), rng = random.new(seed)
+  allowances = names("allowance", Size(1 + seed % 3))
+  for name in allowances + ["total base", "total gross"] {
+    plan.add_field(name, 1 + rng.below(100))
+  }
+
+  for n in 0..3_000 {
+    plan.add_secret("base {n}")
+    plan.add_field("gross {n}", 1 + rng.below(100))
+    plan.add_link(:sum, "gross {n}", ["base {n}", allowances[n % allowances.size]])
+  }
+
+  plan.add_link(:sum, "total base", names("base", 3_000))
+  plan.add_link(:sum, "total gross", names("gross", 3_000))
+  plan
+}
+
+// It's always safe to withhold the allowances and the base total, which cost at most 400.
+fn is_cheap(seed: Int) -> Bool {
+  plan = drawn_payroll(seed)
+  plan.passes("drawn payroll {seed}", [:shuffled(seed)], dataset => {
+    review = dataset.review("reader", plan.everything())
+    review.cost() <= 400 and refusal(edit dataset, review.safe).is_empty()
+  })
+}
+
 fn main() -> u8 {
-  has_passed =
-    keeps_every_gross(1_000) and keeps_every_gross(5_000) and approves_just_one_total(5_000)
+  has_passed = List.filled_by(6, seed => seed).all(seed => is_cheap(seed))
+    and keeps_every_gross(1_000)
+    and keeps_every_gross(5_000)
+    and approves_just_one_total(5_000)
   if has_passed { 0 } else { 1 }
 }
