@@ -53,7 +53,7 @@ pub data Deduction { fact: Size, row: Row }
 // Returns an unknown fact that follows from the known ones, or none if there isn't one.
 //
 // The fact is first made a lead, so that later rows are in terms of what it came from. That's
-// skipped for a barred one, since the caller won't learn it, and a pivot may rewrite every row.
+// skipped for a barred one, since the caller won't learn it, and wherever it would cost much.
 pub fn Solver.deduce(edit self, is_barred: pure fn(Size) -> Bool) -> Deduction? {
   spec count = Size((old self).is_known().size)
 
@@ -73,7 +73,10 @@ pub fn Solver.deduce(edit self, is_barred: pure fn(Size) -> Bool) -> Deduction? 
     id = try @restless_row()
     fact = @best_lead(id)
     if @tableau.weights.rows[id].entries.size == 1 {
-      if @tableau.leads[id] is none and not is_barred(fact) { @pivot(id, fact) }
+      if @tableau.leads[id] is none and not is_barred(fact) and @tableau.is_cheap_pivot(id, fact) {
+        @pivot(id, fact)
+      }
+
       return Deduction { fact, row: @tableau.whole_row(id, fact) }
     }
 

@@ -183,6 +183,14 @@ pub fn Tableau.whole_row(edit self, id: Size, fact: Size) -> Row {
   Row { multipliers, weights }
 }
 
+// A pivot copies the row's multipliers into every other row that has the fact. An allowance may
+// take thousands of sums to work out, and be in thousands more.
+pub fn Tableau.is_cheap_pivot(self, id: Size, fact: Size) -> Bool {
+  proved require id < @leads.size
+
+  i128(@multipliers.rows[id].entries.size) * (@weights.count_rows_with(fact) - 1) <= 100
+}
+
 // Makes one of a row's facts its lead, by eliminating it from every other row.
 pub fn Tableau.pivot(edit self, id: Size, fact: Size) {
   proved require id < @weights.rows.size, @weights.rows[id].at(fact) != 0, @leads[id] is none

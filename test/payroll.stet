@@ -38,22 +38,24 @@ fn approves_just_one_total(employees: Size) -> Bool {
   })
 }
 
-// There are up to three allowances, each for some of the employees, and the values are drawn.
+// There are up to three allowances, each for some of the employees, and the values are drawn. With
+// more than one, time and memory grow with the square, as README.md says.
 fn drawn_payroll(seed: Int) -> Plan {
   var plan = Plan.new(), rng = random.new(seed)
   allowances = names("allowance", Size(1 + seed % 3))
+  employees = Size(if allowances.size == 1 { 3_000 } else { 500 })
   for name in allowances + ["total base", "total gross"] {
     plan.add_field(name, 1 + rng.below(100))
   }
 
-  for n in 0..3_000 {
+  for n in 0..employees {
     plan.add_secret("base {n}")
     plan.add_field("gross {n}", 1 + rng.below(100))
     plan.add_link(:sum, "gross {n}", ["base {n}", allowances[n % allowances.size]])
   }
 
-  plan.add_link(:sum, "total base", names("base", 3_000))
-  plan.add_link(:sum, "total gross", names("gross", 3_000))
+  plan.add_link(:sum, "total base", names("base", employees))
+  plan.add_link(:sum, "total gross", names("gross", employees))
   plan
 }
 

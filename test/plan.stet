@@ -11,10 +11,7 @@ data Field { name: Text, value: Int? }
 data Link { kind: Kind, total: Text, parts: List<Text> }
 
 // The recipient "reader" is always declared.
-pub type Plan {
-  fields: List<Field> = [],
-  links: List<Link> = [],
-}
+pub type Plan { fields: List<Field> = [], links: List<Link> = [] }
 
 pub fn Plan.new() -> Plan { Plan {} }
 
