@@ -1,15 +1,26 @@
 // Times ledgers that have a secret in them, and exits with 1 if one is costly or slow.
-import ./plan { Kind, Plan, withheld_by }
+import random
+import ./plan { Kind, Plan, every_order, withheld_by }
+
+// The values of a ledger's fields. There's no payment 0, so the first of those is unused.
+data Values { balances: List<Int>, payments: List<Int> }
+
+fn even_values(days: Size, balance: Int = 5, payment: Int = 9) -> Values {
+  Values { balances: List.filled(days + 1, balance), payments: List.filled(days + 1, payment) }
+}
 
 // Each balance is the one before it plus a payment.
-fn ledger(kind: Kind, days: Size, secret: Str) -> Plan {
+fn ledger(kind: Kind, values: Values, secret: Str) -> Plan {
   var plan = Plan.new()
-  for (name, value) in List.filled_by(days + 1, n => ("balance {n}", 5))
-      + List.filled_by(days, n => ("payment {n + 1}", 9)) {
-    if name == secret { plan.add_secret(name) } else { plan.add_field(name, value) }
+  for noun in ["balance", "payment"] {
+    for n, value in if noun == "balance" { values.balances } else { values.payments } {
+      name = "{noun} {n}"
+      if name == "payment 0" { continue }
+      if name == secret { plan.add_secret(name) } else { plan.add_field(name, value) }
+    }
   }
 
-  for n in 1..=days {
+  for n in 1..values.balances.size {
     plan.add_link(kind, "balance {n}", ["balance {n - 1}", "payment {n}"])
   }
 
@@ -17,8 +28,8 @@ fn ledger(kind: Kind, days: Size, secret: Str) -> Plan {
 }
 
 fn hides_payment(kind: Kind, days: Size, day: Int) -> Bool {
-  plan = ledger(kind, days, "payment {day}")
-  plan.passes("payment {day} of {days}, by {kind}", [:written], dataset => {
+  plan = ledger(kind, even_values(days), "payment {day}")
+  plan.passes("payment {day} of {days}, by {kind}", every_order, dataset => {
     withheld = withheld_by(dataset.review("reader", plan.everything()))
     withheld == ["balance {day}", "payment {day + 1}"]
       or withheld == ["balance {day - 1}", "payment {day - 1}"]
@@ -26,14 +37,52 @@ fn hides_payment(kind: Kind, days: Size, day: Int) -> Bool {
 }
 
 fn hides_opening_balance(days: Size) -> Bool {
-  plan = ledger(:sum, days, "balance 0")
-  plan.passes("opening balance of {days}", [:written], dataset => {
+  plan = ledger(:sum, even_values(days), "balance 0")
+  plan.passes("opening balance of {days}", every_order, dataset => {
     withheld_by(dataset.review("reader", plan.everything())) == ["payment 1"]
   })
 }
 
+// Returns the least that it costs to withhold some balances in a row, starting with the first, and
+// then the payment that follows the last of them. None follows the last of all.
+fn cheapest_run(balances: [Int], payments: [Int]) -> Int {
+  var least = balances.sum(), run = 0
+  for at, payment in payments {
+    run += balances[at]
+    least = min(least, run + payment)
+  }
+
+  least
+}
+
+// A payment is hidden by a run on either side of it, and a balance needs one on both.
+fn costs_the_least(seed: Int) -> Bool {
+  var rng = random.new(seed)
+  days = Size(1 + rng.below(3_000))
+  day = Size(1 + rng.below(days))
+  is_payment = rng.chance(0.5)
+  var values = even_values(days, 1 + rng.below(9), 1 + rng.below(19))
+  if rng.chance(0.5) {
+    for edit value in values.balances { value += rng.below(9) }
+    for edit value in values.payments { value += rng.below(9) }
+  }
+
+  if not is_payment { values.balances[day] = 0 }
+  last = if is_payment { day - 1 } else { day }
+  after = cheapest_run(values.balances[day..], values.payments[day + 1..])
+  before = cheapest_run(values.balances[..=last].reversed(), values.payments[1..=last].reversed())
+  least = if is_payment { min(before, after) } else { before + after }
+
+  kind: Kind = if seed % 2 == 0 { :sum } else { :equation }
+  secret = if is_payment { "payment {day}" } else { "balance {day}" }
+  plan = ledger(kind, values, secret)
+  plan.passes("{secret} of {days} drawn, by {kind}", [:shuffled(seed)], dataset => {
+    dataset.review("reader", plan.everything()).cost() == least
+  })
+}
+
 fn main() -> u8 {
-  results = [
+  results = List.filled_by(40, seed => costs_the_least(seed)) + [
     hides_payment(:sum, 365, 182),
     hides_payment(:equation, 365, 182),
     hides_payment(:sum, 1_000, 500),
