@@ -129,7 +129,15 @@ fn Search.trial(
       knowledge = audience[at].knowledge
       for route in audience[at].verdict.routes {
         if effort.steps_left <= halfway { break }
-        @note_conflict(fields, earlier[at], knowledge, route, edit accomplices[at], edit effort)
+        @note_conflict(
+          fields,
+          earlier[at],
+          knowledge,
+          guess,
+          route,
+          edit accomplices[at],
+          edit effort,
+        )
       }
     }
   }
@@ -171,42 +179,59 @@ fn offer_and_pay(
 // For each danger, the kept items that it needs in order to expose a secret.
 type Accomplices = Map<Size, Set<Size>>
 
+// Along a chain, each danger needs all the accomplices of the one before, so the conflicts would
+// grow with the square. Past this many, the rest of the chain is left for a later trial.
+const many_accomplices = 50
+
 // Finds a danger's accomplices. If it's a candidate, then they and it are a conflict.
+//
+// An item that the guess releases is an accomplice even if it was worked out from others. Blaming
+// those instead would only make the next guess withhold one of them, to no effect, and along a
+// ledger that would take a trial for each day.
 fn Search.note_conflict(
   edit self,
   fields: [Field],
   earlier: Knowledge,
   knowledge: Knowledge,
+  guess: [Bool],
   route: Route,
   edit accomplices: Accomplices,
   edit effort: Effort,
 ) {
   proved require route.to < fields.size, are_fields(route.helpers, fields, knowledge)
   proved require earlier.is_known.size == fields.size, @are_items(accomplices)
+  proved require guess.size == @values.size
   claim @are_items(accomplices) and identical(@candidates, old @candidates)
   claim effort.steps_left <= old effort.steps_left
 
   var items = Set<Size>()
   if not fields[route.to].is_secret { items.add_all(accomplices.get(route.to) else return) }
-  support = knowledge.support(route.helpers)
+  support = knowledge.support(route.helpers, fact => @is_released(fact, guess))
   effort.spend(10 * (1 + i128(items.size) + support.size))
   for fact in support {
     invariant every item in items { item < @candidates.size }
 
     // One member may have had a candidate all along, and then withholding it wouldn't help.
     if earlier.is_known[fact] { continue }
-    if knowledge.reason_for(fact) is :given and @candidates.position(fact) is some(item) {
-      items.add(item)
-    }
+    item = @candidates.position(fact) else continue
+    if knowledge.reason_for(fact) is :given or not guess[item] { items.add(item) }
   }
 
-  accomplices[route.from] = items
+  if items.size < many_accomplices or not @is_released(route.from, guess) {
+    accomplices[route.from] = items
+  }
+
   items.add(@candidates.position(route.from) else return)
   conflict = items.keys().sorted()
 
   // Without this step, the proof takes a long search.
   prove are_below(conflict, @values.size) and conflict.all_distinct(item => item)
   @conflicts.put(conflict)
+}
+
+// Says whether a fact is one of the items that the guess doesn't withhold.
+fn Search.is_released(self, fact: Size, guess: [Bool]) -> Bool {
+  @candidates.position(fact) is some(item) and guess.get(item) == false
 }
 
 spec fn Search.are_items(self, accomplices: Accomplices) -> Bool {

@@ -220,15 +220,16 @@ pub fn Knowledge.are_siblings(self, one: Size, other: Size) -> Bool {
     and first.applied_at == second.applied_at
 }
 
-// Returns some known facts and all that they rest on, each after its premises.
-pub fn Knowledge.support(self, goals: [Size]) -> List<Size> {
+// Returns some known facts and all that they rest on, each after its premises. It doesn't look
+// behind a fact that's taken for granted.
+pub fn Knowledge.support(self, goals: [Size], is_granted: pure fn(Size) -> Bool) -> List<Size> {
   proved require are_below(goals, @is_known.size)
   claim are_below(result, @is_known.size) and result.all_distinct(fact => fact)
   claim every goal in goals { result.has(goal) }
   claim if are_in(goals, @is_known) { are_in(result, @is_known) }
   claim every fact in result {
     every premise: Size {
-      if @is_premise(premise, fact) { result.has(premise) }
+      if @is_premise(premise, fact) and not is_granted(fact) { result.has(premise) }
     }
   }
 
@@ -249,7 +250,9 @@ pub fn Knowledge.support(self, goals: [Size]) -> List<Size> {
 
     invariant next <= found.size and every done in 0..next {
       every premise: Size {
-        if @is_premise(premise, found.key_at(done)) { found.has(premise) }
+        if @is_premise(premise, found.key_at(done)) and not is_granted(found.key_at(done)) {
+          found.has(premise)
+        }
       }
     }
 
@@ -265,7 +268,7 @@ pub fn Knowledge.support(self, goals: [Size]) -> List<Size> {
     fact = copy found.key_at(next)
     next += 1
     reason = @reason_for(fact)
-    if reason is :given { continue }
+    if reason is :given or is_granted(fact) { continue }
     if reason is :rule(id) {
       if expanded.get(id) is some(other) and @are_siblings(fact, other) { continue }
       expanded[id] = fact
@@ -280,7 +283,7 @@ pub fn Knowledge.support(self, goals: [Size]) -> List<Size> {
   prove every fact: Size { in_order.has(fact) == found.has(fact) }
   prove every fact in found {
     every premise: Size {
-      if @is_premise(premise, fact) { found.has(premise) }
+      if @is_premise(premise, fact) and not is_granted(fact) { found.has(premise) }
     }
   }
 

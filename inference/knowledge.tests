@@ -87,7 +87,8 @@ test "rules feed sums, and sums feed rules" {
   var knowledge = Knowledge.new(rules)
   expect knowledge.learn([2]) == [2]
   expect knowledge.learn([4]).sorted() == [0, 1, 3, 4, 5]
-  expect knowledge.premises(0) == [2, 3] and knowledge.support([5]) == [2, 4, 3, 0, 5]
+  expect knowledge.premises(0) == [2, 3] and knowledge.support([5], _ => false) == [2, 4, 3, 0, 5]
+  expect knowledge.support([5], fact => fact == 3) == [2, 3, 0, 5]
 }
 
 test "learning stops before the sums give a barred fact, and can then be undone" {

@@ -79,7 +79,7 @@ pub fn Derivations.new(
 
   holders = history.holders_for(recipient)
   var sources = Sources()
-  support = knowledge.support(secrets)
+  support = knowledge.support(secrets, _ => false)
   for at, id in support {
     invariant sources.size == at
       and every done in 0..at { sources.key_at(done) == schema.fields[support[done]].name }
