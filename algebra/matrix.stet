@@ -92,6 +92,14 @@ pub fn Matrix.rescale(edit self, id: Size, take row: Vector) {
   @rows[id] = row
 }
 
+pub fn Matrix.clear_row(edit self, id: Size) {
+  proved require id < @rows.size
+  claim @only_differs_in(id, old self) and @rows[id].entries.is_empty()
+
+  row = replace(edit @rows[id], Vector.new())
+  for column, _ in row.entries { @users[column].swap_remove(id) }
+}
+
 pub fn Matrix.clear_column(edit self, column: Size) {
   claim @rows.size == old @rows.size
   claim every id, row in @rows {

@@ -7,6 +7,9 @@ import ./vector { Vector, dot_of_none, dot_of_one }
 // Multiplying each sum by its multiplier, and adding them, gives these weights.
 pub data Row { multipliers: Vector, weights: Vector }
 
+// A row in which this fact's weight is positive, and every other fact is known.
+pub data Deduction { fact: Size, row: Row }
+
 // Returns the row's facts other than this one, in order.
 pub fn Row.others(self, fact: Size) -> List<Size> {
   claim every other: Size {
@@ -24,6 +27,14 @@ pub spec fn Row.is_formula_for(self, fact: Size, sums: Matrix, fact_count: Size)
     and @weights.is_below(fact_count)
     and @weights.at(fact) > 0
     and sums.is_combination(@weights, @multipliers)
+}
+
+// The row is a true formula for the fact, which is its only unknown one.
+pub spec fn Deduction.is_valid(self, sums: Matrix, is_known: [Bool]) -> Bool {
+  is_known.size <= Size.max_items()
+    and @row.is_formula_for(@fact, sums, Size(is_known.size))
+    and @row.has_others_in(@fact, is_known)
+    and not is_in(@fact, is_known)
 }
 
 // The set has all of the row's facts, except perhaps this one.

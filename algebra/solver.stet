@@ -1,16 +1,27 @@
 // Finds the facts that sums give when they're solved together, as facts are learned and forgotten.
 //
+// The tally finds what one sum gives alone, and the tableau solves the sums of the core together.
+// Between them they miss nothing.
+//
 // A row is at rest if it has no unknown facts, or has a lead and another one. Once every row is at
-// rest, nothing more follows: the unknown facts that aren't leads can have any values, and each
-// lead changes with one of those. Only the rows that a change touches are looked at again, and
-// forgetting undoes no pivots, since the rows always say what the sums do.
+// rest, the core gives nothing more: the unknown facts that aren't leads can have any values, and
+// each lead changes with one of those. Only the rows that a change touches are looked at again, and
+// forgetting undoes no pivots, since the rows always say what the core does.
 import ../inference/rules { is_in }
+import ./core { core_of }
 import ./matrix { Matrix }
-import ./row { Row }
+import ./row { Deduction }
 import ./sums { fix_nothing_more }
 import ./tableau { Tableau, rest_is_complete }
+import ./tally { Tally }
 
-pub type Solver { tableau: Tableau, unchecked: Set<Size> }
+pub type Solver {
+  tally: Tally,
+  tableau: Tableau,
+  unchecked: Set<Size>,
+  // The latest fact came from the tableau, and nothing has been forgotten since.
+  is_solving: Bool = false,
+}
   claim covers_unrest(@unchecked, @tableau)
 
 // Starts with no fact known.
@@ -21,8 +32,9 @@ pub fn Solver.new(sums: Matrix, fact_count: Size) -> Solver {
     and every is_known in result.is_known() { not is_known }
 
   Solver {
-    tableau: Tableau.new(sums, fact_count),
+    tableau: Tableau.new(sums, core_of(sums), fact_count),
     unchecked: Set.of(List.filled_by(sums.rows.size, id => Size(id))),
+    tally: Tally.new(sums, fact_count),
   }
 }
 
@@ -33,6 +45,7 @@ pub fn Solver.learn(edit self, fact: Size) {
 
   @unchecked.extend(@tableau.weights.rows_with(fact))
   @tableau.hide(fact)
+  @tally.set_known(fact, true)
 }
 
 pub fn Solver.forget(edit self, fact: Size) {
@@ -40,31 +53,44 @@ pub fn Solver.forget(edit self, fact: Size) {
   claim identical(@sums(), (old self).sums())
     and @is_known() == (old self).is_known().with_item_at(fact, false)
 
+  @is_solving = false
+  @tally.set_known(fact, false)
   @tableau.restore(fact)
   @unchecked.extend(@tableau.weights.rows_with(fact))
 }
 
 // Returns a count of the steps taken so far, on the scale of a review's effort. It wraps.
-pub fn Solver.steps_taken(self) -> u64 { @tableau.work *% 20 }
-
-// A row in which this fact's weight is positive, and every other fact is known.
-pub data Deduction { fact: Size, row: Row }
+pub fn Solver.steps_taken(self) -> u64 { @tableau.work *% 20 +% @tally.steps }
 
 // Returns an unknown fact that follows from the known ones, or none if there isn't one.
 //
-// The fact is first made a lead, so that later rows are in terms of what it came from. That's
-// skipped for a barred one, since the caller won't learn it, and wherever it would cost much.
+// One sum alone is tried first, since its step is short. But once the sums have had to be solved
+// together, that's finished first, so that each of those facts is in terms of the same known ones.
 pub fn Solver.deduce(edit self, is_barred: pure fn(Size) -> Bool) -> Deduction? {
-  spec count = Size((old self).is_known().size)
-
   claim identical(@sums(), (old self).sums()) and @is_known() == (old self).is_known()
   claim if result is some(found) {
-    found.row.is_formula_for(found.fact, @sums(), count)
-      and found.row.has_others_in(found.fact, @is_known())
-      and not is_in(found.fact, @is_known())
+    found.is_valid(@sums(), @is_known())
+  } else {
+    fix_nothing_more(@sums().rows, @is_known(), Size(@is_known().size))
   }
 
-  claim if result is none { fix_nothing_more(@sums().rows, @is_known(), count) }
+  if not @is_solving and @tally.deduce() is some(found) { return found }
+  solved = @solve(is_barred)
+  @is_solving = solved is not none
+  solved else @tally.deduce()
+}
+
+// Returns an unknown fact that the core gives, or none if there isn't one.
+//
+// The fact is first made a lead, so that later rows are in terms of what it came from. That's
+// skipped for a barred one, since the caller won't learn it, and wherever it would cost much.
+fn Solver.solve(edit self, is_barred: pure fn(Size) -> Bool) -> Deduction? {
+  claim identical(@sums(), (old self).sums()) and @is_known() == (old self).is_known()
+  claim if result is some(found) {
+    found.is_valid(@sums(), @is_known())
+  } else {
+    fix_nothing_more(@sums().rows, @is_known(), Size(@is_known().size))
+  }
 
   row_count = @tableau.leads.size
   for pivots in 0..row_count + 1 {

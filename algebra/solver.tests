@@ -50,10 +50,10 @@ test "sums can fix a fact with nothing known" {
 }
 
 test "a barred fact is found without a pivot" {
-  sums = matrix_of([[1, -1, 0], [0, 1, -1]])
+  sums = matrix_of([[1, -1, 0, 1, 1], [0, 1, -1, 1, 1]])
   var solver = Solver.new(sums, 5)
-  solver.learn(2)
+  for fact in [2, 3, 4] { solver.learn(Size(fact)) }
   rows = copy solver.tableau.weights.rows
-  expect solver.deduce(_ => true) is some(found) and found.fact == 1
+  expect solver.solve(_ => true) is some(found) and found.fact == 1
   expect solver.tableau.weights.rows == rows
 }

@@ -33,6 +33,17 @@ pub spec fn can_vary(fact: Int, set: [Bool], sums: [Vector], fact_count: Size) -
   }
 }
 
+// The set has all of the sum's facts but one.
+pub spec fn lacks_just_one(set: [Bool], sum: Vector) -> Bool {
+  sum.entries.keys().count(fact => not is_in(fact, set)) == 1
+}
+
+// Each row is the sum in its place, or else is empty.
+pub spec fn is_part_of(rows: [Vector], sums: [Vector]) -> Bool {
+  rows.size == sums.size
+    and every id, row in rows { identical(row, sums[id]) or row.entries.is_empty() }
+}
+
 // The sums, all together, fix no fact outside the set.
 pub spec fn fix_nothing_more(sums: [Vector], set: [Bool], fact_count: Size) -> Bool {
   opaque

@@ -1,4 +1,4 @@
-// Rows that say just what the sums do, rearranged by Gauss-Jordan elimination.
+// Rows that say just what the sums of the core do, rearranged by Gauss-Jordan elimination.
 //
 // Each row is some multiples of the sums, added up. It only keeps the weights of the facts that
 // aren't known, since a large table's rows would otherwise have thousands. The rest can be worked
@@ -34,8 +34,9 @@ pub type Tableau {
   claim lose_nothing(@multipliers.rows)
   claim are_leads_of(@leads, @weights.rows)
 
-// Starts with a row for each sum, and no fact hidden.
-pub fn Tableau.new(sums: Matrix, fact_count: Size) -> Tableau {
+// Starts with a row for each sum of the core, and no fact hidden.
+pub fn Tableau.new(sums: Matrix, take core: Matrix, fact_count: Size) -> Tableau {
+  from sums
   proved require sums.is_below(fact_count), fact_count <= Size.max_items()
   claim identical(result.sums, sums)
   claim result.is_hidden.size == fact_count
@@ -46,7 +47,7 @@ pub fn Tableau.new(sums: Matrix, fact_count: Size) -> Tableau {
     invariant multipliers.rows.size == id and are_units(multipliers.rows)
 
     multipliers.push(Vector.new())
-    multipliers.add(id, id, Integer.from_int(1))
+    if not core.rows[id].entries.is_empty() { multipliers.add(id, id, Integer.from_int(1)) }
   }
 
   spec is_hidden = range_list(0, fact_count).map(_ => false)
@@ -54,7 +55,7 @@ pub fn Tableau.new(sums: Matrix, fact_count: Size) -> Tableau {
   Tableau {
     sums,
     multipliers,
-    weights: copy sums,
+    weights: core,
     leads: List.filled_by(sums.rows.size, _ => none),
     is_hidden: proof_only(is_hidden),
   }

@@ -3,7 +3,7 @@ import ./samples { matrix_of, vector_of }
 
 test "a lead is eliminated from the other rows, with the smallest multipliers that will do" {
   sums = matrix_of([[4, 1, 0], [6, 0, 1], [0, 1, 1]])
-  var tableau = Tableau.new(sums, 3)
+  var tableau = Tableau.new(sums, sums, 3)
   tableau.pivot(0, 0)
   expect tableau.multipliers.rows[1] == vector_of([-3, 2])
   expect tableau.weights.rows[1] == vector_of([0, -3, 2])
@@ -15,7 +15,7 @@ test "after any changes, each row is what its multipliers say, and each lead is 
   var rng = random.new(each(0..100))
   weights = [0, 0, 0, 1, -1, 2, 6, Int.max_value(), Int.min_value()]
   sums = matrix_of(List.filled_by(4, _ => List.filled_by(5, _ => weights[rng.below(weights.size)])))
-  var tableau = Tableau.new(sums, 5), hidden = Set<Size>()
+  var tableau = Tableau.new(sums, sums, 5), hidden = Set<Size>()
   for _ in 0..24 {
     id = Size(rng.below(4))
     fact = Size(rng.below(5))

@@ -4,8 +4,8 @@
 // the rules that use them. It can be undone as cheaply, which lets a caller try facts one by one.
 part proofs/knowledge
 
-import ../algebra/row { Row }
-import ../algebra/solver { Deduction, Solver }
+import ../algebra/row { Deduction, Row }
+import ../algebra/solver { Solver }
 import ./rules {
   Rules, are_below, are_in, count_in, fits_below, formula_follows, is_in, is_obeyed, is_subset,
   times_in,

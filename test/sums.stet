@@ -130,6 +130,7 @@ fn main() -> u8 {
     measure("company of 20,000 teams", company(20_000), review => costs(review, 60_000)),
     measure("20,000 invoices", invoices(20_000), review => costs(review, 100_000)),
     measure("ledger of 365 days", ledger(365), review => costs(review, 9)),
+    measure("ledger of 100,000 days", ledger(100_000), review => costs(review, 9)),
   ]
 
   if results.all(is_sound => is_sound) { 0 } else { 1 }
