@@ -41,7 +41,15 @@ pub fn propose(fields: [Field], earlier: [Knowledge], candidates: [Size], steps:
 }
 
 // Here a candidate goes by its position in `candidates`, which is called an item.
-type Search { candidates: Set<Size>, values: List<Int>, conflicts: Set<List<Size>> }
+type Search {
+  candidates: Set<Size>,
+  values: List<Int>,
+  conflicts: Set<List<Size>>,
+  // Trials take turns at blaming the nearest items that the guess releases, and the ones that those
+  // were worked out from. The first finds a cure beside the secret, where the second would take a
+  // trial for each day of a ledger. The second finds one field that's behind everything.
+  blames_nearest: Bool = true,
+}
   claim @candidates.size == @values.size
   claim hitting_set.is_well_formed(@conflicts.keys(), @values)
 
@@ -149,6 +157,7 @@ fn Search.trial(
   }
 
   effort.spend(solving_steps(audience) -% steps_before)
+  @blames_nearest = not @blames_nearest
   is_withheld
 }
 
@@ -184,10 +193,6 @@ type Accomplices = Map<Size, Set<Size>>
 const many_accomplices = 50
 
 // Finds a danger's accomplices. If it's a candidate, then they and it are a conflict.
-//
-// An item that the guess releases is an accomplice even if it was worked out from others. Blaming
-// those instead would only make the next guess withhold one of them, to no effect, and along a
-// ledger that would take a trial for each day.
 fn Search.note_conflict(
   edit self,
   fields: [Field],
@@ -206,7 +211,7 @@ fn Search.note_conflict(
 
   var items = Set<Size>()
   if not fields[route.to].is_secret { items.add_all(accomplices.get(route.to) else return) }
-  support = knowledge.support(route.helpers, fact => @is_released(fact, guess))
+  support = knowledge.support(route.helpers, fact => @blames_nearest and @is_released(fact, guess))
   effort.spend(10 * (1 + i128(items.size) + support.size))
   for fact in support {
     invariant every item in items { item < @candidates.size }
@@ -214,7 +219,9 @@ fn Search.note_conflict(
     // One member may have had a candidate all along, and then withholding it wouldn't help.
     if earlier.is_known[fact] { continue }
     item = @candidates.position(fact) else continue
-    if knowledge.reason_for(fact) is :given or not guess[item] { items.add(item) }
+    if knowledge.reason_for(fact) is :given or (@blames_nearest and not guess[item]) {
+      items.add(item)
+    }
   }
 
   if items.size < many_accomplices or not @is_released(route.from, guess) {

@@ -212,8 +212,8 @@ fn main() -> u8 {
     measure("table of 30 by 30", table_with_totals(30), 161),
     measure("table of 300 by 300", table_with_totals(300), 368),
     measure("tangle of 50", tangle(50), 971),
-    measure("tangle of 1,000", tangle(1_000), 18_757),
-    measure("tangle of 100,000", tangle(100_000), 1_818_128),
+    measure("tangle of 1,000", tangle(1_000), 18_685),
+    measure("tangle of 100,000", tangle(100_000), 1_819_935),
   ]
 
   if results.all(is_sound => is_sound) { 0 } else { 1 }
