@@ -1,9 +1,7 @@
 // Times payrolls whose sums all share an allowance, and exits with 1 if one is wrong or slow.
 import leaks { Dataset }
 import random
-import ./plan { Plan, every_order, refusal, withheld_by }
-
-fn names(kind: Str, employees: Size) -> List<Text> { List.filled_by(employees, n => "{kind} {n}") }
+import ./plan { Plan, every_order, names, refusal, withheld_by }
 
 // Each gross is a secret base plus the allowance, and there's a total of each.
 fn payroll(employees: Size) -> Plan {

@@ -10,8 +10,12 @@ data Field { name: Text, value: Int? }
 
 data Link { kind: Kind, total: Text, parts: List<Text> }
 
-// The recipient "reader" is always declared.
-pub type Plan { fields: List<Field> = [], links: List<Link> = [] }
+// The recipient "reader" is always declared, and each of the others sees them.
+pub type Plan {
+  fields: List<Field> = [],
+  links: List<Link> = [],
+  histories: Map<Text, List<Text>> = Map(),
+}
 
 pub fn Plan.new() -> Plan { Plan {} }
 
@@ -21,6 +25,10 @@ pub fn Plan.add_secret(edit self, name: Str) { @fields.push(Field { name, value:
 
 pub fn Plan.add_link(edit self, kind: Kind, total: Str, parts: [Text]) {
   @links.push(Link { kind, total, parts })
+}
+
+pub fn Plan.record(edit self, recipient: Str, fields: [Text]) {
+  @histories.get_or_insert(recipient, []).extend(fields)
 }
 
 // Returns every field that isn't secret.
@@ -63,6 +71,13 @@ fn Plan.declare(self, order: Order) -> Dataset {
     }
   }
 
+  for at in order.arrange(@histories.keys()) {
+    recipient = @histories.key_at(at)
+    if recipient != "reader" { dataset.add_recipient(recipient) }
+    dataset.add_viewer(recipient, sees: "reader")
+    dataset.record(recipient, @histories.value_at(at))
+  }
+
   dataset
 }
 
@@ -89,6 +104,8 @@ pub fn Plan.passes(
 
   true
 }
+
+pub fn names(noun: Str, count: Size) -> List<Text> { List.filled_by(count, n => "{noun} {n}") }
 
 pub fn withheld_by(review: Review) -> List<Text> {
   review.withheld.map(withheld => withheld.field).sorted()

@@ -191,3 +191,22 @@ test "a derivation is the recipient's own if they would learn the secret too" {
   expect steps_to("salary", review)[0] == "bonus is in this request"
   expect review.viewer_who_learns("salary") is none
 }
+
+test "a field that's in no sum can still complete a secret with what sums give a viewer" {
+  var dataset = dataset_of(["prize"], [("allowance", 2), ("menu", 1)])
+  dataset.add_equation("draw", ["prize", "menu", "allowance"])
+  employees: List<Text> = ["cy", "di", "ed"]
+  for name in employees {
+    dataset.add_secret("base of {name}")
+    dataset.add_field("gross of {name}", 5)
+    dataset.add_sum(name, "gross of {name}", parts(["base of {name}", "allowance"]))
+    dataset.add_recipient(name)
+    dataset.add_viewer(name, sees: "bo")
+    dataset.record(name, ["gross of {name}", "base of {name}"])
+  }
+
+  review = dataset.review("bo", ["menu"])
+  expect review.exposed == ["prize"] and withheld_by(review) == ["menu"]
+  expect review.viewer_who_learns("prize") is some(viewer) and employees.has(viewer)
+  expect dataset.approve("bo", ["menu"]) fails :would_expose(["prize"])
+}
