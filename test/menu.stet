@@ -38,26 +38,68 @@ fn with_total(take plan: Plan, parts: [Text]) -> Plan {
   plan
 }
 
-fn menu_is_approved(name: Str, take plan: Plan) -> Bool {
-  plan.add_field("menu", 1)
-  plan.passes(name, [:written], dataset => {
-    review = dataset.review("reader", ["menu"])
-    review.exposed.is_empty()
-      and review.safe == ["menu"]
-      and refusal(edit dataset, ["menu"]).is_empty()
+// Each viewer has one row of a table that has a total for each row and column.
+fn table_with_totals(side: Size) -> Plan {
+  var plan = Plan.new()
+  for n in 0..side {
+    cells = names("cell {n}", side)
+    for at, cell in cells {
+      if at == n { plan.add_secret(cell) } else { plan.add_field(cell, 1) }
+    }
+
+    for total in ["row {n}", "column {n}"] { plan.add_field(total, 100) }
+    plan.add_link(:sum, "row {n}", cells)
+    plan.add_link(:sum, "column {n}", List.filled_by(side, row => "cell {row} {n}"))
+    plan.record("reader", ["row {n}", "column {n}"])
+    for viewer in names("viewer of {n}", 20) { plan.record(viewer, cells) }
+  }
+
+  plan
+}
+
+// The ways in which a menu can have nothing to do with the rest of a dataset.
+type Apart = linked_to_nothing | has_its_own_secret | linked_by_what_the_reader_has
+
+// The field is one that the rest of the dataset uses.
+fn menu_is_approved(name: Str, plan: Plan, field: Str) -> Bool {
+  Apart.all.all(apart => {
+    var whole = copy plan
+    whole.add_field("menu", 1)
+    if apart != :linked_to_nothing {
+      whole.add_secret("recipe")
+      for other in ["spice", "date", "note"] { whole.add_field(other, 1) }
+      whole.add_link(:sum, "menu", ["recipe", "spice", "date"])
+    }
+
+    if apart == :linked_by_what_the_reader_has {
+      whole.add_link(:sum, "note", ["date", field])
+      whole.record("reader", ["date"])
+    }
+
+    whole.passes("{name}, {apart}", [:written, :shuffled(1)], dataset => {
+      review = dataset.review("reader", ["menu"])
+      review.exposed.is_empty()
+        and review.safe == ["menu"]
+        and refusal(edit dataset, ["menu"]).is_empty()
+    })
+  })
+}
+
+// There's no secret for the request to lead to, however much the viewers can do with it.
+fn balance_is_approved(plan: Plan) -> Bool {
+  plan.passes("a balance that leads to no secret", [:written, :shuffled(1)], dataset => {
+    refusal(edit dataset, ["balance 0"]).is_empty()
   })
 }
 
 fn main() -> u8 {
-  results = [
-    menu_is_approved("ledger of 500 with 1,000 viewers", ledger(500, 1_000)),
-    menu_is_approved(
-      "the same with a total",
-      with_total(ledger(500, 1_000), names("payment", 500)),
-    ),
-    menu_is_approved("payroll of 3,000", payroll(3_000)),
-    menu_is_approved("the same with a total", with_total(payroll(3_000), names("gross", 3_000))),
-  ]
-
-  if results.all(has_passed => has_passed) { 0 } else { 1 }
+  tied_ledger = with_total(ledger(500, 1_000), names("payment", 500))
+  tied_payroll = with_total(payroll(10_000), names("gross", 10_000))
+  has_passed = menu_is_approved("table of 100 by 100", table_with_totals(100), "cell 0 1")
+    and menu_is_approved("payroll of 10,000 with a total", tied_payroll, "allowance")
+    and menu_is_approved("payroll of 3,000", payroll(3_000), "allowance")
+    and menu_is_approved("ledger of 500 with a total", tied_ledger, "balance 1")
+    and menu_is_approved("ledger of 500", ledger(500, 1_000), "balance 1")
+    and balance_is_approved(tied_ledger)
+  if has_passed { 0 } else { 1 }
 }
