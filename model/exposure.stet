@@ -3,9 +3,14 @@
 // Each viewer has to be checked, since one who has more may be able to work out more, or may know
 // the secret already. But a viewer has all that the one whom they see has, so only the difference
 // is learned, and it's forgotten again on the way back.
+//
+// A field is idle unless its region has both a secret and a field that's sent. It makes no
+// difference who has one, so everyone starts with them all, and nobody spends time working them
+// out.
 part proofs/exposure
 
 import ../inference/knowledge { Knowledge, adds_just }
+import ../inference/regions { regions_of }
 import ../inference/rules { are_below, are_in, is_in, is_subset }
 import ./history { History, View }
 import ./schema { Schema }
@@ -36,7 +41,11 @@ pub fn exposure_of(
   proof views_are_enough(views, exposure.learners, recipient, sent, schema, history)
   if views.is_empty() { return exposure }
 
-  var outlook = Outlook.new(schema, history, recipient, earlier, sent), path = List<Move>()
+  idle = idle_fields(schema, earlier.is_known, sent)
+  if sent.all(id => idle.has(id)) { return exposure }
+
+  var outlook = Outlook.new(schema, history, recipient, earlier, idle.keys(), sent)
+  var path = List<Move>()
   for at, view in views {
     invariant outlook.is_about(schema, history) and leads_back(path, outlook.sight(), recipient)
     invariant outlook.sight().is_checked(exposure.learners, recipient, sent, schema, history)
@@ -70,6 +79,20 @@ pub fn exposure_of(
 
   proof views_are_enough(views, exposure.learners, recipient, sent, schema, history)
   exposure
+}
+
+fn idle_fields(schema: Schema, is_known: [Bool], sent: [Size]) -> Set<Size> {
+  proved require is_known.size == schema.fields.size, are_below(sent, is_known.size)
+
+  regions = regions_of(schema.rules, is_known)
+  with_sent = Set.of(sent.filter(id => not is_known[id]).map(id => regions[id]))
+  with_secret = Set.of(schema.secrets().map(id => regions[id]))
+  var idle = Set<Size>()
+  for id, region in regions {
+    if not (with_sent.has(region) and with_secret.has(region)) { idle.add(id) }
+  }
+
+  idle
 }
 
 fn Exposure.add(edit self, viewer: Size, secrets: [Size]) {
@@ -106,7 +129,8 @@ fn Outlook.new(
   schema: Schema,
   history: History,
   recipient: Size,
-  earlier: Knowledge,
+  take earlier: Knowledge,
+  idle: [Size],
   sent: [Size],
 ) -> Outlook {
   proved require recipient < history.recipients.size, are_below(sent, schema.fields.size)
@@ -115,6 +139,7 @@ fn Outlook.new(
   claim result.viewer == recipient and result.is_about(schema, history)
   claim result.sight().is_right(sent, schema, history)
 
+  _ = earlier.learn(idle)
   var reached = Knowledge.new(history.sharing), if_sent = copy earlier
   _ = reached.learn([recipient])
   _ = if_sent.learn(sent)
