@@ -11,6 +11,7 @@ part review, viewers, meaning, proofs/leaks, proofs/viewers
 must not panic
 must terminate
 
+import ./choosing/effort { Effort }
 import ./choosing/search { propose }
 import ./choosing/selection { Refusal, Selection, accounts_for, is_justified, select, suits }
 import ./inference/knowledge { Knowledge }

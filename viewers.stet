@@ -8,8 +8,12 @@ type Choice { selection: Selection, is_cheapest: Bool }
 //
 // Each member of the audience takes a copy of the dataset, and a choice that suits a few viewers
 // usually suits the rest. So a viewer only joins if they'd learn a secret from the latest choice.
-// The audience may double each time, which keeps the rounds few. A choice that's the cheapest for
-// some viewers and is safe for them all is the cheapest for them all.
+// A choice that's the cheapest for some viewers and is safe for them all is the cheapest for them
+// all.
+//
+// The audience may double each time. There can't be many rounds like that, so each gets the whole
+// effort. But each cheapest choice may put just one more viewer at risk, so the other rounds share
+// one effort between them, and each may use half of what's left.
 fn Dataset.choose(
   self,
   recipient: Size,
@@ -34,20 +38,30 @@ fn Dataset.choose(
 
   var audience: List<Knowledge> = [earlier], members = Set<Size>()
   members.add(recipient)
+  var spare = Effort { steps_left: effort }
   recipient_count = @history.recipients.size
   for round in 0..recipient_count + 1 {
     invariant @is_audience(audience, members.keys(), recipient) and @are_viewers(at_risk, recipient)
     invariant members.size > round
       or (members.size == round and at_risk.first() is some(viewer) and not members.has(viewer))
 
+    is_doubling = round == 0 or at_risk.size >= audience.size
     @enlarge(edit audience, edit members, at_risk.first_items(audience.size), proof_only(recipient))
-    choice = @choose_for(audience, candidates, effort)
+    var whole = Effort { steps_left: effort }
+    spare.reserved = spare.steps_left / 2
+    edit allowance = if is_doubling { whole } else { spare }
+    choice = @choose_for(audience, candidates, edit allowance)
     kept = choice.selection.kept
     proof audience_is_protected(self, audience, members.keys(), recipient, choice.selection)
     proof knowledge_is_all_known(self, audience[0], recipient)
     exposure = exposure_of(@schema, @history, recipient, audience[0], kept)
     if exposure.viewers.is_empty() { return choice }
     at_risk = exposure.viewers
+
+    // Besides its search, a round goes through the dataset for each member, and checks each viewer.
+    if not is_doubling {
+      spare.spend(20 * (i128(audience.size) * @schema.fields.size + recipient_count))
+    }
   }
 
   proof fits_below(members, recipient_count)
@@ -76,7 +90,12 @@ fn Dataset.enlarge(
   }
 }
 
-fn Dataset.choose_for(self, audience: [Knowledge], candidates: [Size], effort: Size) -> Choice {
+fn Dataset.choose_for(
+  self,
+  audience: [Knowledge],
+  candidates: [Size],
+  edit effort: Effort,
+) -> Choice {
   proved require every each in audience {
     identical(each.rules, @schema.rules) and each.is_settled() and each.is_explained()
   }
@@ -89,7 +108,7 @@ fn Dataset.choose_for(self, audience: [Knowledge], candidates: [Size], effort: S
   claim accounts_for(result.selection.kept, result.selection.refusals, candidates)
   claim suits(result.selection, @schema.fields, audience)
 
-  proposal = propose(@schema.fields, audience, candidates, effort)
+  proposal = propose(@schema.fields, audience, candidates, edit effort)
   order = candidates.sorted_by(id => proposal.withheld.has(id))
   Choice { selection: select(@schema.fields, audience, order), is_cheapest: proposal.is_cheapest }
 }

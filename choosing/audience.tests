@@ -1,4 +1,5 @@
 import ../model/schema { Schema }
+import ./effort { Effort }
 import ./search { propose }
 import ./selection { select }
 
@@ -44,13 +45,15 @@ test "a selection is safe for each member, though not for all of them together" 
 test "the cheapest choice for all may be the cheapest for none" {
   schema = schema_with(["ace", "bcf"])
   audience: List<Knowledge> = [knowing(schema, "e"), knowing(schema, "f")]
-  proposal = propose(schema.fields, audience, [0, 1, 2], 10_000)
+  var effort = Effort { steps_left: 10_000 }
+  proposal = propose(schema.fields, audience, [0, 1, 2], edit effort)
   expect schema.names_of(proposal.withheld.keys()) == ["c"] and proposal.is_cheapest
 }
 
 test "withholding a field is no help against a member who has it already" {
   schema = schema_with(["abf", "ace"])
   audience: List<Knowledge> = [knowing(schema, "e"), knowing(schema, "af")]
-  proposal = propose(schema.fields, audience, [0, 1, 2], 10_000)
+  var effort = Effort { steps_left: 10_000 }
+  proposal = propose(schema.fields, audience, [0, 1, 2], edit effort)
   expect schema.names_of(proposal.withheld.keys().sorted()) == ["a", "b"] and proposal.is_cheapest
 }

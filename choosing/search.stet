@@ -17,16 +17,22 @@ import ./selection { are_fields, are_fields_for_all }
 pub data Proposal { withheld: Set<Size>, is_cheapest: Bool }
 
 // `earlier` is what each member of the audience knows without the candidates.
-pub fn propose(fields: [Field], earlier: [Knowledge], candidates: [Size], steps: Size) -> Proposal {
+pub fn propose(
+  fields: [Field],
+  earlier: [Knowledge],
+  candidates: [Size],
+  edit effort: Effort,
+) -> Proposal {
   proved require are_fields_for_all(candidates, fields, earlier), candidates.all_distinct(id => id)
 
   // Each cluster gets an equal share of the steps that are left. Small ones go first, so that the
   // large ones get what they don't use.
   smallest_first = clusters_for_all(fields, earlier, candidates).sorted_by(cluster => cluster.size)
-  var audience = audience_of(earlier), effort = Effort { steps_left: steps }
+  var audience = audience_of(earlier)
+  reserved = effort.reserved
   var proposal = Proposal { withheld: Set(), is_cheapest: true }
   for done, cluster in smallest_first {
-    share = effort.steps_left / (smallest_first.size - done)
+    share = max(effort.steps_left - reserved, 0) / (smallest_first.size - done)
     effort.reserved = effort.steps_left - share
     found = search(fields, earlier, edit audience, cluster, edit effort)
     proposal.withheld.add_all(found.withheld)
