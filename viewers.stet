@@ -38,7 +38,7 @@ fn Dataset.choose(
 
   var audience: List<Knowledge> = [earlier], members = Set<Size>()
   members.add(recipient)
-  var spare = Effort { steps_left: effort }
+  var spare = Effort { steps_left: effort }, previous = Set<Size>()
   recipient_count = @history.recipients.size
   for round in 0..recipient_count + 1 {
     invariant @is_audience(audience, members.keys(), recipient) and @are_viewers(at_risk, recipient)
@@ -50,13 +50,14 @@ fn Dataset.choose(
     var whole = Effort { steps_left: effort }
     spare.reserved = spare.steps_left / 2
     edit allowance = if is_doubling { whole } else { spare }
-    choice = @choose_for(audience, candidates, edit allowance)
+    choice = @choose_for(audience, candidates, previous, edit allowance)
     kept = choice.selection.kept
     proof audience_is_protected(self, audience, members.keys(), recipient, choice.selection)
     proof knowledge_is_all_known(self, audience[0], recipient)
     exposure = exposure_of(@schema, @history, recipient, audience[0], kept)
     if exposure.viewers.is_empty() { return choice }
     at_risk = exposure.viewers
+    previous = Set.of(choice.selection.refusals.map(refusal => refusal.field))
 
     // Besides its search, a round goes through the dataset for each member, and checks each viewer.
     if not is_doubling {
@@ -94,6 +95,7 @@ fn Dataset.choose_for(
   self,
   audience: [Knowledge],
   candidates: [Size],
+  previous: Set<Size>,
   edit effort: Effort,
 ) -> Choice {
   proved require every each in audience {
@@ -108,7 +110,7 @@ fn Dataset.choose_for(
   claim accounts_for(result.selection.kept, result.selection.refusals, candidates)
   claim suits(result.selection, @schema.fields, audience)
 
-  proposal = propose(@schema.fields, audience, candidates, edit effort)
+  proposal = propose(@schema.fields, audience, candidates, previous, edit effort)
   order = candidates.sorted_by(id => proposal.withheld.has(id))
   Choice { selection: select(@schema.fields, audience, order), is_cheapest: proposal.is_cheapest }
 }

@@ -46,7 +46,7 @@ test "the cheapest choice for all may be the cheapest for none" {
   schema = schema_with(["ace", "bcf"])
   audience: List<Knowledge> = [knowing(schema, "e"), knowing(schema, "f")]
   var effort = Effort { steps_left: 10_000 }
-  proposal = propose(schema.fields, audience, [0, 1, 2], edit effort)
+  proposal = propose(schema.fields, audience, [0, 1, 2], Set(), edit effort)
   expect schema.names_of(proposal.withheld.keys()) == ["c"] and proposal.is_cheapest
 }
 
@@ -54,6 +54,6 @@ test "withholding a field is no help against a member who has it already" {
   schema = schema_with(["abf", "ace"])
   audience: List<Knowledge> = [knowing(schema, "e"), knowing(schema, "af")]
   var effort = Effort { steps_left: 10_000 }
-  proposal = propose(schema.fields, audience, [0, 1, 2], edit effort)
+  proposal = propose(schema.fields, audience, [0, 1, 2], Set(), edit effort)
   expect schema.names_of(proposal.withheld.keys().sorted()) == ["a", "b"] and proposal.is_cheapest
 }

@@ -16,11 +16,13 @@ import ./selection { are_fields, are_fields_for_all }
 
 pub data Proposal { withheld: Set<Size>, is_cheapest: Bool }
 
-// `earlier` is what each member of the audience knows without the candidates.
+// `earlier` is what each member of the audience knows without the candidates. `previous` is what
+// was withheld for a smaller audience, which is tried even if there's no effort left.
 pub fn propose(
   fields: [Field],
   earlier: [Knowledge],
   candidates: [Size],
+  previous: Set<Size>,
   edit effort: Effort,
 ) -> Proposal {
   proved require are_fields_for_all(candidates, fields, earlier), candidates.all_distinct(id => id)
@@ -34,7 +36,7 @@ pub fn propose(
   for done, cluster in smallest_first {
     share = max(effort.steps_left - reserved, 0) / (smallest_first.size - done)
     effort.reserved = effort.steps_left - share
-    found = search(fields, earlier, edit audience, cluster, edit effort)
+    found = search(fields, earlier, edit audience, cluster, previous, edit effort)
     proposal.withheld.add_all(found.withheld)
     if not found.is_cheapest { proposal.is_cheapest = false }
 
@@ -65,6 +67,7 @@ fn search(
   earlier: [Knowledge],
   edit audience: List<Member>,
   candidates: [Size],
+  previous: Set<Size>,
   edit effort: Effort,
 ) -> Proposal {
   proved require are_fields_for_all(candidates, fields, earlier)
@@ -78,6 +81,12 @@ fn search(
   var state = Search { candidates: Set.of(by_value), values, conflicts: Set() }
   var best =
     state.trial(fields, earlier, edit audience, List.filled(values.size, false), edit effort)
+  last_time = by_value.map(id => previous.has(id))
+  if last_time.has(true) and last_time != best {
+    mended = state.trial(fields, earlier, edit audience, last_time, edit effort)
+    if hitting_set.cost_of(mended, values) < hitting_set.cost_of(best, values) { best = mended }
+  }
+
   var is_cheapest = false
   while not effort.is_spent() {
     decreases effort.steps_left

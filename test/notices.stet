@@ -45,6 +45,20 @@ fn effort_is_kept_to(seed: Int) -> Bool {
   })
 }
 
+// The last rounds have no effort left, and the first guess would lose half of the ledger.
+fn keeps_cheap_choice_elsewhere() -> Bool {
+  var plan = company(:sum, List.filled(400, 1))
+  for name in names("balance", 5_001) { plan.add_field(name, 5) }
+  for n, payment in names("payment", 5_000) {
+    if n == 2_500 { plan.add_secret(payment) } else { plan.add_field(payment, 9) }
+    plan.add_link(:sum, "balance {n + 1}", ["balance {n}", payment])
+  }
+
+  plan.passes("400 beside a ledger", [:written], dataset => {
+    dataset.review("reader", plan.everything()).cost() == 2 + 14
+  })
+}
+
 fn main() -> u8 {
   even = List.filled(400, 1)
   uneven = List.filled_by(400, n => 10 + n % 10)
@@ -52,5 +66,6 @@ fn main() -> u8 {
     and withholds_two("400 by equation", company(:equation, even), 2)
     and withholds_two("400 by sum", company(:sum, even), 2)
     and withholds_two("400 uneven by sum", company(:sum, uneven), 20)
+    and keeps_cheap_choice_elsewhere()
   if has_passed { 0 } else { 1 }
 }
