@@ -48,7 +48,15 @@ pub fn Matrix.rows_with(self, column: Size) -> List<Size> {
   ids.keys()
 }
 
-pub fn Matrix.count_rows_with(self, column: Size) -> Size { @users.get(column)?.size else 0 }
+pub fn Matrix.count_rows_with(self, column: Size) -> Size {
+  claim every one, first in @rows {
+    every other, second in @rows {
+      if one != other and first.at(column) != 0 and second.at(column) != 0 { result > 1 }
+    }
+  }
+
+  @users.get(column)?.size else 0
+}
 
 pub fn Matrix.add(edit self, id: Size, column: Size, take amount: Integer) {
   proved require id < @rows.size, column < Size.max_items()
@@ -97,7 +105,17 @@ pub fn Matrix.clear_row(edit self, id: Size) {
   claim @only_differs_in(id, old self) and @rows[id].entries.is_empty()
 
   row = replace(edit @rows[id], Vector.new())
-  for column, _ in row.entries { @users[column].swap_remove(id) }
+  for column, _ in row.entries {
+    invariant @users.size == old @users.size
+    invariant every each: Size {
+      every other: Size {
+        is_listed(@users, other, each)
+          == (is_filled(@rows, other, each) or (other == id and _rest.has(each)))
+      }
+    }
+
+    @users[column].swap_remove(id)
+  }
 }
 
 pub fn Matrix.clear_column(edit self, column: Size) {

@@ -8,7 +8,7 @@
 // each lead changes with one of those. Only the rows that a change touches are looked at again, and
 // forgetting undoes no pivots, since the rows always say what the core does.
 import ../inference/rules { is_in }
-import ./core { core_of }
+import ./core { core_of, is_core_of }
 import ./matrix { Matrix }
 import ./row { Deduction }
 import ./sums { fix_nothing_more }
@@ -23,6 +23,8 @@ pub type Solver {
   is_solving: Bool = false,
 }
   claim covers_unrest(@unchecked, @tableau)
+  claim identical(@tally.sums, @tableau.sums) and @tally.is_known == @tableau.is_hidden
+  claim is_core_of(@tableau.core, @tableau.sums.rows)
 
 // Starts with no fact known.
 pub fn Solver.new(sums: Matrix, fact_count: Size) -> Solver {
@@ -89,7 +91,7 @@ fn Solver.solve(edit self, is_barred: pure fn(Size) -> Bool) -> Deduction? {
   claim if result is some(found) {
     found.is_valid(@sums(), @is_known())
   } else {
-    fix_nothing_more(@sums().rows, @is_known(), Size(@is_known().size))
+    fix_nothing_more(@tableau.core, @is_known(), Size(@is_known().size))
   }
 
   row_count = @tableau.leads.size
@@ -118,7 +120,7 @@ fn Solver.restless_row(edit self) -> Size? {
   claim if result is some(id) {
     id < @tableau.leads.size and not @tableau.looks_at_rest(id)
   } else {
-    fix_nothing_more(@sums().rows, @is_known(), Size(@is_known().size))
+    fix_nothing_more(@tableau.core, @is_known(), Size(@is_known().size))
   }
 
   for at in reverse 0..@unchecked.size {

@@ -33,9 +33,13 @@ pub spec fn can_vary(fact: Int, set: [Bool], sums: [Vector], fact_count: Size) -
   }
 }
 
-// The set has all of the sum's facts but one.
-pub spec fn lacks_just_one(set: [Bool], sum: Vector) -> Bool {
-  sum.entries.keys().count(fact => not is_in(fact, set)) == 1
+pub spec fn count_unknown(sum: Vector, set: [Bool]) -> Int {
+  sum.entries.keys().count(fact => not is_in(fact, set))
+}
+
+// No sum gives a fact by itself, since none lacks just one.
+pub spec fn give_nothing_alone(sums: [Vector], set: [Bool]) -> Bool {
+  every sum in sums { count_unknown(sum, set) != 1 }
 }
 
 // Each row is the sum in its place, or else is empty.

@@ -9,14 +9,14 @@ import big { Integer }
 import ../inference/rules { is_in }
 import ./matrix { Matrix, dot_of_combination, parts_add_up }
 import ./row { Row }
-import ./sums { Shift, can_vary, fix_nothing_more, keeps_true, leaves_alone }
+import ./sums { Shift, can_vary, fix_nothing_more, is_part_of, keeps_true, leaves_alone }
 import ./vector {
-  Vector, dot_of_mix, dot_of_none, dot_of_one, dot_of_scaled, dot_with_amount, exact_quotient,
-  is_mix,
+  Vector, balanced, dot_of_balanced, dot_of_mix, dot_of_none, dot_of_one, exact_quotient, is_mix,
 }
 
 pub type Tableau {
   pub readonly sums: read Matrix,
+  pub readonly core: ProofOnly<List<Vector>>,
   // A row's multipliers have no common factor, which keeps its numbers as small as they can be.
   multipliers: Matrix,
   pub readonly weights: Matrix,
@@ -31,29 +31,31 @@ pub type Tableau {
   claim @is_hidden.size <= Size.max_items()
   claim are_in_range(@sums, @multipliers, @is_hidden.size)
   claim are_weights_of(@weights.rows, @multipliers.rows, @sums, @is_hidden)
-  claim lose_nothing(@multipliers.rows)
+  claim is_part_of(@core, @sums.rows) and lose_nothing(@multipliers.rows, @core)
   claim are_leads_of(@leads, @weights.rows)
 
 // Starts with a row for each sum of the core, and no fact hidden.
 pub fn Tableau.new(sums: Matrix, take core: Matrix, fact_count: Size) -> Tableau {
   from sums
   proved require sums.is_below(fact_count), fact_count <= Size.max_items()
-  claim identical(result.sums, sums)
+  proved require is_part_of(core.rows, sums.rows)
+  claim identical(result.sums, sums) and identical(result.core, old core.rows)
   claim result.is_hidden.size == fact_count
     and every is_hidden in result.is_hidden { not is_hidden }
 
   var multipliers = Matrix.new()
   for id in 0..sums.rows.size {
-    invariant multipliers.rows.size == id and are_units(multipliers.rows)
+    invariant multipliers.rows.size == id and are_units(multipliers.rows, core.rows)
 
     multipliers.push(Vector.new())
     if not core.rows[id].entries.is_empty() { multipliers.add(id, id, Integer.from_int(1)) }
   }
 
   spec is_hidden = range_list(0, fact_count).map(_ => false)
-  proof units_are_sound(multipliers.rows, sums, is_hidden)
+  proof units_are_sound(multipliers.rows, sums, core.rows, is_hidden)
   Tableau {
     sums,
+    core: proof_only(core.rows),
     multipliers,
     weights: core,
     leads: List.filled_by(sums.rows.size, _ => none),
@@ -64,7 +66,7 @@ pub fn Tableau.new(sums: Matrix, take core: Matrix, fact_count: Size) -> Tableau
 // Takes a fact that's now known out of the rows.
 pub fn Tableau.hide(edit self, fact: Size) {
   proved require fact < @is_hidden.size
-  claim identical(@sums, old @sums) and @is_hidden == (old @is_hidden).with_item_at(fact, true)
+  claim @has_sums_of(old self) and @is_hidden == (old @is_hidden).with_item_at(fact, true)
   claim every id, row in old @weights.rows {
     if row.at(fact) == 0 { @has_row_of(id, old self) }
   }
@@ -91,7 +93,7 @@ pub fn Tableau.hide(edit self, fact: Size) {
 // Puts a hidden fact back, with the weights that it would have had if it were never hidden.
 pub fn Tableau.restore(edit self, fact: Size) {
   proved require is_in(fact, @is_hidden)
-  claim identical(@sums, old @sums) and @is_hidden == (old @is_hidden).with_item_at(fact, false)
+  claim @has_sums_of(old self) and @is_hidden == (old @is_hidden).with_item_at(fact, false)
   claim every id, row in @weights.rows {
     if row.at(fact) == 0 { @has_row_of(id, old self) }
   }
@@ -195,7 +197,7 @@ pub fn Tableau.is_cheap_pivot(self, id: Size, fact: Size) -> Bool {
 // Makes one of a row's facts its lead, by eliminating it from every other row.
 pub fn Tableau.pivot(edit self, id: Size, fact: Size) {
   proved require id < @weights.rows.size, @weights.rows[id].at(fact) != 0, @leads[id] is none
-  claim identical(@sums, old @sums) and @is_hidden == old @is_hidden
+  claim @has_sums_of(old self) and @is_hidden == old @is_hidden
   claim @leads == (old @leads).with_item_at(id, fact)
   claim every other, row in old @weights.rows {
     if other == id or row.at(fact) == 0 { identical(@weights.rows[other], row) }
@@ -295,6 +297,10 @@ fn Tableau.size_of(self, id: Size) -> u64 {
 
 // A digit has 64 bits.
 fn digits_of(number: Integer) -> u64 { u64(number.magnitude.limbs.size) }
+
+pub spec fn Tableau.has_sums_of(self, other: Tableau) -> Bool {
+  identical(@sums, other.sums) and identical(@core, other.core)
+}
 
 // The row has no facts, or has a lead and another one.
 pub spec fn Tableau.is_at_rest(self, id: Int) -> Bool {

@@ -3,7 +3,8 @@ import big { Integer }
 import ../inference/rules { is_in }
 import ./matrix { Matrix }
 import ./row { Deduction, Row }
-import ./vector { Vector }
+import ./sums { count_unknown, give_nothing_alone }
+import ./vector { Vector, dot_of_one }
 
 pub type Tally {
   pub readonly sums: read Matrix,
@@ -15,11 +16,23 @@ pub type Tally {
   // This is on the scale of a review's effort. It wraps, so only a difference means anything.
   pub readonly steps: u64 = 0,
 }
+  claim @is_known.size <= Size.max_items() and @sums.is_below(@is_known.size)
+  claim are_counts_of(@unknown_counts, @sums.rows, @is_known)
+  claim are_ready(@ready.items(), @unknown_counts)
 
 // Starts with no fact known.
 pub fn Tally.new(sums: Matrix, fact_count: Size) -> Tally {
+  proved require sums.is_below(fact_count), fact_count <= Size.max_items()
+  claim identical(result.sums, sums)
+  claim result.is_known.size == fact_count and every is_known in result.is_known { not is_known }
+
   var ready = Deque<Size>()
   for id, sum in sums.rows {
+    invariant every each in ready.items() { each < id }
+    invariant every done in 0..id {
+      if sums.rows[done].entries.size == 1 { ready.items().has(done) }
+    }
+
     if sum.entries.size == 1 { ready.push_back(id) }
   }
 
@@ -33,10 +46,26 @@ pub fn Tally.new(sums: Matrix, fact_count: Size) -> Tally {
 
 pub fn Tally.set_known(edit self, fact: Size, is_known: Bool) {
   proved require fact < @is_known.size
+  claim identical(@sums, old @sums) and @is_known == (old @is_known).with_item_at(fact, is_known)
 
   if @is_known[fact] == is_known { return }
   @is_known[fact] = is_known
-  for id in @sums.rows_with(fact) {
+  prove every sum in @sums.rows {
+    count_unknown(sum, @is_known)
+      == count_unknown(sum, old @is_known)
+        + if sum.at(fact) == 0 { 0 } else if is_known { -1 } else { 1 }
+  } by {
+    count_changes(sum, old @is_known, fact, is_known)
+  }
+
+  ids = @sums.rows_with(fact)
+  for at, id in ids {
+    invariant @unknown_counts.size == @sums.rows.size and are_ready(@ready.items(), @unknown_counts)
+    invariant every each, sum in @sums.rows {
+      @unknown_counts[each]
+        == count_unknown(sum, if ids[at..].has(each) { old @is_known } else { @is_known })
+    }
+
     @steps +%= 1
     @unknown_counts[id] = Size(@unknown_counts[id] + if is_known { -1 } else { 1 })
     if @unknown_counts[id] == 1 { @ready.push_back(id) }
@@ -45,8 +74,16 @@ pub fn Tally.set_known(edit self, fact: Size, is_known: Bool) {
 
 // Returns the one fact that some sum lacks, or none if there's no such sum.
 pub fn Tally.deduce(edit self) -> Deduction? {
+  claim identical(@sums, old @sums) and @is_known == old @is_known
+  claim if result is some(found) {
+    found.is_valid(@sums, @is_known)
+  } else {
+    give_nothing_alone(@sums.rows, @is_known)
+  }
+
   while @ready.first() is some(id) {
     decreases @ready.size
+    invariant are_ready(@ready.items(), @unknown_counts)
 
     if @unknown_counts[id] == 1 { return @deduction_from(id) }
     _ = @ready.pop_front()
@@ -56,10 +93,39 @@ pub fn Tally.deduce(edit self) -> Deduction? {
 }
 
 fn Tally.deduction_from(edit self, id: Size) -> Deduction {
+  proved require id < @unknown_counts.size, @unknown_counts[id] == 1
+  claim identical(self, Tally { ..old self, steps: @steps }) and result.is_valid(@sums, @is_known)
+
   sum = @sums.rows[id]
   @steps +%= 20 *% u64(sum.entries.size)
-  fact = sum.entries.keys().first_where(each => not @is_known[each]) else never
+  unknown = sum.entries.keys().filter(each => not @is_known[each])
+  prove unknown.size == 1
+  fact = unknown[0]
+  prove every other: Size {
+    unknown.has(other) == (sum.at(other) != 0 and not is_in(other, @is_known))
+  }
+
+  prove unknown.has(fact) and every other in unknown { other == fact }
   var multipliers = Vector.new()
   multipliers.add(id, Integer.from_int(if sum.entries[fact].negative { -1 } else { 1 }))
-  Deduction { fact, row: Row { multipliers, weights: @sums.combine(multipliers) } }
+  weights = @sums.combine(multipliers)
+  prove every other: Size { weights.at(other) == multipliers.at(id) * sum.at(other) } by {
+    dot_of_one(multipliers, @sums.column(other), id)
+  }
+
+  Deduction { fact, row: Row { multipliers, weights } }
+}
+
+spec fn are_counts_of(counts: [Size], sums: [Vector], is_known: [Bool]) -> Bool {
+  counts.size == sums.size and every id, sum in sums { counts[id] == count_unknown(sum, is_known) }
+}
+
+spec fn are_ready(ids: [Size], counts: [Size]) -> Bool {
+  (every id in ids { id < counts.size }) and every id, count in counts { count != 1 or ids.has(id) }
+}
+
+proof fn count_changes(sum: Vector, set: [Bool], fact: Size, is_known: Bool) {
+  require fact < set.size, set[fact] != is_known
+  claim count_unknown(sum, set.with_item_at(fact, is_known))
+    == count_unknown(sum, set) + if sum.at(fact) == 0 { 0 } else if is_known { -1 } else { 1 }
 }

@@ -7,10 +7,10 @@
 // A field is idle unless its region has both a secret and a field that's sent. It makes no
 // difference who has one, so everyone starts with them all, and nobody spends time working them
 // out.
-part proofs/exposure
+part proofs/exposure, proofs/idle
 
 import ../inference/knowledge { Knowledge, adds_just }
-import ../inference/regions { regions_of }
+import ../inference/regions { are_regions, outside_gives_nothing, regions_of, with_all_outside }
 import ../inference/rules { are_below, are_in, is_in, is_subset }
 import ./history { History, View }
 import ./schema { Schema }
@@ -42,7 +42,11 @@ pub fn exposure_of(
   if views.is_empty() { return exposure }
 
   idle = idle_fields(schema, earlier.is_known, sent)
-  if sent.all(id => idle.has(id)) { return exposure }
+  proof idle_makes_no_difference(idle.keys(), earlier.is_known, recipient, sent, schema, history)
+  if sent.all(id => idle.has(id)) {
+    proof idle_gives_nothing(idle.keys(), recipient, sent, schema, history)
+    return exposure
+  }
 
   var outlook = Outlook.new(schema, history, recipient, earlier, idle.keys(), sent)
   var path = List<Move>()
@@ -83,15 +87,22 @@ pub fn exposure_of(
 
 fn idle_fields(schema: Schema, is_known: [Bool], sent: [Size]) -> Set<Size> {
   proved require is_known.size == schema.fields.size, are_below(sent, is_known.size)
+  claim are_idle(result.keys(), is_known, sent, schema)
 
   regions = regions_of(schema.rules, is_known)
   with_sent = Set.of(sent.filter(id => not is_known[id]).map(id => regions[id]))
   with_secret = Set.of(schema.secrets().map(id => regions[id]))
   var idle = Set<Size>()
   for id, region in regions {
+    invariant every each: Size {
+      idle.has(each)
+        == (each < id and not (with_sent.has(regions[each]) and with_secret.has(regions[each])))
+    }
+
     if not (with_sent.has(region) and with_secret.has(region)) { idle.add(id) }
   }
 
+  prove are_idle_by(regions, idle.keys(), is_known, sent, schema)
   idle
 }
 
@@ -110,7 +121,14 @@ fn Exposure.add(edit self, viewer: Size, secrets: [Size]) {
 }
 
 // Whose fields one viewer has, and what they can work out without and with those that are sent.
-type Outlook { viewer: Size, reached: Knowledge, earlier: Knowledge, if_sent: Knowledge }
+// Both of those count the idle fields as known.
+type Outlook {
+  viewer: Size,
+  reached: Knowledge,
+  earlier: Knowledge,
+  if_sent: Knowledge,
+  idle: ProofOnly<List<Size>>,
+}
 
 // Whose outlook it was, and what was added to each part to make it that of someone who sees them.
 type Move {
@@ -121,6 +139,7 @@ type Move {
   before: ProofOnly<Sight>,
   after: ProofOnly<Sight>,
 }
+  claim @before.idle == @after.idle
   claim @before.viewer == @seen and grew_by(@before.reached, @reached, @after.reached)
   claim grew_by(@before.earlier, @earlier, @after.earlier)
   claim grew_by(@before.if_sent, @if_sent, @after.if_sent)
@@ -129,21 +148,22 @@ fn Outlook.new(
   schema: Schema,
   history: History,
   recipient: Size,
-  take earlier: Knowledge,
+  known: Knowledge,
   idle: [Size],
   sent: [Size],
 ) -> Outlook {
   proved require recipient < history.recipients.size, are_below(sent, schema.fields.size)
-  proved require identical(earlier.rules, schema.rules)
-  proved require is_all_known(earlier.is_known, recipient, [], schema, history)
-  claim result.viewer == recipient and result.is_about(schema, history)
+  proved require identical(known.rules, schema.rules), are_below(idle, schema.fields.size)
+  proved require is_all_known(known.is_known, recipient, [], schema, history)
+  claim result.viewer == recipient and result.idle == idle and result.is_about(schema, history)
   claim result.sight().is_right(sent, schema, history)
 
+  var earlier = copy known
   _ = earlier.learn(idle)
   var reached = Knowledge.new(history.sharing), if_sent = copy earlier
   _ = reached.learn([recipient])
   _ = if_sent.learn(sent)
-  Outlook { viewer: recipient, reached, earlier, if_sent }
+  Outlook { viewer: recipient, reached, earlier, if_sent, idle: proof_only(idle) }
 }
 
 fn Outlook.move_to(
@@ -158,6 +178,7 @@ fn Outlook.move_to(
   proved require are_declared(history, schema)
   claim @is_about(schema, history)
     and @viewer == viewer
+    and @idle == old @idle
     and @sight().is_right(sent, schema, history)
   claim result.before == (old self).sight() and result.after == @sight()
 
@@ -168,9 +189,9 @@ fn Outlook.move_to(
   fields = history.received_by(reached)
   proof more_is_available(before.reached, reached, @reached.is_known, seen, viewer, fields, history)
   earlier = @earlier.learn(fields)
-  proof more_is_known(before.earlier, @earlier, seen, viewer, fields, [], schema, history)
+  proof more_is_known(before.earlier, @earlier, seen, viewer, fields, @idle, schema, history)
   if_sent = @if_sent.learn(fields)
-  proof more_is_known(before.if_sent, @if_sent, seen, viewer, fields, sent, schema, history)
+  proof more_is_known(before.if_sent, @if_sent, seen, viewer, fields, @idle + sent, schema, history)
   Move { seen, reached, earlier, if_sent, before: proof_only(before), after: proof_only(@sight()) }
 }
 

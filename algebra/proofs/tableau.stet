@@ -26,13 +26,13 @@ spec fn are_weights_of(
   }
 }
 
-// The rows say all that the sums do. Whatever each sum is out by, if that cancels in every row then
-// it's 0.
-spec fn lose_nothing(multipliers: [Vector]) -> Bool {
+// The rows say all that the core does. Whatever each of its sums is out by, if that cancels in
+// every row then it's 0.
+spec fn lose_nothing(multipliers: [Vector], core: [Vector]) -> Bool {
   opaque
   every errors: Shift {
-    if errors.amounts.size == multipliers.size and keeps_true(errors, multipliers) {
-      every error in errors.amounts { error == 0 }
+    if errors.amounts.size == core.size and keeps_true(errors, multipliers) {
+      every id, error in errors.amounts { error == 0 or core[id].entries.is_empty() }
     }
   }
 }
@@ -48,7 +48,7 @@ spec fn are_leads_of(leads: [Size?], weights: [Vector]) -> Bool {
 }
 
 spec fn Tableau.only_differs_in(self, id: Size, before: Tableau) -> Bool {
-  identical(@sums, before.sums)
+  @has_sums_of(before)
     and @is_hidden == before.is_hidden
     and @leads == before.leads
     and @weights.only_differs_in(id, before.weights)
@@ -60,24 +60,29 @@ spec fn agree_apart_from(fact: Size, rows: [Vector], before: [Vector]) -> Bool {
   }
 }
 
-// Each row uses just its own sum, once.
-spec fn are_units(multipliers: [Vector]) -> Bool {
-  every id, row in multipliers {
+// Each row uses just its own sum, once, if that's in the core.
+spec fn are_units(multipliers: [Vector], core: [Vector]) -> Bool {
+  multipliers.size <= core.size and every id, row in multipliers {
     every sum: Size {
-      row.at(sum) == if sum == id { 1 } else { 0 }
+      row.at(sum) == if sum == id and not core[id].entries.is_empty() { 1 } else { 0 }
     }
   }
 }
 
-proof fn units_are_sound(multipliers: [Vector], sums: Matrix, is_hidden: [Bool]) {
-  require multipliers.size == sums.rows.size, are_units(multipliers), sums.is_below(is_hidden.size)
+proof fn units_are_sound(multipliers: [Vector], sums: Matrix, core: [Vector], is_hidden: [Bool]) {
+  require is_part_of(core, sums.rows)
+  require multipliers.size == sums.rows.size,
+    are_units(multipliers, core),
+    sums.is_below(is_hidden.size)
   require every each in is_hidden { not each }
-  claim lose_nothing(multipliers)
-  claim are_weights_of(sums.rows, multipliers, sums, is_hidden)
+  claim lose_nothing(multipliers, core)
+  claim are_weights_of(core, multipliers, sums, is_hidden)
 
   prove every errors: Shift {
     if errors.amounts.size == multipliers.size {
-      every id, row in multipliers { row.dot(errors.amounts) == errors.amounts[id] }
+      every id, row in multipliers {
+        core[id].entries.is_empty() or row.dot(errors.amounts) == errors.amounts[id]
+      }
     }
   }
 }
@@ -118,7 +123,7 @@ proof fn mixing_is_sound(
     }
   }
 
-  claim lose_nothing(multipliers.rows) by {
+  claim lose_nothing(multipliers.rows, before.core) by {
     was = before.multipliers.rows
     prove every errors: Shift {
       if keeps_true(errors, multipliers.rows) { keeps_true(errors, was) }
@@ -130,16 +135,16 @@ proof fn mixing_is_sound(
 
 pub proof fn rest_is_complete(tableau: Tableau) {
   require every id in 0..tableau.leads.size { tableau.is_at_rest(id) }
-  claim fix_nothing_more(tableau.sums.rows, tableau.is_hidden, Size(tableau.is_hidden.size))
+  claim fix_nothing_more(tableau.core, tableau.is_hidden, Size(tableau.is_hidden.size))
 
   count = Size(tableau.is_hidden.size)
   prove every fact in 0..count {
-    if not tableau.is_hidden[fact] { can_vary(fact, tableau.is_hidden, tableau.sums.rows, count) }
+    if not tableau.is_hidden[fact] { can_vary(fact, tableau.is_hidden, tableau.core, count) }
   } by {
     if tableau.leads.find_where(lead => lead == Size(fact)) is some(id) {
       prove every free: Size {
         if free != fact and tableau.weights.rows[id].at(free) != 0 {
-          can_vary(fact, tableau.is_hidden, tableau.sums.rows, count)
+          can_vary(fact, tableau.is_hidden, tableau.core, count)
         }
       } by {
         lead_can_vary(tableau, id, Size(fact), free)
@@ -178,28 +183,6 @@ spec fn Tableau.shift_for(self, free: Size, done: Int) -> [Int] {
   balanced(amounts, @weights.rows[done - 1], lead)
 }
 
-spec fn balanced(amounts: [Int], row: Vector, lead: Size) -> [Int] {
-  require lead < amounts.size
-
-  amounts
-    .map(amount => row.at(lead) * amount)
-    .with_item_at(lead, row.at(lead) * amounts[lead] - row.dot(amounts))
-}
-
-proof fn dot_of_balanced(other: Vector, amounts: [Int], row: Vector, lead: Size) {
-  require lead < amounts.size
-  claim other.dot(balanced(amounts, row, lead))
-    == row.at(lead) * other.dot(amounts) - other.at(lead) * row.dot(amounts)
-
-  dot_of_scaled(other, amounts, row.at(lead))
-  dot_with_amount(
-    other,
-    amounts.map(amount => row.at(lead) * amount),
-    lead,
-    row.at(lead) * amounts[lead] - row.dot(amounts),
-  )
-}
-
 // The amounts change the free fact and no other but leads, and keep the first few rows true.
 spec fn Tableau.is_shift_for(self, amounts: [Int], free: Size, done: Int) -> Bool {
   amounts.size == @is_hidden.size
@@ -232,11 +215,11 @@ proof fn shift_works(tableau: Tableau, free: Size, done: Int) {
   }
 }
 
-// A shift that keeps the rows true keeps the sums true.
+// A shift that keeps the rows true keeps the core true.
 proof fn shift_is_possible(tableau: Tableau, free: Size, amounts: [Int], fact: Int) {
   require tableau.is_free(free), tableau.is_shift_for(amounts, free, tableau.leads.size)
   require 0 <= fact < amounts.size, amounts[fact] != 0
-  claim can_vary(fact, tableau.is_hidden, tableau.sums.rows, Size(tableau.is_hidden.size))
+  claim can_vary(fact, tableau.is_hidden, tableau.core, Size(tableau.is_hidden.size))
 
   shift = Shift { amounts }
   errors = Shift { amounts: tableau.sums.rows.map(sum => sum.dot(amounts)) }
@@ -248,7 +231,10 @@ proof fn shift_is_possible(tableau: Tableau, free: Size, amounts: [Int], fact: I
   }
 
   // What the sums are out by cancels in every row, and the rows lose nothing.
-  prove every error in errors.amounts { error == 0 }
+  prove every id, error in errors.amounts { error == 0 or tableau.core[id].entries.is_empty() }
+  prove every sum in tableau.core { sum.dot(amounts) == 0 } by {
+    if sum.entries.is_empty() { dot_of_none(sum, amounts) }
+  }
 }
 
 // A lead has to change when another fact in its row does, and no other lead is in that row.
@@ -256,7 +242,7 @@ proof fn lead_can_vary(tableau: Tableau, id: Int, lead: Size, free: Size) {
   require every each in 0..tableau.leads.size { tableau.is_at_rest(each) }
   require 0 <= id < tableau.leads.size, tableau.leads[id] == lead
   require free != lead, tableau.weights.rows[id].at(free) != 0
-  claim can_vary(lead, tableau.is_hidden, tableau.sums.rows, Size(tableau.is_hidden.size))
+  claim can_vary(lead, tableau.is_hidden, tableau.core, Size(tableau.is_hidden.size))
 
   shift_works(tableau, free, tableau.leads.size)
   amounts = tableau.shift_for(free, tableau.leads.size)

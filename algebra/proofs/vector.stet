@@ -63,3 +63,32 @@ pub proof fn dot_of_scaled(vector: Vector, amounts: [Int], factor: Int) {
     id => vector.at(id) * scaled[id],
   )
 }
+
+// Scales the amounts, and changes one of them so that the row adds up to 0.
+pub spec fn balanced(amounts: [Int], row: Vector, lead: Size) -> [Int] {
+  require lead < amounts.size
+
+  amounts
+    .map(amount => row.at(lead) * amount)
+    .with_item_at(lead, row.at(lead) * amounts[lead] - row.dot(amounts))
+}
+
+pub proof fn dot_of_balanced(other: Vector, amounts: [Int], row: Vector, lead: Size) {
+  require lead < amounts.size
+  claim other.dot(balanced(amounts, row, lead))
+    == row.at(lead) * other.dot(amounts) - other.at(lead) * row.dot(amounts)
+
+  dot_of_scaled(other, amounts, row.at(lead))
+  dot_with_amount(
+    other,
+    amounts.map(amount => row.at(lead) * amount),
+    lead,
+    row.at(lead) * amounts[lead] - row.dot(amounts),
+  )
+}
+
+pub proof fn dot_of_same(vector: Vector, amounts: [Int], others: [Int]) {
+  require amounts.size == others.size
+  require every id, amount in amounts { amount == others[id] or vector.at(id) == 0 }
+  claim vector.dot(amounts) == vector.dot(others)
+}

@@ -115,4 +115,28 @@ proof fn new_facts_are_explained(
   claim if before.is_explained() and (every fact in facts { before.can_give(reason, fact) }) {
     after.is_explained()
   }
+
+  // Without this step, the proof takes a long search.
+  prove every fact, was_known in before.is_known {
+    every premise: Size {
+      if was_known and before.is_premise(premise, Size(fact)) {
+        after.is_premise(premise, Size(fact))
+      }
+    }
+  }
+
+  if reason is :rule(id) and id < before.rules.all.size {
+    prove every fact, was_known in before.is_known {
+      if after.is_known[fact]
+          and not was_known
+          and before.is_explained()
+          and before.can_give(reason, Size(fact)) {
+        after.follows_by(id, Size(fact))
+      }
+    } by {
+      prove every input in before.rules.all[id].inputs {
+        if before.is_known[input] { after.is_premise(input, Size(fact)) }
+      }
+    }
+  }
 }

@@ -2,11 +2,18 @@
 part of exposure
 
 // What an outlook knew at one moment.
-spec data Sight { viewer: Size, reached: List<Bool>, earlier: List<Bool>, if_sent: List<Bool> }
+spec data Sight {
+  viewer: Size,
+  idle: List<Size>,
+  reached: List<Bool>,
+  earlier: List<Bool>,
+  if_sent: List<Bool>,
+}
 
 spec fn Outlook.sight(self) -> Sight {
   Sight {
     viewer: @viewer,
+    idle: @idle,
     reached: @reached.is_known,
     earlier: @earlier.is_known,
     if_sent: @if_sent.is_known,
@@ -21,8 +28,8 @@ spec fn Outlook.is_about(self, schema: Schema, history: History) -> Bool {
 
 spec fn Sight.is_right(self, sent: [Size], schema: Schema, history: History) -> Bool {
   is_all_reached(@reached, @viewer, history)
-    and is_all_known(@earlier, @viewer, [], schema, history)
-    and is_all_known(@if_sent, @viewer, sent, schema, history)
+    and is_all_known(@earlier, @viewer, @idle, schema, history)
+    and is_all_known(@if_sent, @viewer, @idle + sent, schema, history)
 }
 
 spec fn Sight.is_checked(
@@ -34,6 +41,7 @@ spec fn Sight.is_checked(
   history: History,
 ) -> Bool {
   @is_right(sent, schema, history)
+    and make_no_difference(@idle, recipient, sent, schema, history)
     and is_covered(@viewer, learners, recipient, sent, schema, history)
 }
 
@@ -139,7 +147,8 @@ proof fn finds_new_secrets(
       == (move.if_sent.has(id) and schema.fields[id].is_secret and not move.after.earlier[id])
   }
 
-  require history.sees(move.seen, recipient)
+  require history.sees(move.seen, recipient), history.sees(move.after.viewer, recipient)
+  require make_no_difference(move.before.idle, recipient, sent, schema, history)
   claim every id in secrets {
     learns(move.after.viewer, sent, id, schema, history)
       and not knows(recipient, sent, id, schema, history)
@@ -151,10 +160,13 @@ proof fn finds_new_secrets(
     }
   }
 
+  idle = move.before.idle
   viewer_knows_more(move.seen, recipient, sent, schema, history)
-  known_is_exact(move.before.if_sent, move.seen, sent, schema, history)
-  known_is_exact(move.after.earlier, move.after.viewer, [], schema, history)
-  known_is_exact(move.after.if_sent, move.after.viewer, sent, schema, history)
+  sending_more_gives_more(move.seen, sent, idle + sent, schema, history)
+  known_is_exact(move.before.earlier, move.seen, idle, schema, history)
+  known_is_exact(move.before.if_sent, move.seen, idle + sent, schema, history)
+  known_is_exact(move.after.earlier, move.after.viewer, idle, schema, history)
+  known_is_exact(move.after.if_sent, move.after.viewer, idle + sent, schema, history)
 }
 
 // A viewer whom the recipient sees in turn has just what the recipient has.
