@@ -28,11 +28,6 @@ pub fn Tally.new(sums: Matrix, fact_count: Size) -> Tally {
 
   var ready = Deque<Size>()
   for id, sum in sums.rows {
-    invariant every each in ready.items() { each < id }
-    invariant every done in 0..id {
-      if sums.rows[done].entries.size == 1 { ready.items().has(done) }
-    }
-
     if sum.entries.size == 1 { ready.push_back(id) }
   }
 
@@ -54,8 +49,6 @@ pub fn Tally.set_known(edit self, fact: Size, is_known: Bool) {
     count_unknown(sum, @is_known)
       == count_unknown(sum, old @is_known)
         + if sum.at(fact) == 0 { 0 } else if is_known { -1 } else { 1 }
-  } by {
-    count_changes(sum, old @is_known, fact, is_known)
   }
 
   ids = @sums.rows_with(fact)
@@ -83,7 +76,6 @@ pub fn Tally.deduce(edit self) -> Deduction? {
 
   while @ready.first() is some(id) {
     decreases @ready.size
-    invariant are_ready(@ready.items(), @unknown_counts)
 
     if @unknown_counts[id] == 1 { return @deduction_from(id) }
     _ = @ready.pop_front()
@@ -122,10 +114,4 @@ spec fn are_counts_of(counts: [Size], sums: [Vector], is_known: [Bool]) -> Bool 
 
 spec fn are_ready(ids: [Size], counts: [Size]) -> Bool {
   (every id in ids { id < counts.size }) and every id, count in counts { count != 1 or ids.has(id) }
-}
-
-proof fn count_changes(sum: Vector, set: [Bool], fact: Size, is_known: Bool) {
-  require fact < set.size, set[fact] != is_known
-  claim count_unknown(sum, set.with_item_at(fact, is_known))
-    == count_unknown(sum, set) + if sum.at(fact) == 0 { 0 } else if is_known { -1 } else { 1 }
 }

@@ -38,12 +38,7 @@ fn join_unknown(edit joined: UnionFind, facts: [Size], is_known: [Bool]) {
   claim are_joined(facts, joined, is_known) and keeps_joined(joined, old joined)
 
   first = facts.first_where(fact => not is_known[fact]) else return
-  for at, fact in facts {
-    invariant keeps_joined(joined, old joined)
-    invariant every done in facts[..at] {
-      is_known[done] or joined.smallest_in_set(done) == joined.smallest_in_set(first)
-    }
-
+  for fact in facts {
     if not is_known[fact] { _ = joined.union(fact, first) }
   }
 }

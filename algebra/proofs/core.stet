@@ -69,8 +69,6 @@ proof fn leaf_fixes_nothing(
     } by {
       dot_of_none(leaf, shift.amounts)
     }
-
-    prove can_vary(fact, set, rest, count)
   } else if unknown.first_where(each => each != fact and not is_shared(each, id, sums))
       is some(own) {
     // Another of the leaf's own facts makes up for the change.

@@ -77,14 +77,6 @@ proof fn units_are_sound(multipliers: [Vector], sums: Matrix, core: [Vector], is
   require every each in is_hidden { not each }
   claim lose_nothing(multipliers, core)
   claim are_weights_of(core, multipliers, sums, is_hidden)
-
-  prove every errors: Shift {
-    if errors.amounts.size == multipliers.size {
-      every id, row in multipliers {
-        core[id].entries.is_empty() or row.dot(errors.amounts) == errors.amounts[id]
-      }
-    }
-  }
 }
 
 // A row can be scaled, and can have a multiple of another added, if that one has no lead.
@@ -232,9 +224,7 @@ proof fn shift_is_possible(tableau: Tableau, free: Size, amounts: [Int], fact: I
 
   // What the sums are out by cancels in every row, and the rows lose nothing.
   prove every id, error in errors.amounts { error == 0 or tableau.core[id].entries.is_empty() }
-  prove every sum in tableau.core { sum.dot(amounts) == 0 } by {
-    if sum.entries.is_empty() { dot_of_none(sum, amounts) }
-  }
+  prove every sum in tableau.core { sum.dot(amounts) == 0 }
 }
 
 // A lead has to change when another fact in its row does, and no other lead is in that row.

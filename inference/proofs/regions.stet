@@ -48,16 +48,15 @@ pub proof fn outside_gives_nothing(
   claim rules.is_closed(with_all_outside(region, set, labels))
 
   larger = with_all_outside(region, set, labels)
-  prove every rule in rules.all { is_obeyed(rule, larger) } by {
-    rule_is_obeyed(rule, region, set, labels, is_known)
-  }
+
+  // Either a rule's facts are as they were, or they're all in the larger set.
+  prove every rule in rules.all { is_obeyed(rule, larger) }
 
   if not rules.sums.rows.is_empty() {
     count = rules.users.size
     prove every fact in 0..count {
       if not larger[fact] { can_vary(fact, larger, rules.sums.rows, count) }
     } by {
-      prove can_vary(fact, set, rules.sums.rows, count)
       prove every shift: Shift {
         if shift.amounts.size == count
             and keeps_true(shift, rules.sums.rows)
@@ -70,29 +69,8 @@ pub proof fn outside_gives_nothing(
         prove every sum in rules.sums.rows { sum.dot(inside.amounts) == 0 } by {
           sum_stays_true(sum, region, shift, labels, is_known)
         }
-
-        prove keeps_true(inside, rules.sums.rows) and leaves_alone(inside, larger)
       }
     }
-  }
-}
-
-// Either the rule's facts are as they were, or they're all in the larger set.
-proof fn rule_is_obeyed(rule: Rule, region: Size, set: [Bool], labels: [Size], is_known: [Bool]) {
-  require are_below(rule.inputs, labels.size), are_below(rule.outputs, labels.size)
-  require have_one_label(rule.inputs + rule.outputs, labels, is_known)
-  require is_subset(is_known, set), is_obeyed(rule, set)
-  claim is_obeyed(rule, with_all_outside(region, set, labels))
-
-  larger = with_all_outside(region, set, labels)
-  if rule.outputs.first_where(fact => not is_in(fact, larger)) is some(missing) {
-    facts = rule.inputs + rule.outputs
-    prove facts.has(missing)
-    prove every fact in rule.inputs { is_in(fact, larger) == is_in(fact, set) } by {
-      prove facts.has(fact)
-    }
-
-    prove count_in(rule.inputs, larger) == count_in(rule.inputs, set)
   }
 }
 

@@ -105,7 +105,6 @@ proof fn idle_makes_no_difference(
         )
       } else {
         elsewhere_is_no_help(sent, [], sent, viewer, id, regions, is_known, schema, history)
-        prove knows(viewer, idle, id, schema, history)
       }
     }
   }
@@ -157,7 +156,6 @@ proof fn elsewhere_is_no_help(
       is_in(id, set)
     }
   } by {
-    prove holds_all(set, viewer, [], schema, history)
     outside_gives_nothing(regions[id], set, regions, schema.rules, is_known)
     prove holds_all(with_all_outside(regions[id], set, regions), viewer, both, schema, history)
   }
