@@ -81,8 +81,10 @@ fn search(
   var state = Search { candidates: Set.of(by_value), values, conflicts: Set() }
   var best =
     state.trial(fields, earlier, edit audience, List.filled(values.size, false), edit effort)
+
+  // Offering a field last changes nothing if it was refused anyway.
   last_time = by_value.map(id => previous.has(id))
-  if last_time.has(true) and last_time != best {
+  if List.filled_by(best.size, item => last_time[item] and not best[item]).has(true) {
     mended = state.trial(fields, earlier, edit audience, last_time, edit effort)
     if hitting_set.cost_of(mended, values) < hitting_set.cost_of(best, values) { best = mended }
   }
