@@ -42,13 +42,13 @@ pub fn exposure_of(
   if views.is_empty() { return exposure }
 
   idle = idle_fields(schema, earlier.is_known, sent)
-  proof idle_makes_no_difference(idle.keys(), earlier.is_known, recipient, sent, schema, history)
-  if sent.all(id => idle.has(id)) {
-    proof idle_gives_nothing(idle.keys(), recipient, sent, schema, history)
+  proof idle_makes_no_difference(idle, earlier.is_known, recipient, sent, schema, history)
+  if idle.size == schema.fields.size {
+    proof idle_gives_nothing(idle, recipient, sent, schema, history)
     return exposure
   }
 
-  var outlook = Outlook.new(schema, history, recipient, earlier, idle.keys(), sent)
+  var outlook = Outlook.new(schema, history, recipient, earlier, idle, sent)
   var path = List<Move>()
   for at, view in views {
     invariant outlook.is_about(schema, history) and leads_back(path, outlook.sight(), recipient)
@@ -85,24 +85,34 @@ pub fn exposure_of(
   exposure
 }
 
-fn idle_fields(schema: Schema, is_known: [Bool], sent: [Size]) -> Set<Size> {
+fn idle_fields(schema: Schema, is_known: [Bool], sent: [Size]) -> List<Size> {
   proved require is_known.size == schema.fields.size, are_below(sent, is_known.size)
-  claim are_idle(result.keys(), is_known, sent, schema)
+  claim are_idle(result, is_known, sent, schema)
+  claim if result.size == is_known.size {
+    every id in 0..is_known.size { result.has(id) }
+  }
+
+  // Without sums, viewers are usually checked sooner than the regions could be found.
+  if schema.rules.sums.rows.is_empty() { return [] }
 
   regions = regions_of(schema.rules, is_known)
   with_sent = Set.of(sent.filter(id => not is_known[id]).map(id => regions[id]))
-  with_secret = Set.of(schema.secrets().map(id => regions[id]))
-  var idle = Set<Size>()
+  live = Set.of(schema.secrets().map(id => regions[id]).filter(region => with_sent.has(region)))
+  var idle = List<Size>()
   for id, region in regions {
     invariant every each: Size {
-      idle.has(each)
-        == (each < id and not (with_sent.has(regions[each]) and with_secret.has(regions[each])))
+      idle.has(each) == (each < id and not live.has(regions[each]))
     }
 
-    if not (with_sent.has(region) and with_secret.has(region)) { idle.add(id) }
+    invariant idle.size <= id
+      and if idle.size == id {
+        every each in 0..id { idle.has(each) }
+      }
+
+    if not live.has(region) { idle.push(id) }
   }
 
-  prove are_idle_by(regions, idle.keys(), is_known, sent, schema)
+  prove are_idle_by(regions, idle, is_known, sent, schema)
   idle
 }
 

@@ -3,7 +3,8 @@ part of exposure
 
 spec fn are_idle(idle: [Size], is_known: [Bool], sent: [Size], schema: Schema) -> Bool {
   are_below(idle, schema.fields.size)
-    and any regions: List<Size> { are_idle_by(regions, idle, is_known, sent, schema) }
+    and (idle.is_empty()
+      or any regions: List<Size> { are_idle_by(regions, idle, is_known, sent, schema) })
 }
 
 // A secret's region has no idle field, or else the secret is idle and nothing new is sent there.
