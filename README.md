@@ -79,10 +79,11 @@ Only what's declared is followed, and relationships and equations apply one at a
 can be solved together for a field that none gives alone, it will be called protected unless you
 declare them as sums, or declare that as a relationship too. Estimates and ranges aren't considered.
 
-Nothing is withheld for a secret in `already_exposed`, and `approve` doesn't mention it. So declaring
-too much can remove protection. If a group doesn't really share everything, a viewer doesn't really
-see everything, or a relationship only gives an estimate, a recipient may count as knowing a secret,
-and then be sent the fields that give it exactly. Check `already_exposed` before you approve.
+Nothing is withheld for a secret in `already_exposed`, and `approve` doesn't mention it. So
+declaring too much can remove protection. If a group doesn't really share everything, a viewer
+doesn't really see everything, or a relationship only gives an estimate, a recipient may count as
+knowing a secret, and then be sent the fields that give it exactly. Check `already_exposed` before
+you approve.
 
 ## Viewers and groups
 
@@ -242,46 +243,67 @@ Finding the cheapest set is NP-hard, so the search stops after about `effort` st
 affects the cost, and never safety. In test/large.stet, with the default effort, 50,000 separate
 leaks get the cheapest answer in about 0.3 s, and so does a tangle of 50 fields in a few
 milliseconds. A tangle of 100,000 fields takes a few seconds, and isn't known to be the cheapest.
-When `is_cheapest` is false, there's no limit on how much more the answer may cost than the cheapest.
+When `is_cheapest` is false, there's no limit on how much more the answer may cost than the
+cheapest.
 
 The rest of a review's time usually grows in step with the dataset. It can grow with the square if
-thousands of withheld fields each lead to the same much-used field, and their way to a secret doesn't
-depend on that field alone. Then 20,000 records can take several seconds, whatever the effort.
+thousands of withheld fields each lead to the same much-used field, and their way to a secret
+doesn't depend on that field alone. Then 20,000 records can take several seconds, whatever the
+effort.
 
 Each `review` or `approve` goes through the whole dataset, however little is requested. With 200,000
 fields that takes 5 to 10 ms, so ask for many records in one call.
 
 A call for a recipient who's seen also checks each of their viewers, which takes time for what that
-viewer has beyond the one through whom they were found. In test/viewers.stet, declaring a chain of
-100,000 and reviewing either end takes about 0.2 s. These cases grow with the square:
+viewer has, and can work out, beyond the one through whom they were found. In test/viewers.stet,
+declaring a chain of 100,000 and reviewing either end takes about 0.2 s. In a dataset with sums, the
+check skips every field that isn't linked to both the request and a secret. Finding those takes
+about 25 ms for 300,000 fields. These cases grow with the square, or faster:
 
 - Many viewers each see the same large history too. With 1,000 viewers and 100,000 fields, a review
   takes about 9 s. Views that a long chain already gives can have the same effect, so leave them
   out.
+- Many viewers can each work out much of a set of sums that's linked to both the request and a
+  secret. With 1,000 viewers and a ledger of 500 days, a call takes about a second. If the ledger's
+  payments have a total too, it takes minutes.
 - Many viewers would each learn a different secret. Each one's derivation takes a pass over the
-  dataset, so 10,000 of them take a second or two.
+  dataset, so 10,000 of them take a second or two with equations, and 20 s with sums. If they all
+  rest on one long total, then 5,000 viewers and 5,000 parts take 6 GB.
 - Many viewers each need different fields to be withheld. A review then holds a copy of the dataset
   for each. For 1,000 viewers and 3,000 fields it takes under a second, and for three times as many
-  of both, 9 s and 1.5 GB. It may also search again, with the whole `effort`, each time that the
-  number of such viewers doubles. `approve` does neither.
+  of both, 9 s and 1.5 GB. If they see each other in a chain, and each has another way to the same
+  secret, then 400 take 7 s and 1,000 take minutes, whatever the effort. `approve` does none of
+  this.
 
-Sums take longer the more of them are linked, and a lower effort only saves the search's share.
-These are practical sizes, with the time for a review of everything at the default effort.
-test/sums.stet times a table, separate groups and a chain.
+A review searches again whenever its choice would give a secret to more viewers. It gets the whole
+`effort` each time that their number doubles, and all of its other searches share one more `effort`.
+So when 400 viewers each have one part of a total, it withholds the two cheapest parts in about a
+second. From about 100 such viewers, it may miss a single field that would cost less.
+
+Sums that hang together like a chain or a tree take time in step with their size, as equations do.
+That covers a ledger, totals of subtotals, and sums that only share one allowance. The others form
+rings, as when two sums share two fields, or a table has totals both ways. Those take longer the
+more of them are linked, and a lower effort only saves the search's share. These are practical
+sizes, with the time for a review of everything at the default effort. The scripts in test/ time a
+table, separate groups, a ledger and a payroll.
 
 | Sums | About a second or less | About five seconds |
 |-|-|-|
+| A chain, such as a daily balance | 100,000 days | |
+| A payroll with one allowance, a total of the bases and one of the grosses | 50,000 employees | |
+| The same with two allowances | 1,000 employees | 2,500 employees, in 0.7 GB |
 | A table with its totals | 100 by 100 | 200 by 200, in 0.6 GB |
 | A table with three dimensions | 10 by 10 by 10 | 15 by 15 by 15 |
 | Separate groups | 20,000 of two sums each | 20,000 of ten sums each, in 1.8 GB |
-| A chain, such as a daily balance | 500 days | 2,000 days, in 1.3 GB |
+| A chain whose payments also have totals | 365 days | 1,500 days, in 0.5 GB |
 | Sums that all have the same parts, with different small weights | 50 sums of 50 parts | 150 sums of 150 parts |
+| Sums that each have five secrets, drawn at random | 150 sums | 250 sums |
 | A table whose weights all have 19 digits | 30 by 30 | 50 by 50 |
 
-Past those, time grows with the square of the number of linked sums, or faster. The search also runs
-out of effort sooner: a chain of 1,000 days loses every balance, where one payment would do. If each
-link shares just one field with the next, and none with any other sum, then solving them together
-adds nothing. So declare a long chain like that as equations.
+Past the last column, time grows with the square of the number of linked sums, or faster. The search
+also runs out of effort sooner among rings. A ledger whose payments have monthly or yearly totals
+can lose most of its balances, where a few fields would do. That can happen at 120 days if the
+secret is its opening balance, and at 1,000 if it's one payment.
 
 ## What's proved
 
@@ -347,5 +369,6 @@ word.
 Thousands of random reviews are compared with a plain version that tries every subset, and their
 derivations are replayed step by step. It solves sums another way, by comparing ranks. Random
 histories are carried over to a new dataset, some with views and groups that end. Random forms are
-repeated for thousands of records, to check time and cost. Many indexes and additions are still
-checked at run time, though those checks are proved never to fail.
+repeated for thousands of records, and payrolls, ledgers and notices are declared in several orders,
+to check time and cost. Many indexes and additions are still checked at run time, though those
+checks are proved never to fail.

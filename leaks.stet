@@ -154,7 +154,9 @@ pub fn Dataset.record(edit self, recipient: Str, fields: [Text]) fails Problem {
 }
 
 // Returns the fields that were approved or recorded for this recipient alone. To keep a history
-// from one run to the next, save these and pass them to `record`.
+// from one run to the next, save these and pass them to `record`. When a view or a group ends,
+// first `record` what had come through it for each recipient who loses it, and then stop declaring
+// it.
 //
 // They're in the order that they were first released, and those of one release are in the order
 // that they were declared.
