@@ -172,11 +172,15 @@ fn main() {
 
   review = second.review("Ann", ["percent"])
   for secret in review.protected { Console.print("{secret} is still protected from Ann") }
+  if review.derivation("salary") is some(derivation) { Console.print("{derivation}") }
   for withheld in review.withheld { Console.print("withhold {withheld.field}") }
 }
 ```
 ```text
 salary is still protected from Ann
+bonus was released to Ann
+percent is in this request
+salary follows from bonus, percent (bonus formula)
 withhold percent
 ```
 
