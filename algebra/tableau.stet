@@ -127,6 +127,9 @@ pub fn Tableau.restore(edit self, fact: Size) {
     parts_add_up(@sums, @multipliers.rows[id], fact, sums)
   }
 
+  // A hidden fact is no row's lead. Without these steps, the proof takes a long search.
+  prove every lead in @leads { lead != fact }
+  prove are_leads_of(@leads, @weights.rows)
   @is_hidden = proof_only(@is_hidden.with_item_at(fact, false))
 }
 
