@@ -4,6 +4,9 @@
 // A conflict is a set of candidates that together expose a secret, so one of them has to go. There
 // can be exponentially many, so they're found as they're needed: choose a cheap set that hits the
 // conflicts so far, try releasing all the rest, and note the conflicts that this runs into.
+//
+// That can run out of effort far from the answer, as when a ledger has a conflict for each way of
+// adding up its days and months. Then a guess that works outward from the secrets is tried too.
 import ../inference/knowledge { Knowledge }
 import ../inference/rules { are_below }
 import ../model/schema { Field }
@@ -12,6 +15,7 @@ import ./clusters { clusters_for_all }
 import ./dangers { Dangers, Route }
 import ./effort { Effort }
 import ./hitting_set
+import ./outward { guess_outward }
 import ./selection { are_fields, are_fields_for_all }
 
 pub data Proposal { withheld: Set<Size>, is_cheapest: Bool }
@@ -33,10 +37,14 @@ pub fn propose(
   var audience = audience_of(earlier)
   reserved = effort.reserved
   var proposal = Proposal { withheld: Set(), is_cheapest: true }
+
+  // Outward guesses have steps of their own, since the trials would leave them none.
+  var extra = Effort { steps_left: max(effort.steps_left - reserved, 0) / 4 }
   for done, cluster in smallest_first {
     share = max(effort.steps_left - reserved, 0) / (smallest_first.size - done)
     effort.reserved = effort.steps_left - share
-    found = search(fields, earlier, edit audience, cluster, previous, edit effort)
+    extra.reserved = extra.steps_left - extra.steps_left / (smallest_first.size - done)
+    found = search(fields, earlier, edit audience, cluster, previous, edit effort, edit extra)
     proposal.withheld.add_all(found.withheld)
     if not found.is_cheapest { proposal.is_cheapest = false }
 
@@ -69,6 +77,7 @@ fn search(
   candidates: [Size],
   previous: Set<Size>,
   edit effort: Effort,
+  edit extra: Effort,
 ) -> Proposal {
   proved require are_fields_for_all(candidates, fields, earlier)
   proved require audience.size == earlier.size, are_members(audience, fields)
@@ -106,6 +115,17 @@ fn search(
         break
       }
       :out_of_effort => break
+    }
+  }
+
+  if not is_cheapest and guess_outward(fields, earlier, candidates, edit extra) is some(outward) {
+    guess = by_value.map(id => outward.has(id))
+    limit = hitting_set.cost_of(best, values)
+    if hitting_set.cost_of(guess, values) < limit {
+      // This one trial isn't paid for, since that would take from the later clusters' shares.
+      var unpaid = Effort { steps_left: 0 }
+      checked = state.trial(fields, earlier, edit audience, guess, edit unpaid)
+      if hitting_set.cost_of(checked, values) < limit { best = checked }
     }
   }
 
