@@ -119,6 +119,16 @@ fn needs_both_withheld() -> Bool {
   })
 }
 
+// The first choice doesn't suit the viewer, so it's tried again for both of them.
+fn suits_a_viewer_too() -> Bool {
+  var plan = Statement.new(730).plan("balance 0")
+  plan.record("clerk", ["payment 1"])
+  plan.passes("730 with a viewer", [:written], dataset => {
+    withheld_by(dataset.review("reader", plan.everything()))
+      == ["balance 1", "month 1", "payment 2"]
+  })
+}
+
 fn main() -> u8 {
   opening: List<Text> = ["payment 1", "month 1"]
   month_end: List<Text> = ["balance 0", "payment 1", "payment 30", "payment 31", "month 2"]
@@ -134,6 +144,7 @@ fn main() -> u8 {
     withholds(90, "balance 45", [["payment 45", "payment 46"]]),
     withholds(90, "payment 45", [["balance 45", "payment 46"], ["balance 44", "payment 44"]]),
     needs_both_withheld(),
+    suits_a_viewer_too(),
   ]
 
   if results.all(has_passed => has_passed) { 0 } else { 1 }
