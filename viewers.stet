@@ -102,7 +102,7 @@ fn Dataset.choose_for(
     identical(each.rules, @schema.rules) and each.is_settled() and each.is_explained()
   }
 
-  proved require candidates.all_distinct(id => id)
+  proved require not audience.is_empty(), candidates.all_distinct(id => id)
   proved require every id in candidates {
     id < @schema.fields.size and not @schema.fields[id].is_secret
   }

@@ -30,6 +30,7 @@ pub fn propose(
   edit effort: Effort,
 ) -> Proposal {
   proved require are_fields_for_all(candidates, fields, earlier), candidates.all_distinct(id => id)
+  proved require not earlier.is_empty()
 
   // Each cluster gets an equal share of the steps that are left. Small ones go first, so that the
   // large ones get what they don't use.
@@ -80,7 +81,7 @@ fn search(
   edit extra: Effort,
 ) -> Proposal {
   proved require are_fields_for_all(candidates, fields, earlier)
-  proved require audience.size == earlier.size, are_members(audience, fields)
+  proved require audience.size == earlier.size > 0, are_members(audience, fields)
   proved require not candidates.is_empty(), candidates.all_distinct(id => id)
   claim audience.size == earlier.size and are_members(audience, fields)
 
@@ -147,7 +148,7 @@ fn Search.trial(
   edit effort: Effort,
 ) -> List<Bool> {
   proved require are_fields_for_all(@candidates.keys(), fields, earlier), guess.size == @values.size
-  proved require audience.size == earlier.size, are_members(audience, fields)
+  proved require audience.size == earlier.size > 0, are_members(audience, fields)
   claim audience.size == earlier.size and are_members(audience, fields)
   claim result.size == guess.size
   claim effort.steps_left <= old effort.steps_left
@@ -158,6 +159,7 @@ fn Search.trial(
   var is_withheld = List.filled(guess.size, false)
   var kept = List.filled(audience.size, List<Size>())
   var accomplices = List.filled(audience.size, Accomplices())
+  var asked_first: Size = 0
   for is_guessed in [false, true] {
     for item, id in @candidates.keys() {
       invariant kept.size == earlier.size
@@ -165,12 +167,17 @@ fn Search.trial(
       invariant accomplices.size == earlier.size and every each in accomplices { @are_items(each) }
 
       if guess[item] != is_guessed { continue }
-      at = offer_and_pay(fields, edit audience, id, edit effort) else {
+      at = offer_and_pay(fields, edit audience, asked_first, id, edit effort) else {
         for other, member in audience { kept[other].extend(member.verdict.learned) }
         continue
       }
 
       is_withheld[item] = true
+
+      // Those who are asked before a refuser learn the field and take it back, which can mean a
+      // whole ledger each time. Who refuses makes no difference once no more conflicts are being
+      // noted.
+      if effort.steps_left <= halfway { asked_first = at }
       knowledge = audience[at].knowledge
       for route in audience[at].verdict.routes {
         if effort.steps_left <= halfway { break }
@@ -198,18 +205,21 @@ fn Search.trial(
   is_withheld
 }
 
+// The member at `first` changes places with the one at the front, just for this offer.
 fn offer_and_pay(
   fields: [Field],
   edit audience: List<Member>,
+  first: Size,
   field: Size,
   edit effort: Effort,
 ) -> Size? {
-  proved require are_members(audience, fields), field < fields.size
+  proved require are_members(audience, fields), first < audience.size, field < fields.size
   claim audience.size == old audience.size and are_members(audience, fields)
   claim if result is some(at) { at < audience.size }
   claim effort.steps_left <= old effort.steps_left
 
   steps_before = solving_steps(audience)
+  audience.swap(0, first)
   refuser = offer_to_all(fields, edit audience, field)
   effort.spend(audience.size)
   effort.spend(solving_steps(audience) -% steps_before)
@@ -219,7 +229,8 @@ fn offer_and_pay(
     if refuser == at { break }
   }
 
-  refuser
+  audience.swap(0, first)
+  refuser.map(at => if at == 0 { first } else if at == first { 0 } else { at })
 }
 
 // For each danger, the kept items that it needs in order to expose a secret.
