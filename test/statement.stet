@@ -1,6 +1,6 @@
 // Times ledgers whose payments have monthly totals, and exits with 1 if one is costly or slow.
 import random
-import ./plan { Kind, Plan, every_order, refusal, withheld_by }
+import ./plan { Kind, Plan, every_order, names, refusal, withheld_by }
 
 // It has each field's value, and the parts of each total.
 type Statement { values: Map<Text, Int> = Map(), totals: Map<Text, List<Text>> = Map() }
@@ -129,6 +129,26 @@ fn suits_a_viewer_too() -> Bool {
   })
 }
 
+// The search's effort is gone long before the last account.
+fn suits_many_accounts() -> Bool {
+  one = Statement.new(90)
+  var plan = Plan.new()
+  for account in names("account", 200) {
+    for name, value in one.values {
+      field = "{account} {name}"
+      if name == "balance 0" { plan.add_secret(field) } else { plan.add_field(field, value) }
+    }
+
+    for total, parts in one.totals {
+      plan.add_link(:sum, "{account} {total}", parts.map(name => "{account} {name}"))
+    }
+  }
+
+  plan.passes("200 accounts", [:written, :shuffled(1)], dataset => {
+    dataset.review("reader", plan.everything()).cost() == 200 * 29
+  })
+}
+
 fn main() -> u8 {
   opening: List<Text> = ["payment 1", "month 1"]
   month_end: List<Text> = ["balance 0", "payment 1", "payment 30", "payment 31", "month 2"]
@@ -145,6 +165,7 @@ fn main() -> u8 {
     withholds(90, "payment 45", [["balance 45", "payment 46"], ["balance 44", "payment 44"]]),
     needs_both_withheld(),
     suits_a_viewer_too(),
+    suits_many_accounts(),
   ]
 
   if results.all(has_passed => has_passed) { 0 } else { 1 }
