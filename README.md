@@ -243,7 +243,8 @@ Each of those is a `Multiple { name, times }`, and the numbers are `big.Integer`
 
 ## Cost and time
 
-Finding the cheapest set is NP-hard, so the search stops after about `effort` steps. That only
+Finding the cheapest set is NP-hard, so the search stops after about `effort` steps. If it hasn't
+finished, up to a quarter as many more go to a guess that works outward from each secret. That only
 affects the cost, and never safety. In test/large.stet, with the default effort, 50,000 separate
 leaks get the cheapest answer in about 0.3 s, and so does a tangle of 50 fields in a few
 milliseconds. A tangle of 100,000 fields takes a few seconds, and isn't known to be the cheapest.
@@ -282,14 +283,14 @@ about 25 ms for 300,000 fields. These cases grow with the square, or faster:
 A review searches again whenever its choice would give a secret to more viewers. It gets the whole
 `effort` each time that their number doubles, and all of its other searches share one more `effort`.
 So when 400 viewers each have one part of a total, it withholds the two cheapest parts in about a
-second. From about 100 such viewers, it may miss a single field that would cost less.
+second. From about 80 such viewers, it may miss a single field that would cost less.
 
 Sums that hang together like a chain or a tree take time in step with their size, as equations do.
 That covers a ledger, totals of subtotals, and sums that only share one allowance. The others form
 rings, as when two sums share two fields, or a table has totals both ways. Those take longer the
 more of them are linked, and a lower effort only saves the search's share. These are practical
 sizes, with the time for a review of everything at the default effort. The scripts in test/ time a
-table, separate groups, a ledger and a payroll.
+table, separate groups, a payroll, and ledgers with and without totals.
 
 | Sums | About a second or less | About five seconds |
 |-|-|-|
@@ -299,15 +300,26 @@ table, separate groups, a ledger and a payroll.
 | A table with its totals | 100 by 100 | 200 by 200, in 0.6 GB |
 | A table with three dimensions | 10 by 10 by 10 | 15 by 15 by 15 |
 | Separate groups | 20,000 of two sums each | 20,000 of ten sums each, in 1.8 GB |
-| A chain whose payments also have totals | 365 days | 1,500 days, in 0.5 GB |
+| A chain whose payments also have totals | 365 days | 1,500 days, in 0.4 GB |
+| Separate chains like that | 200 of 90 days | 800 of 90 days or 50 of 365, in 1 GB |
 | Sums that all have the same parts, with different small weights | 50 sums of 50 parts | 150 sums of 150 parts |
 | Sums that each have five secrets, drawn at random | 150 sums | 250 sums |
 | A table whose weights all have 19 digits | 30 by 30 | 50 by 50 |
 
 Past the last column, time grows with the square of the number of linked sums, or faster. The search
-also runs out of effort sooner among rings. A ledger whose payments have monthly or yearly totals
-can lose most of its balances, where a few fields would do. That can happen at 120 days if the
-secret is its opening balance, and at 1,000 if it's one payment.
+also runs out of effort sooner among rings.
+
+A ledger of sums with one secret gets its least cost when its payments have monthly totals, and when
+those have a yearly one. That holds in any order of declaration and at all the sizes above, though
+from 31 days `is_cheapest` is often false. These can cost more at the default effort:
+
+| The ledger | From | For example |
+|-|-|-|
+| Has several secrets | 32 days | 39 where 35 would do |
+| Is declared as equations | 31 days | 28 where 23 would do |
+| Has payments that are each in two totals, such as their month's and their year's | 35 days | At 90 days, 84 where 63 would do |
+| Has sums that don't cancel around a ring, as when each balance is twice the last plus a payment | 31 days | At 60 days it can lose half of its balances, and at 120 most of them |
+| Is one of many in the request | About 1,500 of 90 days. If the totals are too valuable to withhold, about 1,100, or 250 of 365 days | Every one of them can lose most of its balances |
 
 ## What's proved
 
@@ -374,5 +386,6 @@ Thousands of random reviews are compared with a plain version that tries every s
 derivations are replayed step by step. It solves sums another way, by comparing ranks. Random
 histories are carried over to a new dataset, some with views and groups that end. Random forms are
 repeated for thousands of records, and payrolls, ledgers and notices are declared in several orders,
-to check time and cost. Many indexes and additions are still checked at run time, though those
-checks are proved never to fail.
+to check time and cost. Drawn ledgers with totals are compared with their least cost, which is found
+as a shortest path. Many indexes and additions are still checked at run time, though those checks
+are proved never to fail.
