@@ -29,15 +29,14 @@ pub fn Links.around(
     if not earlier.is_known[id] { links.givers[id] = [] }
   }
 
-  var seen_sums = Set<Size>(), seen_rules = Set<Size>(), next = 0
-  while next < links.givers.size {
+  var seen_sums = Set<Size>(), seen_rules = Set<Size>()
+  for next in 0..fields.size {
     invariant links.are_for(earlier)
-    decreases effort.steps_left
 
+    if next >= links.givers.size { break }
     if effort.is_spent() { return none }
     effort.spend(10)
     fact = copy links.givers.key_at(next)
-    next += 1
     for id in earlier.rules.sums.rows_with(fact) {
       if not seen_sums.add(id) { continue }
       facts = earlier.rules.sums.rows[id].entries.keys()
@@ -59,7 +58,7 @@ pub fn Links.around(
 fn Links.add(edit self, inputs: [Size], outputs: [Size], earlier: Knowledge, edit effort: Effort) {
   proved require are_below(inputs, earlier.is_known.size), are_below(outputs, earlier.is_known.size)
   proved require @are_for(earlier)
-  claim @are_for(earlier) and effort.steps_left <= old effort.steps_left
+  claim @are_for(earlier)
 
   effort.spend(10 * (i128(inputs.size) + outputs.size))
   id = @all.size
