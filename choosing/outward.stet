@@ -66,9 +66,10 @@ fn screen_for(secret: Size, links: Links, prices: Prices, edit effort: Effort) -
     at = state.shortest_with(secret) else return state.screen(secret)
     facts = state.rows[at].keys().filter(fact => fact != secret)
     effort.spend(5 * (1 + i128(facts.size) + state.rows.size))
-    offers = facts.map(fact => (fact, left.get(fact) else prices.get(fact) else 0))
-    (cheapest, charge) = try offers.min_by(((_, price)) => price)
-    for (fact, price) in offers { left[fact] = Price(price - charge) }
+    owed = facts.map(fact => left.get(fact) else prices.get(fact) else 0)
+    least = try owed.find_min_by(price => price)
+    for each, fact in facts { left[fact] = Price(owed[each] - owed[least]) }
+    cheapest = facts[least]
     state.add_givers(cheapest, links, edit effort)
     state.eliminate(cheapest, edit effort)
   }
