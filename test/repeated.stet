@@ -92,8 +92,7 @@ fn Sample.cheapest_cure(self) -> Int? {
   cures.min()
 }
 
-// Each record gets the effort that it would by default if there were 50,000 of them. Form 39 has
-// too many routes to its secret for the search to finish, which README.md allows.
+// Each record gets the effort that it would by default if there were 50,000 of them.
 fn are_cheap() -> Bool {
   var costly = List<Int>()
   for seed in 0..1_000 {
@@ -104,7 +103,7 @@ fn are_cheap() -> Bool {
   }
 
   Console.print("forms that cost more than withholding one field would: {costly}")
-  costly.all(seed => seed == 39)
+  costly.is_empty()
 }
 
 fn main() -> u8 {
