@@ -1,30 +1,10 @@
-import ../model/schema { Part, Schema }
+import ../model/samples { knowing, letters, schema_with }
 
-// The fields are a to f, and the secrets are x and y. Each relationship is written as "ab>x",
-// and each sum as "a=bx".
-fn clusters_of(relationships: [Str], released: Str) -> List<Text> {
-  var schema = Schema.new()
-  for name in letters("abcdefxy") {
-    schema.add_field(Field { name, is_secret: name >= "x", value: 1 })
-  }
-
-  for relationship in relationships {
-    if relationship.cut('=') is (total, some(parts)) {
-      schema.add_sum(relationship, total, letters(parts).map(field => Part { field }))
-      continue
-    }
-
-    (from, to) = relationship.cut('>')
-    schema.add_relationship(relationship, letters(from), letters(to else ""))
-  }
-
-  var earlier = Knowledge.new(schema.rules)
-  _ = earlier.learn(schema.ids_of(letters(released)))
-  found = clusters(schema.fields, earlier, schema.ids_of(letters("abcdef")))
+fn clusters_of(declarations: [Str], released: Str) -> List<Text> {
+  schema = schema_with(declarations)
+  found = clusters(schema.fields, knowing(schema, released), schema.ids_of(letters("abcdef")))
   found.map(cluster => schema.names_of(cluster).join(""))
 }
-
-fn letters(text: Str) -> List<Text> { text.char_list().map(letter => "{letter}") }
 
 test "fields are in one cluster if their chains meet" {
   expect clusters_of(["ab>x", "cd>y"], "") == ["ab", "cd"]

@@ -1,20 +1,9 @@
-import ../model/schema { Schema }
+import ../model/samples { letters, schema_with }
 
-fn letters(text: Str) -> List<Text> { text.char_list().map(letter => "{letter}") }
-
-// The fields are a to f, and the secret is x. Each relationship is written as "ab>x". For each
-// field that's offered, this gives what was learned, and then each route as "from+helpers>to".
-fn offer_each(relationships: [Str], offered: Str) -> List<Text> {
-  var schema = Schema.new()
-  for name in letters("abcdefx") {
-    schema.add_field(Field { name, is_secret: name == "x", value: 1 })
-  }
-
-  for relationship in relationships {
-    (from, to) = relationship.cut('>')
-    schema.add_relationship(relationship, letters(from), letters(to else ""))
-  }
-
+// For each field that's offered, this gives what was learned, and then each route as
+// "from+helpers>to".
+fn offer_each(declarations: [Str], offered: Str) -> List<Text> {
+  schema = schema_with(declarations)
   var knowledge = Knowledge.new(schema.rules), dangers = Dangers.new(), lines = List<Text>()
   for name in letters(offered) {
     verdict = dangers.offer(schema.fields, edit knowledge, schema.ids_of([name])[0])

@@ -1,27 +1,9 @@
-import ../model/schema { Part, Schema }
+import ../model/samples { knowing, letters, schema_with }
 
-fn letters(text: Str) -> List<Text> { text.char_list().map(letter => "{letter}") }
-
-// The fields a to f are worth 1 to 6, and the secrets are x and y. A sum is written as "a=bx", an
-// equation as "abx" and a relationship as "ab>x". Each member has the fields in their history.
-fn guess(declared: [Str], histories: [Str] = [""], steps: Size = 10_000) -> Text? {
-  var schema = Schema.new()
-  for at, name in letters("abcdefxy") {
-    schema.add_field(Field { name, is_secret: name >= "x", value: at + 1 })
-  }
-
-  for each in declared {
-    if each.cut('=') is (total, some(parts)) {
-      schema.add_sum(each, total, letters(parts).map(field => Part { field }))
-    } else if each.cut('>') is (from, some(to)) {
-      schema.add_relationship(each, letters(from), letters(to))
-    } else {
-      schema.add_equation(each, letters(each))
-    }
-  }
-
-  nothing = Knowledge.new(schema.rules)
-  earlier = histories.map(history => nothing.extended(schema.ids_of(letters(history))))
+// The fields a to f are worth 1 to 6. Each member has the fields in their history.
+fn guess(declarations: [Str], histories: [Str] = [""], steps: Size = 10_000) -> Text? {
+  schema = schema_with(declarations)
+  earlier = histories.map(history => knowing(schema, history))
   var effort = Effort { steps_left: steps }
   found = try guess_outward(schema.fields, earlier, schema.ids_of(letters("abcdef")), edit effort)
   schema.names_of(found.keys()).join("")

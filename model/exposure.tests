@@ -1,18 +1,11 @@
-import ./schema { Field }
-
-fn letters(text: Str) -> List<Text> { text.char_list().map(letter => "{letter}") }
+import ./samples { letters, schema_with }
 
 // The secret x follows from a and b, and y from a, c and d. The field a is sent to the recipient R.
 // A view is written as "PR", and what someone has as "Pbc". This gives the viewers who are found,
 // and then each secret with its learner.
 fn exposure_for(views: [Str], holdings: [Str]) -> Text {
-  var schema = Schema.new(), history = History.new()
-  for name in letters("abcdxy") {
-    schema.add_field(Field { name, is_secret: name >= "x", value: 1 })
-  }
-
-  schema.add_relationship("first", letters("ab"), ["x"])
-  schema.add_relationship("second", letters("acd"), ["y"])
+  schema = schema_with(["ab>x", "acd>y"])
+  var history = History.new()
   for name in letters("RPQS") { history.add_recipient(name) }
   for view in views { history.add_viewer(view[..1], view[1..]) }
   for has in holdings {
