@@ -1,6 +1,7 @@
 // Times ledgers that have a secret in them, and exits with 1 if one is costly or slow.
 import random
-import ./plan { Kind, Plan, every_order, withheld_by }
+import ./plan { Kind, Plan, every_order }
+import ./reviews { withheld_by }
 
 // The values of a ledger's fields. There's no payment 0, so the first of those is unused.
 data Values { balances: List<Int>, payments: List<Int> }
@@ -30,7 +31,7 @@ fn ledger(kind: Kind, values: Values, secret: Str) -> Plan {
 fn hides_payment(kind: Kind, days: Size, day: Int) -> Bool {
   plan = ledger(kind, even_values(days), "payment {day}")
   plan.passes("payment {day} of {days}, by {kind}", every_order, dataset => {
-    withheld = withheld_by(dataset.review("reader", plan.everything()))
+    withheld = withheld_by(dataset.review("reader", plan.everything())).sorted()
     withheld == ["balance {day}", "payment {day + 1}"]
       or withheld == ["balance {day - 1}", "payment {day - 1}"]
   })

@@ -1,7 +1,8 @@
 // Times payrolls whose sums all share an allowance, and exits with 1 if one is wrong or slow.
 import leaks { Dataset }
 import random
-import ./plan { Plan, every_order, names, refusal, withheld_by }
+import ./plan { Plan, every_order, names, refusal }
+import ./reviews { withheld_by }
 
 // Each gross is a secret base plus the allowance, and there's a total of each.
 fn payroll(employees: Size) -> Plan {
@@ -24,7 +25,7 @@ fn keeps_every_gross(employees: Size) -> Bool {
   plan = payroll(employees)
   plan.passes("review of {employees}", every_order, dataset => {
     review = dataset.review("reader", plan.everything())
-    review.exposed.size == employees and withheld_by(review) == ["allowance", "total base"]
+    review.exposed.size == employees and withheld_by(review).sorted() == ["allowance", "total base"]
   })
 }
 

@@ -1,5 +1,5 @@
 // Lets a script write a dataset down once, and time it with its declarations in several orders.
-import leaks { Dataset, Part, Problem, Review }
+import leaks { Dataset, Part, Problem }
 import random
 import unix
 
@@ -106,10 +106,6 @@ pub fn Plan.passes(
 }
 
 pub fn names(noun: Str, count: Size) -> List<Text> { List.filled_by(count, n => "{noun} {n}") }
-
-pub fn withheld_by(review: Review) -> List<Text> {
-  review.withheld.map(withheld => withheld.field).sorted()
-}
 
 // Returns the secrets for which the reader is refused these fields, or else approves them.
 pub fn refusal(edit dataset: Dataset, fields: [Text]) -> List<Text> {

@@ -1,6 +1,7 @@
 // Times ledgers whose payments have monthly totals, and exits with 1 if one is costly or slow.
 import random
-import ./plan { Kind, Plan, every_order, names, refusal, withheld_by }
+import ./plan { Kind, Plan, every_order, names, refusal }
+import ./reviews { withheld_by }
 
 // It has each field's value, and the parts of each total.
 type Statement { values: Map<Text, Int> = Map(), totals: Map<Text, List<Text>> = Map() }
@@ -105,7 +106,8 @@ fn withholds(days: Size, secret: Str, choices: [List<Text>]) -> Bool {
   plan = Statement.new(days).plan(secret)
   plan.passes("{secret} of {days}", every_order, dataset => {
     review = dataset.review("reader", plan.everything())
-    review.exposed == [secret] and choices.any(choice => choice.sorted() == withheld_by(review))
+    withheld = withheld_by(review).sorted()
+    review.exposed == [secret] and choices.any(choice => choice.sorted() == withheld)
   })
 }
 
@@ -124,7 +126,7 @@ fn suits_a_viewer_too() -> Bool {
   var plan = Statement.new(730).plan("balance 0")
   plan.record("clerk", ["payment 1"])
   plan.passes("730 with a viewer", [:written], dataset => {
-    withheld_by(dataset.review("reader", plan.everything()))
+    withheld_by(dataset.review("reader", plan.everything())).sorted()
       == ["balance 1", "month 1", "payment 2"]
   })
 }

@@ -1,5 +1,6 @@
 // Times datasets with many viewers, and exits with 1 if one is wrong or slow.
 import leaks { Dataset, Problem, Review }
+import ./reviews { withheld_by }
 
 // A dataset, and what one of its recipients asks for.
 type Sample { dataset: Dataset, recipient: Text, request: List<Text> }
@@ -78,7 +79,7 @@ fn measure(name: Str, declare: fn() -> Sample fails Problem, holder: Str) -> Boo
 
 fn is_expected(review: Review, request: [Text], holder: Str) -> Bool {
   derivation = review.derivation("salary 0") else return false
-  review.withheld.map(withheld => withheld.field) == request
+  withheld_by(review) == request
     and review.is_cheapest
     and "{derivation.steps[0]}" == "bonus 0 was released to {holder}"
 }

@@ -1,6 +1,7 @@
 // Ends views and groups as README.md says to.
 import leaks { Dataset }
 import random
+import ../test/reviews { withheld_by }
 import ./plain { Plain }
 import ./samples { payroll }
 
@@ -40,7 +41,7 @@ fn next_run(take dataset: Dataset, before: Sharing, after: Sharing) -> Dataset {
 fn check_salary_is_kept_from_ann(take dataset: Dataset) {
   review = dataset.review("ann", ["percent"])
   expect review.protected == ["salary"] and review.exposed == ["salary"]
-  expect review.withheld.map(withheld => withheld.field) == ["percent"]
+  expect withheld_by(review) == ["percent"]
   expect dataset.approve("ann", ["percent"]) fails :would_expose(["salary"])
 }
 

@@ -2,6 +2,7 @@
 import big { Integer }
 import leaks { Dataset, Derivation, Formula, Review }
 import random { Rng }
+import ../test/reviews { withheld_by }
 import ./plain { Plain, Relationship, Sum }
 import ./samples { weighted }
 
@@ -175,7 +176,7 @@ fn Pair.check(self, recipient: Str, request: [Text], review: Review) {
   }
 
   requested = @names.filter(name => request.has(name))
-  withheld_names = review.withheld.map(withheld => withheld.field)
+  withheld_names = withheld_by(review)
   expect review.requested_secrets == requested.filter(name => @plain.secrets.has(name))
   expect withheld_names == requested.filter(name => withheld_names.has(name))
   expect review.safe
@@ -321,7 +322,7 @@ test "a history that's carried over protects just what it did before" {
   }
 }
 
-// The test above has mostly easy choices. Here they're tangled enough to need the search.
+// The choices in `check_round` are mostly easy. Here they're tangled enough to need the search.
 test "the cheapest choice is found among conflicts that overlap" {
   var pair = Pair.empty(each(0..100))
   pair.add_secret()

@@ -1,12 +1,6 @@
-import leaks { Dataset, Review }
+import leaks { Dataset }
+import ../test/reviews { steps_to, withheld_by }
 import ./samples { dataset_of, parts, weighted }
-
-fn withheld_by(review: Review) -> List<Text> { review.withheld.map(withheld => withheld.field) }
-
-fn steps_to(secret: Str, review: Review) -> List<Text> {
-  derivation = review.derivation(secret) else return []
-  derivation.steps.map(step => "{step}")
-}
 
 const salaries: List<Text> = ["s1", "s2", "s3", "s4", "s5"]
 

@@ -1,4 +1,5 @@
-import leaks { Dataset, Review, Withheld }
+import leaks { Dataset, Withheld }
+import ../test/reviews { steps_to, withheld_by }
 import ./samples { dataset_of, parts }
 
 fn office() -> Dataset {
@@ -6,13 +7,6 @@ fn office() -> Dataset {
   dataset.add_equation("formula", ["salary", "bonus", "percent"])
   for name in ["cy", "di"] { dataset.add_recipient(name) }
   dataset
-}
-
-fn withheld_by(review: Review) -> List<Text> { review.withheld.map(withheld => withheld.field) }
-
-fn steps_to(secret: Str, review: Review) -> List<Text> {
-  derivation = review.derivation(secret) else return []
-  derivation.steps.map(step => "{step}")
 }
 
 // A request for the percent would expose the salary, since the bonus went to the holder.
