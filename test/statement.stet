@@ -165,6 +165,11 @@ fn main() -> u8 {
     withholds(30, "balance 0", [["balance 30", "payment 1", "payment 30"]]),
     withholds(90, "balance 45", [["payment 45", "payment 46"]]),
     withholds(90, "payment 45", [["balance 45", "payment 46"], ["balance 44", "payment 44"]]),
+    withholds(120, "balance 60", [["payment 60", "payment 61", "month 2", "month 3"]]),
+    withholds(90, "month 2", [
+      ["balance 60", "balance 90", "payment 60", "payment 61", "payment 90"],
+      ["balance 0", "balance 30", "payment 1", "payment 30", "payment 31"],
+    ]),
     needs_both_withheld(),
     suits_a_viewer_too(),
     suits_many_accounts(),

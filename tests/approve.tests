@@ -1,4 +1,4 @@
-import ./samples { payroll }
+import ./samples { payroll, small_payroll }
 
 test "a release is refused if any chain leads to a secret" {
   var dataset = payroll()
@@ -47,6 +47,16 @@ test "a recipient who's declared late has nothing until they join a group" {
   expect dataset.approve("di", ["grade"]) fails :would_expose(["salary"])
 }
 
+test "a group of nobody, or of one recipient however often they're named, shares nothing" {
+  var dataset = small_payroll()
+  dataset.record("ann", ["bonus"])
+  dataset.add_group([])
+  dataset.add_group(["bo"])
+  dataset.add_group(["bo", "bo"])
+  dataset.approve("bo", ["percent"])
+  expect dataset.approve("ann", ["percent"]) fails :would_expose(["salary"])
+}
+
 test "an exposed secret blocks nothing but itself" {
   var dataset = payroll()
   dataset.record("ann", ["bonus", "percent"])
@@ -92,4 +102,13 @@ test "a mistake is refused, and changes nothing" {
   expect dataset.add_field("age", -1) fails :negative_value("age")
   expect dataset.released_to("ann") == []
   dataset.add_field("age", 0)
+}
+
+test "names that differ in case or spaces are different names" {
+  var dataset = small_payroll()
+  for name in ["Bonus", "bonus "] { dataset.add_field(name, 1) }
+  dataset.add_recipient("Cy")
+  dataset.approve("Cy", ["Bonus", "bonus ", "percent"])
+  expect dataset.approve("Cy", ["bonus"]) fails :would_expose(["salary"])
+  expect dataset.approve("cy", ["percent"]) fails :unknown_recipient("cy")
 }

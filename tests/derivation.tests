@@ -1,5 +1,6 @@
-import leaks { Dataset }
-import ./samples { payroll }
+import leaks { Dataset, Withheld }
+import ../test/reviews { steps_to }
+import ./samples { dataset_of, parts, payroll }
 
 fn explanation(dataset: Dataset, request: [Text]) -> Text {
   derivation = dataset.review("ann", request).derivation("salary") else return "none"
@@ -36,4 +37,21 @@ test "a secret can be exposed in one step, or not at all" {
   expect explanation(dataset, ["salary"]) == "salary is in this request"
   dataset.add_relationship("public record", from: [], to: ["salary"])
   expect explanation(dataset, []) == "salary is known to everyone (public record)"
+}
+
+test "a relationship's name is only a label, which others and one sum can have too" {
+  var dataset = dataset_of(["town"], [("phone", 4), ("postcode", 6)])
+  dataset.add_relationship("lookup", from: ["phone"], to: ["postcode"])
+  dataset.add_relationship("lookup", from: ["postcode"], to: ["town"])
+  review = dataset.review("ann", ["phone"])
+  expect review.withheld == [Withheld { field: "phone", value: 4, would_expose: "town" }]
+  expect steps_to("town", review) == [
+    "phone is in this request",
+    "postcode follows from phone (lookup)",
+    "town follows from postcode (lookup)",
+  ]
+
+  for name in ["a", "b"] { dataset.add_field(name, 1) }
+  dataset.add_sum("lookup", "a", parts(["b"]))
+  expect dataset.add_sum("lookup", "a", parts(["b"])) fails :duplicate_sum("lookup")
 }

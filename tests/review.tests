@@ -1,5 +1,5 @@
 import leaks { Dataset, Withheld }
-import ./samples { payroll }
+import ./samples { payroll, small_payroll }
 
 test "the cheaper side of a leak is withheld" {
   review = payroll().review("ann", ["percent", "bonus", "name"])
@@ -36,6 +36,24 @@ test "a secret that follows from nothing is already exposed to everyone" {
   var dataset = payroll()
   dataset.add_relationship("public record", from: [], to: ["salary"])
   expect dataset.review("ann", []).already_exposed == ["salary"]
+}
+
+test "everyone knows the only field of an equation, so withholding it wouldn't help" {
+  var dataset = small_payroll()
+  dataset.add_equation("fixed rate", ["percent"])
+  review = dataset.review("ann", ["bonus", "percent"])
+  expect review.protected == ["salary"] and review.exposed == ["salary"]
+  expect review.safe == ["percent"] and review.cost() == 8 and review.is_cheapest
+  expect review.withheld == [Withheld { field: "bonus", value: 8, would_expose: "salary" }]
+  expect dataset.approve("ann", ["bonus"]) fails :would_expose(["salary"])
+}
+
+test "the order of a request, and its repeats, make no difference" {
+  dataset = small_payroll()
+  review = dataset.review("ann", ["salary", "bonus", "percent"])
+  expect dataset.review("ann", ["percent", "bonus", "percent", "salary", "bonus"]) == review
+  expect review.safe == ["bonus"] and review.requested_secrets == ["salary"]
+  expect review.withheld == [Withheld { field: "percent", value: 2, would_expose: "salary" }]
 }
 
 test "the largest values add up" {

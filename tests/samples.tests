@@ -14,6 +14,13 @@ pub fn payroll() -> Dataset {
   dataset
 }
 
+// It has just the salary, the bonus and its percentage, and the recipients ann and bo.
+pub fn small_payroll() -> Dataset {
+  var dataset = dataset_of(["salary"], [("bonus", 8), ("percent", 2)])
+  dataset.add_equation("formula", ["salary", "bonus", "percent"])
+  dataset
+}
+
 // It has just these fields, and the recipients ann and bo.
 pub fn dataset_of(secrets: [Text], values: [(Text, Int)]) -> Dataset {
   var dataset = Dataset.new()

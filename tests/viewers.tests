@@ -1,10 +1,9 @@
 import leaks { Dataset, Withheld }
 import ../test/reviews { steps_to, withheld_by }
-import ./samples { dataset_of, parts }
+import ./samples { dataset_of, parts, small_payroll }
 
 fn office() -> Dataset {
-  var dataset = dataset_of(["salary"], [("bonus", 8), ("percent", 2)])
-  dataset.add_equation("formula", ["salary", "bonus", "percent"])
+  var dataset = small_payroll()
   for name in ["cy", "di"] { dataset.add_recipient(name) }
   dataset
 }
@@ -203,4 +202,22 @@ test "a field that's in no sum can still complete a secret with what sums give a
   expect review.exposed == ["prize"] and withheld_by(review) == ["menu"]
   expect review.viewer_who_learns("prize") is some(viewer) and employees.has(viewer)
   expect dataset.approve("bo", ["menu"]) fails :would_expose(["prize"])
+}
+
+test "two viewers of one recipient don't pool what they have, unless they're a group" {
+  var dataset = dataset_of(["s"], [("a", 1), ("b", 1), ("c", 1)])
+  dataset.add_equation("formula", ["s", "a", "b", "c"])
+  dataset.add_recipient("cy")
+  for name in ["ann", "cy"] { dataset.add_viewer(name, sees: "bo") }
+  dataset.record("ann", ["a"])
+  dataset.record("cy", ["b"])
+  var grouped = copy dataset
+
+  review = dataset.review("bo", ["c"])
+  expect review.exposed == [] and review.withheld == []
+  dataset.approve("bo", ["c"])
+  for name in ["ann", "cy"] { expect dataset.review(name, []).protected == ["s"] }
+
+  grouped.add_group(["ann", "cy"])
+  expect grouped.approve("bo", ["c"]) fails :would_expose(["s"])
 }
