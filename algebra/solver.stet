@@ -23,7 +23,7 @@ pub type Solver {
   is_solving: Bool = false,
 }
   claim covers_unrest(@unchecked, @tableau)
-  claim identical(@tally.sums, @tableau.sums) and @tally.is_known == @tableau.is_hidden
+  claim identical(@tally.sums, @tableau.sums) and @tally.is_known == @tableau.is_known
   claim is_core_of(@tableau.core, @tableau.sums.rows)
 
 // Starts with no fact known.
@@ -46,7 +46,7 @@ pub fn Solver.learn(edit self, fact: Size) {
     and @is_known() == (old self).is_known().with_item_at(fact, true)
 
   @unchecked.extend(@tableau.weights.rows_with(fact))
-  @tableau.hide(fact)
+  @tableau.learn(fact)
   @tally.set_known(fact, true)
 }
 
@@ -57,7 +57,7 @@ pub fn Solver.forget(edit self, fact: Size) {
 
   @is_solving = false
   @tally.set_known(fact, false)
-  @tableau.restore(fact)
+  @tableau.forget(fact)
   @unchecked.extend(@tableau.weights.rows_with(fact))
 }
 
@@ -163,7 +163,7 @@ fn scrambled(fact: Size) -> u64 { u64(fact) *% 0x9e37_79b9_7f4a_7c15 }
 
 pub spec fn Solver.sums(self) -> Matrix { @tableau.sums }
 
-pub spec fn Solver.is_known(self) -> [Bool] { @tableau.is_hidden }
+pub spec fn Solver.is_known(self) -> [Bool] { @tableau.is_known }
 
 // These are rows, and every other row is at rest.
 spec fn covers_unrest(unchecked: Set<Size>, tableau: Tableau) -> Bool {

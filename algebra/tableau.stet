@@ -21,27 +21,26 @@ pub type Tableau {
   multipliers: Matrix,
   pub readonly weights: Matrix,
   pub readonly leads: List<Size?>,
-  pub readonly is_hidden: ProofOnly<List<Bool>>,
+  pub readonly is_known: ProofOnly<List<Bool>>,
   // Roughly how many digits have been worked on. It wraps, so only a difference means anything.
   pub readonly work: u64 = 0,
 }
   claim @multipliers.rows.size == @sums.rows.size
     and @weights.rows.size == @sums.rows.size
     and @leads.size == @sums.rows.size
-  claim @is_hidden.size <= Size.max_items()
-  claim are_in_range(@sums, @multipliers, @is_hidden.size)
-  claim are_weights_of(@weights.rows, @multipliers.rows, @sums, @is_hidden)
+  claim @is_known.size <= Size.max_items()
+  claim are_in_range(@sums, @multipliers, @is_known.size)
+  claim are_weights_of(@weights.rows, @multipliers.rows, @sums, @is_known)
   claim is_part_of(@core, @sums.rows) and lose_nothing(@multipliers.rows, @core)
   claim are_leads_of(@leads, @weights.rows)
 
-// Starts with a row for each sum of the core, and no fact hidden.
+// Starts with a row for each sum of the core, and no fact known.
 pub fn Tableau.new(sums: Matrix, take core: Matrix, fact_count: Size) -> Tableau {
   from sums
   proved require sums.is_below(fact_count), fact_count <= Size.max_items()
   proved require is_part_of(core.rows, sums.rows)
   claim identical(result.sums, sums) and identical(result.core, old core.rows)
-  claim result.is_hidden.size == fact_count
-    and every is_hidden in result.is_hidden { not is_hidden }
+  claim result.is_known.size == fact_count and every is_known in result.is_known { not is_known }
 
   var multipliers = Matrix.new()
   for id in 0..sums.rows.size {
@@ -51,22 +50,22 @@ pub fn Tableau.new(sums: Matrix, take core: Matrix, fact_count: Size) -> Tableau
     if not core.rows[id].entries.is_empty() { multipliers.add(id, id, Integer.from_int(1)) }
   }
 
-  spec is_hidden = range_list(0, fact_count).map(_ => false)
-  proof units_are_sound(multipliers.rows, sums, core.rows, is_hidden)
+  spec is_known = range_list(0, fact_count).map(_ => false)
+  proof units_are_sound(multipliers.rows, sums, core.rows, is_known)
   Tableau {
     sums,
     core: proof_only(core.rows),
     multipliers,
     weights: core,
     leads: List.filled_by(sums.rows.size, _ => none),
-    is_hidden: proof_only(is_hidden),
+    is_known: proof_only(is_known),
   }
 }
 
 // Takes a fact that's now known out of the rows.
-pub fn Tableau.hide(edit self, fact: Size) {
-  proved require fact < @is_hidden.size
-  claim @has_sums_of(old self) and @is_hidden == (old @is_hidden).with_item_at(fact, true)
+pub fn Tableau.learn(edit self, fact: Size) {
+  proved require fact < @is_known.size
+  claim @has_sums_of(old self) and @is_known == (old @is_known).with_item_at(fact, true)
   claim every id, row in old @weights.rows {
     if row.at(fact) == 0 { @has_row_of(id, old self) }
   }
@@ -87,13 +86,13 @@ pub fn Tableau.hide(edit self, fact: Size) {
   }
 
   @weights.clear_column(fact)
-  @is_hidden = proof_only(@is_hidden.with_item_at(fact, true))
+  @is_known = proof_only(@is_known.with_item_at(fact, true))
 }
 
-// Puts a hidden fact back, with the weights that it would have had if it were never hidden.
-pub fn Tableau.restore(edit self, fact: Size) {
-  proved require is_in(fact, @is_hidden)
-  claim @has_sums_of(old self) and @is_hidden == (old @is_hidden).with_item_at(fact, false)
+// Puts a known fact back, with the weights that it would have had if it were never learned.
+pub fn Tableau.forget(edit self, fact: Size) {
+  proved require is_in(fact, @is_known)
+  claim @has_sums_of(old self) and @is_known == (old @is_known).with_item_at(fact, false)
   claim every id, row in @weights.rows {
     if row.at(fact) == 0 { @has_row_of(id, old self) }
   }
@@ -127,10 +126,10 @@ pub fn Tableau.restore(edit self, fact: Size) {
     parts_add_up(@sums, @multipliers.rows[id], fact, sums)
   }
 
-  // A hidden fact is no row's lead. Without these steps, the proof takes a long search.
+  // A known fact is no row's lead. Without these steps, the proof takes a long search.
   prove every lead in @leads { lead != fact }
   prove are_leads_of(@leads, @weights.rows)
-  @is_hidden = proof_only(@is_hidden.with_item_at(fact, false))
+  @is_known = proof_only(@is_known.with_item_at(fact, false))
 }
 
 // Tells by counting its facts whether a row is at rest.
@@ -148,15 +147,13 @@ pub fn Tableau.looks_at_rest(self, id: Size) -> Bool {
   entries.is_empty() or (entries.size > 1 and @leads[id] is not none)
 }
 
-// Returns a row with its hidden facts too, and with the sign that makes this one's weight positive.
+// Returns a row with its known facts too, and with the sign that makes this one's weight positive.
 pub fn Tableau.whole_row(edit self, id: Size, fact: Size) -> Row {
   proved require id < @weights.rows.size, @weights.rows[id].at(fact) != 0
   claim identical(self, Tableau { ..old self, work: @work })
-  claim result.is_formula_for(fact, @sums, Size(@is_hidden.size)) and not is_in(fact, @is_hidden)
+  claim result.is_formula_for(fact, @sums, Size(@is_known.size)) and not is_in(fact, @is_known)
   claim every other: Size {
-    if result.weights.at(other) != 0 {
-      is_in(other, @is_hidden) or @weights.rows[id].at(other) != 0
-    }
+    if result.weights.at(other) != 0 { is_in(other, @is_known) or @weights.rows[id].at(other) != 0 }
   }
 
   sign = Integer.from_int(if @weights.rows[id].entries[fact].negative { -1 } else { 1 })
@@ -181,7 +178,7 @@ pub fn Tableau.whole_row(edit self, id: Size, fact: Size) -> Row {
   }
 
   prove every other: Size {
-    if other >= @is_hidden.size { weights.at(other) == 0 }
+    if other >= @is_known.size { weights.at(other) == 0 }
   } by {
     dot_of_none(multipliers, @sums.column(other))
   }
@@ -200,7 +197,7 @@ pub fn Tableau.is_cheap_pivot(self, id: Size, fact: Size) -> Bool {
 // Makes one of a row's facts its lead, by eliminating it from every other row.
 pub fn Tableau.pivot(edit self, id: Size, fact: Size) {
   proved require id < @weights.rows.size, @weights.rows[id].at(fact) != 0, @leads[id] is none
-  claim @has_sums_of(old self) and @is_hidden == old @is_hidden
+  claim @has_sums_of(old self) and @is_known == old @is_known
   claim @leads == (old @leads).with_item_at(id, fact)
   claim every other, row in old @weights.rows {
     if other == id or row.at(fact) == 0 { identical(@weights.rows[other], row) }

@@ -15,15 +15,15 @@ test "after any changes, each row is what its multipliers say, and each lead is 
   var rng = random.new(each(0..100))
   weights = [0, 0, 0, 1, -1, 2, 6, Int.max_value(), Int.min_value()]
   sums = matrix_of(List.filled_by(4, _ => List.filled_by(5, _ => weights[rng.below(weights.size)])))
-  var tableau = Tableau.new(sums, sums, 5), hidden = Set<Size>()
+  var tableau = Tableau.new(sums, sums, 5), known = Set<Size>()
   for _ in 0..24 {
     id = Size(rng.below(4))
     fact = Size(rng.below(5))
-    if hidden.swap_remove(fact) {
-      tableau.restore(fact)
+    if known.swap_remove(fact) {
+      tableau.forget(fact)
     } else if rng.chance(0.3) {
-      hidden.add(fact)
-      tableau.hide(fact)
+      known.add(fact)
+      tableau.learn(fact)
     } else if tableau.leads[id] is none and tableau.weights.rows[id].has(fact) {
       tableau.pivot(id, fact)
     }
@@ -31,7 +31,7 @@ test "after any changes, each row is what its multipliers say, and each lead is 
 
   for id, multipliers in tableau.multipliers.rows {
     var total = sums.combine(multipliers)
-    for fact in hidden { total.remove(fact) }
+    for fact in known { total.remove(fact) }
     expect total == tableau.weights.rows[id] and multipliers.common_factor() is none
     if tableau.leads[id] is some(lead) { expect tableau.weights.rows_with(lead) == [id] }
     for fact in 0..5 {

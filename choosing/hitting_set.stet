@@ -147,41 +147,43 @@ fn add_to_each(edit counts: [Int], ids: [Size], amount: Int) {
   for id in ids { counts[id] += amount }
 }
 
-type Choice = undecided | chosen | ruled_out
-type Verdict = solved | hopeless | decide(Size)
+type Status = undecided | chosen | ruled_out
+
+// What can come of the decisions so far.
+type Prospect = solved | hopeless | decide(Size)
 
 // Tries each item first in the set and then out of it, skipping what can't come under the limit.
 fn branch_and_bound(
   limit: i128,
   conflicts: [List<Size>],
   values: [Int],
-  steps_per_verdict: i128,
+  steps_per_branch: i128,
   edit effort: Effort,
 ) -> Outcome {
-  require steps_per_verdict > 0
+  require steps_per_branch > 0
   proved require is_well_formed(conflicts, values)
   claim if result is :found(is_chosen) { is_chosen.size == values.size }
   claim effort.steps_left <= old effort.steps_left
 
-  var choices = List.filled(values.size, Choice.undecided), decided = List<Size>()
+  var statuses = List.filled(values.size, Status.undecided), decided = List<Size>()
   while not effort.is_spent() {
     decreases effort.steps_left
 
-    effort.spend(steps_per_verdict)
-    match judge(choices, limit, conflicts, values) {
-      :solved => return :found(choices.map(choice => choice == :chosen))
+    effort.spend(steps_per_branch)
+    match judge(statuses, limit, conflicts, values) {
+      :solved => return :found(statuses.map(status => status == :chosen))
       :decide(item) => {
-        choices[item] = :chosen
+        statuses[item] = :chosen
         decided.push(item)
       }
       :hopeless => {
-        while decided.last() is some(item) and choices[item] == :ruled_out {
-          choices[item] = :undecided
+        while decided.last() is some(item) and statuses[item] == :ruled_out {
+          statuses[item] = :undecided
           _ = decided.pop()
         }
 
         latest = decided.last() else return :impossible
-        choices[latest] = :ruled_out
+        statuses[latest] = :ruled_out
       }
     }
   }
@@ -192,23 +194,23 @@ fn branch_and_bound(
 // Each open conflict is charged the least that's left of its items' values, and takes that much
 // from each of them. No item pays out more than its value, so the charges are a lower bound on what
 // the open conflicts will cost.
-fn judge(choices: [Choice], limit: i128, conflicts: [List<Size>], values: [Int]) -> Verdict {
-  proved require is_well_formed(conflicts, values), choices.size == values.size
+fn judge(statuses: [Status], limit: i128, conflicts: [List<Size>], values: [Int]) -> Prospect {
+  proved require is_well_formed(conflicts, values), statuses.size == values.size
   claim if result is :decide(item) { item < values.size }
 
-  var bound = cost_of(choices.map(choice => choice == :chosen), values)
+  var bound = cost_of(statuses.map(status => status == :chosen), values)
   var left = copy values, open_count = List.filled(values.size, 0), forced: Size? = none
   var free = List<Size>()
   for done, conflict in conflicts {
     invariant every value in left { value >= 0 }
     invariant every count in open_count { 0 <= count <= done }
 
-    if conflict.any(item => choices[item] == :chosen) { continue }
+    if conflict.any(item => statuses[item] == :chosen) { continue }
     free.clear()
     for at, item in conflict {
       invariant free.all_distinct(each => each) and every each in free { conflict[..at].has(each) }
 
-      if choices[item] == :undecided { free.push(item) }
+      if statuses[item] == :undecided { free.push(item) }
     }
 
     tightest = free.min_by(item => left[item]) else return :hopeless

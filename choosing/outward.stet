@@ -46,13 +46,13 @@ pub fn guess_outward(
 
 // A row is some links added up, in which a fact that's there twice cancels. So a screen has an even
 // number from each row too.
-type Row = Set<Size>
+type ParityRow = Set<Size>
 
 // A fact that the screen may use, and the row that says whether it does.
-type Pivot { fact: Size, row: Row }
+type Pivot { fact: Size, row: ParityRow }
 
 // No row has a pivot's fact. A link is only added once it could give the secret or one of those.
-type Elimination { rows: List<Row> = [], pivots: List<Pivot> = [], added: Set<Size> = Set() }
+type Elimination { rows: List<ParityRow> = [], pivots: List<Pivot> = [], added: Set<Size> = Set() }
 
 // A row that has the secret needs another of its facts to be hidden. Each of those is charged the
 // least that's left of their prices, and the one that's then paid for is eliminated. Once no row
@@ -116,7 +116,7 @@ fn Elimination.eliminate(edit self, fact: Size, edit effort: Effort) {
   @pivots.push(pivot)
 }
 
-fn Pivot.cancel_in(self, edit row: Row, edit effort: Effort) {
+fn Pivot.cancel_in(self, edit row: ParityRow, edit effort: Effort) {
   claim effort.steps_left <= old effort.steps_left
 
   if not row.has(@fact) { return }

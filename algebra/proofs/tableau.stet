@@ -6,18 +6,18 @@ spec fn are_in_range(sums: Matrix, multipliers: Matrix, fact_count: Int) -> Bool
   sums.is_below(fact_count) and multipliers.is_below(sums.rows.size)
 }
 
-// Each row's weights are what its multipliers give, less those of the hidden facts.
+// Each row's weights are what its multipliers give, less those of the known facts.
 spec fn are_weights_of(
   weights: [Vector],
   multipliers: [Vector],
   sums: Matrix,
-  is_hidden: [Bool],
+  is_known: [Bool],
 ) -> Bool {
   opaque
   weights.size == multipliers.size and every id, row in weights {
     every fact: Size {
       row.at(fact)
-        == if fact < is_hidden.size and not is_hidden[fact] {
+        == if fact < is_known.size and not is_known[fact] {
           multipliers[id].dot(sums.column(fact))
         } else {
           0
@@ -49,7 +49,7 @@ spec fn are_leads_of(leads: [Size?], weights: [Vector]) -> Bool {
 
 spec fn Tableau.only_differs_in(self, id: Size, before: Tableau) -> Bool {
   @has_sums_of(before)
-    and @is_hidden == before.is_hidden
+    and @is_known == before.is_known
     and @leads == before.leads
     and @weights.only_differs_in(id, before.weights)
 }
@@ -69,14 +69,14 @@ spec fn are_units(multipliers: [Vector], core: [Vector]) -> Bool {
   }
 }
 
-proof fn units_are_sound(multipliers: [Vector], sums: Matrix, core: [Vector], is_hidden: [Bool]) {
+proof fn units_are_sound(multipliers: [Vector], sums: Matrix, core: [Vector], is_known: [Bool]) {
   require is_part_of(core, sums.rows)
   require multipliers.size == sums.rows.size,
     are_units(multipliers, core),
-    sums.is_below(is_hidden.size)
-  require every each in is_hidden { not each }
+    sums.is_below(is_known.size)
+  require every each in is_known { not each }
   claim lose_nothing(multipliers, core)
-  claim are_weights_of(core, multipliers, sums, is_hidden)
+  claim are_weights_of(core, multipliers, sums, is_known)
 }
 
 // A row can be scaled, and can have a multiple of another added, if that one has no lead.
@@ -103,9 +103,9 @@ proof fn mixing_is_sound(
     before.multipliers.rows[source],
   )
   require is_mix(g, weights.rows[id], a, before.weights.rows[id], b, before.weights.rows[source])
-  claim are_in_range(before.sums, multipliers, before.is_hidden.size)
+  claim are_in_range(before.sums, multipliers, before.is_known.size)
   claim are_leads_of(before.leads, weights.rows)
-  claim are_weights_of(weights.rows, multipliers.rows, before.sums, before.is_hidden) by {
+  claim are_weights_of(weights.rows, multipliers.rows, before.sums, before.is_known) by {
     was = before.multipliers.rows
     prove every fact: Size {
       g * multipliers.rows[id].dot(before.sums.column(fact))
@@ -127,16 +127,16 @@ proof fn mixing_is_sound(
 
 pub proof fn rest_is_complete(tableau: Tableau) {
   require every id in 0..tableau.leads.size { tableau.is_at_rest(id) }
-  claim fix_nothing_more(tableau.core, tableau.is_hidden, Size(tableau.is_hidden.size))
+  claim fix_nothing_more(tableau.core, tableau.is_known, Size(tableau.is_known.size))
 
-  count = Size(tableau.is_hidden.size)
+  count = Size(tableau.is_known.size)
   prove every fact in 0..count {
-    if not tableau.is_hidden[fact] { can_vary(fact, tableau.is_hidden, tableau.core, count) }
+    if not tableau.is_known[fact] { can_vary(fact, tableau.is_known, tableau.core, count) }
   } by {
     if tableau.leads.find_where(lead => lead == Size(fact)) is some(id) {
       prove every free: Size {
         if free != fact and tableau.weights.rows[id].at(free) != 0 {
-          can_vary(fact, tableau.is_hidden, tableau.core, count)
+          can_vary(fact, tableau.is_known, tableau.core, count)
         }
       } by {
         lead_can_vary(tableau, id, Size(fact), free)
@@ -153,20 +153,20 @@ pub proof fn rest_is_complete(tableau: Tableau) {
   }
 }
 
-// The fact is neither hidden nor a lead.
+// The fact is neither known nor a lead.
 spec fn Tableau.is_free(self, fact: Size) -> Bool {
-  fact < @is_hidden.size and not @is_hidden[fact] and every lead in @leads { lead != fact }
+  fact < @is_known.size and not @is_known[fact] and every lead in @leads { lead != fact }
 }
 
 // Changes a free fact, and then the leads of the first few rows to make up for it. Rather than
 // divide by a lead's weight, it multiplies all the other amounts.
 spec fn Tableau.shift_for(self, free: Size, done: Int) -> [Int] {
   require 0 <= done <= @leads.size
-  claim result.size == @is_hidden.size
+  claim result.size == @is_known.size
   decreases done
 
   if done == 0 {
-    return range_list(0, @is_hidden.size).map(fact => if fact == free { 1 } else { 0 })
+    return range_list(0, @is_known.size).map(fact => if fact == free { 1 } else { 0 })
   }
 
   amounts = @shift_for(free, done - 1)
@@ -177,7 +177,7 @@ spec fn Tableau.shift_for(self, free: Size, done: Int) -> [Int] {
 
 // The amounts change the free fact and no other but leads, and keep the first few rows true.
 spec fn Tableau.is_shift_for(self, amounts: [Int], free: Size, done: Int) -> Bool {
-  amounts.size == @is_hidden.size
+  amounts.size == @is_known.size
     and free < amounts.size
     and amounts[free] != 0
     and (every fact, amount in amounts {
@@ -211,11 +211,11 @@ proof fn shift_works(tableau: Tableau, free: Size, done: Int) {
 proof fn shift_is_possible(tableau: Tableau, free: Size, amounts: [Int], fact: Int) {
   require tableau.is_free(free), tableau.is_shift_for(amounts, free, tableau.leads.size)
   require 0 <= fact < amounts.size, amounts[fact] != 0
-  claim can_vary(fact, tableau.is_hidden, tableau.core, Size(tableau.is_hidden.size))
+  claim can_vary(fact, tableau.is_known, tableau.core, Size(tableau.is_known.size))
 
   shift = Shift { amounts }
   errors = Shift { amounts: tableau.sums.rows.map(sum => sum.dot(amounts)) }
-  prove leaves_alone(shift, tableau.is_hidden)
+  prove leaves_alone(shift, tableau.is_known)
   prove every id, multipliers in tableau.multipliers.rows {
     multipliers.dot(errors.amounts) == 0
   } by {
@@ -232,7 +232,7 @@ proof fn lead_can_vary(tableau: Tableau, id: Int, lead: Size, free: Size) {
   require every each in 0..tableau.leads.size { tableau.is_at_rest(each) }
   require 0 <= id < tableau.leads.size, tableau.leads[id] == lead
   require free != lead, tableau.weights.rows[id].at(free) != 0
-  claim can_vary(lead, tableau.is_hidden, tableau.core, Size(tableau.is_hidden.size))
+  claim can_vary(lead, tableau.is_known, tableau.core, Size(tableau.is_known.size))
 
   shift_works(tableau, free, tableau.leads.size)
   amounts = tableau.shift_for(free, tableau.leads.size)
