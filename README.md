@@ -323,8 +323,8 @@ from 31 days `is_cheapest` is often false. These can cost more at the default ef
 
 ## What's proved
 
-These hold for every dataset and every call. meaning.stet, algebra/sums.stet and the ends of
-inference/rules.stet and the files in model/ define their terms.
+These hold for every dataset and every call. meaning.stet, common/id_sets.stet, algebra/sums.stet
+and the ends of inference/rules.stet and the files in model/ define their terms.
 
 - `approve` succeeds exactly when its names are declared, its fields include no secret, and no mix
   of sums, relationships and equations leads the recipient, or anyone who sees them, to a secret

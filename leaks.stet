@@ -14,8 +14,8 @@ must terminate
 import ./choosing/effort { Effort }
 import ./choosing/search { propose }
 import ./choosing/selection { Refusal, Selection, accounts_for, is_justified, select, suits }
+import ./common/id_sets { are_below, are_in, fits_below, is_in, is_subset }
 import ./inference/knowledge { Knowledge }
-import ./inference/rules { are_below, are_in, fits_below, is_in, is_subset }
 import ./model/derivation { Derivations, is_true, rests_on }
 import ./model/exposure {
   Exposure, exposure_of, holds_all, is_all_known, knows, learns, viewer_knows_more,

@@ -6,7 +6,7 @@
 // tree of totals has no core, where eliminating along it would take the square of its length.
 part proofs/core
 
-import ../inference/rules { is_in }
+import ../common/id_sets { is_in }
 import ./matrix { Matrix }
 import ./sums {
   Shift, can_vary, count_unknown, fix_nothing_more, give_nothing_alone, is_part_of, keeps_true,

@@ -1,5 +1,5 @@
 // Some multiples of the sums, and what they add up to.
-import ../inference/rules { is_in }
+import ../common/id_sets { is_in }
 import ./matrix { Matrix, dot_of_combination }
 import ./sums { Shift, fix_nothing_more, keeps_true, leaves_alone }
 import ./vector { Vector, dot_of_none, dot_of_one }

@@ -7,7 +7,7 @@
 // rest, the core gives nothing more: the unknown facts that aren't leads can have any values, and
 // each lead changes with one of those. Only the rows that a change touches are looked at again, and
 // forgetting undoes no pivots, since the rows always say what the core does.
-import ../inference/rules { is_in }
+import ../common/id_sets { is_in }
 import ./core { core_of, is_core_of }
 import ./matrix { Matrix }
 import ./row { Deduction }

@@ -2,7 +2,7 @@
 //
 // A sum is a vector of weights, one for each fact, and says that the weighted facts add up to 0. So
 // "total = a + 2b" has the weights -1, 1 and 2.
-import ../inference/rules { is_in }
+import ../common/id_sets { is_in }
 import ./vector { Vector }
 
 // An amount to add to each fact, of any size. The weights are whole numbers, so if some real

@@ -6,7 +6,7 @@
 part proofs/tableau
 
 import big { Integer }
-import ../inference/rules { is_in }
+import ../common/id_sets { is_in }
 import ./matrix { Matrix, dot_of_combination, parts_add_up }
 import ./row { Row }
 import ./sums { Shift, can_vary, fix_nothing_more, is_part_of, keeps_true, leaves_alone }

@@ -1,6 +1,6 @@
 // Counts the unknown facts in each sum, to find those that one sum gives alone.
 import big { Integer }
-import ../inference/rules { is_in }
+import ../common/id_sets { is_in }
 import ./matrix { Matrix }
 import ./row { Deduction, Row }
 import ./sums { count_unknown, give_nothing_alone }

@@ -2,8 +2,8 @@
 // don't pool what they had before, so a field has to be safe for each of them separately.
 part proofs/audience
 
+import ../common/id_sets { are_below, is_in, is_subset }
 import ../inference/knowledge { Knowledge, adds_just, undoing_keeps_explanations }
-import ../inference/rules { are_below, is_in, is_subset }
 import ../model/schema { Field }
 import ./dangers { Dangers, Verdict, exposes }
 

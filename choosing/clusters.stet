@@ -1,8 +1,9 @@
 // Splits the candidates into clusters that can be decided apart, since no chain to a secret uses
 // fields from two of them. A hundred small searches are far quicker than one that combines them.
 import graph { UnionFind }
+import ../common/id_sets { are_below, fits_below }
 import ../inference/knowledge { Knowledge }
-import ../inference/rules { Rule, are_below, fits_below }
+import ../inference/rules { Rule }
 import ../model/schema { Field }
 import ./selection { are_fields, are_fields_for_all }
 

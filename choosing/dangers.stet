@@ -3,10 +3,10 @@
 // A danger is a fact that leads to a secret, given what has been kept so far. Keeping more can't
 // make it harmless, so a later field is refused as soon as it reaches one. Otherwise a thousand
 // fields that all give away one rate would each be followed through all that the rate gives.
+import ../common/id_sets { are_below, are_in, is_in, is_subset }
 import ../inference/knowledge {
   Knowledge, Stop, adds_just, premises_give, undoing_keeps_explanations,
 }
-import ../inference/rules { are_below, are_in, is_in, is_subset }
 import ../model/schema { Field }
 
 // It holds the secret that each danger leads to.

@@ -1,7 +1,7 @@
 // Looks for a cheap hitting set: some items that include at least one from each conflict.
 //
 // An item is an index into `values`. A conflict has at least one item, and none twice.
-import ../inference/rules { are_below }
+import ../common/id_sets { are_below }
 import ./effort { Effort }
 
 // A set that was found says, for each item, whether it's in the set.

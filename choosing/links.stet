@@ -1,7 +1,7 @@
 // Gathers the sums and rules that some fields take part in, directly or through other unknown
 // facts.
+import ../common/id_sets { are_below }
 import ../inference/knowledge { Knowledge }
-import ../inference/rules { are_below }
 import ../model/schema { Field }
 import ./effort { Effort }
 import ./selection { are_fields }

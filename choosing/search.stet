@@ -7,8 +7,8 @@
 //
 // That can run out of effort far from the answer, as when a ledger has a conflict for each way of
 // adding up its days and months. Then a guess that works outward from the secrets is tried too.
+import ../common/id_sets { are_below }
 import ../inference/knowledge { Knowledge }
-import ../inference/rules { are_below }
 import ../model/schema { Field }
 import ./audience { Member, are_members, audience_of, offer_to_all, solving_steps }
 import ./clusters { clusters_for_all }

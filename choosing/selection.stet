@@ -2,8 +2,8 @@
 //
 // The order only affects the cost. In any order, the fields that are kept reveal no secret, and
 // each of the others would.
+import ../common/id_sets { are_below, are_in, is_in, is_subset }
 import ../inference/knowledge { Knowledge }
-import ../inference/rules { are_below, are_in, is_in, is_subset }
 import ../model/schema { Field }
 import ./audience { are_members, are_sound, audience_of, offer_to_all }
 

@@ -6,10 +6,8 @@ part proofs/knowledge
 
 import ../algebra/row { Deduction, Row }
 import ../algebra/solver { Solver }
-import ./rules {
-  Rules, are_below, are_in, count_in, fits_below, formula_follows, is_in, is_obeyed, is_subset,
-  times_in,
-}
+import ../common/id_sets { are_below, are_in, count_in, fits_below, is_in, is_subset, times_in }
+import ./rules { Rules, formula_follows, is_obeyed }
 
 pub type Knowledge {
   pub readonly rules: read Rules,

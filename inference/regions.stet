@@ -5,7 +5,8 @@ part proofs/regions
 import graph { UnionFind }
 import ../algebra/sums { Shift, can_vary, fix_nothing_more, keeps_true, leaves_alone }
 import ../algebra/vector { Vector, dot_of_none, dot_of_same }
-import ./rules { Rule, Rules, are_below, are_in, count_in, is_in, is_obeyed, is_subset }
+import ../common/id_sets { are_below, are_in, count_in, is_in, is_subset }
+import ./rules { Rule, Rules, is_obeyed }
 
 // Returns a label for each fact, which is the same for those of one region.
 pub fn regions_of(rules: Rules, is_known: [Bool]) -> List<Size> {

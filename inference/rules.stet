@@ -3,6 +3,7 @@ import ../algebra/matrix { Matrix }
 import ../algebra/row { Row, formula_fixes }
 import ../algebra/sums { fix_nothing_more }
 import ../algebra/vector { Vector }
+import ../common/id_sets { are_below, are_in, count_in, is_in, times_in }
 
 // Whoever knows `needed` of the inputs can work out all of the outputs.
 //
@@ -93,26 +94,6 @@ pub spec fn is_obeyed(rule: Rule, set: [Bool]) -> Bool {
   if count_in(rule.inputs, set) >= rule.needed { are_in(rule.outputs, set) }
 }
 
-pub spec fn is_in(fact: Int, set: [Bool]) -> Bool { 0 <= fact < set.size and set[fact] }
-
-pub spec fn are_in(facts: [Size], set: [Bool]) -> Bool {
-  every fact in facts { is_in(fact, set) }
-}
-
-pub spec fn count_in(facts: [Size], set: [Bool]) -> Int { facts.count(fact => is_in(fact, set)) }
-
-pub spec fn is_subset(small: [Bool], large: [Bool]) -> Bool {
-  every fact in 0..small.size {
-    if small[fact] { is_in(fact, large) }
-  }
-}
-
-pub spec fn are_below(ids: [Size], limit: Int) -> Bool {
-  every id in ids { id < limit }
-}
-
-pub spec fn times_in(ids: [Size], id: Int) -> Int { ids.count(each => each == id) }
-
 pub proof fn formula_follows(rules: Rules, row: Row, fact: Size) {
   require row.is_formula_for(fact, rules.sums, rules.users.size)
   claim every set: List<Bool> {
@@ -120,12 +101,4 @@ pub proof fn formula_follows(rules: Rules, row: Row, fact: Size) {
   } by {
     formula_fixes(row, fact, rules.sums, rules.users.size, set)
   }
-}
-
-// This is why a search that visits each id once has to end.
-pub proof fn fits_below(ids: Set<Size>, limit: Size) {
-  require every id in ids { id < limit }
-  claim ids.size <= limit
-
-  pigeonhole_in_range(ids.keys(), id => id, 0, limit)
 }

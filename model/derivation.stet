@@ -1,8 +1,8 @@
 // Explains, by name, how secrets can be worked out.
 part proofs/derivation
 
+import ../common/id_sets { are_in }
 import ../inference/knowledge { Knowledge }
-import ../inference/rules { are_in }
 import ./formula { Formula, adds_up, formula_of, formula_text, names_in }
 import ./history { History }
 import ./schema { Schema }

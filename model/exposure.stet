@@ -9,9 +9,9 @@
 // out.
 part proofs/exposure, proofs/idle
 
+import ../common/id_sets { are_below, are_in, is_in, is_subset }
 import ../inference/knowledge { Knowledge, adds_just }
 import ../inference/regions { are_regions, outside_gives_nothing, regions_of, with_all_outside }
-import ../inference/rules { are_below, are_in, is_in, is_subset }
 import ./history { History, View }
 import ./schema { Schema }
 

@@ -1,8 +1,9 @@
 // Which fields each recipient has been given, and who shares with or sees whom.
 part proofs/history
 
+import ../common/id_sets { are_below, are_in, count_in, is_in }
 import ../inference/knowledge { Knowledge }
-import ../inference/rules { Rule, Rules, are_below, are_in, count_in, is_in }
+import ../inference/rules { Rule, Rules }
 import ./problem { Problem }
 
 pub data Recipient { name: Text, received: Set<Size> }

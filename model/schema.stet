@@ -2,7 +2,8 @@
 // in the rules.
 import big { Integer }
 import ../algebra/vector { Vector }
-import ../inference/rules { Rule, Rules, are_below, are_in, count_in, is_in, is_obeyed }
+import ../common/id_sets { are_below, are_in, count_in, is_in }
+import ../inference/rules { Rule, Rules, is_obeyed }
 import ./problem { Problem }
 
 // A secret has no value, since it's never released and so is never weighed against other fields.
