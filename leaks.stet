@@ -15,6 +15,7 @@ import ./choosing/effort { Effort }
 import ./choosing/search { propose }
 import ./choosing/selection { Refusal, Selection, accounts_for, is_justified, select, suits }
 import ./common/id_sets { are_below, are_in, fits_below, is_in, is_subset }
+import ./common/prices
 import ./inference/knowledge { Knowledge }
 import ./model/derivation { Derivations, is_true, rests_on }
 import ./model/exposure {

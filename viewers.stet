@@ -61,7 +61,9 @@ fn Dataset.choose(
 
     // Besides its search, a round goes through the dataset for each member, and checks each viewer.
     if not is_doubling {
-      spare.spend(20 * (i128(audience.size) * @schema.fields.size + recipient_count))
+      spare.spend(
+        prices.round_entry * (i128(audience.size) * @schema.fields.size + recipient_count)
+      )
     }
   }
 

@@ -8,6 +8,7 @@
 // each lead changes with one of those. Only the rows that a change touches are looked at again, and
 // forgetting undoes no pivots, since the rows always say what the core does.
 import ../common/id_sets { is_in }
+import ../common/prices
 import ./core { core_of, is_core_of }
 import ./matrix { Matrix }
 import ./row { Deduction }
@@ -62,7 +63,7 @@ pub fn Solver.forget(edit self, fact: Size) {
 }
 
 // Returns a count of the steps taken so far, on the scale of a review's effort. It wraps.
-pub fn Solver.steps_taken(self) -> u64 { @tableau.work *% 20 +% @tally.steps }
+pub fn Solver.steps_taken(self) -> u64 { @tableau.work *% prices.sum_entry +% @tally.steps }
 
 // Returns an unknown fact that follows from the known ones, or none if there isn't one.
 //

@@ -186,12 +186,17 @@ pub fn Tableau.whole_row(edit self, id: Size, fact: Size) -> Row {
   Row { multipliers, weights }
 }
 
+// An optional pivot only puts later steps in terms of what was given. This is enough for a
+// derivation that someone would read, and stops a large one from filling the tableau.
+const max_copied_multipliers = 100
+
 // A pivot copies the row's multipliers into every other row that has the fact. An allowance may
 // take thousands of sums to work out, and be in thousands more.
 pub fn Tableau.is_cheap_pivot(self, id: Size, fact: Size) -> Bool {
   proved require id < @leads.size
 
-  i128(@multipliers.rows[id].entries.size) * (@weights.count_rows_with(fact) - 1) <= 100
+  other_rows = @weights.count_rows_with(fact) - 1
+  i128(@multipliers.rows[id].entries.size) * other_rows <= max_copied_multipliers
 }
 
 // Makes one of a row's facts its lead, by eliminating it from every other row.

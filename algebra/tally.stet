@@ -1,6 +1,7 @@
 // Counts the unknown facts in each sum, to find those that one sum gives alone.
 import big { Integer }
 import ../common/id_sets { is_in }
+import ../common/prices
 import ./matrix { Matrix }
 import ./row { Deduction, Row }
 import ./sums { count_unknown, give_nothing_alone }
@@ -89,7 +90,7 @@ fn Tally.deduction_from(edit self, id: Size) -> Deduction {
   claim identical(self, Tally { ..old self, steps: @steps }) and result.is_valid(@sums, @is_known)
 
   sum = @sums.rows[id]
-  @steps +%= 20 *% u64(sum.entries.size)
+  @steps +%= prices.sum_entry *% u64(sum.entries.size)
   unknown = sum.entries.keys().filter(each => not @is_known[each])
   prove unknown.size == 1
   fact = unknown[0]

@@ -2,6 +2,7 @@
 //
 // An item is an index into `values`. A conflict has at least one item, and none twice.
 import ../common/id_sets { are_below }
+import ../common/prices
 import ./effort { Effort }
 
 // A set that was found says, for each item, whether it's in the set.
@@ -20,7 +21,7 @@ pub fn cheaper_than(
   claim effort.steps_left == 0 or effort.steps_left < old effort.steps_left
 
   size = values.size + conflicts.sum(conflict => i128(conflict.size))
-  effort.spend(4 * size)
+  effort.spend(prices.greedy_entry * size)
   guess = greedy(conflicts, values)
   if cost_of(guess, values) < limit { return :found(guess) }
   branch_and_bound(limit, conflicts, values, size, edit effort)

@@ -1,6 +1,7 @@
 // Gathers the sums and rules that some fields take part in, directly or through other unknown
 // facts.
 import ../common/id_sets { are_below }
+import ../common/prices
 import ../inference/knowledge { Knowledge }
 import ../model/schema { Field }
 import ./effort { Effort }
@@ -35,7 +36,7 @@ pub fn Links.around(
 
     if next >= links.givers.size { break }
     if effort.is_spent() { return none }
-    effort.spend(10)
+    effort.spend(prices.link_fact)
     fact = copy links.givers.key_at(next)
     for id in earlier.rules.sums.rows_with(fact) {
       if not seen_sums.add(id) { continue }
@@ -60,7 +61,7 @@ fn Links.add(edit self, inputs: [Size], outputs: [Size], earlier: Knowledge, edi
   proved require @are_for(earlier)
   claim @are_for(earlier)
 
-  effort.spend(10 * (i128(inputs.size) + outputs.size))
+  effort.spend(prices.link_fact * (i128(inputs.size) + outputs.size))
   id = @all.size
   @all.push(Set.of(inputs.filter(fact => not earlier.is_known[fact])))
   for fact in outputs {

@@ -7,16 +7,17 @@
 //
 // Where no fact is in more than two sums, as in a ledger with its totals, a screen is a path from
 // one of the secret's sums to the other. This is then Dijkstra's search, and finds the cheapest.
+import ../common/prices
 import ../inference/knowledge { Knowledge }
 import ../model/schema { Field }
 import ./effort { Effort }
 import ./links { Links }
 import ./selection { are_fields_for_all }
 
-type Price = Int where it >= 0
+type Value = Int where it >= 0
 
 // A fact that isn't listed costs nothing to hide.
-type Prices = Map<Size, Price>
+type Values = Map<Size, Value>
 
 // Returns the candidates that screen the secrets which they're linked to, for every member of the
 // audience. It's none if the effort runs out, or if some secret has no screen.
@@ -28,20 +29,20 @@ pub fn guess_outward(
 ) -> Set<Size>? {
   proved require are_fields_for_all(candidates, fields, earlier)
 
-  var prices = Map.of(candidates, id => (id, Price(fields[id].value)))
+  var values = Map.of(candidates, id => (id, Value(fields[id].value)))
   for knowledge in earlier {
     links = try Links.around(candidates, fields, knowledge, edit effort)
     var hidden = Set<Size>()
     for fact, _ in links.givers {
       if not fields[fact].is_secret or hidden.has(fact) { continue }
-      for each in try screen_for(fact, links, prices, edit effort) {
+      for each in try screen_for(fact, links, values, edit effort) {
         hidden.add(each)
-        prices.swap_remove(each)
+        values.swap_remove(each)
       }
     }
   }
 
-  Set.of(candidates.filter(id => not prices.has(id)))
+  Set.of(candidates.filter(id => not values.has(id)))
 }
 
 // A row is some links added up, in which a fact that's there twice cancels. So a screen has an even
@@ -55,20 +56,20 @@ type Pivot { fact: Size, row: ParityRow }
 type Elimination { rows: List<ParityRow> = [], pivots: List<Pivot> = [], added: Set<Size> = Set() }
 
 // A row that has the secret needs another of its facts to be hidden. Each of those is charged the
-// least that's left of their prices, and the one that's then paid for is eliminated. Once no row
+// least that's left of their values, and the one that's then paid for is eliminated. Once no row
 // has the secret, the pivots are enough to screen it.
-fn screen_for(secret: Size, links: Links, prices: Prices, edit effort: Effort) -> Set<Size>? {
-  var state = Elimination {}, left = Prices()
+fn screen_for(secret: Size, links: Links, values: Values, edit effort: Effort) -> Set<Size>? {
+  var state = Elimination {}, left = Values()
   state.add_givers(secret, links, edit effort)
   while not effort.is_spent() {
     decreases effort.steps_left
 
     at = state.shortest_with(secret) else return state.screen(secret)
     facts = state.rows[at].keys().filter(fact => fact != secret)
-    effort.spend(5 * (1 + i128(facts.size) + state.rows.size))
-    owed = facts.map(fact => left.get(fact) else prices.get(fact) else 0)
-    least = try owed.find_min_by(price => price)
-    for each, fact in facts { left[fact] = Price(owed[each] - owed[least]) }
+    effort.spend(prices.screen_entry * (1 + i128(facts.size) + state.rows.size))
+    owed = facts.map(fact => left.get(fact) else values.get(fact) else 0)
+    least = try owed.find_min_by(value => value)
+    for each, fact in facts { left[fact] = Value(owed[each] - owed[least]) }
     cheapest = facts[least]
     state.add_givers(cheapest, links, edit effort)
     state.eliminate(cheapest, edit effort)
@@ -96,10 +97,10 @@ fn Elimination.add_givers(edit self, fact: Size, links: Links, edit effort: Effo
     is_relationship = not links.all[id].has(fact)
     if not is_relationship and not @added.add(id) { continue }
     var row = copy links.all[id]
-    effort.spend(5 * i128(row.size))
+    effort.spend(prices.screen_entry * i128(row.size))
     if is_relationship {
       row.add(fact)
-      effort.spend(5 * i128(@pivots.size))
+      effort.spend(prices.screen_entry * i128(@pivots.size))
       for pivot in @pivots { pivot.cancel_in(edit row, edit effort) }
     }
 
@@ -120,7 +121,7 @@ fn Pivot.cancel_in(self, edit row: ParityRow, edit effort: Effort) {
   claim effort.steps_left <= old effort.steps_left
 
   if not row.has(@fact) { return }
-  effort.spend(5 * i128(@row.size))
+  effort.spend(prices.screen_entry * i128(@row.size))
   for fact in @row {
     if not row.swap_remove(fact) { row.add(fact) }
   }

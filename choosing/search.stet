@@ -8,6 +8,7 @@
 // That can run out of effort far from the answer, as when a ledger has a conflict for each way of
 // adding up its days and months. Then a guess that works outward from the secrets is tried too.
 import ../common/id_sets { are_below }
+import ../common/prices
 import ../inference/knowledge { Knowledge }
 import ../model/schema { Field }
 import ./audience { Member, are_members, audience_of, offer_to_all, solving_steps }
@@ -260,7 +261,7 @@ fn Search.note_conflict(
   var items = Set<Size>()
   if not fields[route.to].is_secret { items.add_all(accomplices.get(route.to) else return) }
   support = knowledge.support(route.helpers, fact => @blames_nearest and @is_released(fact, guess))
-  effort.spend(10 * (1 + i128(items.size) + support.size))
+  effort.spend(prices.conflict_fact * (1 + i128(items.size) + support.size))
   for fact in support {
     invariant every item in items { item < @candidates.size }
 
