@@ -11,11 +11,10 @@ part review, viewers, meaning, proofs/leaks, proofs/viewers
 must not panic
 must terminate
 
-import ./choosing/effort { Effort }
+import ./choosing/effort { Allowance, Budget }
 import ./choosing/search { propose }
 import ./choosing/selection { Refusal, Selection, accounts_for, is_justified, select, suits }
 import ./common/id_sets { are_below, are_in, fits_below, is_in, is_subset }
-import ./common/prices
 import ./inference/knowledge { Knowledge }
 import ./model/derivation { Derivations, is_true, rests_on }
 import ./model/exposure {

@@ -11,9 +11,7 @@ type Choice { selection: Selection, is_cheapest: Bool }
 // A choice that's the cheapest for some viewers and is safe for them all is the cheapest for them
 // all.
 //
-// The audience may double each time. There can't be many rounds like that, so each gets the whole
-// effort. But each cheapest choice may put just one more viewer at risk, so the other rounds share
-// one effort between them, and each may use half of what's left.
+// The audience at most doubles in each round.
 fn Dataset.choose(
   self,
   recipient: Size,
@@ -38,18 +36,15 @@ fn Dataset.choose(
 
   var audience: List<Knowledge> = [earlier], members = Set<Size>()
   members.add(recipient)
-  var spare = Effort { steps_left: effort }, previous = Set<Size>()
+  var budget = Budget.new(effort), previous = Set<Size>()
   recipient_count = @history.recipients.size
   for round in 0..recipient_count + 1 {
     invariant @is_audience(audience, members.keys(), recipient) and @are_viewers(at_risk, recipient)
     invariant members.size > round
       or (members.size == round and at_risk.first() is some(viewer) and not members.has(viewer))
 
-    is_doubling = round == 0 or at_risk.size >= audience.size
+    var allowance = budget.start_round(audience.size, at_risk.size)
     @enlarge(edit audience, edit members, at_risk.first_items(audience.size), proof_only(recipient))
-    var whole = Effort { steps_left: effort }
-    spare.reserved = spare.steps_left / 2
-    edit allowance = if is_doubling { whole } else { spare }
     choice = @choose_for(audience, candidates, previous, edit allowance)
     kept = choice.selection.kept
     proof audience_is_protected(self, audience, members.keys(), recipient, choice.selection)
@@ -58,13 +53,7 @@ fn Dataset.choose(
     if exposure.viewers.is_empty() { return choice }
     at_risk = exposure.viewers
     previous = Set.of(choice.selection.refusals.map(refusal => refusal.field))
-
-    // Besides its search, a round goes through the dataset for each member, and checks each viewer.
-    if not is_doubling {
-      spare.spend(
-        prices.round_entry * (i128(audience.size) * @schema.fields.size + recipient_count)
-      )
-    }
+    budget.end_round(allowance, audience.size, @schema.fields.size, recipient_count)
   }
 
   proof fits_below(members, recipient_count)
@@ -98,7 +87,7 @@ fn Dataset.choose_for(
   audience: [Knowledge],
   candidates: [Size],
   previous: Set<Size>,
-  edit effort: Effort,
+  edit allowance: Allowance,
 ) -> Choice {
   proved require every each in audience {
     identical(each.rules, @schema.rules) and each.is_settled() and each.is_explained()
@@ -112,7 +101,7 @@ fn Dataset.choose_for(
   claim accounts_for(result.selection.kept, result.selection.refusals, candidates)
   claim suits(result.selection, @schema.fields, audience)
 
-  proposal = propose(@schema.fields, audience, candidates, previous, edit effort)
+  proposal = propose(@schema.fields, audience, candidates, previous, edit allowance)
   order = candidates.sorted_by(id => proposal.withheld.has(id))
   Choice { selection: select(@schema.fields, audience, order), is_cheapest: proposal.is_cheapest }
 }

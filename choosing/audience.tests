@@ -1,5 +1,5 @@
 import ../model/samples { knowing, schema_with }
-import ./effort { Effort }
+import ./effort { Allowance, Effort }
 import ./search { propose }
 import ./selection { select }
 
@@ -23,15 +23,15 @@ test "a selection is safe for each member, though not for all of them together" 
 test "the cheapest choice for all may be the cheapest for none" {
   schema = schema_with(["ace>x", "bcf>x"], value_of_a: 2)
   audience: List<Knowledge> = [knowing(schema, "e"), knowing(schema, "f")]
-  var effort = Effort { steps_left: 10_000 }
-  proposal = propose(schema.fields, audience, [0, 1, 2], Set(), edit effort)
+  var allowance = Allowance.new(Effort.new(10_000))
+  proposal = propose(schema.fields, audience, [0, 1, 2], Set(), edit allowance)
   expect schema.names_of(proposal.withheld.keys()) == ["c"] and proposal.is_cheapest
 }
 
 test "withholding a field is no help against a member who has it already" {
   schema = schema_with(["abf>x", "ace>x"], value_of_a: 2)
   audience: List<Knowledge> = [knowing(schema, "e"), knowing(schema, "af")]
-  var effort = Effort { steps_left: 10_000 }
-  proposal = propose(schema.fields, audience, [0, 1, 2], Set(), edit effort)
+  var allowance = Allowance.new(Effort.new(10_000))
+  proposal = propose(schema.fields, audience, [0, 1, 2], Set(), edit allowance)
   expect schema.names_of(proposal.withheld.keys().sorted()) == ["a", "b"] and proposal.is_cheapest
 }

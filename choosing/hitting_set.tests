@@ -19,7 +19,7 @@ fn plain_cheapest(conflicts: [List<Size>], values: [Int]) -> Int {
 }
 
 test "a set is found exactly when there's one under the limit" {
-  var rng = random.new(each(0..300)), effort = Effort { steps_left: 1_000_000 }
+  var rng = random.new(each(0..300)), effort = Effort.new(1_000_000)
   values = List.filled_by(9, _ => rng.below(9))
   items = List.filled_by(9, item => Size(item))
   conflicts = List.filled_by(Size(rng.below(20)), _ => rng.sample(items, Size(1 + rng.below(4))))
@@ -39,6 +39,6 @@ test "the greedy guess goes by the conflicts that are still open" {
 }
 
 test "a search that's cut short doesn't say that there's no set" {
-  var effort = Effort { steps_left: 1 }
+  var effort = Effort.new(1)
   expect cheaper_than(2, [[0, 1], [1, 2], [0, 2]], [1, 1, 1], edit effort) == :out_of_effort
 }

@@ -4,7 +4,7 @@ import ../model/samples { knowing, letters, schema_with }
 fn guess(declarations: [Str], histories: [Str] = [""], steps: Size = 10_000) -> Text? {
   schema = schema_with(declarations)
   earlier = histories.map(history => knowing(schema, history))
-  var effort = Effort { steps_left: steps }
+  var effort = Effort.new(steps)
   found = try guess_outward(schema.fields, earlier, schema.ids_of(letters("abcdef")), edit effort)
   schema.names_of(found.keys()).join("")
 }

@@ -14,7 +14,7 @@ import ../model/schema { Field }
 import ./audience { Member, are_members, audience_of, offer_to_all, solving_steps }
 import ./clusters { clusters_for_all }
 import ./dangers { Dangers, Route }
-import ./effort { Effort }
+import ./effort { Allowance, Effort }
 import ./hitting_set
 import ./outward { guess_outward }
 import ./selection { are_fields, are_fields_for_all }
@@ -28,7 +28,7 @@ pub fn propose(
   earlier: [Knowledge],
   candidates: [Size],
   previous: Set<Size>,
-  edit effort: Effort,
+  edit allowance: Allowance,
 ) -> Proposal {
   proved require are_fields_for_all(candidates, fields, earlier), candidates.all_distinct(id => id)
   proved require not earlier.is_empty()
@@ -37,16 +37,12 @@ pub fn propose(
   // large ones get what they don't use.
   smallest_first = clusters_for_all(fields, earlier, candidates).sorted_by(cluster => cluster.size)
   var audience = audience_of(earlier)
-  reserved = effort.reserved
   var proposal = Proposal { withheld: Set(), is_cheapest: true }
-
-  // Outward guesses have steps of their own, since the trials would leave them none.
-  var extra = Effort { steps_left: max(effort.steps_left - reserved, 0) / 4 }
   for done, cluster in smallest_first {
-    share = max(effort.steps_left - reserved, 0) / (smallest_first.size - done)
-    effort.reserved = effort.steps_left - share
-    extra.reserved = extra.steps_left - extra.steps_left / (smallest_first.size - done)
-    found = search(fields, earlier, edit audience, cluster, previous, edit effort, edit extra)
+    var share = allowance.share(smallest_first.size - done)
+    found =
+      search(fields, earlier, edit audience, cluster, previous, edit share.search, edit share.guess)
+    allowance.pay_for(share)
     proposal.withheld.add_all(found.withheld)
     if not found.is_cheapest { proposal.is_cheapest = false }
 
@@ -125,7 +121,7 @@ fn search(
     limit = hitting_set.cost_of(best, values)
     if hitting_set.cost_of(guess, values) < limit {
       // This one trial isn't paid for, since that would take from the later clusters' shares.
-      var unpaid = Effort { steps_left: 0 }
+      var unpaid = Effort.new(0)
       checked = state.trial(fields, earlier, edit audience, guess, edit unpaid)
       if hitting_set.cost_of(checked, values) < limit { best = checked }
     }
@@ -156,7 +152,7 @@ fn Search.trial(
   claim identical(@candidates, old @candidates)
 
   // There may be more conflicts than we can afford, so half the effort is saved for using them.
-  halfway = (effort.steps_left + effort.reserved) / 2
+  var half = effort.first_half()
   var is_withheld = List.filled(guess.size, false)
   var kept = List.filled(audience.size, List<Size>())
   var accomplices = List.filled(audience.size, Accomplices())
@@ -168,7 +164,7 @@ fn Search.trial(
       invariant accomplices.size == earlier.size and every each in accomplices { @are_items(each) }
 
       if guess[item] != is_guessed { continue }
-      at = offer_and_pay(fields, edit audience, asked_first, id, edit effort) else {
+      at = offer_and_pay(fields, edit audience, asked_first, id, edit half) else {
         for other, member in audience { kept[other].extend(member.verdict.learned) }
         continue
       }
@@ -178,10 +174,10 @@ fn Search.trial(
       // Those who are asked before a refuser learn the field and take it back, which can mean a
       // whole ledger each time. Who refuses makes no difference once no more conflicts are being
       // noted.
-      if effort.steps_left <= halfway { asked_first = at }
+      if half.is_spent() { asked_first = at }
       knowledge = audience[at].knowledge
       for route in audience[at].verdict.routes {
-        if effort.steps_left <= halfway { break }
+        if half.is_spent() { break }
         @note_conflict(
           fields,
           earlier[at],
@@ -189,7 +185,7 @@ fn Search.trial(
           guess,
           route,
           edit accomplices[at],
-          edit effort,
+          edit half,
         )
       }
     }
@@ -201,7 +197,8 @@ fn Search.trial(
     audience[at].dangers = Dangers.new()
   }
 
-  effort.spend(solving_steps(audience) -% steps_before)
+  half.spend(solving_steps(audience) -% steps_before)
+  effort.pay_for(half)
   @blames_nearest = not @blames_nearest
   is_withheld
 }
