@@ -14,62 +14,98 @@ pub data Member {
   verdict: Verdict = Verdict { secret: none, learned: [] },
 }
 
-pub fn audience_of(earlier: [Knowledge]) -> List<Member> {
-  earlier.map(knowledge => Member { knowledge })
+pub type Audience {
+  pub readonly fields: [Field],
+  // What each member knew before any field was offered.
+  pub readonly earlier: [Knowledge],
+  pub readonly members: List<Member>,
+  // The member who's asked first.
+  first: Size = 0,
+}
+  claim @members.size == @earlier.size and @first < @members.size
+  claim every member in @members { member.is_about(@fields) }
+  claim every knowledge in @earlier { knowledge.is_known.size == @fields.size }
+
+pub fn Audience.new(fields: [Field], earlier: [Knowledge]) -> Audience {
+  proved require not earlier.is_empty()
+  proved require every knowledge in earlier { knowledge.is_known.size == fields.size }
+
+  Audience { fields, earlier, members: earlier.map(knowledge => Member { knowledge }) }
+}
+
+// Those who are asked before a refuser learn the field and take it back, which can mean a whole
+// ledger each time. So it's quicker to start with one who's likely to refuse.
+pub fn Audience.ask_first(edit self, member: Size) {
+  proved require member < @members.size
+
+  @first = member
+}
+
+// Returns the member who's asked in this turn. The first has changed places with the one at 0.
+pub fn Audience.asked_in(self, turn: Size) -> Size {
+  if turn == 0 { @first } else if turn == @first { 0 } else { turn }
 }
 
 // Has every member learn a field, unless it would expose a secret to one of them. Then it returns
-// the first such member, and the rest aren't asked.
-pub fn offer_to_all(fields: [Field], edit audience: List<Member>, field: Size) -> Size? {
-  spec before = old audience
-  spec was_sound = are_sound(before, fields) and not fields[field].is_secret
+// that member, and the rest aren't asked.
+pub fn Audience.offer(edit self, field: Size) -> Size? {
+  spec before = old @members
+  spec was_sound = are_sound(before, old @fields) and not (old @fields)[field].is_secret
 
-  proved require are_members(audience, fields), field < fields.size
-  claim audience.size == before.size and are_members(audience, fields)
+  proved require field < @fields.size
+  claim identical(self, Audience { ..old self, members: @members })
   claim if result is some(at) {
-    at < audience.size and audience[at].verdict.secret is not none
+    at < @members.size and @members[at].verdict.secret is not none
   }
 
-  claim if was_sound { are_sound(audience, fields) }
-  claim if was_sound and result is some(at) and audience[at].verdict.secret is some(secret) {
-    exposes(field, secret, fields, before[at].knowledge)
+  claim if was_sound { are_sound(@members, @fields) }
+  claim if was_sound and result is some(at) and @members[at].verdict.secret is some(secret) {
+    exposes(field, secret, @fields, before[at].knowledge)
   }
 
   claim if was_sound {
-    every at, member in audience {
+    every at, member in @members {
       if result is none {
-        member.has_kept(field, before[at], fields)
+        member.has_kept(field, before[at], @fields)
       } else {
         member.knows_as(before[at])
       }
     }
   }
 
-  for at in 0..audience.size {
-    invariant audience.size == before.size and are_members(audience, fields)
-    invariant every later in at..audience.size { identical(audience[later], before[later]) }
-    invariant if was_sound { are_sound(audience, fields) }
-    invariant if was_sound {
-      every done in 0..at {
-        audience[done].has_kept(field, before[done], fields)
-          and audience[done].can_go_back(before[done], field)
+  // Changing places twice changes nothing, so `asked_in` also gives each member's turn.
+  for turn in 0..@members.size {
+    invariant @members.size == before.size and every member in @members { member.is_about(@fields) }
+    invariant if was_sound { are_sound(@members, @fields) }
+    invariant every each, member in @members {
+      if @asked_in(each) >= turn {
+        identical(member, before[each])
+      } else if was_sound {
+        member.has_kept(field, before[each], @fields) and member.can_go_back(before[each], field)
       }
     }
 
-    audience[at].offer(fields, field)
-    if audience[at].verdict.secret is none { continue }
-    spec refused = audience
-    for other in 0..at {
-      invariant every later in other..audience.size { identical(audience[later], refused[later]) }
-      invariant if was_sound {
-        every done in 0..other { audience[done].knows_as(before[done]) }
+    at = @asked_in(turn)
+    @members[at].offer(@fields, field)
+    if @members[at].verdict.secret is none { continue }
+    spec refused = @members
+    for undone in 0..turn {
+      invariant @members.size == before.size
+        and every member in @members { member.is_about(@fields) }
+      invariant every each, member in @members {
+        if @asked_in(each) >= undone {
+          identical(member, refused[each])
+        } else if was_sound {
+          member.is_sound(@fields) and member.knows_as(before[each])
+        }
       }
 
-      audience[other].take_back()
+      other = @asked_in(undone)
+      @members[other].take_back()
       prove if was_sound {
-        audience[other].is_sound(fields) and audience[other].knows_as(before[other])
+        @members[other].is_sound(@fields) and @members[other].knows_as(before[other])
       } by {
-        going_back_restores(before[other], refused[other], audience[other], field, fields)
+        going_back_restores(before[other], refused[other], @members[other], field, @fields)
       }
     }
 
@@ -77,6 +113,35 @@ pub fn offer_to_all(fields: [Field], edit audience: List<Member>, field: Size) -
   }
 
   none
+}
+
+// Has every member learn the fields, whatever they expose.
+pub fn Audience.learn(edit self, fields: [Size]) {
+  proved require are_below(fields, @fields.size)
+  claim @is_about_the_same(old self)
+
+  for edit member in @members { _ = member.knowledge.learn(fields) }
+}
+
+// Undoes some offers, given the facts that each member learned from them.
+pub fn Audience.forget(edit self, learned: [List<Size>]) {
+  proved require learned.size == @members.size
+  proved require every facts in learned { are_below(facts, @fields.size) }
+  claim @is_about_the_same(old self)
+
+  for at, facts in learned {
+    @members[at].knowledge.forget(facts)
+    @members[at].dangers = Dangers.new()
+  }
+
+  @first = 0
+}
+
+// Returns a count of the steps that the members have taken to solve sums. It wraps.
+pub fn Audience.solving_steps(self) -> u64 {
+  var steps: u64 = 0
+  for member in @members { steps = steps +% member.knowledge.solving_steps() }
+  steps
 }
 
 fn Member.offer(edit self, fields: [Field], field: Size) {
@@ -103,15 +168,8 @@ fn Member.take_back(edit self) {
   @knowledge.forget(@verdict.learned)
 }
 
-// Returns a count of the steps that the members have taken to solve sums. It wraps.
-pub fn solving_steps(audience: [Member]) -> u64 {
-  var steps: u64 = 0
-  for member in audience { steps = steps +% member.knowledge.solving_steps() }
-  steps
-}
-
-pub spec fn are_members(audience: [Member], fields: [Field]) -> Bool {
-  every member in audience { member.is_about(fields) }
+pub spec fn Audience.is_about_the_same(self, other: Audience) -> Bool {
+  identical(@fields, other.fields) and identical(@earlier, other.earlier)
 }
 
 pub spec fn Member.is_about(self, fields: [Field]) -> Bool {
@@ -122,8 +180,8 @@ pub spec fn Member.is_about(self, fields: [Field]) -> Bool {
     }
 }
 
-pub spec fn are_sound(audience: [Member], fields: [Field]) -> Bool {
-  every member in audience { member.is_sound(fields) }
+pub spec fn are_sound(members: [Member], fields: [Field]) -> Bool {
+  every member in members { member.is_sound(fields) }
 }
 
 pub spec fn Member.is_sound(self, fields: [Field]) -> Bool { @dangers.are_real(fields, @knowledge) }

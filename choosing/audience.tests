@@ -5,12 +5,25 @@ import ./selection { select }
 
 test "a field that one member can't be given is learned by none" {
   schema = schema_with(["ae>x", "abf>x"])
-  var audience = audience_of([knowing(schema, "f"), knowing(schema, "e")])
-  expect offer_to_all(schema.fields, edit audience, 0) == 1
-  expect audience.all(member => not member.knowledge.is_known[0])
+  earlier: List<Knowledge> = [knowing(schema, "f"), knowing(schema, "e")]
+  var audience = Audience.new(schema.fields, earlier)
+  expect audience.offer(0) == 1
+  expect audience.members.all(member => not member.knowledge.is_known[0])
 
-  expect offer_to_all(schema.fields, edit audience, 1) is none
-  expect audience.all(member => member.knowledge.is_known[1])
+  expect audience.offer(1) is none
+  expect audience.members.all(member => member.knowledge.is_known[1])
+}
+
+test "any member can be asked first, and those who were asked before a refuser take the field back" {
+  schema = schema_with(["ae>x", "bf>x"])
+  earlier: List<Knowledge> = [knowing(schema, "ef"), knowing(schema, "e"), knowing(schema, "")]
+  var audience = Audience.new(schema.fields, earlier)
+  audience.ask_first(2)
+  expect audience.offer(0) == 1 and audience.offer(1) == 0
+  expect audience.members.all(member => member.knowledge.is_known[..2] == [false, false])
+
+  audience.forget([[], [], []])
+  expect audience.offer(0) == 0
 }
 
 test "a selection is safe for each member, though not for all of them together" {

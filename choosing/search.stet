@@ -11,9 +11,9 @@ import ../common/id_sets { are_below }
 import ../common/prices
 import ../inference/knowledge { Knowledge }
 import ../model/schema { Field }
-import ./audience { Member, are_members, audience_of, offer_to_all, solving_steps }
+import ./audience { Audience }
 import ./clusters { clusters_for_all }
-import ./dangers { Dangers, Route }
+import ./dangers { Route }
 import ./effort { Allowance, Effort }
 import ./hitting_set
 import ./outward { guess_outward }
@@ -36,19 +36,17 @@ pub fn propose(
   // Each cluster gets an equal share of the steps that are left. Small ones go first, so that the
   // large ones get what they don't use.
   smallest_first = clusters_for_all(fields, earlier, candidates).sorted_by(cluster => cluster.size)
-  var audience = audience_of(earlier)
+  var audience = Audience.new(fields, earlier)
   var proposal = Proposal { withheld: Set(), is_cheapest: true }
   for done, cluster in smallest_first {
     var share = allowance.share(smallest_first.size - done)
-    found =
-      search(fields, earlier, edit audience, cluster, previous, edit share.search, edit share.guess)
+    found = search(edit audience, cluster, previous, edit share.search, edit share.guess)
     allowance.pay_for(share)
     proposal.withheld.add_all(found.withheld)
     if not found.is_cheapest { proposal.is_cheapest = false }
 
     // This can't affect another cluster's choice, but saves it from working out the same dead ends.
-    kept = cluster.filter(id => not found.withheld.has(id))
-    for edit member in audience { _ = member.knowledge.learn(kept) }
+    audience.learn(cluster.filter(id => not found.withheld.has(id)))
   }
 
   proposal
@@ -69,30 +67,26 @@ type Search {
 
 // It leaves the audience as it found it.
 fn search(
-  fields: [Field],
-  earlier: [Knowledge],
-  edit audience: List<Member>,
+  edit audience: Audience,
   candidates: [Size],
   previous: Set<Size>,
   edit effort: Effort,
   edit extra: Effort,
 ) -> Proposal {
-  proved require are_fields_for_all(candidates, fields, earlier)
-  proved require audience.size == earlier.size > 0, are_members(audience, fields)
+  proved require are_fields_for_all(candidates, audience.fields, audience.earlier)
   proved require not candidates.is_empty(), candidates.all_distinct(id => id)
-  claim audience.size == earlier.size and are_members(audience, fields)
+  claim audience.is_about_the_same(old audience)
 
   // The most valuable come first, so that a trial withholds cheap fields where it has a choice.
-  by_value = candidates.sorted_by(id => -fields[id].value)
-  values = by_value.map(id => fields[id].value)
+  by_value = candidates.sorted_by(id => -audience.fields[id].value)
+  values = by_value.map(id => audience.fields[id].value)
   var state = Search { candidates: Set.of(by_value), values, conflicts: Set() }
-  var best =
-    state.trial(fields, earlier, edit audience, List.filled(values.size, false), edit effort)
+  var best = state.trial(edit audience, List.filled(values.size, false), edit effort)
 
   // Offering a field last changes nothing if it was refused anyway.
   last_time = by_value.map(id => previous.has(id))
   if List.filled_by(best.size, item => last_time[item] and not best[item]).has(true) {
-    mended = state.trial(fields, earlier, edit audience, last_time, edit effort)
+    mended = state.trial(edit audience, last_time, edit effort)
     if hitting_set.cost_of(mended, values) < hitting_set.cost_of(best, values) { best = mended }
   }
 
@@ -104,7 +98,7 @@ fn search(
     match hitting_set.cheaper_than(limit, state.conflicts.keys(), values, edit effort) {
       // Either this trial beats the best, or it runs into a conflict that the guess missed.
       :found(guess) => {
-        withheld = state.trial(fields, earlier, edit audience, guess, edit effort)
+        withheld = state.trial(edit audience, guess, edit effort)
         if hitting_set.cost_of(withheld, values) < limit { best = withheld }
       }
       // Any safe answer has to hit these conflicts, so none is cheaper.
@@ -116,13 +110,15 @@ fn search(
     }
   }
 
-  if not is_cheapest and guess_outward(fields, earlier, candidates, edit extra) is some(outward) {
+  if not is_cheapest
+      and guess_outward(audience.fields, audience.earlier, candidates, edit extra)
+        is some(outward) {
     guess = by_value.map(id => outward.has(id))
     limit = hitting_set.cost_of(best, values)
     if hitting_set.cost_of(guess, values) < limit {
       // This one trial isn't paid for, since that would take from the later clusters' shares.
       var unpaid = Effort.new(0)
-      checked = state.trial(fields, earlier, edit audience, guess, edit unpaid)
+      checked = state.trial(edit audience, guess, edit unpaid)
       if hitting_set.cost_of(checked, values) < limit { best = checked }
     }
   }
@@ -138,15 +134,12 @@ fn search(
 // Tries releasing each item, with the guessed ones last, and returns which had to be withheld.
 fn Search.trial(
   edit self,
-  fields: [Field],
-  earlier: [Knowledge],
-  edit audience: List<Member>,
+  edit audience: Audience,
   guess: [Bool],
   edit effort: Effort,
 ) -> List<Bool> {
-  proved require are_fields_for_all(@candidates.keys(), fields, earlier), guess.size == @values.size
-  proved require audience.size == earlier.size > 0, are_members(audience, fields)
-  claim audience.size == earlier.size and are_members(audience, fields)
+  proved require are_below(@candidates.keys(), audience.fields.size), guess.size == @values.size
+  claim audience.is_about_the_same(old audience)
   claim result.size == guess.size
   claim effort.steps_left <= old effort.steps_left
   claim identical(@candidates, old @candidates)
@@ -154,33 +147,31 @@ fn Search.trial(
   // There may be more conflicts than we can afford, so half the effort is saved for using them.
   var half = effort.first_half()
   var is_withheld = List.filled(guess.size, false)
-  var kept = List.filled(audience.size, List<Size>())
-  var accomplices = List.filled(audience.size, Accomplices())
-  var asked_first: Size = 0
+  var kept = List.filled(audience.members.size, List<Size>())
+  var accomplices = List.filled(audience.members.size, Accomplices())
   for is_guessed in [false, true] {
     for item, id in @candidates.keys() {
-      invariant kept.size == earlier.size
-        and every learned in kept { are_below(learned, fields.size) }
-      invariant accomplices.size == earlier.size and every each in accomplices { @are_items(each) }
+      invariant kept.size == audience.members.size
+        and every learned in kept { are_below(learned, audience.fields.size) }
+      invariant accomplices.size == audience.members.size
+        and every each in accomplices { @are_items(each) }
 
       if guess[item] != is_guessed { continue }
-      at = offer_and_pay(fields, edit audience, asked_first, id, edit half) else {
-        for other, member in audience { kept[other].extend(member.verdict.learned) }
+      at = offer_and_pay(edit audience, id, edit half) else {
+        for other, member in audience.members { kept[other].extend(member.verdict.learned) }
         continue
       }
 
       is_withheld[item] = true
 
-      // Those who are asked before a refuser learn the field and take it back, which can mean a
-      // whole ledger each time. Who refuses makes no difference once no more conflicts are being
-      // noted.
-      if half.is_spent() { asked_first = at }
-      knowledge = audience[at].knowledge
-      for route in audience[at].verdict.routes {
+      // Who refuses makes no difference once no more conflicts are being noted.
+      if half.is_spent() { audience.ask_first(at) }
+      knowledge = audience.members[at].knowledge
+      for route in audience.members[at].verdict.routes {
         if half.is_spent() { break }
         @note_conflict(
-          fields,
-          earlier[at],
+          audience.fields,
+          audience.earlier[at],
           knowledge,
           guess,
           route,
@@ -191,44 +182,33 @@ fn Search.trial(
     }
   }
 
-  steps_before = solving_steps(audience)
-  for at, learned in kept {
-    audience[at].knowledge.forget(learned)
-    audience[at].dangers = Dangers.new()
-  }
-
-  half.spend(solving_steps(audience) -% steps_before)
+  steps_before = audience.solving_steps()
+  audience.forget(kept)
+  half.spend(audience.solving_steps() -% steps_before)
   effort.pay_for(half)
   @blames_nearest = not @blames_nearest
   is_withheld
 }
 
-// The member at `first` changes places with the one at the front, just for this offer.
-fn offer_and_pay(
-  fields: [Field],
-  edit audience: List<Member>,
-  first: Size,
-  field: Size,
-  edit effort: Effort,
-) -> Size? {
-  proved require are_members(audience, fields), first < audience.size, field < fields.size
-  claim audience.size == old audience.size and are_members(audience, fields)
-  claim if result is some(at) { at < audience.size }
+fn offer_and_pay(edit audience: Audience, field: Size, edit effort: Effort) -> Size? {
+  proved require field < audience.fields.size
+  claim audience.is_about_the_same(old audience)
+  claim if result is some(at) { at < audience.members.size }
   claim effort.steps_left <= old effort.steps_left
 
-  steps_before = solving_steps(audience)
-  audience.swap(0, first)
-  refuser = offer_to_all(fields, edit audience, field)
-  effort.spend(audience.size)
-  effort.spend(solving_steps(audience) -% steps_before)
-  for at, member in audience {
+  steps_before = audience.solving_steps()
+  refuser = audience.offer(field)
+  effort.spend(audience.members.size)
+  effort.spend(audience.solving_steps() -% steps_before)
+  for turn in 0..audience.members.size {
+    at = audience.asked_in(turn)
+    member = audience.members[at]
     users = member.knowledge.rules.users
     effort.spend(member.verdict.learned.sum(fact => i128(1 + users[fact].size)))
     if refuser == at { break }
   }
 
-  audience.swap(0, first)
-  refuser.map(at => if at == 0 { first } else if at == first { 0 } else { at })
+  refuser
 }
 
 // For each danger, the kept items that it needs in order to expose a secret.

@@ -5,7 +5,7 @@
 import ../common/id_sets { are_below, are_in, is_in, is_subset }
 import ../inference/knowledge { Knowledge }
 import ../model/schema { Field }
-import ./audience { are_members, are_sound, audience_of, offer_to_all }
+import ./audience { Audience, are_sound }
 
 // A field that's withheld, and a secret that it would expose.
 pub data Refusal { field: Size, secret: Size }
@@ -17,17 +17,17 @@ pub data Selection { kept: List<Size>, refusals: List<Refusal> }
 // know and what was kept before it.
 pub fn select(fields: [Field], earlier: [Knowledge], candidates: [Size]) -> Selection {
   proved require every each in earlier { each.is_settled() and each.is_explained() }
-  proved require are_fields_for_all(candidates, fields, earlier)
+  proved require are_fields_for_all(candidates, fields, earlier), not earlier.is_empty()
   proved require every id in candidates { not fields[id].is_secret }
 
   claim suits(result, fields, earlier)
   claim accounts_for(result.kept, result.refusals, candidates)
 
-  var audience = audience_of(earlier), kept = List<Size>(), refusals = List<Refusal>()
+  var audience = Audience.new(fields, earlier), kept = List<Size>(), refusals = List<Refusal>()
   for field in candidates {
-    invariant audience.size == earlier.size and are_members(audience, fields)
-    invariant are_sound(audience, fields)
-    invariant every at, member in audience {
+    invariant identical(audience.fields, fields) and audience.members.size == earlier.size
+    invariant are_sound(audience.members, fields)
+    invariant every at, member in audience.members {
       has_learned_safely(member.knowledge, earlier[at], kept, fields)
     }
 
@@ -36,8 +36,8 @@ pub fn select(fields: [Field], earlier: [Knowledge], candidates: [Size]) -> Sele
       any each in earlier { is_justified(refusal, fields, each, kept) }
     }
 
-    if offer_to_all(fields, edit audience, field) is some(at) {
-      refusals.push(Refusal { field, secret: audience[at].verdict.secret else never })
+    if audience.offer(field) is some(at) {
+      refusals.push(Refusal { field, secret: audience.members[at].verdict.secret else never })
     } else {
       kept.push(field)
     }
