@@ -8,16 +8,16 @@
 // That can run out of effort far from the answer, as when a ledger has a conflict for each way of
 // adding up its days and months. Then a guess that works outward from the secrets is tried too.
 import ../common/id_sets { are_below }
-import ../common/prices
 import ../inference/knowledge { Knowledge }
 import ../model/schema { Field }
 import ./audience { Audience }
 import ./clusters { clusters_for_all }
-import ./dangers { Route }
+import ./conflicts { Conflicts }
 import ./effort { Allowance, Effort }
 import ./hitting_set
 import ./outward { guess_outward }
-import ./selection { are_fields, are_fields_for_all }
+import ./selection { are_fields_for_all }
+import ./trial { run_trial }
 
 pub data Proposal { withheld: Set<Size>, is_cheapest: Bool }
 
@@ -52,18 +52,8 @@ pub fn propose(
   proposal
 }
 
-// Here a candidate goes by its position in `candidates`, which is called an item.
-type Search {
-  candidates: Set<Size>,
-  values: List<Int>,
-  conflicts: Set<List<Size>>,
-  // Trials take turns at blaming the nearest items that the guess releases, and the ones that those
-  // were worked out from. The first finds a cure beside the secret, where the second would take a
-  // trial for each day of a ledger. The second finds one field that's behind everything.
-  blames_nearest: Bool = true,
-}
-  claim @candidates.size == @values.size
-  claim hitting_set.is_well_formed(@conflicts.keys(), @values)
+type Search { conflicts: Conflicts, values: List<Int> }
+  claim @conflicts.candidates.size == @values.size and every value in @values { value >= 0 }
 
 // It leaves the audience as it found it.
 fn search(
@@ -80,7 +70,7 @@ fn search(
   // The most valuable come first, so that a trial withholds cheap fields where it has a choice.
   by_value = candidates.sorted_by(id => -audience.fields[id].value)
   values = by_value.map(id => audience.fields[id].value)
-  var state = Search { candidates: Set.of(by_value), values, conflicts: Set() }
+  var state = Search { conflicts: Conflicts.new(by_value), values }
   var best = state.trial(edit audience, List.filled(values.size, false), edit effort)
 
   // Offering a field last changes nothing if it was refused anyway.
@@ -95,7 +85,7 @@ fn search(
     decreases effort.steps_left
 
     limit = hitting_set.cost_of(best, values)
-    match hitting_set.cheaper_than(limit, state.conflicts.keys(), values, edit effort) {
+    match hitting_set.cheaper_than(limit, state.conflicts.all.keys(), values, edit effort) {
       // Either this trial beats the best, or it runs into a conflict that the guess missed.
       :found(guess) => {
         withheld = state.trial(edit audience, guess, edit effort)
@@ -131,144 +121,20 @@ fn search(
   Proposal { withheld, is_cheapest }
 }
 
-// Tries releasing each item, with the guessed ones last, and returns which had to be withheld.
 fn Search.trial(
   edit self,
   edit audience: Audience,
   guess: [Bool],
   edit effort: Effort,
 ) -> List<Bool> {
-  proved require are_below(@candidates.keys(), audience.fields.size), guess.size == @values.size
-  claim audience.is_about_the_same(old audience)
-  claim result.size == guess.size
+  proved require are_below(@conflicts.candidates.keys(), audience.fields.size),
+    guess.size == @values.size
+  claim audience.is_about_the_same(old audience) and result.size == guess.size
   claim effort.steps_left <= old effort.steps_left
-  claim identical(@candidates, old @candidates)
 
   // There may be more conflicts than we can afford, so half the effort is saved for using them.
   var half = effort.first_half()
-  var is_withheld = List.filled(guess.size, false)
-  var kept = List.filled(audience.members.size, List<Size>())
-  var accomplices = List.filled(audience.members.size, Accomplices())
-  for is_guessed in [false, true] {
-    for item, id in @candidates.keys() {
-      invariant kept.size == audience.members.size
-        and every learned in kept { are_below(learned, audience.fields.size) }
-      invariant accomplices.size == audience.members.size
-        and every each in accomplices { @are_items(each) }
-
-      if guess[item] != is_guessed { continue }
-      at = offer_and_pay(edit audience, id, edit half) else {
-        for other, member in audience.members { kept[other].extend(member.verdict.learned) }
-        continue
-      }
-
-      is_withheld[item] = true
-
-      // Who refuses makes no difference once no more conflicts are being noted.
-      if half.is_spent() { audience.ask_first(at) }
-      knowledge = audience.members[at].knowledge
-      for route in audience.members[at].verdict.routes {
-        if half.is_spent() { break }
-        @note_conflict(
-          audience.fields,
-          audience.earlier[at],
-          knowledge,
-          guess,
-          route,
-          edit accomplices[at],
-          edit half,
-        )
-      }
-    }
-  }
-
-  steps_before = audience.solving_steps()
-  audience.forget(kept)
-  half.spend(audience.solving_steps() -% steps_before)
+  is_withheld = run_trial(edit audience, guess, edit @conflicts, edit half)
   effort.pay_for(half)
-  @blames_nearest = not @blames_nearest
   is_withheld
-}
-
-fn offer_and_pay(edit audience: Audience, field: Size, edit effort: Effort) -> Size? {
-  proved require field < audience.fields.size
-  claim audience.is_about_the_same(old audience)
-  claim if result is some(at) { at < audience.members.size }
-  claim effort.steps_left <= old effort.steps_left
-
-  steps_before = audience.solving_steps()
-  refuser = audience.offer(field)
-  effort.spend(audience.members.size)
-  effort.spend(audience.solving_steps() -% steps_before)
-  for turn in 0..audience.members.size {
-    at = audience.asked_in(turn)
-    member = audience.members[at]
-    users = member.knowledge.rules.users
-    effort.spend(member.verdict.learned.sum(fact => i128(1 + users[fact].size)))
-    if refuser == at { break }
-  }
-
-  refuser
-}
-
-// For each danger, the kept items that it needs in order to expose a secret.
-type Accomplices = Map<Size, Set<Size>>
-
-// Along a chain, each danger needs all the accomplices of the one before, so the conflicts would
-// grow with the square. Past this many, the rest of the chain is left for a later trial.
-const many_accomplices = 50
-
-// Finds a danger's accomplices. If it's a candidate, then they and it are a conflict.
-fn Search.note_conflict(
-  edit self,
-  fields: [Field],
-  earlier: Knowledge,
-  knowledge: Knowledge,
-  guess: [Bool],
-  route: Route,
-  edit accomplices: Accomplices,
-  edit effort: Effort,
-) {
-  proved require route.to < fields.size, are_fields(route.helpers, fields, knowledge)
-  proved require earlier.is_known.size == fields.size, @are_items(accomplices)
-  proved require guess.size == @values.size
-  claim @are_items(accomplices) and identical(@candidates, old @candidates)
-  claim effort.steps_left <= old effort.steps_left
-
-  var items = Set<Size>()
-  if not fields[route.to].is_secret { items.add_all(accomplices.get(route.to) else return) }
-  support = knowledge.support(route.helpers, fact => @blames_nearest and @is_released(fact, guess))
-  effort.spend(prices.conflict_fact * (1 + i128(items.size) + support.size))
-  for fact in support {
-    invariant every item in items { item < @candidates.size }
-
-    // One member may have had a candidate all along, and then withholding it wouldn't help.
-    if earlier.is_known[fact] { continue }
-    item = @candidates.position(fact) else continue
-    if knowledge.reason_for(fact) is :given or (@blames_nearest and not guess[item]) {
-      items.add(item)
-    }
-  }
-
-  if items.size < many_accomplices or not @is_released(route.from, guess) {
-    accomplices[route.from] = items
-  }
-
-  items.add(@candidates.position(route.from) else return)
-  conflict = items.keys().sorted()
-
-  // Without this step, the proof takes a long search.
-  prove are_below(conflict, @values.size) and conflict.all_distinct(item => item)
-  @conflicts.put(conflict)
-}
-
-// Says whether a fact is one of the items that the guess doesn't withhold.
-fn Search.is_released(self, fact: Size, guess: [Bool]) -> Bool {
-  @candidates.position(fact) is some(item) and guess.get(item) == false
-}
-
-spec fn Search.are_items(self, accomplices: Accomplices) -> Bool {
-  every _, items in accomplices {
-    every item in items { item < @candidates.size }
-  }
 }
