@@ -20,6 +20,8 @@ pub fn run_trial(
   claim identical(conflicts.candidates, old conflicts.candidates)
   claim effort.steps_left <= old effort.steps_left
 
+  // There may be more conflicts than we can afford, so half the effort is saved for using them.
+  var half = effort.first_half()
   var is_withheld = List.filled(guess.size, false)
   var learned = List.filled(audience.members.size, List<Size>())
   for is_guessed in [false, true] {
@@ -28,7 +30,7 @@ pub fn run_trial(
         and every facts in learned { are_below(facts, audience.fields.size) }
 
       if guess[item] != is_guessed { continue }
-      refuser = offer_and_pay(edit audience, field, edit effort) else {
+      refuser = offer_and_pay(edit audience, field, edit half) else {
         for at, member in audience.members { learned[at].extend(member.verdict.learned) }
         continue
       }
@@ -36,10 +38,10 @@ pub fn run_trial(
       is_withheld[item] = true
 
       // Who refuses makes no difference once no more conflicts are being noted.
-      if effort.is_spent() {
+      if half.is_spent() {
         audience.ask_first(refuser)
       } else {
-        conflicts.note_refusal(audience, refuser, guess, edit effort)
+        conflicts.note_refusal(audience, refuser, guess, edit half)
       }
     }
   }
@@ -47,7 +49,8 @@ pub fn run_trial(
   conflicts.end_trial()
   steps_before = audience.solving_steps()
   audience.forget(learned)
-  effort.spend(audience.solving_steps() -% steps_before)
+  half.spend(audience.solving_steps() -% steps_before)
+  effort.pay_for(half)
   is_withheld
 }
 
