@@ -5,7 +5,7 @@
 
 pub module
 
-part review, viewers, meaning, proofs/leaks, proofs/viewers
+part assessment, review, viewers, meaning, proofs/leaks, proofs/viewers
 
 // These cover every module that this one imports, and the libraries that they call.
 must not panic
@@ -177,19 +177,19 @@ pub fn Dataset.released_to(self, recipient: Str) -> List<Text> fails Problem {
 // effort, even 0, the answer is safe and each withheld field is necessary.
 pub fn Dataset.review(self, recipient: Str, fields: [Text], effort: Size = default_effort) -> Review
     fails Problem {
-  spec asker = @history.id_of(recipient)
+  spec recipient_id = @history.id_of(recipient)
 
   claim fails == not @declares(recipient, fields)
 
   // Together these two say that `approve` will accept the safe fields.
   claim if succeeds { @declares(recipient, result.safe) }
-  claim if succeeds { @is_safe(asker, result.safe) }
+  claim if succeeds { @is_safe(recipient_id, result.safe) }
   claim if succeeds {
     every each in result.withheld { not result.safe.has(each.field) }
   }
 
-  claim if succeeds { @are_necessary(asker, result.safe, result.withheld) }
-  claim if succeeds { @sorts_secrets(asker, fields, result) }
+  claim if succeeds { @are_necessary(recipient_id, result.safe, result.withheld) }
+  claim if succeeds { @sorts_secrets(recipient_id, fields, result) }
   claim if succeeds {
     @covers_request(fields, result.safe, result.requested_secrets, result.withheld)
   }
@@ -199,36 +199,20 @@ pub fn Dataset.review(self, recipient: Str, fields: [Text], effort: Size = defau
     every name: Text {
       is_exposed = result.already_exposed.has(name) or result.exposed.has(name)
       if result.derivation(name) is some(derivation) {
-        is_exposed and @explains(result, derivation, name, asker, fields)
+        is_exposed and @explains(result, derivation, name, recipient_id, fields)
       } else {
         not is_exposed and result.viewer_who_learns(name) is none
       }
     }
   }
 
-  reader = @history.id_of(recipient)
-  requested = @schema.ids_of(fields)
-  earlier = @knowledge_of(reader)
-  if_sent = earlier.extended(requested)
-  proof knowledge_is_all_known(self, earlier, reader)
-  exposure = exposure_of(@schema, @history, reader, earlier, requested)
-  proof same_meaning(self, reader, earlier, [], [])
-  proof same_meaning(self, reader, earlier, fields, requested)
-  proof exposure_is_exact(self, reader, exposure, fields, requested)
-
-  prove every id in 0..@schema.fields.size {
-    rests_on(id, if_sent, @schema, @history, reader, fields)
-  }
-
-  prove every id in 0..@schema.fields.size {
-    if earlier.is_known[id] { rests_on(id, if_sent, @schema, @history, reader, []) }
-  }
-
-  Secrets { already_exposed, protected, exposed } =
-    @sort_secrets(earlier, if_sent, exposure.learners)
+  assessment = @assess(recipient, fields)
+  Secrets { already_exposed, protected, exposed } = @sort_secrets(assessment, proof_only(fields))
+  if_sent = assessment.if_sent
+  exposure = assessment.exposure
   known_secrets = @schema.secrets().filter(id => if_sent.is_known[id])
-  derivations = Derivations.new(@schema, @history, reader, if_sent, known_secrets)
-  explanations = @explain(exposure.learners, requested, fields)
+  derivations = Derivations.new(@schema, @history, assessment.recipient_id, if_sent, known_secrets)
+  explanations = @explain(exposure.learners, assessment.requested, fields)
 
   // Without these steps, the proof about derivations takes a long search.
   prove every id, field in @schema.fields {
@@ -240,9 +224,11 @@ pub fn Dataset.review(self, recipient: Str, fields: [Text], effort: Size = defau
   }
 
   prove every name, explanation in explanations {
-    @is_for_viewer(explanation.value, name, reader, fields)
+    @is_for_viewer(explanation.value, name, assessment.recipient_id, fields)
   } by {
-    explanation_is_for_viewer(self, explanations, name, exposure.learners, reader, fields)
+    explanation_is_for_viewer(
+      self, explanations, name, exposure.learners, assessment.recipient_id, fields,
+    )
   }
 
   prove every field in @schema.fields {
@@ -252,8 +238,7 @@ pub fn Dataset.review(self, recipient: Str, fields: [Text], effort: Size = defau
 
   proof covers_just(@schema, derivations, explanations, already_exposed, exposed)
 
-  Division { safe, requested_secrets, withheld, is_cheapest } =
-    @divide(reader, earlier, fields, requested, exposure.viewers, effort)
+  Division { safe, requested_secrets, withheld, is_cheapest } = @divide(assessment, fields, effort)
   Review {
     already_exposed,
     protected,
@@ -270,29 +255,21 @@ pub fn Dataset.review(self, recipient: Str, fields: [Text], effort: Size = defau
 // The part of a review that says what becomes of each secret.
 type Secrets { already_exposed: List<Text>, protected: List<Text>, exposed: List<Text> }
 
-fn Dataset.sort_secrets(
-  self,
-  earlier: Knowledge,
-  if_sent: Knowledge,
-  learners: Map<Size, Size>,
-) -> Secrets {
-  proved require earlier.is_known.size == @schema.fields.size,
-    if_sent.is_known.size == @schema.fields.size
+fn Dataset.sort_secrets(self, assessment: Assessment, fields: ProofOnly<List<Text>>) -> Secrets {
+  proved require @is_assessment_of(assessment, fields)
   claim @schema.declares_all(result.already_exposed) and @schema.declares_all(result.exposed)
   claim every id, field in @schema.fields {
-    is_protected = field.is_secret and not earlier.is_known[id]
+    is_protected = field.is_secret and not assessment.earlier.is_known[id]
     result.already_exposed.has(field.name) == (field.is_secret and not is_protected)
       and result.protected.has(field.name) == is_protected
-      and result.exposed.has(field.name)
-        == (is_protected and (if_sent.is_known[id] or learners.has(Size(id))))
+      and result.exposed.has(field.name) == (field.is_secret and assessment.exposes(id))
   }
 
   secrets = @schema.secrets()
-  protected = secrets.filter(id => not earlier.is_known[id])
   Secrets {
-    already_exposed: @schema.names_of(secrets.filter(id => earlier.is_known[id])),
-    protected: @schema.names_of(protected),
-    exposed: @schema.names_of(protected.filter(id => if_sent.is_known[id] or learners.has(id))),
+    already_exposed: @schema.names_of(secrets.filter(id => assessment.earlier.is_known[id])),
+    protected: @schema.names_of(secrets.filter(id => not assessment.earlier.is_known[id])),
+    exposed: @schema.names_of(secrets.filter(id => assessment.exposes(id))),
   }
 }
 
@@ -304,32 +281,25 @@ type Division {
   is_cheapest: Bool,
 }
 
-fn Dataset.divide(
-  self,
-  recipient: Size,
-  take earlier: Knowledge,
-  fields: [Text],
-  requested: [Size],
-  at_risk: [Size],
-  effort: Size,
-) -> Division {
-  proved require recipient < @history.recipients.size, @is_knowledge_of(earlier, recipient)
-  proved require @schema.agree(fields, requested),
-    requested.all_distinct(id => id),
-    @are_viewers(at_risk, recipient)
-  claim @schema.declares_all(result.safe) and @is_safe(recipient, result.safe)
+fn Dataset.divide(self, take assessment: Assessment, fields: [Text], effort: Size) -> Division {
+  proved require @is_assessment_of(assessment, fields)
+  claim @schema.declares_all(result.safe) and @is_safe(old assessment.recipient_id, result.safe)
   claim every each in result.withheld { not result.safe.has(each.field) }
-  claim @are_necessary(recipient, result.safe, result.withheld)
+  claim @are_necessary(old assessment.recipient_id, result.safe, result.withheld)
   claim @covers_request(fields, result.safe, result.requested_secrets, result.withheld)
 
+  Assessment { recipient_id, requested, earlier, exposure, .. } = take assessment
   candidates = requested.filter(id => not @schema.fields[id].is_secret)
-  Choice { selection, is_cheapest } = @choose(recipient, earlier, candidates, at_risk, effort)
+  Choice { selection, is_cheapest } =
+    @choose(recipient_id, earlier, candidates, exposure.viewers, effort)
   safe = @schema.names_of(selection.kept)
   withheld = selection.refusals.map(refusal => @describe(refusal))
   requested_secrets = @schema.names_of(requested.filter(id => @schema.fields[id].is_secret))
-  proof harmless_is_safe(self, recipient, safe, selection.kept)
-  prove every i, refusal in selection.refusals { @is_necessary(recipient, safe, withheld[i]) } by {
-    needed_is_necessary(self, recipient, safe, selection.kept, refusal, withheld[i])
+  proof harmless_is_safe(self, recipient_id, safe, selection.kept)
+  prove every i, refusal in selection.refusals {
+    @is_necessary(recipient_id, safe, withheld[i])
+  } by {
+    needed_is_necessary(self, recipient_id, safe, selection.kept, refusal, withheld[i])
   }
 
   prove every id, field in @schema.fields {
@@ -337,7 +307,7 @@ fn Dataset.divide(
   }
 
   prove every refusal in selection.refusals { not selection.kept.has(refusal.field) } by {
-    needed_is_not_kept(self, recipient, selection.kept, refusal)
+    needed_is_not_kept(self, recipient_id, selection.kept, refusal)
   }
 
   proof names_cover(self, candidates, selection, safe, withheld)
@@ -360,77 +330,40 @@ fn Dataset.describe(self, refusal: Refusal) -> Withheld {
 // would give a new one to the recipient or to anyone who sees them. Call it just before you send
 // them, since a review doesn't cover what has been released or declared after it.
 pub fn Dataset.approve(edit self, recipient: Str, fields: [Text]) fails Problem {
-  spec reader = (old self).history.id_of(recipient)
+  spec recipient_id = (old self).history.id_of(recipient)
 
-  claim succeeds == ((old self).declares(recipient, fields) and (old self).is_safe(reader, fields))
-  claim if succeeds { @remembers(old self, reader, fields) }
+  claim succeeds
+    == ((old self).declares(recipient, fields) and (old self).is_safe(recipient_id, fields))
+  claim if succeeds { @remembers(old self, recipient_id, fields) }
 
   // Nor does anyone else learn a secret by it, however they're linked to the recipient.
   claim if succeeds { @exposes_no_more_than(old self) }
 
   spec before = self
-  id = @history.id_of(recipient)
-  requested = @schema.ids_of(fields)
-  revealed = @secrets_revealed(id, requested)
+  assessment = @assess(recipient, fields)
+  revealed = @secrets_revealed(assessment, proof_only(fields))
   if not revealed.is_empty() { fail :would_expose(@schema.names_of(revealed)) }
-  @history.record(id, requested)
-  proof safe_for_everyone(self, before, id, fields)
+  @history.record(assessment.recipient_id, assessment.requested)
+  proof safe_for_everyone(self, before, recipient_id, fields)
 }
 
-fn Dataset.secrets_revealed(self, recipient: Size, requested: [Size]) -> List<Size> {
-  proved require recipient < @history.recipients.size, are_below(requested, @schema.fields.size)
-  claim every names: List<Text> {
-    if @schema.agree(names, requested) { result.is_empty() == @is_safe(recipient, names) }
-  }
+// A secret that's requested is refused even if it's already exposed.
+fn Dataset.secrets_revealed(
+  self,
+  assessment: Assessment,
+  fields: ProofOnly<List<Text>>,
+) -> List<Size> {
+  proved require @is_assessment_of(assessment, fields)
+  claim are_below(result, @schema.fields.size)
+  claim result.is_empty() == @is_safe(assessment.recipient_id, fields)
 
-  earlier = @knowledge_of(recipient)
-  if_sent = earlier.extended(requested)
-  proof knowledge_is_all_known(self, earlier, recipient)
-  exposure = exposure_of(@schema, @history, recipient, earlier, requested)
-  proof same_meaning(self, recipient, earlier, [], [])
-  prove every names: List<Text> {
-    if @schema.agree(names, requested) {
-      every id, field in @schema.fields {
-        if field.is_secret {
-          @would_expose(recipient, names, id)
-            == (not earlier.is_known[id]
-              and (if_sent.is_known[id] or exposure.learners.has(Size(id))))
-        }
-      }
-    }
-  } by {
-    same_meaning(self, recipient, earlier, names, requested)
-    exposure_is_exact(self, recipient, exposure, names, requested)
-  }
-
-  asked_for = Set.of(requested)
-  revealed = @schema.secrets().filter(id => {
-    if earlier.is_known[id] {
-      asked_for.has(id)
-    } else {
-      if_sent.is_known[id] or exposure.learners.has(id)
-    }
-  })
-
+  requested = Set.of(assessment.requested)
+  revealed = @schema.secrets().filter(id => assessment.exposes(id) or requested.has(id))
   prove every id, field in @schema.fields {
     revealed.has(id)
-      == (field.is_secret
-        and (requested.has(id)
-          or (not earlier.is_known[id]
-            and (if_sent.is_known[id] or exposure.learners.has(Size(id))))))
+      == (field.is_secret and (assessment.exposes(id) or assessment.requested.has(id)))
   }
 
   prove if revealed.first() is some(id) { id < @schema.fields.size and revealed.has(id) }
   revealed
-}
-
-// Returns what a recipient can work out from earlier releases.
-fn Dataset.knowledge_of(self, recipient: Size) -> Knowledge {
-  proved require recipient < @history.recipients.size
-  claim @is_knowledge_of(result, recipient)
-
-  fields = @history.available_to(recipient).map(receipt => receipt.field)
-  var knowledge = Knowledge.new(@schema.rules)
-  _ = knowledge.learn(fields)
-  knowledge
 }

@@ -125,18 +125,22 @@ pub fn Knowledge.learn_until(edit self, given: Size, is_barred: pure fn(Size) ->
   Attempt { learned: progress.learned, stop }
 }
 
-// Returns a copy that has also learned the given facts.
-pub fn Knowledge.extended(self, given: [Size]) -> Knowledge {
+// Returns the knowledge once it has also learned the given facts.
+pub fn Knowledge.extended(take self, given: [Size]) -> Knowledge {
   from self
-  proved require @is_settled(), are_below(given, @is_known.size)
-  claim identical(result.rules, @rules)
-  claim every fact in 0..result.is_known.size { result.is_known[fact] == @leads_to(given, fact) }
-  claim result.is_known.size == @is_known.size
-  claim result.builds_on(self, given) and if @is_explained() { result.is_explained() }
+  spec before = old self
 
-  var knowledge = copy self
-  _ = knowledge.learn(given)
-  knowledge
+  proved require @is_settled(), are_below(given, @is_known.size)
+  claim identical(result.rules, before.rules)
+  claim every fact in 0..result.is_known.size {
+    result.is_known[fact] == before.leads_to(given, fact)
+  }
+
+  claim result.is_known.size == before.is_known.size
+  claim result.builds_on(before, given) and if before.is_explained() { result.is_explained() }
+
+  _ = @learn(given)
+  self
 }
 
 // Undoes the latest calls of `learn`, given all that they returned.

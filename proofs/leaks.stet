@@ -17,6 +17,26 @@ spec fn Dataset.is_knowledge_of(self, knowledge: Knowledge, recipient: Size) -> 
     }
 }
 
+// The assessment is about these fields, and says just who would learn what from them.
+spec fn Dataset.is_assessment_of(self, assessment: Assessment, fields: [Text]) -> Bool {
+  Assessment { recipient_id, requested, earlier, if_sent, exposure } = assessment
+  recipient_id < @history.recipients.size
+    and @schema.agree(fields, requested)
+    and requested.all_distinct(id => id)
+    and @is_knowledge_of(earlier, recipient_id)
+    and identical(if_sent.rules, @schema.rules)
+    and if_sent.is_explained()
+    and if_sent.builds_on(earlier, requested)
+    and exposure.is_real(recipient_id, requested, @schema, @history)
+    and every id, field in @schema.fields {
+      earlier.is_known[id] == @can_work_out(recipient_id, [], id)
+        and if_sent.is_known[id] == @can_work_out(recipient_id, fields, id)
+        and if field.is_secret {
+          assessment.exposes(id) == @would_expose(recipient_id, fields, id)
+        }
+    }
+}
+
 proof fn same_meaning(
   dataset: Dataset,
   recipient: Size,
