@@ -5,7 +5,8 @@
 
 pub module
 
-part assessment, review, viewers, meaning, proofs/leaks, proofs/viewers
+part assessment, explanations, review, viewers, meaning
+part proofs/explanations, proofs/leaks, proofs/viewers
 
 // These cover every module that this one imports, and the libraries that they call.
 must not panic
@@ -208,36 +209,7 @@ pub fn Dataset.review(self, recipient: Str, fields: [Text], effort: Size = defau
 
   assessment = @assess(recipient, fields)
   Secrets { already_exposed, protected, exposed } = @sort_secrets(assessment, proof_only(fields))
-  if_sent = assessment.if_sent
-  exposure = assessment.exposure
-  known_secrets = @schema.secrets().filter(id => if_sent.is_known[id])
-  derivations = Derivations.new(@schema, @history, assessment.recipient_id, if_sent, known_secrets)
-  explanations = @explain(exposure.learners, assessment.requested, fields)
-
-  // Without these steps, the proof about derivations takes a long search.
-  prove every id, field in @schema.fields {
-    derivations.covers(field.name) == (field.is_secret and if_sent.is_known[id])
-  }
-
-  prove every id, field in @schema.fields {
-    explanations.has(field.name) == exposure.learners.has(Size(id))
-  }
-
-  prove every name, explanation in explanations {
-    @is_for_viewer(explanation.value, name, assessment.recipient_id, fields)
-  } by {
-    explanation_is_for_viewer(
-      self, explanations, name, exposure.learners, assessment.recipient_id, fields,
-    )
-  }
-
-  prove every field in @schema.fields {
-    (derivations.covers(field.name) or explanations.has(field.name))
-      == (already_exposed.has(field.name) or exposed.has(field.name))
-  }
-
-  proof covers_just(@schema, derivations, explanations, already_exposed, exposed)
-
+  explanations = @explain(assessment, proof_only(fields))
   Division { safe, requested_secrets, withheld, is_cheapest } = @divide(assessment, fields, effort)
   Review {
     already_exposed,
@@ -247,7 +219,6 @@ pub fn Dataset.review(self, recipient: Str, fields: [Text], effort: Size = defau
     requested_secrets,
     withheld,
     is_cheapest,
-    derivations,
     explanations,
   }
 }

@@ -27,7 +27,6 @@ pub type Review {
   // True if no safe choice costs less. It's false if the search ran out of effort, and then there
   // may be one.
   pub readonly is_cheapest: Bool,
-  derivations: Derivations,
   explanations: Explanations,
 }
 
@@ -38,11 +37,8 @@ pub fn Review.cost(self) -> i128 { @withheld.sum(withheld => i128(withheld.value
 
 // Shows how a secret in `exposed` or `already_exposed` can be worked out. One that's already
 // exposed is derived from earlier releases alone. Returns none for any other name.
-pub fn Review.derivation(self, secret: Str) -> Derivation? {
-  explanation = @explanations.get(secret) else return @derivations.of_secret(secret)
-  explanation.derivations.of_secret(secret)
-}
+pub fn Review.derivation(self, secret: Str) -> Derivation? { @explanations.derivation(secret) }
 
 // If the recipient couldn't work out an exposed secret, returns someone who sees them and could.
 // The secret's derivation is that viewer's. Returns none for any other name.
-pub fn Review.viewer_who_learns(self, secret: Str) -> Text? { @explanations.get(secret)?.viewer }
+pub fn Review.viewer_who_learns(self, secret: Str) -> Text? { @explanations.learner_of(secret) }

@@ -1,4 +1,4 @@
-// The parts of a review that protect secrets from those who see its recipient.
+// The part of a review that protects secrets from those who see its recipient.
 part of leaks
 
 type Choice { selection: Selection, is_cheapest: Bool }
@@ -104,75 +104,4 @@ fn Dataset.choose_for(
   proposal = propose(@schema.fields, audience, candidates, previous, edit allowance)
   order = candidates.sorted_by(id => proposal.withheld.has(id))
   Choice { selection: select(@schema.fields, audience, order), is_cheapest: proposal.is_cheapest }
-}
-
-// How a viewer would work out some secrets that the recipient wouldn't.
-type Explanation { viewer: Text, derivations: Derivations }
-
-Explanation is Equal
-
-// The secrets that one viewer would learn share an explanation.
-type Explanations = Map<Text, Frozen<Explanation>>
-
-// `learners` has a viewer for each secret. `request` names the requested fields, for the claims.
-fn Dataset.explain(
-  self,
-  learners: Map<Size, Size>,
-  requested: [Size],
-  request: [Text],
-) -> Explanations {
-  proved require are_below(requested, @schema.fields.size), @schema.agree(request, requested)
-  proved require every id, viewer in learners {
-    id < @schema.fields.size
-      and viewer < @history.recipients.size
-      and knows(viewer, requested, id, @schema, @history)
-  }
-
-  claim @are_explanations(result, learners, request)
-  claim every id, _ in learners { result.has(@schema.fields[id].name) }
-
-  var explanations = Explanations()
-  groups = learners.keys().group_by(secret => learners[secret])
-  for viewer, secrets in groups {
-    invariant every id, learner in learners {
-      _rest.has(learner) or explanations.has(@schema.fields[id].name)
-    }
-
-    prove every id in secrets { learners.get(id) == viewer }
-    explanation = Frozen.of(@explanation_for(viewer, secrets, requested, request))
-    spec before = explanations
-    for secret in secrets {
-      invariant @are_explanations(explanations, learners, request)
-      invariant every name, _ in before { explanations.has(name) }
-
-      explanations[@schema.fields[secret].name] = explanation
-    }
-  }
-
-  explanations
-}
-
-fn Dataset.explanation_for(
-  self,
-  viewer: Size,
-  secrets: [Size],
-  requested: [Size],
-  request: [Text],
-) -> Explanation {
-  proved require viewer < @history.recipients.size, are_below(secrets, @schema.fields.size)
-  proved require are_below(requested, @schema.fields.size), @schema.agree(request, requested)
-  proved require every id in secrets { knows(viewer, requested, id, @schema, @history) }
-  claim every id in secrets { @derives(result, id, viewer, request) }
-
-  earlier = @knowledge_of(viewer)
-  if_sent = earlier.extended(requested)
-  prove are_in(secrets, if_sent.is_known)
-  prove every id in 0..@schema.fields.size {
-    rests_on(id, if_sent, @schema, @history, viewer, request)
-  }
-
-  Explanation {
-    viewer: @history.recipients[viewer].name,
-    derivations: Derivations.new(@schema, @history, viewer, if_sent, secrets),
-  }
 }

@@ -1,4 +1,4 @@
-// What holds while a review chooses fields for an audience, and explains what viewers would learn.
+// What holds while a review chooses fields for an audience.
 part of leaks
 
 spec fn Dataset.are_viewers(self, viewers: [Size], recipient: Size) -> Bool {
@@ -100,102 +100,7 @@ proof fn justified_is_needed(
   }
 }
 
-// It has a derivation of the field, whose steps are true for the viewer that it names.
-spec fn Dataset.derives(
-  self,
-  explanation: Explanation,
-  id: Size,
-  viewer: Size,
-  request: [Text],
-) -> Bool {
-  id < @schema.fields.size
-    and viewer < @history.recipients.size
-    and explanation.viewer == @history.recipients[viewer].name
-    and explanation.derivations.covers(@schema.fields[id].name)
-    and every step: Step {
-      if explanation.derivations.has_step(step, @schema.fields[id].name) {
-        is_true(step, @schema, @history, viewer, request)
-      }
-    }
-}
-
-// Each explanation is of a secret that has a learner, and is that learner's.
-spec fn Dataset.are_explanations(
-  self,
-  explanations: Explanations,
-  learners: Map<Size, Size>,
-  request: [Text],
-) -> Bool {
-  (every name, _ in explanations { @schema.declares(name) }) and every id, field in @schema.fields {
-    if explanations.get(field.name) is some(explanation) {
-      learners.get(Size(id)) is some(viewer)
-        and @derives(explanation.value, Size(id), viewer, request)
-    }
-  }
-}
-
-spec fn Dataset.is_for_viewer(
-  self,
-  explanation: Explanation,
-  secret: Text,
-  recipient: Size,
-  request: [Text],
-) -> Bool {
-  explanation.derivations.covers(secret)
-    and @history.declares(explanation.viewer)
-    and every viewer, each in @history.recipients {
-      if each.name == explanation.viewer {
-        @learns_alone(Size(viewer), recipient, request, secret) and every step: Step {
-          if explanation.derivations.has_step(step, secret) {
-            is_true(step, @schema, @history, Size(viewer), request)
-          }
-        }
-      }
-    }
-}
-
-proof fn explanation_is_for_viewer(
-  dataset: Dataset,
-  explanations: Explanations,
-  name: Text,
-  learners: Map<Size, Size>,
-  recipient: Size,
-  request: [Text],
-) {
-  require dataset.are_explanations(explanations, learners, request), explanations.has(name)
-  require every id, viewer in learners {
-    dataset.would_learn(viewer, recipient, request, id)
-      and not dataset.can_work_out(recipient, request, id)
-  }
-
-  claim dataset.is_for_viewer(explanations[name].value, name, recipient, request)
-}
-
 proof fn needed_is_not_kept(dataset: Dataset, recipient: Size, kept: [Size], refusal: Refusal) {
   require dataset.is_harmless(recipient, kept), dataset.is_needed(recipient, kept, refusal)
   claim not kept.has(refusal.field)
-}
-
-// What holds of each field's name holds of every name, since no other is in any of these.
-proof fn covers_just(
-  schema: Schema,
-  derivations: Derivations,
-  explanations: Explanations,
-  old_leaks: [Text],
-  new_leaks: [Text],
-) {
-  require schema.declares_all(old_leaks), schema.declares_all(new_leaks)
-  require every name: Text {
-    if derivations.covers(name) or explanations.has(name) { schema.declares(name) }
-  }
-
-  require every field in schema.fields {
-    (derivations.covers(field.name) or explanations.has(field.name))
-      == (old_leaks.has(field.name) or new_leaks.has(field.name))
-  }
-
-  claim every name: Text {
-    (derivations.covers(name) or explanations.has(name))
-      == (old_leaks.has(name) or new_leaks.has(name))
-  }
 }
