@@ -39,11 +39,11 @@ fn Assessment.exposes(self, secret: Size) -> Bool {
 }
 
 // Returns what a recipient can work out from earlier releases.
-fn Dataset.knowledge_of(self, recipient: Size) -> Knowledge {
-  proved require recipient < @history.recipients.size
-  claim @is_knowledge_of(result, recipient)
+fn Dataset.knowledge_of(self, recipient_id: Size) -> Knowledge {
+  proved require recipient_id < @history.recipients.size
+  claim @is_knowledge_of(result, recipient_id)
 
-  fields = @history.available_to(recipient).map(receipt => receipt.field)
+  fields = @history.available_to(recipient_id).map(receipt => receipt.field)
   var knowledge = Knowledge.new(@schema.rules)
   _ = knowledge.learn(fields)
   knowledge

@@ -4,74 +4,85 @@ part of leaks
 // Some chain of relationships and sums gives the field, from what's available to the recipient and
 // what's sent. That is, it's in every set that has those fields, that no relationship leads out of,
 // and that leaves each other field more than one value that fits the sums.
-spec fn Dataset.can_work_out(self, recipient: Size, sent: [Text], field: Int) -> Bool {
+spec fn Dataset.can_work_out(self, recipient_id: Size, sent: [Text], field: Int) -> Bool {
   every set: List<Bool> {
     if @schema.rules.is_closed(set)
-        and @has_history(set, recipient)
+        and @has_history(set, recipient_id)
         and @schema.has_names(set, sent) {
       is_in(field, set)
     }
   }
 }
 
-spec fn Dataset.has_history(self, set: [Bool], recipient: Size) -> Bool {
+spec fn Dataset.has_history(self, set: [Bool], recipient_id: Size) -> Bool {
   every id: Size {
-    if @history.is_available(recipient, id) { is_in(id, set) }
+    if @history.is_available(recipient_id, id) { is_in(id, set) }
   }
 }
 
 // The viewer has what the recipient is sent, and can work out the field with it but not without.
 // Each recipient counts as one of their own viewers.
-spec fn Dataset.would_learn(self, viewer: Size, recipient: Size, sent: [Text], field: Int) -> Bool {
+spec fn Dataset.would_learn(
+  self,
+  viewer: Size,
+  recipient_id: Size,
+  sent: [Text],
+  field: Int,
+) -> Bool {
   viewer < @history.recipients.size
-    and @history.sees(viewer, recipient)
+    and @history.sees(viewer, recipient_id)
     and @can_work_out(viewer, sent, field)
     and not @can_work_out(viewer, [], field)
 }
 
-spec fn Dataset.would_expose(self, recipient: Size, sent: [Text], field: Int) -> Bool {
-  any viewer: Size { @would_learn(viewer, recipient, sent, field) }
+spec fn Dataset.would_expose(self, recipient_id: Size, sent: [Text], field: Int) -> Bool {
+  any viewer: Size { @would_learn(viewer, recipient_id, sent, field) }
 }
 
 // No secret is sent, and nobody can work one out afterward that they couldn't before.
-spec fn Dataset.is_safe(self, recipient: Size, sent: [Text]) -> Bool {
+spec fn Dataset.is_safe(self, recipient_id: Size, sent: [Text]) -> Bool {
   every id, field in @schema.fields {
     if field.is_secret {
-      not sent.has(field.name) and not @would_expose(recipient, sent, id)
+      not sent.has(field.name) and not @would_expose(recipient_id, sent, id)
     }
   }
 }
 
 // No recipient can work out a secret that they couldn't before.
 spec fn Dataset.exposes_no_more_than(self, before: Dataset) -> Bool {
-  every recipient in 0..@history.recipients.size {
+  every recipient_id in 0..@history.recipients.size {
     every id, field in @schema.fields {
-      if field.is_secret and @can_work_out(Size(recipient), [], id) {
-        before.can_work_out(Size(recipient), [], id)
+      if field.is_secret and @can_work_out(Size(recipient_id), [], id) {
+        before.can_work_out(Size(recipient_id), [], id)
       }
     }
   }
 }
 
-spec fn Dataset.are_necessary(self, recipient: Size, safe: [Text], withheld: [Withheld]) -> Bool {
-  every each in withheld { @is_necessary(recipient, safe, each) }
+spec fn Dataset.are_necessary(
+  self,
+  recipient_id: Size,
+  safe: [Text],
+  withheld: [Withheld],
+) -> Bool {
+  every each in withheld { @is_necessary(recipient_id, safe, each) }
 }
 
 // Restoring just this field would expose the secret that's named beside it, which is protected.
-spec fn Dataset.is_necessary(self, recipient: Size, safe: [Text], withheld: Withheld) -> Bool {
+spec fn Dataset.is_necessary(self, recipient_id: Size, safe: [Text], withheld: Withheld) -> Bool {
   any id, field in @schema.fields {
     field.name == withheld.would_expose
       and field.is_secret
-      and not @can_work_out(recipient, [], id)
-      and @would_expose(recipient, safe + [withheld.field], id)
+      and not @can_work_out(recipient_id, [], id)
+      and @would_expose(recipient_id, safe + [withheld.field], id)
   }
 }
 
 // Each secret is on the lists that it belongs on, and no other field is on any of them.
-spec fn Dataset.sorts_secrets(self, recipient: Size, request: [Text], review: Review) -> Bool {
+spec fn Dataset.sorts_secrets(self, recipient_id: Size, request: [Text], review: Review) -> Bool {
   every id, field in @schema.fields {
-    is_exposed = @can_work_out(recipient, [], id)
-    would_be = @would_expose(recipient, request, id)
+    is_exposed = @can_work_out(recipient_id, [], id)
+    would_be = @would_expose(recipient_id, request, id)
     review.already_exposed.has(field.name) == (field.is_secret and is_exposed)
       and review.protected.has(field.name) == (field.is_secret and not is_exposed)
       and review.exposed.has(field.name) == (field.is_secret and not is_exposed and would_be)
@@ -83,11 +94,11 @@ spec fn Dataset.can_follow(
   self,
   derivation: Derivation,
   secret: Text,
-  recipient: Size,
+  recipient_id: Size,
   request: [Text],
 ) -> Bool {
   derivation.leads_to(secret)
-    and every step in derivation.steps { is_true(step, @schema, @history, recipient, request) }
+    and every step in derivation.steps { is_true(step, @schema, @history, recipient_id, request) }
 }
 
 // The derivation is the recipient's own, unless the review names a viewer who would learn the
@@ -97,13 +108,13 @@ spec fn Dataset.explains(
   review: Review,
   derivation: Derivation,
   secret: Text,
-  recipient: Size,
+  recipient_id: Size,
   request: [Text],
 ) -> Bool {
   if review.viewer_who_learns(secret) is some(name) {
     @history.declares(name) and every viewer, each in @history.recipients {
       if each.name == name {
-        @learns_alone(Size(viewer), recipient, request, secret)
+        @learns_alone(Size(viewer), recipient_id, request, secret)
           and @can_follow(derivation, secret, Size(viewer), request)
       }
     }
@@ -111,7 +122,7 @@ spec fn Dataset.explains(
     @can_follow(
       derivation,
       secret,
-      recipient,
+      recipient_id,
       if review.already_exposed.has(secret) { [] } else { request },
     )
   }
@@ -120,13 +131,14 @@ spec fn Dataset.explains(
 spec fn Dataset.learns_alone(
   self,
   viewer: Size,
-  recipient: Size,
+  recipient_id: Size,
   request: [Text],
   secret: Text,
 ) -> Bool {
   @schema.declares(secret) and every id, field in @schema.fields {
     if field.name == secret {
-      @would_learn(viewer, recipient, request, id) and not @can_work_out(recipient, request, id)
+      @would_learn(viewer, recipient_id, request, id)
+        and not @can_work_out(recipient_id, request, id)
     }
   }
 }
@@ -154,23 +166,23 @@ spec fn Dataset.declares(self, recipient: Str, fields: [Text]) -> Bool {
 }
 
 // The recipient has now received these fields too, and nothing else has changed.
-spec fn Dataset.remembers(self, before: Dataset, recipient: Size, sent: [Text]) -> Bool {
+spec fn Dataset.remembers(self, before: Dataset, recipient_id: Size, sent: [Text]) -> Bool {
   identical(@schema, before.schema)
     and identical(@history.sharing, before.history.sharing)
     and @history.recipients.size == before.history.recipients.size
-    and every reader, now in @history.recipients {
+    and every other, now in @history.recipients {
       every id, field in @schema.fields {
         now.received.has(Size(id))
-          == (before.history.recipients[reader].received.has(Size(id))
-            or (reader == recipient and sent.has(field.name)))
+          == (before.history.recipients[other].received.has(Size(id))
+            or (other == recipient_id and sent.has(field.name)))
       }
     }
 }
 
 // The names are just those of the fields that the recipient has received, and each is there once.
-spec fn Dataset.lists_received(self, recipient: Size, names: [Text]) -> Bool {
+spec fn Dataset.lists_received(self, recipient_id: Size, names: [Text]) -> Bool {
   names.all_distinct(name => name) and every id, field in @schema.fields {
-    names.has(field.name) == @history.recipients[recipient].received.has(Size(id))
+    names.has(field.name) == @history.recipients[recipient_id].received.has(Size(id))
   }
 }
 
@@ -240,8 +252,8 @@ spec fn Dataset.has_all_of(self, viewer: Size, seen: Size) -> Bool {
 }
 
 // The recipient can work out just what they could before.
-spec fn Dataset.knows_the_same(self, before: Dataset, recipient: Size) -> Bool {
+spec fn Dataset.knows_the_same(self, before: Dataset, recipient_id: Size) -> Bool {
   every id in 0..@schema.fields.size {
-    @can_work_out(recipient, [], id) == before.can_work_out(recipient, [], id)
+    @can_work_out(recipient_id, [], id) == before.can_work_out(recipient_id, [], id)
   }
 }

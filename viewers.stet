@@ -14,42 +14,49 @@ type Choice { selection: Selection, is_cheapest: Bool }
 // The audience at most doubles in each round.
 fn Dataset.choose(
   self,
-  recipient: Size,
+  recipient_id: Size,
   take earlier: Knowledge,
   candidates: [Size],
   take at_risk: List<Size>,
   effort: Size,
 ) -> Choice {
-  proved require @is_knowledge_of(earlier, recipient),
-    recipient < @history.recipients.size,
-    @are_viewers(at_risk, recipient)
+  proved require @is_knowledge_of(earlier, recipient_id),
+    recipient_id < @history.recipients.size,
+    @are_viewers(at_risk, recipient_id)
   proved require candidates.all_distinct(id => id)
   proved require every id in candidates {
     id < @schema.fields.size and not @schema.fields[id].is_secret
   }
 
   claim accounts_for(result.selection.kept, result.selection.refusals, candidates)
-  claim @is_harmless(recipient, result.selection.kept)
+  claim @is_harmless(recipient_id, result.selection.kept)
   claim every refusal in result.selection.refusals {
-    refusal.secret < @schema.fields.size and @is_needed(recipient, result.selection.kept, refusal)
+    refusal.secret < @schema.fields.size
+      and @is_needed(recipient_id, result.selection.kept, refusal)
   }
 
   var audience: List<Knowledge> = [earlier], members = Set<Size>()
-  members.add(recipient)
+  members.add(recipient_id)
   var budget = Budget.new(effort), previous = Set<Size>()
   recipient_count = @history.recipients.size
   for round in 0..recipient_count + 1 {
-    invariant @is_audience(audience, members.keys(), recipient) and @are_viewers(at_risk, recipient)
+    invariant @is_audience(audience, members.keys(), recipient_id)
+      and @are_viewers(at_risk, recipient_id)
     invariant members.size > round
       or (members.size == round and at_risk.first() is some(viewer) and not members.has(viewer))
 
     var allowance = budget.start_round(audience.size, at_risk.size)
-    @enlarge(edit audience, edit members, at_risk.first_items(audience.size), proof_only(recipient))
+    @enlarge(
+      edit audience,
+      edit members,
+      at_risk.first_items(audience.size),
+      proof_only(recipient_id),
+    )
     choice = @choose_for(audience, candidates, previous, edit allowance)
     kept = choice.selection.kept
-    proof audience_is_protected(self, audience, members.keys(), recipient, choice.selection)
-    proof knowledge_is_all_known(self, audience[0], recipient)
-    exposure = exposure_of(@schema, @history, recipient, audience[0], kept)
+    proof audience_is_protected(self, audience, members.keys(), recipient_id, choice.selection)
+    proof knowledge_is_all_known(self, audience[0], recipient_id)
+    exposure = exposure_of(@schema, @history, recipient_id, audience[0], kept)
     if exposure.viewers.is_empty() { return choice }
     at_risk = exposure.viewers
     previous = Set.of(choice.selection.refusals.map(refusal => refusal.field))
@@ -65,11 +72,12 @@ fn Dataset.enlarge(
   edit audience: List<Knowledge>,
   edit members: Set<Size>,
   viewers: [Size],
-  recipient: ProofOnly<Size>,
+  recipient_id: ProofOnly<Size>,
 ) {
   from self
-  proved require @is_audience(audience, members.keys(), recipient), @are_viewers(viewers, recipient)
-  claim @is_audience(audience, members.keys(), recipient) and members.size >= old members.size
+  proved require @is_audience(audience, members.keys(), recipient_id),
+    @are_viewers(viewers, recipient_id)
+  claim @is_audience(audience, members.keys(), recipient_id) and members.size >= old members.size
   claim if viewers.first() is some(viewer) and not (old members).has(viewer) {
     members.size > old members.size
   }

@@ -2,16 +2,16 @@
 part of leaks
 
 // The knowledge is just what follows from the releases that are available to the recipient.
-spec fn Dataset.is_knowledge_of(self, knowledge: Knowledge, recipient: Size) -> Bool {
+spec fn Dataset.is_knowledge_of(self, knowledge: Knowledge, recipient_id: Size) -> Bool {
   identical(knowledge.rules, @schema.rules)
     and knowledge.is_settled()
     and knowledge.is_explained()
     and (every id: Size {
-      if knowledge.is_given(id) { @history.is_available(recipient, id) }
+      if knowledge.is_given(id) { @history.is_available(recipient_id, id) }
     })
-    and @has_history(knowledge.is_known, recipient)
+    and @has_history(knowledge.is_known, recipient_id)
     and every set: List<Bool> {
-      if @schema.rules.is_closed(set) and @has_history(set, recipient) {
+      if @schema.rules.is_closed(set) and @has_history(set, recipient_id) {
         is_subset(knowledge.is_known, set)
       }
     }
@@ -39,14 +39,14 @@ spec fn Dataset.is_assessment_of(self, assessment: Assessment, fields: [Text]) -
 
 proof fn same_meaning(
   dataset: Dataset,
-  recipient: Size,
+  recipient_id: Size,
   earlier: Knowledge,
   names: [Text],
   ids: [Size],
 ) {
-  require dataset.is_knowledge_of(earlier, recipient), dataset.schema.agree(names, ids)
+  require dataset.is_knowledge_of(earlier, recipient_id), dataset.schema.agree(names, ids)
   claim every id in 0..dataset.schema.fields.size {
-    dataset.can_work_out(recipient, names, id) == earlier.leads_to(ids, id)
+    dataset.can_work_out(recipient_id, names, id) == earlier.leads_to(ids, id)
   }
 }
 
@@ -70,25 +70,26 @@ proof fn same_knowledge(dataset: Dataset, names: [Text], ids: [Size]) {
 // A secret would be exposed if the recipient would learn it, or the exposure has a learner for it.
 proof fn exposure_is_exact(
   dataset: Dataset,
-  recipient: Size,
+  recipient_id: Size,
   exposure: Exposure,
   names: [Text],
   ids: [Size],
 ) {
-  require recipient < dataset.history.recipients.size, dataset.schema.agree(names, ids)
-  require exposure.is_real(recipient, ids, dataset.schema, dataset.history)
-  require exposure.is_complete(recipient, ids, dataset.schema, dataset.history)
+  require recipient_id < dataset.history.recipients.size, dataset.schema.agree(names, ids)
+  require exposure.is_real(recipient_id, ids, dataset.schema, dataset.history)
+  require exposure.is_complete(recipient_id, ids, dataset.schema, dataset.history)
   claim every id, viewer in exposure.learners {
     id < dataset.schema.fields.size
       and dataset.schema.fields[id].is_secret
-      and dataset.would_learn(viewer, recipient, names, id)
-      and not dataset.can_work_out(recipient, names, id)
+      and dataset.would_learn(viewer, recipient_id, names, id)
+      and not dataset.can_work_out(recipient_id, names, id)
   }
 
   claim every id, field in dataset.schema.fields {
     if field.is_secret {
-      dataset.would_expose(recipient, names, id)
-        == (exposure.learners.has(Size(id)) or dataset.would_learn(recipient, recipient, names, id))
+      dataset.would_expose(recipient_id, names, id)
+        == (exposure.learners.has(Size(id))
+          or dataset.would_learn(recipient_id, recipient_id, names, id))
     }
   }
 
@@ -96,10 +97,10 @@ proof fn exposure_is_exact(
   same_knowledge(dataset, [], [])
 }
 
-proof fn harmless_is_safe(dataset: Dataset, recipient: Size, safe: [Text], kept: [Size]) {
-  require dataset.schema.agree(safe, kept), dataset.is_harmless(recipient, kept)
+proof fn harmless_is_safe(dataset: Dataset, recipient_id: Size, safe: [Text], kept: [Size]) {
+  require dataset.schema.agree(safe, kept), dataset.is_harmless(recipient_id, kept)
   require every id in kept { not dataset.schema.fields[id].is_secret }
-  claim dataset.is_safe(recipient, safe)
+  claim dataset.is_safe(recipient_id, safe)
 
   same_knowledge(dataset, safe, kept)
   same_knowledge(dataset, [], [])
@@ -107,15 +108,15 @@ proof fn harmless_is_safe(dataset: Dataset, recipient: Size, safe: [Text], kept:
 
 proof fn needed_is_necessary(
   dataset: Dataset,
-  recipient: Size,
+  recipient_id: Size,
   safe: [Text],
   kept: [Size],
   refusal: Refusal,
   withheld: Withheld,
 ) {
-  require dataset.schema.agree(safe, kept), dataset.is_needed(recipient, kept, refusal)
+  require dataset.schema.agree(safe, kept), dataset.is_needed(recipient_id, kept, refusal)
   require dataset.describes(withheld, refusal)
-  claim dataset.is_necessary(recipient, safe, withheld)
+  claim dataset.is_necessary(recipient_id, safe, withheld)
 
   same_knowledge(dataset, [], [])
   prove every set: List<Bool> {
@@ -125,12 +126,12 @@ proof fn needed_is_necessary(
   }
 
   prove every viewer: Size {
-    if dataset.history.sees(viewer, recipient)
-        and dataset.can_work_out(recipient, [], refusal.secret) {
+    if dataset.history.sees(viewer, recipient_id)
+        and dataset.can_work_out(recipient_id, [], refusal.secret) {
       dataset.can_work_out(viewer, [], refusal.secret)
     }
   } by {
-    viewer_knows_more(viewer, recipient, [], dataset.schema, dataset.history)
+    viewer_knows_more(viewer, recipient_id, [], dataset.schema, dataset.history)
   }
 }
 
@@ -149,9 +150,9 @@ proof fn names_cover(
   }
 }
 
-proof fn safe_for_everyone(after: Dataset, before: Dataset, recipient: Size, sent: [Text]) {
-  require recipient < before.history.recipients.size, after.remembers(before, recipient, sent)
-  require before.is_safe(recipient, sent)
+proof fn safe_for_everyone(after: Dataset, before: Dataset, recipient_id: Size, sent: [Text]) {
+  require recipient_id < before.history.recipients.size, after.remembers(before, recipient_id, sent)
+  require before.is_safe(recipient_id, sent)
   claim after.exposes_no_more_than(before)
 
   prove every other in 0..after.history.recipients.size {
@@ -161,7 +162,7 @@ proof fn safe_for_everyone(after: Dataset, before: Dataset, recipient: Size, sen
       }
     }
   } by {
-    history_grows(after, before, recipient, sent, Size(other))
+    history_grows(after, before, recipient_id, sent, Size(other))
   }
 }
 
@@ -169,14 +170,14 @@ proof fn safe_for_everyone(after: Dataset, before: Dataset, recipient: Size, sen
 proof fn history_grows(
   after: Dataset,
   before: Dataset,
-  recipient: Size,
+  recipient_id: Size,
   sent: [Text],
   other: Size,
 ) {
-  require recipient < before.history.recipients.size, after.remembers(before, recipient, sent)
+  require recipient_id < before.history.recipients.size, after.remembers(before, recipient_id, sent)
   claim every set: List<Bool> {
     if before.has_history(set, other)
-        and (not before.history.sharing.follows([other], recipient)
+        and (not before.history.sharing.follows([other], recipient_id)
           or before.schema.has_names(set, sent)) {
       after.has_history(set, other)
     }
