@@ -208,8 +208,14 @@ pub fn Dataset.review(self, recipient: Str, fields: [Text], effort: Size = defau
   }
 
   assessment = @assess(recipient, fields)
-  Secrets { already_exposed, protected, exposed } = @sort_secrets(assessment, proof_only(fields))
-  explanations = @explain(assessment, proof_only(fields))
+  Secrets { already_exposed, protected, exposed } = @sort_secrets(assessment)
+  explanations = @explain(assessment, fields)
+  prove every name: Text {
+    explanations.covers(name) == (already_exposed.has(name) or exposed.has(name))
+  } by {
+    covers_just(@schema, explanations, already_exposed, exposed)
+  }
+
   Division { safe, requested_secrets, withheld, is_cheapest } = @divide(assessment, fields, effort)
   Review {
     already_exposed,
@@ -226,21 +232,27 @@ pub fn Dataset.review(self, recipient: Str, fields: [Text], effort: Size = defau
 // The part of a review that says what becomes of each secret.
 type Secrets { already_exposed: List<Text>, protected: List<Text>, exposed: List<Text> }
 
-fn Dataset.sort_secrets(self, assessment: Assessment, fields: ProofOnly<List<Text>>) -> Secrets {
-  proved require @is_assessment_of(assessment, fields)
+fn Dataset.sort_secrets(self, assessment: Assessment) -> Secrets {
+  proved require assessment.earlier.is_known.size == @schema.fields.size,
+    assessment.if_sent.is_known.size == @schema.fields.size
   claim @schema.declares_all(result.already_exposed) and @schema.declares_all(result.exposed)
   claim every id, field in @schema.fields {
-    is_protected = field.is_secret and not assessment.earlier.is_known[id]
-    result.already_exposed.has(field.name) == (field.is_secret and not is_protected)
-      and result.protected.has(field.name) == is_protected
+    is_known = assessment.earlier.is_known[id]
+    result.already_exposed.has(field.name) == (field.is_secret and is_known)
+      and result.protected.has(field.name) == (field.is_secret and not is_known)
       and result.exposed.has(field.name) == (field.is_secret and assessment.exposes(id))
   }
 
   secrets = @schema.secrets()
+  exposed = secrets.filter(id => assessment.exposes(id))
+  prove every id, field in @schema.fields {
+    exposed.has(id) == (field.is_secret and assessment.exposes(id))
+  }
+
   Secrets {
     already_exposed: @schema.names_of(secrets.filter(id => assessment.earlier.is_known[id])),
     protected: @schema.names_of(secrets.filter(id => not assessment.earlier.is_known[id])),
-    exposed: @schema.names_of(secrets.filter(id => assessment.exposes(id))),
+    exposed: @schema.names_of(exposed),
   }
 }
 
@@ -312,18 +324,14 @@ pub fn Dataset.approve(edit self, recipient: Str, fields: [Text]) fails Problem 
 
   spec before = self
   assessment = @assess(recipient, fields)
-  revealed = @secrets_revealed(assessment, proof_only(fields))
+  revealed = @secrets_revealed(assessment, fields)
   if not revealed.is_empty() { fail :would_expose(@schema.names_of(revealed)) }
   @history.record(assessment.recipient_id, assessment.requested)
   proof safe_for_everyone(self, before, recipient_id, fields)
 }
 
 // A secret that's requested is refused even if it's already exposed.
-fn Dataset.secrets_revealed(
-  self,
-  assessment: Assessment,
-  fields: ProofOnly<List<Text>>,
-) -> List<Size> {
+fn Dataset.secrets_revealed(self, assessment: Assessment, fields: [Text]) -> List<Size> {
   proved require @is_assessment_of(assessment, fields)
   claim are_below(result, @schema.fields.size)
   claim result.is_empty() == @is_safe(assessment.recipient_id, fields)

@@ -28,6 +28,12 @@ spec fn Dataset.is_assessment_of(self, assessment: Assessment, fields: [Text]) -
     and if_sent.is_explained()
     and if_sent.builds_on(earlier, requested)
     and exposure.is_real(recipient_id, requested, @schema, @history)
+    and (every id, viewer in exposure.learners {
+      id < @schema.fields.size
+        and @schema.fields[id].is_secret
+        and @would_learn(viewer, recipient_id, fields, id)
+        and not @can_work_out(recipient_id, fields, id)
+    })
     and every id, field in @schema.fields {
       earlier.is_known[id] == @can_work_out(recipient_id, [], id)
         and if_sent.is_known[id] == @can_work_out(recipient_id, fields, id)
