@@ -2,45 +2,27 @@
 import random
 import ./plan { Kind, Plan, every_order }
 import ./reviews { withheld_by }
+import ./shapes { ledger }
 
-// The values of a ledger's fields. There's no payment 0, so the first of those is unused.
-data Values { balances: List<Int>, payments: List<Int> }
-
-fn even_values(days: Size, balance: Int = 5, payment: Int = 9) -> Values {
-  Values { balances: List.filled(days + 1, balance), payments: List.filled(days + 1, payment) }
-}
-
-// Each balance is the one before it plus a payment.
-fn ledger(kind: Kind, values: Values, secret: Str) -> Plan {
-  var plan = Plan.new()
-  for noun in ["balance", "payment"] {
-    for n, value in if noun == "balance" { values.balances } else { values.payments } {
-      name = "{noun} {n}"
-      if name == "payment 0" { continue }
-      if name == secret { plan.add_secret(name) } else { plan.add_field(name, value) }
-    }
-  }
-
-  for n in 1..values.balances.size {
-    plan.add_link(kind, "balance {n}", ["balance {n - 1}", "payment {n}"])
-  }
-
+fn ledger_with_secret(kind: Kind, days: Size, secret: Str) -> Plan {
+  var plan = ledger(kind, days)
+  plan.make_secret(secret)
   plan
 }
 
 fn hides_payment(kind: Kind, days: Size, day: Int) -> Bool {
-  plan = ledger(kind, even_values(days), "payment {day}")
+  plan = ledger_with_secret(kind, days, "payment {day}")
   plan.passes("payment {day} of {days}, by {kind}", every_order, dataset => {
-    withheld = withheld_by(dataset.review("reader", plan.everything())).sorted()
+    withheld = withheld_by(dataset.review("reader", plan.request())).sorted()
     withheld == ["balance {day}", "payment {day + 1}"]
       or withheld == ["balance {day - 1}", "payment {day - 1}"]
   })
 }
 
 fn hides_opening_balance(days: Size) -> Bool {
-  plan = ledger(:sum, even_values(days), "balance 0")
+  plan = ledger_with_secret(:sum, days, "balance 0")
   plan.passes("opening balance of {days}", every_order, dataset => {
-    withheld_by(dataset.review("reader", plan.everything())) == ["payment 1"]
+    withheld_by(dataset.review("reader", plan.request())) == ["payment 1"]
   })
 }
 
@@ -62,23 +44,29 @@ fn costs_the_least(seed: Int) -> Bool {
   days = Size(1 + rng.below(3_000))
   day = Size(1 + rng.below(days))
   is_payment = rng.chance(0.5)
-  var values = even_values(days, 1 + rng.below(9), 1 + rng.below(19))
+
+  // These hold the values. There's no payment 0, so the first of those is unused.
+  var balances = List.filled(days + 1, 1 + rng.below(9))
+  var payments = List.filled(days + 1, 1 + rng.below(19))
   if rng.chance(0.5) {
-    for edit value in values.balances { value += rng.below(9) }
-    for edit value in values.payments { value += rng.below(9) }
+    for edit value in balances { value += rng.below(9) }
+    for edit value in payments { value += rng.below(9) }
   }
 
-  if not is_payment { values.balances[day] = 0 }
+  if not is_payment { balances[day] = 0 }
   last = if is_payment { day - 1 } else { day }
-  after = cheapest_run(values.balances[day..], values.payments[day + 1..])
-  before = cheapest_run(values.balances[..=last].reversed(), values.payments[1..=last].reversed())
+  after = cheapest_run(balances[day..], payments[day + 1..])
+  before = cheapest_run(balances[..=last].reversed(), payments[1..=last].reversed())
   least = if is_payment { min(before, after) } else { before + after }
 
   kind: Kind = if seed % 2 == 0 { :sum } else { :equation }
   secret = if is_payment { "payment {day}" } else { "balance {day}" }
-  plan = ledger(kind, values, secret)
+  var plan = ledger(kind, days)
+  for n in 0..=days { plan.set_value("balance {n}", balances[n]) }
+  for n in 1..=days { plan.set_value("payment {n}", payments[n]) }
+  plan.make_secret(secret)
   plan.passes("{secret} of {days} drawn, by {kind}", [:shuffled(seed)], dataset => {
-    dataset.review("reader", plan.everything()).cost() == least
+    dataset.review("reader", plan.request()).cost() == least
   })
 }
 

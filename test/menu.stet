@@ -1,18 +1,14 @@
 // Times notices that have nothing to do with what their viewers hold, and exits with 1 if one is
 // wrong or slow.
 import ./plan { Plan, names, refusal }
+import ./shapes { add_ledger, payments }
 
 // The reader has every payment, so each viewer can work out every balance from the last.
-fn ledger(days: Size, viewers: Size) -> Plan {
+fn viewed_ledger(days: Size, viewers: Size) -> Plan {
   var plan = Plan.new()
   plan.add_secret("secret")
-  for name in names("balance", days + 1) { plan.add_field(name, 5) }
-  for n, payment in names("payment", days) {
-    plan.add_field(payment, 9)
-    plan.add_link(:sum, "balance {n + 1}", ["balance {n}", payment])
-    plan.record("reader", [payment])
-  }
-
+  add_ledger(edit plan, :sum, days)
+  plan.record("reader", payments(days))
   for viewer in names("viewer", viewers) { plan.record(viewer, ["balance {days}"]) }
   plan
 }
@@ -24,7 +20,7 @@ fn payroll(employees: Size) -> Plan {
   for n in 0..employees {
     plan.add_secret("base {n}")
     plan.add_field("gross {n}", 5)
-    plan.add_link(:sum, "gross {n}", ["base {n}", "allowance"])
+    plan.add_total(:sum, "gross {n}", ["base {n}", "allowance"])
     plan.record("employee {n}", ["gross {n}", "base {n}"])
   }
 
@@ -34,7 +30,7 @@ fn payroll(employees: Size) -> Plan {
 // A total ties the sums into rings, so that they have to be solved together.
 fn with_total(take plan: Plan, parts: [Text]) -> Plan {
   plan.add_field("total", 100)
-  plan.add_link(:sum, "total", parts)
+  plan.add_total(:sum, "total", parts)
   plan
 }
 
@@ -48,8 +44,8 @@ fn table_with_totals(side: Size) -> Plan {
     }
 
     for total in ["row {n}", "column {n}"] { plan.add_field(total, 100) }
-    plan.add_link(:sum, "row {n}", cells)
-    plan.add_link(:sum, "column {n}", List.filled_by(side, row => "cell {row} {n}"))
+    plan.add_total(:sum, "row {n}", cells)
+    plan.add_total(:sum, "column {n}", List.filled_by(side, row => "cell {row} {n}"))
     plan.record("reader", ["row {n}", "column {n}"])
     for viewer in names("viewer of {n}", 20) { plan.record(viewer, cells) }
   }
@@ -68,11 +64,11 @@ fn menu_is_approved(name: Str, plan: Plan, field: Str) -> Bool {
     if apart != :linked_to_nothing {
       whole.add_secret("recipe")
       for other in ["spice", "date", "note"] { whole.add_field(other, 1) }
-      whole.add_link(:sum, "menu", ["recipe", "spice", "date"])
+      whole.add_total(:sum, "menu", ["recipe", "spice", "date"])
     }
 
     if apart == :linked_by_what_the_reader_has {
-      whole.add_link(:sum, "note", ["date", field])
+      whole.add_total(:sum, "note", ["date", field])
       whole.record("reader", ["date"])
     }
 
@@ -93,13 +89,13 @@ fn balance_is_approved(plan: Plan) -> Bool {
 }
 
 fn main() -> u8 {
-  tied_ledger = with_total(ledger(500, 1_000), names("payment", 500))
+  tied_ledger = with_total(viewed_ledger(500, 1_000), payments(500))
   tied_payroll = with_total(payroll(10_000), names("gross", 10_000))
   has_passed = menu_is_approved("table of 100 by 100", table_with_totals(100), "cell 0 1")
     and menu_is_approved("payroll of 10,000 with a total", tied_payroll, "allowance")
     and menu_is_approved("payroll of 3,000", payroll(3_000), "allowance")
     and menu_is_approved("ledger of 500 with a total", tied_ledger, "balance 1")
-    and menu_is_approved("ledger of 500", ledger(500, 1_000), "balance 1")
+    and menu_is_approved("ledger of 500", viewed_ledger(500, 1_000), "balance 1")
     and balance_is_approved(tied_ledger)
   if has_passed { 0 } else { 1 }
 }

@@ -2,6 +2,7 @@
 // slow.
 import random
 import ./plan { Kind, Plan, every_order, names }
+import ./shapes { add_ledger }
 
 // The total is the boss's pay and everyone else's, and each employee has their own. Those of one
 // team also have each other's.
@@ -16,13 +17,13 @@ fn company(kind: Kind, values: [Int], team_size: Size = 1) -> Plan {
     plan.record("employee {n}", pay[first..].first_items(team_size))
   }
 
-  plan.add_link(kind, "total", pay + ["boss"])
+  plan.add_total(kind, "total", pay + ["boss"])
   plan
 }
 
 fn withholds_two(name: Str, plan: Plan, cost: Int) -> Bool {
   plan.passes(name, every_order, dataset => {
-    review = dataset.review("reader", plan.everything())
+    review = dataset.review("reader", plan.request())
     review.exposed == ["boss"] and review.withheld.size == 2 and review.cost() == cost
   })
 }
@@ -39,23 +40,19 @@ fn effort_is_kept_to(seed: Int) -> Bool {
   plan = company(kind, values, team_size)
   plan.passes("{values.size} in teams of {team_size}, by {kind}", [:shuffled(seed)], dataset => {
     start = Clock.monotonic()
-    _ = dataset.review("reader", plan.everything(), effort: 1_000_000)
+    _ = dataset.review("reader", plan.request(), effort: 1_000_000)
     is_quick = Clock.monotonic() - start < 1s
-    is_quick and dataset.review("reader", plan.everything()).cost() == enough
+    is_quick and dataset.review("reader", plan.request()).cost() == enough
   })
 }
 
 // The last rounds have no effort left, and the first guess would lose half of the ledger.
 fn keeps_cheap_choice_elsewhere() -> Bool {
   var plan = company(:sum, List.filled(400, 1))
-  for name in names("balance", 5_001) { plan.add_field(name, 5) }
-  for n, payment in names("payment", 5_000) {
-    if n == 2_500 { plan.add_secret(payment) } else { plan.add_field(payment, 9) }
-    plan.add_link(:sum, "balance {n + 1}", ["balance {n}", payment])
-  }
-
+  add_ledger(edit plan, :sum, 5_000)
+  plan.make_secret("payment 2501")
   plan.passes("400 beside a ledger", [:written], dataset => {
-    dataset.review("reader", plan.everything()).cost() == 2 + 14
+    dataset.review("reader", plan.request()).cost() == 2 + 14
   })
 }
 

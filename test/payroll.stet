@@ -13,18 +13,18 @@ fn payroll(employees: Size) -> Plan {
   for n in 0..employees {
     plan.add_secret("base {n}")
     plan.add_field("gross {n}", 5)
-    plan.add_link(:sum, "gross {n}", ["base {n}", "allowance"])
+    plan.add_total(:sum, "gross {n}", ["base {n}", "allowance"])
   }
 
-  plan.add_link(:sum, "total base", names("base", employees))
-  plan.add_link(:sum, "total gross", names("gross", employees))
+  plan.add_total(:sum, "total base", names("base", employees))
+  plan.add_total(:sum, "total gross", names("gross", employees))
   plan
 }
 
 fn keeps_every_gross(employees: Size) -> Bool {
   plan = payroll(employees)
   plan.passes("review of {employees}", every_order, dataset => {
-    review = dataset.review("reader", plan.everything())
+    review = dataset.review("reader", plan.request())
     review.exposed.size == employees and withheld_by(review).sorted() == ["allowance", "total base"]
   })
 }
@@ -50,11 +50,11 @@ fn drawn_payroll(seed: Int) -> Plan {
   for n in 0..employees {
     plan.add_secret("base {n}")
     plan.add_field("gross {n}", 1 + rng.below(100))
-    plan.add_link(:sum, "gross {n}", ["base {n}", allowances[n % allowances.size]])
+    plan.add_total(:sum, "gross {n}", ["base {n}", allowances[n % allowances.size]])
   }
 
-  plan.add_link(:sum, "total base", names("base", employees))
-  plan.add_link(:sum, "total gross", names("gross", employees))
+  plan.add_total(:sum, "total base", names("base", employees))
+  plan.add_total(:sum, "total gross", names("gross", employees))
   plan
 }
 
@@ -62,7 +62,7 @@ fn drawn_payroll(seed: Int) -> Plan {
 fn is_cheap(seed: Int) -> Bool {
   plan = drawn_payroll(seed)
   plan.passes("drawn payroll {seed}", [:shuffled(seed)], dataset => {
-    review = dataset.review("reader", plan.everything())
+    review = dataset.review("reader", plan.request())
     review.cost() <= 400 and refusal(edit dataset, review.safe).is_empty()
   })
 }

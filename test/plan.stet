@@ -6,24 +6,41 @@ import unix
 pub type Kind = sum | equation
 
 // A secret has no value.
-data Field { name: Text, value: Int? }
+pub data PlannedField { value: Int?, is_requested: Bool }
 
-data Link { kind: Kind, total: Text, parts: List<Text> }
+pub data Link { kind: Kind, total: Text, parts: List<Text> }
 
 // The recipient "reader" is always declared, and each of the others sees them.
 pub type Plan {
-  fields: List<Field> = [],
-  links: List<Link> = [],
+  pub readonly fields: Map<Text, PlannedField> = Map(),
+  pub readonly links: List<Link> = [],
   histories: Map<Text, List<Text>> = Map(),
 }
 
 pub fn Plan.new() -> Plan { Plan {} }
 
-pub fn Plan.add_field(edit self, name: Str, value: Int) { @fields.push(Field { name, value }) }
+pub fn Plan.add_field(edit self, name: Str, value: Int, is_requested: Bool = true) {
+  require not @fields.has(name)
 
-pub fn Plan.add_secret(edit self, name: Str) { @fields.push(Field { name, value: none }) }
+  @fields[name] = PlannedField { value, is_requested }
+}
 
-pub fn Plan.add_link(edit self, kind: Kind, total: Str, parts: [Text]) {
+pub fn Plan.add_secret(edit self, name: Str) {
+  @add_field(name, 0)
+  @make_secret(name)
+}
+
+pub fn Plan.make_secret(edit self, name: Str) {
+  require @fields.has(name)
+
+  @fields[name] = PlannedField { value: none, is_requested: false }
+}
+
+pub fn Plan.value_of(self, name: Str) -> Int { @fields[name].value else panic("{name} is secret") }
+
+pub fn Plan.set_value(edit self, name: Str, value: Int) { @fields[name].value = value }
+
+pub fn Plan.add_total(edit self, kind: Kind, total: Str, parts: [Text]) {
   @links.push(Link { kind, total, parts })
 }
 
@@ -31,9 +48,8 @@ pub fn Plan.record(edit self, recipient: Str, fields: [Text]) {
   @histories.get_or_insert(recipient, []).extend(fields)
 }
 
-// Returns every field that isn't secret.
-pub fn Plan.everything(self) -> List<Text> {
-  @fields.filter(field => field.value is not none).map(field => field.name)
+pub fn Plan.request(self) -> List<Text> {
+  @fields.filter_map((name, field) => if field.is_requested { copy name } else { none })
 }
 
 pub type Order = written | reversed | sorted | shuffled(Int)
@@ -57,8 +73,9 @@ fn Order.arrange(self, names: [Text]) -> List<Size> {
 fn Plan.declare(self, order: Order) -> Dataset {
   var dataset = Dataset.new()
   dataset.add_recipient("reader")
-  for at in order.arrange(@fields.map(field => field.name)) {
-    Field { name, value } = @fields[at]
+  for at in order.arrange(@fields.keys()) {
+    name = @fields.key_at(at)
+    value = @fields.value_at(at).value
     if value is some(worth) { dataset.add_field(name, worth) } else { dataset.add_secret(name) }
   }
 

@@ -2,58 +2,47 @@
 import random
 import ./plan { Kind, Plan, every_order, names, refusal }
 import ./reviews { withheld_by }
+import ./shapes { add_ledger, payments }
 
-// It has each field's value, and the parts of each total.
-type Statement { values: Map<Text, Int> = Map(), totals: Map<Text, List<Text>> = Map() }
-
-// Each balance is the one before it plus a payment, and the last month has the days that are left.
-fn Statement.new(days: Size, days_in_month: Size = 30) -> Statement {
-  var statement = Statement {}
-  for n in 0..=days { statement.values["balance {n}"] = 5 }
-  for n in 1..=days {
-    statement.values["payment {n}"] = 9
-    statement.totals["balance {n}"] = ["balance {n - 1}", "payment {n}"]
+// A ledger with a total for each month, which is worth 20. The last has the days that are left.
+fn add_statement(
+  edit plan: Plan,
+  kind: Kind,
+  days: Size,
+  days_in_month: Size = 30,
+  prefix: Str = "",
+) {
+  add_ledger(edit plan, kind, days, prefix)
+  all = payments(days, prefix)
+  for n in 0..days.ceil_div(days_in_month) {
+    month = "{prefix}month {n + 1}"
+    plan.add_field(month, 20)
+    plan.add_total(kind, month, all[n * days_in_month..].first_items(days_in_month))
   }
-
-  for n in 1..=days {
-    month = "month {n.ceil_div(days_in_month)}"
-    statement.values[month] = 20
-    statement.totals.get_or_insert(month, []).push("payment {n}")
-  }
-
-  statement
 }
 
-fn Statement.add_year(edit self) {
-  @totals["year"] = @values.keys().filter(name => name.starts_with("month"))
-  @values["year"] = 40
-}
-
-fn Statement.plan(self, secret: Str, kind: Kind = :sum) -> Plan {
+fn statement(days: Size, secret: Str) -> Plan {
   var plan = Plan.new()
-  for name, value in @values {
-    if name == secret { plan.add_secret(name) } else { plan.add_field(name, value) }
-  }
-
-  for total, parts in @totals { plan.add_link(kind, total, parts) }
+  add_statement(edit plan, :sum, days)
+  plan.make_secret(secret)
   plan
 }
 
 // Think of each sum as a place, and each field as a road between the two sums that it's in, or from
 // its only one to the outside. A secret can vary just when the withheld fields make another way
 // between its ends, so the least cost is the length of the shortest such way.
-fn Statement.least_cost(self, secret: Str) -> Int {
-  outside = @totals.size
+fn least_cost(plan: Plan, secret: Str) -> Int {
+  outside = plan.links.size
   var ends = Map<Text, List<Int>>()
-  for place, total in @totals.keys() {
-    for name in @totals[total] + [total] { ends.get_or_insert(name, []).push(place) }
+  for place, link in plan.links {
+    for name in link.parts + [link.total] { ends.get_or_insert(name, []).push(place) }
   }
 
   roads = ends
     .filter((name, _) => name != secret)
-    .map((name, places) => { (places[0], places.get(1) else outside, @values[name]) })
+    .map((name, places) => { (places[0], places.get(1) else outside, plan.value_of(name)) })
 
-  var distances = List.filled(outside + 1, @values.values().sum())
+  var distances = List.filled(outside + 1, roads.sum(road => road.2))
   distances[ends[secret][0]] = 0
   loop {
     before = copy distances
@@ -71,31 +60,39 @@ fn costs_the_least(seed: Int) -> Bool {
   var rng = random.new(seed)
   days = Size(1 + rng.below(400))
   days_in_month = Size(rng.sample([7, 30, 30, 91], 1)[0])
-  var statement = Statement.new(days, days_in_month)
-  if rng.chance(0.3) { statement.add_year() }
+
+  // Equations aren't solved together, so they may need less withheld than sums do.
+  kind: Kind = if seed % 4 == 0 { :equation } else { :sum }
+  var plan = Plan.new()
+  add_statement(edit plan, kind, days, days_in_month)
+  var totals = plan.request().filter(name => name.starts_with("month"))
   if rng.chance(0.3) {
-    for name in statement.totals.keys().filter(total => not total.starts_with("balance")) {
-      statement.values[name] = 1_000
-    }
+    plan.add_field("year", 40)
+    plan.add_total(kind, "year", totals)
+    totals.push("year")
+  }
+
+  if rng.chance(0.3) {
+    for name in totals { plan.set_value(name, 1_000) }
   }
 
   spread = rng.sample([1, 3, 20], 1)[0]
-  for _, edit value in statement.values { value += rng.below(spread) }
+  for name in plan.request() {
+    plan.set_value(name, plan.value_of(name) + rng.below(spread))
+  }
 
   secret = if rng.chance(0.7) {
     "balance {min(days_in_month * rng.below(days / days_in_month + 2), days)}"
   } else {
-    rng.sample(statement.values.keys(), 1)[0]
+    rng.sample(plan.request(), 1)[0]
   }
 
-  // Equations aren't solved together, so they may need less withheld than sums do.
-  kind: Kind = if seed % 4 == 0 { :equation } else { :sum }
-  least = statement.least_cost(secret)
-  plan = statement.plan(secret, kind)
+  plan.make_secret(secret)
+  least = least_cost(plan, secret)
   order = every_order[seed % every_order.size]
   plan.passes("{secret} of {days} drawn, by {kind}", [order], dataset => {
-    cost = dataset.review("reader", plan.everything()).cost()
-    hurried = dataset.review("reader", plan.everything(), effort: 1_000_000)
+    cost = dataset.review("reader", plan.request()).cost()
+    hurried = dataset.review("reader", plan.request(), effort: 1_000_000)
     (cost == least or (kind == :equation and cost < least))
       and (hurried.cost() == cost or not hurried.is_cheapest)
   })
@@ -103,17 +100,17 @@ fn costs_the_least(seed: Int) -> Bool {
 
 // Where there are several choices, they tie.
 fn withholds(days: Size, secret: Str, choices: [List<Text>]) -> Bool {
-  plan = Statement.new(days).plan(secret)
+  plan = statement(days, secret)
   plan.passes("{secret} of {days}", every_order, dataset => {
-    review = dataset.review("reader", plan.everything())
+    review = dataset.review("reader", plan.request())
     withheld = withheld_by(review).sorted()
     review.exposed == [secret] and choices.any(choice => choice.sorted() == withheld)
   })
 }
 
 fn needs_both_withheld() -> Bool {
-  plan = Statement.new(90).plan("balance 0")
-  all = plan.everything()
+  plan = statement(90, "balance 0")
+  all = plan.request()
   plan.passes("approvals", every_order, dataset => {
     refusal(edit dataset, all.filter(name => name != "payment 1")) == ["balance 0"]
       and refusal(edit dataset, all.filter(name => name != "month 1")) == ["balance 0"]
@@ -123,31 +120,24 @@ fn needs_both_withheld() -> Bool {
 
 // The first choice doesn't suit the viewer, so it's tried again for both of them.
 fn suits_a_viewer_too() -> Bool {
-  var plan = Statement.new(730).plan("balance 0")
+  var plan = statement(730, "balance 0")
   plan.record("clerk", ["payment 1"])
   plan.passes("730 with a viewer", [:written], dataset => {
-    withheld_by(dataset.review("reader", plan.everything())).sorted()
+    withheld_by(dataset.review("reader", plan.request())).sorted()
       == ["balance 1", "month 1", "payment 2"]
   })
 }
 
 // The search's effort is gone long before the last account.
 fn suits_many_accounts() -> Bool {
-  one = Statement.new(90)
   var plan = Plan.new()
   for account in names("account", 200) {
-    for name, value in one.values {
-      field = "{account} {name}"
-      if name == "balance 0" { plan.add_secret(field) } else { plan.add_field(field, value) }
-    }
-
-    for total, parts in one.totals {
-      plan.add_link(:sum, "{account} {total}", parts.map(name => "{account} {name}"))
-    }
+    add_statement(edit plan, :sum, 90, prefix: "{account} ")
+    plan.make_secret("{account} balance 0")
   }
 
   plan.passes("200 accounts", [:written, :shuffled(1)], dataset => {
-    dataset.review("reader", plan.everything()).cost() == 200 * 29
+    dataset.review("reader", plan.request()).cost() == 200 * 29
   })
 }
 
