@@ -4,14 +4,8 @@ import ./plan { Kind, Plan, every_order }
 import ./reviews { withheld_by }
 import ./shapes { ledger }
 
-fn ledger_with_secret(kind: Kind, days: Size, secret: Str) -> Plan {
-  var plan = ledger(kind, days)
-  plan.make_secret(secret)
-  plan
-}
-
 fn hides_payment(kind: Kind, days: Size, day: Int) -> Bool {
-  plan = ledger_with_secret(kind, days, "payment {day}")
+  plan = ledger(kind, days, secrets: ["payment {day}"])
   plan.passes("payment {day} of {days}, by {kind}", every_order, dataset => {
     withheld = withheld_by(dataset.review("reader", plan.request())).sorted()
     withheld == ["balance {day}", "payment {day + 1}"]
@@ -20,7 +14,7 @@ fn hides_payment(kind: Kind, days: Size, day: Int) -> Bool {
 }
 
 fn hides_opening_balance(days: Size) -> Bool {
-  plan = ledger_with_secret(:sum, days, "balance 0")
+  plan = ledger(:sum, days, secrets: ["balance 0"])
   plan.passes("opening balance of {days}", every_order, dataset => {
     withheld_by(dataset.review("reader", plan.request())) == ["payment 1"]
   })
@@ -61,7 +55,7 @@ fn costs_the_least(seed: Int) -> Bool {
 
   kind: Kind = if seed % 2 == 0 { :sum } else { :equation }
   secret = if is_payment { "payment {day}" } else { "balance {day}" }
-  var plan = ledger(kind, days)
+  var plan = ledger(kind, days, secrets: [])
   for n in 0..=days { plan.set_value("balance {n}", balances[n]) }
   for n in 1..=days { plan.set_value("payment {n}", payments[n]) }
   plan.make_secret(secret)

@@ -1,4 +1,5 @@
-// Lets a script write a dataset down once, and time it with its declarations in several orders.
+// How every script builds and times a dataset. Write it down as a Plan, perhaps starting from one
+// in shapes.stet, and give `passes` the calls to check. payroll.stet is a short one to copy.
 import leaks { Dataset, Part, Problem }
 import random
 import unix
@@ -8,7 +9,16 @@ pub type Kind = sum | equation
 // A secret has no value.
 pub data PlannedField { value: Int?, is_requested: Bool }
 
-pub data Link { kind: Kind, total: Text, parts: List<Text> }
+pub type Link = sum(Text, List<Part>) | equation(List<Text>) | relationship(List<Text>, List<Text>)
+
+// The total or the results come last.
+pub fn Link.fields(self) -> List<Text> {
+  match self {
+    :sum(total, parts) => parts.map(each => each.field) + [total]
+    :equation(fields) => fields
+    :relationship(from, to) => from + to
+  }
+}
 
 // The recipient "reader" is always declared, and each of the others sees them.
 pub type Plan {
@@ -40,8 +50,21 @@ pub fn Plan.value_of(self, name: Str) -> Int { @fields[name].value else panic("{
 
 pub fn Plan.set_value(edit self, name: Str, value: Int) { @fields[name].value = value }
 
+pub fn Plan.add_sum(edit self, total: Str, take parts: List<Part>) {
+  @links.push(:sum(total, parts))
+}
+
+pub fn Plan.add_equation(edit self, take fields: List<Text>) { @links.push(:equation(fields)) }
+
+pub fn Plan.add_relationship(edit self, take from: List<Text>, take to: List<Text>) {
+  @links.push(:relationship(from, to))
+}
+
 pub fn Plan.add_total(edit self, kind: Kind, total: Str, parts: [Text]) {
-  @links.push(Link { kind, total, parts })
+  match kind {
+    :sum => @add_sum(total, parts.map(field => Part { field }))
+    :equation => @add_equation(parts + [total])
+  }
 }
 
 pub fn Plan.record(edit self, recipient: Str, fields: [Text]) {
@@ -52,15 +75,23 @@ pub fn Plan.request(self) -> List<Text> {
   @fields.filter_map((name, field) => if field.is_requested { copy name } else { none })
 }
 
-pub type Order = written | reversed | sorted | shuffled(Int)
+// `numbered` goes by the number that ends each name, so a ledger is declared a day at a time.
+pub type Order = written | reversed | sorted | numbered | shuffled(Int)
 
-// Returns the positions of some declarations, which have these names, in the order to make them.
-fn Order.arrange(self, names: [Text]) -> List<Size> {
-  var positions = List.filled_by(names.size, at => Size(at))
+// Returns the positions of some declarations in the order to make them.
+fn Order.arrange(self, count: Size, name_at: fn(Size) -> Text) -> List<Size> {
+  var positions = List.filled_by(count, at => Size(at))
   match self {
     :written => {}
     :reversed => positions.reverse()
-    :sorted => positions.sort_by(at => names[at][..])
+    :sorted => {
+      keys = positions.map(name_at)
+      positions.sort_by(at => keys[at][..])
+    }
+    :numbered => {
+      keys = positions.map(at => name_at(at).cut_last(' ').1?.to_int() else panic("no number"))
+      positions.sort_by(at => keys[at])
+    }
     :shuffled(seed) => {
       var rng = random.new(seed)
       rng.shuffle(edit positions)
@@ -70,25 +101,27 @@ fn Order.arrange(self, names: [Text]) -> List<Size> {
   positions
 }
 
-fn Plan.declare(self, order: Order) -> Dataset {
+pub fn Plan.declare(self, order: Order) -> Dataset {
   var dataset = Dataset.new()
   dataset.add_recipient("reader")
-  for at in order.arrange(@fields.keys()) {
+  for at in order.arrange(@fields.size, at => @fields.key_at(at)) {
     name = @fields.key_at(at)
     value = @fields.value_at(at).value
     if value is some(worth) { dataset.add_field(name, worth) } else { dataset.add_secret(name) }
   }
 
-  for at in order.arrange(@links.map(link => link.total)) {
-    link = @links[at]
-    parts = order.arrange(link.parts).map(each => link.parts[each])
-    match link.kind {
-      :sum => dataset.add_sum("sum {at}", link.total, parts.map(field => Part { field }))
-      :equation => dataset.add_equation("equation {at}", parts + [link.total])
+  for at in order.arrange(@links.size, at => @links[at].fields().last() else "") {
+    match @links[at] {
+      :sum(total, parts) => {
+        positions = order.arrange(parts.size, each => parts[each].field)
+        dataset.add_sum("sum {at}", total, positions.map(each => parts[each]))
+      }
+      :equation(fields) => dataset.add_equation("equation", fields)
+      :relationship(from, to) => dataset.add_relationship("relationship", from, to)
     }
   }
 
-  for at in order.arrange(@histories.keys()) {
+  for at in order.arrange(@histories.size, at => @histories.key_at(at)) {
     recipient = @histories.key_at(at)
     if recipient != "reader" { dataset.add_recipient(recipient) }
     dataset.add_viewer(recipient, sees: "reader")
@@ -100,13 +133,22 @@ fn Plan.declare(self, order: Order) -> Dataset {
 
 pub const every_order: List<Order> = [:written, :reversed, :sorted, :shuffled(1), :shuffled(2)]
 
-// Prints a line about each order, and says whether the calls were right in all of them, in under
-// ten seconds and 1 GB. The memory is the most that the script has used so far.
+// The time is for declaring the dataset and making the calls. The memory is the most that the
+// script has used so far.
+pub data Limits { time: Duration? = 10s, bytes: Int? = 1_000_000_000 }
+
+fn Limits.allow(self, time: Duration, bytes: Int) -> Bool {
+  not (@time is some(limit) and time >= limit) and not (@bytes is some(most) and bytes >= most)
+}
+
+// Prints a line about each order, and says whether the calls were right in all of them, and kept to
+// the limits.
 pub fn Plan.passes(
   self,
   name: Str,
   orders: [Order],
   is_right: fn(edit Dataset) -> Bool fails Problem,
+  limits: Limits = Limits {},
 ) -> Bool {
   for order in orders {
     start = Clock.monotonic()
@@ -116,10 +158,21 @@ pub fn Plan.passes(
     :ok(_, _, bytes) = Process.resource_usage() else panic("the memory can't be measured")
     verdict = if was_right { "" } else { ", WRONG" }
     Console.print("{name}, {order}: {time.ms()} ms, {bytes / 1_000_000} MB{verdict}")
-    if not (was_right and time < 10s and bytes < 1_000_000_000) { return false }
+    if not (was_right and limits.allow(time, bytes)) { return false }
   }
 
   true
+}
+
+// Says whether a review with no effort takes at most 20 times as long as declaring the dataset,
+// plus the slack. Declaring takes linear time, so that limit suits any machine.
+pub fn Plan.keeps_pace(self, order: Order, slack: Duration) -> Bool {
+  request = @request()
+  start = Clock.monotonic()
+  dataset = @declare(order)
+  declared = Clock.monotonic()
+  _ = dataset.review("reader", request, effort: 0)
+  Clock.monotonic() - declared <= (declared - start) * 20 + slack
 }
 
 pub fn names(noun: Str, count: Size) -> List<Text> { List.filled_by(count, n => "{noun} {n}") }

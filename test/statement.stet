@@ -35,7 +35,7 @@ fn least_cost(plan: Plan, secret: Str) -> Int {
   outside = plan.links.size
   var ends = Map<Text, List<Int>>()
   for place, link in plan.links {
-    for name in link.parts + [link.total] { ends.get_or_insert(name, []).push(place) }
+    for name in link.fields() { ends.get_or_insert(name, []).push(place) }
   }
 
   roads = ends
