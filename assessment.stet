@@ -9,6 +9,8 @@ type Assessment {
   if_sent: Knowledge,
   // What their viewers would learn besides.
   exposure: Exposure,
+  // The secrets that are protected now, but that the request would give to any of them.
+  exposed: List<Size>,
 }
 
 fn Dataset.assess(self, recipient: Str, fields: [Text]) -> Assessment fails Problem {
@@ -27,15 +29,28 @@ fn Dataset.assess(self, recipient: Str, fields: [Text]) -> Assessment fails Prob
   proof same_meaning(self, recipient_id, earlier, [], [])
   proof same_meaning(self, recipient_id, earlier, fields, requested)
   proof exposure_is_exact(self, recipient_id, exposure, fields, requested)
-  Assessment { recipient_id, requested, earlier, if_sent, exposure }
+  exposed = @newly_known(earlier, if_sent, exposure.learners)
+  Assessment { recipient_id, requested, earlier, if_sent, exposure, exposed }
 }
 
-// Says whether a secret is protected now, but the request would give it to the recipient or to one
-// of their viewers.
-fn Assessment.exposes(self, secret: Size) -> Bool {
-  proved require secret < @earlier.is_known.size, secret < @if_sent.is_known.size
+fn Dataset.newly_known(
+  self,
+  earlier: Knowledge,
+  if_sent: Knowledge,
+  learners: Map<Size, Size>,
+) -> List<Size> {
+  proved require earlier.is_known.size == @schema.fields.size,
+    if_sent.is_known.size == @schema.fields.size
+  claim are_below(result, @schema.fields.size)
+  claim every id, field in @schema.fields {
+    result.has(id)
+      == (field.is_secret
+        and not earlier.is_known[id]
+        and (if_sent.is_known[id] or learners.has(Size(id))))
+  }
 
-  not @earlier.is_known[secret] and (@if_sent.is_known[secret] or @exposure.learners.has(secret))
+  @schema.secrets()
+    .filter(id => not earlier.is_known[id] and (if_sent.is_known[id] or learners.has(id)))
 }
 
 // Returns what a recipient can work out from earlier releases.

@@ -234,25 +234,20 @@ type Secrets { already_exposed: List<Text>, protected: List<Text>, exposed: List
 
 fn Dataset.sort_secrets(self, assessment: Assessment) -> Secrets {
   proved require assessment.earlier.is_known.size == @schema.fields.size,
-    assessment.if_sent.is_known.size == @schema.fields.size
+    are_below(assessment.exposed, @schema.fields.size)
   claim @schema.declares_all(result.already_exposed) and @schema.declares_all(result.exposed)
   claim every id, field in @schema.fields {
     is_known = assessment.earlier.is_known[id]
     result.already_exposed.has(field.name) == (field.is_secret and is_known)
       and result.protected.has(field.name) == (field.is_secret and not is_known)
-      and result.exposed.has(field.name) == (field.is_secret and assessment.exposes(id))
+      and result.exposed.has(field.name) == assessment.exposed.has(id)
   }
 
   secrets = @schema.secrets()
-  exposed = secrets.filter(id => assessment.exposes(id))
-  prove every id, field in @schema.fields {
-    exposed.has(id) == (field.is_secret and assessment.exposes(id))
-  }
-
   Secrets {
     already_exposed: @schema.names_of(secrets.filter(id => assessment.earlier.is_known[id])),
     protected: @schema.names_of(secrets.filter(id => not assessment.earlier.is_known[id])),
-    exposed: @schema.names_of(exposed),
+    exposed: @schema.names_of(assessment.exposed),
   }
 }
 
@@ -336,11 +331,13 @@ fn Dataset.secrets_revealed(self, assessment: Assessment, fields: [Text]) -> Lis
   claim are_below(result, @schema.fields.size)
   claim result.is_empty() == @is_safe(assessment.recipient_id, fields)
 
-  requested = Set.of(assessment.requested)
-  revealed = @schema.secrets().filter(id => assessment.exposes(id) or requested.has(id))
+  var revealed =
+    assessment.exposed + assessment.requested.filter(id => @schema.fields[id].is_secret)
+  revealed.sort()
+  revealed.dedup()
   prove every id, field in @schema.fields {
     revealed.has(id)
-      == (field.is_secret and (assessment.exposes(id) or assessment.requested.has(id)))
+      == (assessment.exposed.has(id) or (field.is_secret and assessment.requested.has(id)))
   }
 
   prove if revealed.first() is some(id) { id < @schema.fields.size and revealed.has(id) }

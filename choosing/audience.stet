@@ -101,6 +101,7 @@ pub fn Audience.offer(edit self, field: Size) -> Size? {
       }
 
       other = @asked_in(undone)
+      if other >= @members.size { never }  // Without this, `stet add` reports an unproved guard.
       @members[other].take_back()
       prove if was_sound {
         @members[other].is_sound(@fields) and @members[other].knows_as(before[other])

@@ -41,7 +41,7 @@ pub fn Conflicts.note_refusal(
   edit effort: Effort,
 ) {
   proved require refuser < audience.members.size, guess.size == @candidates.size
-  claim identical(@candidates, old @candidates) and effort.steps_left <= old effort.steps_left
+  claim identical(@candidates, old @candidates)
 
   for route in audience.members[refuser].verdict.routes {
     if effort.is_spent() { break }
@@ -69,7 +69,7 @@ fn Conflicts.note_route(
 ) {
   proved require refuser < audience.members.size, guess.size == @candidates.size
   proved require route.to < audience.fields.size, are_below(route.helpers, audience.fields.size)
-  claim identical(@candidates, old @candidates) and effort.steps_left <= old effort.steps_left
+  claim identical(@candidates, old @candidates)
 
   var items = Set<Size>()
   if not audience.fields[route.to].is_secret {

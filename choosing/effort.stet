@@ -45,7 +45,12 @@ fn Effort.share(self, ways: Size) -> Effort {
 pub fn Effort.first_half(self) -> Effort { @limited_to(@available() - @available() / 2) }
 
 // What a share didn't use is left for later work, and what it overspent is taken from that.
-pub fn Effort.pay_for(edit self, share: Effort) { @steps_left = share.steps_left }
+pub fn Effort.pay_for(edit self, share: Effort) {
+  // A search ends because of this, whatever was done with the share.
+  claim @steps_left <= old @steps_left
+
+  @steps_left = min(@steps_left, share.steps_left)
+}
 
 // The outward guess has steps of its own, since the search would leave it none.
 pub data Allowance { search: Effort, guess: Effort }

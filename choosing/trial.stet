@@ -58,7 +58,6 @@ fn offer_and_pay(edit audience: Audience, field: Size, edit effort: Effort) -> S
   proved require field < audience.fields.size
   claim audience.is_about_the_same(old audience)
   claim if result is some(at) { at < audience.members.size }
-  claim effort.steps_left <= old effort.steps_left
 
   steps_before = audience.solving_steps()
   refuser = audience.offer(field)

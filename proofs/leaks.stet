@@ -19,9 +19,10 @@ spec fn Dataset.is_knowledge_of(self, knowledge: Knowledge, recipient_id: Size) 
 
 // The assessment is about these fields, and says just who would learn what from them.
 spec fn Dataset.is_assessment_of(self, assessment: Assessment, fields: [Text]) -> Bool {
-  Assessment { recipient_id, requested, earlier, if_sent, exposure } = assessment
+  Assessment { recipient_id, requested, earlier, if_sent, exposure, exposed } = assessment
   recipient_id < @history.recipients.size
     and @schema.agree(fields, requested)
+    and are_below(exposed, @schema.fields.size)
     and requested.all_distinct(id => id)
     and @is_knowledge_of(earlier, recipient_id)
     and identical(if_sent.rules, @schema.rules)
@@ -37,9 +38,8 @@ spec fn Dataset.is_assessment_of(self, assessment: Assessment, fields: [Text]) -
     and every id, field in @schema.fields {
       earlier.is_known[id] == @can_work_out(recipient_id, [], id)
         and if_sent.is_known[id] == @can_work_out(recipient_id, fields, id)
-        and if field.is_secret {
-          assessment.exposes(id) == @would_expose(recipient_id, fields, id)
-        }
+        and exposed.has(id) == (field.is_secret and @would_expose(recipient_id, fields, id))
+        and if exposed.has(id) { if_sent.is_known[id] or exposure.learners.has(Size(id)) }
     }
 }
 
