@@ -1,7 +1,7 @@
 // Times notices that have nothing to do with what their viewers hold, and exits with 1 if one is
 // wrong or slow.
 import ./plan { Plan, names, refusal }
-import ./shapes { add_ledger, payments }
+import ./shapes { add_ledger, payments, table_with_totals }
 
 // The reader has every payment, so each viewer can work out every balance from the last.
 fn viewed_ledger(days: Size, viewers: Size) -> Plan {
@@ -35,19 +35,11 @@ fn with_total(take plan: Plan, parts: [Text]) -> Plan {
 }
 
 // Each viewer has one row of a table that has a total for each row and column.
-fn table_with_totals(side: Size) -> Plan {
-  var plan = Plan.new()
+fn viewed_table(side: Size) -> Plan {
+  var plan = table_with_totals(:sum, side, total_value: 100)
   for n in 0..side {
-    cells = names("cell {n}", side)
-    for at, cell in cells {
-      if at == n { plan.add_secret(cell) } else { plan.add_field(cell, 1) }
-    }
-
-    for total in ["row {n}", "column {n}"] { plan.add_field(total, 100) }
-    plan.add_total(:sum, "row {n}", cells)
-    plan.add_total(:sum, "column {n}", List.filled_by(side, row => "cell {row} {n}"))
     plan.record("reader", ["row {n}", "column {n}"])
-    for viewer in names("viewer of {n}", 20) { plan.record(viewer, cells) }
+    for viewer in names("viewer of {n}", 20) { plan.record(viewer, names("cell {n}", side)) }
   }
 
   plan
@@ -91,7 +83,7 @@ fn balance_is_approved(plan: Plan) -> Bool {
 fn main() -> u8 {
   tied_ledger = with_total(viewed_ledger(500, 1_000), payments(500))
   tied_payroll = with_total(payroll(10_000), names("gross", 10_000))
-  has_passed = menu_is_approved("table of 100 by 100", table_with_totals(100), "cell 0 1")
+  has_passed = menu_is_approved("table of 100 by 100", viewed_table(100), "cell 0 1")
     and menu_is_approved("payroll of 10,000 with a total", tied_payroll, "allowance")
     and menu_is_approved("payroll of 3,000", payroll(3_000), "allowance")
     and menu_is_approved("ledger of 500 with a total", tied_ledger, "balance 1")
