@@ -9,7 +9,7 @@ fn viewed_ledger(days: Size, viewers: Size) -> Plan {
   plan.add_secret("secret")
   add_ledger(edit plan, :sum, days)
   plan.record("reader", payments(days))
-  for viewer in names("viewer", viewers) { plan.record(viewer, ["balance {days}"]) }
+  for viewer in names("viewer", viewers) { plan.add_viewer(viewer, has: ["balance {days}"]) }
   plan
 }
 
@@ -21,7 +21,7 @@ fn payroll(employees: Size) -> Plan {
     plan.add_secret("base {n}")
     plan.add_field("gross {n}", 5)
     plan.add_total(:sum, "gross {n}", ["base {n}", "allowance"])
-    plan.record("employee {n}", ["gross {n}", "base {n}"])
+    plan.add_viewer("employee {n}", has: ["gross {n}", "base {n}"])
   }
 
   plan
@@ -39,7 +39,9 @@ fn viewed_table(side: Size) -> Plan {
   var plan = table_with_totals(:sum, side, total_value: 100)
   for n in 0..side {
     plan.record("reader", ["row {n}", "column {n}"])
-    for viewer in names("viewer of {n}", 20) { plan.record(viewer, names("cell {n}", side)) }
+    for viewer in names("viewer of {n}", 20) {
+      plan.add_viewer(viewer, has: names("cell {n}", side))
+    }
   }
 
   plan

@@ -14,7 +14,7 @@ fn company(kind: Kind, values: [Int], team_size: Size = 1) -> Plan {
   for n, field in pay {
     plan.add_field(field, values[n])
     first = n - n % team_size
-    plan.record("employee {n}", pay[first..].first_items(team_size))
+    plan.add_viewer("employee {n}", has: pay[first..].first_items(team_size))
   }
 
   plan.add_total(kind, "total", pay + ["boss"])

@@ -20,11 +20,15 @@ pub fn Link.fields(self) -> List<Text> {
   }
 }
 
-// The recipient "reader" is always declared, and each of the others sees them.
+data PlannedRecipient { sees: List<Text> = [], has: List<Text> = [] }
+
+// The recipient "reader" is always declared, and so is any other who is named in `record` or as a
+// viewer.
 pub type Plan {
   pub readonly fields: Map<Text, PlannedField> = Map(),
   pub readonly links: List<Link> = [],
-  histories: Map<Text, List<Text>> = Map(),
+  recipients: Map<Text, PlannedRecipient> = Map(),
+  groups: List<List<Text>> = [],
 }
 
 pub fn Plan.new() -> Plan { Plan {} }
@@ -68,8 +72,15 @@ pub fn Plan.add_total(edit self, kind: Kind, total: Str, parts: [Text]) {
 }
 
 pub fn Plan.record(edit self, recipient: Str, fields: [Text]) {
-  @histories.get_or_insert(recipient, []).extend(fields)
+  @recipients.get_or_insert(recipient, PlannedRecipient {}).has.extend(fields)
 }
+
+pub fn Plan.add_viewer(edit self, viewer: Str, sees: Str = "reader", has: [Text] = []) {
+  @record(viewer, has)
+  @recipients[viewer].sees.push(sees)
+}
+
+pub fn Plan.add_group(edit self, members: [Text]) { @groups.push(members) }
 
 pub fn Plan.request(self) -> List<Text> {
   @fields.filter_map((name, field) => if field.is_requested { copy name } else { none })
@@ -121,13 +132,19 @@ pub fn Plan.declare(self, order: Order) -> Dataset {
     }
   }
 
-  for at in order.arrange(@histories.size, at => @histories.key_at(at)) {
-    recipient = @histories.key_at(at)
-    if recipient != "reader" { dataset.add_recipient(recipient) }
-    dataset.add_viewer(recipient, sees: "reader")
-    dataset.record(recipient, @histories.value_at(at))
+  recipients = order.arrange(@recipients.size, at => @recipients.key_at(at))
+  for at in recipients {
+    name = @recipients.key_at(at)
+    if name != "reader" { dataset.add_recipient(name) }
   }
 
+  for at in recipients {
+    name = @recipients.key_at(at)
+    for seen in @recipients.value_at(at).sees { dataset.add_viewer(name, seen) }
+    dataset.record(name, @recipients.value_at(at).has)
+  }
+
+  for members in @groups { dataset.add_group(members) }
   dataset
 }
 
@@ -177,8 +194,8 @@ pub fn Plan.keeps_pace(self, order: Order, slack: Duration) -> Bool {
 
 pub fn names(noun: Str, count: Size) -> List<Text> { List.filled_by(count, n => "{noun} {n}") }
 
-// Returns the secrets for which the reader is refused these fields, or else approves them.
-pub fn refusal(edit dataset: Dataset, fields: [Text]) -> List<Text> {
-  dataset.approve("reader", fields) catch :would_expose(secrets) { return secrets }
+// Returns the secrets for which the recipient is refused these fields, or else approves them.
+pub fn refusal(edit dataset: Dataset, fields: [Text], recipient: Str = "reader") -> List<Text> {
+  dataset.approve(recipient, fields) catch :would_expose(secrets) { return secrets }
   []
 }

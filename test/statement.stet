@@ -121,7 +121,7 @@ fn needs_both_withheld() -> Bool {
 // The first choice doesn't suit the viewer, so it's tried again for both of them.
 fn suits_a_viewer_too() -> Bool {
   var plan = statement(730, "balance 0")
-  plan.record("clerk", ["payment 1"])
+  plan.add_viewer("clerk", has: ["payment 1"])
   plan.passes("730 with a viewer", [:written], dataset => {
     withheld_by(dataset.review("reader", plan.request())).sorted()
       == ["balance 1", "month 1", "payment 2"]
