@@ -118,7 +118,7 @@ fn tangle(size: Size) -> Plan {
 
 // Says whether a review is sound and cheap, and is quick if it has no effort to spend.
 fn costs_at_most(name: Str, plan: Plan, max_cost: Int, order: Order = :written) -> Bool {
-  is_quick = plan.keeps_pace(order, slack: 1s)
+  is_quick = plan.keeps_pace(times: 20, slack: 1s, order: order)
   if not is_quick { Console.print("{name} is too slow with no effort") }
   is_sound = plan.passes(
     name,

@@ -181,15 +181,15 @@ pub fn Plan.passes(
   true
 }
 
-// Says whether a review with no effort takes at most 20 times as long as declaring the dataset,
-// plus the slack. Declaring takes linear time, so that limit suits any machine.
-pub fn Plan.keeps_pace(self, order: Order, slack: Duration) -> Bool {
+// Says whether a review with no effort takes at most so many times as long as declaring the
+// dataset, plus the slack. Declaring takes linear time, so that limit suits any machine.
+pub fn Plan.keeps_pace(self, times: Int, slack: Duration = 0s, order: Order = :written) -> Bool {
   request = @request()
   start = Clock.monotonic()
   dataset = @declare(order)
   declared = Clock.monotonic()
   _ = dataset.review("reader", request, effort: 0)
-  Clock.monotonic() - declared <= (declared - start) * 20 + slack
+  Clock.monotonic() - declared <= (declared - start) * times + slack
 }
 
 pub fn names(noun: Str, count: Size) -> List<Text> { List.filled_by(count, n => "{noun} {n}") }

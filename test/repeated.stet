@@ -2,6 +2,7 @@
 // and exits with 1 if reviews don't scale with the number of records.
 import leaks { Dataset }
 import random
+import ./plan { Plan }
 
 // A relationship names its fields by slot. The first four are a record's own, the next two are
 // shared by every record, and the last two are the first two of the record before.
@@ -15,14 +16,10 @@ fn name_of(slot: Int, record: Int) -> Text {
   "field {slot - declared_slots} of {record - 1}"
 }
 
-// It holds the value of each requested field.
-type Sample { dataset: Dataset, values: Map<Text, Int> }
-
 // The same seed gives the same form, however many records there are. In a wide form, some
 // relationships are declared just once, between the fields of all the records.
-fn Sample.new(seed: Int, records: Size, is_wide: Bool = false) -> Sample {
-  var rng = random.new(seed), dataset = Dataset.new(), values = Map<Text, Int>()
-  dataset.add_recipient("reader")
+fn form(seed: Int, records: Size, is_wide: Bool = false) -> Plan {
+  var rng = random.new(seed), plan = Plan.new()
   starts_with_secret = rng.chance(0.5)
   for slot in 0..declared_slots {
     is_secret = rng.chance(0.15)
@@ -31,12 +28,10 @@ fn Sample.new(seed: Int, records: Size, is_wide: Bool = false) -> Sample {
     for record in 0..if slot < own_slots { records } else { 1 } {
       name = name_of(slot, record)
       if is_secret or (starts_with_secret and slot == 0 and record == 0) {
-        dataset.add_secret(name)
-        continue
+        plan.add_secret(name)
+      } else {
+        plan.add_field(name, value, is_requested)
       }
-
-      dataset.add_field(name, value)
-      if is_requested { values[name] = value }
     }
   }
 
@@ -47,32 +42,21 @@ fn Sample.new(seed: Int, records: Size, is_wide: Bool = false) -> Sample {
     for group in numbers[1..].chunks(if is_wide and rng.chance(0.7) { records } else { 1 }) {
       to = group.map(record => name_of(related[0], record))
       from = related[1..].flat_map(slot => group.map(record => name_of(slot, record)))
-      if is_equation {
-        dataset.add_equation("equation", from + to)
-      } else {
-        dataset.add_relationship("relationship", from, to)
-      }
+      if is_equation { plan.add_equation(from + to) } else { plan.add_relationship(from, to) }
     }
   }
 
-  Sample { dataset, values }
-}
-
-// Declaring takes linear time, so comparing with it works on any machine.
-fn is_slow(seed: Int, is_wide: Bool) -> Bool {
-  start = Clock.monotonic()
-  sample = Sample.new(seed, 3_000, is_wide)
-  declared = Clock.monotonic()
-  _ = sample.dataset.review("reader", sample.values.keys(), effort: 0)
-  Clock.monotonic() - declared > (declared - start) * 20
+  plan
 }
 
 // About one form in 100 is of the slow kind that README.md describes.
 fn are_quick(is_wide: Bool) -> Bool {
   var slow = List<Int>()
   for seed in 0..300 {
+    plan = form(seed, 3_000, is_wide)
+
     // The second try rules out a pause of the machine's.
-    if is_slow(seed, is_wide) and is_slow(seed, is_wide) { slow.push(seed) }
+    if not (plan.keeps_pace(times: 30) or plan.keeps_pace(times: 30)) { slow.push(seed) }
   }
 
   Console.print("slow {if is_wide { "wide" } else { "narrow" }} forms: {slow}")
@@ -80,13 +64,14 @@ fn are_quick(is_wide: Bool) -> Bool {
 }
 
 // Returns the least value of a field that's shared or near the start, and is enough to withhold.
-fn Sample.cheapest_cure(self) -> Int? {
+fn cheapest_cure(plan: Plan, dataset: Dataset) -> Int? {
+  request = plan.request()
   var cures = List<Int>()
   for name in Set.of(slots.map(slot => name_of(slot, 1))) {
-    value = @values.get(name) else continue
-    var dataset = copy @dataset
-    dataset.approve("reader", @values.keys().filter(other => other != name)) catch _ { continue }
-    cures.push(value)
+    if not plan.fields[name].is_requested { continue }
+    var trial = copy dataset
+    trial.approve("reader", request.filter(other => other != name)) catch _ { continue }
+    cures.push(plan.value_of(name))
   }
 
   cures.min()
@@ -96,9 +81,10 @@ fn Sample.cheapest_cure(self) -> Int? {
 fn are_cheap() -> Bool {
   var costly = List<Int>()
   for seed in 0..1_000 {
-    sample = Sample.new(seed, 1_000)
-    cure = sample.cheapest_cure() else continue
-    review = sample.dataset.review("reader", sample.values.keys(), effort: 2_000_000)
+    plan = form(seed, 1_000)
+    dataset = plan.declare(:written)
+    cure = cheapest_cure(plan, dataset) else continue
+    review = dataset.review("reader", plan.request(), effort: 2_000_000)
     if review.cost() > cure { costly.push(seed) }
   }
 
