@@ -1,14 +1,20 @@
 # leaks
 
-Hiding a salary achieves little if the bonus and its percentage are both shown. This package finds
-the secret fields that a recipient could rebuild from released ones, shows how, and chooses a
+Hiding a salary achieves little if the bonus and its percentage are both shown. This Stet package
+finds the secret fields that a recipient could rebuild from released ones, shows how, and chooses a
 low-cost set of further fields to withhold. It counts what the recipient was given before, and what
 anyone they share with or see was given. It works on the names of fields, and never sees their
 contents.
 
 ## Using it
 
-Add it with `stet add PATH_TO_THIS_FOLDER local/leaks`, and then:
+You declare your fields, which of them are secret, and how they determine each other. Then you
+`review` each request to learn which fields are safe, and `approve` those before you send them.
+
+To try it, make a program with `stet new DIR tool empty`, and add this package from that folder with
+`stet add PATH_TO_THIS_FOLDER local/leaks`. Adding it and building a first program often takes about
+three minutes on four cores, since some of its proofs are repeated on your machine. Put this in
+src/main.stet, and `stet run` prints the lines below it:
 
 ```stet
 import local/leaks { Dataset }
@@ -70,10 +76,14 @@ demo/main.stet is a longer example, with a group and an earlier leak.
 | `cost()`, `is_cheapest` | Their total value, and whether it's known that no safe choice costs less. |
 
 A call that's refused fails with a `Problem`, and changes nothing. A name that wasn't declared is
-always refused. The history is kept in memory, so to carry it between runs, save each recipient's
-`released_to` before you send anything, and pass it to `record` next time. Declare each group and
-viewer that still holds again too, since `released_to` doesn't list what a recipient got from
-others. For one that has ended, see "When a view or a group ends".
+always refused.
+
+## What can still leak
+
+The history is only kept in memory. To carry it between runs, save each recipient's `released_to`
+before you send anything, and pass it to `record` next time. Declare each group and viewer that
+still holds again too, since `released_to` doesn't list what a recipient got from others. For one
+that has ended, see "When a view or a group ends".
 
 Only what's declared is followed, and relationships and equations apply one at a time. If equations
 can be solved together for a field that none gives alone, it will be called protected unless you
@@ -84,6 +94,9 @@ declaring too much can remove protection. If a group doesn't really share everyt
 doesn't really see everything, or a relationship only gives an estimate, a recipient may count as
 knowing a secret, and then be sent the fields that give it exactly. Check `already_exposed` before
 you approve.
+
+Only `approve` refuses a leak. A call of `record`, or a later declaration such as a new viewer, can
+expose a secret and still succeed. Review the recipients again to find out.
 
 ## Viewers and groups
 
@@ -243,54 +256,31 @@ Each of those is a `Multiple { name, times }`, and the numbers are `big.Integer`
 
 ## Cost and time
 
-Finding the cheapest set is NP-hard, so the search stops after about `effort` steps. If it hasn't
-finished, up to a quarter as many more go to a guess that works outward from each secret. That only
-affects the cost, and never safety. In test/large.stet, with the default effort, 50,000 separate
-leaks get the cheapest answer in about 0.3 s, and so does a tangle of 50 fields in a few
-milliseconds. A tangle of 100,000 fields takes a few seconds, and isn't known to be the cheapest.
-When `is_cheapest` is false, there's no limit on how much more the answer may cost than the
-cheapest.
+With relationships and equations alone, even 100,000 fields usually take a few seconds at most. If
+you have many linked sums or many viewers, look for your case below. A hard dataset can make a
+review slow or its choice costly, but never unsafe.
 
-The rest of a review's time usually grows in step with the dataset. It can grow with the square if
-thousands of withheld fields each lead to the same much-used field, and their way to a secret
-doesn't depend on that field alone. Then 20,000 records can take several seconds, whatever the
-effort.
+### Whether a dataset is practical
 
-Each `review` or `approve` goes through the whole dataset, however little is requested. With 200,000
-fields that takes 5 to 10 ms, so ask for many records in one call.
+These times are for a review at the default effort, in an optimized build. They usually grow in step
+with the dataset. Each `review` or `approve` goes through all of it, however little is requested.
+With 200,000 fields that takes 5 to 10 ms, so ask for many records in one call.
 
-A call for a recipient who's seen also checks each of their viewers, which takes time for what that
-viewer has, and can work out, beyond the one through whom they were found. In test/viewers.stet,
-declaring a chain of 100,000 and reviewing either end takes about 0.2 s. In a dataset with sums, the
-check skips every field that isn't linked to both the request and a secret. Finding those takes
-about 25 ms for 300,000 fields. These cases grow with the square, or faster:
+| Relationships and equations | Time |
+|-|-|
+| 50,000 separate leaks | About 0.3 s |
+| A tangle of 50 fields | A few milliseconds |
+| A tangle of 100,000 fields | A few seconds |
+| Thousands of withheld fields that each lead to the same much-used field, and whose way to a secret doesn't depend on that field alone | Several seconds for 20,000 records, whatever the effort. It can grow with the square. |
 
-- Many viewers each see the same large history too. With 1,000 viewers and 100,000 fields, a review
-  takes about 9 s. Views that a long chain already gives can have the same effect, so leave them
-  out.
-- Many viewers can each work out much of a set of sums that's linked to both the request and a
-  secret. With 1,000 viewers and a ledger of 500 days, a call takes about a second. If the ledger's
-  payments have a total too, it takes minutes.
-- Many viewers would each learn a different secret. Each one's derivation takes a pass over the
-  dataset, so 10,000 of them take a second or two with equations, and 20 s with sums. If they all
-  rest on one long total, then 5,000 viewers and 5,000 parts take 6 GB.
-- Many viewers each need different fields to be withheld. A review then holds a copy of the dataset
-  for each. For 1,000 viewers and 3,000 fields it takes under a second, and for three times as many
-  of both, 9 s and 1.5 GB. If they see each other in a chain, and each has another way to the same
-  secret, then 400 take 7 s and 1,000 take minutes, whatever the effort. `approve` does none of
-  this.
+A derivation lists the inputs of each step. So if 3,000 fields give 3,000 others by one
+relationship, and those give a secret, its derivation takes 0.4 GB.
 
-A review searches again whenever its choice would give a secret to more viewers. It gets the whole
-`effort` each time that their number doubles, and all of its other searches share one more `effort`.
-So when 400 viewers each have one part of a total, it withholds the two cheapest parts in about a
-second. From about 80 such viewers, it may miss a single field that would cost less.
-
-Sums that hang together like a chain or a tree take time in step with their size, as equations do.
-That covers a ledger, totals of subtotals, and sums that only share one allowance. The others form
-rings, as when two sums share two fields, or a table has totals both ways. Those take longer the
-more of them are linked, and a lower effort only saves the search's share. These are practical
-sizes, with the time for a review of everything at the default effort. The scripts in test/ time a
-table, separate groups, a payroll, and ledgers with and without totals.
+**Sums** that hang together like a chain or a tree take time in step with their size. That covers a
+ledger, totals of subtotals, and sums that only share one allowance. The others form rings, as when
+two sums share two fields, or a table has totals both ways. Those take longer the more of them are
+linked, and a lower effort only saves part of that time. These sizes are for a request for every
+field that isn't secret.
 
 | Sums | About a second or less | About five seconds |
 |-|-|-|
@@ -306,8 +296,36 @@ table, separate groups, a payroll, and ledgers with and without totals.
 | Sums that each have five secrets, drawn at random | 150 sums | 250 sums |
 | A table whose weights all have 19 digits | 30 by 30 | 50 by 50 |
 
-Past the last column, time grows with the square of the number of linked sums, or faster. The search
-also runs out of effort sooner among rings.
+Past the last column, time grows with the square of the number of linked sums, or faster. More
+dimensions are slower too: a table of 7 by 7 by 7 by 7 with all its totals and 30 secrets takes
+nearly two minutes.
+
+**Viewers** each add a little time to a call for the one they see. Declaring a chain of 100,000 and
+reviewing either end takes about 0.2 s. If the dataset has sums, a call for someone who's seen takes
+about 25 ms more for 300,000 fields. These cases grow with the square, or faster:
+
+| Many viewers who | Time and memory |
+|-|-|
+| Each see the same large history too | 1,000 viewers and 100,000 fields take about 9 s. Views that a long chain already gives can have the same effect, so leave them out. |
+| Can each work out much of a set of sums that's linked to both the request and a secret | With 1,000 viewers and a ledger of 500 days, a review or an approval takes about a second. If the ledger's payments have a total too, it takes minutes. |
+| Each have a row of a table with totals | A table of 100 by 100 with 100 viewers takes about a minute and 2.5 GB. |
+| Would each learn a different secret | 10,000 take a second or two with equations, and 20 s with sums. If the secrets all rest on one long total, 5,000 viewers and 5,000 parts take 6 GB. |
+| Each need different fields to be withheld | 1,000 viewers and 3,000 fields take under a second, and three times as many of both take 9 s and 1.5 GB. This doesn't slow `approve`. |
+| Are like that, but see each other in a chain, and each have another way to the same secret | 400 take 7 s and 1,000 take minutes, whatever the effort. This doesn't slow `approve` either. |
+
+### When a choice may be costly
+
+Finding the cheapest fields to withhold is NP-hard, so `effort` limits the search. It takes about
+that many steps, and up to a quarter more if it hasn't finished. With viewers it can take that much
+again each time that the number at risk doubles, and once more besides.
+
+If `is_cheapest` is true, no safe choice costs less. If it's false, the choice may still be the
+cheapest, but there's no limit on how much more it may cost. A higher `effort` may then find a
+cheaper one. At the default effort it's true for the 50,000 separate leaks and the tangle of 50
+above, and false for the tangle of 100,000. Effort runs out sooner among sums that form rings.
+
+When 400 viewers each have one part of a total, a review withholds the two cheapest parts in about a
+second. From about 80 such viewers, it may miss a single field that would cost less.
 
 A ledger of sums with one secret gets its least cost when its payments have monthly totals, and when
 those have a yearly one. That holds in any order of declaration and at all the sizes above, though
@@ -361,15 +379,15 @@ and the ends of inference/rules.stet and the files in model/ define their terms.
   exactly that history, with each field once.
 - A call that's refused changes nothing, and no call forgets a declaration or a release.
 - Every call ends, and none panics, unless memory runs out. `stet add` proves the lack of panics
-  again on your machine, which takes a minute or two, and so does your program's first `stet prove`.
+  again on your machine, and so does your program's first `stet prove`.
 
 The proofs stop at the package's calls. It's up to you to declare every relationship, group and
-viewer, to send only what was approved, and to save and reload the history. Only `approve` refuses a
-leak: `record` or a later declaration can expose a secret, and still succeed. The proofs take the
-claims of Stet's std, big and graph libraries as given, and a few of those are only their authors'
-word.
+viewer, to send only what was approved, and to save and reload the history. The proofs take the claims
+of Stet's std, big and graph libraries as given, and a few of those are only their authors' word.
 
 ## What's only tested
+
+These are checked by tests, and aren't proved:
 
 - `cost()`, each withheld field's `value`, `is_cheapest`, how low the cost is, and how long a call
   takes.
@@ -387,5 +405,6 @@ derivations are replayed step by step. It solves sums another way, by comparing 
 histories are carried over to a new dataset, some with views and groups that end. Random forms are
 repeated for thousands of records, and payrolls, ledgers and notices are declared in several orders,
 to check time and cost. Drawn ledgers with totals are compared with their least cost, which is found
-as a shortest path. Many indexes and additions are still checked at run time, though those checks
+as a shortest path. The scripts in test/ time some of the datasets in "Cost and time", and the rest
+were measured by hand. Many indexes and additions are still checked at run time, though those checks
 are proved never to fail.

@@ -1,7 +1,8 @@
 #!/bin/sh
 # Adds the package to a new program, as a user would, and proves and runs the README's examples.
 # That program repeats some of our proofs without proofs/found/, so one that only just passes here
-# can fail there. This takes a minute or two, so run it by hand after changing a proof.
+# can fail there. This often takes about three minutes on four cores, so run it by hand after
+# changing a proof.
 set -eu
 package=$(cd "$(dirname "$0")/.." && pwd)
 folder=$(mktemp -d)
