@@ -382,8 +382,9 @@ and the ends of inference/rules.stet and the files in model/ define their terms.
   again on your machine, and so does your program's first `stet prove`.
 
 The proofs stop at the package's calls. It's up to you to declare every relationship, group and
-viewer, to send only what was approved, and to save and reload the history. The proofs take the claims
-of Stet's std, big and graph libraries as given, and a few of those are only their authors' word.
+viewer, to send only what was approved, and to save and reload the history. The proofs take the
+claims of Stet's std, big and graph libraries as given, and a few of those are only their authors'
+word.
 
 ## What's only tested
 
