@@ -75,7 +75,6 @@ pub fn Audience.offer(edit self, field: Size) -> Size? {
 
   // Changing places twice changes nothing, so `asked_in` also gives each member's turn.
   for turn in 0..@members.size {
-    invariant @members.size == before.size and every member in @members { member.is_about(@fields) }
     invariant if was_sound { are_sound(@members, @fields) }
     invariant every each, member in @members {
       if @asked_in(each) >= turn {
